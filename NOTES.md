@@ -1,0 +1,48 @@
+# Notes
+
+## Open questions
+The brief is silent on these. Each says what the app does until the owner says otherwise.
+
+- **May the host shorten the bride's sitting?** Only while the list has no guests on it, to mend a slip. After that it can only grow, so that nobody can lean on her to squeeze in one more guest.
+- **What if the host never makes the list final?** It becomes final by itself when the evening begins, so that times don't move under guests who have arrived. A latecomer asks the host, who can add her while there's room.
+- **Are spare minutes handed back?** No. Trimming stops as soon as everything fits, and the last step may free more than was needed. Those minutes stay free at the end of the evening, even if they'd cover a step that was taken earlier.
+- **May the host change a guest's size?** She can hold a guest to a smaller one, and lift that again. She can't go above what the guest asked for.
+
+## Rules that always hold
+1. The bride's sitting is never shortened.
+2. The sittings never add up to more than the artist's time, and never overlap.
+3. Nobody is refused for lack of time while everyone could still fit with the smallest design.
+4. No guest is given more than she asked for, and nobody else can change what she asked for.
+5. When the evening is too full, the longest design steps down one size, latest reservation first, until everything fits, and no further.
+6. Once the list is final, only the host can change it.
+7. Only the host sets up a night. A guest changes no reservation but her own, and has at most one.
+8. Only the host and the artist see the whole order. A guest sees her own size and time, and nobody else's name.
+9. Someone who hasn't joined a night sees nothing of it, apart from what its invitation link shows.
+
+### Who may do what
+Anyone with an account can host a night. Roles belong to a night, so the host of one can be a guest at another.
+
+| | Host | Artist | Guest |
+|-|-|-|-|
+| See the date, the place and the sizes | Yes | Yes | Yes |
+| See the whole order | Yes | Yes | No |
+| Reserve, change or give up her own turn | No, she adds herself by name | No | Until the list is final |
+| Add someone by name, remove a turn, limit a size, change the order | Yes | No | No |
+| Edit or delete the night, make the list final, reopen it | Yes | No | No |
+| See the link and who has joined, name the artist, remove someone | Yes | No | No |
+| Tick off sittings, once the list is final | Yes | Yes | No |
+
+The site's staff and admins look after accounts. That gives them no way into anyone's night.
+
+## Other rules
+- The bride sits first. Guests follow with no gaps, in the order they reserved unless the host moves them.
+- Moving a guest changes her time, and never her size. Changing her own choice keeps her place among the reservations, but giving up her turn loses it.
+- Sizes are worked out afresh at each change, so designs grow back when time comes free.
+- A night offers one to five sizes, and each takes longer than the one before. If the host stops offering a size, those who asked for it get the next smaller one. She can't if there is none.
+- A change to the evening is refused if those on the list would no longer fit. Nobody is dropped.
+- The artist's time is at most 12 hours, and may run past midnight. It can't be set to a time that's already over.
+- Every time is shown as the clocks at the party show it, wherever the reader is.
+- Ticking off a sitting changes no size or time. A sitting that's ticked off keeps its design through later changes, and can't be resized or removed. Once a guest has sat, the sizes on offer can't change.
+- The list can't be reopened once the evening has begun or a sitting has been ticked off.
+- Whoever has the invitation link sees the bride's name, the host's name and the date, and can join as a guest. The host names the artist from among those who have joined and have no turn.
+- Removing someone from a night takes her turn too, and replaces the link, so that she can't come back with it.
