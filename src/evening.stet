@@ -1,0 +1,47 @@
+// When the artist is there. It's saved as the clocks at the party show it, and not as moments, so
+// that "from seven" still means seven if the country changes its clocks before the night.
+import calls
+import time
+import tzdata
+import zone
+
+// If `ends` isn't later than `starts`, it's on the next day. `zone_name` is IANA's, such as
+// Africa/Casablanca.
+pub data Evening { date: time.Date, starts: time.TimeOfDay, ends: time.TimeOfDay, zone_name: Text }
+
+pub const max_minutes = 12 * 60
+
+pub fn Evening.start(self) -> Moment { @moment_of(@date, @starts) }
+
+pub fn Evening.end(self) -> Moment {
+  last_day = if @ends > @starts { @date } else { @date.plus_days(1) else @date }
+  @moment_of(last_day, @ends)
+}
+
+// The minutes that really pass, even on a night when the clocks change.
+pub fn Evening.minutes(self) -> Int { (@end() - @start()).ms() / 60_000 }
+
+// Refuses an evening that a host can't have meant.
+pub fn Evening.check(self, now: Moment) {
+  if tzdata.load(@zone_name) is none {
+    fail calls.invalid("Choose a time zone from the list.", field: "evening.zone_name")
+  }
+
+  if not 1 <= @minutes() <= max_minutes {
+    fail calls.invalid("The artist can stay for up to 12 hours.", field: "evening.ends")
+  }
+
+  if @end() <= now {
+    fail calls.invalid("That evening is already over.", field: "evening.date")
+  }
+}
+
+fn Evening.clocks(self) -> zone.Zone {
+  tzdata.load(@zone_name) else panic("the zone was checked before it was saved")
+}
+
+fn Evening.moment_of(self, date: time.Date, clock: time.TimeOfDay) -> Moment {
+  match @clocks().to_moment(zone.LocalTime { date, time: clock }) {
+    :unique(moment) | :ambiguous(moment, _) | :skipped(_, moment) => moment
+  }
+}

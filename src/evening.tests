@@ -1,0 +1,36 @@
+pub fn evening_of(date: Str, starts: Str, ends: Str, zone_name: Str = "UTC") -> Evening {
+  Evening {
+    date: time.Date.parse(date) else panic("not a date"),
+    starts: time.TimeOfDay.parse(starts) else panic("not a time"),
+    ends: time.TimeOfDay.parse(ends) else panic("not a time"),
+    zone_name,
+  }
+}
+
+fn moment(text: Str) -> Moment { time.parse(text) else panic("not a moment") }
+
+test "an evening may run past midnight" {
+  expect evening_of("2027-03-06", "19:00", "21:30").minutes() == 150
+  expect evening_of("2027-03-06", "22:00", "01:15").minutes() == 195
+}
+
+test "an evening begins by the clocks at the party" {
+  expect evening_of("2027-07-03", "19:00", "22:00", "Europe/Paris").start()
+    == moment("2027-07-03T17:00:00Z")
+}
+
+test "the hour that the clocks skip or repeat is counted as it really passes" {
+  expect evening_of("2027-03-27", "23:00", "04:00", "Europe/Paris").minutes() == 4 * 60
+  expect evening_of("2027-10-30", "23:00", "04:00", "Europe/Paris").minutes() == 6 * 60
+}
+
+test "an evening is refused if it's over, too long or nowhere" {
+  now = moment("2027-03-06T20:00:00Z")
+  evening_of("2027-03-06", "19:00", "20:01").check(now)
+  evening_of("2027-03-06", "19:00", "07:00").check(now)
+  expect evening_of("2027-03-06", "19:00", "20:00").check(now) fails e and e.field == "evening.date"
+  expect evening_of("2027-03-06", "19:00", each("07:01", "19:00")).check(now) fails e
+    and e.field == "evening.ends"
+  expect evening_of("2027-03-06", "19:00", "22:00", "Atlantis").check(now) fails e
+    and e.field == "evening.zone_name"
+}

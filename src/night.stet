@@ -1,0 +1,13 @@
+// A henna night, as it's saved.
+import ./evening { Evening }
+
+// A form shows the message that follows each `where`.
+pub type PersonName = Text
+  where not it.is_blank() and it.char_count() <= 100, "Enter a name of up to 100 characters."
+
+pub type Place = Text where it.char_count() <= 200, "Keep the place to 200 characters."
+pub type Note = Text where it.char_count() <= 1_000, "Keep the note to 1,000 characters."
+
+pub data Party { bride: PersonName, place: Place = "", note: Note = "" }
+
+pub data Night { host_id: Text, party: Party, evening: Evening }
