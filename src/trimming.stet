@@ -1,0 +1,148 @@
+// Decides which design each guest gets. `done` has the numbers of the turns that have been sat,
+// whose minutes are spent, so they keep their designs.
+import ../share/designs { Design, Designs }
+import ./turn { Turn, total_minutes }
+
+// Gives everyone the design that she wants, and then steps the longest down a size, latest
+// reservation first, until they all fit in `room` minutes. Returns none if they never do.
+pub fn fit(turns: [Turn], designs: Designs, done: Set<Int>, room: Int) -> List<Turn>? {
+  require every turn in turns { designs[0].size.rank() <= turn.wanted() }
+  claim (result is none) == (least_minutes(turns, designs, done) > room)
+  claim if result is some(fitted) { total_minutes(fitted) <= room }
+  claim if result is some(fitted) { only_designs_differ(turns, fitted, designs, done) }
+  claim if result is some(fitted) { is_fair(fitted, designs, done) }
+  claim if result is some(fitted) { last_step_was_needed(fitted, designs, done, room) }
+
+  var fitted = turns.map(turn => {
+    if is_done(turn, done) {
+      turn
+    } else {
+      Turn { ..turn, design: largest_up_to(designs, turn.wanted()) }
+    }
+  })
+
+  while total_minutes(fitted) > room {
+    invariant only_designs_differ(turns, fitted, designs, done)
+    invariant is_fair(fitted, designs, done)
+    invariant last_step_was_needed(fitted, designs, done, room)
+
+    at = try next_to_trim(fitted, designs, done)
+    fitted[at].design = largest_up_to(designs, fitted[at].design.size.rank() - 1)
+  }
+
+  fitted
+}
+
+fn is_done(turn: Turn, done: Set<Int>) -> Bool { done.has(turn.request.number) }
+
+fn largest_up_to(designs: Designs, rank: Int) -> Design {
+  require designs[0].size.rank() <= rank
+  claim designs.has(result) and result.size.rank() <= rank
+  claim every design in designs {
+    design.size.rank() <= result.size.rank() or design.size.rank() > rank
+  }
+
+  designs.last_where(design => design.size.rank() <= rank)
+    else panic("the smallest is small enough")
+}
+
+// Finds the latest reservation among the longest designs that can still step down.
+fn next_to_trim(turns: [Turn], designs: Designs, done: Set<Int>) -> Size? {
+  claim (result is none) == every turn in turns { not can_step_down(turn, designs, done) }
+  claim if result is some(at) {
+    at < turns.size and can_step_down(turns[at], designs, done) and every turn in turns {
+      not can_step_down(turn, designs, done) or priority(turn) <= priority(turns[at])
+    }
+  }
+
+  var next: Size? = none
+  for at, turn in turns {
+    if not can_step_down(turn, designs, done) { continue }
+    if next is not some(best) or priority(turn) > priority(turns[best]) { next = at }
+  }
+
+  next
+}
+
+fn can_step_down(turn: Turn, designs: Designs, done: Set<Int>) -> Bool {
+  not is_done(turn, done) and turn.design.size.rank() > designs[0].size.rank()
+}
+
+fn priority(turn: Turn) -> (Int, Int) { (turn.design.minutes, turn.request.number) }
+
+// ## What's claimed
+
+// The minutes that it would take if everyone who is still to sit had the smallest design.
+pub spec fn least_minutes(turns: [Turn], designs: Designs, done: Set<Int>) -> Int {
+  turns.sum(turn => if done.has(turn.request.number) {
+    turn.design.minutes
+  } else {
+    designs[0].minutes
+  })
+}
+
+pub spec fn only_designs_differ(
+  before: [Turn],
+  after: [Turn],
+  designs: Designs,
+  done: Set<Int>,
+) -> Bool {
+  after.size == before.size and every i in 0..before.size {
+    after[i].request == before[i].request
+      and after[i].limit == before[i].limit
+      and if done.has(before[i].request.number) {
+        after[i].design == before[i].design
+      } else {
+        designs.has(after[i].design) and after[i].design.size.rank() <= after[i].wanted()
+      }
+  }
+}
+
+// Whether she's still to sit, and has been stepped down from this design.
+spec fn has_lost(turn: Turn, design: Design, done: Set<Int>) -> Bool {
+  not done.has(turn.request.number)
+    and turn.design.size.rank() < design.size.rank() <= turn.wanted()
+}
+
+// If a guest has lost a design, then nobody has a longer one, and whoever has it didn't reserve
+// later.
+pub spec fn is_fair(turns: [Turn], designs: Designs, done: Set<Int>) -> Bool {
+  every turn in turns {
+    every design in designs {
+      if has_lost(turn, design, done) {
+        every other in turns {
+          done.has(other.request.number)
+            or other.design.minutes < design.minutes
+            or (other.design.minutes == design.minutes
+              and other.request.number <= turn.request.number)
+        }
+      }
+    }
+  }
+}
+
+// Either nobody has lost a design, or there's no room to undo the last step. That's the one that
+// took the shortest design, from the earliest reservation.
+pub spec fn last_step_was_needed(
+  turns: [Turn],
+  designs: Designs,
+  done: Set<Int>,
+  room: Int,
+) -> Bool {
+  (every turn in turns {
+    every design in designs { not has_lost(turn, design, done) }
+  })
+    or any turn in turns {
+      any design in designs {
+        has_lost(turn, design, done)
+          and total_minutes(turns) - turn.design.minutes + design.minutes > room
+          and every other in turns {
+            every lost in designs {
+              if has_lost(other, lost, done) {
+                (lost.minutes, other.request.number) >= (design.minutes, turn.request.number)
+              }
+            }
+          }
+      }
+    }
+}

@@ -1,0 +1,22 @@
+// A guest's place on the sitting list.
+import ../share/designs { Design, DesignSize }
+import ./night { PersonName }
+
+// The host adds someone who has no account by her name.
+pub type Sitter = account(user_id: Text) | by_name(name: PersonName)
+
+// `number` counts up with each reservation and is never used again, so a higher one is a later one.
+pub data Request { number: Int, sitter: Sitter, asked: DesignSize }
+
+// `limit` is the largest size that the host allows her, and `design` is what she's getting.
+pub data Turn { request: Request, limit: DesignSize = :grand, design: Design }
+
+// The rank of the design that she'd get if there were time for everything.
+pub fn Turn.wanted(self) -> Int {
+  claim result <= @request.asked.rank() and result <= @limit.rank()
+  claim result == @request.asked.rank() or result == @limit.rank()
+
+  min(@request.asked.rank(), @limit.rank())
+}
+
+pub fn total_minutes(turns: [Turn]) -> Int { turns.sum(turn => turn.design.minutes) }
