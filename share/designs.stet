@@ -1,7 +1,7 @@
 // The sizes of design that a host can offer.
 
-// Every night picks from these five, and gives them its own names and minutes. So what a guest asked
-// for keeps its meaning when the host edits or drops a size.
+// Every night picks from these five, and gives them its own names and minutes. So what a guest
+// asked for keeps its meaning when the host edits or drops a size.
 pub type DesignSize = tiny | small | medium | large | grand
 
 pub fn DesignSize.rank(self) -> Int { Int(self) }

@@ -1,0 +1,177 @@
+// Who sits, in what order, and with which design. Only this module can change a list, and each
+// change either leaves everyone fitted in or is refused. Who may make a change is for access.stet
+// to say.
+import calls
+import ../share/designs { Design, DesignSize, Designs, Minutes }
+import ./trimming { least_minutes }
+import ./turn { Request, Sitter, Turn, total_minutes }
+
+// What the host has entered.
+pub data Terms { artist_minutes: Minutes, bride_minutes: Minutes, designs: Designs }
+
+// The bride's minutes are set aside before any guest's are counted.
+pub fn Terms.guest_minutes(self) -> Int {
+  claim result + @bride_minutes == @artist_minutes
+
+  Int(@artist_minutes) - @bride_minutes
+}
+
+pub fn Terms.offers(self, size: DesignSize) -> Bool { @designs.any(design => design.size == size) }
+
+// `turns` is in the order that they sit, and `done` has the numbers of those that have been sat.
+pub type SittingList {
+  pub readonly terms: Terms,
+  pub readonly turns: List<Turn> = [],
+  pub readonly done: Set<Int> = Set(),
+  pub readonly last_number: Int = 0,
+}
+  // The bride's whole sitting and everyone's design fit in the artist's time.
+  claim @terms.bride_minutes + total_minutes(@turns) <= @terms.artist_minutes
+  // Every guest has one of the night's designs, and none has more than she asked for.
+  claim every turn in @turns { @terms.designs.has(turn.design) }
+  claim every turn in @turns { turn.design.size.rank() <= turn.wanted() }
+  // No two turns share a number, and the next one hasn't been used.
+  claim every turn in @turns { 1 <= turn.request.number <= @last_number }
+  claim @last_number >= 0 and every number in @done { number <= @last_number }
+  claim every i in 0..@turns.size {
+    every j in 0..i { are_distinct(@turns[i].request, @turns[j].request) }
+  }
+
+// Nobody with an account has two turns. Two guests who were added by name may share one.
+fn are_distinct(a: Request, b: Request) -> Bool {
+  a.number != b.number and (a.sitter is :by_name(_) or a.sitter != b.sitter)
+}
+
+spec fn SittingList.is_trimmed_fairly(self) -> Bool {
+  trimming.is_fair(@turns, @terms.designs, @done)
+    and trimming.last_step_was_needed(@turns, @terms.designs, @done, @terms.guest_minutes())
+}
+
+spec fn SittingList.could_fit_one_more(self) -> Bool {
+  guests = least_minutes(@turns, @terms.designs, @done) + @terms.designs[0].minutes
+  @terms.bride_minutes + guests <= @terms.artist_minutes
+}
+
+pub fn SittingList.new(take terms: Terms) -> SittingList {
+  check_bride_fits(terms)
+  SittingList { terms }
+}
+
+pub fn SittingList.turn_of(self, user_id: Str) -> Turn? {
+  @turns.first_where(turn => turn.request.sitter == :account(user_id))
+}
+
+// ## Reserving
+
+// Adds a turn at the end, with the latest number.
+pub fn SittingList.reserve(edit self, sitter: Sitter, asked: DesignSize) {
+  spec has_turn = sitter is :account(_) and any turn in old @turns { turn.request.sitter == sitter }
+  spec smallest_fit = (old self).could_fit_one_more()
+  claim succeeds == (@terms.offers(asked) and not has_turn and smallest_fit)
+  claim never panics except [next_number]
+  claim if succeeds {
+    @is_trimmed_fairly() and @turns.size == (old @turns).size + 1
+  }
+
+  claim if succeeds {
+    @turns.last()?.request == Request { number: old @last_number + 1, sitter, asked }
+  }
+
+  @check_offered(asked)
+  if sitter is :account(user_id) and @turn_of(user_id) is not none {
+    fail calls.invalid("You already have a turn.")
+  }
+
+  request = Request { number: next_number(@last_number), sitter, asked }
+  var turns = copy @turns
+  turns.push(Turn { request, design: @terms.designs[0] })
+  self = SittingList { ..self, turns: @fitted(turns), last_number: request.number }
+}
+
+// She keeps her number, and so her place among the reservations.
+pub fn SittingList.ask_for(edit self, number: Int, asked: DesignSize) {
+  claim if succeeds { @is_trimmed_fairly() }
+  claim never panics
+
+  @check_offered(asked)
+  var turns = copy @turns
+  turns[@still_to_sit(number)].request.asked = asked
+  @turns = @fitted(turns)
+}
+
+pub fn SittingList.remove(edit self, number: Int) {
+  claim succeeds
+    == (not @done.has(number) and any turn in old @turns { turn.request.number == number })
+  claim if succeeds { @is_trimmed_fairly() }
+  claim never panics
+
+  var turns = copy @turns
+  _ = turns.remove(@still_to_sit(number))
+  @turns = @fitted(turns)
+}
+
+// ## The host's changes
+
+pub fn SittingList.set_terms(edit self, take terms: Terms) {
+  claim if succeeds and @terms != old @terms { @is_trimmed_fairly() }
+  claim never panics
+
+  if terms == @terms { return }
+  check_bride_fits(terms)
+  @check_promises_kept(terms)
+  turns = trimming.fit(@turns, terms.designs, @done, terms.guest_minutes()) else fail calls.invalid(
+    "The guests on the list would no longer fit, even with the smallest design. Add time, or remove a turn first."
+  )
+
+  self = SittingList { ..self, terms, turns }
+}
+
+fn check_bride_fits(terms: Terms) {
+  if terms.guest_minutes() < 0 {
+    fail calls.invalid("The artist isn't there for that long.", field: "bride_minutes")
+  }
+}
+
+fn SittingList.check_promises_kept(self, terms: Terms) {
+  if terms.bride_minutes < @terms.bride_minutes and not @turns.is_empty() {
+    fail calls.invalid(
+      "The bride's sitting can't be shortened once guests have reserved.",
+      field: "bride_minutes",
+    )
+  }
+
+  if @turns.any(turn => turn.wanted() < terms.designs[0].size.rank()) {
+    fail calls.invalid(
+      "A guest's design is smaller than any of those. Keep a size that's small enough for her."
+    )
+  }
+
+  if terms.designs != @terms.designs and @turns.any(turn => @done.has(turn.request.number)) {
+    fail calls.invalid("The sizes can't change once a guest has sat.")
+  }
+}
+
+// ## Helpers
+
+fn next_number(last: Int) -> Int { last.checked_add(1) else panic("the numbers have run out") }
+
+fn SittingList.fitted(self, turns: [Turn]) -> List<Turn> {
+  trimming.fit(turns, @terms.designs, @done, @terms.guest_minutes())
+    else fail calls.invalid("The evening is full, even with everyone at the smallest design.")
+}
+
+fn SittingList.check_offered(self, size: DesignSize) {
+  if not @terms.offers(size) {
+    fail calls.invalid("That size is no longer offered. Choose another.")
+  }
+}
+
+fn SittingList.position_of(self, number: Int) -> Size {
+  @turns.find_where(turn => turn.request.number == number)
+    else fail calls.invalid("That turn is no longer on the list.")
+}
+
+fn SittingList.still_to_sit(self, number: Int) -> Size {
+  if @done.has(number) { fail calls.invalid("That sitting has already been done.") }
+  @position_of(number)
+}

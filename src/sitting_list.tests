@@ -1,0 +1,79 @@
+import ./trimming { three_designs }
+
+// This leaves the guests an hour, for designs of 10, 15 and 30 minutes.
+pub const two_hours = Terms { artist_minutes: 120, bride_minutes: 60, designs: three_designs }
+
+fn list_asking(sizes: [DesignSize]) -> SittingList {
+  var list = SittingList(two_hours)
+  for i, size in sizes { list.reserve(:account("guest {i + 1}"), size) }
+  list
+}
+
+fn minutes_of(list: SittingList) -> List<Int> { list.turns.map(turn => Int(turn.design.minutes)) }
+
+test "guests are taken until even the smallest designs would run over" {
+  var list = list_asking([:large, :large, :large, :large, :large])
+  expect minutes_of(list) == [15, 15, 10, 10, 10]
+  list.reserve(:by_name("Lalla Zhor"), :large)
+  expect minutes_of(list) == [10, 10, 10, 10, 10, 10]
+  expect list.reserve(:by_name("Rim"), :small) fails e and e.message.contains("The evening is full")
+  expect list.turns.size == 6 and list.terms.bride_minutes == 60
+}
+
+test "a guest has one turn, in a size that's offered" {
+  var list = list_asking([:small])
+  expect list.reserve(:account("guest 1"), :large) fails e
+    and e.message == "You already have a turn."
+  expect list.reserve(:account("guest 2"), each(:tiny, :grand)) fails _
+  expect list.ask_for(1, each(:tiny, :grand)) fails _
+}
+
+test "designs grow back when someone leaves or asks for less" {
+  var list = list_asking([:large, :large, :large])
+  expect minutes_of(list) == [30, 15, 15]
+  list.remove(1)
+  expect minutes_of(list) == [30, 30]
+  expect list.remove(1) fails e and e.message == "That turn is no longer on the list."
+}
+
+test "changing her mind keeps a guest's place, but leaving and coming back doesn't" {
+  var list = list_asking([:small, :large, :medium])
+  expect minutes_of(list) == [10, 30, 15]
+  list.ask_for(1, :large)
+  expect minutes_of(list) == [30, 15, 15]
+  list.remove(1)
+  list.reserve(:account("guest 1"), :large)
+  expect minutes_of(list) == [30, 15, 15]
+    and list.turns.map(turn => turn.request.number) == [2, 3, 4]
+}
+
+test "the bride's sitting can be corrected until someone reserves, and then can only grow" {
+  shorter = Terms { ..two_hours, bride_minutes: 59 }
+  var empty = list_asking([]), list = list_asking([:large, :large])
+  empty.set_terms(shorter)
+  expect list.set_terms(shorter) fails e and e.field == "bride_minutes"
+  list.set_terms(Terms { ..two_hours, bride_minutes: 61 })
+  expect minutes_of(list) == [30, 15]
+}
+
+test "the bride may have the whole evening, but no more" {
+  expect SittingList(Terms { ..two_hours, bride_minutes: 120 }).terms.guest_minutes() == 0
+  expect SittingList(Terms { ..two_hours, bride_minutes: 121 }) fails e
+    and e.field == "bride_minutes"
+}
+
+test "a shorter evening trims designs, and is refused before it would drop anyone" {
+  var list = list_asking([:large, :large])
+  list.set_terms(Terms { ..two_hours, artist_minutes: 80 })
+  expect minutes_of(list) == [10, 10]
+  expect list.set_terms(Terms { ..two_hours, artist_minutes: 79 }) fails e
+    and e.message.contains("would no longer fit")
+}
+
+test "dropping a size never gives anyone a larger one" {
+  var list = list_asking([:medium, :small])
+  list.set_terms(Terms { ..two_hours, designs: [three_designs[0], three_designs[2]] })
+  expect minutes_of(list) == [10, 10]
+  expect list.set_terms(Terms { ..two_hours, designs: three_designs[1..] }) fails e
+    and e.message.contains("Keep a size")
+}
