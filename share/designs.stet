@@ -24,5 +24,4 @@ pub fn is_ladder(designs: [Design]) -> Bool {
   }
 }
 
-pub type Designs = List<Design>
-  where is_ladder(it), "Offer at least one size, and give each more minutes than the one before."
+pub type Designs = List<Design> where is_ladder(it)

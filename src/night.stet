@@ -1,5 +1,6 @@
 // A henna night, as it's saved.
 import ./evening { Evening }
+import ./sitting_list { SittingList }
 
 // A form shows the message that follows each `where`.
 pub type PersonName = Text
@@ -10,4 +11,4 @@ pub type Note = Text where it.char_count() <= 1_000, "Keep the note to 1,000 cha
 
 pub data Party { bride: PersonName, place: Place = "", note: Note = "" }
 
-pub data Night { host_id: Text, party: Party, evening: Evening }
+pub data Night { host_id: Text, party: Party, evening: Evening, list: SittingList }

@@ -1,14 +1,21 @@
 import test_tabs { BrowserTab, css, open_tab }
 import server/scenarios { anonymous }
+import ../share/size_choices
 import ./account { join_by_form, joined }
 import ./evening { evening_of }
 import ./main { play }
 
 with scenarios
 
-// Scenes start on Monday, March 1, and this night is on the Saturday.
+// Scenes start on Monday, March 1, and this night is on the Saturday. It leaves the guests an hour,
+// from eight, for designs of 10, 15 and 30 minutes.
 pub fn salmas_night() -> Setup {
-  Setup { party: Party { bride: "Salma" }, evening: evening_of("2027-03-06", "19:00", "21:00") }
+  Setup {
+    party: Party { bride: "Salma" },
+    evening: evening_of("2027-03-06", "19:00", "21:00"),
+    bride_minutes: 60,
+    sizes: size_choices.suggested,
+  }
 }
 
 fn fill_in(tab: BrowserTab, date: Str) {
@@ -59,5 +66,61 @@ test "people are shown their own nights, the soonest first" {
     expect hind.send(Server.nights.mine()).map(card => card.id) == ids.reversed()
     expect joined("amal").send(Server.nights.mine()).is_empty()
     expect anonymous().send(Server.nights.mine()) fails e and e.kind is :signed_out
+  })
+}
+
+test "the form says how many guests there's room for" with test_tabs {
+  play(() => {
+    tab = joined("hind").open_tab("/")
+    fill_in(tab, "2027-03-06")
+    tab.type("Until", "00:10")
+    expect tab.is_visible("There's room for 22 guests with “Small motif”, or 7 with “Full hand”.")
+    tab.click("Offer size 1")
+    tab.type("Minutes for size 4", "20")
+    expect tab.is_visible("There's room for 44 guests with “Fingertips”, or 11 with “Full hand”.")
+    tab.type("Minutes for the bride", "311")
+    expect tab.is_visible("The bride's sitting is longer than the artist's time.")
+    tab.click("Create the night")
+    expect tab.texts(css(".field-error")) == ["The artist isn't there for that long."]
+  })
+}
+
+test "a larger size has to take longer" with test_tabs {
+  play(() => {
+    tab = joined("hind").open_tab("/")
+    fill_in(tab, "2027-03-06")
+    tab.type("Minutes for size 3", "10")
+    tab.click("Create the night")
+    expect tab.is_visible(
+      "Offer at least one size, and give each more minutes than the one before."
+    )
+  })
+}
+
+test "a host edits her night, and then deletes it" with test_tabs {
+  play(() => {
+    hind = joined("hind")
+    id = hind.send(Server.nights.create(salmas_night()))
+    tab = hind.open_tab("/nights/{id}/edit")
+    tab.type("Name of size 2", "Khmissa")
+    tab.click("Offer size 4")
+    tab.click("Save")
+    sizes = size_choices.offered(hind.send(Server.nights.setup_of(id)).sizes)
+    expect sizes.map(design => Text(design.name)) == ["Khmissa", "Back of the hand"]
+
+    tab.visit("/nights/{id}/edit")
+    tab.click("Delete the night")
+    tab.click("Delete")
+    expect tab.address() == "/" and hind.send(Server.nights.mine()).is_empty()
+  })
+}
+
+test "an edit from a form that's behind doesn't undo a newer one" {
+  play(() => {
+    (hind, first) = (joined("hind"), salmas_night())
+    id = hind.send(Server.nights.create(first))
+    _ = hind.send(Server.nights.update(id, Edit.of(first, Setup { ..first, bride_minutes: 75 })))
+    stale = Edit.of(first, Setup { ..first, party: Party { bride: "Salma B." } })
+    expect hind.send(Server.nights.update(id, stale)) fails e and e.code == "changed_elsewhere"
   })
 }

@@ -2,6 +2,7 @@
 // change either leaves everyone fitted in or is refused. Who may make a change is for access.stet
 // to say.
 import calls
+import server/store
 import ../share/designs { Design, DesignSize, Designs, Minutes }
 import ./trimming { least_minutes }
 import ./turn { Request, Sitter, Turn, total_minutes }
@@ -33,9 +34,12 @@ pub type SittingList {
   // No two turns share a number, and the next one hasn't been used.
   claim every turn in @turns { 1 <= turn.request.number <= @last_number }
   claim @last_number >= 0 and every number in @done { number <= @last_number }
+  // allow(slow-guard): a list has at most one turn for each minute of the evening.
   claim every i in 0..@turns.size {
     every j in 0..i { are_distinct(@turns[i].request, @turns[j].request) }
   }
+
+pub SittingList is store.Row
 
 // Nobody with an account has two turns. Two guests who were added by name may share one.
 fn are_distinct(a: Request, b: Request) -> Bool {

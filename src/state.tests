@@ -2,6 +2,7 @@
 // would notice if a rule were weakened or removed.
 import ./evening { evening_of }
 import ./night { Party }
+import ./sitting_list { SittingList, two_hours }
 
 // Returns whether the rules let `user_id` make this edit, starting from a State in which Hind hosts
 // a night.
@@ -22,7 +23,7 @@ test "only staff can set someone else's name" {
 
 fn sample_night() -> Night {
   evening = evening_of("2027-03-06", "19:00", "21:00")
-  Night { host_id: "hind", party: Party { bride: "Salma" }, evening }
+  Night { host_id: "hind", party: Party { bride: "Salma" }, evening, list: SittingList(two_hours) }
 }
 
 fn may_change(user_id: Str, change: fn(edit Night)) -> Bool {

@@ -1,20 +1,22 @@
-// Where a host sets up a night.
+// Where a host sets up a night, and where she edits or deletes it.
 import editing { Draft }
 import locale
 import router
-import widgets/combobox
-import ../../src/evening { Evening }
-import ../../src/night { Party }
-import ../../src/nights { Setup }
-import ./layout { Field, Shell }
+import widgets/dialog
+import ../../share/size_choices
+import ../../src/nights
+import ../../src/setup { Setup }
+import ./layout { Shell }
+import ./setup_fields { SetupFields }
 
 view NewNightScreen() at "/new" in Shell {
   var draft = Draft<Setup>.blank().preset((edit setup) => {
     setup.evening.zone_name.set(locale.zone_name() else "Africa/Casablanca")
+    setup.bride_minutes.set(90)
+    setup.sizes.set(size_choices.suggested)
   })
 
   <title>"Host a night"</title>
-  <h1>"Host a henna night"</h1>
   <form
     class="setup"
     edits={edit @draft}
@@ -25,58 +27,49 @@ view NewNightScreen() at "/new" in Shell {
       router.push("/")
     }
   >
-    <PartyFields party={edit @draft.party}/>
-    <EveningFields evening={edit @draft.evening}/>
-    <footer><button class="primary">"Create the night"</button></footer>
+    <h1>"Host a henna night"</h1>
+    <SetupFields setup={edit @draft}/>
+    <footer>
+      <button class="primary">"Create the night"</button>
+      <button type="button" on.click={router.push("/")}>"Cancel"</button>
+    </footer>
   </form>
 }
 
-view PartyFields(edit party: Draft<Party>) {
-  <section class="card stack">
-    <h2>"The celebration"</h2>
-    <div class="fields">
-      <Field label="The bride's name" value={edit @party.bride} required dir="auto"/>
-      <Field label="Where" value={edit @party.place} dir="auto"/>
-    </div>
-    <div>
-      <label>
-        "A note for your guests" <textarea value={edit @party.note} dir="auto"></textarea>
-      </label>
-    </div>
-  </section>
-}
+view EditNightScreen(id: Text) at "/nights/{id}/edit" in Shell {
+  live saved = await Server.nights.setup_of(id)
+  var draft = Draft.of(@saved)
 
-view EveningFields(edit evening: Draft<Evening>) {
-  <section class="card stack">
-    <h2>"The artist's time"</h2>
-    <div class="fields">
-      <Field label="Date" type="date" value={edit @evening.date} required/>
-      <Field label="From" type="time" value={edit @evening.starts} required/>
-      <Field label="Until" type="time" value={edit @evening.ends} required/>
-    </div>
-    <ZoneField name={edit @evening.zone_name}/>
-  </section>
-}
+  action delete() {
+    skip if running
 
-view ZoneField(edit name: Draft<Text>) {
-  var words = ""
-  live found = Server.nights.zones_matching(@words)
+    is_sure = await dialog.confirm(
+      "Delete {@saved.party.bride}'s henna night?",
+      detail: "Everyone loses her turn, and this can't be undone.",
+      accept: "Delete",
+      is_destructive: true,
+    )
+    if not is_sure { return }
+    await Server.nights.delete(id)
+    router.push("/")
+  }
 
-  <div>
-    <label>
-      "Time zone of the party"
-      <combobox.SelectField
-        value={edit @name}
-        saved={zone_option(@name.text())}
-        options={@found.map(names => names.map(zone_option))}
-        no_options="Try a large city nearby."
-        on.search={@words = value}
-        required
-      />
-    </label>
-  </div>
-}
-
-fn zone_option(name: Text) -> combobox.Option {
-  combobox.Option { value: name, label: name.replace("_", " ") }
+  <title>"Edit the night"</title>
+  <form
+    class="setup"
+    edits={edit @draft}
+    key={id}
+    on.submit={
+      await Server.nights.update(id, form)
+      router.push("/")
+    }
+  >
+    <h1>"Edit the night"</h1>
+    <SetupFields setup={edit @draft}/>
+    <footer>
+      <button class="primary">"Save"</button>
+      <button type="button" on.click={router.push("/")}>"Cancel"</button>
+      <button type="button" class="ghost danger end" on.click={delete()}>"Delete the night"</button>
+    </footer>
+  </form>
 }
