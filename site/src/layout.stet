@@ -3,6 +3,7 @@ import avatar { Avatar }
 import widgets/dialog
 import widgets/toasts
 import ../../src/account
+import ./hand { Hand }
 import ./sign_in { SignInAgain }
 
 // Goes around every screen, including those that a visitor sees.
@@ -28,7 +29,7 @@ pub view Shell(children: view()) in Layout {
 
   <div class="shell">
     <header>
-      <a class="brand" href="/">"Henna for Every Guest"</a>
+      <a class="brand" href="/"><Hand size={:medium}/>"Henna for Every Guest"</a>
       <div class="row end">
         <a class="row account" href="/account" aria-label="Your account">
           <Avatar name={@name}/>

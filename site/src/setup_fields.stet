@@ -7,6 +7,7 @@ import ../../src/evening { Evening }
 import ../../src/night { Party }
 import ../../src/nights
 import ../../src/setup { Setup }
+import ./hand { Hand }
 import ./layout { Field }
 
 pub view SetupFields(edit setup: Draft<Setup>) {
@@ -17,7 +18,7 @@ pub view SetupFields(edit setup: Draft<Setup>) {
       <h2>"The bride's sitting"</h2>
       <p>"She sits first. Once a guest has reserved, this can grow but can't be shortened."</p>
     </hgroup>
-    <div class="fields">
+    <div class="bride-minutes">
       <Field
         label="Minutes for the bride"
         type="number"
@@ -35,7 +36,7 @@ pub view SetupFields(edit setup: Draft<Setup>) {
       for i, choice in @setup.sizes { <SizeRow choice={edit @setup.sizes[i]} number={i + 1}/> }
     </fieldset>
     if room_for_guests(@setup) is some(summary) {
-      <p class="alert primary" role="status">{summary}</p>
+      <p class="alert success" role="status">{summary}</p>
     }
   </section>
 }
@@ -67,6 +68,7 @@ view SizeRow(edit choice: Draft<SizeChoice>, number: Int) {
 
   <div class="size-row" class.not-offered={not @is_offered}>
     <input type="checkbox" aria-label="Offer size {number}" checked={edit @choice.is_offered}/>
+    if @choice.size.value() is some(size) { <Hand size={size}/> }
     <div>
       <input aria-label="Name of size {number}" value={edit @choice.name} required dir="auto"/>
     </div>
@@ -78,7 +80,7 @@ view SizeRow(edit choice: Draft<SizeChoice>, number: Int) {
           value={edit @choice.minutes}
           required
         />
-        "min"
+        <span class="muted">"min"</span>
       </span>
     </div>
   </div>
