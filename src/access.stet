@@ -1,20 +1,42 @@
 // Who may see and do what. Nights are private rows, so queries and mutations can only get one here.
 import calls
+import time
 import server/backend { Tx, User }
 import server/private_rows { Private }
+import ./account
 import ./night { Night }
 import ./state { State }
 
+pub type NightRole = host | artist | guest
+
+// `manage` is everything that's for the host alone.
+pub type Action = visit | manage
+
+// Returns why someone in this role may not do that, or none if she may.
+table refusal(role: NightRole, action: Action) -> Str? {
+  _     | :visit  => none
+  :host | :manage => none
+  _     | :manage => "Only the host can do that."
+}
+
 // A night, opened for someone who belongs there.
-pub data Seat { night_id: Text, night: Night }
+pub data Seat { night_id: Text, night: Night, role: NightRole }
 
 // Returns none if there's no such night, or if the user has no part in it.
 pub fn seat_at(db: State, user_id: Str, night_id: Str) -> Seat? {
-  claim if result is some(seat) { seat.night.host_id == user_id }
+  claim if result is some(seat) {
+    seat.night.host_id == user_id or seat.night.guest_ids.has(user_id)
+  }
 
   saved = try db.nights.get(night_id)
   night = try saved.read(private_rows.read_as(saved.owner))
-  if night.host_id == user_id { Seat { night_id, night } } else { none }
+  Seat { night_id, night, role: try role_in(night, user_id) }
+}
+
+pub fn role_in(night: Night, user_id: Str) -> NightRole? {
+  if night.host_id == user_id { return :host }
+  if not night.guest_ids.has(user_id) { return none }
+  if night.artist_id == user_id { :artist } else { :guest }
 }
 
 pub fn seats(db: State, user: User) -> List<Seat> {
@@ -22,12 +44,16 @@ pub fn seats(db: State, user: User) -> List<Seat> {
   ids.filter_map(id => seat_at(db, user.id, id))
 }
 
-pub fn night(db: State, user: User, night_id: Str) -> Night { seat(db, user.id, night_id).night }
+pub fn seat(db: State, user: User, night_id: Str, action: Action) -> Seat {
+  seat_for(db, user.id, night_id, action)
+}
 
 // A stranger is told the same as if the night didn't exist.
-fn seat(db: State, user_id: Str, night_id: Str) -> Seat {
-  seat_at(db, user_id, night_id)
+fn seat_for(db: State, user_id: Str, night_id: Str, action: Action) -> Seat {
+  found = seat_at(db, user_id, night_id)
     else fail calls.not_found("That night has been deleted, or you aren't on its guest list.")
+  if refusal(found.role, action) is some(reason) { fail calls.forbidden(reason) }
+  found
 }
 
 // ## Changing a night
@@ -41,15 +67,49 @@ pub fn change<E>(
   edit db: State,
   tx: Tx,
   night_id: Str,
+  action: Action,
   make_change: fn(edit Night) fails E,
 ) -> ignorable Night {
-  var changed = seat(db, tx.user_id, night_id).night
+  var changed = seat_for(db, tx.user_id, night_id, action).night
   make_change(edit changed)
   db.nights.put(night_id, Private(changed.host_id, changed))
   changed
 }
 
 pub fn delete(edit db: State, tx: Tx, night_id: Str) {
-  _ = seat(db, tx.user_id, night_id)
+  _ = seat_for(db, tx.user_id, night_id, :manage)
   db.nights.remove(night_id)
+}
+
+// ## By an invitation link
+
+// This is all that the link shows, to anyone who has it.
+pub data Invitation { bride: Text, host: Text, date: time.Date }
+
+pub fn invitation(db: State, night_id: Str, code: Str) -> Invitation {
+  night = invited_night(db, night_id, code)
+  Invitation {
+    bride: night.party.bride,
+    host: account.name_of(db, night.host_id),
+    date: night.evening.date,
+  }
+}
+
+pub fn accept_invitation(edit db: State, tx: Tx, night_id: Str, code: Str) {
+  var night = invited_night(db, night_id, code)
+  if role_in(night, tx.user_id) is not none { return }
+  night.guest_ids.push(tx.user_id)
+  db.nights.put(night_id, Private(night.host_id, night))
+}
+
+fn invited_night(db: State, night_id: Str, code: Str) -> Night {
+  claim if succeeds { result.invitation_code == code }
+
+  if db.nights.get(night_id) is some(saved)
+      and saved.read(private_rows.read_as(saved.owner)) is some(night)
+      and night.invitation_code == code {
+    return night
+  }
+
+  fail calls.not_found("That invitation no longer works. Ask the host for a new link.")
 }

@@ -5,6 +5,8 @@ import ./account { joined, signed_in }
 import ./main { play }
 import ./nights { salmas_night }
 import ./people { invited }
+import ./invitations
+import ./guests
 
 // This fails if a user can see or change what's another's, or use what's only for staff. It finds
 // each export by itself, and lets off only what's listed here.
@@ -13,6 +15,7 @@ test "each route keeps users apart" with scenarios {
   access_test.run(play, set_up_users, [
     :shared("/_calls/account/join"),
     :shared("/_calls/reset/*"),
+    :shared("/_calls/invitations/*"),  // A link works for whoever has it.
     :shared("/_calls/nights/zones_matching"),
   ])
 }
@@ -48,9 +51,13 @@ fn set_up_users(name: Str) -> Customer {
     (invited("clerk-{name}", :staff), invited("left-{name}", :staff))
   var setup = salmas_night()
   setup.party.bride = "{name}-bride"
-  _ = user.send(Server.nights.create(setup))
+  night_id = user.send(Server.nights.create(setup))
+  guest = joined("guest-{name}")
+  guest.send(
+    Server.invitations.accept(night_id, user.send(Server.guests.list(night_id)).invitation_code)
+  )
   Customer {
-    people: [user],
+    people: [user, guest],
     staff: [copy admin, copy clerk],  // They may see every user's data.
     staff_only: ["/_calls/people/*"],
     refused: [(signed_out, "/_calls/account/my_name"), (clerk, only_for_admins)],

@@ -18,7 +18,11 @@ import ./routes
 import ./state { database }
 
 // Nothing else can look inside a saved night. This doesn't cover a copy that they hand out.
-claim never uses private_rows.read_as except [access.seat_at, state.State.rules]
+claim never uses private_rows.read_as except [
+  access.seat_at,
+  access.invited_night,
+  state.State.rules,
+]
 
 fn main() {
   system.private_file_modes()  // so that this machine's other users can't read what it saves

@@ -11,4 +11,14 @@ pub type Note = Text where it.char_count() <= 1_000, "Keep the note to 1,000 cha
 
 pub data Party { bride: PersonName, place: Place = "", note: Note = "" }
 
-pub data Night { host_id: Text, party: Party, evening: Evening, list: SittingList }
+// `guest_ids` has everyone who has joined by the link, in the order they came. The artist is one of
+// them.
+pub data Night {
+  host_id: Text,
+  party: Party,
+  evening: Evening,
+  list: SittingList,
+  invitation_code: Text,
+  guest_ids: List<Text> = [],
+  artist_id: Text? = none,
+}

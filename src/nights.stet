@@ -3,45 +3,67 @@ import calls { Edit }
 import text_search
 import tzdata
 import server/backend { Now, Tx, User }
-import ./access
+import ./access { NightRole, Seat }
+import ./account
 import ./evening { Evening }
 import ./night { Night, Party }
 import ./setup { Setup }
 import ./sitting_list { SittingList }
 import ./state { State }
 
-pub data NightCard { key id: Text, party: Party, evening: Evening, is_over: Bool }
+// What everyone who has a part in a night may see of it.
+pub data NightCard {
+  key id: Text,
+  role: NightRole,
+  host: Text,
+  party: Party,
+  evening: Evening,
+  is_over: Bool,
+}
+
+fn card_for(db: State, seat: Seat, now: Moment) -> NightCard {
+  Night { host_id, party, evening, .. } = seat.night
+  NightCard {
+    id: seat.night_id,
+    role: seat.role,
+    host: account.name_of(db, host_id),
+    party,
+    evening,
+    is_over: evening.end() <= now,
+  }
+}
 
 // The soonest night comes first.
 export query mine(user: User, db: State, now: Now) -> List<NightCard> {
-  access.seats(db, user).sorted_by(seat => seat.night.evening.start()).map(seat => NightCard {
-    id: seat.night_id,
-    party: seat.night.party,
-    evening: seat.night.evening,
-    is_over: seat.night.evening.end() <= now,
-  })
+  seats = access.seats(db, user).sorted_by(seat => seat.night.evening.start())
+  seats.map(seat => card_for(db, seat, now))
+}
+
+export query one(user: User, db: State, now: Now, id: Text) -> NightCard {
+  card_for(db, access.seat(db, user, id, :visit), now)
 }
 
 export mutation create(edit db: State, edit tx: Tx, setup: Setup) -> Text {
   setup.evening.check(tx.now)
-  id = tx.new_id()
-  list = SittingList(setup.terms())
-  access.add(edit db, id, Night {
+  (id, invitation_code) = (tx.new_id(), tx.new_id())
+  night = Night {
     host_id: tx.user_id,
     party: setup.party,
     evening: setup.evening,
-    list,
-  })
+    list: SittingList(setup.terms()),
+    invitation_code,
+  }
 
+  access.add(edit db, id, night)
   id
 }
 
 export query setup_of(user: User, db: State, id: Text) -> Setup {
-  Setup.of(access.night(db, user, id))
+  Setup.of(access.seat(db, user, id, :manage).night)
 }
 
 export mutation update(edit db: State, edit tx: Tx, id: Text, change: Edit<Setup>) -> Setup {
-  saved = access.change(edit db, tx, id, (edit night) => {
+  saved = access.change(edit db, tx, id, :manage, (edit night) => {
     setup = change.over(Setup.of(night))
     if setup.evening != night.evening { setup.evening.check(tx.now) }
     night.list.set_terms(setup.terms())

@@ -101,14 +101,14 @@ test "a host edits her night, and then deletes it" with test_tabs {
   play(() => {
     hind = joined("hind")
     id = hind.send(Server.nights.create(salmas_night()))
-    tab = hind.open_tab("/nights/{id}/edit")
+    tab = hind.open_tab("/nights/{id}/setup")
     tab.type("Name of size 2", "Khmissa")
     tab.click("Offer size 4")
     tab.click("Save")
     sizes = size_choices.offered(hind.send(Server.nights.setup_of(id)).sizes)
     expect sizes.map(design => Text(design.name)) == ["Khmissa", "Back of the hand"]
 
-    tab.visit("/nights/{id}/edit")
+    tab.visit("/nights/{id}/setup")
     tab.click("Delete the night")
     tab.click("Delete")
     expect tab.address() == "/" and hind.send(Server.nights.mine()).is_empty()

@@ -1,8 +1,29 @@
 // How a saved night may change. `State.rules` holds every mutation to these, so none of them trusts
-// the checks in access.stet. `before` is none for a new night, and `after` for one that's deleted.
+// the checks in access.stet.
 import ./night { Night }
 
-pub fn only_host_sets_up(user_id: Str, before: Night?, after: Night?) -> Bool {
-  (before is not some(old_night) or old_night.host_id == user_id)
-    and (after is not some(new_night) or new_night.host_id == user_id)
+// `before` is none for a new night, and `after` for one that's deleted.
+pub fn only_host_adds_or_deletes(user_id: Str, before: Night?, after: Night?) -> Bool {
+  match (before, after) {
+    (some(old_night), some(new_night)) => new_night.host_id == old_night.host_id
+    (some(night), none) | (none, some(night)) => night.host_id == user_id
+    (none, none) => true
+  }
+}
+
+// One edit of a night that was there before and still is.
+pub data Change { user_id: Text, before: Night, after: Night }
+
+fn Change.is_by_host(self) -> Bool { @before.host_id == @user_id }
+
+// All that anyone else can do to the guest list is add herself.
+pub fn Change.only_host_sets_up(self) -> Bool {
+  @is_by_host()
+    or (@after.party == @before.party
+      and @after.evening == @before.evening
+      and @after.list.terms == @before.list.terms
+      and @after.artist_id == @before.artist_id
+      and @after.invitation_code == @before.invitation_code
+      and (@after.guest_ids == @before.guest_ids
+        or @after.guest_ids == @before.guest_ids + [@user_id]))
 }

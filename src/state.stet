@@ -14,7 +14,10 @@ pub type SavedNight = Private<Night>
 pub data NightIndexes { person: store.Index<Text> }
 
 pub NightIndexes is store.Indexes<Text, SavedNight> {
-  fn add_keys(edit self, _id: Text, saved: SavedNight) { @person.add(saved.owner) }
+  fn add_keys(edit self, _id: Text, saved: SavedNight) {
+    @person.add(saved.owner)
+    for guest_id in saved.read_for_index(@person).guest_ids { @person.add(guest_id) }
+  }
 }
 
 pub type State {
@@ -54,13 +57,30 @@ pub State is saved_state.Stored {
       only_own_name or tx.role >= Role.staff.rank(),
     )
 
-    only_host_sets_up = nights.all_changes(before.nights, (_, old_row, new_row) => {
-      rules.only_host_sets_up(tx.user_id, opened(old_row), opened(new_row))
+    is_by_host = nights.all_changes(before.nights, (_, old_row, new_row) => {
+      rules.only_host_adds_or_deletes(tx.user_id, opened(old_row), opened(new_row))
     })
 
-    kept_setup = tx.keeps_rule("only its host sets up a night", only_host_sets_up)
+    kept_host = tx.keeps_rule("only its host adds or deletes a night", is_by_host)
+    proved require kept_host
+
+    is_set_up_by_host = all_edits(before, after, tx, change => change.only_host_sets_up())
+    kept_setup = tx.keeps_rule("only its host sets up a night", is_set_up_by_host)
     proved require kept_setup
   }
+}
+
+// Tests each night that was edited, and not added or deleted.
+fn all_edits(
+  before: State,
+  after: State,
+  tx: saved_state.Tx,
+  rule: fn(rules.Change) -> Bool,
+) -> Bool {
+  after.nights.all_changes(before.nights, (_, old_row, new_row) => {
+    (some(old_night), some(new_night)) = (opened(old_row), opened(new_row)) else return true
+    rule(rules.Change { user_id: tx.user_id, before: old_night, after: new_night })
+  })
 }
 
 fn opened(row: SavedNight?) -> Night? {

@@ -23,7 +23,15 @@ test "only staff can set someone else's name" {
 
 fn sample_night() -> Night {
   evening = evening_of("2027-03-06", "19:00", "21:00")
-  Night { host_id: "hind", party: Party { bride: "Salma" }, evening, list: SittingList(two_hours) }
+  Night {
+    host_id: "hind",
+    party: Party { bride: "Salma" },
+    evening,
+    list: SittingList(two_hours),
+    invitation_code: "code",
+    guest_ids: ["amal", "badia", "naima"],
+    artist_id: "naima",
+  }
 }
 
 fn may_change(user_id: Str, change: fn(edit Night)) -> Bool {
@@ -32,12 +40,23 @@ fn may_change(user_id: Str, change: fn(edit Night)) -> Bool {
   is_allowed(user_id, current => current.nights.put("1", Private("hind", changed)))
 }
 
-test "only its host sets up a night" {
+test "only its host adds or deletes a night" {
   user_id = each("hind", "amal")
   is_host = user_id == "hind"
-  expect may_change(user_id, night => night.party.place = "The riad") == is_host
   expect is_allowed(user_id, current => current.nights.remove("1")) == is_host
   expect is_allowed(user_id, current => current.nights.put("2", Private("hind", sample_night())))
     == is_host
   expect not may_change(user_id, night => night.host_id = "amal")
+}
+
+test "only its host sets up a night" {
+  user_id = each("hind", "amal", "naima")
+  is_host = user_id == "hind"
+  expect may_change(user_id, night => night.party.place = "The riad") == is_host
+  expect may_change(user_id, night => night.evening.zone_name = "Europe/Paris") == is_host
+  expect may_change(user_id, night => night.artist_id = "badia") == is_host
+  expect may_change(user_id, night => night.invitation_code = "another") == is_host
+  expect may_change(user_id, night => night.guest_ids.push("rim")) == is_host
+  expect may_change(user_id, night => night.guest_ids.retain(id => id != "badia")) == is_host
+  expect may_change("rim", night => night.guest_ids.push("rim"))
 }

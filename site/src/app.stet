@@ -4,7 +4,10 @@ import calls { CallError }
 import site
 import ./layout { Layout }
 import ./account_screen
+import ./guests_screen
 import ./home_screen
+import ./invitation_screen
+import ./night_screen
 import ./setup_screens
 import ./people_screen
 import ./reset_screens

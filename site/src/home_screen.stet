@@ -1,28 +1,54 @@
 // The nights that someone has a part in.
 import locale
+import ../../src/access { NightRole }
 import ../../src/nights { NightCard }
+import ./hand { Hand }
 import ./layout { Shell }
 
 view HomeScreen() at "/" in Shell {
   live cards = await Server.nights.mine()
+  live coming = @cards.filter(card => not card.is_over)
+  live past = @cards.filter(card => card.is_over).reversed()
 
   <header>
     <h1>"Your henna nights"</h1>
     <a class="button primary" href="/new">"Host a night"</a>
   </header>
-  if @cards.is_empty() {
-    <p class="empty">
-      "You have no nights yet. If you've been invited, open the link from your host."
-    </p>
+  if @coming.is_empty() {
+    <div class="empty">
+      <Hand size={:large}/>
+      <p>
+        "You have no nights coming up. If you've been invited to one, open the link from its host."
+      </p>
+    </div>
+  } else {
+    <Cards cards={@coming}/>
   }
+  if not @past.is_empty() {
+    <h2>"Past nights"</h2>
+    <Cards cards={@past}/>
+  }
+}
+
+view Cards(cards: List<NightCard>) {
   <ul class="night-cards">
-    for card in @cards { <Card card={card}/> }
+    for card in cards {
+      <li>
+        <a class="festive" href="/nights/{card.id}" aria-label="{card.party.bride}'s henna night">
+          <div>
+            <p class="eyebrow">{part_in(card.role)}</p>
+            <h3>"{card.party.bride}'s henna night"</h3>
+            <p>{locale.date(card.evening.date, :full)}</p>
+          </div>
+          <Hand size={:grand}/>
+        </a>
+      </li>
+    }
   </ul>
 }
 
-view Card(card: NightCard) {
-  <li class="card">
-    <h3>"{card.party.bride}'s henna night"</h3>
-    <p class="muted">{locale.date(card.evening.date, :full)}</p>
-  </li>
+table part_in(role: NightRole) -> Str {
+  :host   => "You're the host"
+  :artist => "You're the artist"
+  :guest  => "You're a guest"
 }

@@ -7,6 +7,7 @@ import ../../share/size_choices
 import ../../src/nights
 import ../../src/setup { Setup }
 import ./layout { Shell }
+import ./night_layout { NightLayout }
 import ./setup_fields { SetupFields }
 
 view NewNightScreen() at "/new" in Shell {
@@ -22,9 +23,9 @@ view NewNightScreen() at "/new" in Shell {
     edits={edit @draft}
     key={1}
     on.submit={
-      _ = await Server.nights.create(form)
+      id = await Server.nights.create(form)
       form.reset()
-      router.push("/")
+      router.push("/nights/{id}")
     }
   >
     <h1>"Host a henna night"</h1>
@@ -36,7 +37,7 @@ view NewNightScreen() at "/new" in Shell {
   </form>
 }
 
-view EditNightScreen(id: Text) at "/nights/{id}/edit" in Shell {
+view EditNightScreen(id: Text) at "/nights/{id}/setup" in NightLayout {
   live saved = await Server.nights.setup_of(id)
   var draft = Draft.of(@saved)
 
@@ -54,21 +55,19 @@ view EditNightScreen(id: Text) at "/nights/{id}/edit" in Shell {
     router.push("/")
   }
 
-  <title>"Edit the night"</title>
   <form
     class="setup"
     edits={edit @draft}
     key={id}
     on.submit={
       await Server.nights.update(id, form)
-      router.push("/")
+      router.push("/nights/{id}")
     }
   >
-    <h1>"Edit the night"</h1>
     <SetupFields setup={edit @draft}/>
     <footer>
       <button class="primary">"Save"</button>
-      <button type="button" on.click={router.push("/")}>"Cancel"</button>
+      <button type="button" on.click={router.push("/nights/{id}")}>"Cancel"</button>
       <button type="button" class="ghost danger end" on.click={delete()}>"Delete the night"</button>
     </footer>
   </form>

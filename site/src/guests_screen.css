@@ -1,0 +1,1 @@
+.invitation-link { width: 100%; max-width: none; text-overflow: ellipsis }
