@@ -10,13 +10,16 @@ import ./state { State }
 pub type NightRole = host | artist | guest
 
 // `manage` is everything that's for the host alone.
-pub type Action = visit | manage
+pub type Action = visit | reserve | manage
 
 // Returns why someone in this role may not do that, or none if she may.
 table refusal(role: NightRole, action: Action) -> Str? {
-  _     | :visit  => none
-  :host | :manage => none
-  _     | :manage => "Only the host can do that."
+  _       | :visit   => none
+  :host   | :manage  => none
+  :guest  | :reserve => none
+  :host   | :reserve => "As the host, add yourself to the list by name."
+  :artist | :reserve => "The artist can't reserve a turn."
+  _       | :manage  => "Only the host can do that."
 }
 
 // A night, opened for someone who belongs there.

@@ -5,6 +5,7 @@ import ./account { joined, signed_in }
 import ./main { play }
 import ./nights { salmas_night }
 import ./people { invited }
+import ./turns
 import ./invitations
 import ./guests
 
@@ -56,6 +57,7 @@ fn set_up_users(name: Str) -> Customer {
   guest.send(
     Server.invitations.accept(night_id, user.send(Server.guests.list(night_id)).invitation_code)
   )
+  guest.send(Server.turns.reserve(night_id, :large))
   Customer {
     people: [user, guest],
     staff: [copy admin, copy clerk],  // They may see every user's data.

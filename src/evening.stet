@@ -36,7 +36,7 @@ pub fn Evening.check(self, now: Moment) {
   }
 }
 
-fn Evening.clocks(self) -> zone.Zone {
+pub fn Evening.clocks(self) -> zone.Zone {
   tzdata.load(@zone_name) else panic("the zone was checked before it was saved")
 }
 

@@ -10,6 +10,7 @@ import ./night { Night, Party }
 import ./setup { Setup }
 import ./sitting_list { SittingList }
 import ./state { State }
+import ./turns { GuestPage }
 
 // What everyone who has a part in a night may see of it.
 pub data NightCard {
@@ -41,6 +42,11 @@ export query mine(user: User, db: State, now: Now) -> List<NightCard> {
 
 export query one(user: User, db: State, now: Now, id: Text) -> NightCard {
   card_for(db, access.seat(db, user, id, :visit), now)
+}
+
+export query page(user: User, db: State, id: Text) -> GuestPage? {
+  seat = access.seat(db, user, id, :visit)
+  if seat.role is :guest { turns.page_for(seat.night, user.id) } else { none }
 }
 
 export mutation create(edit db: State, edit tx: Tx, setup: Setup) -> Text {

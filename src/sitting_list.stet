@@ -19,6 +19,11 @@ pub fn Terms.guest_minutes(self) -> Int {
 
 pub fn Terms.offers(self, size: DesignSize) -> Bool { @designs.any(design => design.size == size) }
 
+// What asking for this size means, now that the host may have stopped offering it.
+pub fn Terms.design_for(self, size: DesignSize) -> Design {
+  trimming.largest_up_to(@designs, size.rank())
+}
+
 // `turns` is in the order that they sit, and `done` has the numbers of those that have been sat.
 pub type SittingList {
   pub readonly terms: Terms,

@@ -3,7 +3,7 @@ import ./trimming { three_designs }
 // This leaves the guests an hour, for designs of 10, 15 and 30 minutes.
 pub const two_hours = Terms { artist_minutes: 120, bride_minutes: 60, designs: three_designs }
 
-fn list_asking(sizes: [DesignSize]) -> SittingList {
+pub fn list_asking(sizes: [DesignSize]) -> SittingList {
   var list = SittingList(two_hours)
   for i, size in sizes { list.reserve(:account("guest {i + 1}"), size) }
   list

@@ -35,7 +35,7 @@ pub fn fit(turns: [Turn], designs: Designs, done: Set<Int>, room: Int) -> List<T
 
 fn is_done(turn: Turn, done: Set<Int>) -> Bool { done.has(turn.request.number) }
 
-fn largest_up_to(designs: Designs, rank: Int) -> Design {
+pub fn largest_up_to(designs: Designs, rank: Int) -> Design {
   require designs[0].size.rank() <= rank
   claim designs.has(result) and result.size.rank() <= rank
   claim every design in designs {

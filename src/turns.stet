@@ -1,0 +1,79 @@
+// A guest's own turn: what she sees of the list, and how she reserves.
+import calls
+import server/backend { Tx }
+import ../share/designs { Design, DesignSize }
+import ./access
+import ./evening { Evening }
+import ./night { Night }
+import ./sitting_list { SittingList }
+import ./state { State }
+import ./timetable { Span }
+
+// `place` counts the guests from 1.
+pub data OwnTurn { design: Design, asked: Design, span: Span, place: Int }
+
+// `would_get` is what she'd have if she chose this design now, or none if she'd be refused.
+pub data Offer { design: Design, would_get: Design? }
+
+pub data GuestPage { turn: OwnTurn?, offers: List<Offer>, turn_count: Int }
+
+pub fn page_for(night: Night, user_id: Str) -> GuestPage {
+  offers = night.list.terms.designs.map(design => Offer {
+    design,
+    would_get: outcome_of_choosing(night.list, user_id, design.size),
+  })
+
+  GuestPage {
+    turn: own_turn(night.list, night.evening, user_id),
+    offers,
+    turn_count: night.list.turns.size,
+  }
+}
+
+pub fn own_turn(list: SittingList, evening: Evening, user_id: Str) -> OwnTurn? {
+  at = try list.turns.find_where(turn => turn.request.sitter == :account(user_id))
+  turn = list.turns[at]
+  OwnTurn {
+    design: turn.design,
+    asked: list.terms.design_for(turn.request.asked),
+    span: timetable.spans(list, evening)[at + 1],
+    place: at + 1,
+  }
+}
+
+// Tries the choice on a copy of the list, so that the answer can't differ from the real one.
+fn outcome_of_choosing(list: SittingList, user_id: Str, size: DesignSize) -> Design? {
+  var trial = copy list
+  match list.turn_of(user_id) {
+    some(turn) => trial.ask_for(turn.request.number, size) catch _ { return none }
+    none => trial.reserve(:account(user_id), size) catch _ { return none }
+  }
+
+  trial.turn_of(user_id)?.design
+}
+
+export mutation reserve(edit db: State, edit tx: Tx, id: Text, size: DesignSize) {
+  access.change(
+    edit db,
+    tx,
+    id,
+    :reserve,
+    (edit night) => night.list.reserve(:account(tx.user_id), size),
+  )
+}
+
+export mutation ask_for(edit db: State, edit tx: Tx, id: Text, size: DesignSize) {
+  access.change(edit db, tx, id, :reserve, (edit night) => {
+    night.list.ask_for(own_number(night.list, tx.user_id), size)
+  })
+}
+
+export mutation give_up(edit db: State, edit tx: Tx, id: Text) {
+  access.change(edit db, tx, id, :reserve, (edit night) => {
+    night.list.remove(own_number(night.list, tx.user_id))
+  })
+}
+
+fn own_number(list: SittingList, user_id: Str) -> Int {
+  list.turn_of(user_id)?.request.number else fail calls.invalid("You no longer have a turn.")
+}
