@@ -1,6 +1,7 @@
 // How a saved night may change. `State.rules` holds every mutation to these, so none of them trusts
 // the checks in access.stet.
 import ./night { Night }
+import ./turn { Request }
 
 // `before` is none for a new night, and `after` for one that's deleted.
 pub fn only_host_adds_or_deletes(user_id: Str, before: Night?, after: Night?) -> Bool {
@@ -26,4 +27,29 @@ pub fn Change.only_host_sets_up(self) -> Bool {
       and @after.invitation_code == @before.invitation_code
       and (@after.guest_ids == @before.guest_ids
         or @after.guest_ids == @before.guest_ids + [@user_id]))
+}
+
+// Until a guest has reserved, the host is still entering it.
+pub fn Change.bride_keeps_her_time(self) -> Bool {
+  @after.list.terms.bride_minutes >= @before.list.terms.bride_minutes
+    or @before.list.turns.is_empty()
+}
+
+pub fn Change.guests_ask_for_themselves(self) -> Bool {
+  earlier = @before.list.requests()
+  @after.list.requests().all(request => @speaks_for(request) or earlier.has(request))
+}
+
+// Other guests' designs may grow or shrink, but what they asked for stays on the list.
+pub fn Change.guests_leave_others_alone(self) -> Bool {
+  later = @after.list.requests()
+  @is_by_host()
+    or @before.list.requests().all(request => @speaks_for(request) or later.has(request))
+}
+
+fn Change.speaks_for(self, request: Request) -> Bool {
+  match request.sitter {
+    :account(user_id) => user_id == @user_id
+    :by_name(_) => @is_by_host()
+  }
 }

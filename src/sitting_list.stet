@@ -5,7 +5,7 @@ import calls
 import server/store
 import ../share/designs { Design, DesignSize, Designs, Minutes }
 import ./trimming { least_minutes }
-import ./turn { Request, Sitter, Turn, total_minutes }
+import ./turn { Request, Sitter, Turn, requests_of, total_minutes }
 
 // What the host has entered.
 pub data Terms { artist_minutes: Minutes, bride_minutes: Minutes, designs: Designs }
@@ -66,6 +66,8 @@ pub fn SittingList.new(take terms: Terms) -> SittingList {
   SittingList { terms }
 }
 
+pub fn SittingList.requests(self) -> List<Request> { requests_of(@turns) }
+
 pub fn SittingList.turn_of(self, user_id: Str) -> Turn? {
   @turns.first_where(turn => turn.request.sitter == :account(user_id))
 }
@@ -77,14 +79,12 @@ pub fn SittingList.reserve(edit self, sitter: Sitter, asked: DesignSize) {
   spec has_turn = sitter is :account(_) and any turn in old @turns { turn.request.sitter == sitter }
   spec smallest_fit = (old self).could_fit_one_more()
   claim succeeds == (@terms.offers(asked) and not has_turn and smallest_fit)
-  claim never panics except [next_number]
   claim if succeeds {
-    @is_trimmed_fairly() and @turns.size == (old @turns).size + 1
+    @requests() == old @requests() + [Request { number: @last_number, sitter, asked }]
   }
 
-  claim if succeeds {
-    @turns.last()?.request == Request { number: old @last_number + 1, sitter, asked }
-  }
+  claim if succeeds { @is_trimmed_fairly() }
+  claim never panics except [next_number]
 
   @check_offered(asked)
   if sitter is :account(user_id) and @turn_of(user_id) is not none {
@@ -99,6 +99,11 @@ pub fn SittingList.reserve(edit self, sitter: Sitter, asked: DesignSize) {
 
 // She keeps her number, and so her place among the reservations.
 pub fn SittingList.ask_for(edit self, number: Int, asked: DesignSize) {
+  claim if succeeds {
+    @requests()
+      == (old @requests()).map(it => if it.number == number { Request { ..it, asked } } else { it })
+  }
+
   claim if succeeds { @is_trimmed_fairly() }
   claim never panics
 
@@ -109,19 +114,25 @@ pub fn SittingList.ask_for(edit self, number: Int, asked: DesignSize) {
 }
 
 pub fn SittingList.remove(edit self, number: Int) {
+  claim every request in old @requests() { request.number == number or @requests().has(request) }
+  claim every request in @requests() { (old @requests()).has(request) }
+  claim if succeeds {
+    every request in @requests() { request.number != number }
+  }
+
   claim succeeds
     == (not @done.has(number) and any turn in old @turns { turn.request.number == number })
   claim if succeeds { @is_trimmed_fairly() }
   claim never panics
 
-  var turns = copy @turns
-  _ = turns.remove(@still_to_sit(number))
-  @turns = @fitted(turns)
+  _ = @still_to_sit(number)
+  @turns = @fitted(@turns.filter(turn => turn.request.number != number))
 }
 
 // ## The host's changes
 
 pub fn SittingList.set_terms(edit self, take terms: Terms) {
+  claim @requests() == old @requests()
   claim if succeeds and @terms != old @terms { @is_trimmed_fairly() }
   claim never panics
 

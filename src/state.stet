@@ -67,6 +67,18 @@ pub State is saved_state.Stored {
     is_set_up_by_host = all_edits(before, after, tx, change => change.only_host_sets_up())
     kept_setup = tx.keeps_rule("only its host sets up a night", is_set_up_by_host)
     proved require kept_setup
+
+    is_bride_kept = all_edits(before, after, tx, change => change.bride_keeps_her_time())
+    kept_bride = tx.keeps_rule("the bride's sitting is never shortened", is_bride_kept)
+    proved require kept_bride
+
+    is_own_request = all_edits(before, after, tx, change => change.guests_ask_for_themselves())
+    kept_requests = tx.keeps_rule("nobody asks in a guest's name", is_own_request)
+    proved require kept_requests
+
+    are_others_kept = all_edits(before, after, tx, change => change.guests_leave_others_alone())
+    kept_others = tx.keeps_rule("a guest changes no reservation but her own", are_others_kept)
+    proved require kept_others
   }
 }
 

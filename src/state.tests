@@ -1,12 +1,13 @@
 // These tests break each rule in `State.rules` on purpose. The mutations never do, so nothing else
 // would notice if a rule were weakened or removed.
+import calls { CallError }
 import ./evening { evening_of }
 import ./night { Party }
-import ./sitting_list { SittingList, two_hours }
+import ./sitting_list { SittingList, Terms, two_hours }
 
 // Returns whether the rules let `user_id` make this edit, starting from a State in which Hind hosts
 // a night.
-fn is_allowed(user_id: Str, role: Int = 0, make_edit: fn(edit State)) -> Bool {
+fn is_allowed(user_id: Str, role: Int = 0, make_edit: fn(edit State) fails CallError) -> Bool {
   var before = State {}
   before.nights.insert("1", Private("hind", sample_night()))
   var after = copy before, tx = saved_state.fake_tx(user_id, Moment.epoch(), role)
@@ -21,20 +22,22 @@ test "only staff can set someone else's name" {
   expect is_allowed("bo", Role.staff.rank(), current => current.names.put("ann", "Ann"))
 }
 
+// Naima is the artist, and Amal has turn 1. Badia has joined, and has no turn.
 fn sample_night() -> Night {
-  evening = evening_of("2027-03-06", "19:00", "21:00")
+  var list = SittingList(two_hours)
+  list.reserve(:account("amal"), :medium)
   Night {
     host_id: "hind",
     party: Party { bride: "Salma" },
-    evening,
-    list: SittingList(two_hours),
+    evening: evening_of("2027-03-06", "19:00", "21:00"),
+    list,
     invitation_code: "code",
     guest_ids: ["amal", "badia", "naima"],
     artist_id: "naima",
   }
 }
 
-fn may_change(user_id: Str, change: fn(edit Night)) -> Bool {
+fn may_change<E>(user_id: Str, change: fn(edit Night) fails E) -> Bool {
   var changed = sample_night()
   change(edit changed)
   is_allowed(user_id, current => current.nights.put("1", Private("hind", changed)))
@@ -59,4 +62,25 @@ test "only its host sets up a night" {
   expect may_change(user_id, night => night.guest_ids.push("rim")) == is_host
   expect may_change(user_id, night => night.guest_ids.retain(id => id != "badia")) == is_host
   expect may_change("rim", night => night.guest_ids.push("rim"))
+}
+
+test "the bride's sitting is never shortened, even by the host" {
+  expect may_change("hind", night => night.list =
+    SittingList(Terms { ..two_hours, bride_minutes: 61 }))
+  expect not may_change("hind", night => night.list =
+    SittingList(Terms { ..two_hours, bride_minutes: 59 }))
+}
+
+test "nobody asks in a guest's name, not even the host" {
+  user_id = each("hind", "amal", "badia", "naima")
+  expect may_change(user_id, night => night.list.ask_for(1, :large)) == (user_id == "amal")
+  expect may_change(user_id, night => night.list.reserve(:account("badia"), :small))
+    == (user_id == "badia")
+  expect may_change(user_id, night => night.list.reserve(:by_name("Zhor"), :small))
+    == (user_id == "hind")
+}
+
+test "a guest changes no reservation but her own" {
+  user_id = each("hind", "amal", "badia", "naima")
+  expect may_change(user_id, night => night.list.remove(1)) == (user_id is "hind" | "amal")
 }

@@ -20,3 +20,5 @@ pub fn Turn.wanted(self) -> Int {
 }
 
 pub fn total_minutes(turns: [Turn]) -> Int { turns.sum(turn => turn.design.minutes) }
+
+pub fn requests_of(turns: [Turn]) -> List<Request> { turns.map(turn => turn.request) }

@@ -64,7 +64,9 @@ export mutation reserve(edit db: State, edit tx: Tx, id: Text, size: DesignSize)
 
 export mutation ask_for(edit db: State, edit tx: Tx, id: Text, size: DesignSize) {
   access.change(edit db, tx, id, :reserve, (edit night) => {
+    spec earlier = night.list.requests()
     night.list.ask_for(own_number(night.list, tx.user_id), size)
+    prove night.list.requests().all(it => it.sitter == :account(tx.user_id) or earlier.has(it))
   })
 }
 
@@ -75,5 +77,11 @@ export mutation give_up(edit db: State, edit tx: Tx, id: Text) {
 }
 
 fn own_number(list: SittingList, user_id: Str) -> Int {
+  claim if succeeds {
+    every request in list.requests() {
+      request.number != result or request.sitter == :account(user_id)
+    }
+  }
+
   list.turn_of(user_id)?.request.number else fail calls.invalid("You no longer have a turn.")
 }

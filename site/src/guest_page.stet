@@ -22,6 +22,7 @@ pub view GuestView(id: Text, page: GuestPage) {
   }
 }
 
+// allow(unchecked-edit): the one field is her own choice, and she can see what she's sending.
 view DesignPicker(id: Text, offers: List<Offer>, saved: DesignSize?) {
   action give_up() {
     skip if running

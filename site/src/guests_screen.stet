@@ -24,7 +24,8 @@ view GuestsScreen(id: Text) at "/nights/{id}/guests" in NightLayout {
 }
 
 view InvitationLink(id: Text, code: Text) {
-  var origin = window.location.origin
+  var origin = ""
+  task find_origin { @origin = window.location.origin }
   live link = "{@origin}/join/{id}/{code}"
 
   action copy_link() {
