@@ -46,3 +46,8 @@ h1, h2, h3 { font-family: var(--font-heading); letter-spacing: 0; overflow-wrap:
 .sign-in-again > .row { order: -1 }
 .sign-in-again::backdrop { background: var(--background) }
 fieldset[name=code] { display: contents }
+
+@media print {
+  .screen-only, [role=tablist], .shell > header { display: none }
+  .festive { color: inherit; background: none; --gold: currentColor }
+}

@@ -10,20 +10,24 @@ import ./state { State }
 pub type NightRole = host | artist | guest
 
 // `manage` is everything that's for the host alone.
-pub type Action = visit | reserve | manage
+pub type Action = visit | see_order | reserve | manage
 
 // Returns why someone in this role may not do that, or none if she may.
 table refusal(role: NightRole, action: Action) -> Str? {
-  _       | :visit   => none
-  :host   | :manage  => none
-  :guest  | :reserve => none
-  :host   | :reserve => "As the host, add yourself to the list by name."
-  :artist | :reserve => "The artist can't reserve a turn."
-  _       | :manage  => "Only the host can do that."
+  _       | :visit     => none
+  :host   | :manage    => none
+  :guest  | :see_order => "Only the host and the artist see the whole order."
+  _       | :see_order => none
+  :guest  | :reserve   => none
+  :host   | :reserve   => "As the host, add yourself to the list by name."
+  :artist | :reserve   => "The artist can't reserve a turn."
+  _       | :manage    => "Only the host can do that."
 }
 
 // A night, opened for someone who belongs there.
 pub data Seat { night_id: Text, night: Night, role: NightRole }
+
+pub fn Seat.may(self, action: Action) -> Bool { refusal(@role, action) is none }
 
 // Returns none if there's no such night, or if the user has no part in it.
 pub fn seat_at(db: State, user_id: Str, night_id: Str) -> Seat? {

@@ -7,6 +7,7 @@ import ./access { NightRole, Seat }
 import ./account
 import ./evening { Evening }
 import ./night { Night, Party }
+import ./order { Order }
 import ./setup { Setup }
 import ./sitting_list { SittingList }
 import ./state { State }
@@ -44,9 +45,12 @@ export query one(user: User, db: State, now: Now, id: Text) -> NightCard {
   card_for(db, access.seat(db, user, id, :visit), now)
 }
 
-export query page(user: User, db: State, id: Text) -> GuestPage? {
+pub type NightPage = whole(order: Order, may_manage: Bool) | own(GuestPage)
+
+export query page(user: User, db: State, id: Text) -> NightPage {
   seat = access.seat(db, user, id, :visit)
-  if seat.role is :guest { turns.page_for(seat.night, user.id) } else { none }
+  if not seat.may(:see_order) { return :own(turns.page_for(seat.night, user.id)) }
+  :whole(order.of(db, seat.night), seat.may(:manage))
 }
 
 export mutation create(edit db: State, edit tx: Tx, setup: Setup) -> Text {

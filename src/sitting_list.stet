@@ -24,6 +24,9 @@ pub fn Terms.design_for(self, size: DesignSize) -> Design {
   trimming.largest_up_to(@designs, size.rank())
 }
 
+// Turns are numbered from 1, which leaves this for the bride's sitting.
+pub const bride_number = 0
+
 // `turns` is in the order that they sit, and `done` has the numbers of those that have been sat.
 pub type SittingList {
   pub readonly terms: Terms,
@@ -70,6 +73,16 @@ pub fn SittingList.requests(self) -> List<Request> { requests_of(@turns) }
 
 pub fn SittingList.turn_of(self, user_id: Str) -> Turn? {
   @turns.first_where(turn => turn.request.sitter == :account(user_id))
+}
+
+// How many more guests could be fitted in, if everyone had the smallest design.
+pub fn SittingList.places_left(self) -> Int {
+  claim (result > 0) == @could_fit_one_more()
+
+  smallest = @terms.designs[0].minutes
+  least =
+    @turns.sum(turn => if @done.has(turn.request.number) { turn.design.minutes } else { smallest })
+  (@terms.guest_minutes() - least) / smallest
 }
 
 // ## Reserving

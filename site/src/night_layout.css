@@ -10,4 +10,5 @@
 .facts li { display: flex; align-items: center; gap: 0.45rem; margin: 0; overflow-wrap: anywhere }
 .facts :global(svg) { flex: none; color: var(--gold) }
 .note { font-style: italic; white-space: pre-line; overflow-wrap: anywhere; opacity: 0.9 }
+@media print { .banner { padding: 0; --hand-width: 0 } }
 .night-body { display: grid; grid-template-columns: minmax(0, 1fr); gap: 1.5rem }

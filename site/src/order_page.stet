@@ -1,0 +1,36 @@
+// The whole evening, for the host and the artist.
+import icons { Icon }
+import ../../src/order { Order }
+import ./order_table { OrderTable }
+import ./timeline { Timeline }
+
+pub view OrderView(id: Text, order: Order, is_host: Bool) {
+  live guests = order.sittings.filter_map(sitting => sitting.guest)
+
+  <section class="card stack" aria-label="The evening at a glance">
+    <dl class="stats">
+      <div><dt>"Guests"</dt><dd>"{@guests.size}"</dd></div>
+      <div>
+        <dt>"Stepped down"</dt><dd>"{@guests.count(guest => guest.design != guest.asked)}"</dd>
+      </div>
+      <div><dt>"Minutes spare"</dt><dd>"{order.spare_minutes}"</dd></div>
+      <div><dt>"Turns left"</dt><dd>"{order.places_left}"</dd></div>
+    </dl>
+    <Timeline order={order}/>
+  </section>
+  <section class="stack">
+    <header class="row">
+      <h2>"The order"</h2>
+      <div class="row end screen-only">
+        <button class="ghost" on.click={Window.print()}><Icon name={icons.printer}/>"Print"</button>
+      </div>
+    </header>
+    <OrderTable order={order}/>
+    if @guests.is_empty() {
+      <p class="empty">
+        "No guest has reserved yet. "
+        if is_host { <a href="/nights/{id}/guests">"Send the invitation"</a> }
+      </p>
+    }
+  </section>
+}

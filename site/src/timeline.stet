@@ -1,0 +1,35 @@
+// The artist's time as a bar, with a stretch for each sitting.
+import locale
+import ../../src/order { Order, Sitting }
+
+pub view Timeline(order: Order) {
+  <div
+    class="timeline"
+    role="img"
+    aria-label="How the artist's time is shared. The table below has each sitting."
+  >
+    for sitting in order.sittings {
+      <div
+        class="stretch {shade(sitting)}"
+        style.flex-grow="{sitting.minutes}"
+        title="{sitting.name}, {locale.time(sitting.span.starts)}"
+      >
+        if sitting.guest is none { <bdi>{sitting.name}</bdi> }
+      </div>
+    }
+    if order.spare_minutes > 0 {
+      <div class="stretch spare" style.flex-grow="{order.spare_minutes}"></div>
+    }
+  </div>
+  <ul class="legend">
+    <li><span class="bride"></span>"The bride"</li>
+    for design in order.designs {
+      <li><span class="size-{design.size.name}"></span>"{design.name}, {design.minutes} min"</li>
+    }
+    <li><span class="spare"></span>"Spare"</li>
+  </ul>
+}
+
+fn shade(sitting: Sitting) -> HtmlName {
+  if sitting.guest is some(guest) { "size-{guest.design.size.name}" } else { "bride" }
+}
