@@ -78,6 +78,10 @@ pub fn change<E>(
   make_change: fn(edit Night) fails E,
 ) -> ignorable Night {
   var changed = seat_for(db, tx.user_id, night_id, action).night
+  if action is :reserve and changed.stage(tx.now) is not :open {
+    fail calls.forbidden("The list is final, so only the host can change it. Ask her.")
+  }
+
   make_change(edit changed)
   db.nights.put(night_id, Private(changed.host_id, changed))
   changed

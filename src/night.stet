@@ -21,4 +21,14 @@ pub data Night {
   invitation_code: Text,
   guest_ids: List<Text> = [],
   artist_id: Text? = none,
+  is_final: Bool = false,
+}
+
+// The list is final in every stage but the first, whether or not the host has said so.
+pub type Stage = open | final | begun | over
+
+pub fn Night.stage(self, now: Moment) -> Stage {
+  if now >= @evening.end() { return :over }
+  if now >= @evening.start() or not @list.done.is_empty() { return :begun }
+  if @is_final { :final } else { :open }
 }

@@ -6,12 +6,12 @@ import server/backend { Now, Tx, User }
 import ./access { NightRole, Seat }
 import ./account
 import ./evening { Evening }
-import ./night { Night, Party }
+import ./night { Night, Party, Stage }
 import ./order { Order }
 import ./setup { Setup }
 import ./sitting_list { SittingList }
 import ./state { State }
-import ./turns { GuestPage }
+import ./turns { GuestPage, OwnTurn }
 
 // What everyone who has a part in a night may see of it.
 pub data NightCard {
@@ -20,37 +20,39 @@ pub data NightCard {
   host: Text,
   party: Party,
   evening: Evening,
-  is_over: Bool,
+  stage: Stage,
+  own_turn: OwnTurn?,
 }
 
-fn card_for(db: State, seat: Seat, now: Moment) -> NightCard {
-  Night { host_id, party, evening, .. } = seat.night
+fn card_for(db: State, user: User, seat: Seat, now: Moment) -> NightCard {
+  Night { host_id, party, evening, list, .. } = seat.night
   NightCard {
     id: seat.night_id,
     role: seat.role,
     host: account.name_of(db, host_id),
     party,
     evening,
-    is_over: evening.end() <= now,
+    stage: seat.night.stage(now),
+    own_turn: turns.own_turn(list, evening, user.id),
   }
 }
 
 // The soonest night comes first.
 export query mine(user: User, db: State, now: Now) -> List<NightCard> {
   seats = access.seats(db, user).sorted_by(seat => seat.night.evening.start())
-  seats.map(seat => card_for(db, seat, now))
+  seats.map(seat => card_for(db, user, seat, now))
 }
 
 export query one(user: User, db: State, now: Now, id: Text) -> NightCard {
-  card_for(db, access.seat(db, user, id, :visit), now)
+  card_for(db, user, access.seat(db, user, id, :visit), now)
 }
 
 pub type NightPage = whole(order: Order, may_manage: Bool) | own(GuestPage)
 
-export query page(user: User, db: State, id: Text) -> NightPage {
+export query page(user: User, db: State, now: Now, id: Text) -> NightPage {
   seat = access.seat(db, user, id, :visit)
-  if not seat.may(:see_order) { return :own(turns.page_for(seat.night, user.id)) }
-  :whole(order.of(db, seat.night), seat.may(:manage))
+  if not seat.may(:see_order) { return :own(turns.page_for(seat.night, user.id, now)) }
+  :whole(order.of(db, seat.night, now), seat.may(:manage))
 }
 
 export mutation create(edit db: State, edit tx: Tx, setup: Setup) -> Text {

@@ -2,7 +2,7 @@
 import fields
 import ../share/designs { Design }
 import ./account
-import ./night { Night }
+import ./night { Night, Stage }
 import ./sitting_list { SittingList }
 import ./state { State }
 import ./timetable { Span }
@@ -18,13 +18,14 @@ pub Sitting is fields.Fields
 
 // `places_left` is how many more guests could be fitted in, by trimming everyone.
 pub data Order {
+  stage: Stage,
   sittings: List<Sitting>,
   designs: List<Design>,
   spare_minutes: Int,
   places_left: Int,
 }
 
-pub fn of(db: State, night: Night) -> Order {
+pub fn of(db: State, night: Night, now: Moment) -> Order {
   list = night.list
   spans = timetable.spans(list, night.evening)
   var sittings: List<Sitting> = [
@@ -39,6 +40,7 @@ pub fn of(db: State, night: Night) -> Order {
   for at, turn in list.turns { sittings.push(guest_sitting(db, list, turn, spans[at + 1])) }
 
   Order {
+    stage: night.stage(now),
     sittings,
     designs: list.terms.designs,
     spare_minutes: list.terms.guest_minutes() - total_minutes(list.turns),

@@ -4,6 +4,7 @@ import server/http
 import ./account
 import ./account_mail
 import ./guests
+import ./hosting
 import ./invitations
 import ./nights
 import ./people
@@ -22,6 +23,7 @@ pub fn config() -> http.Config {
 pub fn add(edit router: backend.Router) {
   account.add_routes(edit router)
   guests.add_routes(edit router)
+  hosting.add_routes(edit router)
   invitations.add_routes(edit router)
   nights.add_routes(edit router)
   people.add_routes(edit router)

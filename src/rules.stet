@@ -13,7 +13,7 @@ pub fn only_host_adds_or_deletes(user_id: Str, before: Night?, after: Night?) ->
 }
 
 // One edit of a night that was there before and still is.
-pub data Change { user_id: Text, before: Night, after: Night }
+pub data Change { user_id: Text, now: Moment, before: Night, after: Night }
 
 fn Change.is_by_host(self) -> Bool { @before.host_id == @user_id }
 
@@ -23,10 +23,17 @@ pub fn Change.only_host_sets_up(self) -> Bool {
     or (@after.party == @before.party
       and @after.evening == @before.evening
       and @after.list.terms == @before.list.terms
+      and @after.is_final == @before.is_final
       and @after.artist_id == @before.artist_id
       and @after.invitation_code == @before.invitation_code
       and (@after.guest_ids == @before.guest_ids
         or @after.guest_ids == @before.guest_ids + [@user_id]))
+}
+
+// The turns hold everyone's request, design and place in the order.
+pub fn Change.only_host_changes_final_list(self) -> Bool {
+  is_final = @before.is_final or @now >= @before.evening.start()
+  not is_final or @is_by_host() or @after.list.turns == @before.list.turns
 }
 
 // Until a guest has reserved, the host is still entering it.

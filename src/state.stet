@@ -68,6 +68,10 @@ pub State is saved_state.Stored {
     kept_setup = tx.keeps_rule("only its host sets up a night", is_set_up_by_host)
     proved require kept_setup
 
+    is_final_kept = all_edits(before, after, tx, change => change.only_host_changes_final_list())
+    kept_final = tx.keeps_rule("only the host changes a final list", is_final_kept)
+    proved require kept_final
+
     is_bride_kept = all_edits(before, after, tx, change => change.bride_keeps_her_time())
     kept_bride = tx.keeps_rule("the bride's sitting is never shortened", is_bride_kept)
     proved require kept_bride
@@ -91,7 +95,7 @@ fn all_edits(
 ) -> Bool {
   after.nights.all_changes(before.nights, (_, old_row, new_row) => {
     (some(old_night), some(new_night)) = (opened(old_row), opened(new_row)) else return true
-    rule(rules.Change { user_id: tx.user_id, before: old_night, after: new_night })
+    rule(rules.Change { user_id: tx.user_id, now: tx.now, before: old_night, after: new_night })
   })
 }
 

@@ -7,9 +7,14 @@ import ./sitting_list { SittingList, Terms, two_hours }
 
 // Returns whether the rules let `user_id` make this edit, starting from a State in which Hind hosts
 // a night.
-fn is_allowed(user_id: Str, role: Int = 0, make_edit: fn(edit State) fails CallError) -> Bool {
+fn is_allowed(
+  user_id: Str,
+  role: Int = 0,
+  saved: Night? = none,
+  make_edit: fn(edit State) fails CallError,
+) -> Bool {
   var before = State {}
-  before.nights.insert("1", Private("hind", sample_night()))
+  before.nights.insert("1", Private("hind", saved else sample_night()))
   var after = copy before, tx = saved_state.fake_tx(user_id, Moment.epoch(), role)
   make_edit(edit after)
   saved_state.run_rules(before, after, edit tx)
@@ -57,6 +62,7 @@ test "only its host sets up a night" {
   is_host = user_id == "hind"
   expect may_change(user_id, night => night.party.place = "The riad") == is_host
   expect may_change(user_id, night => night.evening.zone_name = "Europe/Paris") == is_host
+  expect may_change(user_id, night => night.is_final = true) == is_host
   expect may_change(user_id, night => night.artist_id = "badia") == is_host
   expect may_change(user_id, night => night.invitation_code = "another") == is_host
   expect may_change(user_id, night => night.guest_ids.push("rim")) == is_host
@@ -83,4 +89,21 @@ test "nobody asks in a guest's name, not even the host" {
 test "a guest changes no reservation but her own" {
   user_id = each("hind", "amal", "badia", "naima")
   expect may_change(user_id, night => night.list.remove(1)) == (user_id is "hind" | "amal")
+}
+
+test "only the host changes a final list" {
+  var night = sample_night()
+  if each(true, false) {
+    night.is_final = true
+  } else {
+    night.evening = evening_of("1970-01-01", "00:00", "02:00")
+  }
+
+  var changed = copy night
+  changed.list.remove(1)
+
+  user_id = each("hind", "amal")
+  is_kept =
+    is_allowed(user_id, saved: night, current => current.nights.put("1", Private("hind", changed)))
+  expect is_kept == (user_id == "hind")
 }

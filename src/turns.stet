@@ -4,7 +4,7 @@ import server/backend { Tx }
 import ../share/designs { Design, DesignSize }
 import ./access
 import ./evening { Evening }
-import ./night { Night }
+import ./night { Night, Stage }
 import ./sitting_list { SittingList }
 import ./state { State }
 import ./timetable { Span }
@@ -15,15 +15,16 @@ pub data OwnTurn { design: Design, asked: Design, span: Span, place: Int }
 // `would_get` is what she'd have if she chose this design now, or none if she'd be refused.
 pub data Offer { design: Design, would_get: Design? }
 
-pub data GuestPage { turn: OwnTurn?, offers: List<Offer>, turn_count: Int }
+pub data GuestPage { stage: Stage, turn: OwnTurn?, offers: List<Offer>, turn_count: Int }
 
-pub fn page_for(night: Night, user_id: Str) -> GuestPage {
+pub fn page_for(night: Night, user_id: Str, now: Moment) -> GuestPage {
   offers = night.list.terms.designs.map(design => Offer {
     design,
     would_get: outcome_of_choosing(night.list, user_id, design.size),
   })
 
   GuestPage {
+    stage: night.stage(now),
     turn: own_turn(night.list, night.evening, user_id),
     offers,
     turn_count: night.list.turns.size,

@@ -3,11 +3,17 @@ import widgets/dialog
 import ../../share/designs { DesignSize }
 import ../../src/turns { GuestPage, Offer }
 import ./hand { Hand }
+import ./stage_notice { StageNotice }
 import ./ticket { Ticket }
 
 pub view GuestView(id: Text, page: GuestPage) {
   if page.turn is some(turn) { <Ticket turn={turn} turn_count={page.turn_count}/> }
-  if page.offers.all(offer => offer.would_get is none) {
+  <StageNotice stage={page.stage}/>
+  if page.stage is not :open {
+    if page.turn is none and page.stage is not :over {
+      <p class="empty">"You don't have a turn. If you'd like one, ask the host to add you."</p>
+    }
+  } else if page.offers.all(offer => offer.would_get is none) {
     <p class="alert warning">
       "The evening is full, even with everyone at the smallest design. If someone gives up her turn, you can reserve it here."
     </p>

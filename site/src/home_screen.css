@@ -11,3 +11,4 @@
 .night-cards a:hover { box-shadow: 0 0 0 2px var(--gold) }
 .night-cards a > div { display: grid; flex: 1; gap: 0.4rem }
 .night-cards h3 { font-size: 1.5rem }
+.own-turn { font-weight: 600; color: var(--gold) }

@@ -7,8 +7,8 @@ import ./layout { Shell }
 
 view HomeScreen() at "/" in Shell {
   live cards = await Server.nights.mine()
-  live coming = @cards.filter(card => not card.is_over)
-  live past = @cards.filter(card => card.is_over).reversed()
+  live coming = @cards.filter(card => card.stage is not :over)
+  live past = @cards.filter(card => card.stage is :over).reversed()
 
   <header>
     <h1>"Your henna nights"</h1>
@@ -39,6 +39,13 @@ view Cards(cards: List<NightCard>) {
             <p class="eyebrow">{part_in(card.role)}</p>
             <h3>"{card.party.bride}'s henna night"</h3>
             <p>{locale.date(card.evening.date, :full)}</p>
+            if card.own_turn is some(turn) {
+              <p class="own-turn">
+                "Your turn: {locale.time(turn.span.starts)}, {turn.design.name}"
+              </p>
+            } else if card.role is :guest and card.stage is :open {
+              <p class="own-turn">"You haven't reserved a turn yet"</p>
+            }
           </div>
           <Hand size={:grand}/>
         </a>

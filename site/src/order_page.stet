@@ -2,11 +2,15 @@
 import icons { Icon }
 import ../../src/order { Order }
 import ./order_table { OrderTable }
+import ./stage_notice { StageButton, StageNotice }
 import ./timeline { Timeline }
 
 pub view OrderView(id: Text, order: Order, is_host: Bool) {
   live guests = order.sittings.filter_map(sitting => sitting.guest)
 
+  <StageNotice stage={order.stage}>
+    if is_host { <StageButton id={id} order={order}/> }
+  </StageNotice>
   <section class="card stack" aria-label="The evening at a glance">
     <dl class="stats">
       <div><dt>"Guests"</dt><dd>"{@guests.size}"</dd></div>
