@@ -1,13 +1,14 @@
 import server/access_test { Customer }
-import server/scenarios { anonymous }
+import server/scenarios { TestClient, anonymous }
 import server/two_worlds
 import ./account { joined, signed_in }
 import ./main { play }
 import ./nights { salmas_night }
 import ./people { invited }
-import ./turns
-import ./invitations
-import ./guests
+import ./turns { guest_asking }
+import ./invitations { Hosted }
+import ./guests { artist_for }
+import ./hosting { finalize }
 
 // This fails if a user can see or change what's another's, or use what's only for staff. It finds
 // each export by itself, and lets off only what's listed here.
@@ -50,19 +51,27 @@ fn set_up_users(name: Str) -> Customer {
   expect signed_out.post("/_calls/sign_out", "").status() == 204
   ((clerk, _), (leaver, leaver_id)) =
     (invited("clerk-{name}", :staff), invited("left-{name}", :staff))
-  var setup = salmas_night()
-  setup.party.bride = "{name}-bride"
-  night_id = user.send(Server.nights.create(setup))
-  guest = joined("guest-{name}")
-  guest.send(
-    Server.invitations.accept(night_id, user.send(Server.guests.list(night_id)).invitation_code)
-  )
-  guest.send(Server.turns.reserve(night_id, :large))
+  (guest, artist) = fill_night(user, name)
   Customer {
-    people: [user, guest],
+    people: [user, artist, guest],
     staff: [copy admin, copy clerk],  // They may see every user's data.
     staff_only: ["/_calls/people/*"],
     refused: [(signed_out, "/_calls/account/my_name"), (clerk, only_for_admins)],
     leavers: [(leaver, admin.new_call(Server.people.set_disabled(leaver_id, true)))],
   }
+}
+
+// Gives a host a night that each export can work on, and returns a guest there and the artist.
+fn fill_night(host: TestClient, name: Str) -> (TestClient, TestClient) {
+  var setup = salmas_night()
+  setup.party.bride = "{name}-bride"
+  for edit size in setup.sizes { size.is_offered = true }
+  night = Hosted { host, id: host.send(Server.nights.create(setup)) }
+  guest = guest_asking(night, "guest-{name}", :grand)
+  host.send(Server.hosting.add_by_name(night.id, "{name}-aunt", :small))
+  host.send(Server.hosting.move_turn(night.id, 2, 1))
+  artist = artist_for(night, "artist-{name}")
+  finalize(night)
+  host.send(Server.hosting.reopen(night.id))
+  (guest, artist)
 }

@@ -1,7 +1,9 @@
 // What only the host can do to the list. None of it is stopped by the list being final.
 import calls { Seen }
 import server/backend { Tx }
+import ../share/designs { DesignSize }
 import ./access
+import ./night { PersonName }
 import ./order { Sitting }
 import ./state { State }
 
@@ -22,4 +24,34 @@ export mutation reopen(edit db: State, edit tx: Tx, id: Text) {
 
     night.is_final = false
   })
+}
+
+// For someone who has no account, or who asks once the list is final.
+export mutation add_by_name(
+  edit db: State,
+  edit tx: Tx,
+  id: Text,
+  name: PersonName,
+  size: DesignSize,
+) {
+  access.change(edit db, tx, id, :manage, (edit night) => night.list.reserve(:by_name(name), size))
+}
+
+// The host speaks for a guest whom she added, and can only limit one who reserved for herself.
+export mutation set_size(edit db: State, edit tx: Tx, id: Text, number: Int, size: DesignSize) {
+  access.change(edit db, tx, id, :manage, (edit night) => {
+    match night.list.turn_numbered(number).request.sitter {
+      :by_name(_) => night.list.ask_for(number, size)
+      :account(_) => night.list.limit_to(number, size)
+    }
+  })
+}
+
+// A number is never used again, so a screen that's behind can't remove the wrong guest.
+export mutation remove_turn(edit db: State, edit tx: Tx, id: Text, number: Int) {
+  access.change(edit db, tx, id, :manage, (edit night) => night.list.remove(number))
+}
+
+export mutation move_turn(edit db: State, edit tx: Tx, id: Text, number: Int, before: Int?) {
+  access.change(edit db, tx, id, :manage, (edit night) => night.list.move(number, before))
 }

@@ -1,9 +1,10 @@
-import test_tabs { css }
+import test_tabs { BrowserTab, css }
 import server/scenarios { becomes_true, wait }
-import ./guests { artist_for }
+import ./account { signed_in }
+import ./guests { artist_for, guest_id }
 import ./invitations { Hosted, hosted_night }
 import ./main { play }
-import ./order { Order }
+import ./order { Order, busy_night, rows }
 import ./turns { guest_asking, ticket }
 import ./nights
 
@@ -102,5 +103,118 @@ test "the list becomes final as the evening begins, and the night is then filed 
     wait(2h)
     tab.show()
     expect becomes_true(5s, () => tab.is_visible("Past nights"))
+  })
+}
+
+// ## Changing the list, which she can do even once it's final
+
+fn final_night() -> (Hosted, BrowserTab) {
+  night = busy_night()
+  finalize(night)
+  (night, night.host.open_tab("/nights/{night.id}"))
+}
+
+test "the host adds a guest by name, and may give her any size" with test_tabs {
+  play(() => {
+    (_, tab) = final_night()
+    tab.click("Add a guest")
+    tab.type("Her name", "Lalla Zhor")
+    tab.click("Add her")
+    expect rows(tab)[1..]
+      == ["8:00 PM Amal 15", "8:15 PM Badia 10", "8:25 PM Dounia 15", "8:40 PM Lalla Zhor 10"]
+
+    tab.click("Change Lalla Zhor's turn")
+    tab.click("Full hand")
+    expect rows(tab)[4] == "8:40 PM Lalla Zhor 15"
+  })
+}
+
+test "the host limits a guest's size and lifts that, but can't go above what was asked"
+    with test_tabs {
+  play(() => {
+    (night, tab) = final_night()
+    amal = signed_in("Amal").open_tab("/nights/{night.id}")
+    tab.click("Change Amal's turn")
+    tab.click("Back of the hand")
+    expect rows(tab)[1..] == ["8:00 PM Amal 15", "8:15 PM Badia 10", "8:25 PM Dounia 30"]
+    expect tab.texts(css(".design small")) == ["Asked for “Full hand”, limited by the host"]
+    expect becomes_true(
+      5s,
+      () => ticket(amal)[3]
+        == "15 min. You asked for “Full hand”, and the host has set a smaller size.",
+    )
+
+    tab.click("Change Amal's turn")
+    tab.click("Full hand")
+    expect rows(tab)[1] == "8:00 PM Amal 30"
+
+    tab.click("Change Badia's turn")
+    expect tab.texts(css("[role=menuitemradio]")) == ["Small motif"]
+    expect night.host.send(Server.hosting.set_size(night.id, 2, :medium)) fails e
+      and e.message == "That's more than she asked for."
+  })
+}
+
+test "the host takes a turn off the list, and the time goes to those who were trimmed"
+    with test_tabs {
+  play(() => {
+    (night, tab) = final_night()
+    tab.click("Change Badia's turn")
+    tab.click("Take off the list")
+    tab.click("Take her off")
+    expect rows(tab)[1..] == ["8:00 PM Amal 30", "8:30 PM Dounia 30"]
+    expect night.host.send(Server.hosting.remove_turn(night.id, 2)) fails e
+      and e.message == "That turn is no longer on the list."
+  })
+}
+
+test "moving a guest changes her time, and not who is trimmed" with test_tabs {
+  play(() => {
+    (night, tab) = final_night()
+    tab.click("Reorder")
+    tab.press_in(css("dialog li:last-child button"), "space")
+    for key in ["up", "up", "space"] { tab.press(key) }
+    tab.click("Done")
+    expect rows(tab)[1..] == ["8:00 PM Dounia 15", "8:15 PM Amal 30", "8:45 PM Badia 10"]
+
+    night.host.send(Server.hosting.set_size(night.id, 2, :small))
+    night.host.send(Server.hosting.move_turn(night.id, 3, 2))
+    expect order_of(night).sittings.map(sitting => sitting.minutes) == [60, 30, 15, 10]
+    night.host.send(Server.hosting.move_turn(night.id, 1, none))
+    expect order_of(night).sittings.map(sitting => sitting.number) == [0, 3, 2, 1]
+  })
+}
+
+test "removing someone from the night takes her turn, and a guest with a turn can't be the artist" {
+  play(() => {
+    night = busy_night()
+    badia_id = guest_id(night, "Badia")
+    expect night.host.send(Server.guests.name_artist(night.id, badia_id)) fails e
+      and e.message.contains("has a turn")
+    night.host.send(Server.guests.remove(night.id, badia_id))
+    expect order_of(night).sittings.map(sitting => sitting.minutes) == [60, 30, 30]
+  })
+}
+
+test "the artist has none of the host's buttons, and the server refuses her and the guests"
+    with test_tabs {
+  play(() => {
+    (night, hosts_tab) = final_night()
+    naima = artist_for(night)
+    tab = naima.open_tab("/nights/{night.id}")
+    for label in ["Add a guest", "Reorder", "Change Amal's turn", "Reopen the list", "Set-up"] {
+      expect hosts_tab.is_visible(label) and not tab.is_visible(label)
+    }
+
+    for person in [naima, signed_in("Amal")] {
+      for call in [
+        Server.hosting.add_by_name(night.id, "Rim", :small),
+        Server.hosting.set_size(night.id, 1, :small),
+        Server.hosting.remove_turn(night.id, 1),
+        Server.hosting.move_turn(night.id, 1, none),
+      ] {
+        expect person.send(call) fails e and e.message == "Only the host can do that."
+      }
+    }
   })
 }

@@ -3,16 +3,20 @@ import fields
 import ../share/designs { Design }
 import ./account
 import ./night { Night, Stage }
-import ./sitting_list { SittingList }
+import ./sitting_list { Allotment, SittingList }
 import ./state { State }
 import ./timetable { Span }
 import ./turn { Turn, total_minutes }
 
-// `asked` is what she'd have if there were time, and `design` is what she's getting.
-pub data GuestDesign { design: Design, asked: Design, is_by_name: Bool }
-
-// The bride's has no `guest`.
-pub data Sitting { key number: Int, name: Text, span: Span, minutes: Int, guest: GuestDesign? }
+// The bride's is the one with no `henna`.
+pub data Sitting {
+  key number: Int,
+  name: Text,
+  span: Span,
+  minutes: Int,
+  henna: Allotment?,
+  is_by_name: Bool = false,
+}
 
 pub Sitting is fields.Fields
 
@@ -34,7 +38,7 @@ pub fn of(db: State, night: Night, now: Moment) -> Order {
       name: night.party.bride,
       span: spans[0],
       minutes: list.terms.bride_minutes,
-      guest: none,
+      henna: none,
     },
   ]
   for at, turn in list.turns { sittings.push(guest_sitting(db, list, turn, spans[at + 1])) }
@@ -57,10 +61,7 @@ fn guest_sitting(db: State, list: SittingList, turn: Turn, span: Span) -> Sittin
     },
     span,
     minutes: turn.design.minutes,
-    guest: GuestDesign {
-      design: turn.design,
-      asked: list.terms.design_for(turn.request.asked),
-      is_by_name: turn.request.sitter is :by_name(_),
-    },
+    henna: list.allotment(turn),
+    is_by_name: turn.request.sitter is :by_name(_),
   }
 }

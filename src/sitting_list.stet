@@ -85,6 +85,20 @@ pub fn SittingList.places_left(self) -> Int {
   (@terms.guest_minutes() - least) / smallest
 }
 
+// `asked` is the guest's own choice, `allowed` is that within the host's limit, and `design` is
+// what there's time for.
+pub data Allotment { asked: Design, allowed: Design, design: Design }
+
+pub fn SittingList.allotment(self, turn: Turn) -> Allotment {
+  Allotment {
+    asked: @terms.design_for(turn.request.asked),
+    allowed: trimming.largest_up_to(@terms.designs, turn.wanted()),
+    design: turn.design,
+  }
+}
+
+pub fn SittingList.turn_numbered(self, number: Int) -> Turn { @turns[@position_of(number)] }
+
 // ## Reserving
 
 // Adds a turn at the end, with the latest number.
@@ -157,6 +171,35 @@ pub fn SittingList.set_terms(edit self, take terms: Terms) {
   )
 
   self = SittingList { ..self, terms, turns }
+}
+
+// Holds a guest to this size. Choosing the one that she asked for lifts the limit.
+pub fn SittingList.limit_to(edit self, number: Int, size: DesignSize) {
+  claim @requests() == old @requests()
+  claim if succeeds { @is_trimmed_fairly() }
+  claim never panics
+
+  @check_offered(size)
+  at = @still_to_sit(number)
+  asked = @terms.design_for(@turns[at].request.asked).size
+  if size.rank() > asked.rank() { fail calls.invalid("That's more than she asked for.") }
+
+  var turns = copy @turns
+  turns[at].limit = if size == asked { :grand } else { size }
+  @turns = @fitted(turns)
+}
+
+// Seats a guest just ahead of the turn numbered `before`, or else last. Nobody's design changes.
+pub fn SittingList.move(edit self, number: Int, before: Int?) {
+  claim is_permutation(@turns, old @turns)
+
+  if before == number { return }
+  from = @position_of(number)
+  to = if before is some(next) { @position_of(next) } else { @turns.size }
+  var turns = copy @turns
+  turn = turns.remove(from)
+  turns.insert(if to > from { to - 1 } else { to }, turn)
+  @turns = turns
 }
 
 fn check_bride_fits(terms: Terms) {

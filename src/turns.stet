@@ -5,12 +5,12 @@ import ../share/designs { Design, DesignSize }
 import ./access
 import ./evening { Evening }
 import ./night { Night, Stage }
-import ./sitting_list { SittingList }
+import ./sitting_list { Allotment, SittingList }
 import ./state { State }
 import ./timetable { Span }
 
 // `place` counts the guests from 1.
-pub data OwnTurn { design: Design, asked: Design, span: Span, place: Int }
+pub data OwnTurn { henna: Allotment, span: Span, place: Int }
 
 // `would_get` is what she'd have if she chose this design now, or none if she'd be refused.
 pub data Offer { design: Design, would_get: Design? }
@@ -35,8 +35,7 @@ pub fn own_turn(list: SittingList, evening: Evening, user_id: Str) -> OwnTurn? {
   at = try list.turns.find_where(turn => turn.request.sitter == :account(user_id))
   turn = list.turns[at]
   OwnTurn {
-    design: turn.design,
-    asked: list.terms.design_for(turn.request.asked),
+    henna: list.allotment(turn),
     span: timetable.spans(list, evening)[at + 1],
     place: at + 1,
   }

@@ -20,10 +20,10 @@ pub view GuestView(id: Text, page: GuestPage) {
   } else {
     // The picker starts over whenever what's saved changes, as it may from another device.
     <DesignPicker
-      key={page.turn?.asked.size}
+      key={page.turn?.henna.asked.size}
       id={id}
       offers={page.offers}
-      saved={page.turn?.asked.size}
+      saved={page.turn?.henna.asked.size}
     />
   }
 }

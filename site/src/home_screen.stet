@@ -41,7 +41,7 @@ view Cards(cards: List<NightCard>) {
             <p>{locale.date(card.evening.date, :full)}</p>
             if card.own_turn is some(turn) {
               <p class="own-turn">
-                "Your turn: {locale.time(turn.span.starts)}, {turn.design.name}"
+                "Your turn: {locale.time(turn.span.starts)}, {turn.henna.design.name}"
               </p>
             } else if card.role is :guest and card.stage is :open {
               <p class="own-turn">"You haven't reserved a turn yet"</p>

@@ -1,12 +1,13 @@
 // The whole evening, for the host and the artist.
 import icons { Icon }
 import ../../src/order { Order }
+import ./host_tools { HostButtons }
 import ./order_table { OrderTable }
 import ./stage_notice { StageButton, StageNotice }
 import ./timeline { Timeline }
 
 pub view OrderView(id: Text, order: Order, is_host: Bool) {
-  live guests = order.sittings.filter_map(sitting => sitting.guest)
+  live guests = order.sittings.filter_map(sitting => sitting.henna)
 
   <StageNotice stage={order.stage}>
     if is_host { <StageButton id={id} order={order}/> }
@@ -15,7 +16,7 @@ pub view OrderView(id: Text, order: Order, is_host: Bool) {
     <dl class="stats">
       <div><dt>"Guests"</dt><dd>"{@guests.size}"</dd></div>
       <div>
-        <dt>"Stepped down"</dt><dd>"{@guests.count(guest => guest.design != guest.asked)}"</dd>
+        <dt>"Stepped down"</dt><dd>"{@guests.count(henna => henna.design != henna.asked)}"</dd>
       </div>
       <div><dt>"Minutes spare"</dt><dd>"{order.spare_minutes}"</dd></div>
       <div><dt>"Turns left"</dt><dd>"{order.places_left}"</dd></div>
@@ -27,9 +28,10 @@ pub view OrderView(id: Text, order: Order, is_host: Bool) {
       <h2>"The order"</h2>
       <div class="row end screen-only">
         <button class="ghost" on.click={Window.print()}><Icon name={icons.printer}/>"Print"</button>
+        if is_host { <HostButtons id={id} order={order}/> }
       </div>
     </header>
-    <OrderTable order={order}/>
+    <OrderTable id={id} order={order} is_host={is_host}/>
     if @guests.is_empty() {
       <p class="empty">
         "No guest has reserved yet. "

@@ -33,6 +33,7 @@ pub view StageButton(id: Text, order: Order) {
   action make_final() {
     skip if running
 
+    // allow(unchecked-edit): she watches the list fill, and this is what it was when she pressed.
     seen = Seen.of(order.sittings)
     detail = "Guests will no longer be able to reserve, change or give up a turn. You'll still be able to change the list."
     if await dialog.confirm("Make the list final?", detail: detail, accept: "Make it final") {

@@ -1,11 +1,12 @@
 // A guest's current time and design.
 import locale
+import ../../src/sitting_list { Allotment }
 import ../../src/turns { OwnTurn }
 import ./hand { Hand }
 
 pub view Ticket(turn: OwnTurn, turn_count: Int) {
   <section class="card ticket" aria-label="Your turn" aria-live="polite">
-    <Hand size={turn.design.size}/>
+    <Hand size={turn.henna.design.size}/>
     <dl>
       <div>
         <dt class="eyebrow">"Your time"</dt>
@@ -16,14 +17,21 @@ pub view Ticket(turn: OwnTurn, turn_count: Int) {
       </div>
       <div>
         <dt class="eyebrow">"Your design"</dt>
-        <dd class="headline" dir="auto">{turn.design.name}</dd>
-        <dd class="muted">{why_this_design(turn)}</dd>
+        <dd class="headline" dir="auto">{turn.henna.design.name}</dd>
+        <dd class="muted">{why_this_design(turn.henna)}</dd>
       </div>
     </dl>
   </section>
 }
 
-fn why_this_design(turn: OwnTurn) -> Text {
-  if turn.design == turn.asked { return "{turn.design.minutes} min, just as you asked." }
-  "{turn.design.minutes} min. You asked for “{turn.asked.name}”, and it was trimmed so that everyone gets a turn."
+fn why_this_design(henna: Allotment) -> Text {
+  Allotment { asked, allowed, design } = henna
+  if design == asked { return "{design.minutes} min, just as you asked." }
+  reason = if design == allowed {
+    "the host has set a smaller size"
+  } else {
+    "it was trimmed so that everyone gets a turn"
+  }
+
+  "{design.minutes} min. You asked for “{asked.name}”, and {reason}."
 }

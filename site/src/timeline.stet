@@ -14,7 +14,7 @@ pub view Timeline(order: Order) {
         style.flex-grow="{sitting.minutes}"
         title="{sitting.name}, {locale.time(sitting.span.starts)}"
       >
-        if sitting.guest is none { <bdi>{sitting.name}</bdi> }
+        if sitting.henna is none { <bdi>{sitting.name}</bdi> }
       </div>
     }
     if order.spare_minutes > 0 {
@@ -31,5 +31,5 @@ pub view Timeline(order: Order) {
 }
 
 fn shade(sitting: Sitting) -> HtmlName {
-  if sitting.guest is some(guest) { "size-{guest.design.size.name}" } else { "bride" }
+  if sitting.henna is some(henna) { "size-{henna.design.size.name}" } else { "bride" }
 }

@@ -1,0 +1,1 @@
+.menu-heading { display: block; padding: 0.35rem 0.6rem }

@@ -1,0 +1,139 @@
+// The host's ways to change the list.
+import icons { Icon }
+import locale
+import extra/sortable { Sortable }
+import widgets/dialog
+import widgets/menus
+import ../../share/designs { Design }
+import ../../src/hosting
+import ../../src/order { Order, Sitting }
+import ../../src/sitting_list { Allotment }
+import ./layout { Field }
+
+pub view HostButtons(id: Text, order: Order) {
+  var is_adding = false
+  var is_reordering = false
+  live guests = order.sittings.filter(sitting => sitting.henna is not none)
+
+  if @guests.size > 1 {
+    <button class="ghost" on.click={@is_reordering = true}>
+      <Icon name={icons.arrow_up_down}/>"Reorder"
+    </button>
+  }
+  <button on.click={@is_adding = true}><Icon name={icons.plus}/>"Add a guest"</button>
+  if @is_adding {
+    <AddDialog id={id} designs={order.designs} on.close={@is_adding = false}/>
+  }
+  if @is_reordering {
+    <ReorderDialog id={id} saved={@guests} on.close={@is_reordering = false}/>
+  }
+}
+
+view AddDialog(id: Text, designs: List<Design>, on.close) {
+  <dialog.Dialog aria-label="Add a guest by name" on.close={on.close()}>
+    <form
+      on.submit={
+        await Server.hosting.add_by_name(id, form)
+        form.reset()
+        on.close()
+      }
+    >
+      <hgroup>
+        <h2>"Add a guest by name"</h2>
+        <p>
+          "She needs no account. She counts as the latest reservation, and others' designs may step down to make room."
+        </p>
+      </hgroup>
+      <Field label="Her name" name="name" required autofocus autocomplete="off" dir="auto"/>
+      <label>
+        "The largest design she'd like"
+        <select name="size">
+          for design in designs {
+            <option value={design.size.name}>"{design.name}, {design.minutes} min"</option>
+          }
+        </select>
+      </label>
+      <footer>
+        <button class="primary">"Add her"</button>
+        <button type="button" on.click={on.close()}>"Cancel"</button>
+      </footer>
+    </form>
+  </dialog.Dialog>
+}
+
+view ReorderDialog(id: Text, saved: List<Sitting>, on.close) {
+  // A move shows at once, and goes back if it isn't saved.
+  live shown = with_moves(
+    saved,
+    Server.hosting.move_turn.pending.map(call => (call.args.number, call.args.before)),
+  )
+
+  <dialog.Dialog aria-label="Change the order" on.close={on.close()}>
+    <div class="stack">
+      <hgroup>
+        <h2>"Change the order"</h2>
+        <p>"Drag a guest to her new place. The bride stays first, and nobody's design changes."</p>
+      </hgroup>
+      <Sortable
+        items={@shown}
+        id={sitting => sitting.number}
+        name={sitting => sitting.name}
+        label="Guests, in order"
+        on.move={Server.hosting.move_turn(id, value.id, value.before)}
+      >
+        view row(sitting) {
+          <bdi>{sitting.name}</bdi>
+          <span class="muted end">{locale.time(sitting.span.starts)}</span>
+        }
+      </Sortable>
+      <button class="primary end" on.click={on.close()}>"Done"</button>
+    </div>
+  </dialog.Dialog>
+}
+
+fn with_moves(take sittings: List<Sitting>, moves: [(Int, Int?)]) -> List<Sitting> {
+  for (number, before) in moves {
+    from = sittings.find_where(sitting => sitting.number == number) else continue
+    moved = sittings.remove(from)
+    sittings.insert(
+      sittings.find_where(sitting => sitting.number == before) else sittings.size,
+      moved,
+    )
+  }
+
+  sittings
+}
+
+pub view TurnMenu(id: Text, sitting: Sitting, henna: Allotment, designs: List<Design>) {
+  live choices =
+    designs.filter(design => sitting.is_by_name or design.size.rank() <= henna.asked.size.rank())
+
+  action take_off() {
+    skip if running
+
+    is_sure = await dialog.confirm(
+      "Take {sitting.name} off the list?",
+      detail: "Those after her will sit earlier, and some designs may grow back.",
+      accept: "Take her off",
+      is_destructive: true,
+    )
+    if is_sure { await Server.hosting.remove_turn(id, sitting.number) }
+  }
+
+  <menus.Menu class="ghost icon screen-only" aria-label="Change {sitting.name}'s turn">
+    view label() { <Icon name={icons.ellipsis}/> }
+    <div role="group" aria-label="Her largest size">
+      <small class="menu-heading muted" aria-hidden="true">"Her largest size"</small>
+      for design in @choices {
+        <menus.RadioItem
+          checked={design == henna.allowed}
+          on.click={await Server.hosting.set_size(id, sitting.number, design.size)}
+        >
+          {design.name}
+        </menus.RadioItem>
+      }
+    </div>
+    <hr/>
+    <menus.MenuItem class="danger" on.click={take_off()}>"Take off the list"</menus.MenuItem>
+  </menus.Menu>
+}
