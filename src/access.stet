@@ -10,7 +10,7 @@ import ./state { State }
 pub type NightRole = host | artist | guest
 
 // `manage` is everything that's for the host alone.
-pub type Action = visit | see_order | reserve | manage
+pub type Action = visit | see_order | reserve | tick_off | manage
 
 // Returns why someone in this role may not do that, or none if she may.
 table refusal(role: NightRole, action: Action) -> Str? {
@@ -18,6 +18,8 @@ table refusal(role: NightRole, action: Action) -> Str? {
   :host   | :manage    => none
   :guest  | :see_order => "Only the host and the artist see the whole order."
   _       | :see_order => none
+  :guest  | :tick_off  => "Only the host and the artist can tick off a sitting."
+  _       | :tick_off  => none
   :guest  | :reserve   => none
   :host   | :reserve   => "As the host, add yourself to the list by name."
   :artist | :reserve   => "The artist can't reserve a turn."

@@ -9,6 +9,7 @@ import ./turns { guest_asking }
 import ./invitations { Hosted }
 import ./guests { artist_for }
 import ./hosting { finalize }
+import ./order
 
 // This fails if a user can see or change what's another's, or use what's only for staff. It finds
 // each export by itself, and lets off only what's listed here.
@@ -72,6 +73,7 @@ fn fill_night(host: TestClient, name: Str) -> (TestClient, TestClient) {
   host.send(Server.hosting.move_turn(night.id, 2, 1))
   artist = artist_for(night, "artist-{name}")
   finalize(night)
+  for is_done in [true, false] { artist.send(Server.order.set_done(night.id, 1, is_done)) }
   host.send(Server.hosting.reopen(night.id))
   (guest, artist)
 }

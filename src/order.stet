@@ -1,6 +1,9 @@
 // The whole order of sittings, as the host and the artist see it.
+import calls
 import fields
+import server/backend { Tx }
 import ../share/designs { Design }
+import ./access
 import ./account
 import ./night { Night, Stage }
 import ./sitting_list { Allotment, SittingList }
@@ -15,6 +18,7 @@ pub data Sitting {
   span: Span,
   minutes: Int,
   henna: Allotment?,
+  is_done: Bool,
   is_by_name: Bool = false,
 }
 
@@ -39,6 +43,7 @@ pub fn of(db: State, night: Night, now: Moment) -> Order {
       span: spans[0],
       minutes: list.terms.bride_minutes,
       henna: none,
+      is_done: list.done.has(sitting_list.bride_number),
     },
   ]
   for at, turn in list.turns { sittings.push(guest_sitting(db, list, turn, spans[at + 1])) }
@@ -62,6 +67,18 @@ fn guest_sitting(db: State, list: SittingList, turn: Turn, span: Span) -> Sittin
     span,
     minutes: turn.design.minutes,
     henna: list.allotment(turn),
+    is_done: list.done.has(turn.request.number),
     is_by_name: turn.request.sitter is :by_name(_),
   }
+}
+
+// A tick fixes that guest's design, so it waits until the list is final.
+export mutation set_done(edit db: State, edit tx: Tx, id: Text, number: Int, is_done: Bool) {
+  access.change(edit db, tx, id, :tick_off, (edit night) => {
+    if night.stage(tx.now) is :open {
+      fail calls.invalid("Sittings can be ticked off once the list is final.")
+    }
+
+    night.list.set_done(number, is_done)
+  })
 }

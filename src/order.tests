@@ -1,6 +1,8 @@
 import test_tabs { BrowserTab, css }
-import server/scenarios { becomes_true }
+import server/scenarios { becomes_true, wait }
+import ./account { signed_in }
 import ./guests { artist_for }
+import ./hosting { finalize, order_of }
 import ./invitations { Hosted, hosted_night }
 import ./main { play }
 import ./turns { guest_asking }
@@ -75,5 +77,79 @@ test "a guest isn't sent anyone else's name" {
     page = Server.nights.page(night.id)
     expect night.host.post_call(page).contains("Badia")
     expect not guest_asking(night, "Rim", :small).post_call(page).contains("Badia")
+  })
+}
+
+// ## On the night
+
+test "the artist ticks off the sittings, and a guest sees her turn come" with test_tabs {
+  play(() => {
+    night = busy_night()
+    finalize(night)
+    artist = artist_for(night).open_tab("/nights/{night.id}")
+    badia = signed_in("Badia").open_tab("/nights/{night.id}")
+    planned = rows(artist)
+
+    artist.click("Salma is done")
+    expect artist.texts(css(".now :is(h2, .about p)"))
+      == ["Sitting now", "Amal", "Full hand, 8:00 PM to 8:30 PM", "Next is Badia, at 8:30 PM."]
+    expect becomes_true(5s, () => badia.is_visible("You're next."))
+    for expected in [
+      "It's your turn. The artist is ready for you.",
+      "Your henna is done. Let it dry!",
+    ] {
+      wait(1s)
+      artist.click("Finish this sitting")
+      expect becomes_true(5s, () => badia.is_visible(expected))
+    }
+
+    artist.click("Dounia is done")
+    expect artist.is_visible("Everyone has had her turn") and rows(artist) == planned
+    for name in ["Salma", "Amal", "Badia"] { artist.click("{name} is done") }
+    expect becomes_true(5s, () => badia.is_visible("There are 2 sittings before yours."))
+  })
+}
+
+test "a late guest only takes time from those who are still to sit" {
+  play(() => {
+    night = busy_night()
+    finalize(night)
+    night.host.send(Server.order.set_done(night.id, 1, true))
+    night.host.send(Server.hosting.add_by_name(night.id, "Rim", :large))
+    expect order_of(night).sittings.map(sitting => sitting.minutes) == [60, 30, 10, 10, 10]
+    expect order_of(night).places_left == 0
+    expect night.host.send(Server.hosting.add_by_name(night.id, "Zhor", :small)) fails e
+      and e.message.contains("The evening is full")
+  })
+}
+
+test "what has been sat can't be taken back by removing, resizing or reopening" {
+  play(() => {
+    night = busy_night()
+    (host, id) = (night.host, night.id)
+    finalize(night)
+    host.send(Server.order.set_done(id, 1, true))
+    for call in [Server.hosting.remove_turn(id, 1), Server.hosting.set_size(id, 1, :small)] {
+      expect host.send(call) fails e and e.message == "That sitting has already been done."
+    }
+
+    expect host.send(Server.hosting.reopen(id)) fails e and e.message.contains("has begun")
+    saved = host.send(Server.nights.setup_of(id))
+    var edited = copy saved
+    edited.sizes[3].minutes = 20
+    expect host.send(Server.nights.update(id, calls.Edit.of(saved, edited))) fails e
+      and e.message == "The sizes can't change once a guest has sat."
+  })
+}
+
+test "a guest can't tick off a sitting, and nobody can while the list is open" {
+  play(() => {
+    night = busy_night()
+    ticking = Server.order.set_done(night.id, 1, true)
+    expect night.host.send(ticking) fails e and e.message.contains("once the list is final")
+    finalize(night)
+    expect signed_in("Amal").send(ticking) fails e and e.kind is :forbidden
+    expect night.host.send(Server.order.set_done(night.id, 4, true)) fails e
+      and e.message.contains("no longer on the list")
   })
 }

@@ -7,6 +7,7 @@ import ./guests
 import ./hosting
 import ./invitations
 import ./nights
+import ./order
 import ./people
 import ./reset
 import ./state { database }
@@ -26,6 +27,7 @@ pub fn add(edit router: backend.Router) {
   hosting.add_routes(edit router)
   invitations.add_routes(edit router)
   nights.add_routes(edit router)
+  order.add_routes(edit router)
   people.add_routes(edit router)
   reset.add_routes(edit router)
   turns.add_routes(edit router)

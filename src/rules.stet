@@ -32,8 +32,12 @@ pub fn Change.only_host_sets_up(self) -> Bool {
 
 // The turns hold everyone's request, design and place in the order.
 pub fn Change.only_host_changes_final_list(self) -> Bool {
-  is_final = @before.is_final or @now >= @before.evening.start()
+  is_final = @before.is_final or @now >= @before.evening.start() or not @before.list.done.is_empty()
   not is_final or @is_by_host() or @after.list.turns == @before.list.turns
+}
+
+pub fn Change.only_host_or_artist_ticks(self) -> Bool {
+  @is_by_host() or @before.artist_id == @user_id or @after.list.done == @before.list.done
 }
 
 // Until a guest has reserved, the host is still entering it.

@@ -227,6 +227,21 @@ fn SittingList.check_promises_kept(self, terms: Terms) {
   }
 }
 
+// ## On the night
+
+pub fn SittingList.set_done(edit self, number: Int, is_done: Bool) {
+  claim identical(@turns, old @turns) and identical(@terms, old @terms)
+
+  if number != bride_number { _ = @position_of(number) }
+  if is_done { @done.add(number) } else { _ = @done.swap_remove(number) }
+}
+
+// How many sittings ahead of this position are still to be done, counting the bride's.
+pub fn SittingList.waiting_before(self, position: Size) -> Int {
+  guests = @turns[..position].count(turn => not @done.has(turn.request.number))
+  if @done.has(bride_number) { guests } else { guests + 1 }
+}
+
 // ## Helpers
 
 fn next_number(last: Int) -> Int { last.checked_add(1) else panic("the numbers have run out") }

@@ -83,6 +83,10 @@ pub State is saved_state.Stored {
     are_others_kept = all_edits(before, after, tx, change => change.guests_leave_others_alone())
     kept_others = tx.keeps_rule("a guest changes no reservation but her own", are_others_kept)
     proved require kept_others
+
+    are_ticks_theirs = all_edits(before, after, tx, change => change.only_host_or_artist_ticks())
+    kept_ticks = tx.keeps_rule("only the host and the artist tick off sittings", are_ticks_theirs)
+    proved require kept_ticks
   }
 }
 

@@ -107,3 +107,8 @@ test "only the host changes a final list" {
     is_allowed(user_id, saved: night, current => current.nights.put("1", Private("hind", changed)))
   expect is_kept == (user_id == "hind")
 }
+
+test "only the host and the artist tick off sittings" {
+  user_id = each("hind", "amal", "naima")
+  expect may_change(user_id, night => night.list.set_done(1, true)) == (user_id != "amal")
+}

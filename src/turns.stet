@@ -10,7 +10,7 @@ import ./state { State }
 import ./timetable { Span }
 
 // `place` counts the guests from 1.
-pub data OwnTurn { henna: Allotment, span: Span, place: Int }
+pub data OwnTurn { henna: Allotment, span: Span, place: Int, waiting_before: Int, is_done: Bool }
 
 // `would_get` is what she'd have if she chose this design now, or none if she'd be refused.
 pub data Offer { design: Design, would_get: Design? }
@@ -38,6 +38,8 @@ pub fn own_turn(list: SittingList, evening: Evening, user_id: Str) -> OwnTurn? {
     henna: list.allotment(turn),
     span: timetable.spans(list, evening)[at + 1],
     place: at + 1,
+    waiting_before: list.waiting_before(at),
+    is_done: list.done.has(turn.request.number),
   }
 }
 

@@ -4,9 +4,10 @@ import ../../share/designs { DesignSize }
 import ../../src/turns { GuestPage, Offer }
 import ./hand { Hand }
 import ./stage_notice { StageNotice }
-import ./ticket { Ticket }
+import ./ticket { Progress, Ticket }
 
 pub view GuestView(id: Text, page: GuestPage) {
+  if page.turn is some(turn) and page.stage is :begun { <Progress turn={turn}/> }
   if page.turn is some(turn) { <Ticket turn={turn} turn_count={page.turn_count}/> }
   <StageNotice stage={page.stage}/>
   if page.stage is not :open {

@@ -2,6 +2,7 @@
 import icons { Icon }
 import ../../src/order { Order }
 import ./host_tools { HostButtons }
+import ./now_sitting { NowSitting }
 import ./order_table { OrderTable }
 import ./stage_notice { StageButton, StageNotice }
 import ./timeline { Timeline }
@@ -12,6 +13,7 @@ pub view OrderView(id: Text, order: Order, is_host: Bool) {
   <StageNotice stage={order.stage}>
     if is_host { <StageButton id={id} order={order}/> }
   </StageNotice>
+  if order.stage is :begun { <NowSitting id={id} order={order}/> }
   <section class="card stack" aria-label="The evening at a glance">
     <dl class="stats">
       <div><dt>"Guests"</dt><dd>"{@guests.size}"</dd></div>

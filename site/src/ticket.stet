@@ -35,3 +35,15 @@ fn why_this_design(henna: Allotment) -> Text {
 
   "{design.minutes} min. You asked for “{asked.name}”, and {reason}."
 }
+
+// Evenings run late, so on the night this tells her more than her time does.
+pub view Progress(turn: OwnTurn) {
+  <p class="progress" role="status">
+    match (turn.is_done, turn.waiting_before) {
+      (true, _) => "Your henna is done. Let it dry!"
+      (_, 0) => "It's your turn. The artist is ready for you."
+      (_, 1) => "You're next."
+      (_, waiting) => "There are {waiting} sittings before yours."
+    }
+  </p>
+}

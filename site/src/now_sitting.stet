@@ -1,0 +1,33 @@
+// Who is in the artist's chair, in letters large enough to read with a cone of henna in hand.
+import icons { Icon }
+import locale
+import ../../src/order { Order }
+import ./hand { Hand }
+
+pub view NowSitting(id: Text, order: Order) {
+  live waiting = order.sittings.filter(sitting => not sitting.is_done)
+
+  <section class="card now screen-only">
+    if @waiting.first() is some(sitting) {
+      design = sitting.henna?.design
+      <Hand size={design?.size else :grand}/>
+      <div class="about">
+        <p class="eyebrow">"Sitting now"</p>
+        <h2><bdi>{sitting.name}</bdi></h2>
+        <p>
+          "{design?.name else "The bride's sitting"}, {locale.time(sitting.span.starts)} to {locale.time(sitting.span.ends)}"
+        </p>
+        if @waiting.get(1) is some(next) {
+          <p class="muted">
+            "Next is " <bdi>{next.name}</bdi> ", at {locale.time(next.span.starts)}."
+          </p>
+        }
+      </div>
+      <button class="primary" on.click={await Server.order.set_done(id, sitting.number, true)}>
+        <Icon name={icons.check}/>"Finish this sitting"
+      </button>
+    } else {
+      <h2>"Everyone has had her turn"</h2>
+    }
+  </section>
+}
