@@ -23,6 +23,9 @@ h1, h2, h3 { font-family: var(--font-heading); letter-spacing: 0; overflow-wrap:
 .account { color: inherit; text-decoration: none }
 .shell > main { max-width: 68rem }
 
+/* These space their own children. */
+:is(.festive, .night-body) p { margin-block: 0 }
+
 /* A green panel with a zellige pattern. A hand on it is drawn in gold. */
 .festive {
   color: var(--cream);
@@ -37,7 +40,6 @@ h1, h2, h3 { font-family: var(--font-heading); letter-spacing: 0; overflow-wrap:
 .festive .eyebrow { color: var(--gold) }
 
 .setup { width: 100%; max-width: 44rem; margin-inline: auto }
-.fields { display: grid; grid-template-columns: repeat(auto-fit, minmax(9rem, 1fr)); gap: 1rem }
 
 .sign-in { width: 100%; max-width: 24rem; margin-inline: auto }
 .signed-out { visibility: hidden }

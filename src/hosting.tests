@@ -218,3 +218,18 @@ test "the artist has none of the host's buttons, and the server refuses her and 
     }
   })
 }
+
+test "the host's screens fit a phone, even with a long name on a final list" with test_tabs {
+  play(() => {
+    (night, tab) = final_night()
+    night.host.send(Server.hosting.add_by_name(night.id, "Lalla Fatima-Zahra El Idrissi", :large))
+    tab.resize(360, 740)
+    for screen in ["Guests", "Set-up", "Sitting list"] {
+      tab.click(screen)
+      expect not tab.overflows_horizontally(css("html"))
+    }
+
+    menu = tab.bounding_box("Change Amal's turn")
+    expect menu.x + menu.width <= 360.0
+  })
+}

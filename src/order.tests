@@ -41,7 +41,7 @@ test "the host and the artist see the whole order, and its totals" with test_tab
       "Asked for “Full hand”",
     ]
     expect tab.texts(css(".stats :is(dt, dd)"))
-      == ["Guests", "3", "Stepped down", "1", "Minutes spare", "5", "Turns left", "3"]
+      == ["Guests", "3", "Stepped down", "1", "Minutes spare", "5", "Room for more", "3"]
   })
 }
 
@@ -94,12 +94,12 @@ test "the artist ticks off the sittings, and a guest sees her turn come" with te
     expect artist.texts(css(".now :is(h2, .about p)"))
       == ["Sitting now", "Amal", "Full hand, 8:00 PM to 8:30 PM", "Next is Badia, at 8:30 PM."]
     expect becomes_true(5s, () => badia.is_visible("You're next."))
-    for expected in [
-      "It's your turn. The artist is ready for you.",
-      "Your henna is done. Let it dry!",
+    for (name, expected) in [
+      ("Amal", "It's your turn. The artist is ready for you."),
+      ("Badia", "Your henna is done. Let it dry!"),
     ] {
       wait(1s)
-      artist.click("Finish this sitting")
+      artist.click("Finish {name}'s sitting")
       expect becomes_true(5s, () => badia.is_visible(expected))
     }
 

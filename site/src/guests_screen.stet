@@ -11,7 +11,7 @@ view GuestsScreen(id: Text) at "/nights/{id}/guests" in NightLayout {
   live list = await Server.guests.list(id)
 
   <InvitationLink id={id} code={@list.invitation_code}/>
-  <section class="card stack">
+  <div class="card stack">
     <hgroup>
       <h2>"Who has joined"</h2>
       <p>"Once the artist is here, say which one she is, and she'll see the whole order."</p>
@@ -20,7 +20,7 @@ view GuestsScreen(id: Text) at "/nights/{id}/guests" in NightLayout {
     <ul class="list" tabindex="-1">
       for guest in @list.guests { <GuestRow id={id} guest={guest}/> }
     </ul>
-  </section>
+  </div>
 }
 
 view InvitationLink(id: Text, code: Text) {
@@ -47,7 +47,7 @@ view InvitationLink(id: Text, code: Text) {
     }
   }
 
-  <section class="card stack">
+  <div class="card stack">
     <hgroup>
       <h2>"The invitation"</h2>
       <p>"Send this link to your guests and to the artist. Anyone who has it can join."</p>
@@ -62,7 +62,7 @@ view InvitationLink(id: Text, code: Text) {
       </a>
       <button class="ghost end" on.click={replace_link()}>"Replace the link"</button>
     </div>
-  </section>
+  </div>
 }
 
 view GuestRow(id: Text, guest: Guest) {

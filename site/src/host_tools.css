@@ -1,1 +1,1 @@
-.menu-heading { display: block; padding: 0.35rem 0.6rem }
+.menu-heading { display: block; text-align: start; padding: 0.35rem 0.6rem }

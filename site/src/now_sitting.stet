@@ -23,8 +23,13 @@ pub view NowSitting(id: Text, order: Order) {
           </p>
         }
       </div>
-      <button class="primary" on.click={await Server.order.set_done(id, sitting.number, true)}>
-        <Icon name={icons.check}/>"Finish this sitting"
+      <button
+        key={sitting.number}
+        class="primary"
+        aria-label="Finish {sitting.name}'s sitting"
+        on.click={await Server.order.set_done(id, sitting.number, true)}
+      >
+        <Icon name={icons.check}/>"Finish"
       </button>
     } else {
       <h2>"Everyone has had her turn"</h2>

@@ -21,18 +21,18 @@ pub view OrderView(id: Text, order: Order, is_host: Bool) {
         <dt>"Stepped down"</dt><dd>"{@guests.count(henna => henna.design != henna.asked)}"</dd>
       </div>
       <div><dt>"Minutes spare"</dt><dd>"{order.spare_minutes}"</dd></div>
-      <div><dt>"Turns left"</dt><dd>"{order.places_left}"</dd></div>
+      <div><dt>"Room for more"</dt><dd>"{order.places_left}"</dd></div>
     </dl>
     <Timeline order={order}/>
   </section>
-  <section class="stack">
-    <header class="row">
+  <section class="order-section">
+    <div class="row">
       <h2>"The order"</h2>
       <div class="row end screen-only">
         <button class="ghost" on.click={Window.print()}><Icon name={icons.printer}/>"Print"</button>
         if is_host { <HostButtons id={id} order={order}/> }
       </div>
-    </header>
+    </div>
     <OrderTable id={id} order={order} is_host={is_host}/>
     if @guests.is_empty() {
       <p class="empty">

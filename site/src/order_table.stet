@@ -9,35 +9,38 @@ import ./host_tools { TurnMenu }
 const everything = Query { page_size: 1_000 }
 
 pub view OrderTable(id: Text, order: Order, is_host: Bool) {
-  live columns = [
-    data_table.column("is_done", "Done", sortable: false, width: 72, cell_class: "card-top"),
-    data_table.column("time", "Time", cell_class: "card-top", has_data: false),
-    data_table.column("name", "Who", sortable: false, cell_class: "card-top"),
-    data_table.column("design", "Design", cell_class: "wrap", has_data: false),
-    data_table.column("minutes", "Minutes", sortable: false),
-    data_table.actions_column("Changes"),
-  ].filter(column => match column.field {
-    "is_done" => order.stage is not :open
-    "actions" => is_host
-    else => true
-  })
-
+  live columns = columns_for(order.stage is not :open, is_host)
   live table = data_table.table(order.sittings, sitting => "{sitting.number}", @columns, everything)
 
-  <data_table.Table table={@table} label="The order" class="order">
+  // The rows are narrow enough for a phone, where cards would show only a few at a time.
+  <data_table.Table table={@table} label="The order" cards={false} class="order">
     view cell(sitting, field) {
       match field {
         "is_done" => <DoneBox id={id} sitting={sitting}/>
-        "time" => <span class="time">{locale.time(sitting.span.starts)}</span>
-        "name" => <bdi class="who" class.done={sitting.is_done}>{sitting.name}</bdi>
-        "design" => <DesignCell sitting={sitting}/>
-        "actions" => if sitting.henna is some(henna) and not sitting.is_done {
+        "time" => <TimeCell sitting={sitting}/>
+        "name" => <SitterCell sitting={sitting}/>
+        else => if sitting.henna is some(henna) and not sitting.is_done {
           <TurnMenu id={id} sitting={sitting} henna={henna} designs={order.designs}/>
         }
-        else => <span class="minutes">"{sitting.minutes}"</span>
       }
     }
   </data_table.Table>
+}
+
+fn columns_for(can_tick: Bool, is_host: Bool) -> List<data_table.Column> {
+  var columns: List<data_table.Column> = [
+    data_table.column("time", "Time", width: 96, has_data: false),
+    data_table.column("name", "Sitting", sortable: false, cell_class: "wrap"),
+  ]
+  if can_tick {
+    columns.insert(0, data_table.column("is_done", "Done", sortable: false, width: 56))
+  }
+
+  if is_host {
+    columns.push(data_table.actions_column("Changes", width: 48))
+  }
+
+  columns
 }
 
 view DoneBox(id: Text, sitting: Sitting) {
@@ -52,22 +55,29 @@ view DoneBox(id: Text, sitting: Sitting) {
   />
 }
 
-view DesignCell(sitting: Sitting) {
-  <div class="design">
-    if sitting.henna is some(henna) {
-      <Hand size={henna.design.size}/>
-      <div>
-        <bdi>{henna.design.name}</bdi>
-        if henna.design != henna.asked {
-          <small>
-            "Asked for “{henna.asked.name}”"
-            if henna.design == henna.allowed { ", limited by the host" }
-          </small>
+view TimeCell(sitting: Sitting) {
+  <span class="time">{locale.time(sitting.span.starts)}</span>
+  <small><span class="minutes">"{sitting.minutes}"</span>" min"</small>
+}
+
+view SitterCell(sitting: Sitting) {
+  <div class="sitter" class.bridal={sitting.henna is none}>
+    <Hand size={sitting.henna?.design.size else :grand}/>
+    <div class="words">
+      <span><bdi class="who" class.done={sitting.is_done}>{sitting.name}</bdi></span>
+      <div class="design">
+        if sitting.henna is some(henna) {
+          <bdi>{henna.design.name}</bdi>
+          if henna.design != henna.asked {
+            <small>
+              "Asked for “{henna.asked.name}”"
+              if henna.design == henna.allowed { ", limited by the host" }
+            </small>
+          }
+        } else {
+          <strong>"The bride's sitting"</strong>
         }
       </div>
-    } else {
-      <Hand size={:grand} class="bridal"/>
-      <div><strong>"The bride's sitting"</strong></div>
-    }
+    </div>
   </div>
 }

@@ -10,3 +10,5 @@
 }
 .not-offered > :global(:not(:first-child)) { opacity: 0.55 }
 .bride-minutes { max-width: 12rem }
+.fields { display: grid; grid-template-columns: repeat(auto-fit, minmax(9rem, 1fr)); gap: 1rem }
+@media (max-width: 34rem) { .fields > :global(:first-child) { grid-column: 1 / -1 } }

@@ -13,7 +13,7 @@ import ./layout { Field }
 pub view SetupFields(edit setup: Draft<Setup>) {
   <PartyFields party={edit @setup.party}/>
   <EveningFields evening={edit @setup.evening}/>
-  <section class="card stack">
+  <div class="card stack">
     <hgroup>
       <h2>"The bride's sitting"</h2>
       <p>"She sits first. Once a guest has reserved, this can grow but can't be shortened."</p>
@@ -26,8 +26,8 @@ pub view SetupFields(edit setup: Draft<Setup>) {
         required
       />
     </div>
-  </section>
-  <section class="card stack">
+  </div>
+  <div class="card stack">
     <hgroup>
       <h2>"Designs for the guests"</h2>
       <p>"Tick the sizes to offer, and ask the artist how long each takes her."</p>
@@ -38,7 +38,7 @@ pub view SetupFields(edit setup: Draft<Setup>) {
     if room_for_guests(@setup) is some(summary) {
       <p class="alert success" role="status">{summary}</p>
     }
-  </section>
+  </div>
 }
 
 // Says how many guests the evening could take, once enough has been entered.
@@ -87,22 +87,20 @@ view SizeRow(edit choice: Draft<SizeChoice>, number: Int) {
 }
 
 view PartyFields(edit party: Draft<Party>) {
-  <section class="card stack">
+  <div class="card stack">
     <h2>"The celebration"</h2>
-    <div class="fields">
-      <Field label="The bride's name" value={edit @party.bride} required dir="auto"/>
-      <Field label="Where" value={edit @party.place} dir="auto"/>
-    </div>
+    <Field label="The bride's name" value={edit @party.bride} required dir="auto"/>
+    <Field label="Where" value={edit @party.place} dir="auto"/>
     <div>
       <label>
         "A note for your guests" <textarea value={edit @party.note} dir="auto"></textarea>
       </label>
     </div>
-  </section>
+  </div>
 }
 
 view EveningFields(edit evening: Draft<Evening>) {
-  <section class="card stack">
+  <div class="card stack">
     <h2>"The artist's time"</h2>
     <div class="fields">
       <Field label="Date" type="date" value={edit @evening.date} required/>
@@ -110,7 +108,7 @@ view EveningFields(edit evening: Draft<Evening>) {
       <Field label="Until" type="time" value={edit @evening.ends} required/>
     </div>
     <ZoneField name={edit @evening.zone_name}/>
-  </section>
+  </div>
 }
 
 view ZoneField(edit name: Draft<Text>) {

@@ -25,7 +25,7 @@ view NewNightScreen() at "/new" in Shell {
     on.submit={
       id = await Server.nights.create(form)
       form.reset()
-      router.push("/nights/{id}")
+      router.push("/nights/{id}/guests")
     }
   >
     <h1>"Host a henna night"</h1>

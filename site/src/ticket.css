@@ -1,3 +1,4 @@
+.ticket > :global(*) { margin: 0 }
 .ticket {
   display: flex;
   flex-direction: row;
