@@ -40,10 +40,13 @@ export mutation add_by_name(
 // The host speaks for a guest whom she added, and can only limit one who reserved for herself.
 export mutation set_size(edit db: State, edit tx: Tx, id: Text, number: Int, size: DesignSize) {
   access.change(edit db, tx, id, :manage, (edit night) => {
+    spec earlier = night.list.requests()
     match night.list.turn_numbered(number).request.sitter {
       :by_name(_) => night.list.ask_for(number, size)
       :account(_) => night.list.limit_to(number, size)
     }
+
+    prove night.list.requests().all(it => it.sitter is :by_name(_) or earlier.has(it))
   })
 }
 

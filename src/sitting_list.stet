@@ -159,6 +159,7 @@ pub fn SittingList.remove(edit self, number: Int) {
 // ## The host's changes
 
 pub fn SittingList.set_terms(edit self, take terms: Terms) {
+  claim @terms.bride_minutes >= old @terms.bride_minutes or (old @turns).is_empty()
   claim @requests() == old @requests()
   claim if succeeds and @terms != old @terms { @is_trimmed_fairly() }
   claim never panics

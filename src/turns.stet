@@ -69,6 +69,7 @@ export mutation ask_for(edit db: State, edit tx: Tx, id: Text, size: DesignSize)
     spec earlier = night.list.requests()
     night.list.ask_for(own_number(night.list, tx.user_id), size)
     prove night.list.requests().all(it => it.sitter == :account(tx.user_id) or earlier.has(it))
+    prove earlier.all(it => it.sitter == :account(tx.user_id) or night.list.requests().has(it))
   })
 }
 
