@@ -38,11 +38,12 @@ The site's staff and admins look after accounts. That gives them no way into any
 - The bride sits first. Guests follow with no gaps, in the order they reserved unless the host moves them.
 - Moving a guest changes her time, and never her size. Changing her own choice keeps her place among the reservations, but giving up her turn loses it.
 - Sizes are worked out afresh at each change, so designs grow back when time comes free.
-- A night offers one to five sizes, and each takes longer than the one before. If the host stops offering a size, those who asked for it get the next smaller one. She can't if there is none.
+- A night offers one to five sizes, and each takes longer than the one before. A guest asks for a size and not for minutes, so her sitting follows any change to that size's minutes. If the host stops offering a size, those who asked for it get the next smaller one. She can't if there is none.
 - A change to the evening is refused if those on the list would no longer fit. Nobody is dropped.
 - The artist's time is at most 12 hours, and may run past midnight. It can't be set to a time that's already over.
 - Every time is shown as the clocks at the party show it, wherever the reader is.
 - Ticking off a sitting changes no size or time. A sitting that's ticked off keeps its design through later changes, and can't be resized or removed. Once a guest has sat, the sizes on offer can't change.
+- A guest is told how many sittings are before hers only once one has been ticked off. An evening with some still to tick off isn't filed as past until six hours after its end.
 - The list can't be reopened once the evening has begun or a sitting has been ticked off.
 - Whoever has the invitation link sees the bride's name, the host's name and the date, and can join as a guest. The host names the artist from among those who have joined and have no turn.
-- Removing someone from a night takes her turn too, and replaces the link, so that she can't come back with it.
+- Removing someone from a night takes her turn too, unless she has sat, and replaces the link, so that she can't come back with it.

@@ -99,6 +99,9 @@ test "the list becomes final as the evening begins, and the night is then filed 
 
     tab = amal.open_tab("/")
     expect tab.is_visible("Your turn: 8:00 PM, Small motif") and not tab.is_visible("Past nights")
+    tab.visit("/nights/{night.id}")
+    expect tab.is_visible("The evening has begun") and tab.count(css(".progress")) == 0
+    tab.visit("/")
     tab.hide()
     wait(2h)
     tab.show()

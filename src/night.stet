@@ -27,8 +27,12 @@ pub data Night {
 // The list is final in every stage but the first, whether or not the host has said so.
 pub type Stage = open | final | begun | over
 
+// Evenings run late, so one goes on past its end while the artist is still ticking off sittings.
+const max_overrun = 6h
+
 pub fn Night.stage(self, now: Moment) -> Stage {
-  if now >= @evening.end() { return :over }
+  overrun = if @list.is_partly_done() { max_overrun } else { 0s }
+  if now >= @evening.end() + overrun { return :over }
   if now >= @evening.start() or not @list.done.is_empty() { return :begun }
   if @is_final { :final } else { :open }
 }

@@ -153,3 +153,23 @@ test "a guest can't tick off a sitting, and nobody can while the list is open" {
       and e.message.contains("no longer on the list")
   })
 }
+
+test "an evening that runs late goes on until the last sitting is done, or for six hours" {
+  play(() => {
+    night = busy_night()
+    finalize(night)
+    for number in 0..3 {
+      night.host.send(Server.order.set_done(night.id, number, true))
+    }
+
+    wait(24h * 5 + 17h + 50m)  // until ten to three, when the artist was to leave at nine
+    expect order_of(night).stage is :begun
+    if each(true, false) {
+      night.host.send(Server.order.set_done(night.id, 3, true))
+    } else {
+      wait(10m)
+    }
+
+    expect order_of(night).stage is :over
+  })
+}

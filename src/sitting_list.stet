@@ -237,6 +237,8 @@ pub fn SittingList.set_done(edit self, number: Int, is_done: Bool) {
   if is_done { @done.add(number) } else { _ = @done.swap_remove(number) }
 }
 
+pub fn SittingList.is_partly_done(self) -> Bool { 0 < @done.size <= @turns.size }
+
 // How many sittings ahead of this position are still to be done, counting the bride's.
 pub fn SittingList.waiting_before(self, position: Size) -> Int {
   guests = @turns[..position].count(turn => not @done.has(turn.request.number))

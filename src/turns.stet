@@ -9,8 +9,9 @@ import ./sitting_list { Allotment, SittingList }
 import ./state { State }
 import ./timetable { Span }
 
-// `place` counts the guests from 1.
-pub data OwnTurn { henna: Allotment, span: Span, place: Int, waiting_before: Int, is_done: Bool }
+// `place` counts the guests from 1. `waiting_before` is none until a sitting has been ticked off,
+// since an artist may be working from paper.
+pub data OwnTurn { henna: Allotment, span: Span, place: Int, waiting_before: Int?, is_done: Bool }
 
 // `would_get` is what she'd have if she chose this design now, or none if she'd be refused.
 pub data Offer { design: Design, would_get: Design? }
@@ -38,7 +39,7 @@ pub fn own_turn(list: SittingList, evening: Evening, user_id: Str) -> OwnTurn? {
     henna: list.allotment(turn),
     span: timetable.spans(list, evening)[at + 1],
     place: at + 1,
-    waiting_before: list.waiting_before(at),
+    waiting_before: if list.done.is_empty() { none } else { list.waiting_before(at) },
     is_done: list.done.has(turn.request.number),
   }
 }

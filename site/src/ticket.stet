@@ -37,9 +37,9 @@ fn why_this_design(henna: Allotment) -> Text {
 }
 
 // Evenings run late, so on the night this tells her more than her time does.
-pub view Progress(turn: OwnTurn) {
+pub view Progress(is_done: Bool, waiting_before: Int) {
   <p class="progress" role="status">
-    match (turn.is_done, turn.waiting_before) {
+    match (is_done, waiting_before) {
       (true, _) => "Your henna is done. Let it dry!"
       (_, 0) => "It's your turn. The artist is ready for you."
       (_, 1) => "You're next."
