@@ -6,8 +6,9 @@ import ../share/designs { Design }
 import ./access
 import ./account
 import ./night { Night, Stage }
-import ./sitting_list { Allotment, SittingList }
+import ./sitting_list { SittingList }
 import ./state { State }
+import ./terms { Allotment }
 import ./timetable { Span }
 import ./turn { Turn, total_minutes }
 
@@ -66,7 +67,7 @@ fn guest_sitting(db: State, list: SittingList, turn: Turn, span: Span) -> Sittin
     },
     span,
     minutes: turn.design.minutes,
-    henna: list.allotment(turn),
+    henna: list.terms.allotment(turn),
     is_done: list.done.has(turn.request.number),
     is_by_name: turn.request.sitter is :by_name(_),
   }

@@ -4,7 +4,7 @@ import ../share/designs { Designs, Minutes }
 import ../share/size_choices { SizeChoice }
 import ./evening { Evening }
 import ./night { Night, Party }
-import ./sitting_list { Terms }
+import ./terms { Terms }
 
 pub data Setup { party: Party, evening: Evening, bride_minutes: Minutes, sizes: List<SizeChoice> }
 

@@ -3,26 +3,10 @@
 // to say.
 import calls
 import server/store
-import ../share/designs { Design, DesignSize, Designs, Minutes }
+import ../share/designs { DesignSize }
+import ./terms { Terms }
 import ./trimming { least_minutes }
 import ./turn { Request, Sitter, Turn, requests_of, total_minutes }
-
-// What the host has entered.
-pub data Terms { artist_minutes: Minutes, bride_minutes: Minutes, designs: Designs }
-
-// The bride's minutes are set aside before any guest's are counted.
-pub fn Terms.guest_minutes(self) -> Int {
-  claim result + @bride_minutes == @artist_minutes
-
-  Int(@artist_minutes) - @bride_minutes
-}
-
-pub fn Terms.offers(self, size: DesignSize) -> Bool { @designs.any(design => design.size == size) }
-
-// What asking for this size means, now that the host may have stopped offering it.
-pub fn Terms.design_for(self, size: DesignSize) -> Design {
-  trimming.largest_up_to(@designs, size.rank())
-}
 
 // Turns are numbered from 1, which leaves this for the bride's sitting.
 pub const bride_number = 0
@@ -65,7 +49,7 @@ spec fn SittingList.could_fit_one_more(self) -> Bool {
 }
 
 pub fn SittingList.new(take terms: Terms) -> SittingList {
-  check_bride_fits(terms)
+  terms.check_bride_fits()
   SittingList { terms }
 }
 
@@ -85,18 +69,6 @@ pub fn SittingList.places_left(self) -> Int {
   (@terms.guest_minutes() - least) / smallest
 }
 
-// `asked` is the guest's own choice, `allowed` is that within the host's limit, and `design` is
-// what there's time for.
-pub data Allotment { asked: Design, allowed: Design, design: Design }
-
-pub fn SittingList.allotment(self, turn: Turn) -> Allotment {
-  Allotment {
-    asked: @terms.design_for(turn.request.asked),
-    allowed: trimming.largest_up_to(@terms.designs, turn.wanted()),
-    design: turn.design,
-  }
-}
-
 pub fn SittingList.turn_numbered(self, number: Int) -> Turn { @turns[@position_of(number)] }
 
 // ## Reserving
@@ -113,7 +85,7 @@ pub fn SittingList.reserve(edit self, sitter: Sitter, asked: DesignSize) {
   claim if succeeds { @is_trimmed_fairly() }
   claim never panics except [next_number]
 
-  @check_offered(asked)
+  @terms.check_offered(asked)
   if sitter is :account(user_id) and @turn_of(user_id) is not none {
     fail calls.invalid("You already have a turn.")
   }
@@ -134,7 +106,7 @@ pub fn SittingList.ask_for(edit self, number: Int, asked: DesignSize) {
   claim if succeeds { @is_trimmed_fairly() }
   claim never panics
 
-  @check_offered(asked)
+  @terms.check_offered(asked)
   var turns = copy @turns
   turns[@still_to_sit(number)].request.asked = asked
   @turns = @fitted(turns)
@@ -165,7 +137,7 @@ pub fn SittingList.set_terms(edit self, take terms: Terms) {
   claim never panics
 
   if terms == @terms { return }
-  check_bride_fits(terms)
+  terms.check_bride_fits()
   @check_promises_kept(terms)
   turns = trimming.fit(@turns, terms.designs, @done, terms.guest_minutes()) else fail calls.invalid(
     "The guests on the list would no longer fit, even with the smallest design. Add time, or remove a turn first."
@@ -180,7 +152,7 @@ pub fn SittingList.limit_to(edit self, number: Int, size: DesignSize) {
   claim if succeeds { @is_trimmed_fairly() }
   claim never panics
 
-  @check_offered(size)
+  @terms.check_offered(size)
   at = @still_to_sit(number)
   asked = @terms.design_for(@turns[at].request.asked).size
   if size.rank() > asked.rank() { fail calls.invalid("That's more than she asked for.") }
@@ -201,12 +173,6 @@ pub fn SittingList.move(edit self, number: Int, before: Int?) {
   turn = turns.remove(from)
   turns.insert(if to > from { to - 1 } else { to }, turn)
   @turns = turns
-}
-
-fn check_bride_fits(terms: Terms) {
-  if terms.guest_minutes() < 0 {
-    fail calls.invalid("The artist isn't there for that long.", field: "bride_minutes")
-  }
 }
 
 fn SittingList.check_promises_kept(self, terms: Terms) {
@@ -252,12 +218,6 @@ fn next_number(last: Int) -> Int { last.checked_add(1) else panic("the numbers h
 fn SittingList.fitted(self, turns: [Turn]) -> List<Turn> {
   trimming.fit(turns, @terms.designs, @done, @terms.guest_minutes())
     else fail calls.invalid("The evening is full, even with everyone at the smallest design.")
-}
-
-fn SittingList.check_offered(self, size: DesignSize) {
-  if not @terms.offers(size) {
-    fail calls.invalid("That size is no longer offered. Choose another.")
-  }
 }
 
 fn SittingList.position_of(self, number: Int) -> Size {

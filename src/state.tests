@@ -3,7 +3,8 @@
 import calls { CallError }
 import ./evening { evening_of }
 import ./night { Party }
-import ./sitting_list { SittingList, Terms, two_hours }
+import ./sitting_list { SittingList, two_hours }
+import ./terms { Terms }
 
 // Returns whether the rules let `user_id` make this edit, starting from a State in which Hind hosts
 // a night.

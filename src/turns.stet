@@ -5,8 +5,9 @@ import ../share/designs { Design, DesignSize }
 import ./access
 import ./evening { Evening }
 import ./night { Night, Stage }
-import ./sitting_list { Allotment, SittingList }
+import ./sitting_list { SittingList }
 import ./state { State }
+import ./terms { Allotment }
 import ./timetable { Span }
 
 // `place` counts the guests from 1. `waiting_before` is none until a sitting has been ticked off,
@@ -36,7 +37,7 @@ pub fn own_turn(list: SittingList, evening: Evening, user_id: Str) -> OwnTurn? {
   at = try list.turns.find_where(turn => turn.request.sitter == :account(user_id))
   turn = list.turns[at]
   OwnTurn {
-    henna: list.allotment(turn),
+    henna: list.terms.allotment(turn),
     span: timetable.spans(list, evening)[at + 1],
     place: at + 1,
     waiting_before: if list.done.is_empty() { none } else { list.waiting_before(at) },

@@ -7,7 +7,7 @@ import widgets/menus
 import ../../share/designs { Design }
 import ../../src/hosting
 import ../../src/order { Order, Sitting }
-import ../../src/sitting_list { Allotment }
+import ../../src/terms { Allotment }
 import ./layout { Field }
 
 pub view HostButtons(id: Text, order: Order) {

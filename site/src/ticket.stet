@@ -1,6 +1,6 @@
 // A guest's current time and design.
 import locale
-import ../../src/sitting_list { Allotment }
+import ../../src/terms { Allotment }
 import ../../src/turns { OwnTurn }
 import ./hand { Hand }
 
