@@ -1,3 +1,4 @@
+import calls { Edit, Seen }
 import server/access_test { Customer }
 import server/scenarios { TestClient, anonymous }
 import server/two_worlds
@@ -6,10 +7,10 @@ import ./main { play }
 import ./nights { salmas_night }
 import ./people { invited }
 import ./turns { guest_asking }
-import ./invitations { Hosted }
+import ./invitations { Hosted, hosted_night }
 import ./guests { artist_for }
-import ./hosting { finalize }
-import ./order
+import ./hosting { finalize, order_of }
+import ./order { Sitting }
 
 // This fails if a user can see or change what's another's, or use what's only for staff. It finds
 // each export by itself, and lets off only what's listed here.
@@ -23,9 +24,8 @@ test "each route keeps users apart" with scenarios {
   ])
 }
 
-// The test above lets a `:shared` route send anything. This one plays a scene twice, changing only
-// a secret, and fails if any route then sends an outsider something different. Copy it for each
-// thing that your app hides, such as a private title or a bid.
+// The test above lets a `:shared` route send anything. These two play a scene twice, changing only
+// a secret, and fail if any route then sends an outsider something different.
 test "only staff can tell what a member's email address is" with scenarios {
   set_time_limit(5m)
   two_worlds.run(play, worlds => {
@@ -39,11 +39,39 @@ test "only staff can tell what a member's email address is" with scenarios {
   })
 }
 
+test "a guest, an admin or a visitor can't tell who else is on the list" with scenarios {
+  set_time_limit(5m)
+  two_worlds.run(play, worlds => {
+    night = hosted_night()
+    outsiders = [guest_asking(night, "Amal", :large), signed_in("admin")]
+    _ = worlds.secretly_either(
+      owner: night.host,
+      outsiders: outsiders + [anonymous()],
+      () => night.host.post_call(Server.hosting.add_by_name(night.id, "Zhor", :large)),
+      () => night.host.post_call(Server.hosting.add_by_name(night.id, "Nour", :large)),
+    )
+
+    // Trying a guess at the order mustn't confirm it.
+    guess = Sitting { ..order_of(night).sittings[2], name: "Zhor" }
+    seen = Seen.of(order_of(night).sittings[..2] + [guess])
+    for outsider in outsiders {
+      _ = outsider.post_call(Server.hosting.make_final(night.id, seen))
+      _ = outsider.post_call(
+        Server.nights.update(night.id, Edit.of(salmas_night(), salmas_night()))
+      )
+      _ = outsider.post_call(Server.nights.create(salmas_night()))
+    }
+  })
+}
+
 // List what a lower role may use after `except`, so that a route that's added later is refused too.
 const only_for_admins = """
   /_calls/people/* except /_calls/people/list /_calls/people/invite /_calls/people/withdraw
   /_calls/people/set_disabled
   """
+
+const not_for_guests = "/_calls/guests/* /_calls/hosting/* /_calls/order/* /_calls/nights/setup_of /_calls/nights/update /_calls/nights/delete"
+const not_for_the_artist = "/_calls/guests/* /_calls/hosting/* /_calls/turns/* /_calls/nights/setup_of /_calls/nights/update /_calls/nights/delete"
 
 // This is called for each of two users, on one server. If the test can't make an export work, it
 // prints a line to add here, and a release waits for that.
@@ -54,10 +82,15 @@ fn set_up_users(name: Str) -> Customer {
     (invited("clerk-{name}", :staff), invited("left-{name}", :staff))
   (guest, artist) = fill_night(user, name)
   Customer {
-    people: [user, artist, guest],
+    people: [user, copy artist, copy guest],
     staff: [copy admin, copy clerk],  // They may see every user's data.
     staff_only: ["/_calls/people/*"],
-    refused: [(signed_out, "/_calls/account/my_name"), (clerk, only_for_admins)],
+    refused: [
+      (signed_out, "/_calls/account/my_name"),
+      (clerk, only_for_admins),
+      (guest, not_for_guests),
+      (artist, not_for_the_artist),
+    ],
     leavers: [(leaver, admin.new_call(Server.people.set_disabled(leaver_id, true)))],
   }
 }

@@ -1,8 +1,12 @@
+import tasks
 import test_tabs { BrowserTab, css }
-import server/scenarios { TestClient, becomes_true, wait }
+import server/scenarios { TestClient, becomes_true, kill, start, wait }
+import ./account { signed_in }
 import ./guests { artist_for }
+import ./hosting { finalize, order_of }
 import ./invitations { Hosted, hosted_night }
 import ./main { play }
+import ./order { busy_night }
 
 with scenarios
 
@@ -104,5 +108,87 @@ test "the host, the artist and a guest with no turn are each told why they're re
       and e.message == "You no longer have a turn."
     expect amal.send(Server.turns.give_up(night.id)) fails e
       and e.message == "You no longer have a turn."
+  })
+}
+
+// ## When several act at once, or something fails
+
+test "eight guests race for six turns, and exactly six get one" {
+  play(() => {
+    night = hosted_night()
+    guests = List.filled_by(8, i => night.guest("Guest{i}"))
+    simulate(only: [], () => {
+      reserving = Server.turns.reserve(night.id, :large)
+      replies = tasks.map_index(guests.size, i => guests[i].post_call(reserving))
+      expect replies.count(reply => reply.status() == 200) == 6
+      expect replies.count(reply => reply.contains("The evening is full")) == 2
+      expect order_of(night).sittings.map(sitting => sitting.minutes)
+        == [60, 10, 10, 10, 10, 10, 10]
+    })
+  })
+}
+
+test "when a guest reserves just as the host makes the list final, exactly one of them wins" {
+  play(() => {
+    night = hosted_night()
+    attempts = [
+      (night.guest("Amal"), Server.turns.reserve(night.id, :large)),
+      (
+        copy night.host,
+        Server.hosting.make_final(night.id, calls.Seen.of(order_of(night).sittings)),
+      ),
+    ]
+    simulate(only: [], () => {
+      replies = tasks.map_index(2, i => attempts[i].0.post_call(attempts[i].1))
+      expect replies.count(reply => reply.status() == 200) == 1
+      order = order_of(night)
+      expect (order.stage, order.sittings.size) is (:final, 1) | (:open, 2)
+    })
+  })
+}
+
+test "a turn is reserved once, whatever the network does" with test_tabs {
+  play(() => {
+    night = hosted_night()
+    tab = night.guest("Amal").open_tab("/nights/{night.id}")
+    tab.click("Full hand")
+    tab.set_network(each(:lost_request(1), :lost_reply(1), :repeat(5s)))
+    tab.click("Reserve my turn")
+    wait(45s)
+    expect order_of(night).sittings.size == 2 and ticket(tab)[2] == "Full hand"
+    expect not tab.has_text(css("body"), "You already have a turn.")
+  })
+}
+
+test "a guest is added once, even if the server crashes or its disk fails" {
+  play(() => {
+    night = hosted_night()
+    same_call = night.host.with_header("idempotency-key", "adding-zhor")
+    adding = Server.hosting.add_by_name(night.id, "Zhor", :large)
+    _ = simulate(() => same_call.post_call(adding))
+    same_call.send(adding)
+    expect order_of(night).sittings.map(sitting => sitting.name) == ["Salma", "Zhor"]
+  })
+}
+
+test "a final list, its order and its ticks are the same after a restart" {
+  play(() => {
+    night = busy_night()
+    night.host.send(Server.hosting.move_turn(night.id, 3, 1))
+    finalize(night)
+    night.host.send(Server.order.set_done(night.id, 3, true))
+    before = order_of(night)
+    kill()
+    start([])
+    expect order_of(night) == before
+    expect signed_in("Amal").send(Server.turns.give_up(night.id)) fails e and e.kind is :forbidden
+  })
+}
+
+test "nothing that a guest or the host presses breaks her page" with test_tabs {
+  play(() => {
+    night = busy_night()
+    person = if each(true, false) { night.host } else { signed_in("Amal") }
+    person.open_tab("/nights/{night.id}").run_random_steps(40)
   })
 }
