@@ -101,10 +101,10 @@ fn fill_night(host: TestClient, name: Str) -> (TestClient, TestClient) {
   setup.party.bride = "{name}-bride"
   for edit size in setup.sizes { size.is_offered = true }
   night = Hosted { host, id: host.send(Server.nights.create(setup)) }
+  artist = artist_for(night, "artist-{name}")
   guest = guest_asking(night, "guest-{name}", :grand)
   host.send(Server.hosting.add_by_name(night.id, "{name}-aunt", :small))
   host.send(Server.hosting.move_turn(night.id, 2, 1))
-  artist = artist_for(night, "artist-{name}")
   finalize(night)
   for is_done in [true, false] { artist.send(Server.order.set_done(night.id, 1, is_done)) }
   host.send(Server.hosting.reopen(night.id))

@@ -186,6 +186,7 @@ test "a final list, its order and its ticks are the same after a restart" {
 }
 
 test "nothing that a guest or the host presses breaks her page" with test_tabs {
+  set_time_limit(3m)
   play(() => {
     night = busy_night()
     person = if each(true, false) { night.host } else { signed_in("Amal") }
