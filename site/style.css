@@ -19,7 +19,7 @@
 h1 { font-size: clamp(1.75rem, 5vw, 2.4rem) }
 h2 { font-size: 1.35rem }
 h1, h2, h3 { font-family: var(--font-heading); letter-spacing: 0; overflow-wrap: anywhere }
-.brand { font-family: var(--font-heading); font-size: 1.15rem; --hand-width: 1.4rem }
+.brand { font-family: var(--font-heading); font-size: clamp(0.95rem, 4.4vw, 1.15rem); --hand-width: 1.4rem }
 .account { color: inherit; text-decoration: none }
 .shell > main { max-width: 68rem }
 
@@ -38,6 +38,9 @@ h1, h2, h3 { font-family: var(--font-heading); letter-spacing: 0; overflow-wrap:
 .festive :is(h1, h2, h3) { margin: 0; color: inherit }
 .eyebrow { font-size: 0.8rem; font-weight: 600; letter-spacing: 0.08em; text-transform: uppercase }
 .festive .eyebrow { color: var(--gold) }
+
+.dead-end { display: grid; justify-items: center; gap: 1.25rem; padding: 3rem 1rem; text-align: center }
+.dead-end h1 { margin: 0; font-size: 1.5rem }
 
 .setup { width: 100%; max-width: 44rem; margin-inline: auto }
 

@@ -24,6 +24,8 @@ test "the host copies the link, and replaces it" with test_tabs {
     tab.click("Guests")
     expect tab.is_visible("Nobody has accepted yet.")
     tab.click("Copy the link")
+    expect tab.attribute(css("a[target]"), "href")
+      == "https://wa.me/?text=https%3A%2F%2Fpage.test%2Fjoin%2F{night.id}%2F{old_code}"
     expect tab.copied() == tab.value("Invitation link")
     expect tab.value("Invitation link").ends_with("/join/{night.id}/{old_code}")
 

@@ -1,12 +1,13 @@
 import test_tabs { BrowserTab, css }
 import server/scenarios { becomes_true, wait }
-import ./account { signed_in }
+import ./account { joined, signed_in }
+import ./evening { evening_of }
 import ./guests { artist_for }
 import ./hosting { finalize, order_of }
 import ./invitations { Hosted, hosted_night }
 import ./main { play }
 import ./turns { guest_asking }
-import ./nights
+import ./nights { salmas_night }
 
 with scenarios
 
@@ -68,6 +69,22 @@ test "the order starts with the bride alone, and follows the reservations" with 
     expect tab.texts(css(".stats dd")) == ["0", "0", "60", "6"]
     _ = guest_asking(night, "Amal", :medium)
     expect becomes_true(5s, () => rows(tab) == ["7:00 PM Salma 60", "8:00 PM Amal 15"])
+  })
+}
+
+test "a long list is shown whole, and not a page at a time" with test_tabs {
+  play(() => {
+    host = joined("Hind")
+    var setup = salmas_night()
+    setup.evening = evening_of("2027-03-06", "12:00", "00:00")
+    setup.sizes[0].is_offered = true
+    id = host.send(Server.nights.create(setup))
+    for i in 1..=120 {
+      host.send(Server.hosting.add_by_name(id, "Guest {i}", :tiny))
+    }
+
+    shown = rows(host.open_tab("/nights/{id}"))
+    expect shown.size == 121 and shown[120] == "10:55 PM Guest 120 5"
   })
 }
 

@@ -30,7 +30,7 @@ test "a guest reserves, changes her design, and gives up her turn" with test_tab
       "8:00 PM",
       "Until 8:30 PM. You're guest 1 of 1.",
       "Full hand",
-      "30 min, just as you asked.",
+      "30 min, with nothing trimmed.",
     ]
 
     tab.click("Small motif")

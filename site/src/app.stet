@@ -2,6 +2,7 @@
 // import that file here.
 import calls { CallError }
 import site
+import ./hand { Hand }
 import ./layout { Layout }
 import ./account_screen
 import ./guests_screen
@@ -13,7 +14,7 @@ import ./people_screen
 import ./reset_screens
 import ./welcome { Welcome }
 
-// The page's settings, which an ordinary app leaves as they are.
+// The page's settings are the usual ones.
 const config = site.Config {}
 
 // This takes a screen's place if there's no such address, or if a query that the screen awaits is
@@ -23,9 +24,10 @@ view ErrorPage(error: CallError) at else in Layout {
   if error.kind is :signed_out and not Server.session_ended {
     <Welcome/>
   } else {
-    <main class="flow narrow">
+    <div class="dead-end">
+      <Hand size={:medium}/>
       <h1>{error.message}</h1>
-      <a href="/">"Go to your nights"</a>
-    </main>
+      <a class="button" href="/">"Go to your nights"</a>
+    </div>
   }
 }

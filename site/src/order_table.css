@@ -9,5 +9,5 @@ input[type=checkbox] { width: 1.35rem; height: 1.35rem }
 .who { font-family: var(--font-heading); font-size: 1.15rem; font-weight: 700 }
 .done { color: var(--muted-foreground); text-decoration: line-through }
 
-@media (max-width: 26rem) { .sitter { gap: 0.5rem; --hand-width: 1.5rem } }
+@media (max-width: 30rem) { .sitter > :global(svg) { display: none } }
 @media (min-width: 40rem) { .words { grid-template-columns: 1fr 1fr } }

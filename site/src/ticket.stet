@@ -26,7 +26,7 @@ pub view Ticket(turn: OwnTurn, turn_count: Int) {
 
 fn why_this_design(henna: Allotment) -> Text {
   Allotment { asked, allowed, design } = henna
-  if design == asked { return "{design.minutes} min, just as you asked." }
+  if design == asked { return "{design.minutes} min, with nothing trimmed." }
   reason = if design == allowed {
     "the host has set a smaller size"
   } else {
