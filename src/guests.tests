@@ -3,6 +3,7 @@ import server/scenarios { TestClient, becomes_true }
 import ./invitations { Hosted, hosted_night }
 import ./main { play }
 import ./nights
+import ./turns { guest_asking }
 
 with scenarios
 
@@ -43,9 +44,11 @@ test "the host names the artist, and there's only ever one" with test_tabs {
   play(() => {
     night = hosted_night()
     (amal, naima) = (artist_for(night, "Amal"), night.guest("Naima"))
+    _ = guest_asking(night, "Badia", :small)
     tab = night.host.open_tab("/nights/{night.id}/guests")
+    expect not tab.is_visible("Make Badia the artist")
     tab.click("Make Naima the artist")
-    expect tab.texts(css(".list small")) == ["No turn yet", "The artist"]
+    expect tab.texts(css(".list small")) == ["No turn yet", "The artist", "Has a turn"]
     expect amal.send(Server.nights.one(night.id)).role is :guest
     expect naima.send(Server.nights.one(night.id)).role is :artist
     tab.click("Make Naima a guest")

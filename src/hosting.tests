@@ -141,6 +141,7 @@ test "the host limits a guest's size and lifts that, but can't go above what was
     tab.click("Back of the hand")
     expect rows(tab)[1..] == ["8:00 PM Amal 15", "8:15 PM Badia 10", "8:25 PM Dounia 30"]
     expect tab.texts(css(".design small")) == ["Asked for “Full hand”, limited by the host"]
+    expect tab.texts(css(".stats dd")) == ["3", "1", "5", "3"]
     expect becomes_true(
       5s,
       () => ticket(amal)[3]
@@ -150,6 +151,10 @@ test "the host limits a guest's size and lifts that, but can't go above what was
     tab.click("Change Amal's turn")
     tab.click("Full hand")
     expect rows(tab)[1] == "8:00 PM Amal 30"
+
+    tab.click("Change Dounia's turn")
+    expect tab.texts(css("[role=menuitemradio][aria-checked=true]")) == ["Full hand"]
+    tab.press("escape")
 
     tab.click("Change Badia's turn")
     expect tab.texts(css("[role=menuitemradio]")) == ["Small motif"]

@@ -41,6 +41,17 @@ test "the host and the artist see the whole order, and its totals" with test_tab
       "Back of the hand",
       "Asked for “Full hand”",
     ]
+    for i, size in ["grand", "large", "small", "medium"] {
+      expect tab.attribute(css("tbody tr:nth-child({i + 1}) .hand"), "data-size") == size
+    }
+
+    expect tab.texts(css(".legend li")) == [
+      "The bride",
+      "Small motif, 10 min",
+      "Back of the hand, 15 min",
+      "Full hand, 30 min",
+      "Spare",
+    ]
     expect tab.texts(css(".stats :is(dt, dd)"))
       == ["Guests", "3", "Stepped down", "1", "Minutes spare", "5", "Room for more", "3"]
   })
@@ -120,6 +131,8 @@ test "the artist ticks off the sittings, and a guest sees her turn come" with te
       expect becomes_true(5s, () => badia.is_visible(expected))
     }
 
+    expect artist.texts(css(".now .about p"))
+      == ["Sitting now", "Back of the hand, 8:40 PM to 8:55 PM"]
     artist.click("Dounia is done")
     expect artist.is_visible("Everyone has had her turn") and rows(artist) == planned
     for name in ["Salma", "Amal", "Badia"] { artist.click("{name} is done") }

@@ -40,6 +40,8 @@ test "a guest reserves, changes her design, and gives up her turn" with test_tab
     tab.click("Give up my turn")
     tab.click("Give it up")
     expect ticket(tab).is_empty() and tab.is_visible("Reserve my turn")
+    tab.visit("/")
+    expect tab.is_visible("You haven't reserved a turn yet")
   })
 }
 
@@ -61,6 +63,7 @@ test "a guest watches her design shrink as others reserve, and grow back" with t
       ],
     )
     expect tab.is_checked("Full hand")
+    expect tab.attribute(css(".ticket .hand"), "data-size") == "medium"
 
     amal.send(Server.turns.give_up(night.id))
     expect becomes_true(5s, () => ticket(tab)[0] == "8:00 PM" and ticket(tab)[2] == "Full hand")
@@ -76,6 +79,8 @@ test "a guest is told what she'd get before she reserves" with test_tabs {
     tab.click("Full hand")
     tab.click("Reserve my turn")
     expect ticket(tab)[0] == "8:40 PM" and ticket(tab)[2] == "Back of the hand"
+    tab.visit("/")
+    expect tab.is_visible("Your turn: 8:40 PM, Back of the hand")
   })
 }
 

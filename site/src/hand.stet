@@ -2,7 +2,7 @@
 import ../../share/designs { DesignSize }
 
 pub view Hand(size: DesignSize, ...svg) {
-  <svg class="hand" viewBox="0 0 100 130" aria-hidden="true" ...>
+  <svg class="hand" data-size={size.name} viewBox="0 0 100 130" aria-hidden="true" ...>
     <path
       class="skin"
       d="M32 128V106C22 101 17 92 15 80C14 72 10 66 4 62C12 54 22 58 25 66V22a8.3 8.3 0 0 1 16.6 0V12a8.4 8.4 0 0 1 16.8 0V22a8.3 8.3 0 0 1 16.6 0V66C78 58 88 54 96 62C90 66 86 72 85 80C83 92 78 101 68 106V128Z"
