@@ -6,6 +6,13 @@ pub type DesignSize = tiny | small | medium | large | grand
 
 pub fn DesignSize.rank(self) -> Int { Int(self) }
 
+// The code and its claims both compare sizes by rank, so only this would notice a mistake in it.
+claim DesignSize.tiny.rank()
+  < DesignSize.small.rank()
+  < DesignSize.medium.rank()
+  < DesignSize.large.rank()
+  < DesignSize.grand.rank()
+
 pub type DesignName = Text
   where not it.is_blank() and it.char_count() <= 40, "Enter a name of up to 40 characters."
 

@@ -42,7 +42,7 @@ pub fn seat_at(db: State, user_id: Str, night_id: Str) -> Seat? {
   Seat { night_id, night, role: try role_in(night, user_id) }
 }
 
-pub fn role_in(night: Night, user_id: Str) -> NightRole? {
+fn role_in(night: Night, user_id: Str) -> NightRole? {
   if night.host_id == user_id { return :host }
   if not night.guest_ids.has(user_id) { return none }
   if night.artist_id == user_id { :artist } else { :guest }

@@ -82,7 +82,7 @@ pub fn SittingList.reserve(edit self, sitter: Sitter, asked: DesignSize) {
     @requests() == old @requests() + [Request { number: @last_number, sitter, asked }]
   }
 
-  claim if succeeds { @is_trimmed_fairly() }
+  claim if succeeds { @last_number > old @last_number and @is_trimmed_fairly() }
   claim never panics except [next_number]
 
   @terms.check_offered(asked)
