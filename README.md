@@ -21,13 +21,13 @@ For every sitting list (src/sitting_list.stet, src/trimming.stet, src/timetable.
 - The bride has her whole sitting, first. No two sittings overlap, and together they fit in the artist's minutes.
 - No guest has a larger size than she asked for, and no account has two turns.
 - The list takes a new guest, in a size that's offered, exactly when everyone still to sit would fit with the smallest design.
-- After a reservation, a removal, or a change of size or of minutes, the trimming is fair. If a guest has been stepped down from a design, nobody still to sit has a longer one, and no later reservation has that one. There's no room to undo the last step.
+- After a reservation, a removal, or a change of size or of minutes, the trimming is fair. If a guest has been stepped down from a design, nobody still to sit has a longer one, and no later reservation has that one. There's no room to undo the last step. A limit that the host has set counts as what the guest wants.
 - Moving a turn or ticking one off changes nobody's design.
 
 For every mutation on the server, and checked again as each is saved (src/rules.stet):
 - The bride's minutes never go down while a guest is on the list.
 - Once the list is final, only the host changes anyone's turn.
-- Nobody reserves for a guest who has an account, or changes what she asked for, and only she or the host can remove her turn.
+- Nobody reserves under another guest's account or changes what that guest asked for, and only she or the host can remove her turn.
 - Only the host edits or deletes her night, and only she and the artist tick off sittings.
 
 ## What's only tested
