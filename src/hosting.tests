@@ -19,7 +19,7 @@ pub fn finalize(night: Hosted) {
   night.host.send(Server.hosting.make_final(night.id, Seen.of(order_of(night).sittings)))
 }
 
-const final_refusal = "The list is final, so only the host can change it. Ask her."
+pub const final_refusal = "The list is final, so only the host can change it. Ask her."
 
 test "the host makes the list final, and reopens it, as a guest watches" with test_tabs {
   play(() => {

@@ -1,0 +1,168 @@
+// When a list is final, and what opens it again.
+import calls { Edit }
+import test_tabs { BrowserTab }
+import time
+import server/scenarios { TestClient, becomes_true, kill, start, wait }
+import ./account { signed_in }
+import ./evening { evening_of }
+import ./guests { artist_for }
+import ./hosting { final_refusal, order_of }
+import ./invitations { Hosted, hosted_night }
+import ./main { play }
+import ./order { rows }
+import ./setup { Setup }
+import ./turns { guest_asking, ticket }
+import ./nights
+
+with scenarios
+
+// Amal's and Badia's full hands fill the guests' hour. Returns Dounia too, who has no turn.
+fn reserved_night() -> (Hosted, TestClient) {
+  night = hosted_night()
+  _ = (guest_asking(night, "Amal", :large), guest_asking(night, "Badia", :large))
+  (night, night.guest("Dounia"))
+}
+
+fn wait_until(clock: Str, date: Str = "2027-03-06") {
+  moment = time.parse("{date}T{clock}:00Z") else panic("not a moment")
+  wait(moment - Clock.now())
+}
+
+fn move_evening(night: Hosted, evening: Evening) {
+  saved = night.host.send(Server.nights.setup_of(night.id))
+  _ = night.host.send(Server.nights.update(night.id, Edit.of(saved, Setup { ..saved, evening })))
+}
+
+// The host moves the evening by half an hour, on her own page, which is returned.
+fn start_late(night: Hosted) -> BrowserTab {
+  tab = night.host.open_tab("/nights/{night.id}/setup")
+  tab.type("From", "19:30")
+  tab.type("Until", "21:30")
+  tab.click("Save")
+  tab
+}
+
+fn expect_guests_refused(night: Hosted) {
+  for (name, call) in [
+    ("Dounia", Server.turns.reserve(night.id, :small)),
+    ("Amal", Server.turns.ask_for(night.id, :small)),
+    ("Badia", Server.turns.give_up(night.id)),
+  ] {
+    expect signed_in(name).send(call) fails e and e.message == final_refusal
+  }
+}
+
+const late_order: List<Text> = ["7:30 PM Salma 60", "8:30 PM Amal 30", "9:00 PM Badia 30"]
+
+const late_order_with_dounia: List<Text> = [
+  "7:30 PM Salma 60", "8:30 PM Amal 30", "9:00 PM Badia 15", "9:15 PM Dounia 10",
+]
+
+test "a late start leaves the list final for everyone, even after a restart" with test_tabs {
+  play(() => {
+    (night, _) = reserved_night()
+    _ = artist_for(night)
+    wait_until("19:10")
+    expect start_late(night).is_visible("The list is final")
+    if each(false, true) {
+      kill()
+      start([])
+    }
+
+    wait_until("19:15")
+    expect_guests_refused(night)
+    for name in ["Hind", "Naima", "Amal", "Badia", "Dounia"] {
+      tab = signed_in(name).open_tab("/nights/{night.id}")
+      expect tab.is_visible("The list is final")
+      match name {
+        "Hind" | "Naima" => expect rows(tab) == late_order
+        "Amal" => expect ticket(tab)[0] == "8:30 PM" and ticket(tab)[2] == "Full hand"
+        "Badia" => expect ticket(tab)[0] == "9:00 PM" and ticket(tab)[2] == "Full hand"
+        else => expect not tab.is_visible("Reserve my turn")
+      }
+    }
+  })
+}
+
+test "after a late start the host adds a guest by name, and the list is still final"
+    with test_tabs {
+  play(() => {
+    (night, _) = reserved_night()
+    wait_until("19:10")
+    tab = start_late(night)
+    night.host.send(Server.hosting.add_by_name(night.id, "Zhor", :small))
+    expect becomes_true(
+      5s,
+      () => rows(tab)[1..] == ["8:30 PM Amal 30", "9:00 PM Badia 15", "9:15 PM Zhor 10"],
+    )
+    expect tab.is_visible("The list is final")
+    expect_guests_refused(night)
+  })
+}
+
+test "after a late start the host can reopen the list, until the new start" with test_tabs {
+  play(() => {
+    (night, dounia) = reserved_night()
+    wait_until("19:10")
+    tab = start_late(night)
+    wait_until("19:15")
+    tab.click("Reopen the list")
+    tab.click("Reopen it")
+    dounia.send(Server.turns.reserve(night.id, :small))
+    expect becomes_true(5s, () => rows(tab) == late_order_with_dounia)
+
+    wait_until("19:30")
+    expect night.host.send(Server.hosting.reopen(night.id)) fails e
+      and e.message.contains("has begun")
+    expect_guests_refused(night)
+    tab.reload()
+    expect tab.is_visible("Only the host can change the list now.")
+      and not tab.is_visible("Reopen the list")
+  })
+}
+
+test "taking back a tick after a late start leaves the list final" {
+  play(() => {
+    (night, _) = reserved_night()
+    naima = artist_for(night)
+    wait_until("19:05")
+    naima.send(Server.order.set_done(night.id, sitting_list.bride_number, true))
+    wait_until("19:10")
+    move_evening(night, evening_of("2027-03-06", "19:30", "21:30"))
+    wait_until("19:15")
+    naima.send(Server.order.set_done(night.id, sitting_list.bride_number, false))
+    expect order_of(night).stage is :final
+    expect_guests_refused(night)
+  })
+}
+
+test "a list that's open when the start is moved stays open until the new start" with test_tabs {
+  play(() => {
+    (night, dounia) = reserved_night()
+    wait_until("18:50")
+    tab = start_late(night)
+    expect tab.is_visible("The list is open")
+    wait_until("19:10")
+    dounia.send(Server.turns.reserve(night.id, :small))
+    expect becomes_true(5s, () => rows(tab) == late_order_with_dounia)
+    wait_until("19:30")
+    expect_guests_refused(night)
+  })
+}
+
+test "a postponed night takes reservations only once the host has reopened it" with test_tabs {
+  play(() => {
+    (night, dounia) = reserved_night()
+    wait_until("10:00", date: "2027-03-07")
+    tab = night.host.open_tab("/nights/{night.id}/setup")
+    tab.type("Date", "2027-03-13")
+    tab.click("Save")
+    expect tab.is_visible("Saturday, March 13, 2027") and tab.is_visible("The list is final")
+    expect_guests_refused(night)
+
+    tab.click("Reopen the list")
+    tab.click("Reopen it")
+    dounia.send(Server.turns.reserve(night.id, :small))
+    expect becomes_true(5s, () => rows(tab).last() == "8:45 PM Dounia 10")
+  })
+}
