@@ -1,12 +1,13 @@
 // When a list is final, and what opens it again.
 import calls { Edit }
+import tasks
 import test_tabs { BrowserTab }
 import time
 import server/scenarios { TestClient, becomes_true, kill, start, wait }
 import ./account { signed_in }
 import ./evening { evening_of }
 import ./guests { artist_for }
-import ./hosting { final_refusal, order_of }
+import ./hosting { final_refusal, finalize, order_of }
 import ./invitations { Hosted, hosted_night }
 import ./main { play }
 import ./order { rows }
@@ -23,9 +24,12 @@ fn reserved_night() -> (Hosted, TestClient) {
   (night, night.guest("Dounia"))
 }
 
+fn moment_of(clock: Str, date: Str = "2027-03-06") -> Moment {
+  time.parse("{date}T{clock}:00Z") else panic("not a moment")
+}
+
 fn wait_until(clock: Str, date: Str = "2027-03-06") {
-  moment = time.parse("{date}T{clock}:00Z") else panic("not a moment")
-  wait(moment - Clock.now())
+  wait(moment_of(clock, date: date) - Clock.now())
 }
 
 fn move_evening(night: Hosted, evening: Evening) {
@@ -164,5 +168,96 @@ test "a postponed night takes reservations only once the host has reopened it" w
     tab.click("Reopen it")
     dounia.send(Server.turns.reserve(night.id, :small))
     expect becomes_true(5s, () => rows(tab).last() == "8:45 PM Dounia 10")
+  })
+}
+
+// ## Any order of events
+
+type Quarters = Int where -3 <= it <= 6
+
+table Clocks | zone_name: Str        | ahead: Duration {
+  utc        | "UTC"                 | 0h
+  lagos      | "Africa/Lagos"        | 1h
+  cape_verde | "Atlantic/Cape_Verde" | -1h
+}
+
+// `move` sets the start this many quarters of an hour from now, by the given clocks.
+type Step =
+  | pass_half_an_hour
+  | pass_a_day
+  | move(Quarters, Clocks)
+  | tick(Bool)
+  | make_final
+  | reopen
+
+type Steps = List<Step> where it.size <= 16
+
+fn evening_from(start: Moment, clocks: Clocks) -> Evening {
+  (from, until) = ("{start + clocks.ahead}", "{start + clocks.ahead + 2h}")
+  evening_of(from[..10], from[11..16], until[11..16], clocks.zone_name)
+}
+
+test "a list is final from when it's made so or its start comes, until it's reopened" (
+  steps: Steps,
+) {
+  set_time_limit(2m)
+  play(() => {
+    night = hosted_night()
+    (amal, naima) = (guest_asking(night, "Amal", :large), artist_for(night))
+    var now = moment_of("18:45"), starts = moment_of("19:00"), is_final = false, is_ticked = false
+    wait_until("18:45")
+    for step in steps {
+      match step {
+        :pass_half_an_hour | :pass_a_day => {
+          now += if step is :pass_a_day { 24h } else { 30m }
+          wait(now - Clock.now())
+        }
+        :move(quarters, clocks) => {
+          starts = now + 15m * quarters
+          move_evening(night, evening_from(starts, clocks))
+        }
+        :tick(is_done) => {
+          reply =
+            naima.post_call(Server.order.set_done(night.id, sitting_list.bride_number, is_done))
+          expect (reply.status() == 200) == is_final
+          if is_final { is_ticked = is_done }
+        }
+        :make_final => {
+          finalize(night)
+          is_final = true
+        }
+        :reopen => {
+          may_reopen = now < starts and not is_ticked
+          reply = night.host.post_call(Server.hosting.reopen(night.id))
+          expect (reply.status() == 200) == may_reopen
+          if may_reopen { is_final = false }
+        }
+      }
+
+      if now >= starts { is_final = true }
+      expect (order_of(night).stage is not :open) == is_final
+      reply = amal.post_call(Server.turns.ask_for(night.id, :large))
+      expect reply.status() == if is_final { 403 } else { 200 }
+    }
+  })
+}
+
+test "guests who act just as the host moves the start are refused, whoever is first" {
+  play(() => {
+    (night, dounia) = reserved_night()
+    badia = signed_in("Badia")
+    wait_until("19:10")
+    saved = night.host.send(Server.nights.setup_of(night.id))
+    late = Setup { ..saved, evening: evening_of("2027-03-06", "19:30", "21:30") }
+    simulate(only: [], () => {
+      replies = tasks.map_index(3, i => match i {
+        0 => night.host.post_call(Server.nights.update(night.id, Edit.of(saved, late)))
+        1 => dounia.post_call(Server.turns.reserve(night.id, :small))
+        else => badia.post_call(Server.turns.give_up(night.id))
+      })
+
+      expect replies.map(reply => reply.status()) == [200, 403, 403]
+      expect order_of(night).stage is :final
+    })
   })
 }

@@ -30,10 +30,22 @@ pub fn Change.only_host_sets_up(self) -> Bool {
         or @after.guest_ids == @before.guest_ids + [@user_id]))
 }
 
+fn Change.was_final(self) -> Bool { is_final_at(@before, @now) }
+
+fn is_final_at(night: Night, now: Moment) -> Bool {
+  night.is_final or now >= night.evening.start() or not night.list.done.is_empty()
+}
+
 // The turns hold everyone's request, design and place in the order.
 pub fn Change.only_host_changes_final_list(self) -> Bool {
-  is_final = @before.is_final or @now >= @before.evening.start() or not @before.list.done.is_empty()
-  not is_final or @is_by_host() or @after.list.turns == @before.list.turns
+  not @was_final() or @is_by_host() or @after.list.turns == @before.list.turns
+}
+
+// Reopening is a change that does nothing else, so a list can't open as a side effect of another.
+pub fn Change.only_reopening_opens_final_list(self) -> Bool {
+  not @was_final()
+    or is_final_at(@after, @now)
+    or (@is_by_host() and @after == Night { ..@before, is_final: false })
 }
 
 pub fn Change.only_host_or_artist_ticks(self) -> Bool {

@@ -72,6 +72,10 @@ pub State is saved_state.Stored {
     kept_final = tx.keeps_rule("only the host changes a final list", is_final_kept)
     proved require kept_final
 
+    stays_final = all_edits(before, after, tx, change => change.only_reopening_opens_final_list())
+    kept_closed = tx.keeps_rule("a final list opens only when the host reopens it", stays_final)
+    proved require kept_closed
+
     is_bride_kept = all_edits(before, after, tx, change => change.bride_keeps_her_time())
     kept_bride = tx.keeps_rule("the bride's sitting is never shortened", is_bride_kept)
     proved require kept_bride

@@ -49,6 +49,10 @@ fn may_change<E>(user_id: Str, change: fn(edit Night) fails E) -> Bool {
   is_allowed(user_id, current => current.nights.put("1", Private("hind", changed)))
 }
 
+fn may_replace(user_id: Str, saved: Night, changed: Night) -> Bool {
+  is_allowed(user_id, saved: saved, current => current.nights.put("1", Private("hind", changed)))
+}
+
 test "only its host adds or deletes a night" {
   user_id = each("hind", "amal")
   is_host = user_id == "hind"
@@ -107,6 +111,22 @@ test "only the host changes a final list" {
   is_kept =
     is_allowed(user_id, saved: night, current => current.nights.put("1", Private("hind", changed)))
   expect is_kept == (user_id == "hind")
+}
+
+test "a final list opens only when the host reopens it, and does nothing else" {
+  open = sample_night()
+  var made_final = copy open, begun = copy open, ticked = copy open
+  made_final.is_final = true
+  begun.evening = evening_of("1970-01-01", "00:00", "02:00")
+  ticked.list.set_done(1, true)
+
+  expect may_replace("hind", made_final, open)
+  expect not may_replace(each("amal", "naima"), made_final, open)
+  expect not may_replace("hind", made_final, Night { ..open, party: Party { bride: "Salma B." } })
+  for night in [begun, ticked] {
+    expect not may_replace("hind", night, open)
+    expect may_replace("hind", night, made_final)
+  }
 }
 
 test "only the host and the artist tick off sittings" {
