@@ -80,8 +80,13 @@ pub fn change<E>(
   make_change: fn(edit Night) fails E,
 ) -> ignorable Night {
   var changed = seat_for(db, tx.user_id, night_id, action).night
-  if action is :reserve and changed.stage(tx.now) is not :open {
-    fail calls.forbidden("The list is final, so only the host can change it. Ask her.")
+  if changed.stage(tx.now) is not :open {
+    if action is :reserve {
+      fail calls.forbidden("The list is final, so only the host can change it. Ask her.")
+    }
+
+    // It stays final even if this change moves the start later, or takes back the last tick.
+    changed.is_final = true
   }
 
   make_change(edit changed)

@@ -12,7 +12,7 @@ pub type Note = Text where it.char_count() <= 1_000, "Keep the note to 1,000 cha
 pub data Party { bride: PersonName, place: Place = "", note: Note = "" }
 
 // `guest_ids` has everyone who has joined by the link, in the order they came. The artist is one of
-// them.
+// them. A list can be final before `is_final` is set, so ask `stage`.
 pub data Night {
   host_id: Text,
   party: Party,
@@ -31,8 +31,10 @@ pub type Stage = open | final | begun | over
 const max_overrun = 6h
 
 pub fn Night.stage(self, now: Moment) -> Stage {
+  if now < @evening.start() and @list.done.is_empty() {
+    return if @is_final { :final } else { :open }
+  }
+
   overrun = if @list.is_partly_done() { max_overrun } else { 0s }
-  if now >= @evening.end() + overrun { return :over }
-  if now >= @evening.start() or not @list.done.is_empty() { return :begun }
-  if @is_final { :final } else { :open }
+  if now >= @evening.end() + overrun { :over } else { :begun }
 }

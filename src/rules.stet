@@ -17,13 +17,14 @@ pub data Change { user_id: Text, now: Moment, before: Night, after: Night }
 
 fn Change.is_by_host(self) -> Bool { @before.host_id == @user_id }
 
-// All that anyone else can do to the guest list is add herself.
+// All that anyone else can do to the guest list is add herself. Her change may mark a list as final
+// only if it already was.
 pub fn Change.only_host_sets_up(self) -> Bool {
   @is_by_host()
     or (@after.party == @before.party
       and @after.evening == @before.evening
       and @after.list.terms == @before.list.terms
-      and @after.is_final == @before.is_final
+      and (@after.is_final == @before.is_final or (@after.is_final and @was_final()))
       and @after.artist_id == @before.artist_id
       and @after.invitation_code == @before.invitation_code
       and (@after.guest_ids == @before.guest_ids

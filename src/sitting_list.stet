@@ -165,6 +165,7 @@ pub fn SittingList.limit_to(edit self, number: Int, size: DesignSize) {
 // Seats a guest just ahead of the turn numbered `before`, or else last. Nobody's design changes.
 pub fn SittingList.move(edit self, number: Int, before: Int?) {
   claim is_permutation(@turns, old @turns)
+  claim every request in @requests() { (old @requests()).has(request) }
 
   if before == number { return }
   from = @position_of(number)

@@ -5,6 +5,7 @@ import ./evening { evening_of }
 import ./night { Party }
 import ./sitting_list { SittingList, two_hours }
 import ./terms { Terms }
+import ./access
 
 // Returns whether the rules let `user_id` make this edit, starting from a State in which Hind hosts
 // a night.
@@ -127,6 +128,22 @@ test "a final list opens only when the host reopens it, and does nothing else" {
     expect not may_replace("hind", night, open)
     expect may_replace("hind", night, made_final)
   }
+}
+
+test "once the evening has begun, anyone's change may mark the list as final, but not unmark it" {
+  begun = Night { ..sample_night(), evening: evening_of("1970-01-01", "00:00", "02:00") }
+  marked = Night { ..begun, is_final: true }
+  user_id = each("amal", "naima")
+  expect may_replace(user_id, begun, marked) and not may_replace(user_id, marked, begun)
+}
+
+// An earlier release saved such a night if the start was moved later after a tick.
+test "taking back the tick that alone made a list final leaves it final" {
+  var night = sample_night(), db = State {}, tx = saved_state.fake_tx("naima", Moment.epoch())
+  night.list.set_done(1, true)
+  db.nights.insert("1", Private("hind", night))
+  saved = access.change(edit db, tx, "1", :tick_off, (edit it) => it.list.set_done(1, false))
+  expect saved.stage(tx.now) is :final and may_replace("naima", night, saved)
 }
 
 test "only the host and the artist tick off sittings" {
