@@ -1,23 +1,19 @@
 # Notes
 
 ## Open questions
-The brief is silent on these. Each says what the app does until the owner says otherwise.
-
-- **May the host shorten the bride's sitting?** Only while the list has no guests on it, to mend a slip. After that it can only grow, so that nobody can lean on her to squeeze in one more guest.
-- **What if the host never makes the list final?** It becomes final by itself when the evening begins, so that times don't move under guests who have arrived. A latecomer asks the host, who can add her while there's room.
-- **Are spare minutes handed back?** No. Trimming stops as soon as everything fits, and the last step may free more than was needed. Those minutes stay free at the end of the evening, even if they'd cover a step that was taken earlier.
-- **May the host change a guest's size?** She can hold a guest to a smaller one, and lift that again. She can't go above what the guest asked for.
+None.
 
 ## Rules that always hold
-1. The bride's sitting is never shortened.
+1. The bride's sitting is never shortened. Her minutes can go down only while no guest is on the list.
 2. The sittings never add up to more than the artist's time, and never overlap.
 3. Nobody is refused for lack of time while everyone could still fit with the smallest design.
-4. No guest is given more than she asked for, and nobody else can change what she asked for.
-5. When the evening is too full, the longest design steps down one size, latest reservation first, until everything fits, and no further.
-6. Once the list is final, only the host can change it.
-7. Only the host sets up a night. A guest changes no reservation but her own, and has at most one.
-8. Only the host and the artist see the whole order. A guest sees her own size and time, and nobody else's name.
-9. Someone who hasn't joined a night sees nothing of it, apart from what its invitation link shows.
+4. No guest is given more than she asked for, and nobody else can change what she asked for. The host may hold her to a smaller size, and lift that again.
+5. When the evening is too full, the longest design steps down one size, latest reservation first, until everything fits, and no further. Spare minutes aren't handed back, even if they'd cover an earlier step.
+6. The list becomes final when the host says so, or when the evening begins. Once it's final, only the host can change it.
+7. A final list opens again only when the host chooses to reopen it. No edit of the date, the times or the time zone opens it, nor does taking back a tick.
+8. Only the host sets up a night. A guest changes no reservation but her own, and has at most one.
+9. Only the host and the artist see the whole order. A guest sees her own size and time, and nobody else's name.
+10. Someone who hasn't joined a night sees nothing of it, apart from what its invitation link shows.
 
 ### Who may do what
 Anyone with an account can host a night. Roles belong to a night, so the host of one can be a guest at another.
@@ -44,6 +40,8 @@ The site's staff and admins look after accounts. That gives them no way into any
 - Every time is shown as the clocks at the party show it, wherever the reader is.
 - Ticking off a sitting changes no size or time. A sitting that's ticked off keeps its design through later changes, and can't be resized or removed. Once a guest has sat, the sizes on offer can't change.
 - A guest is told how many sittings are before hers only once one has been ticked off. An evening with some still to tick off isn't filed as past until six hours after its end.
-- The list can't be reopened once the evening has begun or a sitting has been ticked off.
+- The host may reopen the list whenever the start, as now set, is still ahead and nothing is ticked off, so a postponed night can take reservations again.
+- A list that's still open when the host moves the start later stays open until the new start.
+- A latecomer asks the host, who can add her by name while there's room.
 - Whoever has the invitation link sees the bride's name, the host's name and the date, and can join as a guest. The host names the artist from among those who have joined and have no turn.
 - Removing someone from a night takes her turn too, unless she has sat, and replaces the link, so that she can't come back with it.

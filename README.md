@@ -2,7 +2,7 @@
 
 The sitting list for a Moroccan bride's henna night. The host enters the artist's time, the bride's sitting and a few design sizes, and sends round one link. Guests reserve a turn and choose the largest design they'd like. When the evening is too full, the longest designs step down a size, latest reservation first, until everyone fits.
 
-Each guest sees her current size and time. The artist sees the whole order, can print it, and can tick off sittings so that guests know when they're next. NOTES.md has who may do what, and the choices that were made where SPEC.md is silent.
+Each guest sees her current size and time. The artist sees the whole order, can print it, and can tick off sittings so that guests know when they're next. NOTES.md has who may do what, and the rules that SPEC.md doesn't give.
 
 ## Starting it
 It's a web page and its server, written in Stet, and needs Node 22.15 or later to develop.
@@ -27,12 +27,14 @@ For every sitting list (src/sitting_list.stet, src/trimming.stet, src/timetable.
 For every mutation on the server, and checked again as each is saved (src/rules.stet):
 - The bride's minutes never go down while a guest is on the list.
 - Once the list is final, only the host changes anyone's turn.
+- A final list opens only by a change that's the host's and does nothing else. So moving the evening, or taking back a tick, never opens it.
 - Nobody reserves under another guest's account or changes what that guest asked for, and only she or the host can remove her turn.
 - Only the host edits or deletes her night, and only she and the artist tick off sittings.
 
 ## What's only tested
 - Turning the host's date and times into the artist's minutes and the moment that the evening begins, and minutes back into clock times.
 - That the server passes each request to the list as it was sent, and lets through all that it should.
+- That the host can reopen a list just when its start is ahead and nothing is ticked off, that "Reopen the list" is the only button that does so, and that an open list stays open until its start.
 - Who sees what. Nights are private rows that only src/access.stet hands out, and tests try every route as a stranger, a guest, the artist and an admin. A guest can tell how full the evening is, and something of others' sizes from her own time.
 - That nobody's design shrinks because another guest gave up her turn.
 - Races, lost replies, crashes and restarts, and the longest possible list, of 719 guests.
