@@ -59,6 +59,11 @@ pub fn seat(db: State, user: User, night_id: Str, action: Action) -> Seat {
 
 // A stranger is told the same as if the night didn't exist.
 fn seat_for(db: State, user_id: Str, night_id: Str, action: Action) -> Seat {
+  // With these and the claims on `change`, the saved rules are proved in seconds and not minutes.
+  claim if succeeds { identical(db.night(night_id), some(result.night)) }
+  claim if succeeds { (result.night.host_id == user_id) == (result.role is :host) }
+  claim if succeeds and action is :manage { result.night.host_id == user_id }
+
   found = seat_at(db, user_id, night_id)
     else fail calls.not_found("That night has been deleted, or you aren't on its guest list.")
   if refusal(found.role, action) is some(reason) { fail calls.forbidden(reason) }
@@ -79,6 +84,9 @@ pub fn change<E>(
   action: Action,
   make_change: fn(edit Night) fails E,
 ) -> ignorable Night {
+  claim if succeeds { db.nights.differs_only_at(old db.nights, night_id) }
+  claim if succeeds { identical(db.night(night_id), some(result)) }
+
   var changed = seat_for(db, tx.user_id, night_id, action).night
   if changed.stage(tx.now) is not :open {
     if action is :reserve {

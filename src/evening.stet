@@ -4,6 +4,7 @@ import calls
 import time
 import tzdata
 import zone
+import ../share/designs { Minutes }
 
 // If `ends` isn't later than `starts`, it's on the next day. `zone_name` is IANA's, such as
 // Africa/Casablanca.
@@ -19,7 +20,16 @@ pub fn Evening.end(self) -> Moment {
 }
 
 // The minutes that really pass, even on a night when the clocks change.
-pub fn Evening.minutes(self) -> Int { (@end() - @start()).ms() / 60_000 }
+pub fn Evening.minutes(self) -> Int {
+  claim every minutes: Minutes { (result == minutes) == @lasts(minutes) }
+
+  (@end() - @start()).ms() / 60_000
+}
+
+// Whether that many whole minutes fit between its start and its end, and no more.
+pub fn Evening.lasts(self, minutes: Minutes) -> Bool {
+  1m * minutes <= @end() - @start() < 1m * (Int(minutes) + 1)
+}
 
 // Refuses an evening that a host can't have meant.
 pub fn Evening.check(self, now: Moment) {

@@ -5,6 +5,7 @@ import ../share/designs { DesignSize }
 import ./access
 import ./night { PersonName }
 import ./order { Sitting }
+import ./sitting_list { SittingList }
 import ./state { State }
 
 // She passes the order that she was looking at, so that it's the one that becomes final.
@@ -37,17 +38,18 @@ export mutation add_by_name(
   access.change(edit db, tx, id, :manage, (edit night) => night.list.reserve(:by_name(name), size))
 }
 
-// The host speaks for a guest whom she added, and can only limit one who reserved for herself.
 export mutation set_size(edit db: State, edit tx: Tx, id: Text, number: Int, size: DesignSize) {
-  access.change(edit db, tx, id, :manage, (edit night) => {
-    spec earlier = night.list.requests()
-    match night.list.turn_numbered(number).request.sitter {
-      :by_name(_) => night.list.ask_for(number, size)
-      :account(_) => night.list.limit_to(number, size)
-    }
+  access.change(edit db, tx, id, :manage, (edit night) => resize(edit night.list, number, size))
+}
 
-    prove night.list.requests().all(it => it.sitter is :by_name(_) or earlier.has(it))
-  })
+// The host speaks for a guest whom she added, and can only limit one who reserved for herself.
+fn resize(edit list: SittingList, number: Int, size: DesignSize) {
+  claim list.requests().all(it => it.sitter is :by_name(_) or (old list).requests().has(it))
+
+  match list.turn_numbered(number).request.sitter {
+    :by_name(_) => list.ask_for(number, size)
+    :account(_) => list.limit_to(number, size)
+  }
 }
 
 // A number is never used again, so a screen that's behind can't remove the wrong guest.

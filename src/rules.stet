@@ -12,6 +12,10 @@ pub fn only_host_adds_or_deletes(user_id: Str, before: Night?, after: Night?) ->
   }
 }
 
+pub fn list_is_as_long_as_evening(night: Night) -> Bool {
+  night.evening.lasts(night.list.terms.artist_minutes)
+}
+
 // One edit of a night that was there before and still is.
 pub data Change { user_id: Text, now: Moment, before: Night, after: Night }
 
@@ -51,6 +55,14 @@ pub fn Change.only_reopening_opens_final_list(self) -> Bool {
 
 pub fn Change.only_host_or_artist_ticks(self) -> Bool {
   @is_by_host() or @before.artist_id == @user_id or @after.list.done == @before.list.done
+}
+
+// A newer time zone database can change how long a saved evening lasts. That mustn't stop every
+// change to its night, so this only tests one that sets the evening or the minutes.
+pub fn Change.list_follows_evening(self) -> Bool {
+  (@after.evening == @before.evening
+      and @after.list.terms.artist_minutes == @before.list.terms.artist_minutes)
+    or list_is_as_long_as_evening(@after)
 }
 
 // Until a guest has reserved, the host is still entering it.

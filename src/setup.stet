@@ -19,6 +19,8 @@ pub fn Setup.of(night: Night) -> Setup {
 
 // The evening has to have passed its check.
 pub fn Setup.terms(self) -> Terms {
+  claim if succeeds { @evening.lasts(result.artist_minutes) }
+
   designs = Designs.of(size_choices.offered(@sizes)) else fail calls.invalid(
     "Offer at least one size, and give each more minutes than the one before.",
     field: "sizes",

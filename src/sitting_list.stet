@@ -30,6 +30,8 @@ pub type SittingList {
   claim every i in 0..@turns.size {
     every j in 0..i { are_distinct(@turns[i].request, @turns[j].request) }
   }
+  claim every pub method except [set_terms] { identical(@terms, old @terms) }
+  claim every pub method except [set_done] { identical(@done, old @done) }
 
 pub SittingList is store.Row
 

@@ -64,6 +64,11 @@ pub State is saved_state.Stored {
     kept_host = tx.keeps_rule("only its host adds or deletes a night", is_by_host)
     proved require kept_host
 
+    is_as_long = all_added(before, after, rules.list_is_as_long_as_evening)
+      and all_edits(before, after, tx, change => change.list_follows_evening())
+    kept_length = tx.keeps_rule("the artist's minutes are the length of the evening", is_as_long)
+    proved require kept_length
+
     is_set_up_by_host = all_edits(before, after, tx, change => change.only_host_sets_up())
     kept_setup = tx.keeps_rule("only its host sets up a night", is_set_up_by_host)
     proved require kept_setup
@@ -94,6 +99,13 @@ pub State is saved_state.Stored {
   }
 }
 
+fn all_added(before: State, after: State, rule: fn(Night) -> Bool) -> Bool {
+  after.nights.all_changes(before.nights, (_, old_row, new_row) => {
+    (none, some(night)) = (opened(old_row), opened(new_row)) else return true
+    rule(night)
+  })
+}
+
 // Tests each night that was edited, and not added or deleted.
 fn all_edits(
   before: State,
@@ -106,6 +118,9 @@ fn all_edits(
     rule(rules.Change { user_id: tx.user_id, now: tx.now, before: old_night, after: new_night })
   })
 }
+
+// What's saved under that id, for a claim to read.
+pub spec fn State.night(self, id: Str) -> Night? { opened(@nights.row(id)) }
 
 fn opened(row: SavedNight?) -> Night? {
   saved = try row

@@ -1,6 +1,7 @@
 // These tests break each rule in `State.rules` on purpose. The mutations never do, so nothing else
 // would notice if a rule were weakened or removed.
 import calls { CallError }
+import ../share/designs { Minutes }
 import ./evening { evening_of }
 import ./night { Party }
 import ./sitting_list { SittingList, two_hours }
@@ -61,6 +62,36 @@ test "only its host adds or deletes a night" {
   expect is_allowed(user_id, current => current.nights.put("2", Private("hind", sample_night())))
     == is_host
   expect not may_change(user_id, night => night.host_id = "amal")
+}
+
+test "the artist's minutes are the length of the evening, even when the host sets them" {
+  minutes = each(119, 120, 121)
+  list = SittingList(Terms { ..two_hours, artist_minutes: Minutes(minutes) })
+  night = Night { ..sample_night(), list }
+  expect may_replace("hind", sample_night(), night) == (minutes == 120)
+  expect is_allowed("hind", current => current.nights.put("2", Private("hind", night)))
+    == (minutes == 120)
+}
+
+test "the evening can't be made longer or shorter without its list" {
+  for (evening, is_two_hours) in [
+    (evening_of("2027-03-06", "19:00", "20:59"), false),
+    (evening_of("2027-03-06", "19:00", "21:01"), false),
+    (evening_of("2027-03-06", "19:00:01", "21:00"), false),
+    (evening_of("2027-03-06", "19:00", "21:00:59"), true),
+    (evening_of("2027-03-06", "23:00", "01:00"), true),
+    (evening_of("2027-03-28", "01:30", "03:30", "Europe/Paris"), false),
+    (evening_of("2027-03-28", "01:30", "04:30", "Europe/Paris"), true),
+  ] {
+    expect may_change("hind", night => night.evening = evening) == is_two_hours
+  }
+}
+
+test "a night goes on working if its country has since changed its clocks" {
+  saved = Night { ..sample_night(), evening: evening_of("2027-03-06", "19:00", "22:00") }
+  var changed = copy saved
+  changed.list.reserve(:account("badia"), :small)
+  expect may_replace("badia", saved, changed)
 }
 
 test "only its host sets up a night" {

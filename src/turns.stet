@@ -68,11 +68,16 @@ export mutation reserve(edit db: State, edit tx: Tx, id: Text, size: DesignSize)
 
 export mutation ask_for(edit db: State, edit tx: Tx, id: Text, size: DesignSize) {
   access.change(edit db, tx, id, :reserve, (edit night) => {
-    spec earlier = night.list.requests()
-    night.list.ask_for(own_number(night.list, tx.user_id), size)
-    prove night.list.requests().all(it => it.sitter == :account(tx.user_id) or earlier.has(it))
-    prove earlier.all(it => it.sitter == :account(tx.user_id) or night.list.requests().has(it))
+    change_own_size(edit night.list, tx.user_id, size)
   })
+}
+
+fn change_own_size(edit list: SittingList, user_id: Str, size: DesignSize) {
+  spec earlier = (old list).requests()
+  claim list.requests().all(it => it.sitter == :account(user_id) or earlier.has(it))
+  claim earlier.all(it => it.sitter == :account(user_id) or list.requests().has(it))
+
+  list.ask_for(own_number(list, user_id), size)
 }
 
 export mutation give_up(edit db: State, edit tx: Tx, id: Text) {
