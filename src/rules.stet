@@ -1,7 +1,7 @@
 // How a saved night may change. `State.rules` holds every mutation to these, so none of them trusts
 // the checks in access.stet.
 import ./night { Night }
-import ./turn { Request }
+import ./turn { Request, Standing }
 
 // `before` is none for a new night, and `after` for one that's deleted.
 pub fn only_host_adds_or_deletes(user_id: Str, before: Night?, after: Night?) -> Bool {
@@ -81,6 +81,24 @@ pub fn Change.guests_leave_others_alone(self) -> Bool {
   later = @after.list.requests()
   @is_by_host()
     or @before.list.requests().all(request => @speaks_for(request) or later.has(request))
+}
+
+// A guest can join the end of the list, as the latest reservation, or leave it. So she can't move
+// or limit anyone, jump the queue, or lift her own limit.
+pub fn Change.only_host_orders_and_limits(self) -> Bool {
+  (earlier, later) = (@before.list.standings(), @after.list.standings())
+  hers = Standing { number: @after.list.last_number, sitter: :account(@user_id), limit: :grand }
+  @is_by_host()
+    or later == earlier
+    or later == earlier.filter(standing => standing.sitter != hers.sitter)
+    or (later == earlier + [hers] and hers.number > @before.list.last_number)
+}
+
+// That leaves out the artist, and anyone who hasn't joined.
+pub fn Change.only_host_or_guest_changes_turns(self) -> Bool {
+  @is_by_host()
+    or (@before.guest_ids.has(@user_id) and @before.artist_id != @user_id)
+    or @after.list.turns == @before.list.turns
 }
 
 fn Change.speaks_for(self, request: Request) -> Bool {

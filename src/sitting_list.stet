@@ -6,7 +6,7 @@ import server/store
 import ../share/designs { DesignSize }
 import ./terms { Terms }
 import ./trimming { least_minutes }
-import ./turn { Request, Sitter, Turn, requests_of, total_minutes }
+import ./turn { Request, Sitter, Standing, Turn, requests_of, standings_of, total_minutes }
 
 // Turns are numbered from 1, which leaves this for the bride's sitting.
 pub const bride_number = 0
@@ -57,6 +57,8 @@ pub fn SittingList.new(take terms: Terms) -> SittingList {
 
 pub fn SittingList.requests(self) -> List<Request> { requests_of(@turns) }
 
+pub fn SittingList.standings(self) -> List<Standing> { standings_of(@turns) }
+
 pub fn SittingList.turn_of(self, user_id: Str) -> Turn? {
   @turns.first_where(turn => turn.request.sitter == :account(user_id))
 }
@@ -84,6 +86,10 @@ pub fn SittingList.reserve(edit self, sitter: Sitter, asked: DesignSize) {
     @requests() == old @requests() + [Request { number: @last_number, sitter, asked }]
   }
 
+  claim if succeeds {
+    @standings() == old @standings() + [Standing { number: @last_number, sitter, limit: :grand }]
+  }
+
   claim if succeeds { @last_number > old @last_number and @is_trimmed_fairly() }
   claim never panics except [next_number]
 
@@ -105,6 +111,7 @@ pub fn SittingList.ask_for(edit self, number: Int, asked: DesignSize) {
       == (old @requests()).map(it => if it.number == number { Request { ..it, asked } } else { it })
   }
 
+  claim @standings() == old @standings()
   claim if succeeds { @is_trimmed_fairly() }
   claim never panics
 
@@ -121,13 +128,21 @@ pub fn SittingList.remove(edit self, number: Int) {
     every request in @requests() { request.number != number }
   }
 
+  claim if succeeds {
+    @standings() == (old @standings()).filter(it => it.number != number)
+  }
+
   claim succeeds
     == (not @done.has(number) and any turn in old @turns { turn.request.number == number })
   claim if succeeds { @is_trimmed_fairly() }
   claim never panics
 
   _ = @still_to_sit(number)
-  @turns = @fitted(@turns.filter(turn => turn.request.number != number))
+  others = @turns.filter(turn => turn.request.number != number)
+  prove least_minutes(others, @terms.designs, @done)
+    <= total_minutes(others)
+    <= total_minutes(@turns)
+  @turns = @fitted(others)
 }
 
 // ## The host's changes

@@ -93,6 +93,14 @@ pub State is saved_state.Stored {
     kept_others = tx.keeps_rule("a guest changes no reservation but her own", are_others_kept)
     proved require kept_others
 
+    is_order_kept = all_edits(before, after, tx, change => change.only_host_orders_and_limits())
+    kept_order = tx.keeps_rule("only the host moves or limits a guest", is_order_kept)
+    proved require kept_order
+
+    is_invited = all_edits(before, after, tx, change => change.only_host_or_guest_changes_turns())
+    kept_turns = tx.keeps_rule("only the host and her guests change the turns", is_invited)
+    proved require kept_turns
+
     are_ticks_theirs = all_edits(before, after, tx, change => change.only_host_or_artist_ticks())
     kept_ticks = tx.keeps_rule("only the host and the artist tick off sittings", are_ticks_theirs)
     proved require kept_ticks

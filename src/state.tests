@@ -128,6 +128,67 @@ test "a guest changes no reservation but her own" {
   expect may_change(user_id, night => night.list.remove(1)) == (user_id is "hind" | "amal")
 }
 
+// Amal has turn 1, and Badia has turn 2, which the host has limited.
+fn limited_night() -> Night {
+  var night = sample_night()
+  night.list.reserve(:account("badia"), :large)
+  night.list.limit_to(2, :medium)
+  night
+}
+
+fn may_change_list(user_id: Str, change: fn(edit SittingList) fails CallError) -> Bool {
+  var changed = limited_night()
+  change(edit changed.list)
+  may_replace(user_id, limited_night(), changed)
+}
+
+test "only the host moves a guest, or sets or lifts a limit" {
+  user_id = each("hind", "amal", "badia", "naima")
+  is_host = user_id == "hind"
+  expect may_change_list(user_id, list => list.move(2, 1)) == is_host
+  expect may_change_list(user_id, list => list.limit_to(1, :small)) == is_host
+  expect may_change_list(user_id, list => list.limit_to(2, :large)) == is_host
+}
+
+test "a guest can't slip a move or a limit in beside a change of her own" {
+  saved = limited_night()
+  var before = Night { ..saved, guest_ids: saved.guest_ids + ["rim"] }
+  has_turn = each(false, true)
+  if has_turn { before.list.reserve(:account("rim"), :small) }
+  var after = copy before
+  if not has_turn {
+    after.list.reserve(:account("rim"), :small)
+  } else if each(false, true) {
+    after.list.remove(3)
+  } else {
+    after.list.ask_for(3, :large)
+  }
+
+  expect may_replace("rim", before, after)
+  var moved = copy after, limited = copy after
+  moved.list.move(1, none)
+  limited.list.limit_to(1, :small)
+  for changed in [moved, limited] { expect not may_replace("rim", before, changed) }
+}
+
+test "a new reservation can't jump the queue, by its place or by its number" {
+  var seated_first = sample_night()
+  seated_first.list.reserve(:account("badia"), :small)
+  as_reserved = copy seated_first
+  seated_first.list.move(2, 1)
+  expect not may_replace("badia", sample_night(), seated_first)
+
+  var given_up = copy as_reserved
+  given_up.list.remove(2)
+  expect not may_replace("badia", given_up, as_reserved)
+}
+
+test "neither the artist nor a stranger can take a turn" {
+  user_id = each("badia", "naima", "rim")
+  expect may_change(user_id, night => night.list.reserve(:account(user_id), :small))
+    == (user_id == "badia")
+}
+
 test "only the host changes a final list" {
   var night = sample_night()
   if each(true, false) {

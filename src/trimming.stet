@@ -1,7 +1,7 @@
 // Decides which design each guest gets. `done` has the numbers of the turns that have been sat,
 // whose minutes are spent, so they keep their designs.
 import ../share/designs { Design, Designs }
-import ./turn { Turn, requests_of, total_minutes }
+import ./turn { Turn, requests_of, standings_of, total_minutes }
 
 // Gives everyone the design that she wants, and then steps the longest down a size, latest
 // reservation first, until they all fit in `room` minutes. Returns none if they never do.
@@ -11,6 +11,7 @@ pub fn fit(turns: [Turn], designs: Designs, done: Set<Int>, room: Int) -> List<T
   claim if result is some(fitted) { total_minutes(fitted) <= room }
   claim if result is some(fitted) { only_designs_differ(turns, fitted, designs, done) }
   claim if result is some(fitted) { requests_of(fitted) == requests_of(turns) }
+  claim if result is some(fitted) { standings_of(fitted) == standings_of(turns) }
   claim if result is some(fitted) { is_fair(fitted, designs, done) }
   claim if result is some(fitted) { last_step_was_needed(fitted, designs, done, room) }
 

@@ -22,3 +22,14 @@ pub fn Turn.wanted(self) -> Int {
 pub fn total_minutes(turns: [Turn]) -> Int { turns.sum(turn => turn.design.minutes) }
 
 pub fn requests_of(turns: [Turn]) -> List<Request> { turns.map(turn => turn.request) }
+
+// All of a turn that isn't up to its guest, or to the trimming.
+pub data Standing { number: Int, sitter: Sitter, limit: DesignSize }
+
+pub fn standings_of(turns: [Turn]) -> List<Standing> {
+  turns.map(turn => Standing {
+    number: turn.request.number,
+    sitter: turn.request.sitter,
+    limit: turn.limit,
+  })
+}

@@ -76,14 +76,27 @@ fn change_own_size(edit list: SittingList, user_id: Str, size: DesignSize) {
   spec earlier = (old list).requests()
   claim list.requests().all(it => it.sitter == :account(user_id) or earlier.has(it))
   claim earlier.all(it => it.sitter == :account(user_id) or list.requests().has(it))
+  claim list.standings() == (old list).standings()
 
   list.ask_for(own_number(list, user_id), size)
 }
 
 export mutation give_up(edit db: State, edit tx: Tx, id: Text) {
-  access.change(edit db, tx, id, :reserve, (edit night) => {
-    night.list.remove(own_number(night.list, tx.user_id))
-  })
+  access.change(edit db, tx, id, :reserve, (edit night) => remove_own(edit night.list, tx.user_id))
+}
+
+fn remove_own(edit list: SittingList, user_id: Str) {
+  claim if succeeds {
+    list.standings() == (old list).standings().filter(it => it.sitter != :account(user_id))
+  }
+
+  number = own_number(list, user_id)
+  proof filter_same(
+    list.standings(),
+    it => it.number != number,
+    it => it.sitter != :account(user_id),
+  )
+  list.remove(number)
 }
 
 fn own_number(list: SittingList, user_id: Str) -> Int {
