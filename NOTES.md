@@ -1,7 +1,7 @@
 # Notes
 
 ## Open questions
-None.
+- Should the artist be able to take back a tick when that changes the sizes? Rule 5 wants the list trimmed again, and rule 6 lets only the host change a final list. To keep both, the artist is refused and told to ask the host.
 
 ## Rules that always hold
 1. The bride's sitting is never shortened. Her minutes can go down only while no guest is on the list.
@@ -32,13 +32,14 @@ The site's staff and admins look after accounts. That gives them no way into any
 
 ## Other rules
 - The bride sits first. Guests follow with no gaps, in the order they reserved unless the host moves them.
-- Moving a guest changes her time, and never her size. Changing her own choice keeps her place among the reservations, but giving up her turn loses it.
+- Moving a guest changes her time, and never her size. Changing her own choice keeps her place among the reservations, but giving up her turn loses it, along with any limit that the host had set.
 - Sizes are worked out afresh at each change, so designs grow back when time comes free.
 - A night offers one to five sizes, and each takes longer than the one before. A guest asks for a size and not for minutes, so her sitting follows any change to that size's minutes. If the host stops offering a size, those who asked for it get the next smaller one. She can't if there is none.
 - A change to the evening is refused if those on the list would no longer fit. Nobody is dropped.
 - The artist's time is at most 12 hours, and may run past midnight. It can't be set to a time that's already over.
 - Every time is shown as the clocks at the party show it, wherever the reader is.
 - Ticking off a sitting changes no size or time. A sitting that's ticked off keeps its design through later changes, and can't be resized or removed. Once a guest has sat, the sizes on offer can't change.
+- Taking back a tick changes nothing else, unless the list has been trimmed afresh in the meantime and would now be unfair. Then the sizes are worked out again, so only the host can do it.
 - A guest is told how many sittings are before hers only once one has been ticked off. An evening with some still to tick off isn't filed as past until six hours after its end.
 - The host may reopen the list whenever the start, as now set, is still ahead and nothing is ticked off, so a postponed night can take reservations again.
 - A list that's still open when the host moves the start later stays open until the new start.

@@ -87,7 +87,8 @@ pub fn change<E>(
   claim if succeeds { db.nights.differs_only_at(old db.nights, night_id) }
   claim if succeeds { identical(db.night(night_id), some(result)) }
 
-  var changed = seat_for(db, tx.user_id, night_id, action).night
+  Seat { night, role, .. } = seat_for(db, tx.user_id, night_id, action)
+  var changed = copy night
   if changed.stage(tx.now) is not :open {
     if action is :reserve {
       fail calls.forbidden("The list is final, so only the host can change it. Ask her.")
@@ -98,6 +99,10 @@ pub fn change<E>(
   }
 
   make_change(edit changed)
+  if role is :artist and changed.list.turns != night.list.turns {
+    fail calls.forbidden("That would change the sizes, so only the host can do it. Ask her.")
+  }
+
   db.nights.put(night_id, Private(changed.host_id, changed))
   changed
 }

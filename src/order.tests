@@ -153,6 +153,41 @@ test "a late guest only takes time from those who are still to sit" {
   })
 }
 
+// Amal's full hand is ticked off by mistake, so only the others are trimmed to make room for Rim.
+fn night_with_a_wrong_tick() -> Hosted {
+  night = busy_night()
+  finalize(night)
+  night.host.send(Server.order.set_done(night.id, 1, true))
+  night.host.send(Server.hosting.add_by_name(night.id, "Rim", :large))
+  night
+}
+
+test "when the host takes back a tick, that guest shares in the trimming again" {
+  play(() => {
+    night = night_with_a_wrong_tick()
+    night.host.send(Server.order.set_done(night.id, 1, false))
+    expect order_of(night).sittings.map(sitting => sitting.minutes) == [60, 15, 10, 15, 15]
+  })
+}
+
+test "the artist is sent to the host if taking back a tick would change a size" with test_tabs {
+  play(() => {
+    night = night_with_a_wrong_tick()
+    tab = artist_for(night).open_tab("/nights/{night.id}")
+    before = order_of(night)
+    tab.click("Amal is done")
+    expect tab.has_text(css("body"), "would change the sizes, so only the host can do it")
+    expect tab.is_checked("Amal is done") and order_of(night) == before
+
+    for _ in 0..2 {
+      wait(1s)
+      tab.click("Dounia is done")
+    }
+
+    expect not tab.is_checked("Dounia is done") and order_of(night) == before
+  })
+}
+
 test "what has been sat can't be taken back by removing, resizing or reopening" {
   play(() => {
     night = busy_night()

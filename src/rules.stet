@@ -65,6 +65,9 @@ pub fn Change.list_follows_evening(self) -> Bool {
     or list_is_as_long_as_evening(@after)
 }
 
+// A list that an earlier release left unfair can stay so until its sizes are next worked out.
+pub fn Change.list_stays_fair(self) -> Bool { @after.list.is_fair() or not @before.list.is_fair() }
+
 // Until a guest has reserved, the host is still entering it.
 pub fn Change.bride_keeps_her_time(self) -> Bool {
   @after.list.terms.bride_minutes >= @before.list.terms.bride_minutes

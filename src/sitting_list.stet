@@ -32,6 +32,10 @@ pub type SittingList {
   }
   claim every pub method except [set_terms] { identical(@terms, old @terms) }
   claim every pub method except [set_done] { identical(@done, old @done) }
+  // This can't be claimed of the type, since an earlier release could save a list that isn't fair.
+  claim every pub method {
+    if (old self).is_fair() { @is_fair() }
+  }
 
 pub SittingList is store.Row
 
@@ -40,6 +44,11 @@ fn are_distinct(a: Request, b: Request) -> Bool {
   a.number != b.number and (a.sitter is :by_name(_) or a.sitter != b.sitter)
 }
 
+pub fn SittingList.is_fair(self) -> Bool {
+  trimming.is_still_fair(@turns, @terms.designs, @done, @terms.guest_minutes())
+}
+
+// This says a little more than `is_fair`, but the next tick may make it false.
 spec fn SittingList.is_trimmed_fairly(self) -> Bool {
   trimming.is_fair(@turns, @terms.designs, @done)
     and trimming.last_step_was_needed(@turns, @terms.designs, @done, @terms.guest_minutes())
@@ -51,6 +60,8 @@ spec fn SittingList.could_fit_one_more(self) -> Bool {
 }
 
 pub fn SittingList.new(take terms: Terms) -> SittingList {
+  claim if succeeds { result.is_fair() }
+
   terms.check_bride_fits()
   SittingList { terms }
 }
@@ -190,6 +201,13 @@ pub fn SittingList.move(edit self, number: Int, before: Int?) {
   var turns = copy @turns
   turn = turns.remove(from)
   turns.insert(if to > from { to - 1 } else { to }, turn)
+  proof trimming.order_makes_no_difference(
+    @turns,
+    turns,
+    @terms.designs,
+    @done,
+    @terms.guest_minutes(),
+  )
   @turns = turns
 }
 
@@ -214,11 +232,43 @@ fn SittingList.check_promises_kept(self, terms: Terms) {
 
 // ## On the night
 
+// A guest is spared the trimming while she's ticked off. If that has made a difference, taking
+// back her tick trims the list again.
 pub fn SittingList.set_done(edit self, number: Int, is_done: Bool) {
-  claim identical(@turns, old @turns) and identical(@terms, old @terms)
+  spec is_taken_back = not is_done and (old @done).has(number)
+  claim succeeds
+    == (number == bride_number or any turn in old @turns { turn.request.number == number })
+  claim if succeeds {
+    every other: Int {
+      @done.has(other) == if other == number { is_done } else { (old @done).has(other) }
+    }
+  }
+
+  claim @requests() == old @requests() and @standings() == old @standings()
+  claim if succeeds and is_taken_back { @is_fair() }
+  claim identical(@turns, old @turns)
+    or (is_taken_back
+      and not trimming.is_still_fair(old @turns, @terms.designs, @done, @terms.guest_minutes()))
 
   if number != bride_number { _ = @position_of(number) }
-  if is_done { @done.add(number) } else { _ = @done.swap_remove(number) }
+  if is_done {
+    @done.add(number)
+  } else if @done.has(number) {
+    _ = @done.swap_remove(number)
+    if not @is_fair() { @turns = @fitted(@turns) }
+  }
+}
+
+// Nothing calls this. It proves that a slip of the artist's finger costs nobody anything.
+pub fn taking_back_a_new_tick_changes_nothing(list: SittingList, number: Int) -> ProofOnly<Bool>
+    fails nothing {
+  claim result
+
+  if not list.is_fair() or list.done.has(number) { return proof_only(true) }
+  var changed = copy list
+  changed.set_done(number, true) catch _ { return proof_only(true) }
+  changed.set_done(number, false) catch _ { return proof_only(false) }
+  proof_only(identical(changed.turns, list.turns))
 }
 
 pub fn SittingList.is_partly_done(self) -> Bool { 0 < @done.size <= @turns.size }

@@ -1,3 +1,4 @@
+import ../share/designs { Design, Designs }
 import ./trimming { three_designs }
 
 // This leaves the guests an hour, for designs of 10, 15 and 30 minutes.
@@ -76,4 +77,47 @@ test "dropping a size never gives anyone a larger one" {
   expect minutes_of(list) == [10, 10]
   expect list.set_terms(Terms { ..two_hours, designs: three_designs[1..] }) fails e
     and e.message.contains("Keep a size")
+}
+
+// ## Taking back a tick
+
+// The first guest's full hand was spared while the others were trimmed. An earlier release left it
+// so when her tick was taken back.
+pub fn unfair_list() -> SittingList {
+  var list = list_asking([:large, :large])
+  list.set_done(1, true)
+  list.reserve(:account("guest 3"), :large)
+  list.reserve(:account("guest 4"), :large)
+  SittingList { ..list, done: Set() }
+}
+
+test "an unfair list that's already saved is mended when its sizes are next worked out" {
+  var list = unfair_list()
+  expect minutes_of(list) == [30, 10, 10, 10] and not list.is_fair()
+  list.move(1, none)
+  list.set_done(2, false)
+  expect minutes_of(list) == [10, 10, 10, 30]
+  list.ask_for(2, :large)
+  expect minutes_of(list) == [15, 15, 15, 15] and list.is_fair()
+}
+
+test "a guest who was ticked off with a trimmed design gets the time that has since come free" {
+  var list = list_asking([:large, :large, :large])
+  list.set_done(3, true)
+  list.remove(1)
+  expect minutes_of(list) == [30, 15]
+  list.set_done(3, false)
+  expect minutes_of(list) == [30, 30]
+}
+
+test "ticks that are taken back don't hand out the spare minutes" {
+  sizes: Designs = [three_designs[0], Design { ..three_designs[1], minutes: 25 }, three_designs[2]]
+  var list = SittingList(Terms { ..two_hours, artist_minutes: 105, designs: sizes })
+  for name in ["Amal", "Badia"] { list.reserve(:account(name), :large) }
+
+  // Ten minutes are spare, and Amal's full hand would take five of them.
+  for (number, is_done) in [(2, true), (1, true), (1, false), (2, false)] {
+    list.set_done(number, is_done)
+    expect minutes_of(list) == [25, 10]
+  }
 }

@@ -69,6 +69,11 @@ pub State is saved_state.Stored {
     kept_length = tx.keeps_rule("the artist's minutes are the length of the evening", is_as_long)
     proved require kept_length
 
+    is_fair = all_added(before, after, night => night.list.is_fair())
+      and all_edits(before, after, tx, change => change.list_stays_fair())
+    kept_fair = tx.keeps_rule("the list is trimmed fairly", is_fair)
+    proved require kept_fair
+
     is_set_up_by_host = all_edits(before, after, tx, change => change.only_host_sets_up())
     kept_setup = tx.keeps_rule("only its host sets up a night", is_set_up_by_host)
     proved require kept_setup

@@ -4,7 +4,7 @@ import calls { CallError }
 import ../share/designs { Minutes }
 import ./evening { evening_of }
 import ./night { Party }
-import ./sitting_list { SittingList, two_hours }
+import ./sitting_list { SittingList, two_hours, unfair_list }
 import ./terms { Terms }
 import ./access
 
@@ -92,6 +92,18 @@ test "a night goes on working if its country has since changed its clocks" {
   var changed = copy saved
   changed.list.reserve(:account("badia"), :small)
   expect may_replace("badia", saved, changed)
+}
+
+test "not even the host can save an unfair list, but one that's already saved can be used" {
+  unfair = Night { ..sample_night(), list: unfair_list(), is_final: true }
+  var fair = copy unfair
+  fair.list.set_done(1, true)
+  expect not may_replace("hind", fair, unfair)
+  expect not is_allowed("hind", current => current.nights.put("2", Private("hind", unfair)))
+
+  var changed = copy unfair
+  changed.list.set_done(2, true)
+  expect may_replace("naima", unfair, changed)
 }
 
 test "only its host sets up a night" {

@@ -14,6 +14,7 @@ pub fn fit(turns: [Turn], designs: Designs, done: Set<Int>, room: Int) -> List<T
   claim if result is some(fitted) { standings_of(fitted) == standings_of(turns) }
   claim if result is some(fitted) { is_fair(fitted, designs, done) }
   claim if result is some(fitted) { last_step_was_needed(fitted, designs, done, room) }
+  claim if result is some(fitted) { went_no_further(fitted, designs, done, room) }
 
   var fitted = turns.map(turn => {
     if is_done(turn, done) {
@@ -72,7 +73,75 @@ fn can_step_down(turn: Turn, designs: Designs, done: Set<Int>) -> Bool {
 
 fn priority(turn: Turn) -> (Int, Int) { (turn.design.minutes, turn.request.number) }
 
+// ## Whether a list needs trimming again
+
+// Ticking off a sitting changes no design, so this allows for ticks that came after `fit`.
+pub fn is_still_fair(turns: [Turn], designs: Designs, done: Set<Int>, room: Int) -> Bool {
+  claim result == (is_fair(turns, designs, done) and went_no_further(turns, designs, done, room))
+
+  last = last_step(turns, designs, done) else return true
+  spare = room - total_minutes(turns)
+  turns.all(turn => is_done(turn, done) or priority(turn) <= last) and turns.any(turn => {
+    next_size_up(turn, designs) is some(design)
+      and (Int(design.minutes), turn.request.number) <= last
+      and design.minutes - turn.design.minutes > spare
+  })
+}
+
+// The priority that a guest had as she took the last step, among those still to sit.
+fn last_step(turns: [Turn], designs: Designs, done: Set<Int>) -> (Int, Int)? {
+  claim every turn in turns {
+    every design in designs {
+      if has_lost(turn, design, done) {
+        result is some(last) and last <= (Int(design.minutes), turn.request.number)
+      }
+    }
+  }
+
+  claim if result is some(last) {
+    any turn in turns {
+      any design in designs {
+        has_lost(turn, design, done) and last == (Int(design.minutes), turn.request.number)
+      }
+    }
+  }
+
+  var last: (Int, Int)? = none
+  for turn in turns {
+    if is_done(turn, done) { continue }
+    design = next_size_up(turn, designs) else continue
+    step = (Int(design.minutes), turn.request.number)
+    if last is not some(latest) or step < latest { last = step }
+  }
+
+  last
+}
+
+// Returns none if she has all that she wants.
+fn next_size_up(turn: Turn, designs: Designs) -> Design? {
+  claim (result is none) == every design in designs { not lacks(turn, design) }
+  claim every design in designs { (result == design) == is_next_size_up(turn, design, designs) }
+
+  designs.first_where(design => turn.design.size.rank() < design.size.rank() <= turn.wanted())
+}
+
 // ## What's claimed
+
+pub proof fn order_makes_no_difference(
+  a: [Turn],
+  b: [Turn],
+  designs: Designs,
+  done: Set<Int>,
+  room: Int,
+) {
+  require is_permutation(a, b)
+  claim if is_fair(a, designs, done) { is_fair(b, designs, done) }
+  claim if went_no_further(a, designs, done, room) { went_no_further(b, designs, done, room) }
+
+  prove total_minutes(a) == total_minutes(b)
+  prove every turn in a { b.has(turn) }
+  prove every turn in b { a.has(turn) }
+}
 
 // The minutes that it would take if everyone who is still to sit had the smallest design.
 pub spec fn least_minutes(turns: [Turn], designs: Designs, done: Set<Int>) -> Int {
@@ -100,10 +169,20 @@ pub spec fn only_designs_differ(
   }
 }
 
-// Whether she's still to sit, and has been stepped down from this design.
+// Whether she has been stepped down from this design.
+spec fn lacks(turn: Turn, design: Design) -> Bool {
+  turn.design.size.rank() < design.size.rank() <= turn.wanted()
+}
+
+spec fn is_next_size_up(turn: Turn, design: Design, designs: Designs) -> Bool {
+  lacks(turn, design) and every other in designs {
+    if lacks(turn, other) { other.minutes >= design.minutes }
+  }
+}
+
+// The same as `lacks`, for a guest who is still to sit.
 spec fn has_lost(turn: Turn, design: Design, done: Set<Int>) -> Bool {
-  not done.has(turn.request.number)
-    and turn.design.size.rank() < design.size.rank() <= turn.wanted()
+  not done.has(turn.request.number) and lacks(turn, design)
 }
 
 // If a guest has lost a design, then nobody has a longer one, and whoever has it didn't reserve
@@ -137,6 +216,26 @@ pub spec fn last_step_was_needed(
     or any turn in turns {
       any design in designs {
         has_lost(turn, design, done)
+          and total_minutes(turns) - turn.design.minutes + design.minutes > room
+          and every other in turns {
+            every lost in designs {
+              if has_lost(other, lost, done) {
+                (lost.minutes, other.request.number) >= (design.minutes, turn.request.number)
+              }
+            }
+          }
+      }
+    }
+}
+
+// This is `last_step_was_needed`, except that whoever took that step may have sat since.
+pub spec fn went_no_further(turns: [Turn], designs: Designs, done: Set<Int>, room: Int) -> Bool {
+  (every turn in turns {
+    every design in designs { not has_lost(turn, design, done) }
+  })
+    or any turn in turns {
+      any design in designs {
+        is_next_size_up(turn, design, designs)
           and total_minutes(turns) - turn.design.minutes + design.minutes > room
           and every other in turns {
             every lost in designs {
