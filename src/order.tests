@@ -1,11 +1,13 @@
 import test_tabs { BrowserTab, css }
 import server/scenarios { becomes_true, wait }
+import ../share/designs { Minutes }
 import ./account { joined, signed_in }
 import ./evening { evening_of }
 import ./guests { artist_for }
 import ./hosting { finalize, order_of }
 import ./invitations { Hosted, hosted_night }
 import ./main { play }
+import ./setup { Setup }
 import ./turns { guest_asking }
 import ./nights { salmas_night }
 
@@ -204,6 +206,25 @@ test "what has been sat can't be taken back by removing, resizing or reopening" 
     edited.sizes[3].minutes = 20
     expect host.send(Server.nights.update(id, calls.Edit.of(saved, edited))) fails e
       and e.message == "The sizes can't change once a guest has sat."
+  })
+}
+
+test "the bride's sitting can't be resized while it's ticked off" {
+  play(() => {
+    (has_guests, bride_minutes) = (each(true, false), each(59, 61))
+    night = if has_guests { busy_night() } else { hosted_night() }
+    finalize(night)
+    night.host.send(Server.order.set_done(night.id, sitting_list.bride_number, true))
+    saved = night.host.send(Server.nights.setup_of(night.id))
+    change = calls.Edit.of(saved, Setup { ..saved, bride_minutes: Minutes(bride_minutes) })
+    reason = if has_guests and bride_minutes < 60 {
+      "can't be shortened"
+    } else {
+      "take back that tick"
+    }
+
+    expect night.host.send(Server.nights.update(night.id, change)) fails e
+      and e.message.contains(reason)
   })
 }
 

@@ -32,6 +32,13 @@ pub type SittingList {
   }
   claim every pub method except [set_terms] { identical(@terms, old @terms) }
   claim every pub method except [set_done] { identical(@done, old @done) }
+  // A sitting that's ticked off stays just as it is.
+  claim every pub method {
+    every turn in @turns { if @done.has(turn.request.number) { (old @turns).has(turn) } }
+  }
+  claim every pub method except [set_done] {
+    every turn in old @turns { if @done.has(turn.request.number) { @turns.has(turn) } }
+  }
   // This can't be claimed of the type, since an earlier release could save a list that isn't fair.
   claim every pub method {
     if (old self).is_fair() { @is_fair() }
@@ -215,6 +222,13 @@ fn SittingList.check_promises_kept(self, terms: Terms) {
   if terms.bride_minutes < @terms.bride_minutes and not @turns.is_empty() {
     fail calls.invalid(
       "The bride's sitting can't be shortened once guests have reserved.",
+      field: "bride_minutes",
+    )
+  }
+
+  if terms.bride_minutes != @terms.bride_minutes and @done.has(bride_number) {
+    fail calls.invalid(
+      "The bride's sitting is ticked off. To change its length, take back that tick first.",
       field: "bride_minutes",
     )
   }

@@ -1,10 +1,10 @@
 // These tests break each rule in `State.rules` on purpose. The mutations never do, so nothing else
 // would notice if a rule were weakened or removed.
 import calls { CallError }
-import ../share/designs { Minutes }
+import ../share/designs { Designs, Minutes }
 import ./evening { evening_of }
 import ./night { Party }
-import ./sitting_list { SittingList, two_hours, unfair_list }
+import ./sitting_list { SittingList, bride_number, two_hours, unfair_list }
 import ./terms { Terms }
 import ./access
 
@@ -253,4 +253,47 @@ test "taking back the tick that alone made a list final leaves it final" {
 test "only the host and the artist tick off sittings" {
   user_id = each("hind", "amal", "naima")
   expect may_change(user_id, night => night.list.set_done(1, true)) == (user_id != "amal")
+}
+
+// Makes the change while the tick is off, since the list's own methods would refuse it.
+fn behind_tick(night: Night, number: Int, change: fn(edit SittingList) fails CallError) -> Night {
+  var changed = copy night
+  changed.list.set_done(number, false)
+  change(edit changed.list)
+  changed.list.set_done(number, true)
+  changed
+}
+
+test "a sitting that's ticked off keeps its design, even from the host" {
+  var ticked = Night { ..limited_night(), is_final: true }
+  ticked.list.set_done(1, true)
+  var slower = copy two_hours.designs[..]
+  slower[1].minutes = 20
+
+  expect may_replace("hind", ticked, behind_tick(ticked, 1, list => list.limit_to(2, :small)))
+  expect may_replace("hind", ticked, behind_tick(ticked, 1, list => list.move(1, none)))
+  for changed in [
+    behind_tick(ticked, 1, list => list.limit_to(1, :small)),
+    behind_tick(ticked, 1, list => list.set_terms(Terms { ..two_hours, bride_minutes: 100 })),
+    behind_tick(ticked, 1, list => list.set_terms(Terms { ..two_hours, designs: Designs(slower) })),
+  ] {
+    expect not may_replace("hind", ticked, changed)
+    expect not may_replace("hind", Night { ..limited_night(), is_final: true }, changed)
+  }
+
+  var removed = copy ticked
+  removed.list.set_done(1, false)
+  removed.list.remove(1)
+  expect not may_replace("hind", ticked, removed)
+}
+
+test "the bride's sitting keeps its minutes once it's ticked off" {
+  var ticked = Night { ..sample_night(), is_final: true }
+  ticked.list.set_done(bride_number, true)
+  longer = Terms { ..two_hours, bride_minutes: 61 }
+  expect not may_replace(
+    "hind",
+    ticked,
+    behind_tick(ticked, bride_number, list => list.set_terms(longer)),
+  )
 }
