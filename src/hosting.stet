@@ -5,6 +5,7 @@ import ../share/designs { DesignSize }
 import ./access
 import ./night { PersonName }
 import ./order { Sitting }
+import ./rules
 import ./sitting_list { SittingList }
 import ./state { State }
 
@@ -18,6 +19,13 @@ export mutation make_final(edit db: State, edit tx: Tx, id: Text, seen: Seen<Lis
 }
 
 export mutation reopen(edit db: State, edit tx: Tx, id: Text) {
+  claim succeeds
+    == ((old db).night(id) is some(night)
+      and night.host_id == tx.user_id
+      and tx.now < night.evening.start()
+      and night.list.done.is_empty())
+  claim if succeeds { db.night(id) is some(night) and night.stage(tx.now) is :open }
+
   access.change(edit db, tx, id, :manage, (edit night) => {
     if night.stage(tx.now) is :begun | :over {
       fail calls.invalid("The evening has begun, so the list stays final.")
@@ -35,6 +43,16 @@ export mutation add_by_name(
   name: PersonName,
   size: DesignSize,
 ) {
+  claim succeeds
+    == ((old db).night(id) is some(night)
+      and night.host_id == tx.user_id
+      and night.list.has_place_for(:by_name(name), size))
+  claim if succeeds {
+    (old db).night(id) is some(before)
+      and db.night(id) is some(after)
+      and after.list.adds_to(before.list, :by_name(name), size)
+  }
+
   access.change(edit db, tx, id, :manage, (edit night) => night.list.reserve(:by_name(name), size))
 }
 
@@ -45,6 +63,7 @@ export mutation set_size(edit db: State, edit tx: Tx, id: Text, number: Int, siz
 // The host speaks for a guest whom she added, and can only limit one who reserved for herself.
 fn resize(edit list: SittingList, number: Int, size: DesignSize) {
   claim list.requests().all(it => it.sitter is :by_name(_) or (old list).requests().has(it))
+  claim rules.keeps_sat_turns(old list, list)
 
   match list.turn_numbered(number).request.sitter {
     :by_name(_) => list.ask_for(number, size)

@@ -1,7 +1,7 @@
 // How a saved night may change. `State.rules` holds every mutation to these, so none of them trusts
 // the checks in access.stet.
 import ./night { Night }
-import ./sitting_list { bride_number }
+import ./sitting_list { SittingList, bride_number }
 import ./turn { Request, Standing }
 
 // `before` is none for a new night, and `after` for one that's deleted.
@@ -58,18 +58,18 @@ pub fn Change.only_host_or_artist_ticks(self) -> Bool {
   @is_by_host() or @before.artist_id == @user_id or @after.list.done == @before.list.done
 }
 
-// This covers the change that makes the tick too, and all but the design as it's taken back.
-pub fn Change.sat_turns_are_kept(self) -> Bool {
-  (earlier, later) = (@before.list, @after.list)
+pub fn Change.sat_sittings_are_kept(self) -> Bool {
+  has_bride_sat = @before.list.done.has(bride_number) or @after.list.done.has(bride_number)
+  keeps_sat_turns(@before.list, @after.list)
+    and (not has_bride_sat or @after.list.terms.bride_minutes == @before.list.terms.bride_minutes)
+}
+
+// This covers the change that makes a tick too. The one that takes it back can't remove the turn.
+pub fn keeps_sat_turns(earlier: SittingList, later: SittingList) -> Bool {
   later.turns.all(turn => not later.done.has(turn.request.number) or earlier.turns.has(turn))
     and earlier.turns.all(turn => {
       not earlier.done.has(turn.request.number) or later.turns.any(it => it.request == turn.request)
     })
-}
-
-pub fn Change.sat_bride_is_kept(self) -> Bool {
-  not (@before.list.done.has(bride_number) or @after.list.done.has(bride_number))
-    or @after.list.terms.bride_minutes == @before.list.terms.bride_minutes
 }
 
 // A newer time zone database can change how long a saved evening lasts. That mustn't stop every

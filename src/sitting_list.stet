@@ -4,6 +4,7 @@
 import calls
 import server/store
 import ../share/designs { DesignSize }
+import ./rules
 import ./terms { Terms }
 import ./trimming { least_minutes }
 import ./turn { Request, Sitter, Standing, Turn, requests_of, standings_of, total_minutes }
@@ -32,13 +33,7 @@ pub type SittingList {
   }
   claim every pub method except [set_terms] { identical(@terms, old @terms) }
   claim every pub method except [set_done] { identical(@done, old @done) }
-  // A sitting that's ticked off stays just as it is.
-  claim every pub method {
-    every turn in @turns { if @done.has(turn.request.number) { (old @turns).has(turn) } }
-  }
-  claim every pub method except [set_done] {
-    every turn in old @turns { if @done.has(turn.request.number) { @turns.has(turn) } }
-  }
+  claim every pub method { rules.keeps_sat_turns(old self, self) }
   // This can't be claimed of the type, since an earlier release could save a list that isn't fair.
   claim every pub method {
     if (old self).is_fair() { @is_fair() }
@@ -64,6 +59,21 @@ spec fn SittingList.is_trimmed_fairly(self) -> Bool {
 spec fn SittingList.could_fit_one_more(self) -> Bool {
   guests = least_minutes(@turns, @terms.designs, @done) + @terms.designs[0].minutes
   @terms.bride_minutes + guests <= @terms.artist_minutes
+}
+
+pub spec fn SittingList.has_place_for(self, sitter: Sitter, asked: DesignSize) -> Bool {
+  has_turn = sitter is :account(_) and any turn in @turns { turn.request.sitter == sitter }
+  @terms.offers(asked) and not has_turn and @could_fit_one_more()
+}
+
+// Whether this list has the requests of `earlier`, and then that one.
+pub spec fn SittingList.adds_to(
+  self,
+  earlier: SittingList,
+  sitter: Sitter,
+  asked: DesignSize,
+) -> Bool {
+  @requests() == earlier.requests() + [Request { number: @last_number, sitter, asked }]
 }
 
 pub fn SittingList.new(take terms: Terms) -> SittingList {
@@ -97,13 +107,8 @@ pub fn SittingList.turn_numbered(self, number: Int) -> Turn { @turns[@position_o
 
 // Adds a turn at the end, with the latest number.
 pub fn SittingList.reserve(edit self, sitter: Sitter, asked: DesignSize) {
-  spec has_turn = sitter is :account(_) and any turn in old @turns { turn.request.sitter == sitter }
-  spec smallest_fit = (old self).could_fit_one_more()
-  claim succeeds == (@terms.offers(asked) and not has_turn and smallest_fit)
-  claim if succeeds {
-    @requests() == old @requests() + [Request { number: @last_number, sitter, asked }]
-  }
-
+  claim succeeds == (old self).has_place_for(sitter, asked)
+  claim if succeeds { @adds_to(old self, sitter, asked) }
   claim if succeeds {
     @standings() == old @standings() + [Standing { number: @last_number, sitter, limit: :grand }]
   }
@@ -124,6 +129,9 @@ pub fn SittingList.reserve(edit self, sitter: Sitter, asked: DesignSize) {
 
 // She keeps her number, and so her place among the reservations.
 pub fn SittingList.ask_for(edit self, number: Int, asked: DesignSize) {
+  spec is_waiting = not (old @done).has(number)
+    and any turn in old @turns { turn.request.number == number }
+  claim succeeds == (is_waiting and @terms.offers(asked))
   claim if succeeds {
     @requests()
       == (old @requests()).map(it => if it.number == number { Request { ..it, asked } } else { it })

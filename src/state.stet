@@ -110,12 +110,7 @@ pub State is saved_state.Stored {
     kept_ticks = tx.keeps_rule("only the host and the artist tick off sittings", are_ticks_theirs)
     proved require kept_ticks
 
-    are_sat_kept = all_edits(
-      before,
-      after,
-      tx,
-      change => change.sat_turns_are_kept() and change.sat_bride_is_kept(),
-    )
+    are_sat_kept = all_edits(before, after, tx, change => change.sat_sittings_are_kept())
     kept_sat = tx.keeps_rule("a sitting that's ticked off keeps its design", are_sat_kept)
     proved require kept_sat
   }

@@ -5,6 +5,7 @@ import ../share/designs { Design, DesignSize }
 import ./access
 import ./evening { Evening }
 import ./night { Night, Stage }
+import ./rules
 import ./sitting_list { SittingList }
 import ./state { State }
 import ./terms { Allotment }
@@ -56,7 +57,29 @@ fn outcome_of_choosing(list: SittingList, user_id: Str, size: DesignSize) -> Des
   trial.turn_of(user_id)?.design
 }
 
+// This doesn't ask access.stet or `stage`, or a mistake there would change the claims too.
+spec fn is_open_to(night: Night, user_id: Str, now: Moment) -> Bool {
+  is_guest =
+    night.guest_ids.has(user_id) and night.host_id != user_id and night.artist_id != user_id
+  is_guest and not night.is_final and now < night.evening.start() and night.list.done.is_empty()
+}
+
+spec fn may_change_her_turn(night: Night, user_id: Str, now: Moment) -> Bool {
+  is_open_to(night, user_id, now)
+    and any turn in night.list.turns { turn.request.sitter == :account(user_id) }
+}
+
 export mutation reserve(edit db: State, edit tx: Tx, id: Text, size: DesignSize) {
+  claim succeeds
+    == ((old db).night(id) is some(night)
+      and is_open_to(night, tx.user_id, tx.now)
+      and night.list.has_place_for(:account(tx.user_id), size))
+  claim if succeeds {
+    (old db).night(id) is some(before)
+      and db.night(id) is some(after)
+      and after.list.adds_to(before.list, :account(tx.user_id), size)
+  }
+
   access.change(
     edit db,
     tx,
@@ -67,6 +90,15 @@ export mutation reserve(edit db: State, edit tx: Tx, id: Text, size: DesignSize)
 }
 
 export mutation ask_for(edit db: State, edit tx: Tx, id: Text, size: DesignSize) {
+  claim succeeds
+    == ((old db).night(id) is some(night)
+      and may_change_her_turn(night, tx.user_id, tx.now)
+      and night.list.terms.offers(size))
+  claim if succeeds {
+    db.night(id) is some(night)
+      and night.list.requests().all(it => it.sitter != :account(tx.user_id) or it.asked == size)
+  }
+
   access.change(edit db, tx, id, :reserve, (edit night) => {
     change_own_size(edit night.list, tx.user_id, size)
   })
@@ -77,11 +109,19 @@ fn change_own_size(edit list: SittingList, user_id: Str, size: DesignSize) {
   claim list.requests().all(it => it.sitter == :account(user_id) or earlier.has(it))
   claim earlier.all(it => it.sitter == :account(user_id) or list.requests().has(it))
   claim list.standings() == (old list).standings()
+  claim rules.keeps_sat_turns(old list, list)
 
   list.ask_for(own_number(list, user_id), size)
 }
 
 export mutation give_up(edit db: State, edit tx: Tx, id: Text) {
+  claim succeeds
+    == ((old db).night(id) is some(night) and may_change_her_turn(night, tx.user_id, tx.now))
+  claim if succeeds {
+    db.night(id) is some(night)
+      and night.list.standings().all(it => it.sitter != :account(tx.user_id))
+  }
+
   access.change(edit db, tx, id, :reserve, (edit night) => remove_own(edit night.list, tx.user_id))
 }
 
