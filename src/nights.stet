@@ -39,6 +39,10 @@ fn card_for(db: State, user: User, seat: Seat, now: Moment) -> NightCard {
 
 // The soonest night comes first.
 export query mine(user: User, db: State, now: Now) -> List<NightCard> {
+  // So it shows nothing that `one` wouldn't, which privacy.stet covers.
+  claim succeeds
+    and every card in result { one(user, db, now, card.id) returns shown and shown == card }
+
   seats = access.seats(db, user).sorted_by(seat => seat.night.evening.start())
   seats.map(seat => card_for(db, user, seat, now))
 }
