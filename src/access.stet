@@ -26,13 +26,17 @@ table refusal(role: NightRole, action: Action) -> Str? {
   _       | :manage    => "Only the host can do that."
 }
 
-// A night, opened for someone who belongs there.
+// A night, opened for someone who belongs there. Outside this file, it has only what she may see.
 pub data Seat { night_id: Text, night: Night, role: NightRole }
 
 pub fn Seat.may(self, action: Action) -> Bool { refusal(@role, action) is none }
 
 // Returns none if there's no such night, or if the user has no part in it.
 pub fn seat_at(db: State, user_id: Str, night_id: Str) -> Seat? {
+  whole_seat_at(db, user_id, night_id).map(seat => seat.seen_by(user_id))
+}
+
+fn whole_seat_at(db: State, user_id: Str, night_id: Str) -> Seat? {
   claim if result is some(seat) {
     seat.night.host_id == user_id or seat.night.guest_ids.has(user_id)
   }
@@ -40,6 +44,22 @@ pub fn seat_at(db: State, user_id: Str, night_id: Str) -> Seat? {
   saved = try db.nights.get(night_id)
   night = try saved.read(private_rows.read_as(saved.owner))
   Seat { night_id, night, role: try role_in(night, user_id) }
+}
+
+// Only the host has the link and knows who has joined, and a guest has nobody else's name.
+fn Seat.seen_by(take self, user_id: Str) -> Seat {
+  if @role is :host { return self }
+  Night { host_id, party, evening, list, is_final, .. } = @night
+  night = Night {
+    host_id,
+    party,
+    evening,
+    list: if @may(:see_order) { list } else { list.without_others_names(user_id) },
+    invitation_code: "",
+    is_final,
+  }
+
+  Seat { ..self, night }
 }
 
 fn role_in(night: Night, user_id: Str) -> NightRole? {
@@ -54,7 +74,7 @@ pub fn seats(db: State, user: User) -> List<Seat> {
 }
 
 pub fn seat(db: State, user: User, night_id: Str, action: Action) -> Seat {
-  seat_for(db, user.id, night_id, action)
+  seat_for(db, user.id, night_id, action).seen_by(user.id)
 }
 
 // A stranger is told the same as if the night didn't exist.
@@ -64,7 +84,7 @@ fn seat_for(db: State, user_id: Str, night_id: Str, action: Action) -> Seat {
   claim if succeeds { (result.night.host_id == user_id) == (result.role is :host) }
   claim if succeeds and action is :manage { result.night.host_id == user_id }
 
-  found = seat_at(db, user_id, night_id)
+  found = whole_seat_at(db, user_id, night_id)
     else fail calls.not_found("That night has been deleted, or you aren't on its guest list.")
   if refusal(found.role, action) is some(reason) { fail calls.forbidden(reason) }
   found

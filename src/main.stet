@@ -20,7 +20,7 @@ import ./state { database }
 
 // Nothing else can look inside a saved night. This doesn't cover a copy that they hand out.
 claim never uses private_rows.read_as except [
-  access.seat_at,
+  access.whole_seat_at,
   access.invited_night,
   state.State.rules,
 ]

@@ -103,6 +103,16 @@ pub fn SittingList.places_left(self) -> Int {
 
 pub fn SittingList.turn_numbered(self, number: Int) -> Turn { @turns[@position_of(number)] }
 
+// A copy for working out what a guest is shown.
+pub fn SittingList.without_others_names(self, user_id: Str) -> SittingList {
+  claim identical(result.turns, @turns.map(turn => turn.seen_by(user_id)))
+  claim identical(result.terms, @terms)
+    and identical(result.done, @done)
+    and result.last_number == @last_number
+
+  SittingList { ..self, turns: @turns.map(turn => turn.seen_by(user_id)) }
+}
+
 // ## Reserving
 
 // Adds a turn at the end, with the latest number.

@@ -19,6 +19,11 @@ pub fn Turn.wanted(self) -> Int {
   min(@request.asked.rank(), @limit.rank())
 }
 
+pub fn Turn.seen_by(self, user_id: Str) -> Turn {
+  if @request.sitter == :account(user_id) { return self }
+  Turn { ..self, request: Request { ..@request, sitter: :by_name("Another guest") } }
+}
+
 pub fn total_minutes(turns: [Turn]) -> Int { turns.sum(turn => turn.design.minutes) }
 
 pub fn requests_of(turns: [Turn]) -> List<Request> { turns.map(turn => turn.request) }
