@@ -1,18 +1,22 @@
 // Proves who can find out what. Each proof makes a call, changes something that the caller may not
 // see, makes the call again and compares the replies. Nothing runs this code.
-import calls { CallError }
-import error
+import calls { Edit, Seen }
 import time
-import server/backend { Now, User }
+import server/backend { Now, Tx, User }
 import server/private_rows { Private }
+import ../share/designs { DesignSize }
 import ./guests { GuestList }
+import ./hosting
 import ./invitations { OpenedLink }
 import ./night { Night, PersonName }
 import ./nights { NightCard, NightPage }
+import ./order { Sitting }
 import ./setup { Setup }
 import ./sitting_list { SittingList }
 import ./state { State }
+import ./trimming
 import ./turn { Request, Turn }
+import ./turns
 
 // ## Who may know what
 // None of this asks access.stet, or a mistake there would change the claims too.
@@ -80,21 +84,15 @@ type Reply =
   | setup(Setup)
   | guest_list(GuestList)
   | link(OpenedLink)
-  | refused(CallError)
-  | failed(error.Error)
+  | saved
 
 fn reply_to(query: Query, user: User, db: State, now: Now, id: Text) -> Reply {
   match query {
-    :card => Reply.card(nights.one(user, db, now, id))
-    :page => Reply.page(nights.page(user, db, now, id))
-    :setup => Reply.setup(nights.setup_of(user, db, id))
-    :guest_list => Reply.guest_list(guests.list(user, db, id))
-    :link(code) => Reply.link(invitations.open(user, db, id, code))
-  } catch failure {
-    match failure {
-      CallError(refusal) => Reply.refused(refusal)
-      error.Error(cause) => Reply.failed(cause)
-    }
+    :card => :card(nights.one(user, db, now, id))
+    :page => :page(nights.page(user, db, now, id))
+    :setup => :setup(nights.setup_of(user, db, id))
+    :guest_list => :guest_list(guests.list(user, db, id))
+    :link(code) => :link(invitations.open(user, db, id, code))
   }
 }
 
@@ -109,9 +107,9 @@ pub fn queries_hide_a_night(
   claim result
 
   spec saved = db.night(id)
-  before = reply_to(query, user, db, now, id)
+  before = outcome(() => reply_to(query, user, db, now, id))
   replace_night(edit db, id, other)
-  after = reply_to(query, user, db, now, id)
+  after = outcome(() => reply_to(query, user, db, now, id))
 
   spec link_tells =
     query is :link(code) and shown_by_link(saved, code) != shown_by_link(other, code)
@@ -136,13 +134,140 @@ pub fn queries_hide_account_names(
 
   spec may_know = db.night(id) is some(night)
     and (person_id == night.host_id or user.id == night.host_id or is_artist(user.id, night))
-  before = reply_to(query, user, db, now, id)
+  before = outcome(() => reply_to(query, user, db, now, id))
   db.names.put(person_id, name)
-  after = reply_to(query, user, db, now, id)
+  after = outcome(() => reply_to(query, user, db, now, id))
   proof_only(may_know or identical(before, after))
 }
 
+// ## Mutations
+
+// Every mutation of a night that's already there. Add a case for each new one.
+pub type Mutation =
+  | accept(code: Text)
+  | reserve(DesignSize)
+  | ask_for(DesignSize)
+  | give_up
+  | set_done(number: Int, is_done: Bool)
+  | make_final(Seen<List<Sitting>>)
+  | reopen
+  | add_by_name(PersonName, DesignSize)
+  | set_size(number: Int, size: DesignSize)
+  | remove_turn(number: Int)
+  | move_turn(number: Int, before: Int?)
+  | name_artist(guest_id: Text?)
+  | replace_link
+  | remove_guest(guest_id: Text)
+  | update(Edit<Setup>)
+  | delete
+
+fn answer_to(mutation: Mutation, edit db: State, edit tx: Tx, id: Text) -> Reply {
+  match mutation {
+    :accept(code) => invitations.accept(edit db, edit tx, id, code)
+    :reserve(size) => turns.reserve(edit db, edit tx, id, size)
+    :ask_for(size) => turns.ask_for(edit db, edit tx, id, size)
+    :give_up => turns.give_up(edit db, edit tx, id)
+    :set_done(number, is_done) => order.set_done(edit db, edit tx, id, number, is_done)
+    :make_final(seen) => hosting.make_final(edit db, edit tx, id, seen)
+    :reopen => hosting.reopen(edit db, edit tx, id)
+    :add_by_name(name, size) => hosting.add_by_name(edit db, edit tx, id, name, size)
+    :set_size(number, size) => hosting.set_size(edit db, edit tx, id, number, size)
+    :remove_turn(number) => hosting.remove_turn(edit db, edit tx, id, number)
+    :move_turn(number, before) => hosting.move_turn(edit db, edit tx, id, number, before)
+    :name_artist(guest_id) => guests.name_artist(edit db, edit tx, id, guest_id)
+    :replace_link => guests.replace_link(edit db, edit tx, id)
+    :remove_guest(guest_id) => guests.remove(edit db, edit tx, id, guest_id)
+    :update(change) => return :setup(nights.update(edit db, edit tx, id, change))
+    :delete => nights.delete(edit db, edit tx, id)
+  }
+
+  :saved
+}
+
+// Two servers, each about to make a change to the night with this id.
+pub data Worlds { id: Text, db: State, tx: Tx, other_db: State, other_tx: Tx }
+
+// Whether she's refused in the same words, or else accepted, whatever is hidden from her.
+inline fn Worlds.answer_alike(edit self, mutation: Mutation) -> ProofOnly<Bool> {
+  if @tx.user_id != @other_tx.user_id or @tx.now != @other_tx.now { return proof_only(true) }
+  spec (saved, other) = (@db.night(@id), @other_db.night(@id))
+  spec link_tells =
+    mutation is :accept(code) and shown_by_link(saved, code) != shown_by_link(other, code)
+  spec are_alike = look_alike(@tx.user_id, saved, other) and not link_tells
+  proof if saved is some(a) and other is some(b) {
+    same_sittings_have_same_room(@tx.user_id, a.list, b.list)
+  }
+
+  first = outcome(() => answer_to(mutation, edit @db, edit @tx, @id))
+  second = outcome(() => answer_to(mutation, edit @other_db, edit @other_tx, @id))
+  proof_only(if are_alike { identical(first, second) })
+}
+
+// One proof of them all is too long, so each that isn't just for the host has its own.
+pub fn accepting_hides_a_night(edit worlds: Worlds, code: Text) -> ProofOnly<Bool> fails nothing {
+  claim result
+
+  worlds.answer_alike(:accept(code))
+}
+
+pub fn reserving_hides_a_night(edit worlds: Worlds, size: DesignSize) -> ProofOnly<Bool>
+    fails nothing {
+  claim result
+
+  worlds.answer_alike(:reserve(size))
+}
+
+pub fn asking_hides_a_night(edit worlds: Worlds, size: DesignSize) -> ProofOnly<Bool>
+    fails nothing {
+  claim result
+
+  worlds.answer_alike(:ask_for(size))
+}
+
+pub fn giving_up_hides_a_night(edit worlds: Worlds) -> ProofOnly<Bool> fails nothing {
+  claim result
+
+  worlds.answer_alike(:give_up)
+}
+
+pub fn ticking_hides_a_night(edit worlds: Worlds, number: Int, is_done: Bool) -> ProofOnly<Bool>
+    fails nothing {
+  claim result
+
+  worlds.answer_alike(:set_done(number, is_done))
+}
+
+// The rest are the host's. Anyone else is told one of two things, whatever she sends.
+pub fn the_rest_are_refused(
+  edit db: State,
+  edit tx: Tx,
+  mutation: Mutation,
+  id: Text,
+) -> ProofOnly<Bool> fails nothing {
+  claim result
+
+  if mutation is :accept(_) | :reserve(_) | :ask_for(_) | :give_up | :set_done(_, _) {
+    return proof_only(true)
+  }
+
+  spec is_host = db.night(id) is some(night) and night.host_id == tx.user_id
+  spec refusal = if is_stranger(tx.user_id, db.night(id)) {
+    calls.not_found("That night has been deleted, or you aren't on its guest list.")
+  } else {
+    calls.forbidden("Only the host can do that.")
+  }
+
+  answer = outcome(() => answer_to(mutation, edit db, edit tx, id))
+  proof_only(is_host or (answer is :refused(calls.CallError(why)) and why == refusal))
+}
+
 // ## Helpers
+
+type Outcome<E> = replied(Reply) | refused(E)
+
+fn outcome<E>(call: fn() -> Reply fails E) -> Outcome<E> {
+  :replied(call() catch refusal { return :refused(refusal) })
+}
 
 fn replace_night(edit db: State, id: Text, night: Night?) {
   claim identical(db.night(id), night) and identical(db.names, old db.names)
@@ -156,5 +281,13 @@ fn replace_night(edit db: State, id: Text, night: Night?) {
 proof fn same_sittings_are_seen_alike(user_id: Str, a: SittingList, b: SittingList) {
   claim if have_same_sittings(user_id, a, b) {
     identical(a.without_others_names(user_id), b.without_others_names(user_id))
+  }
+}
+
+proof fn same_sittings_have_same_room(user_id: Str, a: SittingList, b: SittingList) {
+  claim if have_same_sittings(user_id, a, b) {
+    trimming.least_minutes(a.turns, a.terms.designs, a.done)
+        == trimming.least_minutes(b.turns, b.terms.designs, b.done)
+      and a.has_turn_for(user_id) == b.has_turn_for(user_id)
   }
 }

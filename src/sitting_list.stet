@@ -61,8 +61,12 @@ spec fn SittingList.could_fit_one_more(self) -> Bool {
   @terms.bride_minutes + guests <= @terms.artist_minutes
 }
 
+pub spec fn SittingList.has_turn_for(self, user_id: Str) -> Bool {
+  any turn in @turns { turn.request.sitter == :account(user_id) }
+}
+
 pub spec fn SittingList.has_place_for(self, sitter: Sitter, asked: DesignSize) -> Bool {
-  has_turn = sitter is :account(_) and any turn in @turns { turn.request.sitter == sitter }
+  has_turn = sitter is :account(user_id) and @has_turn_for(user_id)
   @terms.offers(asked) and not has_turn and @could_fit_one_more()
 }
 
@@ -178,6 +182,7 @@ pub fn SittingList.remove(edit self, number: Int) {
   prove least_minutes(others, @terms.designs, @done)
     <= total_minutes(others)
     <= total_minutes(@turns)
+  prove standings_of(others) == @standings().filter(it => it.number != number)
   @turns = @fitted(others)
 }
 

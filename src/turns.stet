@@ -65,8 +65,7 @@ spec fn is_open_to(night: Night, user_id: Str, now: Moment) -> Bool {
 }
 
 spec fn may_change_her_turn(night: Night, user_id: Str, now: Moment) -> Bool {
-  is_open_to(night, user_id, now)
-    and any turn in night.list.turns { turn.request.sitter == :account(user_id) }
+  is_open_to(night, user_id, now) and night.list.has_turn_for(user_id)
 }
 
 export mutation reserve(edit db: State, edit tx: Tx, id: Text, size: DesignSize) {
@@ -105,6 +104,10 @@ export mutation ask_for(edit db: State, edit tx: Tx, id: Text, size: DesignSize)
 }
 
 fn change_own_size(edit list: SittingList, user_id: Str, size: DesignSize) {
+  claim if (old list).done.is_empty() {
+    succeeds == ((old list).has_turn_for(user_id) and list.terms.offers(size))
+  }
+
   spec earlier = (old list).requests()
   claim list.requests().all(it => it.sitter == :account(user_id) or earlier.has(it))
   claim earlier.all(it => it.sitter == :account(user_id) or list.requests().has(it))
@@ -126,6 +129,7 @@ export mutation give_up(edit db: State, edit tx: Tx, id: Text) {
 }
 
 fn remove_own(edit list: SittingList, user_id: Str) {
+  claim if (old list).done.is_empty() { succeeds == (old list).has_turn_for(user_id) }
   claim if succeeds {
     list.standings() == (old list).standings().filter(it => it.sitter != :account(user_id))
   }
