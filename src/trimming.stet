@@ -81,11 +81,26 @@ pub fn is_still_fair(turns: [Turn], designs: Designs, done: Set<Int>, room: Int)
 
   last = last_step(turns, designs, done) else return true
   spare = room - total_minutes(turns)
-  turns.all(turn => is_done(turn, done) or priority(turn) <= last) and turns.any(turn => {
-    next_size_up(turn, designs) is some(design)
-      and (Int(design.minutes), turn.request.number) <= last
-      and design.minutes - turn.design.minutes > spare
+  longest = longest_to_sit(turns, done)
+  turns.any(turn => {
+    design = next_size_up(turn, designs) else return false
+    step: (Int, Int) = (design.minutes, turn.request.number)
+    longest <= step <= last and design.minutes - turn.design.minutes > spare
   })
+}
+
+// The highest priority among those still to sit. Nobody's is as low as (0, 0).
+fn longest_to_sit(turns: [Turn], done: Set<Int>) -> (Int, Int) {
+  claim every turn in turns { is_done(turn, done) or priority(turn) <= result }
+  claim result == (0, 0)
+    or any turn in turns { not is_done(turn, done) and priority(turn) == result }
+
+  var longest = (0, 0)
+  for turn in turns {
+    if not is_done(turn, done) and priority(turn) > longest { longest = priority(turn) }
+  }
+
+  longest
 }
 
 // The priority that a guest had as she took the last step, among those still to sit.
@@ -237,13 +252,17 @@ pub spec fn went_no_further(turns: [Turn], designs: Designs, done: Set<Int>, roo
       any design in designs {
         is_next_size_up(turn, design, designs)
           and total_minutes(turns) - turn.design.minutes + design.minutes > room
-          and every other in turns {
-            every lost in designs {
-              if has_lost(other, lost, done) {
-                (lost.minutes, other.request.number) >= (design.minutes, turn.request.number)
-              }
-            }
-          }
+          and is_cut_at((design.minutes, turn.request.number), turns, designs, done)
       }
     }
+}
+
+// Whether those still to sit have taken every step that comes before this one, and none after it.
+spec fn is_cut_at(step: (Int, Int), turns: [Turn], designs: Designs, done: Set<Int>) -> Bool {
+  every turn in turns {
+    (done.has(turn.request.number) or (turn.design.minutes, turn.request.number) <= step)
+      and every lost in designs {
+        if has_lost(turn, lost, done) { (lost.minutes, turn.request.number) >= step }
+      }
+  }
 }

@@ -98,3 +98,40 @@ test "nobody's design shrinks because another guest gave up her turn" (
   after = ranks_given(staying, ladder(gaps), room) else panic("fewer guests still fit")
   expect every i in 0..after.size { after[i] >= before[i] }
 }
+
+// ## Whether a list needs trimming again
+
+test "a sitting that was ticked off long ago is no excuse for leaving a design trimmed" {
+  sizes: Designs = [three_designs[0], Design { ..three_designs[1], minutes: 25 }, three_designs[2]]
+  var turns = turns_asking([:large, :large], sizes)
+  turns[1].design = sizes[1]
+
+  // The first has sat with 10 minutes, so the second's 25 can't date from the same trimming.
+  expect not is_still_fair(turns, sizes, Set.of([1]), 45)
+  expect is_still_fair(turns, sizes, Set.of([1]), 39)
+}
+
+data Guest { asked: DesignSize, given: DesignSize, is_done: Bool }
+type Guests = List<Guest> where it.size <= 5
+type Spare = Int where 0 <= it <= 20
+
+test "a list is still fair just if `fit` would have left it so, before some of its ticks" (
+  guests: Guests,
+  gaps: [Gap; 5],
+  spare: Spare,
+) {
+  designs = ladder(gaps)
+  var turns = turns_asking(guests.map(guest => guest.asked), designs), ticks = List<Int>()
+  for i, guest in guests {
+    turns[i].design = designs[min(guest.asked.rank(), guest.given.rank())]
+    if guest.is_done { ticks.push(i + 1) }
+  }
+
+  room = total_minutes(turns) + spare
+  could_be_left_so = any subset in 0..1 << ticks.size {
+    earlier = Set.of(ticks.filter(number => (subset >> (ticks.find(number) else 0)) % 2 == 1))
+    fit(turns, designs, earlier, room) == turns
+  }
+
+  expect is_still_fair(turns, designs, Set.of(ticks), room) == could_be_left_so
+}
