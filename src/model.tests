@@ -1,0 +1,255 @@
+// Compares the server with a plain model of NOTES.md, which shares none of its code. This covers
+// what the proofs leave out: that each request reaches the list as it was sent, and that the sizes
+// and times which people are shown are the list's.
+import calls { Edit }
+import server/scenarios { TestClient }
+import ../share/designs { DesignSize }
+import ./evening { evening_of }
+import ./guests { artist_for }
+import ./hosting { finalize, order_of }
+import ./invitations { Hosted, hosted_night }
+import ./main { play }
+import ./setup { Setup }
+import ./turns
+import ./order
+import ./nights
+
+with scenarios
+
+type Guest = amal | badia | dounia
+
+table Henna | size: DesignSize | minutes: Int {
+  motif     | :small           | 10
+  back      | :medium          | 15
+  hand      | :large           | 30
+}
+
+type Place = Int where 0 <= it <= 3  // in the order, counted round again if there are fewer
+type Room = Int where 2 <= it <= 11  // the guests' time, in fives of minutes
+
+type Step =
+  | reserve(Guest, Henna)
+  | ask_for(Guest, Henna)
+  | give_up(Guest)
+  | add_by_name(Henna)
+  | set_size(Place, Henna)
+  | remove(Place)
+  | move(Place, before: Place?)
+  | flip_tick(Place, is_by_artist: Bool)
+  | set_room(Room)
+  | make_final
+  | reopen
+
+type Steps = List<Step> where it.size <= 20
+
+// `guest` is none for someone who was added by name.
+data Row {
+  number: Int,
+  guest: Guest?,
+  asked: Henna,
+  limit: Henna = :hand,
+  given: Henna = :motif,
+  is_done: Bool = false,
+}
+
+data Plan { rows: List<Row> = [], last_number: Int = 0, room: Int = 60, is_final: Bool = false }
+
+// ## The model
+
+// Returns none if they don't fit. Those in `spared` keep what they have.
+fn Plan.trimmed(take self, spared: [Int]) -> Plan? {
+  for edit row in @rows {
+    if not spared.has(row.number) { row.given = Henna.all[min(Int(row.asked), Int(row.limit))] }
+  }
+
+  for (from, to) in [(Henna.hand, Henna.back), (Henna.back, Henna.motif)] {
+    for number in reverse 1..=@last_number {
+      at = @rows.find_where(row => row.number == number and row.given == from) else continue
+      if not spared.has(number) and @minutes() > @room { @rows[at].given = to }
+    }
+  }
+
+  if @minutes() <= @room { self } else { none }
+}
+
+fn Plan.minutes(self) -> Int { @rows.sum(row => row.given.minutes) }
+
+fn Plan.ticks(self) -> List<Int> { @rows.filter(row => row.is_done).map(row => row.number) }
+
+fn Plan.place_of(self, guest: Guest) -> Size? { @rows.find_where(row => row.guest == guest) }
+
+fn Plan.row_at(self, place: Place) -> Size? {
+  if @rows.is_empty() { none } else { place % @rows.size }
+}
+
+// No turn has the number 99.
+fn Plan.number_at(self, place: Place) -> Int { @row_at(place).map(at => @rows[at].number) else 99 }
+
+// Whether it could have been trimmed to this, and some of the ticks made afterward.
+fn Plan.is_fair(self) -> Bool {
+  ticks = @ticks()
+  any subset in 0..1 << ticks.size {
+    @trimmed(ticks.filter(number => (subset >> (ticks.find(number) else 0)) % 2 == 1)) == self
+  }
+}
+
+// Returns none if the step is refused.
+fn Plan.after(take self, step: Step) -> Plan? {
+  if @is_final and step is :reserve(_, _) | :ask_for(_, _) | :give_up(_) { return none }
+  match step {
+    :reserve(guest, asked) => {
+      if @place_of(guest) is not none { return none }
+      @last_number += 1
+      @rows.push(Row { number: @last_number, guest, asked })
+    }
+    :add_by_name(asked) => {
+      @last_number += 1
+      @rows.push(Row { number: @last_number, guest: none, asked })
+    }
+    :ask_for(guest, asked) => @rows[try @place_of(guest)].asked = asked
+    :give_up(guest) => @rows.remove(try @place_of(guest))
+    :set_size(place, henna) => {
+      edit row = @rows[try @row_at(place)]
+      if row.is_done or (row.guest is not none and Int(henna) > Int(row.asked)) { return none }
+      if row.guest is none {
+        row.asked = henna
+      } else {
+        row.limit = if henna == row.asked { :hand } else { henna }
+      }
+    }
+    :remove(place) => if @rows.remove(try @row_at(place)).is_done { return none }
+    :set_room(fives) => {
+      if @room == 5 * fives { return self }
+      @room = 5 * fives
+    }
+    :move(place, before) => return @moved(place, before)
+    :flip_tick(place, is_by_artist) => return @with_tick_flipped(place, is_by_artist)
+    :make_final => return Plan { ..self, is_final: true }
+    :reopen => return if @ticks().is_empty() { Plan { ..self, is_final: false } } else { none }
+  }
+
+  @trimmed(@ticks())
+}
+
+fn Plan.moved(take self, place: Place, before: Place?) -> Plan? {
+  next = before.map(it => @number_at(it))
+  if next == @number_at(place) { return self }
+  row = @rows.remove(try @row_at(place))
+  @rows.insert(@rows.find_where(it => it.number == next) else @rows.size, row)
+  self
+}
+
+fn Plan.with_tick_flipped(take self, place: Place, is_by_artist: Bool) -> Plan? {
+  if not @is_final { return none }
+  at = try @row_at(place)
+  @rows[at].is_done = not @rows[at].is_done
+  if @is_fair() { return self }
+  if is_by_artist { none } else { @trimmed(@ticks()) }
+}
+
+// The bride sits from seven until eight.
+fn Plan.start_of(self, at: Size) -> Text { clock(@rows[..at].sum(row => row.given.minutes)) }
+
+fn clock(minutes_past_eight: Int) -> Text {
+  "{20 + minutes_past_eight / 60}:{(minutes_past_eight % 60).zero_pad(2)}:00"
+}
+
+// ## The server
+
+data Cast { night: Hosted, artist: TestClient, guests: List<TestClient> }
+
+// Returns the reply's status.
+fn Cast.take_step(self, step: Step, plan: Plan) -> Int {
+  Hosted { host, id } = @night
+  reply = match step {
+    :reserve(guest, henna) => @guests[Int(guest)].post_call(Server.turns.reserve(id, henna.size))
+    :ask_for(guest, henna) => @guests[Int(guest)].post_call(Server.turns.ask_for(id, henna.size))
+    :give_up(guest) => @guests[Int(guest)].post_call(Server.turns.give_up(id))
+    :add_by_name(henna) => host.post_call(Server.hosting.add_by_name(id, "aunt", henna.size))
+    :set_size(place, henna) =>
+      host.post_call(Server.hosting.set_size(id, plan.number_at(place), henna.size))
+    :remove(place) => host.post_call(Server.hosting.remove_turn(id, plan.number_at(place)))
+    :move(place, before) => host.post_call(
+      Server.hosting.move_turn(id, plan.number_at(place), before.map(it => plan.number_at(it)))
+    )
+    :flip_tick(place, is_by_artist) => {
+      (person, number) = (if is_by_artist { @artist } else { host }, plan.number_at(place))
+      person.post_call(Server.order.set_done(id, number, not plan.ticks().has(number)))
+    }
+    :set_room(fives) => {
+      saved = host.send(Server.nights.setup_of(id))
+      evening = evening_of("2027-03-06", "19:00", clock(5 * fives))
+      host.post_call(Server.nights.update(id, Edit.of(saved, Setup { ..saved, evening })))
+    }
+    :make_final => {
+      finalize(@night)
+      return 200
+    }
+    :reopen => host.post_call(Server.hosting.reopen(id))
+  }
+
+  reply.status()
+}
+
+fn Cast.expect_to_see(self, plan: Plan) {
+  order = order_of(@night)
+  expect order.sittings.size == plan.rows.size + 1 and order.sittings[0].minutes == 60
+  expect order.spare_minutes == plan.room - plan.minutes()
+  expect (order.places_left > 0) == (plan.after(:add_by_name(:motif)) is not none)
+  for at, row in plan.rows {
+    shown = order.sittings[at + 1]
+    expect (shown.name, "{shown.span.starts}", shown.minutes, shown.is_done)
+      == (row.guest?.name else "aunt", plan.start_of(at), row.given.minutes, row.is_done)
+  }
+
+  for guest in Guest.all { @expect_guest_to_see(guest, plan) }
+}
+
+fn Cast.expect_guest_to_see(self, guest: Guest, plan: Plan) {
+  :own(page) = @guests[Int(guest)].send(Server.nights.page(@night.id)) else panic("she's a guest")
+  place = plan.place_of(guest)
+  expect page.turn.map(
+    turn => (turn.henna.asked.size, turn.henna.design.size, "{turn.span.starts}")
+  ) == place.map(at => (plan.rows[at].asked.size, plan.rows[at].given.size, plan.start_of(at)))
+
+  if plan.is_final { return }
+  for i, henna in Henna.all {
+    chosen = plan.after(if place is none { :reserve(guest, henna) } else { :ask_for(guest, henna) })
+    expect page.offers[i].would_get?.size
+      == chosen?.rows.first_where(row => row.guest == guest)?.given.size
+  }
+}
+
+fn expect_server_to_follow(steps: [Step]) {
+  play(() => {
+    night = hosted_night()
+    cast = Cast {
+      night,
+      artist: artist_for(night),
+      guests: Guest.all.map(guest => night.guest(guest.name)),
+    }
+
+    var plan = Plan {}
+    for step in steps {
+      (status, next) = (cast.take_step(step, plan), plan.after(step))
+      expect if next is none { status is 400 | 403 } else { status == 200 }
+      if next is some(changed) { plan = changed }
+      cast.expect_to_see(plan)
+    }
+  })
+}
+
+test "an open list agrees with a plain model" (steps: Steps) {
+  set_time_limit(2m)
+  expect_server_to_follow([Step.reserve(:amal, :hand), :add_by_name(:hand)] + steps)
+}
+
+// Few generated steps would get this far by themselves.
+test "a final list with ticks agrees with a plain model" (steps: Steps) {
+  set_time_limit(2m)
+  opening: List<Step> = [
+    :reserve(:amal, :hand), :reserve(:badia, :hand), :make_final, :flip_tick(0, true),
+    :add_by_name(:hand), :flip_tick(1, true),
+  ]
+  expect_server_to_follow(opening + steps)
+}
