@@ -64,6 +64,38 @@ test "a guest, an admin or a visitor can't tell who else is on the list" with sc
   })
 }
 
+// privacy.stet proves these of the exports that it lists, and a scene finds any new one by itself.
+test "a guest who is turned away can't tell who took the last turn" with scenarios {
+  set_time_limit(5m)
+  two_worlds.run(play, worlds => {
+    night = hosted_night()
+    (amal, badia, dounia) = (night.guest("Amal"), night.guest("Badia"), night.guest("Dounia"))
+    for i in 0..5 {
+      night.host.send(Server.hosting.add_by_name(night.id, "Aunt {i}", :small))
+    }
+
+    reserving = Server.turns.reserve(night.id, :large)
+    _ = worlds.secretly_either(
+      owner: night.host,
+      outsiders: [copy dounia],
+      () => amal.post_call(reserving),
+      () => badia.post_call(reserving),
+    )
+
+    expect dounia.post_call(reserving).contains("The evening is full")
+  })
+}
+
+test "neither the artist nor a guest can tell who has joined" with scenarios {
+  set_time_limit(5m)
+  two_worlds.run(play, worlds => {
+    (night, rim) = (hosted_night(), joined("Rim"))
+    outsiders = [artist_for(night), guest_asking(night, "Amal", :large)]
+    accepting = Server.invitations.accept(night.id, night.code())
+    _ = worlds.secretly(owner: night.host, outsiders: outsiders, () => rim.post_call(accepting))
+  })
+}
+
 // List what a lower role may use after `except`, so that a route that's added later is refused too.
 const only_for_admins = """
   /_calls/people/* except /_calls/people/list /_calls/people/invite /_calls/people/withdraw
