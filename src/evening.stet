@@ -37,12 +37,15 @@ pub fn Evening.check(self, now: Moment) {
     fail calls.invalid("Choose a time zone from the list.", field: "evening.zone_name")
   }
 
-  if not 1 <= @minutes() <= max_minutes {
-    fail calls.invalid("The artist can stay for up to 12 hours.", field: "evening.ends")
-  }
-
+  @check_length()
   if @end() <= now {
     fail calls.invalid("That evening is already over.", field: "evening.date")
+  }
+}
+
+pub fn Evening.check_length(self) {
+  if not 1 <= @minutes() <= max_minutes {
+    fail calls.invalid("The artist can stay for up to 12 hours.", field: "evening.ends")
   }
 }
 

@@ -124,3 +124,12 @@ test "an edit from a form that's behind doesn't undo a newer one" {
     expect hind.send(Server.nights.update(id, stale)) fails e and e.code == "changed_elsewhere"
   })
 }
+
+test "a saved evening that a change of clocks has made too long is explained to its host" {
+  setup = Setup {
+    ..salmas_night(),
+    evening: evening_of("2027-10-30", "19:00", "07:00", "Europe/Paris"),
+  }
+
+  expect setup.terms() fails e and e.field == "evening.ends"
+}

@@ -17,10 +17,11 @@ pub fn Setup.of(night: Night) -> Setup {
   }
 }
 
-// The evening has to have passed its check.
+// The evening has to have passed its check, though its length may have changed with its time zone.
 pub fn Setup.terms(self) -> Terms {
   claim if succeeds { @evening.lasts(result.artist_minutes) }
 
+  @evening.check_length()
   designs = Designs.of(size_choices.offered(@sizes)) else fail calls.invalid(
     "Offer at least one size, and give each more minutes than the one before.",
     field: "sizes",
