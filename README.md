@@ -20,22 +20,45 @@ An admin is optional, and looks after accounts at /people. Admins give site role
 For every sitting list (src/sitting_list.stet, src/trimming.stet, src/timetable.stet):
 - The bride has her whole sitting, first. No two sittings overlap, and together they fit in the artist's minutes.
 - No guest has a larger size than she asked for, and no account has two turns.
-- The list takes a new guest, in a size that's offered, exactly when everyone still to sit would fit with the smallest design.
 - After a reservation, a removal, or a change of size or of minutes, the trimming is fair. If a guest has been stepped down from a design, nobody still to sit has a longer one, and no later reservation has that one. There's no room to undo the last step. A limit that the host has set counts as what the guest wants.
-- Moving a turn or ticking one off changes nobody's design.
+- Moving a turn or ticking one off changes nobody's design. Taking back a tick leaves the list fair, and changes designs only if it has to. On a fair list, taking back a tick that has just been made changes none.
 
 For every mutation on the server, and checked again as each is saved (src/rules.stet):
+- The artist's minutes are the whole minutes from the evening's start to its end, whenever either the evening or the minutes are set.
+- A new list is fair, and a fair list stays so. Here the last step may be that of a guest who has since sat, as a tick changes no sizes.
 - The bride's minutes never go down while a guest is on the list.
-- Once the list is final, only the host changes anyone's turn.
+- A sitting that's ticked off can't be resized or removed, even by the host. That includes the bride's.
+- Once the list is final, only the host changes anyone's turn. The artist and strangers never do.
 - A final list opens only by a change that's the host's and does nothing else. So moving the evening, or taking back a tick, never opens it.
 - Nobody reserves under another guest's account or changes what that guest asked for, and only she or the host can remove her turn.
+- Only the host moves a turn, or sets or lifts its limit. A guest's new reservation goes last, and counts as the latest.
 - Only the host edits or deletes her night, and only she and the artist tick off sittings.
 
+What the server accepts (src/turns.stet, src/hosting.stet):
+- It takes a reservation exactly when it's from a guest of that night who has no turn, the list is open, the size is offered, and everyone would fit with the smallest design. It saves the size that she asked for.
+- It lets the host add someone by name on the same terms of size and time, even to a final list. There, those who have sat count with the designs that they had.
+- A guest can change to any size that's offered, or give up her turn, exactly when the list is open.
+- The host can reopen a list exactly when its start is ahead and nothing is ticked off, and it's then open.
+
+Who sees what, in replies and in refusals (src/privacy.stet):
+- Someone who hasn't joined a night can't tell anything about it, even whether it exists. Its link shows only the bride, the host and the date.
+- A guest can't tell who has any other turn, and is sent no account's name but the host's.
+- Neither a guest nor the artist can find out the current link or who has joined, beyond the names that the artist sees in the order.
+- The list of one's own nights shows no more of each than asking for that night would.
+
+### Where the proofs stop
+- They're about calls that return, so a crash or a failed disk can still lose a request. They trust Stet's sign-in, its store and its time zones.
+- The saved rules are about changes, and nothing tests the nights that are already saved. An earlier release could leave a list unfair when a tick was taken back. It stays so until its sizes are next worked out.
+- The proofs of who sees what cover the exports that src/privacy.stet lists, which is all that concern a saved night today. They say nothing of timing. They don't hide other guests' sizes: a guest can tell how many turns there are, how full the evening is, and something of others' sizes from her own time.
+
+## What's only checked at run time
+- That nobody but staff sets another person's name is checked as each change is saved.
+
 ## What's only tested
-- Turning the host's date and times into the artist's minutes and the moment that the evening begins, and minutes back into clock times.
-- That the server passes each request to the list as it was sent, and lets through all that it should.
-- That the host can reopen a list just when its start is ahead and nothing is ticked off, that "Reopen the list" is the only button that does so, and that an open list stays open until its start.
-- Who sees what. Nights are private rows that only src/access.stet hands out, and tests try every route as a stranger, a guest, the artist and an admin. A guest can tell how full the evening is, and something of others' sizes from her own time.
+- Turning the host's date and times into the moments that the evening begins and ends, and minutes back into clock times.
+- That people are shown the sizes and times that the list has, and that the host's other requests and the artist's ticks are accepted and reach the list as they were sent. src/model.tests compares the server with a plain model of the list.
+- That "Reopen the list" is the only button that reopens it, that an open list stays open until its start, and that ticks wait until the list is final.
+- That an export which is added later keeps secrets too. Nights are private rows that only src/access.stet hands out, and src/access.tests tries every route as a stranger, a guest, the artist and an admin.
 - That nobody's design shrinks because another guest gave up her turn.
 - Races, lost replies, crashes and restarts, and the longest possible list, of 719 guests.
 - Everything that the page shows. The printout's layout isn't tested.

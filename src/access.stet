@@ -26,7 +26,7 @@ table refusal(role: NightRole, action: Action) -> Str? {
   _       | :manage    => "Only the host can do that."
 }
 
-// A night, opened for someone who belongs there. Outside this file, it has only what she may see.
+// A night, opened for someone who belongs there. Other files get it as `seen_by` leaves it.
 pub data Seat { night_id: Text, night: Night, role: NightRole }
 
 pub fn Seat.may(self, action: Action) -> Bool { refusal(@role, action) is none }
