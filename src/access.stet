@@ -33,6 +33,10 @@ pub fn Seat.may(self, action: Action) -> Bool { refusal(@role, action) is none }
 
 // Returns none if there's no such night, or if the user has no part in it.
 pub fn seat_at(db: State, user_id: Str, night_id: Str) -> Seat? {
+  claim if result is not none {
+    db.night(night_id) is some(night) and (night.host_id == user_id or night.guest_ids.has(user_id))
+  }
+
   whole_seat_at(db, user_id, night_id).map(seat => seat.seen_by(user_id))
 }
 
