@@ -172,6 +172,20 @@ test "when the host takes back a tick, that guest shares in the trimming again" 
   })
 }
 
+test "a slip of the host's finger doesn't shrink a design that has been sat" with test_tabs {
+  play(() => {
+    night = night_with_a_wrong_tick()
+    tab = night.host.open_tab("/nights/{night.id}")
+    before = order_of(night)
+    tab.click("Amal is done")
+    wait(1s)
+    expect order_of(night) == before
+
+    tab.click("Keep the tick")
+    expect tab.is_checked("Amal is done") and order_of(night) == before
+  })
+}
+
 test "the artist is sent to the host if taking back a tick would change a size" with test_tabs {
   play(() => {
     night = night_with_a_wrong_tick()
