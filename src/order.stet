@@ -75,6 +75,13 @@ fn guest_sitting(db: State, list: SittingList, turn: Turn, span: Span) -> Sittin
 
 // A tick fixes that guest's design, so it waits until the list is final.
 export mutation set_done(edit db: State, edit tx: Tx, id: Text, number: Int, is_done: Bool) {
+  // One touch sends this, so it mustn't change anyone's size or time.
+  claim if succeeds {
+    (old db).night(id) is some(before)
+      and db.night(id) is some(after)
+      and after.list.turns == before.list.turns
+  }
+
   access.change(edit db, tx, id, :tick_off, (edit night) => {
     if night.stage(tx.now) is :open {
       fail calls.invalid("Sittings can be ticked off once the list is final.")
