@@ -3,6 +3,7 @@ import calls
 import time
 import server/backend { Tx, User }
 import server/private_rows { Private }
+import ../share/refusals
 import ./account
 import ./night { Night }
 import ./state { State }
@@ -123,7 +124,11 @@ pub fn change<E>(
   }
 
   make_change(edit changed)
-  if role is :artist and changed.list.turns != night.list.turns {
+  if action is :tick_off and changed.list.turns != night.list.turns {
+    if role is :host {
+      fail calls.invalid("That would change the sizes.").with_code(refusals.would_resize)
+    }
+
     fail calls.forbidden("That would change the sizes, so only the host can do it. Ask her.")
   }
 

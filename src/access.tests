@@ -139,6 +139,7 @@ fn fill_night(host: TestClient, name: Str) -> (TestClient, TestClient) {
   host.send(Server.hosting.move_turn(night.id, 2, 1))
   finalize(night)
   for is_done in [true, false] { artist.send(Server.order.set_done(night.id, 1, is_done)) }
+  host.send(Server.hosting.take_back_tick(night.id, 1))
   host.send(Server.hosting.reopen(night.id))
   (guest, artist)
 }

@@ -79,3 +79,8 @@ export mutation remove_turn(edit db: State, edit tx: Tx, id: Text, number: Int) 
 export mutation move_turn(edit db: State, edit tx: Tx, id: Text, number: Int, before: Int?) {
   access.change(edit db, tx, id, :manage, (edit night) => night.list.move(number, before))
 }
+
+// `order.set_done` refuses to take back a tick if that would change sizes. This goes ahead.
+export mutation take_back_tick(edit db: State, edit tx: Tx, id: Text, number: Int) {
+  access.change(edit db, tx, id, :manage, (edit night) => night.list.set_done(number, false))
+}

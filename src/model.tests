@@ -36,6 +36,7 @@ type Step =
   | remove(Place)
   | move(Place, before: Place?)
   | flip_tick(Place, is_by_artist: Bool)
+  | take_back_tick(Place)
   | set_room(Room)
   | make_final
   | reopen
@@ -123,7 +124,11 @@ fn Plan.after(take self, step: Step) -> Plan? {
       @room = 5 * fives
     }
     :move(place, before) => return @moved(place, before)
-    :flip_tick(place, is_by_artist) => return @with_tick_flipped(place, is_by_artist)
+    :flip_tick(place, _) => return @with_tick_flipped(place)
+    :take_back_tick(place) => {
+      @rows[try @row_at(place)].is_done = false
+      if @is_fair() { return self }
+    }
     :make_final => return Plan { ..self, is_final: true }
     :reopen => return if @ticks().is_empty() { Plan { ..self, is_final: false } } else { none }
   }
@@ -139,12 +144,11 @@ fn Plan.moved(take self, place: Place, before: Place?) -> Plan? {
   self
 }
 
-fn Plan.with_tick_flipped(take self, place: Place, is_by_artist: Bool) -> Plan? {
+fn Plan.with_tick_flipped(take self, place: Place) -> Plan? {
   if not @is_final { return none }
   at = try @row_at(place)
   @rows[at].is_done = not @rows[at].is_done
-  if @is_fair() { return self }
-  if is_by_artist { none } else { @trimmed(@ticks()) }
+  if @is_fair() { self } else { none }
 }
 
 // The bride sits from seven until eight.
@@ -176,6 +180,8 @@ fn Cast.take_step(self, step: Step, plan: Plan) -> Int {
       (person, number) = (if is_by_artist { @artist } else { host }, plan.number_at(place))
       person.post_call(Server.order.set_done(id, number, not plan.ticks().has(number)))
     }
+    :take_back_tick(place) =>
+      host.post_call(Server.hosting.take_back_tick(id, plan.number_at(place)))
     :set_room(fives) => {
       saved = host.send(Server.nights.setup_of(id))
       evening = evening_of("2027-03-06", "19:00", clock(5 * fives))

@@ -142,6 +142,23 @@ test "the artist ticks off the sittings, and a guest sees her turn come" with te
   })
 }
 
+test "on a poor network a tick shows at once, and is saved though the screen is left"
+    with test_tabs {
+  play(() => {
+    (night, is_done) = (busy_night(), each(true, false))
+    finalize(night)
+    night.host.send(Server.order.set_done(night.id, 1, not is_done))
+    tab = night.host.open_tab("/nights/{night.id}")
+    tab.set_network(each(:late_request(5s), :lost_request(2)), only: "/_calls/order/set_done")
+    tab.click("Amal is done")
+    expect tab.is_checked("Amal is done") == is_done
+    expect order_of(night).sittings[1].is_done != is_done
+    tab.click("Guests")
+    wait(30s)
+    expect order_of(night).sittings[1].is_done == is_done
+  })
+}
+
 test "a late guest only takes time from those who are still to sit" {
   play(() => {
     night = busy_night()
@@ -164,10 +181,13 @@ fn night_with_a_wrong_tick() -> Hosted {
   night
 }
 
-test "when the host takes back a tick, that guest shares in the trimming again" {
+test "when the host takes back a tick, that guest shares in the trimming again" with test_tabs {
   play(() => {
     night = night_with_a_wrong_tick()
-    night.host.send(Server.order.set_done(night.id, 1, false))
+    tab = night.host.open_tab("/nights/{night.id}")
+    tab.click("Amal is done")
+    tab.click("Take it back")
+    expect not tab.is_checked("Amal is done")
     expect order_of(night).sittings.map(sitting => sitting.minutes) == [60, 15, 10, 15, 15]
   })
 }
@@ -194,6 +214,7 @@ test "the artist is sent to the host if taking back a tick would change a size" 
     tab.click("Amal is done")
     expect tab.has_text(css("body"), "would change the sizes, so only the host can do it")
     expect tab.is_checked("Amal is done") and order_of(night) == before
+    expect not tab.is_visible("Take it back")
 
     for _ in 0..2 {
       wait(1s)

@@ -155,6 +155,7 @@ pub type Mutation =
   | set_size(number: Int, size: DesignSize)
   | remove_turn(number: Int)
   | move_turn(number: Int, before: Int?)
+  | take_back_tick(number: Int)
   | name_artist(guest_id: Text?)
   | replace_link
   | remove_guest(guest_id: Text)
@@ -174,6 +175,7 @@ fn answer_to(mutation: Mutation, edit db: State, edit tx: Tx, id: Text) -> Reply
     :set_size(number, size) => hosting.set_size(edit db, edit tx, id, number, size)
     :remove_turn(number) => hosting.remove_turn(edit db, edit tx, id, number)
     :move_turn(number, before) => hosting.move_turn(edit db, edit tx, id, number, before)
+    :take_back_tick(number) => hosting.take_back_tick(edit db, edit tx, id, number)
     :name_artist(guest_id) => guests.name_artist(edit db, edit tx, id, guest_id)
     :replace_link => guests.replace_link(edit db, edit tx, id)
     :remove_guest(guest_id) => guests.remove(edit db, edit tx, id, guest_id)

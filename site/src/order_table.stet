@@ -1,9 +1,12 @@
 // Each sitting, in order.
 import locale
 import extra/data_table { Query }
+import widgets/dialog
+import ../../share/refusals
 import ../../src/order { Order, Sitting }
 import ./hand { Hand }
 import ./host_tools { TurnMenu }
+import ../../src/hosting
 
 // One page is enough for the longest list that an evening can hold, and so a printout has it all.
 const everything = Query { page_size: 1_000 }
@@ -47,11 +50,27 @@ view DoneBox(id: Text, sitting: Sitting) {
   // The tick shows at once, and goes back if it isn't saved.
   live saving = Server.order.set_done.pending.last_where(call => call.args.number == sitting.number)
 
+  action save(is_done: Bool) {
+    overlap if running
+
+    await Server.order.set_done(id, sitting.number, is_done) catch error {
+      if error.code != refusals.would_resize { fail error }
+      is_sure = await dialog.confirm(
+        "Take back {sitting.name}'s tick?",
+        detail: "The sizes will be worked out again, and hers may change too. Ticking her off again won't bring them back, so keep the tick if she has sat.",
+        accept: "Take it back",
+        decline: "Keep the tick",
+        is_destructive: true,
+      )
+      if is_sure { await Server.hosting.take_back_tick(id, sitting.number) }
+    }
+  }
+
   <input
     type="checkbox"
     aria-label="{sitting.name} is done"
     checked={@saving?.args.is_done else sitting.is_done}
-    on.change={Server.order.set_done(id, sitting.number, checked)}
+    on.change={save(checked)}
   />
 }
 
