@@ -115,6 +115,17 @@ test "a host edits her night, and then deletes it" with test_tabs {
   })
 }
 
+test "a host who looks at her guests while editing the set-up keeps what she typed" with test_tabs {
+  play(() => {
+    hind = joined("hind")
+    tab = hind.open_tab("/nights/{hind.send(Server.nights.create(salmas_night()))}/setup")
+    tab.type("A note for your guests", "Ring twice, and come up to the roof.")
+    tab.click("Guests")
+    tab.click("Set-up")
+    expect tab.value("A note for your guests") == "Ring twice, and come up to the roof."
+  })
+}
+
 test "an edit from a form that's behind doesn't undo a newer one" {
   play(() => {
     (hind, first) = (joined("hind"), salmas_night())
