@@ -1,5 +1,5 @@
 import test_tabs { BrowserTab, css, open_tab }
-import server/scenarios { anonymous }
+import server/scenarios { TestClient, anonymous }
 import ../share/size_choices
 import ./account { join_by_form, joined }
 import ./evening { evening_of }
@@ -123,6 +123,83 @@ test "a host who looks at her guests while editing the set-up keeps what she typ
     tab.click("Guests")
     tab.click("Set-up")
     expect tab.value("A note for your guests") == "Ring twice, and come up to the roof."
+  })
+}
+
+type Detour = other_tab | other_tab_and_back | home | home_and_back | reload
+
+// Types in each kind of field, and returns what the form should then save.
+fn type_everywhere(tab: BrowserTab) -> Setup {
+  for (label, text) in [
+    ("The bride's name", "Salma B."),
+    ("A note for your guests", "Ring twice."),
+    ("Date", "2027-03-13"),
+    ("From", "18:00"),
+    ("Until", "22:00"),
+    ("Minutes for the bride", "75"),
+    ("Name of size 1", "Khmissa"),
+    ("Time zone of the party", "paris"),
+  ] {
+    tab.type(label, text)
+  }
+
+  tab.click("Europe/Paris")
+  tab.click("Offer size 1")
+  var sizes = copy size_choices.suggested
+  sizes[0].is_offered = true
+  sizes[0].name = "Khmissa"
+  Setup {
+    party: Party { bride: "Salma B.", note: "Ring twice." },
+    evening: evening_of("2027-03-13", "18:00", "22:00", "Europe/Paris"),
+    bride_minutes: 75,
+    sizes,
+  }
+}
+
+// Returns the host, and her tab at the form for a new night or for one that she has saved.
+fn at_setup_form(is_new: Bool) -> (TestClient, BrowserTab) {
+  hind = joined("hind")
+  if is_new { return (copy hind, hind.open_tab("/new")) }
+  (copy hind, hind.open_tab("/nights/{hind.send(Server.nights.create(salmas_night()))}/setup"))
+}
+
+fn return_to_form(tab: BrowserTab, is_new: Bool) {
+  tab.click("Henna for Every Guest")
+  if not is_new { tab.click(css(".night-cards a")) }
+  tab.click(if is_new { "Host a night" } else { "Set-up" })
+}
+
+test "whatever way a host leaves a set-up and returns, all that she typed is saved" with test_tabs {
+  (is_new, detour) = (each(false, true), each(Detour.all))
+  if is_new and detour is :other_tab | :other_tab_and_back { return }
+  play(() => {
+    (hind, tab) = at_setup_form(is_new)
+    typed = type_everywhere(tab)
+    match detour {
+      :other_tab => for label in ["Sitting list", "Set-up"] { tab.click(label) }
+      :other_tab_and_back => tab.click("Guests")
+      :home => return_to_form(tab, is_new)
+      :home_and_back => tab.click("Henna for Every Guest")
+      :reload => tab.reload()
+    }
+
+    if detour is :other_tab_and_back | :home_and_back { tab.back() }
+    tab.click(if is_new { "Create the night" } else { "Save" })
+    saved = hind.send(Server.nights.mine()).map(card => hind.send(Server.nights.setup_of(card.id)))
+    expect saved == [typed]
+  })
+}
+
+test "a set-up that's canceled or saved leaves no typing behind" with test_tabs {
+  play(() => {
+    (is_new, is_saved) = (each(false, true), each(false, true))
+    (_, tab) = at_setup_form(is_new)
+    _ = type_everywhere(tab)
+    tab.click(if not is_saved { "Cancel" } else if is_new { "Create the night" } else { "Save" })
+    return_to_form(tab, is_new)
+    expect tab.value("A note for your guests")
+      == if is_saved and not is_new { "Ring twice." } else { "" }
+    expect not tab.screen().contains("Unsaved")
   })
 }
 
