@@ -36,6 +36,7 @@ The site's staff and admins look after accounts. That gives them no way into any
 - Sizes are worked out afresh at each change, so designs grow back when time comes free.
 - A night offers one to five sizes, and each takes longer than the one before. A guest asks for a size and not for minutes, so her sitting follows any change to that size's minutes. If the host stops offering a size, those who asked for it get the next smaller one. She can't if there is none.
 - A change to the evening is refused if those on the list would no longer fit. Nobody is dropped.
+- What the host types in a set-up stays on her device until she saves it, cancels it or signs out.
 - The artist's time is at most 12 hours, and may run past midnight. It can't be set to a time that's already over.
 - If a country changes its clocks after a night was saved, and that changes the evening's length, the list keeps its minutes until the host next saves the set-up.
 - Every time is shown as the clocks at the party show it, wherever the reader is.

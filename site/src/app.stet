@@ -14,8 +14,8 @@ import ./people_screen
 import ./reset_screens
 import ./welcome { Welcome }
 
-// The page's settings are the usual ones.
-const config = site.Config {}
+// A phone may be shared, so a set-up that hasn't been saved doesn't outlast a sign-out.
+const config = site.Config { erase_unsent_at_sign_out: true }
 
 // This takes a screen's place if there's no such address, or if a query that the screen awaits is
 // refused.

@@ -1,4 +1,5 @@
 // Where a host sets up a night, and where she edits or deletes it.
+import drafts
 import editing { Draft }
 import locale
 import router
@@ -29,10 +30,19 @@ view NewNightScreen() at "/new" in Shell {
     }
   >
     <h1>"Host a henna night"</h1>
+    <drafts.Autosave name="new night"/>
     <SetupFields setup={edit @draft}/>
     <footer>
       <button class="primary">"Create the night"</button>
-      <button type="button" on.click={router.push("/")}>"Cancel"</button>
+      <button
+        type="button"
+        on.click={
+          form.reset()
+          router.push("/")
+        }
+      >
+        "Cancel"
+      </button>
     </footer>
   </form>
 }
@@ -64,10 +74,19 @@ view EditNightScreen(id: Text) at "/nights/{id}/setup" in NightLayout {
       router.push("/nights/{id}")
     }
   >
+    <drafts.Autosave name="set-up"/>
     <SetupFields setup={edit @draft}/>
     <footer>
       <button class="primary">"Save"</button>
-      <button type="button" on.click={router.push("/nights/{id}")}>"Cancel"</button>
+      <button
+        type="button"
+        on.click={
+          form.reset()
+          router.push("/nights/{id}")
+        }
+      >
+        "Cancel"
+      </button>
       <button type="button" class="ghost danger end" on.click={delete()}>"Delete the night"</button>
     </footer>
   </form>
