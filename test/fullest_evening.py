@@ -2,7 +2,8 @@
 """Fills the longest list that an evening can hold, on the built server, and reads it back.
 
 That's twelve hours, one minute for the bride, and 719 guests who each ask for the largest of five
-sizes, so every one of them is stepped down four times.
+sizes, so every one of them is stepped down four times. It then sends the longest text that a
+request can hold.
 """
 import datetime
 import json
@@ -16,6 +17,7 @@ import urllib.request
 import uuid
 
 GUESTS = 719
+LONGEST_TEXT = "é" * 900_000  # Accents are the slowest to compare, and a body is at most 2 MB.
 SIZES = ["tiny", "small", "medium", "large", "grand"]
 MAILED_CODE = r"mail: +(\w{4}-\w{4}-\w{4})\n"
 
@@ -31,7 +33,7 @@ class Person:
     def call(self, export, **arguments):
         request = urllib.request.Request(
             f"{os.environ['URL']}/_calls/{export}",
-            json.dumps(arguments).encode(),
+            json.dumps(arguments, ensure_ascii=False).encode(),
             {"content-type": "application/json", "idempotency-key": str(uuid.uuid4())},
         )
         with self.browser.open(request, timeout=30) as reply:
@@ -90,6 +92,27 @@ def fill_the_evening(log):
         raise AssertionError("a guest was added to a full evening")
 
 
+def seconds_for(person, export, arguments):
+    """The best of three tries, whether the call is accepted or refused."""
+    tries = []
+    for _ in range(3):
+        began = time.monotonic()
+        try:
+            person.call(export, **arguments)
+        except urllib.error.HTTPError as refusal:
+            assert refusal.code < 500, (export, refusal.code)
+        tries.append(time.monotonic() - began)
+    return min(tries)
+
+
+def send_the_longest_text(log):
+    host = Person("rim", log)
+    # Looking up an id does little but read the request, so this allows for a slow machine.
+    allowed = 0.1 + 10 * seconds_for(host, "nights/one", {"id": LONGEST_TEXT})
+    took = seconds_for(host, "nights/zones_matching", {"words": LONGEST_TEXT})
+    assert took < allowed, f"the search took {took:.2f} s, and {allowed:.2f} s is allowed"
+
+
 with tempfile.TemporaryDirectory() as folder, open(f"{folder}/log", "w") as output:
     settings = {**os.environ, "DATA": f"{folder}/data", "SMTP": "log"}
     server = subprocess.Popen([os.environ["PROGRAM"]], env=settings, stdout=output, stderr=output)
@@ -97,6 +120,7 @@ with tempfile.TemporaryDirectory() as folder, open(f"{folder}/log", "w") as outp
         log = Log(output.name)
         log.wait_for(r"ready \d+")
         fill_the_evening(log)
+        send_the_longest_text(log)
     finally:
         server.terminate()
         server.wait()
