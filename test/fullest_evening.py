@@ -105,12 +105,34 @@ def seconds_for(person, export, arguments):
     return min(tries)
 
 
+def with_one_long_text(value):
+    """Yields a copy of the value for each text inside it, with that one as long as can be."""
+    if isinstance(value, str):
+        yield LONGEST_TEXT
+    elif isinstance(value, dict):
+        for key, part in value.items():
+            yield from ({**value, key: long} for long in with_one_long_text(part))
+    elif isinstance(value, list):
+        yield from ([long] + value[1:] for long in with_one_long_text(value[0]))
+
+
 def send_the_longest_text(log):
     host = Person("rim", log)
+    night = host.call("nights/create", setup=longest_setup())
     # Looking up an id does little but read the request, so this allows for a slow machine.
     allowed = 0.1 + 10 * seconds_for(host, "nights/one", {"id": LONGEST_TEXT})
-    took = seconds_for(host, "nights/zones_matching", {"words": LONGEST_TEXT})
-    assert took < allowed, f"the search took {took:.2f} s, and {allowed:.2f} s is allowed"
+    for export, arguments in {
+        "nights/zones_matching": {"words": "casa"},
+        "nights/create": {"setup": longest_setup()},
+        "invitations/open": {"id": night, "code": "a guess"},
+        "invitations/accept": {"id": night, "code": "a guess"},
+        "guests/name_artist": {"id": night, "guest_id": "nobody"},
+        "guests/remove": {"id": night, "guest_id": "nobody"},
+        "hosting/add_by_name": {"id": night, "name": "Zhor", "size": "tiny"},
+    }.items():
+        for long_arguments in with_one_long_text(arguments):
+            took = seconds_for(host, export, long_arguments)
+            assert took < allowed, f"{export} took {took:.2f} s, and {allowed:.2f} s is allowed"
 
 
 with tempfile.TemporaryDirectory() as folder, open(f"{folder}/log", "w") as output:
