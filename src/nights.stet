@@ -95,7 +95,9 @@ export mutation delete(edit db: State, edit tx: Tx, id: Text) { access.delete(ed
 const max_zones_offered = 12
 
 export query zones_matching(_user: User, words: Text) -> List<Text> {
-  var names = tzdata.names().filter(name => text_search.contains(name.replace("_", " "), words))
+  wanted = text_search.fold(words)  // once, and not for each zone, since it can be very long
+  var names =
+    tzdata.names().filter(name => text_search.fold(name.replace("_", " ")).contains(wanted))
   names.truncate(max_zones_offered)
   names
 }
