@@ -142,6 +142,38 @@ test "the artist ticks off the sittings, and a guest sees her turn come" with te
   })
 }
 
+// Presses whatever is there, as a finger does, without looking at it first.
+fn touch(tab: BrowserTab, target: Str) {
+  tab.finger_down(target, 20.0, 20.0)
+  tab.finger_up()
+}
+
+// The bride is done, and Amal is sitting. Returns the artist's tab too.
+fn night_under_way() -> (Hosted, BrowserTab) {
+  night = busy_night()
+  finalize(night)
+  night.host.send(Server.order.set_done(night.id, sitting_list.bride_number, true))
+  tab = artist_for(night).open_tab("/nights/{night.id}")
+  wait(2s)
+  (night, tab)
+}
+
+fn ticked_off(night: Hosted) -> List<Text> {
+  order_of(night).sittings.filter(sitting => sitting.is_done).map(sitting => sitting.name)
+}
+
+test "when the host and the artist both finish a sitting, the next guest isn't finished too"
+    with test_tabs {
+  play(() => {
+    (night, tab) = night_under_way()
+    night.host.send(Server.order.set_done(night.id, 1, true))
+    expect becomes_true(5s, () => tab.is_visible("Finish Badia's sitting"))
+    touch(tab, css(".now button"))
+    wait(2s)
+    expect ticked_off(night) == ["Salma", "Amal"]
+  })
+}
+
 test "on a poor network a tick shows at once, and is saved though the screen is left"
     with test_tabs {
   play(() => {
