@@ -174,6 +174,31 @@ test "when the host and the artist both finish a sitting, the next guest isn't f
   })
 }
 
+type Cause = own_press | hosts_tick | hosts_move | hosts_removal
+
+test "Finish does nothing until there's been time to read whose sitting it is" with test_tabs {
+  set_time_limit(3m)
+  (cause, delay) = (each(Cause.all), each(0ms, 700ms))
+  play(() => {
+    (night, tab) = night_under_way()
+    match cause {
+      :own_press => touch(tab, css(".now button"))
+      :hosts_tick => night.host.send(Server.order.set_done(night.id, 1, true))
+      :hosts_move => night.host.send(Server.hosting.move_turn(night.id, 2, 1))
+      :hosts_removal => night.host.send(Server.hosting.remove_turn(night.id, 1))
+    }
+
+    expect becomes_true(5s, () => tab.is_visible("Finish Badia's sitting"))
+    wait(delay)
+    touch(tab, css(".now button"))
+    wait(1s)
+    expect not ticked_off(night).has("Badia")
+
+    touch(tab, css(".now button"))
+    expect becomes_true(5s, () => ticked_off(night).has("Badia"))
+  })
+}
+
 test "on a poor network a tick shows at once, and is saved though the screen is left"
     with test_tabs {
   play(() => {
