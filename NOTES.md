@@ -42,6 +42,7 @@ The site's staff and admins look after accounts. That gives them no way into any
 - Every time is shown as the clocks at the party show it, wherever the reader is.
 - Ticking off a sitting changes no size or time. A sitting that's ticked off keeps its design through later changes, and can't be resized or removed. That goes for the bride's minutes too. Once a guest has sat, the sizes on offer can't change.
 - Taking back a tick changes nothing else, unless the list has been trimmed afresh in the meantime and would now be unfair. Then the sizes are worked out again, so only the host can do it, and she's warned first that ticking again won't undo it.
+- "Finish" does nothing for the first second that a sitting is shown, so that a late press can't finish the next guest.
 - A guest is told how many sittings are before hers only once one has been ticked off. An evening with some still to tick off isn't filed as past until six hours after its end.
 - The host may reopen the list whenever the start, as now set, is still ahead and nothing is ticked off, so a postponed night can take reservations again.
 - A list that's still open when the host moves the start later stays open until the new start.

@@ -142,9 +142,10 @@ test "the artist ticks off the sittings, and a guest sees her turn come" with te
   })
 }
 
-// Presses whatever is there, as a finger does, without looking at it first.
-fn touch(tab: BrowserTab, target: Str) {
-  tab.finger_down(target, 20.0, 20.0)
+// Touches the spot where Finish is, as a finger does, whether or not it can be pressed.
+fn touch_finish(tab: BrowserTab) {
+  (card, button) = (tab.bounding_box(css(".now")), tab.bounding_box(css(".now button")))
+  tab.finger_down(css(".now"), button.x - card.x + 20.0, button.y - card.y + 20.0)
   tab.finger_up()
 }
 
@@ -168,7 +169,7 @@ test "when the host and the artist both finish a sitting, the next guest isn't f
     (night, tab) = night_under_way()
     night.host.send(Server.order.set_done(night.id, 1, true))
     expect becomes_true(5s, () => tab.is_visible("Finish Badia's sitting"))
-    touch(tab, css(".now button"))
+    touch_finish(tab)
     wait(2s)
     expect ticked_off(night) == ["Salma", "Amal"]
   })
@@ -182,7 +183,7 @@ test "Finish does nothing until there's been time to read whose sitting it is" w
   play(() => {
     (night, tab) = night_under_way()
     match cause {
-      :own_press => touch(tab, css(".now button"))
+      :own_press => touch_finish(tab)
       :hosts_tick => night.host.send(Server.order.set_done(night.id, 1, true))
       :hosts_move => night.host.send(Server.hosting.move_turn(night.id, 2, 1))
       :hosts_removal => night.host.send(Server.hosting.remove_turn(night.id, 1))
@@ -190,11 +191,11 @@ test "Finish does nothing until there's been time to read whose sitting it is" w
 
     expect becomes_true(5s, () => tab.is_visible("Finish Badia's sitting"))
     wait(delay)
-    touch(tab, css(".now button"))
+    touch_finish(tab)
     wait(1s)
     expect not ticked_off(night).has("Badia")
 
-    touch(tab, css(".now button"))
+    touch_finish(tab)
     expect becomes_true(5s, () => ticked_off(night).has("Badia"))
   })
 }

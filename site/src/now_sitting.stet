@@ -1,7 +1,7 @@
 // Who is in the artist's chair, in letters large enough to read with a cone of henna in hand.
 import icons { Icon }
 import locale
-import ../../src/order { Order }
+import ../../src/order { Order, Sitting }
 import ./hand { Hand }
 
 pub view NowSitting(id: Text, order: Order) {
@@ -23,16 +23,27 @@ pub view NowSitting(id: Text, order: Order) {
           </p>
         }
       </div>
-      <button
-        key={sitting.number}
-        class="primary"
-        aria-label="Finish {sitting.name}'s sitting"
-        on.click={await Server.order.set_done(id, sitting.number, true)}
-      >
-        <Icon name={icons.check}/>"Finish"
-      </button>
+      <FinishButton key={sitting.number} id={id} sitting={sitting}/>
     } else {
       <h2>"Everyone has had her turn"</h2>
     }
   </section>
+}
+
+// It waits a second, so that a press that was meant for the sitting before can't finish this one.
+view FinishButton(id: Text, sitting: Sitting) {
+  var is_ready = false
+  task get_ready {
+    await sleep(1s)
+    @is_ready = true
+  }
+
+  <button
+    class="primary"
+    aria-label="Finish {sitting.name}'s sitting"
+    disabled={not @is_ready}
+    on.click={await Server.order.set_done(id, sitting.number, true)}
+  >
+    <Icon name={icons.check}/>"Finish"
+  </button>
 }
