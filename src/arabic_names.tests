@@ -1,12 +1,14 @@
 // Many names at a Moroccan party are in Arabic, which a browser draws from right to left.
-import test_tabs { css }
-import server/scenarios
-import ./account { joined }
+import test_tabs { BrowserTab, css }
+import server/scenarios { TestClient, anonymous, as_user, checkpoint }
+import ./account { joined, mailed_code, signed_in }
 import ./hosting { finalize }
 import ./invitations { Hosted }
 import ./main { play }
+import ./night { Party }
 import ./nights { salmas_night }
 import ./order
+import ./turns
 
 with scenarios
 
@@ -41,5 +43,68 @@ test "a design that's named in Arabic leaves its time and minutes in order" with
       + [tab.attribute(css(".stretch.size-large"), "title") else ""]
     expect lines.count(line => line.chars.any(is_arabic)) == 4
     expect lines.filter(has_misplaced_number) == []
+  })
+}
+
+// ## On every screen
+
+const name = "سلمى"
+
+fn joined_with_arabic_name(login: Str) -> TestClient {
+  (email, since) = ("{login}@example.com", checkpoint())
+  anonymous().send(Server.account.join(name, email, "a-password", none))
+  joining = Server.account.join(name, email, "a-password", mailed_code(login, since))
+  as_user(login).with_login(anonymous().post_call(joining))
+}
+
+fn count_in(text: Str, part: Str) -> Int { text.split_text(part).list().size - 1 }
+
+// A name can't disturb what's round it if it has an element of its own, or is between the marks
+// that isolate it.
+fn expect_names_set_apart(tab: BrowserTab) {
+  shown = tab.title() + tab.texts(css("body")).join("")
+  in_elements = tab.texts(css("bdi, [dir=auto]")).count(text => text == name)
+  expect shown.contains(name)
+  expect count_in(shown, name) == in_elements + count_in(shown, "\u{2068}{name}\u{2069}")
+}
+
+test "every name that people have typed is set apart from the words round it" with test_tabs {
+  play(() => {
+    var setup = salmas_night()
+    setup.party = Party { bride: name, place: name, note: name }
+    for edit size in setup.sizes { size.name = name }
+    (host, guest) = (joined_with_arabic_name("hind"), joined_with_arabic_name("amal"))
+    night = Hosted { host, id: host.send(Server.nights.create(setup)) }
+    for _ in 0..2 {
+      host.send(Server.hosting.add_by_name(night.id, name, :large))
+    }
+
+    guest.send(Server.invitations.accept(night.id, night.code()))
+    guest.send(Server.turns.reserve(night.id, :large))
+
+    home = "/nights/{night.id}"
+    for address in ["/", home, "/join/{night.id}/{night.code()}"] {
+      expect_names_set_apart(guest.open_tab(address))
+    }
+
+    expect_names_set_apart(signed_in("admin").open_tab("/people"))
+    finalize(night)
+    host.send(Server.order.set_done(night.id, 0, true))
+    menu = css("tbody tr:last-child button[aria-haspopup]")
+    visits: List<(Text, List<Text>)> = [
+      (home, ["Add a guest"]),
+      (home, ["Reorder"]),
+      (home, [menu, "Take off the list"]),
+      ("{home}/guests", ["Remove {name}"]),
+      ("{home}/setup", ["Delete the night"]),
+    ]
+    for (address, clicks) in visits {
+      tab = host.open_tab(address)
+      expect_names_set_apart(tab)
+      for target in clicks {
+        tab.click(target)
+        expect_names_set_apart(tab)
+      }
+    }
   })
 }
