@@ -3,6 +3,7 @@ import widgets/dialog
 import ../../share/designs { DesignSize }
 import ../../src/turns { GuestPage, Offer }
 import ./hand { Hand }
+import ./names { isolated }
 import ./stage_notice { StageNotice }
 import ./ticket { Progress, Ticket }
 
@@ -93,7 +94,7 @@ view OfferCard(offer: Offer, is_saved: Bool) {
       <strong dir="auto">{offer.design.name}</strong>
       <span class="muted">"{offer.design.minutes} min"</span>
       if offer.would_get is some(design) and design != offer.design {
-        <small class="warning">"For now you'd get “{design.name}”"</small>
+        <small class="warning">"For now you'd get “{isolated(design.name)}”"</small>
       }
     </span>
   </label>

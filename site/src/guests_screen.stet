@@ -5,6 +5,7 @@ import icons { Icon }
 import widgets/dialog
 import widgets/toasts
 import ../../src/guests { Guest }
+import ./names { isolated }
 import ./night_layout { NightLayout }
 
 view GuestsScreen(id: Text) at "/nights/{id}/guests" in NightLayout {
@@ -70,7 +71,7 @@ view GuestRow(id: Text, guest: Guest) {
     skip if running
 
     is_sure = await dialog.confirm(
-      "Remove {guest.name}?",
+      "Remove {isolated(guest.name)}?",
       detail: "She loses any turn that she has. The link is replaced too, so send the new one to anyone who hasn't joined yet.",
       accept: "Remove",
       is_destructive: true,

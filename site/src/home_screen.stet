@@ -4,6 +4,7 @@ import ../../src/access { NightRole }
 import ../../src/nights { NightCard }
 import ./hand { Hand }
 import ./layout { Shell }
+import ./names { isolated }
 
 view HomeScreen() at "/" in Shell {
   live cards = await Server.nights.mine()
@@ -37,11 +38,11 @@ view Cards(cards: List<NightCard>) {
         <a class="festive" href="/nights/{card.id}" aria-label="{card.party.bride}'s henna night">
           <div>
             <p class="eyebrow">{part_in(card.role)}</p>
-            <h3>"{card.party.bride}'s henna night"</h3>
+            <h3>"{isolated(card.party.bride)}'s henna night"</h3>
             <p>{locale.date(card.evening.date, :full)}</p>
             if card.own_turn is some(turn) {
               <p class="own-turn">
-                "Your turn: {locale.time(turn.span.starts)}, {turn.henna.design.name}"
+                "Your turn: {locale.time(turn.span.starts)}, {isolated(turn.henna.design.name)}"
               </p>
             } else if card.role is :guest and card.stage is :open {
               <p class="own-turn">"You haven't reserved a turn yet"</p>

@@ -9,6 +9,7 @@ import ../../src/hosting
 import ../../src/order { Order, Sitting }
 import ../../src/terms { Allotment }
 import ./layout { Field }
+import ./names { isolated }
 
 pub view HostButtons(id: Text, order: Order) {
   var is_adding = false
@@ -49,7 +50,9 @@ view AddDialog(id: Text, designs: List<Design>, on.close) {
         "The largest design she'd like"
         <select name="size">
           for design in designs {
-            <option value={design.size.name}>"{design.name}, {design.minutes} min"</option>
+            <option value={design.size.name}>
+              "{isolated(design.name)}, {design.minutes} min"
+            </option>
           }
         </select>
       </label>
@@ -112,7 +115,7 @@ pub view TurnMenu(id: Text, sitting: Sitting, henna: Allotment, designs: List<De
     skip if running
 
     is_sure = await dialog.confirm(
-      "Take {sitting.name} off the list?",
+      "Take {isolated(sitting.name)} off the list?",
       detail: "Those after her will sit earlier, and some designs may grow back.",
       accept: "Take her off",
       is_destructive: true,
@@ -129,7 +132,7 @@ pub view TurnMenu(id: Text, sitting: Sitting, henna: Allotment, designs: List<De
           checked={design == henna.allowed}
           on.click={await Server.hosting.set_size(id, sitting.number, design.size)}
         >
-          {design.name}
+          <bdi>{design.name}</bdi>
         </menus.RadioItem>
       }
     </div>

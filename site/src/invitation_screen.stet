@@ -3,6 +3,7 @@ import locale
 import router
 import ../../src/invitations
 import ./layout { Layout }
+import ./names { isolated }
 import ./sign_in { SignInForm }
 import ./welcome { Doorway }
 
@@ -10,11 +11,11 @@ view InvitationScreen(id: Text, code: Text) at "/join/{id}/{code}" in Layout {
   live link = await Server.invitations.open(id, code)
   live invitation = @link.invitation
 
-  <title>"{@invitation.bride}'s henna night"</title>
+  <title>"{isolated(@invitation.bride)}'s henna night"</title>
   <Doorway>
     view greeting() {
-      <p class="eyebrow">"{@invitation.host} invites you to"</p>
-      <h1>"{@invitation.bride}'s henna night"</h1>
+      <p class="eyebrow">"{isolated(@invitation.host)} invites you to"</p>
+      <h1>"{isolated(@invitation.bride)}'s henna night"</h1>
       <p>{locale.date(@invitation.date, :full)}</p>
     }
     if not @link.is_signed_in {

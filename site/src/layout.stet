@@ -34,7 +34,7 @@ pub view Shell(children: view()) in Layout {
       <div class="row end">
         <a class="row account" href="/account" aria-label="Your account">
           <Avatar name={@name}/>
-          <span class="wide-only">{@name}</span>
+          <bdi class="wide-only">{@name}</bdi>
         </a>
         <button class="ghost small" on.click={Server.sign_out("/")}>"Sign out"</button>
       </div>

@@ -6,6 +6,7 @@ import widgets/tabs
 import ../../src/nights { NightCard }
 import ./hand { Hand }
 import ./layout { Shell }
+import ./names { isolated }
 
 table HostTab | label: Str {
   list        | "Sitting list"
@@ -21,7 +22,7 @@ pub view NightLayout(id: Text, children: view()) at "/nights/{id}" in Shell {
     if tab is :list { router.push("/nights/{id}") } else { router.push("/nights/{id}/{tab.name}") }
   }
 
-  <title>"{@card.party.bride}'s henna night"</title>
+  <title>"{isolated(@card.party.bride)}'s henna night"</title>
   <Banner card={@card}/>
   if @card.role is :host {
     <tabs.Tabs
@@ -42,8 +43,8 @@ pub view NightLayout(id: Text, children: view()) at "/nights/{id}" in Shell {
 view Banner(card: NightCard) {
   <div class="festive banner">
     <div class="details">
-      <p class="eyebrow">"Hosted by {card.host}"</p>
-      <h1>"{card.party.bride}'s henna night"</h1>
+      <p class="eyebrow">"Hosted by {isolated(card.host)}"</p>
+      <h1>"{isolated(card.party.bride)}'s henna night"</h1>
       <ul class="facts">
         <li><Icon name={icons.calendar}/>{locale.date(card.evening.date, :full)}</li>
         <li><Icon name={icons.clock}/>{hours(card)}</li>

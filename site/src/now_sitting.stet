@@ -3,6 +3,7 @@ import icons { Icon }
 import locale
 import ../../src/order { Order, Sitting }
 import ./hand { Hand }
+import ./names { isolated }
 
 pub view NowSitting(id: Text, order: Order) {
   live waiting = order.sittings.filter(sitting => not sitting.is_done)
@@ -15,7 +16,7 @@ pub view NowSitting(id: Text, order: Order) {
         <p class="eyebrow">"Sitting now"</p>
         <h2><bdi>{sitting.name}</bdi></h2>
         <p>
-          "{design?.name else "The bride's sitting"}, {locale.time(sitting.span.starts)} to {locale.time(sitting.span.ends)}"
+          "{isolated(design?.name else "The bride's sitting")}, {locale.time(sitting.span.starts)} to {locale.time(sitting.span.ends)}"
         </p>
         if @waiting.get(1) is some(next) {
           <p class="muted">

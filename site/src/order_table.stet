@@ -7,6 +7,7 @@ import ../../src/order { Order, Sitting }
 import ./hand { Hand }
 import ./host_tools { TurnMenu }
 import ../../src/hosting
+import ./names { isolated }
 
 // One page is enough for the longest list that an evening can hold, and so a printout has it all.
 const everything = Query { page_size: 1_000 }
@@ -56,7 +57,7 @@ view DoneBox(id: Text, sitting: Sitting) {
     await Server.order.set_done(id, sitting.number, is_done) catch error {
       if error.code != refusals.would_resize { fail error }
       is_sure = await dialog.confirm(
-        "Take back {sitting.name}'s tick?",
+        "Take back {isolated(sitting.name)}'s tick?",
         detail: "The sizes will be worked out again, and hers may change too. Ticking her off again won't bring them back, so keep the tick if she has sat.",
         accept: "Take it back",
         decline: "Keep the tick",
@@ -89,7 +90,7 @@ view SitterCell(sitting: Sitting) {
           <bdi>{henna.design.name}</bdi>
           if henna.design != henna.asked {
             <small>
-              "Asked for “{henna.asked.name}”"
+              "Asked for “{isolated(henna.asked.name)}”"
               if henna.design == henna.allowed { ", limited by the host" }
             </small>
           }

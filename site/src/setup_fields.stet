@@ -9,6 +9,7 @@ import ../../src/nights
 import ../../src/setup { Setup }
 import ./hand { Hand }
 import ./layout { Field }
+import ./names { isolated }
 
 pub view SetupFields(edit setup: Draft<Setup>) {
   <PartyFields party={edit @setup.party}/>
@@ -52,7 +53,7 @@ fn room_for_guests(setup: Draft<Setup>) -> Text? {
 
   at_most = (minutes / smallest.minutes).with_noun("guest", "guests")
   if designs.size == 1 { return "There's room for {at_most}." }
-  "There's room for {at_most} with “{smallest.name}”, or {minutes / largest.minutes} with “{largest.name}”."
+  "There's room for {at_most} with “{isolated(smallest.name)}”, or {minutes / largest.minutes} with “{isolated(largest.name)}”."
 }
 
 // This is only for the summary. The server works out the minutes that are saved.

@@ -8,6 +8,7 @@ import ../../share/size_choices
 import ../../src/nights
 import ../../src/setup { Setup }
 import ./layout { Shell }
+import ./names { isolated }
 import ./night_layout { NightLayout }
 import ./setup_fields { SetupFields }
 
@@ -55,7 +56,7 @@ view EditNightScreen(id: Text) at "/nights/{id}/setup" in NightLayout {
     skip if running
 
     is_sure = await dialog.confirm(
-      "Delete {@saved.party.bride}'s henna night?",
+      "Delete {isolated(@saved.party.bride)}'s henna night?",
       detail: "Everyone loses her turn, and this can't be undone.",
       accept: "Delete",
       is_destructive: true,

@@ -3,6 +3,7 @@ import locale
 import ../../src/terms { Allotment }
 import ../../src/turns { OwnTurn }
 import ./hand { Hand }
+import ./names { isolated }
 
 pub view Ticket(turn: OwnTurn, turn_count: Int) {
   <section class="card ticket" aria-label="Your turn" aria-live="polite">
@@ -33,7 +34,7 @@ fn why_this_design(henna: Allotment) -> Text {
     "it was trimmed so that everyone gets a turn"
   }
 
-  "{design.minutes} min. You asked for “{asked.name}”, and {reason}."
+  "{design.minutes} min. You asked for “{isolated(asked.name)}”, and {reason}."
 }
 
 // Evenings run late, so on the night this tells her more than her time does.

@@ -1,6 +1,7 @@
 // The artist's time as a bar, with a stretch for each sitting.
 import locale
 import ../../src/order { Order, Sitting }
+import ./names { isolated }
 
 pub view Timeline(order: Order) {
   <div
@@ -12,7 +13,7 @@ pub view Timeline(order: Order) {
       <div
         class="stretch {shade(sitting)}"
         style.flex-grow="{sitting.minutes}"
-        title="{sitting.name}, {locale.time(sitting.span.starts)}"
+        title="{isolated(sitting.name)}, {locale.time(sitting.span.starts)}"
       >
         if sitting.henna is none { <bdi>{sitting.name}</bdi> }
       </div>
@@ -24,7 +25,9 @@ pub view Timeline(order: Order) {
   <ul class="legend">
     <li><span class="bride"></span>"The bride"</li>
     for design in order.designs {
-      <li><span class="size-{design.size.name}"></span>"{design.name}, {design.minutes} min"</li>
+      <li>
+        <span class="size-{design.size.name}"></span>"{isolated(design.name)}, {design.minutes} min"
+      </li>
     }
     <li><span class="spare"></span>"Spare"</li>
   </ul>
