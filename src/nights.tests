@@ -1,7 +1,7 @@
 import test_tabs { BrowserTab, css, open_tab }
 import server/scenarios { TestClient, anonymous }
 import ../share/size_choices
-import ./account { join_by_form, joined }
+import ./account { join_by_form, joined, sign_in_by_form }
 import ./evening { evening_of }
 import ./main { play }
 
@@ -126,6 +126,8 @@ test "a host who looks at her guests while editing the set-up keeps what she typ
   })
 }
 
+const draft_notice = "You typed this earlier, and it hasn't been saved."
+
 type Detour = other_tab | other_tab_and_back | home | home_and_back | reload
 
 // Types in each kind of field, and returns what the form should then save.
@@ -199,7 +201,20 @@ test "a set-up that's canceled or saved leaves no typing behind" with test_tabs 
     return_to_form(tab, is_new)
     expect tab.value("A note for your guests")
       == if is_saved and not is_new { "Ring twice." } else { "" }
-    expect not tab.screen().contains("Unsaved")
+    expect not tab.screen().contains(draft_notice)
+  })
+}
+
+test "a draft that's put back says so, and doesn't outlast a sign-out" with test_tabs {
+  play(() => {
+    (_, tab) = at_setup_form(true)
+    tab.type("Where", "The riad")
+    return_to_form(tab, true)
+    expect tab.screen().contains(draft_notice)
+    tab.click("Sign out")
+    sign_in_by_form(tab, "hind", "a-password")
+    tab.click("Host a night")
+    expect tab.value("Where") == ""
   })
 }
 
