@@ -1,7 +1,13 @@
 # Notes
 
 ## Open questions
+- Should a sitting that has begun be safe from trimming, even with no tick? Today only a tick protects it. If the host adds a latecomer at 8:50, the guest who has been sitting since 8:30 is stepped down, and the latecomer is given 8:45. Going by the clock would stop that, but on an evening that runs late it would refuse guests who could still fit.
+- May the host rename or lengthen a size that guests have asked for? Today she may, so someone who chose "Small motif, 10 min" can be given "Both palms, 14 min" without being asked. If her size is dropped, she's shown the next smaller one "with nothing trimmed". The app could refuse such edits, or tell her.
+- Should the host's limit follow a guest who gives up her turn and reserves again? Today she gets her full size back, and loses only her place.
 - Should the artist be able to take back a tick when that changes the sizes? Rule 5 wants the list trimmed again, and rule 6 lets only the host change a final list. To keep both, the artist is refused and told to ask the host.
+- Should a list that an earlier release left unfair be trimmed again at once? Today it waits until its sizes are next worked out, since it may be final.
+- How should the host tell apart two guests with the same name? She sees only names, so she could remove the wrong one, or make her the artist. Showing email addresses would reveal them.
+- Should an account be limited in how many nights it hosts? Today it isn't, and anyone can make one, so a script could fill the server's memory.
 
 ## Rules that always hold
 1. The bride's sitting is never shortened. Her minutes can go down only while no guest is on the list.
@@ -35,6 +41,7 @@ The site's staff and admins look after accounts. That gives them no way into any
 - Moving a guest changes her time, and never her size. Changing her own choice keeps her place among the reservations, but giving up her turn loses it, along with any limit that the host had set.
 - Sizes are worked out afresh at each change, so designs grow back when time comes free.
 - A night offers one to five sizes, and each takes longer than the one before. A guest asks for a size and not for minutes, so her sitting follows any change to that size's minutes. If the host stops offering a size, those who asked for it get the next smaller one. She can't if there is none.
+- A size that isn't offered doesn't keep its name or minutes. The form shows the suggested ones again.
 - A change to the evening is refused if those on the list would no longer fit. Nobody is dropped.
 - What the host types in a set-up stays on her device until she saves it, cancels it or signs out.
 - The artist's time is at most 12 hours, and may run past midnight. It can't be set to a time that's already over.

@@ -19,7 +19,7 @@ An admin is optional, and looks after accounts at /people. Admins give site role
 ## What's proved
 For every sitting list (src/sitting_list.stet, src/trimming.stet, src/timetable.stet):
 - The bride has her whole sitting, first. No two sittings overlap, and together they fit in the artist's minutes.
-- No guest has a larger size than she asked for, and no account has two turns.
+- No guest has a larger size than she asked for, and no account has two turns. The host can still change that size's name and minutes.
 - After a reservation, a removal, or a change of size or of minutes, the trimming is fair. If a guest has been stepped down from a design, nobody still to sit has a longer one, and no later reservation has that one. There's no room to undo the last step. A limit that the host has set counts as what the guest wants.
 - Moving a turn or ticking one off changes nobody's design. Taking back a tick leaves the list fair, and changes designs only if it has to. On a fair list, taking back a tick that has just been made changes none.
 
@@ -27,18 +27,19 @@ For every mutation on the server, and checked again as each is saved (src/rules.
 - The artist's minutes are the whole minutes from the evening's start to its end, whenever either the evening or the minutes are set.
 - A new list is fair, and a fair list stays so. Here the last step may be that of a guest who has since sat, as a tick changes no sizes.
 - The bride's minutes never go down while a guest is on the list.
-- A sitting that's ticked off can't be resized or removed, even by the host. That includes the bride's.
+- A sitting that's ticked off can't be resized or removed while it has its tick, even by the host. That includes the bride's.
 - Once the list is final, only the host changes anyone's turn. The artist and strangers never do.
 - A final list opens only by a change that's the host's and does nothing else. So moving the evening, or taking back a tick, never opens it.
 - Nobody reserves under another guest's account or changes what that guest asked for, and only she or the host can remove her turn.
-- Only the host moves a turn, or sets or lifts its limit. A guest's new reservation goes last, and counts as the latest.
+- Only the host moves a turn, or sets or lifts its limit. A guest's new reservation goes last, counts as the latest and has no limit, even if her last one had.
 - Only the host edits or deletes her night, and only she and the artist tick off sittings.
 
-What the server accepts (src/turns.stet, src/hosting.stet):
+What the server accepts (src/turns.stet, src/hosting.stet, src/order.stet):
 - It takes a reservation exactly when it's from a guest of that night who has no turn, the list is open, the size is offered, and everyone would fit with the smallest design. It saves the size that she asked for.
 - It lets the host add someone by name on the same terms of size and time, even to a final list. There, those who have sat count with the designs that they had.
 - A guest can change to any size that's offered, or give up her turn, exactly when the list is open.
 - The host can reopen a list exactly when its start is ahead and nothing is ticked off, and it's then open.
+- A tick, made or taken back, changes nobody's size or time. Taking one back that would is a separate request, which only the host can make.
 
 Who sees what, in replies and in refusals (src/privacy.stet):
 - Someone who hasn't joined a night can't tell anything about it, even whether it exists. Its link shows only the bride, the host and the date.
@@ -48,8 +49,9 @@ Who sees what, in replies and in refusals (src/privacy.stet):
 
 ### Where the proofs stop
 - They're about calls that return, so a crash or a failed disk can still lose a request. They trust Stet's sign-in, its store and its time zones.
+- Only a tick says that someone has sat. A sitting that's under way, or over but not ticked off, is trimmed like any other when the host changes the list, and the evening can then run late.
 - The saved rules are about changes, and nothing tests the nights that are already saved. An earlier release could leave a list unfair when a tick was taken back. It stays so until its sizes are next worked out.
-- The proofs of who sees what cover the exports that src/privacy.stet lists, which is all that concern a saved night today. They say nothing of timing. They don't hide other guests' sizes: a guest can tell how many turns there are, how full the evening is, and something of others' sizes from her own time.
+- The proofs of who sees what cover the exports that src/privacy.stet lists, which is all that concern a saved night today. They're about people who are signed in, and say nothing of timing. They don't hide other guests' sizes: a guest can tell how many turns there are, how full the evening is, and something of others' sizes from her own time.
 
 ## What's only checked at run time
 - That nobody but staff sets another person's name is checked as each change is saved.
@@ -58,15 +60,16 @@ Who sees what, in replies and in refusals (src/privacy.stet):
 - Turning the host's date and times into the moments that the evening begins and ends, and minutes back into clock times.
 - That people are shown the sizes and times that the list has, and that the host's other requests and the artist's ticks are accepted and reach the list as they were sent. src/model.tests compares the server with a plain model of the list.
 - That "Reopen the list" is the only button that reopens it, that an open list stays open until its start, and that ticks wait until the list is final.
+- That joining a night takes its current link, and that someone who is removed can't come back by the old one.
 - That an export which is added later keeps secrets too. Nights are private rows that only src/access.stet hands out, and src/access.tests tries every route as a stranger, a guest, the artist and an admin.
 - That nobody's design shrinks because another guest gave up her turn.
-- Races, lost replies, crashes and restarts, and the longest possible list, of 719 guests.
-- Everything that the page shows. The printout's layout isn't tested.
+- Races, lost replies, crashes and restarts, the longest possible list, of 719 guests, and the longest text that a request can hold.
+- Everything that the page shows and does, such as warning the host before a tick is taken back, keeping her typing, and drawing Arabic names. The printout's layout isn't tested.
 
 ## Finding your way
 src/ is the server, site/ is the page, and share/ is what both use. Start with src/trimming.stet, and then src/sitting_list.stet, src/night.stet and src/access.stet. The page calls what's exported from nights, invitations, guests, turns, order and hosting.
 
-The page is built from Stet's own parts: its look, data_table, sortable, dialog, menus, tabs, toasts, combobox, avatar and icons. The hands and the bar of the evening are drawn here, since there's no part for either.
+The page is built from Stet's own parts: its look, data_table, sortable, dialog, menus, tabs, toasts, combobox, drafts, avatar and icons. The hands and the bar of the evening are drawn here, since there's no part for either.
 
 ## Putting it online
 Stet's pages are experimental, and `stet doc KNOWN.pages` lists their known bugs.
