@@ -72,6 +72,34 @@ pub fn keeps_sat_turns(earlier: SittingList, later: SittingList) -> Bool {
     })
 }
 
+// The sizes on offer stay as they are too, or hers could change its name or its minutes.
+pub fn Change.sitting_under_way_is_kept(self) -> Bool {
+  (earlier, later) = (@before.list, @after.list)
+  sitting = earlier.under_way() else return true
+  later.terms.designs == earlier.terms.designs
+    and (keeps_turn_under_way(earlier, later)
+      or (@after.evening == @before.evening
+        and only_chooses_for(sitting.request.number, earlier, later)))
+}
+
+// Whether a guest who is under way in both lists has the same design in both.
+pub fn keeps_turn_under_way(earlier: SittingList, later: SittingList) -> Bool {
+  (some(was), some(now)) = (earlier.under_way(), later.under_way()) else return true
+  was.request.number != now.request.number or was.design == now.design
+}
+
+// Whether the lists differ only in their designs, and in what that one guest asks for or is
+// allowed.
+pub fn only_chooses_for(number: Int, earlier: SittingList, later: SittingList) -> Bool {
+  later.terms == earlier.terms
+    and later.done == earlier.done
+    and later.turns.size == earlier.turns.size
+    and every at in 0..earlier.turns.size {
+      (was, now) = (earlier.turns[at], later.turns[at])
+      was.request.number == number or (now.request == was.request and now.limit == was.limit)
+    }
+}
+
 // A newer time zone database can change how long a saved evening lasts. That mustn't stop every
 // change to its night, so this only tests one that sets the evening or the minutes.
 pub fn Change.list_follows_evening(self) -> Bool {

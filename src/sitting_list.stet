@@ -34,6 +34,8 @@ pub type SittingList {
   claim every pub method except [set_terms] { identical(@terms, old @terms) }
   claim every pub method except [set_done] { identical(@done, old @done) }
   claim every pub method { rules.keeps_sat_turns(old self, self) }
+  // Those two claim this too, unless it's her own size that's chosen.
+  claim every pub method except [ask_for, limit_to] { rules.keeps_turn_under_way(old self, self) }
   // This can't be claimed of the type, since an earlier release could save a list that isn't fair.
   claim every pub method {
     if (old self).is_fair() { @is_fair() }
@@ -95,6 +97,24 @@ pub fn SittingList.turn_of(self, user_id: Str) -> Turn? {
   @turns.first_where(turn => turn.request.sitter == :account(user_id))
 }
 
+// The guest who isn't ticked off, when every sitting before hers is. The clock has no say in it.
+pub fn SittingList.under_way(self) -> Turn? {
+  claim if result is some(turn) { @turns.has(turn) }
+  claim every at in 0..@turns.size {
+    (result == @turns[at])
+      == (@done.has(bride_number)
+        and not @done.has(@turns[at].request.number)
+        and every earlier in 0..at { @done.has(@turns[earlier].request.number) })
+  }
+
+  if not @done.has(bride_number) { return none }
+  @turns.first_where(turn => not @done.has(turn.request.number))
+}
+
+pub fn SittingList.is_under_way(self, number: Int) -> Bool {
+  @under_way()?.request.number == number
+}
+
 // How many more guests could be fitted in, if everyone had the smallest design.
 pub fn SittingList.places_left(self) -> Int {
   claim (result > 0) == @could_fit_one_more()
@@ -152,6 +172,7 @@ pub fn SittingList.ask_for(edit self, number: Int, asked: DesignSize) {
   }
 
   claim @standings() == old @standings()
+  claim (old self).is_under_way(number) or rules.keeps_turn_under_way(old self, self)
   claim if succeeds { @is_trimmed_fairly() }
   claim never panics
 
@@ -207,6 +228,7 @@ pub fn SittingList.set_terms(edit self, take terms: Terms) {
 // Holds a guest to this size. Choosing the one that she asked for lifts the limit.
 pub fn SittingList.limit_to(edit self, number: Int, size: DesignSize) {
   claim @requests() == old @requests()
+  claim (old self).is_under_way(number) or rules.keeps_turn_under_way(old self, self)
   claim if succeeds { @is_trimmed_fairly() }
   claim never panics
 

@@ -113,6 +113,10 @@ pub State is saved_state.Stored {
     are_sat_kept = all_edits(before, after, tx, change => change.sat_sittings_are_kept())
     kept_sat = tx.keeps_rule("a sitting that's ticked off keeps its design", are_sat_kept)
     proved require kept_sat
+
+    is_chair_kept = all_edits(before, after, tx, change => change.sitting_under_way_is_kept())
+    kept_chair = tx.keeps_rule("a sitting that's under way keeps its design", is_chair_kept)
+    proved require kept_chair
   }
 }
 

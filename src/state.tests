@@ -297,3 +297,35 @@ test "the bride's sitting keeps its minutes once it's ticked off" {
     behind_tick(ticked, bride_number, list => list.set_terms(longer)),
   )
 }
+
+test "a sitting that's under way keeps its design, unless all that changes is her own size" {
+  var begun = Night { ..sample_night(), is_final: true }
+  begun.list.ask_for(1, :large)
+  begun.list.reserve(:account("badia"), :large)
+  begun.list.set_done(bride_number, true)
+  var renamed = copy two_hours.designs[..]
+  renamed[0].name = "Khmissa"
+
+  limited = behind_tick(begun, bride_number, list => list.limit_to(1, :medium))
+  expect may_replace("hind", begun, limited)
+  shorter = behind_tick(begun, bride_number, list => list.set_terms(Terms {
+    ..two_hours,
+    artist_minutes: 100,
+  }))
+
+  for changed in [
+    behind_tick(
+      begun,
+      bride_number,
+      list => for name in ["Zhor", "Rim"] { list.reserve(:by_name(name), :large) },
+    ),
+    behind_tick(limited, bride_number, list => list.limit_to(2, :small)),
+    behind_tick(begun, bride_number, list => list.set_terms(Terms {
+      ..two_hours,
+      designs: Designs(renamed),
+    })),
+    Night { ..shorter, evening: evening_of("2027-03-06", "19:00", "20:40") },
+  ] {
+    expect not may_replace("hind", begun, changed)
+  }
+}
