@@ -1,7 +1,7 @@
 # Notes
 
 ## Open questions
-- Should a sitting that has begun be safe from trimming, even with no tick? Today only a tick protects it. If the host adds a latecomer at 8:50, the guest who has been sitting since 8:30 is stepped down, and the latecomer is given 8:45. Going by the clock would stop that, but on an evening that runs late it would refuse guests who could still fit.
+- When the guest in the chair is removed or moved, should the next one be spared too? Today she isn't, since she hadn't begun: she shares in the time that comes free, and counts in whether the list is unfair. She's spared from then on. Sparing her at once could leave her at 10 minutes while the guest who can't be found keeps 30.
 - May the host rename or lengthen a size that guests have asked for? Today she may, so someone who chose "Small motif, 10 min" can be given "Both palms, 14 min" without being asked. If her size is dropped, she's shown the next smaller one "with nothing trimmed". The app could refuse such edits, or tell her.
 - Should the host's limit follow a guest who gives up her turn and reserves again? Today she gets her full size back, and loses only her place.
 - Should the artist be able to take back a tick when that changes the sizes? Rule 5 wants the list trimmed again, and rule 6 lets only the host change a final list. To keep both, the artist is refused and told to ask the host.
@@ -12,7 +12,7 @@
 ## Rules that always hold
 1. The bride's sitting is never shortened. Her minutes can go down only while no guest is on the list.
 2. The sittings never add up to more than the artist's time, and never overlap.
-3. Nobody is refused for lack of time while everyone could still fit with the smallest design.
+3. Nobody is refused for lack of time while everyone could still fit with the smallest design. A sitting that's ticked off or under way counts with the design that it has.
 4. No guest is given more than she asked for, and nobody else can change what she asked for. The host may hold her to a smaller size, and lift that again.
 5. When the evening is too full, the longest design steps down one size, latest reservation first, until everything fits, and no further. Spare minutes aren't handed back, even if they'd cover an earlier step.
 6. The list becomes final when the host says so, or when the evening begins. Once it's final, only the host can change it.
@@ -20,6 +20,7 @@
 8. Only the host sets up a night. A guest changes no reservation but her own, and has at most one.
 9. Only the host and the artist see the whole order. A guest sees her own size and time, and nobody else's name.
 10. Someone who hasn't joined a night sees nothing of it, apart from what its invitation link shows.
+11. Nothing done to someone else's turn, or to the evening, resizes a sitting that stays under way. A guest's sitting is under way when it isn't ticked off and every sitting before it is.
 
 ### Who may do what
 Anyone with an account can host a night. Roles belong to a night, so the host of one can be a guest at another.
@@ -38,7 +39,8 @@ The site's staff and admins look after accounts. That gives them no way into any
 
 ## Other rules
 - The bride sits first. Guests follow with no gaps, in the order they reserved unless the host moves them.
-- Moving a guest changes her time, and never her size. Changing her own choice keeps her place among the reservations, but giving up her turn loses it, along with any limit that the host had set.
+- Moving a guest changes her time. It changes sizes only if it takes a guest out of the chair and the list would then be unfair.
+- A guest who changes her own choice keeps her place among the reservations. Giving up her turn loses it, along with any limit that the host had set.
 - Sizes are worked out afresh at each change, so designs grow back when time comes free.
 - A night offers one to five sizes, and each takes longer than the one before. A guest asks for a size and not for minutes, so her sitting follows any change to that size's minutes. If the host stops offering a size, those who asked for it get the next smaller one. She can't if there is none.
 - A size that isn't offered doesn't keep its name or minutes. The form shows the suggested ones again.
@@ -48,7 +50,8 @@ The site's staff and admins look after accounts. That gives them no way into any
 - If a country changes its clocks after a night was saved, and that changes the evening's length, the list keeps its minutes until the host next saves the set-up.
 - Every time is shown as the clocks at the party show it, wherever the reader is.
 - Ticking off a sitting changes no size or time. A sitting that's ticked off keeps its design through later changes, and can't be resized or removed. That goes for the bride's minutes too. Once a guest has sat, the sizes on offer can't change.
-- Taking back a tick changes nothing else, unless the list has been trimmed afresh in the meantime and would now be unfair. Then the sizes are worked out again, so only the host can do it, and she's warned first that ticking again won't undo it.
+- While a sitting is under way, the sizes on offer can't change. The host can still remove that guest, move her or choose her size, and choosing it works out all the sizes afresh, hers included.
+- Taking back a tick changes nothing else, unless the list has been trimmed afresh in the meantime and would now be unfair. Then the sizes are worked out again, so only the host can do it, and she's warned first that ticking again won't undo it. A guest whom it puts back in the chair keeps her design.
 - "Finish" does nothing for the first second that a sitting is shown, so that a late press can't finish the next guest.
 - A guest is told how many sittings are before hers only once one has been ticked off. An evening with some still to tick off isn't filed as past until six hours after its end.
 - The host may reopen the list whenever the start, as now set, is still ahead and nothing is ticked off, so a postponed night can take reservations again.

@@ -64,6 +64,8 @@ export mutation set_size(edit db: State, edit tx: Tx, id: Text, number: Int, siz
 fn resize(edit list: SittingList, number: Int, size: DesignSize) {
   claim list.requests().all(it => it.sitter is :by_name(_) or (old list).requests().has(it))
   claim rules.keeps_sat_turns(old list, list)
+  claim (old list).is_under_way(number) or rules.keeps_turn_under_way(old list, list)
+  claim rules.only_chooses_for(number, old list, list)
 
   match list.turn_numbered(number).request.sitter {
     :by_name(_) => list.ask_for(number, size)

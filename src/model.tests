@@ -36,7 +36,8 @@ type Step =
   | remove(Place)
   | move(Place, before: Place?)
   | flip_tick(Place, is_by_artist: Bool)
-  | take_back_tick(Place)
+  | flip_brides_tick(is_by_artist: Bool)
+  | take_back_tick(Place?)
   | set_room(Room)
   | make_final
   | reopen
@@ -53,7 +54,13 @@ data Row {
   is_done: Bool = false,
 }
 
-data Plan { rows: List<Row> = [], last_number: Int = 0, room: Int = 60, is_final: Bool = false }
+data Plan {
+  rows: List<Row> = [],
+  last_number: Int = 0,
+  room: Int = 60,
+  is_final: Bool = false,
+  is_bride_done: Bool = false,
+}
 
 // ## The model
 
@@ -77,6 +84,11 @@ fn Plan.minutes(self) -> Int { @rows.sum(row => row.given.minutes) }
 
 fn Plan.ticks(self) -> List<Int> { @rows.filter(row => row.is_done).map(row => row.number) }
 
+fn Plan.in_chair(self) -> List<Int> {
+  next = @rows.first_where(row => not row.is_done) else return []
+  if @is_bride_done { [next.number] } else { [] }
+}
+
 fn Plan.place_of(self, guest: Guest) -> Size? { @rows.find_where(row => row.guest == guest) }
 
 fn Plan.row_at(self, place: Place) -> Size? {
@@ -86,17 +98,17 @@ fn Plan.row_at(self, place: Place) -> Size? {
 // No turn has the number 99.
 fn Plan.number_at(self, place: Place) -> Int { @row_at(place).map(at => @rows[at].number) else 99 }
 
-// Whether it could have been trimmed to this, and some of the ticks made afterward.
-fn Plan.is_fair(self) -> Bool {
-  ticks = @ticks()
-  any subset in 0..1 << ticks.size {
-    @trimmed(ticks.filter(number => (subset >> (ticks.find(number) else 0)) % 2 == 1)) == self
+// Whether it could have been trimmed to this, before some of these guests were spared.
+fn Plan.is_fair(self, spared: [Int]) -> Bool {
+  any subset in 0..1 << spared.size {
+    @trimmed(spared.filter(number => (subset >> (spared.find(number) else 0)) % 2 == 1)) == self
   }
 }
 
 // Returns none if the step is refused.
 fn Plan.after(take self, step: Step) -> Plan? {
   if @is_final and step is :reserve(_, _) | :ask_for(_, _) | :give_up(_) { return none }
+  var in_chair = @in_chair()
   match step {
     :reserve(guest, asked) => {
       if @place_of(guest) is not none { return none }
@@ -112,6 +124,7 @@ fn Plan.after(take self, step: Step) -> Plan? {
     :set_size(place, henna) => {
       edit row = @rows[try @row_at(place)]
       if row.is_done or (row.guest is not none and Int(henna) > Int(row.asked)) { return none }
+      if in_chair.has(row.number) { in_chair = [] }
       if row.guest is none {
         row.asked = henna
       } else {
@@ -123,17 +136,32 @@ fn Plan.after(take self, step: Step) -> Plan? {
       if @room == 5 * fives { return self }
       @room = 5 * fives
     }
-    :move(place, before) => return @moved(place, before)
+    :move(place, before) => {
+      self = try @moved(place, before)
+      if @in_chair() == in_chair or @is_fair(@ticks()) { return self }
+      in_chair = []
+    }
+    :flip_brides_tick(_) => return @with_tick_flipped(none)
     :flip_tick(place, _) => return @with_tick_flipped(place)
     :take_back_tick(place) => {
-      @rows[try @row_at(place)].is_done = false
-      if @is_fair() { return self }
+      if place is some(hers) {
+        @rows[try @row_at(hers)].is_done = false
+      } else {
+        @is_bride_done = false
+      }
+
+      in_chair = @in_chair()
+      if @is_fair(@ticks() + in_chair) { return self }
     }
     :make_final => return Plan { ..self, is_final: true }
-    :reopen => return if @ticks().is_empty() { Plan { ..self, is_final: false } } else { none }
+    :reopen => return if @ticks().is_empty() and not @is_bride_done {
+      Plan { ..self, is_final: false }
+    } else {
+      none
+    }
   }
 
-  @trimmed(@ticks())
+  @trimmed(@ticks() + in_chair)
 }
 
 fn Plan.moved(take self, place: Place, before: Place?) -> Plan? {
@@ -144,11 +172,17 @@ fn Plan.moved(take self, place: Place, before: Place?) -> Plan? {
   self
 }
 
-fn Plan.with_tick_flipped(take self, place: Place) -> Plan? {
+// With no place, it's the bride's.
+fn Plan.with_tick_flipped(take self, place: Place?) -> Plan? {
   if not @is_final { return none }
-  at = try @row_at(place)
-  @rows[at].is_done = not @rows[at].is_done
-  if @is_fair() { self } else { none }
+  if place is some(hers) {
+    at = try @row_at(hers)
+    @rows[at].is_done = not @rows[at].is_done
+  } else {
+    @is_bride_done = not @is_bride_done
+  }
+
+  if @is_fair(@ticks() + @in_chair()) { self } else { none }
 }
 
 // The bride sits from seven until eight.
@@ -180,8 +214,12 @@ fn Cast.take_step(self, step: Step, plan: Plan) -> Int {
       (person, number) = (if is_by_artist { @artist } else { host }, plan.number_at(place))
       person.post_call(Server.order.set_done(id, number, not plan.ticks().has(number)))
     }
+    :flip_brides_tick(is_by_artist) => {
+      person = if is_by_artist { @artist } else { host }
+      person.post_call(Server.order.set_done(id, 0, not plan.is_bride_done))
+    }
     :take_back_tick(place) =>
-      host.post_call(Server.hosting.take_back_tick(id, plan.number_at(place)))
+      host.post_call(Server.hosting.take_back_tick(id, place.map(it => plan.number_at(it)) else 0))
     :set_room(fives) => {
       saved = host.send(Server.nights.setup_of(id))
       evening = evening_of("2027-03-06", "19:00", clock(5 * fives))
@@ -256,6 +294,15 @@ test "a final list with ticks agrees with a plain model" (steps: Steps) {
   opening: List<Step> = [
     :reserve(:amal, :hand), :reserve(:badia, :hand), :make_final, :flip_tick(0, true),
     :add_by_name(:hand), :flip_tick(1, true),
+  ]
+  expect_server_to_follow(opening + steps)
+}
+
+test "a list with a sitting under way agrees with a plain model" (steps: Steps) {
+  set_time_limit(2m)
+  opening: List<Step> = [
+    :reserve(:amal, :hand), :reserve(:badia, :hand), :make_final, :flip_brides_tick(true),
+    :add_by_name(:hand), :add_by_name(:back),
   ]
   expect_server_to_follow(opening + steps)
 }

@@ -288,8 +288,8 @@ proof fn same_sittings_are_seen_alike(user_id: Str, a: SittingList, b: SittingLi
 
 proof fn same_sittings_have_same_room(user_id: Str, a: SittingList, b: SittingList) {
   claim if have_same_sittings(user_id, a, b) {
-    trimming.least_minutes(a.turns, a.terms.designs, a.done)
-        == trimming.least_minutes(b.turns, b.terms.designs, b.done)
+    trimming.least_minutes(a.turns, a.terms.designs, a.spared())
+        == trimming.least_minutes(b.turns, b.terms.designs, b.spared())
       and a.has_turn_for(user_id) == b.has_turn_for(user_id)
   }
 }

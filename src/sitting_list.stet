@@ -48,18 +48,20 @@ fn are_distinct(a: Request, b: Request) -> Bool {
   a.number != b.number and (a.sitter is :by_name(_) or a.sitter != b.sitter)
 }
 
-pub fn SittingList.is_fair(self) -> Bool {
-  trimming.is_still_fair(@turns, @terms.designs, @done, @terms.guest_minutes())
+pub fn SittingList.is_fair(self) -> Bool { @is_fair_sparing(@spared()) }
+
+fn SittingList.is_fair_sparing(self, spared: Set<Int>) -> Bool {
+  trimming.is_still_fair(@turns, @terms.designs, spared, @terms.guest_minutes())
 }
 
 // This says a little more than `is_fair`, but the next tick may make it false.
-spec fn SittingList.is_trimmed_fairly(self) -> Bool {
-  trimming.is_fair(@turns, @terms.designs, @done)
-    and trimming.last_step_was_needed(@turns, @terms.designs, @done, @terms.guest_minutes())
+spec fn SittingList.is_trimmed_fairly(self, spared: Set<Int>) -> Bool {
+  trimming.is_fair(@turns, @terms.designs, spared)
+    and trimming.last_step_was_needed(@turns, @terms.designs, spared, @terms.guest_minutes())
 }
 
 spec fn SittingList.could_fit_one_more(self) -> Bool {
-  guests = least_minutes(@turns, @terms.designs, @done) + @terms.designs[0].minutes
+  guests = least_minutes(@turns, @terms.designs, @spared()) + @terms.designs[0].minutes
   @terms.bride_minutes + guests <= @terms.artist_minutes
 }
 
@@ -115,13 +117,33 @@ pub fn SittingList.is_under_way(self, number: Int) -> Bool {
   @under_way()?.request.number == number
 }
 
-// How many more guests could be fitted in, if everyone had the smallest design.
+// The numbers of the sittings that a change to another turn leaves as they are.
+pub fn SittingList.spared(self) -> Set<Int> {
+  claim every number: Int {
+    result.has(number) == (@done.has(number) or @is_under_way(number))
+  }
+
+  var spared = copy @done
+  if @under_way() is some(turn) { spared.add(turn.request.number) }
+  spared
+}
+
+// A sitting that's under way isn't spared from a change to its own turn.
+fn SittingList.spared_in_changing(self, number: Int) -> Set<Int> {
+  claim every other: Int {
+    result.has(other) == (@done.has(other) or (@is_under_way(other) and other != number))
+  }
+
+  if @is_under_way(number) { @done } else { @spared() }
+}
+
+// How many more guests could be fitted in, if everyone who isn't spared had the smallest design.
 pub fn SittingList.places_left(self) -> Int {
   claim (result > 0) == @could_fit_one_more()
 
-  smallest = @terms.designs[0].minutes
+  (smallest, spared) = (@terms.designs[0].minutes, @spared())
   least =
-    @turns.sum(turn => if @done.has(turn.request.number) { turn.design.minutes } else { smallest })
+    @turns.sum(turn => if spared.has(turn.request.number) { turn.design.minutes } else { smallest })
   (@terms.guest_minutes() - least) / smallest
 }
 
@@ -147,7 +169,10 @@ pub fn SittingList.reserve(edit self, sitter: Sitter, asked: DesignSize) {
     @standings() == old @standings() + [Standing { number: @last_number, sitter, limit: :grand }]
   }
 
-  claim if succeeds { @last_number > old @last_number and @is_trimmed_fairly() }
+  claim if succeeds {
+    @last_number > old @last_number and @is_trimmed_fairly(old @spared())
+  }
+
   claim never panics except [next_number]
 
   @terms.check_offered(asked)
@@ -158,7 +183,7 @@ pub fn SittingList.reserve(edit self, sitter: Sitter, asked: DesignSize) {
   request = Request { number: next_number(@last_number), sitter, asked }
   var turns = copy @turns
   turns.push(Turn { request, design: @terms.designs[0] })
-  self = SittingList { ..self, turns: @fitted(turns), last_number: request.number }
+  self = SittingList { ..self, turns: @fitted(turns, @spared()), last_number: request.number }
 }
 
 // She keeps her number, and so her place among the reservations.
@@ -173,13 +198,13 @@ pub fn SittingList.ask_for(edit self, number: Int, asked: DesignSize) {
 
   claim @standings() == old @standings()
   claim (old self).is_under_way(number) or rules.keeps_turn_under_way(old self, self)
-  claim if succeeds { @is_trimmed_fairly() }
+  claim if succeeds { @is_trimmed_fairly(old @spared_in_changing(number)) }
   claim never panics
 
   @terms.check_offered(asked)
   var turns = copy @turns
   turns[@still_to_sit(number)].request.asked = asked
-  @turns = @fitted(turns)
+  @turns = @fitted(turns, @spared_in_changing(number))
 }
 
 pub fn SittingList.remove(edit self, number: Int) {
@@ -195,16 +220,17 @@ pub fn SittingList.remove(edit self, number: Int) {
 
   claim succeeds
     == (not @done.has(number) and any turn in old @turns { turn.request.number == number })
-  claim if succeeds { @is_trimmed_fairly() }
+  claim if succeeds { @is_trimmed_fairly(old @spared_in_changing(number)) }
   claim never panics
 
   _ = @still_to_sit(number)
   others = @turns.filter(turn => turn.request.number != number)
-  prove least_minutes(others, @terms.designs, @done)
+  spared = @spared_in_changing(number)
+  prove least_minutes(others, @terms.designs, spared)
     <= total_minutes(others)
     <= total_minutes(@turns)
   prove standings_of(others) == @standings().filter(it => it.number != number)
-  @turns = @fitted(others)
+  @turns = @fitted(others, spared)
 }
 
 // ## The host's changes
@@ -212,15 +238,16 @@ pub fn SittingList.remove(edit self, number: Int) {
 pub fn SittingList.set_terms(edit self, take terms: Terms) {
   claim @terms.bride_minutes >= old @terms.bride_minutes or (old @turns).is_empty()
   claim @requests() == old @requests()
-  claim if succeeds and @terms != old @terms { @is_trimmed_fairly() }
+  claim if succeeds and @terms != old @terms { @is_trimmed_fairly(old @spared()) }
   claim never panics
 
   if terms == @terms { return }
   terms.check_bride_fits()
   @check_promises_kept(terms)
-  turns = trimming.fit(@turns, terms.designs, @done, terms.guest_minutes()) else fail calls.invalid(
-    "The guests on the list would no longer fit, even with the smallest design. Add time, or remove a turn first."
-  )
+  turns = trimming.fit(@turns, terms.designs, @spared(), terms.guest_minutes())
+    else fail calls.invalid(
+      "The guests on the list would no longer fit, even with the smallest design. Add time, or remove a turn first."
+    )
 
   self = SittingList { ..self, terms, turns }
 }
@@ -229,7 +256,7 @@ pub fn SittingList.set_terms(edit self, take terms: Terms) {
 pub fn SittingList.limit_to(edit self, number: Int, size: DesignSize) {
   claim @requests() == old @requests()
   claim (old self).is_under_way(number) or rules.keeps_turn_under_way(old self, self)
-  claim if succeeds { @is_trimmed_fairly() }
+  claim if succeeds { @is_trimmed_fairly(old @spared_in_changing(number)) }
   claim never panics
 
   @terms.check_offered(size)
@@ -239,13 +266,32 @@ pub fn SittingList.limit_to(edit self, number: Int, size: DesignSize) {
 
   var turns = copy @turns
   turns[at].limit = if size == asked { :grand } else { size }
-  @turns = @fitted(turns)
+  @turns = @fitted(turns, @spared_in_changing(number))
 }
 
-// Seats a guest just ahead of the turn numbered `before`, or else last. Nobody's design changes.
+// Seats a guest just ahead of the turn numbered `before`, or else last. If that takes a guest out
+// of the chair, and it was only for her sake that the list was trimmed so, it's trimmed again.
 pub fn SittingList.move(edit self, number: Int, before: Int?) {
-  claim is_permutation(@turns, old @turns)
+  claim if @under_way() == old @under_way() or (old self).is_fair_sparing(@done) {
+    is_permutation(@turns, old @turns)
+  } else {
+    @is_trimmed_fairly(@done)
+  }
+
   claim every request in @requests() { (old @requests()).has(request) }
+
+  was_under_way = @under_way()
+  @reorder(number, before)
+  if @under_way() != was_under_way and not @is_fair_sparing(@done) {
+    @turns = @fitted(@turns, @done)
+  }
+}
+
+fn SittingList.reorder(edit self, number: Int, before: Int?) {
+  claim is_permutation(@turns, old @turns)
+  claim identical(self, SittingList { ..old self, turns: @turns })
+  claim @is_fair_sparing(@done) == (old self).is_fair_sparing(@done)
+  claim if (old self).is_fair() { @is_fair_sparing(old @spared()) }
 
   if before == number { return }
   from = @position_of(number)
@@ -253,13 +299,10 @@ pub fn SittingList.move(edit self, number: Int, before: Int?) {
   var turns = copy @turns
   turn = turns.remove(from)
   turns.insert(if to > from { to - 1 } else { to }, turn)
-  proof trimming.order_makes_no_difference(
-    @turns,
-    turns,
-    @terms.designs,
-    @done,
-    @terms.guest_minutes(),
-  )
+  spec (designs, room) = (@terms.designs, @terms.guest_minutes())
+  proof trimming.order_makes_no_difference(@turns, turns, designs, @spared(), room)
+  proof trimming.order_makes_no_difference(@turns, turns, designs, @done, room)
+  proof trimming.order_makes_no_difference(turns, @turns, designs, @done, room)
   @turns = turns
 }
 
@@ -287,12 +330,16 @@ fn SittingList.check_promises_kept(self, terms: Terms) {
   if terms.designs != @terms.designs and @turns.any(turn => @done.has(turn.request.number)) {
     fail calls.invalid("The sizes can't change once a guest has sat.")
   }
+
+  if terms.designs != @terms.designs and @under_way() is not none {
+    fail calls.invalid("The sizes can't change while a guest's sitting is under way.")
+  }
 }
 
 // ## On the night
 
-// A guest is spared the trimming while she's ticked off. If that has made a difference, taking
-// back her tick trims the list again.
+// Taking back a tick may stop that guest being spared, or the one who was under way after her. If
+// sparing them has made a difference, the list is trimmed again.
 pub fn SittingList.set_done(edit self, number: Int, is_done: Bool) {
   spec is_taken_back = not is_done and (old @done).has(number)
   claim succeeds
@@ -307,14 +354,14 @@ pub fn SittingList.set_done(edit self, number: Int, is_done: Bool) {
   claim if succeeds and is_taken_back { @is_fair() }
   claim identical(@turns, old @turns)
     or (is_taken_back
-      and not trimming.is_still_fair(old @turns, @terms.designs, @done, @terms.guest_minutes()))
+      and not trimming.is_still_fair(old @turns, @terms.designs, @spared(), @terms.guest_minutes()))
 
   if number != bride_number { _ = @position_of(number) }
   if is_done {
     @done.add(number)
   } else if @done.has(number) {
     _ = @done.swap_remove(number)
-    if not @is_fair() { @turns = @fitted(@turns) }
+    if not @is_fair() { @turns = @fitted(@turns, @spared()) }
   }
 }
 
@@ -342,8 +389,8 @@ pub fn SittingList.waiting_before(self, position: Size) -> Int {
 
 fn next_number(last: Int) -> Int { last.checked_add(1) else panic("the numbers have run out") }
 
-fn SittingList.fitted(self, turns: [Turn]) -> List<Turn> {
-  trimming.fit(turns, @terms.designs, @done, @terms.guest_minutes())
+fn SittingList.fitted(self, turns: [Turn], spared: Set<Int>) -> List<Turn> {
+  trimming.fit(turns, @terms.designs, spared, @terms.guest_minutes())
     else fail calls.invalid("The evening is full, even with everyone at the smallest design.")
 }
 

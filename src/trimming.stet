@@ -1,23 +1,23 @@
-// Decides which design each guest gets. `done` has the numbers of the turns that have been sat,
-// whose minutes are spent, so they keep their designs.
+// Decides which design each guest gets. `spared` has the numbers of the turns that keep theirs,
+// since they've been sat or are under way. The rest are "still to sit".
 import ../share/designs { Design, Designs }
 import ./turn { Turn, requests_of, standings_of, total_minutes }
 
 // Gives everyone the design that she wants, and then steps the longest down a size, latest
 // reservation first, until they all fit in `room` minutes. Returns none if they never do.
-pub fn fit(turns: [Turn], designs: Designs, done: Set<Int>, room: Int) -> List<Turn>? {
+pub fn fit(turns: [Turn], designs: Designs, spared: Set<Int>, room: Int) -> List<Turn>? {
   require every turn in turns { designs[0].size.rank() <= turn.wanted() }
-  claim (result is none) == (least_minutes(turns, designs, done) > room)
+  claim (result is none) == (least_minutes(turns, designs, spared) > room)
   claim if result is some(fitted) { total_minutes(fitted) <= room }
-  claim if result is some(fitted) { only_designs_differ(turns, fitted, designs, done) }
+  claim if result is some(fitted) { only_designs_differ(turns, fitted, designs, spared) }
   claim if result is some(fitted) { requests_of(fitted) == requests_of(turns) }
   claim if result is some(fitted) { standings_of(fitted) == standings_of(turns) }
-  claim if result is some(fitted) { is_fair(fitted, designs, done) }
-  claim if result is some(fitted) { last_step_was_needed(fitted, designs, done, room) }
-  claim if result is some(fitted) { went_no_further(fitted, designs, done, room) }
+  claim if result is some(fitted) { is_fair(fitted, designs, spared) }
+  claim if result is some(fitted) { last_step_was_needed(fitted, designs, spared, room) }
+  claim if result is some(fitted) { went_no_further(fitted, designs, spared, room) }
 
   var fitted = turns.map(turn => {
-    if is_done(turn, done) {
+    if is_spared(turn, spared) {
       turn
     } else {
       Turn { ..turn, design: largest_up_to(designs, turn.wanted()) }
@@ -25,18 +25,18 @@ pub fn fit(turns: [Turn], designs: Designs, done: Set<Int>, room: Int) -> List<T
   })
 
   while total_minutes(fitted) > room {
-    invariant only_designs_differ(turns, fitted, designs, done)
-    invariant is_fair(fitted, designs, done)
-    invariant last_step_was_needed(fitted, designs, done, room)
+    invariant only_designs_differ(turns, fitted, designs, spared)
+    invariant is_fair(fitted, designs, spared)
+    invariant last_step_was_needed(fitted, designs, spared, room)
 
-    at = try next_to_trim(fitted, designs, done)
+    at = try next_to_trim(fitted, designs, spared)
     fitted[at].design = largest_up_to(designs, fitted[at].design.size.rank() - 1)
   }
 
   fitted
 }
 
-fn is_done(turn: Turn, done: Set<Int>) -> Bool { done.has(turn.request.number) }
+fn is_spared(turn: Turn, spared: Set<Int>) -> Bool { spared.has(turn.request.number) }
 
 pub fn largest_up_to(designs: Designs, rank: Int) -> Design {
   require designs[0].size.rank() <= rank
@@ -50,38 +50,39 @@ pub fn largest_up_to(designs: Designs, rank: Int) -> Design {
 }
 
 // Finds the latest reservation among the longest designs that can still step down.
-fn next_to_trim(turns: [Turn], designs: Designs, done: Set<Int>) -> Size? {
-  claim (result is none) == every turn in turns { not can_step_down(turn, designs, done) }
+fn next_to_trim(turns: [Turn], designs: Designs, spared: Set<Int>) -> Size? {
+  claim (result is none) == every turn in turns { not can_step_down(turn, designs, spared) }
   claim if result is some(at) {
-    at < turns.size and can_step_down(turns[at], designs, done) and every turn in turns {
-      not can_step_down(turn, designs, done) or priority(turn) <= priority(turns[at])
+    at < turns.size and can_step_down(turns[at], designs, spared) and every turn in turns {
+      not can_step_down(turn, designs, spared) or priority(turn) <= priority(turns[at])
     }
   }
 
   var next: Size? = none
   for at, turn in turns {
-    if not can_step_down(turn, designs, done) { continue }
+    if not can_step_down(turn, designs, spared) { continue }
     if next is not some(best) or priority(turn) > priority(turns[best]) { next = at }
   }
 
   next
 }
 
-fn can_step_down(turn: Turn, designs: Designs, done: Set<Int>) -> Bool {
-  not is_done(turn, done) and turn.design.size.rank() > designs[0].size.rank()
+fn can_step_down(turn: Turn, designs: Designs, spared: Set<Int>) -> Bool {
+  not is_spared(turn, spared) and turn.design.size.rank() > designs[0].size.rank()
 }
 
 fn priority(turn: Turn) -> (Int, Int) { (turn.design.minutes, turn.request.number) }
 
 // ## Whether a list needs trimming again
 
-// Ticking off a sitting changes no design, so this allows for ticks that came after `fit`.
-pub fn is_still_fair(turns: [Turn], designs: Designs, done: Set<Int>, room: Int) -> Bool {
-  claim result == (is_fair(turns, designs, done) and went_no_further(turns, designs, done, room))
+// A guest's design doesn't change as she comes to be spared, so this allows for that after `fit`.
+pub fn is_still_fair(turns: [Turn], designs: Designs, spared: Set<Int>, room: Int) -> Bool {
+  claim result
+    == (is_fair(turns, designs, spared) and went_no_further(turns, designs, spared, room))
 
-  last = last_step(turns, designs, done) else return true
+  last = last_step(turns, designs, spared) else return true
   spare = room - total_minutes(turns)
-  longest = longest_to_sit(turns, done)
+  longest = longest_to_sit(turns, spared)
   turns.any(turn => {
     design = next_size_up(turn, designs) else return false
     step: (Int, Int) = (design.minutes, turn.request.number)
@@ -90,24 +91,24 @@ pub fn is_still_fair(turns: [Turn], designs: Designs, done: Set<Int>, room: Int)
 }
 
 // The highest priority among those still to sit. Nobody's is as low as (0, 0).
-fn longest_to_sit(turns: [Turn], done: Set<Int>) -> (Int, Int) {
-  claim every turn in turns { is_done(turn, done) or priority(turn) <= result }
+fn longest_to_sit(turns: [Turn], spared: Set<Int>) -> (Int, Int) {
+  claim every turn in turns { is_spared(turn, spared) or priority(turn) <= result }
   claim result == (0, 0)
-    or any turn in turns { not is_done(turn, done) and priority(turn) == result }
+    or any turn in turns { not is_spared(turn, spared) and priority(turn) == result }
 
   var longest = (0, 0)
   for turn in turns {
-    if not is_done(turn, done) and priority(turn) > longest { longest = priority(turn) }
+    if not is_spared(turn, spared) and priority(turn) > longest { longest = priority(turn) }
   }
 
   longest
 }
 
 // The priority that a guest had as she took the last step, among those still to sit.
-fn last_step(turns: [Turn], designs: Designs, done: Set<Int>) -> (Int, Int)? {
+fn last_step(turns: [Turn], designs: Designs, spared: Set<Int>) -> (Int, Int)? {
   claim every turn in turns {
     every design in designs {
-      if has_lost(turn, design, done) {
+      if has_lost(turn, design, spared) {
         result is some(last) and last <= (Int(design.minutes), turn.request.number)
       }
     }
@@ -116,14 +117,14 @@ fn last_step(turns: [Turn], designs: Designs, done: Set<Int>) -> (Int, Int)? {
   claim if result is some(last) {
     any turn in turns {
       any design in designs {
-        has_lost(turn, design, done) and last == (Int(design.minutes), turn.request.number)
+        has_lost(turn, design, spared) and last == (Int(design.minutes), turn.request.number)
       }
     }
   }
 
   var last: (Int, Int)? = none
   for turn in turns {
-    if is_done(turn, done) { continue }
+    if is_spared(turn, spared) { continue }
     design = next_size_up(turn, designs) else continue
     step = (Int(design.minutes), turn.request.number)
     if last is not some(latest) or step < latest { last = step }
@@ -146,12 +147,12 @@ pub proof fn order_makes_no_difference(
   a: [Turn],
   b: [Turn],
   designs: Designs,
-  done: Set<Int>,
+  spared: Set<Int>,
   room: Int,
 ) {
   require is_permutation(a, b)
-  claim if is_fair(a, designs, done) { is_fair(b, designs, done) }
-  claim if went_no_further(a, designs, done, room) { went_no_further(b, designs, done, room) }
+  claim if is_fair(a, designs, spared) { is_fair(b, designs, spared) }
+  claim if went_no_further(a, designs, spared, room) { went_no_further(b, designs, spared, room) }
 
   prove total_minutes(a) == total_minutes(b)
   prove every turn in a { b.has(turn) }
@@ -159,8 +160,8 @@ pub proof fn order_makes_no_difference(
 }
 
 // The minutes that it would take if everyone who is still to sit had the smallest design.
-pub spec fn least_minutes(turns: [Turn], designs: Designs, done: Set<Int>) -> Int {
-  turns.sum(turn => if done.has(turn.request.number) {
+pub spec fn least_minutes(turns: [Turn], designs: Designs, spared: Set<Int>) -> Int {
+  turns.sum(turn => if spared.has(turn.request.number) {
     turn.design.minutes
   } else {
     designs[0].minutes
@@ -171,12 +172,12 @@ pub spec fn only_designs_differ(
   before: [Turn],
   after: [Turn],
   designs: Designs,
-  done: Set<Int>,
+  spared: Set<Int>,
 ) -> Bool {
   after.size == before.size and every i in 0..before.size {
     after[i].request == before[i].request
       and after[i].limit == before[i].limit
-      and if done.has(before[i].request.number) {
+      and if spared.has(before[i].request.number) {
         after[i].design == before[i].design
       } else {
         designs.has(after[i].design) and after[i].design.size.rank() <= after[i].wanted()
@@ -196,18 +197,18 @@ spec fn is_next_size_up(turn: Turn, design: Design, designs: Designs) -> Bool {
 }
 
 // The same as `lacks`, for a guest who is still to sit.
-spec fn has_lost(turn: Turn, design: Design, done: Set<Int>) -> Bool {
-  not done.has(turn.request.number) and lacks(turn, design)
+spec fn has_lost(turn: Turn, design: Design, spared: Set<Int>) -> Bool {
+  not spared.has(turn.request.number) and lacks(turn, design)
 }
 
 // If a guest has lost a design, then nobody has a longer one, and whoever has it didn't reserve
 // later.
-pub spec fn is_fair(turns: [Turn], designs: Designs, done: Set<Int>) -> Bool {
+pub spec fn is_fair(turns: [Turn], designs: Designs, spared: Set<Int>) -> Bool {
   every turn in turns {
     every design in designs {
-      if has_lost(turn, design, done) {
+      if has_lost(turn, design, spared) {
         every other in turns {
-          done.has(other.request.number)
+          spared.has(other.request.number)
             or other.design.minutes < design.minutes
             or (other.design.minutes == design.minutes
               and other.request.number <= turn.request.number)
@@ -222,19 +223,19 @@ pub spec fn is_fair(turns: [Turn], designs: Designs, done: Set<Int>) -> Bool {
 pub spec fn last_step_was_needed(
   turns: [Turn],
   designs: Designs,
-  done: Set<Int>,
+  spared: Set<Int>,
   room: Int,
 ) -> Bool {
   (every turn in turns {
-    every design in designs { not has_lost(turn, design, done) }
+    every design in designs { not has_lost(turn, design, spared) }
   })
     or any turn in turns {
       any design in designs {
-        has_lost(turn, design, done)
+        has_lost(turn, design, spared)
           and total_minutes(turns) - turn.design.minutes + design.minutes > room
           and every other in turns {
             every lost in designs {
-              if has_lost(other, lost, done) {
+              if has_lost(other, lost, spared) {
                 (lost.minutes, other.request.number) >= (design.minutes, turn.request.number)
               }
             }
@@ -243,26 +244,26 @@ pub spec fn last_step_was_needed(
     }
 }
 
-// This is `last_step_was_needed`, except that whoever took that step may have sat since.
-pub spec fn went_no_further(turns: [Turn], designs: Designs, done: Set<Int>, room: Int) -> Bool {
+// This is `last_step_was_needed`, except that whoever took that step may have been spared since.
+pub spec fn went_no_further(turns: [Turn], designs: Designs, spared: Set<Int>, room: Int) -> Bool {
   (every turn in turns {
-    every design in designs { not has_lost(turn, design, done) }
+    every design in designs { not has_lost(turn, design, spared) }
   })
     or any turn in turns {
       any design in designs {
         is_next_size_up(turn, design, designs)
           and total_minutes(turns) - turn.design.minutes + design.minutes > room
-          and is_cut_at((design.minutes, turn.request.number), turns, designs, done)
+          and is_cut_at((design.minutes, turn.request.number), turns, designs, spared)
       }
     }
 }
 
 // Whether those still to sit have taken every step that comes before this one, and none after it.
-spec fn is_cut_at(step: (Int, Int), turns: [Turn], designs: Designs, done: Set<Int>) -> Bool {
+spec fn is_cut_at(step: (Int, Int), turns: [Turn], designs: Designs, spared: Set<Int>) -> Bool {
   every turn in turns {
-    (done.has(turn.request.number) or (turn.design.minutes, turn.request.number) <= step)
+    (spared.has(turn.request.number) or (turn.design.minutes, turn.request.number) <= step)
       and every lost in designs {
-        if has_lost(turn, lost, done) { (lost.minutes, turn.request.number) >= step }
+        if has_lost(turn, lost, spared) { (lost.minutes, turn.request.number) >= step }
       }
   }
 }

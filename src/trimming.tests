@@ -15,8 +15,8 @@ fn turns_asking(sizes: [DesignSize], designs: Designs = three_designs) -> List<T
   })
 }
 
-fn minutes_given(turns: [Turn], room: Int, done: [Int] = []) -> List<Int>? {
-  fit(turns, three_designs, Set.of(done), room)
+fn minutes_given(turns: [Turn], room: Int, spared: [Int] = []) -> List<Int>? {
+  fit(turns, three_designs, Set.of(spared), room)
     .map(fitted => fitted.map(turn => Int(turn.design.minutes)))
 }
 
@@ -46,8 +46,8 @@ test "a size that isn't offered gives the next smaller one" {
 test "a turn that has been sat keeps its design, and the others share what's left" {
   var turns = turns_asking([:large, :large])
   turns[1].design = three_designs[2]
-  expect minutes_given(turns, 45, done: [2]) == [15, 30]
-  expect minutes_given(turns, 39, done: [2]) is none
+  expect minutes_given(turns, 45, spared: [2]) == [15, 30]
+  expect minutes_given(turns, 39, spared: [2]) is none
 }
 
 // ## On generated evenings

@@ -1,8 +1,10 @@
 // The guest who is in the artist's chair.
+import calls { Edit }
 import test_tabs { css }
 import server/scenarios
 import ./account { joined }
 import ./evening { evening_of }
+import ./guests { artist_for }
 import ./hosting { finalize, order_of }
 import ./invitations { Hosted }
 import ./main { play }
@@ -61,5 +63,95 @@ test "no guest is in the chair until the bride is ticked off" {
     expect guests_minutes(night) == [15, 15, 15, 15, 15]
     night.host.send(Server.hosting.add_by_name(night.id, "Hajar", :medium))
     expect guests_minutes(night) == [15, 15, 15, 10, 10, 10]
+  })
+}
+
+fn edit_setup(night: Hosted, change: fn(edit Setup)) {
+  saved = night.host.send(Server.nights.setup_of(night.id))
+  var edited = copy saved
+  change(edit edited)
+  _ = night.host.send(Server.nights.update(night.id, Edit.of(saved, edited)))
+}
+
+test "the evening can be changed round her, but the sizes on offer can't" {
+  play(() => {
+    night = filled_night()
+    finalize(night)
+    night.host.send(Server.order.set_done(night.id, bride_number, true))
+    edit_setup(night, (edit setup) => setup.evening = evening_of("2027-03-06", "19:00", "20:50"))
+    expect guests_minutes(night) == [30, 10, 10]
+    expect edit_setup(
+      night,
+      (edit setup) => setup.evening = evening_of("2027-03-06", "19:00", "20:49"),
+    ) fails e and e.message.contains("would no longer fit")
+    expect edit_setup(night, (edit setup) => setup.sizes[3].minutes = 25) fails e
+      and e.message == "The sizes can't change while a guest's sitting is under way."
+  })
+}
+
+test "her design doesn't grow in the chair either" {
+  play(() => {
+    night = night_with_latecomers(is_bride_done: false)
+    night.host.send(Server.order.set_done(night.id, bride_number, true))
+    for number in [4, 5] {
+      night.host.send(Server.hosting.remove_turn(night.id, number))
+    }
+
+    expect guests_minutes(night) == [15, 30, 15]
+  })
+}
+
+test "choosing her size works out everyone's afresh, and choosing another's doesn't" {
+  play(() => {
+    night = night_with_latecomers()
+    night.host.send(Server.hosting.set_size(night.id, 2, :small))
+    expect guests_minutes(night) == [30, 10, 15, 10, 10]
+    night.host.send(Server.hosting.set_size(night.id, 1, :large))
+    expect guests_minutes(night) == [15, 10, 15, 15, 15]
+  })
+}
+
+test "when she's removed, her time goes to the rest, starting with the next in the chair" {
+  play(() => {
+    night = night_with_latecomers()
+    night.host.send(Server.hosting.remove_turn(night.id, 1))
+    expect guests_minutes(night) == [30, 15, 15, 15]
+  })
+}
+
+test "a latecomer who goes straight to the chair gets what there's time for" {
+  play(() => {
+    night = filled_night()
+    finalize(night)
+    night.host.send(Server.hosting.remove_turn(night.id, 2))
+    for number in [bride_number, 1, 3] {
+      night.host.send(Server.order.set_done(night.id, number, true))
+    }
+
+    night.host.send(Server.hosting.add_by_name(night.id, "Hajar", :large))
+    expect guests_minutes(night) == [30, 15, 30]
+  })
+}
+
+test "a guest who was finished too soon goes back to the chair with her design" {
+  play(() => {
+    night = night_with_latecomers()
+    artist = artist_for(night)
+    for is_done in [true, false] { artist.send(Server.order.set_done(night.id, 1, is_done)) }
+    expect guests_minutes(night) == [30, 15, 10, 10, 10]
+  })
+}
+
+test "only the host takes back the bride's tick if that unseats a spared guest, and is warned"
+    with test_tabs {
+  play(() => {
+    night = night_with_latecomers()
+    expect artist_for(night).send(Server.order.set_done(night.id, bride_number, false)) fails e
+      and e.message.contains("only the host can do it")
+    tab = night.host.open_tab("/nights/{night.id}")
+    tab.click("Salma is done")
+    expect guests_minutes(night) == [30, 15, 10, 10, 10]
+    tab.click("Take it back")
+    expect guests_minutes(night) == [15, 15, 15, 15, 15]
   })
 }

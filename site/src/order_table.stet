@@ -58,7 +58,7 @@ view DoneBox(id: Text, sitting: Sitting) {
       if error.code != refusals.would_resize { fail error }
       is_sure = await dialog.confirm(
         "Take back {isolated(sitting.name)}'s tick?",
-        detail: "The sizes will be worked out again, and hers may change too. Ticking her off again won't bring them back, so keep the tick if she has sat.",
+        detail: "The sizes will be worked out again, and a sitting that has begun may change too. Ticking her off again won't bring them back, so keep the tick if she has sat.",
         accept: "Take it back",
         decline: "Keep the tick",
         is_destructive: true,
