@@ -137,6 +137,7 @@ fn fill_night(host: TestClient, name: Str) -> (TestClient, TestClient) {
   guest = guest_asking(night, "guest-{name}", :grand)
   host.send(Server.hosting.add_by_name(night.id, "{name}-aunt", :small))
   host.send(Server.hosting.move_turn(night.id, 2, 1))
+  host.send(Server.hosting.move_and_resize(night.id, 2, 1))
   finalize(night)
   for is_done in [true, false] { artist.send(Server.order.set_done(night.id, 1, is_done)) }
   host.send(Server.hosting.take_back_tick(night.id, 1))

@@ -2,6 +2,7 @@
 import calls { Seen }
 import server/backend { Tx }
 import ../share/designs { DesignSize }
+import ../share/refusals
 import ./access
 import ./night { PersonName }
 import ./order { Sitting }
@@ -79,6 +80,24 @@ export mutation remove_turn(edit db: State, edit tx: Tx, id: Text, number: Int) 
 }
 
 export mutation move_turn(edit db: State, edit tx: Tx, id: Text, number: Int, before: Int?) {
+  // One drag sends this, so it mustn't change anyone's size.
+  claim if succeeds {
+    (old db).night(id) is some(earlier)
+      and db.night(id) is some(later)
+      and later.list.turns.all(turn => earlier.list.turns.has(turn))
+  }
+
+  access.change(edit db, tx, id, :manage, (edit night) => {
+    unmoved = copy night.list.turns
+    night.list.move(number, before)
+    if not night.list.turns.all(turn => unmoved.has(turn)) {
+      fail calls.invalid("That would change the sizes.").with_code(refusals.would_resize)
+    }
+  })
+}
+
+// `move_turn` refuses a move that would change sizes. This goes ahead.
+export mutation move_and_resize(edit db: State, edit tx: Tx, id: Text, number: Int, before: Int?) {
   access.change(edit db, tx, id, :manage, (edit night) => night.list.move(number, before))
 }
 

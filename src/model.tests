@@ -35,6 +35,7 @@ type Step =
   | set_size(Place, Henna)
   | remove(Place)
   | move(Place, before: Place?)
+  | move_and_resize(Place, before: Place?)
   | flip_tick(Place, is_by_artist: Bool)
   | flip_brides_tick(is_by_artist: Bool)
   | take_back_tick(Place?)
@@ -136,9 +137,10 @@ fn Plan.after(take self, step: Step) -> Plan? {
       if @room == 5 * fives { return self }
       @room = 5 * fives
     }
-    :move(place, before) => {
+    :move(place, before) | :move_and_resize(place, before) => {
       self = try @moved(place, before)
       if @in_chair() == in_chair or @is_fair(@ticks()) { return self }
+      if step is :move(_, _) { return none }
       in_chair = []
     }
     :flip_brides_tick(_) => return @with_tick_flipped(none)
@@ -209,6 +211,13 @@ fn Cast.take_step(self, step: Step, plan: Plan) -> Int {
     :remove(place) => host.post_call(Server.hosting.remove_turn(id, plan.number_at(place)))
     :move(place, before) => host.post_call(
       Server.hosting.move_turn(id, plan.number_at(place), before.map(it => plan.number_at(it)))
+    )
+    :move_and_resize(place, before) => host.post_call(
+      Server.hosting.move_and_resize(
+        id,
+        plan.number_at(place),
+        before.map(it => plan.number_at(it)),
+      )
     )
     :flip_tick(place, is_by_artist) => {
       (person, number) = (if is_by_artist { @artist } else { host }, plan.number_at(place))

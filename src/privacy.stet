@@ -155,6 +155,7 @@ pub type Mutation =
   | set_size(number: Int, size: DesignSize)
   | remove_turn(number: Int)
   | move_turn(number: Int, before: Int?)
+  | move_and_resize(number: Int, before: Int?)
   | take_back_tick(number: Int)
   | name_artist(guest_id: Text?)
   | replace_link
@@ -175,6 +176,8 @@ fn answer_to(mutation: Mutation, edit db: State, edit tx: Tx, id: Text) -> Reply
     :set_size(number, size) => hosting.set_size(edit db, edit tx, id, number, size)
     :remove_turn(number) => hosting.remove_turn(edit db, edit tx, id, number)
     :move_turn(number, before) => hosting.move_turn(edit db, edit tx, id, number, before)
+    :move_and_resize(number, before) =>
+      hosting.move_and_resize(edit db, edit tx, id, number, before)
     :take_back_tick(number) => hosting.take_back_tick(edit db, edit tx, id, number)
     :name_artist(guest_id) => guests.name_artist(edit db, edit tx, id, guest_id)
     :replace_link => guests.replace_link(edit db, edit tx, id)

@@ -1,7 +1,8 @@
 // The guest who is in the artist's chair.
 import calls { Edit }
-import test_tabs { css }
-import server/scenarios
+import tasks
+import test_tabs { BrowserTab, css }
+import server/scenarios { wait }
 import ./account { joined }
 import ./evening { evening_of }
 import ./guests { artist_for }
@@ -153,5 +154,84 @@ test "only the host takes back the bride's tick if that unseats a spared guest, 
     expect guests_minutes(night) == [30, 15, 10, 10, 10]
     tab.click("Take it back")
     expect guests_minutes(night) == [15, 15, 15, 15, 15]
+  })
+}
+
+// ## Moving her
+
+// Takes the guest in this row of the dialog, counted from 1, up or down by some places.
+fn move_by_keys(tab: BrowserTab, row: Int, key: Str, places: Int) {
+  tab.press_in(css("dialog li:nth-child({row}) button"), "space")
+  for _ in 0..places { tab.press(key) }
+  tab.press("space")
+}
+
+test "the host is warned before a move that changes sizes, and may decline" with test_tabs {
+  play(() => {
+    night = night_with_latecomers()
+    (before, tab) = (order_of(night), night.host.open_tab("/nights/{night.id}"))
+    tab.click("Reorder")
+    move_by_keys(tab, 1, "down", 4)
+    expect tab.is_visible("Change the order, and the sizes?") and order_of(night) == before
+    tab.click("Keep the order")
+    expect order_of(night) == before
+    expect tab.texts(css("dialog li bdi")) == ["Amal", "Badia", "Dounia", "Fatima", "Ghita"]
+
+    move_by_keys(tab, 1, "down", 4)
+    tab.click("Move and resize")
+    tab.click("Done")
+    expect rows(tab)[1..] == [
+      "8:00 PM Badia 15", "8:15 PM Dounia 15", "8:30 PM Fatima 15", "8:45 PM Ghita 15",
+      "9:00 PM Amal 15",
+    ]
+  })
+}
+
+test "the warning comes even if the host has closed the dialog by then" with test_tabs {
+  play(() => {
+    night = night_with_latecomers()
+    tab = night.host.open_tab("/nights/{night.id}")
+    tab.click("Reorder")
+    tab.set_network(:late_request(5s), only: "/_calls/hosting/move_turn")
+    move_by_keys(tab, 1, "down", 1)
+    tab.click("Done")
+    wait(30s)
+    expect tab.is_visible("Change the order, and the sizes?")
+    expect guests_minutes(night) == [30, 15, 10, 10, 10]
+  })
+}
+
+test "a move that leaves the list fair needs no warning, and changes no size" with test_tabs {
+  play(() => {
+    night = night_with_latecomers()
+    artist_for(night).send(Server.order.set_done(night.id, 1, true))
+    tab = night.host.open_tab("/nights/{night.id}")
+    tab.click("Reorder")
+    move_by_keys(tab, 3, "up", 1)
+    tab.click("Done")
+    expect rows(tab)[1..] == [
+      "8:00 PM Amal 30", "8:30 PM Dounia 10", "8:40 PM Badia 15", "8:55 PM Fatima 10",
+      "9:05 PM Ghita 10",
+    ]
+  })
+}
+
+test "a tick and a latecomer that arrive together never trim Amal once she's in the chair" {
+  play(() => {
+    night = filled_night()
+    finalize(night)
+    attempts = [
+      (artist_for(night), Server.order.set_done(night.id, bride_number, true)),
+      (copy night.host, Server.hosting.add_by_name(night.id, "Fatima", :large)),
+      (copy night.host, Server.hosting.add_by_name(night.id, "Ghita", :large)),
+    ]
+    simulate(only: [], () => {
+      seen = tasks.map_index(3, i => {
+        attempts[i].0.send(attempts[i].1)
+        guests_minutes(night)[0]
+      })
+
+      expect guests_minutes(night).size == 5 and guests_minutes(night)[0] == seen[0]
+    })
   })
 }

@@ -5,6 +5,7 @@ import extra/sortable { Sortable }
 import widgets/dialog
 import widgets/menus
 import ../../share/designs { Design }
+import ../../share/refusals
 import ../../src/hosting
 import ../../src/order { Order, Sitting }
 import ../../src/terms { Allotment }
@@ -64,6 +65,23 @@ view AddDialog(id: Text, designs: List<Design>, on.close) {
   </dialog.Dialog>
 }
 
+// This isn't the dialog's own, so that the host is still asked if she has closed that meanwhile.
+action move_turn(id: Text, number: Int, before: Int?) {
+  overlap if running
+
+  await Server.hosting.move_turn(id, number, before) catch error {
+    if error.code != refusals.would_resize { fail error }
+    is_sure = await dialog.confirm(
+      "Change the order, and the sizes?",
+      detail: "The guest who is sitting now would have to wait, so the sizes will be worked out again, hers included. Moving her back won't undo that.",
+      accept: "Move and resize",
+      decline: "Keep the order",
+      is_destructive: true,
+    )
+    if is_sure { await Server.hosting.move_and_resize(id, number, before) }
+  }
+}
+
 view ReorderDialog(id: Text, saved: List<Sitting>, on.close) {
   // A move shows at once, and goes back if it isn't saved.
   live shown = with_moves(
@@ -75,14 +93,16 @@ view ReorderDialog(id: Text, saved: List<Sitting>, on.close) {
     <div class="stack">
       <hgroup>
         <h2>"Change the order"</h2>
-        <p>"Drag a guest to her new place. The bride stays first, and nobody's design changes."</p>
+        <p>
+          "Drag a guest to her new place. The bride stays first, and you'll be asked before any design changes."
+        </p>
       </hgroup>
       <Sortable
         items={@shown}
         id={sitting => sitting.number}
         name={sitting => sitting.name}
         label="Guests, in order"
-        on.move={Server.hosting.move_turn(id, value.id, value.before)}
+        on.move={move_turn(id, value.id, value.before)}
       >
         view row(sitting) {
           <bdi>{sitting.name}</bdi>
