@@ -235,3 +235,22 @@ test "a tick and a latecomer that arrive together never trim Amal once she's in 
     })
   })
 }
+
+test "a waiting guest can't be put ahead of one who has sat, whichever of them is moved" {
+  play(() => {
+    night = night_with_latecomers()
+    artist_for(night).send(Server.order.set_done(night.id, 1, true))
+    before = order_of(night)
+    for (number, next) in [(3, some(1)), (1, none)] {
+      for call in [
+        Server.hosting.move_turn(night.id, number, next),
+        Server.hosting.move_and_resize(night.id, number, next),
+      ] {
+        expect night.host.send(call) fails e
+          and e.message == "A guest who is waiting can't go ahead of one who has sat."
+      }
+    }
+
+    expect order_of(night) == before
+  })
+}
