@@ -169,9 +169,22 @@ fn Plan.after(take self, step: Step) -> Plan? {
 fn Plan.moved(take self, place: Place, before: Place?) -> Plan? {
   next = before.map(it => @number_at(it))
   if next == @number_at(place) { return self }
+  earlier = @out_of_turn()
   row = @rows.remove(try @row_at(place))
   @rows.insert(@rows.find_where(it => it.number == next) else @rows.size, row)
-  self
+  if @out_of_turn().all(pair => earlier.has(pair)) { self } else { none }
+}
+
+// Each waiting guest, with each who is behind her and has sat.
+fn Plan.out_of_turn(self) -> List<(Int, Int)> {
+  var pairs = List<(Int, Int)>()
+  for at, row in @rows {
+    for later in @rows[at..] {
+      if not row.is_done and later.is_done { pairs.push((row.number, later.number)) }
+    }
+  }
+
+  pairs
 }
 
 // With no place, it's the bride's.

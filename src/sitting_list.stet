@@ -65,6 +65,21 @@ spec fn SittingList.could_fit_one_more(self) -> Bool {
   @terms.bride_minutes + guests <= @terms.artist_minutes
 }
 
+// Whether each waiting guest who is now ahead of one who has sat was already ahead of her.
+spec fn SittingList.keeps_waiting_behind_sat(self, earlier: SittingList) -> Bool {
+  every waiting: Int, sat: Int {
+    if not @done.has(waiting) and @done.has(sat) and is_ahead(@turns, waiting, sat) {
+      is_ahead(earlier.turns, waiting, sat)
+    }
+  }
+}
+
+spec fn is_ahead(turns: [Turn], first: Int, second: Int) -> Bool {
+  any j in 0..turns.size {
+    turns[j].request.number == second and any i in 0..j { turns[i].request.number == first }
+  }
+}
+
 pub spec fn SittingList.has_turn_for(self, user_id: Str) -> Bool {
   any turn in @turns { turn.request.sitter == :account(user_id) }
 }
@@ -279,6 +294,7 @@ pub fn SittingList.move(edit self, number: Int, before: Int?) {
   }
 
   claim every request in @requests() { (old @requests()).has(request) }
+  claim @keeps_waiting_behind_sat(old self)
 
   was_under_way = @under_way()
   @reorder(number, before)

@@ -121,3 +121,26 @@ test "ticks that are taken back don't hand out the spare minutes" {
     expect minutes_of(list) == [25, 10]
   }
 }
+
+// ## Moving
+
+test "of every move among four guests, just those that put one who waits past one who sat fail" {
+  (ticks, number, place) = (each(0..16), each(1..=4), each(0..4))
+  var list = list_asking([:small, :small, :small, :small])
+  for guest in 1..=4 { list.set_done(guest, (ticks >> (guest - 1)) % 2 == 1) }
+  var wanted: List<Int> = [1, 2, 3, 4].filter(other => other != number)
+  wanted.insert(place, number)
+
+  // The numbers were in order, so a lower one that's behind has been passed.
+  passes_sat = any ahead in 0..4 {
+    not list.done.has(wanted[ahead])
+      and wanted[ahead..].any(behind => behind < wanted[ahead] and list.done.has(behind))
+  }
+
+  list.move(number, wanted.get(place + 1)) catch _ {
+    expect passes_sat
+    return
+  }
+
+  expect not passes_sat and list.turns.map(turn => turn.request.number) == wanted
+}
