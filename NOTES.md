@@ -40,6 +40,7 @@ The site's staff and admins look after accounts. That gives them no way into any
 ## Other rules
 - The bride sits first. Guests follow with no gaps, in the order they reserved unless the host moves them.
 - Moving a guest changes her time. It changes sizes only if it takes a guest out of the chair and the list would then be unfair, and the host is warned first.
+- No move can put a waiting guest ahead of a ticked-off one whom she was behind, whichever of the two is moved.
 - A guest who changes her own choice keeps her place among the reservations. Giving up her turn loses it, along with any limit that the host had set.
 - Sizes are worked out afresh at each change, so designs grow back when time comes free.
 - A night offers one to five sizes, and each takes longer than the one before. A guest asks for a size and not for minutes, so her sitting follows any change to that size's minutes. If the host stops offering a size, those who asked for it get the next smaller one. She can't if there is none.

@@ -312,6 +312,16 @@ fn SittingList.reorder(edit self, number: Int, before: Int?) {
   if before == number { return }
   from = @position_of(number)
   to = if before is some(next) { @position_of(next) } else { @turns.size }
+  passes_sat = if @done.has(number) {
+    to > from and @turns[from..to].any(turn => not @done.has(turn.request.number))
+  } else {
+    to < from and @turns[to..from].any(turn => @done.has(turn.request.number))
+  }
+
+  if passes_sat {
+    fail calls.invalid("A guest who is waiting can't go ahead of one who has sat.")
+  }
+
   var turns = copy @turns
   turn = turns.remove(from)
   turns.insert(if to > from { to - 1 } else { to }, turn)

@@ -236,6 +236,18 @@ test "a tick and a latecomer that arrive together never trim Amal once she's in 
   })
 }
 
+test "a move that's refused is explained, and the row goes back" with test_tabs {
+  play(() => {
+    night = night_with_latecomers()
+    night.host.send(Server.order.set_done(night.id, 1, true))
+    tab = night.host.open_tab("/nights/{night.id}")
+    tab.click("Reorder")
+    move_by_keys(tab, 3, "up", 2)
+    expect tab.has_text(css("body"), "can't go ahead of one who has sat.")
+    expect tab.texts(css("dialog li bdi")) == ["Amal", "Badia", "Dounia", "Fatima", "Ghita"]
+  })
+}
+
 test "a waiting guest can't be put ahead of one who has sat, whichever of them is moved" {
   play(() => {
     night = night_with_latecomers()
