@@ -2,10 +2,11 @@
 import test_tabs { BrowserTab, css }
 import server/scenarios
 import ./account { signed_in }
-import ./invitations { Hosted }
+import ./invitations { Hosted, hosted_night }
 import ./main { play }
-import ./turns { ticket }
-import ./under_way { filled_night }
+import ./nights
+import ./turns { guest_asking, ticket }
+import ./under_way { edit_setup, filled_night }
 
 with scenarios
 
@@ -37,6 +38,40 @@ test "a guest whose size is dropped is told so, and gets it back when it's offer
     tab.click("Save")
     for name in ["Amal", "Badia"] {
       expect ticket_of(night, name)[2..] == ["Full hand", "25 min, with nothing trimmed."]
+    }
+  })
+}
+
+test "whichever sizes are dropped, each keeps its name, and each guest is told the truth"
+    with test_tabs {
+  set_time_limit(3m)
+  play(() => {
+    night = hosted_night()
+    edit_setup(
+      night,
+      (edit setup) => for i, edit choice in setup.sizes {
+        choice = SizeChoice {
+          size: choice.size,
+          is_offered: true,
+          name: "Size {i}",
+          minutes: 6 * i + 4,
+        }
+      },
+    )
+
+    var wanted = night.host.send(Server.nights.setup_of(night.id)).sizes
+    guests = wanted[1..].map(choice => guest_asking(night, choice.size.name, choice.size))
+    kept = each(0..16)
+    for i in 1..5 { wanted[i].is_offered = (kept >> (i - 1)) % 2 == 1 }
+    edit_setup(night, (edit setup) => setup.sizes = wanted)
+    expect night.host.send(Server.nights.setup_of(night.id)).sizes == wanted
+
+    for i, asked in wanted[1..] {
+      shown = ticket(guests[i].open_tab("/nights/{night.id}"))
+      (given, reason) = (shown[2], shown[3])
+      expect reason.contains("nothing trimmed") == (given == asked.name)
+      expect reason.contains("You asked for “{asked.name}”") == (given != asked.name)
+      expect reason.contains("no longer offered") == not asked.is_offered
     }
   })
 }

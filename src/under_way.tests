@@ -67,7 +67,7 @@ test "no guest is in the chair until the bride is ticked off" {
   })
 }
 
-fn edit_setup(night: Hosted, change: fn(edit Setup)) {
+pub fn edit_setup(night: Hosted, change: fn(edit Setup)) {
   saved = night.host.send(Server.nights.setup_of(night.id))
   var edited = copy saved
   change(edit edited)
