@@ -44,7 +44,7 @@ The site's staff and admins look after accounts. That gives them no way into any
 - A guest who changes her own choice keeps her place among the reservations. Giving up her turn loses it, along with any limit that the host had set.
 - Sizes are worked out afresh at each change, so designs grow back when time comes free.
 - A night offers one to five sizes, and each takes longer than the one before. A guest asks for a size and not for minutes, so her sitting follows any change to that size's minutes. If the host stops offering a size, those who asked for it get the next smaller one. She can't if there is none.
-- A size that isn't offered doesn't keep its name or minutes. The form shows the suggested ones again.
+- A size that isn't offered keeps its name and minutes in the set-up. A guest who asked for it is told its name, and that it's no longer offered, and the order says so too.
 - A change to the evening is refused if those on the list would no longer fit. Nobody is dropped.
 - What the host types in a set-up stays on her device until she saves it, cancels it or signs out.
 - The artist's time is at most 12 hours, and may run past midnight. It can't be set to a time that's already over.

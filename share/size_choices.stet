@@ -11,15 +11,8 @@ pub const suggested: List<SizeChoice> = [
   SizeChoice { size: :grand, is_offered: false, name: "Hand and wrist", minutes: 45 },
 ]
 
-pub fn from_designs(designs: [Design]) -> List<SizeChoice> {
-  suggested.map(choice => match designs.first_where(design => design.size == choice.size) {
-    some(Design { size, name, minutes }) => SizeChoice { size, is_offered: true, name, minutes }
-    none => SizeChoice { ..choice, is_offered: false }
-  })
-}
+pub fn SizeChoice.design(self) -> Design { Design { size: @size, name: @name, minutes: @minutes } }
 
 pub fn offered(choices: [SizeChoice]) -> List<Design> {
-  choices
-    .filter(choice => choice.is_offered)
-    .map(choice => Design { size: choice.size, name: choice.name, minutes: choice.minutes })
+  choices.filter(choice => choice.is_offered).map(choice => choice.design())
 }

@@ -82,7 +82,7 @@ export mutation update(edit db: State, edit tx: Tx, id: Text, change: Edit<Setup
   saved = access.change(edit db, tx, id, :manage, (edit night) => {
     setup = change.over(Setup.of(night))
     if setup.evening != night.evening { setup.evening.check(tx.now) }
-    night.list.set_terms(setup.terms())
+    night.list.set_terms(setup.terms(saved: night.list.terms))
     night.party = setup.party
     night.evening = setup.evening
   })

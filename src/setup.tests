@@ -4,9 +4,12 @@ import server/scenarios
 import ./account { signed_in }
 import ./invitations { Hosted, hosted_night }
 import ./main { play }
-import ./nights
+import ./night { Night }
+import ./nights { salmas_night }
+import ./sitting_list { list_asking, two_hours }
 import ./turns { guest_asking, ticket }
 import ./under_way { edit_setup, filled_night }
+import ./hosting
 
 with scenarios
 
@@ -74,4 +77,32 @@ test "whichever sizes are dropped, each keeps its name, and each guest is told t
       expect reason.contains("no longer offered") == not asked.is_offered
     }
   })
+}
+
+test "the order says what was asked for too, and why she has less" with test_tabs {
+  play(() => {
+    night = filled_night()
+    night.host.send(Server.hosting.set_size(night.id, 2, :small))
+    tab = drop_full_hand(night)
+    tab.click("Sitting list")
+    expect tab.texts(css(".design small")) == [
+      "Asked for “Full hand”, no longer offered",
+      "Asked for “Full hand”, no longer offered, limited by the host",
+    ]
+
+    edit_setup(night, (edit setup) => setup.bride_minutes = 105)
+    expect ticket_of(night, "Amal")[3]
+      == "10 min. You asked for “Full hand”, which is no longer offered, and the next size was trimmed so that everyone gets a turn."
+  })
+}
+
+test "a size whose name an earlier release forgot isn't given the suggested one in its place" {
+  var list = list_asking([:large])
+  list.set_terms(Terms { ..two_hours, designs: two_hours.designs[..2] })
+  Setup { party, evening, .. } = salmas_night()
+  setup = Setup.of(Night { host_id: "hind", party, evening, list, invitation_code: "code" })
+  expect setup.sizes[3] == SizeChoice { ..size_choices.suggested[3], is_offered: false }
+
+  list.set_terms(setup.terms(saved: list.terms))
+  expect list.terms.allotment(list.turns[0]).dropped == terms.Dropped { name: none }
 }

@@ -253,10 +253,14 @@ pub fn SittingList.remove(edit self, number: Int) {
 pub fn SittingList.set_terms(edit self, take terms: Terms) {
   claim @terms.bride_minutes >= old @terms.bride_minutes or (old @turns).is_empty()
   claim @requests() == old @requests()
-  claim if succeeds and @terms != old @terms { @is_trimmed_fairly(old @spared()) }
+  claim if succeeds and not @terms.trims_like(old @terms) { @is_trimmed_fairly(old @spared()) }
   claim never panics
 
-  if terms == @terms { return }
+  if terms.trims_like(@terms) {
+    @terms = terms
+    return
+  }
+
   terms.check_bride_fits()
   @check_promises_kept(terms)
   turns = trimming.fit(@turns, terms.designs, @spared(), terms.guest_minutes())

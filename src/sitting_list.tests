@@ -144,3 +144,13 @@ test "of every move among four guests, just those that put one who waits past on
 
   expect not passes_sat and list.turns.map(turn => turn.request.number) == wanted
 }
+
+test "editing a size that isn't offered doesn't work out the sizes again" {
+  var list = unfair_list()
+  list.set_terms(Terms {
+    ..two_hours,
+    not_offered: [Design { size: :tiny, name: "Dot", minutes: 2 }],
+  })
+
+  expect minutes_of(list) == [30, 10, 10, 10] and list.terms.described(:tiny).name == "Dot"
+}

@@ -1,10 +1,35 @@
 // What the host has entered: the artist's time, the bride's sitting and the sizes on offer.
 import calls
-import ../share/designs { Design, DesignSize, Designs, Minutes }
+import ../share/designs { Design, DesignName, DesignSize, Designs, Minutes }
+import ../share/size_choices
 import ./trimming
 import ./turn { Turn }
 
-pub data Terms { artist_minutes: Minutes, bride_minutes: Minutes, designs: Designs }
+// `not_offered` has the other sizes, unless she has never offered or edited them. An earlier
+// release didn't keep it, so a guest may have asked for a size that's in neither list.
+pub data Terms {
+  artist_minutes: Minutes,
+  bride_minutes: Minutes,
+  designs: Designs,
+  not_offered: List<Design> = [],
+}
+
+pub fn Terms.trims_like(self, other: Terms) -> Bool {
+  @artist_minutes == other.artist_minutes
+    and @bride_minutes == other.bride_minutes
+    and @designs == other.designs
+}
+
+// The host's own name and minutes for a size, whether or not it's offered.
+pub fn Terms.entered(self, size: DesignSize) -> Design? {
+  if @designs.first_where(design => design.size == size) is some(design) { return design }
+  @not_offered.first_where(design => design.size == size)
+}
+
+// What the set-up shows for a size.
+pub fn Terms.described(self, size: DesignSize) -> Design {
+  @entered(size) else size_choices.suggested[size.rank()].design()
+}
 
 // The bride's minutes are set aside before any guest's are counted.
 pub fn Terms.guest_minutes(self) -> Int {
@@ -32,14 +57,22 @@ pub fn Terms.check_offered(self, size: DesignSize) {
   }
 }
 
-// `asked` is the guest's own choice, `allowed` is that within the host's limit, and `design` is
-// what there's time for.
-pub data Allotment { asked: Design, allowed: Design, design: Design }
+// A size that was asked for, and is no longer offered. `name` is none if that wasn't kept.
+pub data Dropped { name: DesignName? }
+
+// `asked` is the guest's own choice, or the next smaller one if hers was `dropped`. `allowed` is
+// that within the host's limit, and `design` is what there's time for.
+pub data Allotment { asked: Design, allowed: Design, design: Design, dropped: Dropped? }
 
 pub fn Terms.allotment(self, turn: Turn) -> Allotment {
+  // Another size never passes for the one that she asked for.
+  claim (result.dropped is none) == (result.asked.size == turn.request.asked)
+
+  size = turn.request.asked
   Allotment {
-    asked: @design_for(turn.request.asked),
+    asked: @design_for(size),
     allowed: trimming.largest_up_to(@designs, turn.wanted()),
     design: turn.design,
+    dropped: if @offers(size) { none } else { Dropped { name: @entered(size)?.name } },
   }
 }

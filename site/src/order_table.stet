@@ -4,6 +4,7 @@ import extra/data_table { Query }
 import widgets/dialog
 import ../../share/refusals
 import ../../src/order { Order, Sitting }
+import ../../src/terms { Dropped }
 import ./hand { Hand }
 import ./host_tools { TurnMenu }
 import ../../src/hosting
@@ -88,10 +89,18 @@ view SitterCell(sitting: Sitting) {
       <div class="design">
         if sitting.henna is some(henna) {
           <bdi>{henna.design.name}</bdi>
-          if henna.design != henna.asked {
+          if henna.design != henna.asked or henna.dropped is not none {
             <small>
-              "Asked for “{isolated(henna.asked.name)}”"
-              if henna.design == henna.allowed { ", limited by the host" }
+              match henna.dropped {
+                none => "Asked for “{isolated(henna.asked.name)}”"
+                some(Dropped {
+                  name: some(name),
+                }) => "Asked for “{isolated(name)}”, no longer offered"
+                some(_) => "Asked for a size that's no longer offered"
+              }
+              if henna.design == henna.allowed and henna.design != henna.asked {
+                ", limited by the host"
+              }
             </small>
           }
         } else {

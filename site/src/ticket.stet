@@ -1,6 +1,6 @@
 // A guest's current time and design.
 import locale
-import ../../src/terms { Allotment }
+import ../../src/terms { Allotment, Dropped }
 import ../../src/turns { OwnTurn }
 import ./hand { Hand }
 import ./names { isolated }
@@ -26,15 +26,25 @@ pub view Ticket(turn: OwnTurn, turn_count: Int) {
 }
 
 fn why_this_design(henna: Allotment) -> Text {
-  Allotment { asked, allowed, design } = henna
-  if design == asked { return "{design.minutes} min, with nothing trimmed." }
-  reason = if design == allowed {
-    "the host has set a smaller size"
-  } else {
-    "it was trimmed so that everyone gets a turn"
+  Allotment { asked, allowed, design, dropped } = henna
+  if design == asked and dropped is none { return "{design.minutes} min, with nothing trimmed." }
+  request = match dropped {
+    none => "You asked for “{isolated(asked.name)}”"
+    some(Dropped { name: some(name) }) =>
+      "You asked for “{isolated(name)}”, which is no longer offered"
+    some(_) => "The size that you asked for is no longer offered"
   }
 
-  "{design.minutes} min. You asked for “{isolated(asked.name)}”, and {reason}."
+  if design == asked { return "{design.minutes} min. {request}." }
+  reason = if design == allowed {
+    "the host has set a smaller size"
+  } else if dropped is none {
+    "it was trimmed so that everyone gets a turn"
+  } else {
+    "the next size was trimmed so that everyone gets a turn"
+  }
+
+  "{design.minutes} min. {request}, and {reason}."
 }
 
 // Evenings run late, so on the night this tells her more than her time does.
