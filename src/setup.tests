@@ -106,3 +106,36 @@ test "a size whose name an earlier release forgot isn't given the suggested one 
   list.set_terms(setup.terms(saved: list.terms))
   expect list.terms.allotment(list.turns[0]).dropped == terms.Dropped { name: none }
 }
+
+// ## Renaming
+
+const full_hand_is_held = "“Full hand” can't be renamed, since a guest has asked for it."
+
+test "a size that a guest has asked for keeps its name, but its minutes can be corrected"
+    with test_tabs {
+  play(() => {
+    night = filled_night()
+    tab = setup_tab(night)
+    tab.type("Name of size 4", "Hands and feet")
+    tab.click("Save")
+    expect tab.is_visible(full_hand_is_held)
+
+    tab.type("Name of size 4", "Full hand")
+    tab.type("Minutes for size 4", "25")
+    tab.type("Name of size 2", "Khmissa")
+    tab.click("Save")
+    expect ticket_of(night, "Badia")[..3]
+      == ["8:25 PM", "Until 8:50 PM. You're guest 2 of 3.", "Full hand"]
+    expect tab.is_visible("Khmissa, 10 min")
+  })
+}
+
+test "a dropped size can't come back under another name" with test_tabs {
+  play(() => {
+    tab = drop_full_hand(filled_night())
+    tab.click("Offer size 4")
+    tab.type("Name of size 4", "Hands and feet")
+    tab.click("Save")
+    expect tab.is_visible(full_hand_is_held)
+  })
+}
