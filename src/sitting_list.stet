@@ -252,6 +252,7 @@ pub fn SittingList.remove(edit self, number: Int) {
 
 pub fn SittingList.set_terms(edit self, take terms: Terms) {
   claim @terms.bride_minutes >= old @terms.bride_minutes or (old @turns).is_empty()
+  claim rules.keeps_asked_names(old self, self)
   claim @requests() == old @requests()
   claim if succeeds and not @terms.trims_like(old @terms) { @is_trimmed_fairly(old @spared()) }
   claim never panics

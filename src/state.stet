@@ -94,6 +94,10 @@ pub State is saved_state.Stored {
     kept_requests = tx.keeps_rule("nobody asks in a guest's name", is_own_request)
     proved require kept_requests
 
+    are_names_kept = all_edits(before, after, tx, change => change.asked_sizes_keep_their_names())
+    kept_names = tx.keeps_rule("a size that a guest asked for keeps its name", are_names_kept)
+    proved require kept_names
+
     are_others_kept = all_edits(before, after, tx, change => change.guests_leave_others_alone())
     kept_others = tx.keeps_rule("a guest changes no reservation but her own", are_others_kept)
     proved require kept_others

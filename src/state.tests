@@ -1,7 +1,7 @@
 // These tests break each rule in `State.rules` on purpose. The mutations never do, so nothing else
 // would notice if a rule were weakened or removed.
 import calls { CallError }
-import ../share/designs { Designs, Minutes }
+import ../share/designs { Design, Designs, Minutes }
 import ./evening { evening_of }
 import ./night { Party }
 import ./sitting_list { SittingList, bride_number, two_hours, unfair_list }
@@ -133,6 +133,18 @@ test "nobody asks in a guest's name, not even the host" {
     == (user_id == "badia")
   expect may_change(user_id, night => night.list.reserve(:by_name("Zhor"), :small))
     == (user_id == "hind")
+}
+
+test "a size that a guest asked for keeps its name, whether or not it's offered" {
+  (size, is_offered) = (each(0..3), each(true, false))
+  var saved = sample_night(), designs = copy two_hours.designs[..]
+  saved.list.reserve(:by_name("Zhor"), :large)
+  designs[size].name = "Both palms"
+  not_offered: List<Design> = if is_offered { [] } else { [designs.remove(size)] }
+
+  // The list is made afresh, since its own methods would refuse this.
+  list = SittingList(Terms { ..two_hours, designs: Designs(designs), not_offered })
+  expect may_replace("hind", saved, Night { ..saved, list }) == (size != 1)
 }
 
 test "a guest changes no reservation but her own" {
