@@ -2,7 +2,8 @@
 
 ## Open questions
 - When the guest in the chair is removed or moved, should the next one be spared too? Today she isn't, since she hadn't begun: she shares in the time that comes free, and counts in whether the list is unfair. She's spared from then on. Sparing her at once could leave her at 10 minutes while the guest who can't be found keeps 30.
-- May the host rename or lengthen a size that guests have asked for? Today she may, so someone who chose "Small motif, 10 min" can be given "Both palms, 14 min" without being asked. If her size is dropped, she's shown the next smaller one "with nothing trimmed". The app could refuse such edits, or tell her.
+- What should a size be called if an earlier release dropped it, and so forgot its name? Today a guest who asked for it is told only that her size is no longer offered. The set-up shows the suggested name, which is then held like any other, so the host can't put her own back while that guest asks for it. Letting her name it once would allow that, but would allow any other name too.
+- Should a reservation be refused if its size was renamed while it was on its way? Today it's taken under the new name. A guest's page follows a rename as it happens, so that takes a slow or broken connection.
 - Should the host's limit follow a guest who gives up her turn and reserves again? Today she gets her full size back, and loses only her place.
 - Should the artist be able to take back a tick when that changes the sizes? Rule 5 wants the list trimmed again, and rule 6 lets only the host change a final list. To keep both, the artist is refused and told to ask the host.
 - Should a list that an earlier release left unfair be trimmed again at once? Today it waits until its sizes are next worked out, since it may be final.
@@ -21,6 +22,7 @@
 9. Only the host and the artist see the whole order. A guest sees her own size and time, and nobody else's name.
 10. Someone who hasn't joined a night sees nothing of it, apart from what its invitation link shows.
 11. Nothing done to someone else's turn, or to the evening, resizes a sitting that stays under way. A guest's sitting is under way when it isn't ticked off and every sitting before it is.
+12. While a guest's own reservation asks for a size, that size keeps its name, whether or not it's offered. Its minutes can still be corrected, and a turn that the host added by name holds nothing back.
 
 ### Who may do what
 Anyone with an account can host a night. Roles belong to a night, so the host of one can be a guest at another.

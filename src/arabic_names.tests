@@ -106,5 +106,12 @@ test "every name that people have typed is set apart from the words round it" wi
         expect_names_set_apart(tab)
       }
     }
+
+    host.send(Server.order.set_done(night.id, 0, false))
+    tab = host.open_tab("{home}/setup")
+    tab.type("Name of size 4", "Both palms")
+    tab.click("Save")
+    expect tab.has_text(css("body"), "can't be renamed")
+    expect_names_set_apart(tab)
   })
 }

@@ -122,13 +122,16 @@ pub fn Change.guests_ask_for_themselves(self) -> Bool {
   @after.list.requests().all(request => @speaks_for(request) or earlier.has(request))
 }
 
-pub fn Change.asked_sizes_keep_their_names(self) -> Bool { keeps_asked_names(@before.list, @after.list) }
+pub fn Change.asked_sizes_keep_their_names(self) -> Bool {
+  keeps_asked_names(@before.list, @after.list)
+}
 
 // That's whether or not they're offered. The host speaks for those whom she added by name.
 pub fn keeps_asked_names(earlier: SittingList, later: SittingList) -> Bool {
   earlier.turns.all(turn => {
     Request { sitter, asked, .. } = turn.request
-    sitter is :by_name(_) or later.terms.described(asked).name == earlier.terms.described(asked).name
+    sitter is :by_name(_)
+      or later.terms.described(asked).name == earlier.terms.described(asked).name
   })
 }
 

@@ -139,3 +139,19 @@ test "a dropped size can't come back under another name" with test_tabs {
     expect tab.is_visible(full_hand_is_held)
   })
 }
+
+test "a size's name is free once no guest's own reservation asks for it" {
+  play(() => {
+    night = hosted_night()
+    amal = guest_asking(night, "Amal", :large)
+    night.host.send(Server.hosting.add_by_name(night.id, "Zhor", :large))
+    night.host.send(Server.hosting.set_size(night.id, 1, :small))
+    edit_setup(night, (edit setup) => setup.sizes[3].is_offered = each(true, false))
+    expect edit_setup(night, (edit setup) => setup.sizes[3].name = "Both palms") fails e
+      and e.message == full_hand_is_held
+
+    amal.send(Server.turns.ask_for(night.id, :medium))
+    edit_setup(night, (edit setup) => setup.sizes[3].name = "Both palms")
+    expect night.host.send(Server.nights.setup_of(night.id)).sizes[3].name == "Both palms"
+  })
+}

@@ -4,6 +4,7 @@
 import calls
 import server/store
 import ../share/designs { DesignSize }
+import ../share/names { isolated }
 import ./rules
 import ./terms { Terms }
 import ./trimming { least_minutes }
@@ -257,6 +258,7 @@ pub fn SittingList.set_terms(edit self, take terms: Terms) {
   claim if succeeds and not @terms.trims_like(old @terms) { @is_trimmed_fairly(old @spared()) }
   claim never panics
 
+  @check_names_kept(terms)
   if terms.trims_like(@terms) {
     @terms = terms
     return
@@ -335,6 +337,19 @@ fn SittingList.reorder(edit self, number: Int, before: Int?) {
   proof trimming.order_makes_no_difference(@turns, turns, designs, @done, room)
   proof trimming.order_makes_no_difference(turns, @turns, designs, @done, room)
   @turns = turns
+}
+
+fn SittingList.check_names_kept(self, terms: Terms) {
+  for turn in @turns {
+    Request { sitter, asked, .. } = turn.request
+    name = @terms.described(asked).name
+    if sitter is :account(_) and terms.described(asked).name != name {
+      fail calls.invalid(
+        "“{isolated(name)}” can't be renamed, since a guest has asked for it.",
+        field: "sizes",
+      )
+    }
+  }
 }
 
 fn SittingList.check_promises_kept(self, terms: Terms) {

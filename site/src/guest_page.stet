@@ -1,9 +1,9 @@
 // What a guest sees: her turn, and the designs that she can choose from.
 import widgets/dialog
 import ../../share/designs { DesignSize }
+import ../../share/names { isolated }
 import ../../src/turns { GuestPage, Offer }
 import ./hand { Hand }
-import ./names { isolated }
 import ./stage_notice { StageNotice }
 import ./ticket { Progress, Ticket }
 

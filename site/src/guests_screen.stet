@@ -4,8 +4,8 @@ import browser
 import icons { Icon }
 import widgets/dialog
 import widgets/toasts
+import ../../share/names { isolated }
 import ../../src/guests { Guest }
-import ./names { isolated }
 import ./night_layout { NightLayout }
 
 view GuestsScreen(id: Text) at "/nights/{id}/guests" in NightLayout {

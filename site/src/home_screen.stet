@@ -1,10 +1,10 @@
 // The nights that someone has a part in.
 import locale
+import ../../share/names { isolated }
 import ../../src/access { NightRole }
 import ../../src/nights { NightCard }
 import ./hand { Hand }
 import ./layout { Shell }
-import ./names { isolated }
 
 view HomeScreen() at "/" in Shell {
   live cards = await Server.nights.mine()

@@ -5,12 +5,12 @@ import extra/sortable { Sortable }
 import widgets/dialog
 import widgets/menus
 import ../../share/designs { Design }
+import ../../share/names { isolated }
 import ../../share/refusals
 import ../../src/hosting
 import ../../src/order { Order, Sitting }
 import ../../src/terms { Allotment }
 import ./layout { Field }
-import ./names { isolated }
 
 pub view HostButtons(id: Text, order: Order) {
   var is_adding = false

@@ -1,9 +1,9 @@
 // Where an invitation link leads. Signing in or joining comes back to this address.
 import locale
 import router
+import ../../share/names { isolated }
 import ../../src/invitations
 import ./layout { Layout }
-import ./names { isolated }
 import ./sign_in { SignInForm }
 import ./welcome { Doorway }
 

@@ -3,10 +3,10 @@ import icons { Icon }
 import locale
 import router
 import widgets/tabs
+import ../../share/names { isolated }
 import ../../src/nights { NightCard }
 import ./hand { Hand }
 import ./layout { Shell }
-import ./names { isolated }
 
 table HostTab | label: Str {
   list        | "Sitting list"

@@ -1,9 +1,9 @@
 // Who is in the artist's chair, in letters large enough to read with a cone of henna in hand.
 import icons { Icon }
 import locale
+import ../../share/names { isolated }
 import ../../src/order { Order, Sitting }
 import ./hand { Hand }
-import ./names { isolated }
 
 pub view NowSitting(id: Text, order: Order) {
   live waiting = order.sittings.filter(sitting => not sitting.is_done)

@@ -2,13 +2,13 @@
 import locale
 import extra/data_table { Query }
 import widgets/dialog
+import ../../share/names { isolated }
 import ../../share/refusals
 import ../../src/order { Order, Sitting }
 import ../../src/terms { Dropped }
 import ./hand { Hand }
 import ./host_tools { TurnMenu }
 import ../../src/hosting
-import ./names { isolated }
 
 // One page is enough for the longest list that an evening can hold, and so a printout has it all.
 const everything = Query { page_size: 1_000 }

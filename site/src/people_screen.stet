@@ -1,9 +1,9 @@
 // The staff's list of accounts. For anyone else the query is refused, and they get the error page.
+import ../../share/names { isolated }
 import ../../src/account
 import ../../src/people { Person }
 import ../../src/roles { Role }
 import ./layout { Field, Shell }
-import ./names { isolated }
 
 view PeopleScreen() at "/people" in Shell {
   live everyone = await Server.people.list()

@@ -2,6 +2,7 @@
 import editing { Draft }
 import locale
 import widgets/combobox
+import ../../share/names { isolated }
 import ../../share/size_choices { SizeChoice }
 import ../../src/evening { Evening }
 import ../../src/night { Party }
@@ -9,7 +10,6 @@ import ../../src/nights
 import ../../src/setup { Setup }
 import ./hand { Hand }
 import ./layout { Field }
-import ./names { isolated }
 
 pub view SetupFields(edit setup: Draft<Setup>) {
   <PartyFields party={edit @setup.party}/>

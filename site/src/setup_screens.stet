@@ -4,11 +4,11 @@ import editing { Draft }
 import locale
 import router
 import widgets/dialog
+import ../../share/names { isolated }
 import ../../share/size_choices
 import ../../src/nights
 import ../../src/setup { Setup }
 import ./layout { Shell }
-import ./names { isolated }
 import ./night_layout { NightLayout }
 import ./setup_fields { SetupFields }
 

@@ -1,9 +1,9 @@
 // A guest's current time and design.
 import locale
+import ../../share/names { isolated }
 import ../../src/terms { Allotment, Dropped }
 import ../../src/turns { OwnTurn }
 import ./hand { Hand }
-import ./names { isolated }
 
 pub view Ticket(turn: OwnTurn, turn_count: Int) {
   <section class="card ticket" aria-label="Your turn" aria-live="polite">

@@ -1,7 +1,7 @@
 // The artist's time as a bar, with a stretch for each sitting.
 import locale
+import ../../share/names { isolated }
 import ../../src/order { Order, Sitting }
-import ./names { isolated }
 
 pub view Timeline(order: Order) {
   <div
