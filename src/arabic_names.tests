@@ -1,7 +1,7 @@
 // Many names at a Moroccan party are in Arabic, which a browser draws from right to left.
 import test_tabs { BrowserTab, css }
-import server/scenarios { TestClient, anonymous, as_user, checkpoint }
-import ./account { joined, mailed_code, signed_in }
+import server/scenarios
+import ./account { joined, joined_as, signed_in }
 import ./hosting { finalize }
 import ./invitations { Hosted }
 import ./main { play }
@@ -50,13 +50,6 @@ test "a design that's named in Arabic leaves its time and minutes in order" with
 
 const name = "سلمى"
 
-fn joined_with_arabic_name(login: Str) -> TestClient {
-  (email, since) = ("{login}@example.com", checkpoint())
-  anonymous().send(Server.account.join(name, email, "a-password", none))
-  joining = Server.account.join(name, email, "a-password", mailed_code(login, since))
-  as_user(login).with_login(anonymous().post_call(joining))
-}
-
 fn count_in(text: Str, part: Str) -> Int { text.split_text(part).list().size - 1 }
 
 // A name can't disturb what's round it if it has an element of its own, or is between the marks
@@ -73,7 +66,7 @@ test "every name that people have typed is set apart from the words round it" wi
     var setup = salmas_night()
     setup.party = Party { bride: name, place: name, note: name }
     for edit size in setup.sizes { size.name = name }
-    (host, guest) = (joined_with_arabic_name("hind"), joined_with_arabic_name("amal"))
+    (host, guest) = (joined_as(name, "hind"), joined_as(name, "amal"))
     night = Hosted { host, id: host.send(Server.nights.create(setup)) }
     for _ in 0..2 {
       host.send(Server.hosting.add_by_name(night.id, name, :large))
