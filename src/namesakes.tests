@@ -1,10 +1,13 @@
 // Guests who share a name.
 import test_tabs { BrowserTab, css }
-import server/scenarios { TestClient }
-import ./account { joined_as }
+import server/scenarios { TestClient, wait }
+import ./account { joined_as, signed_in }
+import ./guests { artist_for }
+import ./hosting { finalize, order_of }
 import ./invitations { Hosted, hosted_night }
 import ./main { play }
 import ./turns { guest_asking }
+import ./order
 
 with scenarios
 
@@ -38,5 +41,115 @@ test "the host tells two Fatimas apart by their addresses" with test_tabs {
     tab.click("Change fatima (bennani@example.com)'s turn")
     tab.click("Take off the list")
     expect tab.is_visible("Take fatima (bennani@example.com) off the list?")
+  })
+}
+
+// ## Whoever shares a name, on every screen
+
+type Part = only_joined | has_turn | artist | added_by_name | sat_and_removed | removed
+
+// Gives the night someone with this name, and returns whether she's then among those who have
+// joined.
+fn add_person(night: Hosted, name: Str, login: Str, part: Part) -> Bool {
+  Hosted { host, id } = night
+  if part is :added_by_name {
+    host.send(Server.hosting.add_by_name(id, name, :small))
+    return false
+  }
+
+  guest = guest_named(night, name, login)
+  her_id = host.send(Server.guests.list(id)).guests.last()?.id else panic("she has joined")
+  if part is :artist { host.send(Server.guests.name_artist(id, her_id)) }
+  if part is :has_turn | :sat_and_removed { guest.send(Server.turns.reserve(id, :small)) }
+  if part is :sat_and_removed {
+    finalize(night)
+    host.send(Server.order.set_done(id, order_of(night).sittings.size - 1, true))
+  }
+
+  if part is not :removed | :sat_and_removed { return true }
+  host.send(Server.guests.remove(id, her_id))
+  false
+}
+
+test "an address is shown just where someone who has joined shares her name" with test_tabs {
+  set_time_limit(3m)
+  play(() => {
+    night = hosted_night()
+    for name in ["Amal", "Salma"] { _ = guest_asking(night, name, :small) }
+    _ = add_person(night, "Hind", "other-hind", :has_turn)
+    _ = add_person(night, "Aïcha", "first", :has_turn)
+    (name, is_same) =
+      each(("Aïcha", true), (" AÏCHA\u{a0}", true), ("Ai\u{308}cha", true), ("Aïcha B.", false))
+    part = each(Part.all)
+    has_joined = add_person(night, name, "second", part)
+
+    var among_guests = List<Text>(), in_order = List<Text>()
+    if is_same and part is not :removed {
+      among_guests = ["first@example.com"]
+      in_order = ["first@example.com"]
+      if has_joined { among_guests.push("second@example.com") }
+      if part is :has_turn { in_order.push("second@example.com") }
+    }
+
+    tab = night.host.open_tab("/nights/{night.id}/guests")
+    expect tab.texts(css(".email")) == among_guests
+    tab.click("Sitting list")
+    expect tab.texts(css(".order .email")) == in_order
+  })
+}
+
+type Visit = order | reordering | taking_off | taking_back_tick | guests | removing
+
+// Returns the host's tab, and a selector for what she's then looking at.
+fn host_visiting(visit: Visit) -> (BrowserTab, Text) {
+  night = night_of_two_fatimas()
+  Hosted { host, id } = night
+  finalize(night)
+  if visit is :taking_back_tick {
+    host.send(Server.order.set_done(id, 2, true))
+    host.send(Server.hosting.add_by_name(id, "Zhor", :large))
+  } else {
+    host.send(Server.order.set_done(id, 0, true))
+  }
+
+  tab = host.open_tab(
+    if visit is :guests | :removing { "/nights/{id}/guests" } else { "/nights/{id}" }
+  )
+  presses: List<Text> = match visit {
+    :order | :guests => []
+    :reordering => ["Reorder", css("dialog li:last-child button")]
+    :taking_off => [css("tbody tr:last-child button[aria-haspopup]"), "Take off the list"]
+    :taking_back_tick => [css("tbody tr:nth-child(3) input")]
+    :removing => [css(".list li:last-child button:last-child")]
+  }
+
+  for target in presses { tab.click(target) }
+  (tab, if presses.is_empty() { "main" } else { "dialog" })
+}
+
+fn count_in(text: Str, part: Str) -> Int { text.split_text(part).list().size - 1 }
+
+test "her address is wherever the host is shown her name, and on no printout" with test_tabs {
+  set_time_limit(3m)
+  play(() => {
+    (tab, part) = host_visiting(each(Visit.all))
+    shown = tab.texts(css(part)).join(" ")
+    expect shown.contains("fatima")
+    expect count_in(shown, "bennani@example.com") == count_in(shown, "fatima")
+
+    tab.set_printing(true)
+    expect tab.screen().contains("fatima") and not tab.screen().contains("@example.com")
+  })
+}
+
+test "nobody but the host is sent either address" with test_tabs {
+  play(() => {
+    night = night_of_two_fatimas()
+    for person in [artist_for(night), signed_in("Amal"), signed_in("idrissi")] {
+      tab = person.open_tab("/nights/{night.id}")
+      wait(5s)
+      expect tab.received_text().contains("Salma")
+        and not tab.received_text().contains("@example.com")
+    }
   })
 }
