@@ -7,7 +7,6 @@
 - Should the host's limit follow a guest who gives up her turn and reserves again? Today she gets her full size back, and loses only her place.
 - Should the artist be able to take back a tick when that changes the sizes? Rule 5 wants the list trimmed again, and rule 6 lets only the host change a final list. To keep both, the artist is refused and told to ask the host.
 - Should a list that an earlier release left unfair be trimmed again at once? Today it waits until its sizes are next worked out, since it may be final.
-- How should the host tell apart two guests with the same name? She sees only names, so she could remove the wrong one, or make her the artist. Showing email addresses would reveal them.
 - Should an account be limited in how many nights it hosts? Today it isn't, and anyone can make one, so a script could fill the server's memory.
 
 ## Rules that always hold
@@ -23,6 +22,7 @@
 10. Someone who hasn't joined a night sees nothing of it, apart from what its invitation link shows.
 11. Nothing done to someone else's turn, or to the evening, resizes a sitting that stays under way. A guest's sitting is under way when it isn't ticked off and every sitting before it is.
 12. While a guest's own reservation asks for a size, that size keeps its name, whether or not it's offered. Its minutes can still be corrected, and a turn that the host added by name holds nothing back.
+13. Only the host learns another person's email address from a night, and only where someone who has joined shares her name with anyone else who has joined or has a turn. It's never printed.
 
 ### Who may do what
 Anyone with an account can host a night. Roles belong to a night, so the host of one can be a guest at another.
@@ -61,4 +61,5 @@ The site's staff and admins look after accounts. That gives them no way into any
 - A list that's still open when the host moves the start later stays open until the new start.
 - A latecomer asks the host, who can add her by name while there's room.
 - Whoever has the invitation link sees the bride's name, the host's name and the date, and can join as a guest. The host names the artist from among those who have joined and have no turn.
+- A shared name is compared without regard to case or spaces at its ends. The host's and the bride's names don't count, and a name that the host added does. The address is shown among the guests, in the order and in each confirmation, and the invitation says that the host may see it.
 - Removing someone from a night takes her turn too, unless she has sat, and replaces the link, so that she can't come back with it.

@@ -53,6 +53,8 @@ h1, h2, h3 { font-family: var(--font-heading); letter-spacing: 0; overflow-wrap:
 fieldset[name=code] { display: contents }
 
 @media print {
-  .screen-only, [role=tablist], .shell > header { display: none }
+  /* A view's own rule would win otherwise, and some of these hold email addresses. */
+  .screen-only { display: none !important }
+  [role=tablist], .shell > header { display: none }
   .festive { color: inherit; background: none; --gold: currentColor }
 }

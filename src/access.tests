@@ -2,7 +2,7 @@ import calls { Edit, Seen }
 import server/access_test { Customer }
 import server/scenarios { TestClient, anonymous }
 import server/two_worlds
-import ./account { joined, signed_in }
+import ./account { joined, joined_as, signed_in }
 import ./main { play }
 import ./nights { salmas_night }
 import ./people { invited }
@@ -86,10 +86,11 @@ test "a guest who is turned away can't tell who took the last turn" with scenari
   })
 }
 
-test "neither the artist nor a guest can tell who has joined" with scenarios {
+test "neither the artist nor a guest can tell who has joined, even under a guest's name"
+    with scenarios {
   set_time_limit(5m)
   two_worlds.run(play, worlds => {
-    (night, rim) = (hosted_night(), joined("Rim"))
+    (night, rim) = (hosted_night(), joined_as("Amal", "rim"))
     outsiders = [artist_for(night), guest_asking(night, "Amal", :large)]
     accepting = Server.invitations.accept(night.id, night.code())
     _ = worlds.secretly(owner: night.host, outsiders: outsiders, () => rim.post_call(accepting))
@@ -136,6 +137,7 @@ fn fill_night(host: TestClient, name: Str) -> (TestClient, TestClient) {
   artist = artist_for(night, "artist-{name}")
   guest = guest_asking(night, "guest-{name}", :grand)
   host.send(Server.hosting.add_by_name(night.id, "{name}-aunt", :small))
+  host.send(Server.hosting.add_by_name(night.id, "guest-{name}", :small))  // to share a name
   host.send(Server.hosting.move_turn(night.id, 2, 1))
   host.send(Server.hosting.move_and_resize(night.id, 2, 1))
   finalize(night)

@@ -6,10 +6,18 @@ import ./account_mail
 import ./night
 import ./roles { Role }
 import ./state { database, State }
+import ./turn { Sitter }
 
 pub type UserName = night.PersonName
 
 pub fn name_of(db: State, user_id: Str) -> Text { db.names.get(user_id) else "" }
+
+pub fn name_of_sitter(db: State, sitter: Sitter) -> Text {
+  match sitter {
+    :account(user_id) => name_of(db, user_id)
+    :by_name(name) => name
+  }
+}
 
 export query my_name(user: User, db: State) -> Text { name_of(db, user.id) }
 

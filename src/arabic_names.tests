@@ -88,7 +88,7 @@ test "every name that people have typed is set apart from the words round it" wi
       (home, ["Add a guest"]),
       (home, ["Reorder"]),
       (home, [menu, "Take off the list"]),
-      ("{home}/guests", ["Remove {name}"]),
+      ("{home}/guests", ["Remove {name} (amal@example.com)"]),
       ("{home}/setup", ["Delete the night"]),
     ]
     for (address, clicks) in visits {

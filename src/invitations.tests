@@ -31,7 +31,10 @@ test "someone with no account follows the link, joins, and finds the night" with
     tab = open_tab("/join/{night.id}/{night.code()}")
     expect tab.texts(css(".greeting :is(p, h1)"))
       == ["Hind invites you to", "Salma's henna night", "Saturday, March 6, 2027"]
+    notice = "If someone else there has the same name as you, the host may see your email address."
+    expect tab.is_visible(notice)
     join_by_form(tab, "Amal")
+    expect tab.is_visible(notice)
     tab.click("Accept the invitation")
     expect tab.address() == "/nights/{night.id}"
     expect tab.texts(css(".facts li")) == ["Saturday, March 6, 2027", "7:00 PM to 9:00 PM"]

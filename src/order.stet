@@ -61,10 +61,7 @@ pub fn of(db: State, night: Night, now: Moment) -> Order {
 fn guest_sitting(db: State, list: SittingList, turn: Turn, span: Span) -> Sitting {
   Sitting {
     number: turn.request.number,
-    name: match turn.request.sitter {
-      :account(user_id) => account.name_of(db, user_id)
-      :by_name(name) => name
-    },
+    name: account.name_of_sitter(db, turn.request.sitter),
     span,
     minutes: turn.design.minutes,
     henna: list.terms.allotment(turn),

@@ -3,11 +3,13 @@
 import calls { Edit, Seen }
 import time
 import server/backend { Now, Tx, User }
+import server/members { Members }
 import server/private_rows { Private }
 import ../share/designs { DesignSize }
 import ./guests { GuestList }
 import ./hosting
 import ./invitations { OpenedLink }
+import ./namesakes { Address }
 import ./night { Night, PersonName }
 import ./nights { NightCard, NightPage }
 import ./order { Sitting }
@@ -76,7 +78,7 @@ spec fn shown_by_link(night: Night?, code: Str) -> (Text, Text, time.Date)? {
 // ## Queries
 
 // Every query about one night. Add a case for each new one. `nights.mine` has a claim of its own.
-pub type Query = card | page | setup | guest_list | link(code: Text)
+pub type Query = card | page | setup | guest_list | link(code: Text) | addresses(Members)
 
 type Reply =
   | card(NightCard)
@@ -84,6 +86,7 @@ type Reply =
   | setup(Setup)
   | guest_list(GuestList)
   | link(OpenedLink)
+  | addresses(List<Address>)
   | saved
 
 fn reply_to(query: Query, user: User, db: State, now: Now, id: Text) -> Reply {
@@ -93,6 +96,7 @@ fn reply_to(query: Query, user: User, db: State, now: Now, id: Text) -> Reply {
     :setup => :setup(nights.setup_of(user, db, id))
     :guest_list => :guest_list(guests.list(user, db, id))
     :link(code) => :link(invitations.open(user, db, id, code))
+    :addresses(accounts) => :addresses(namesakes.addresses_for(user, db, accounts, id))
   }
 }
 

@@ -6,6 +6,7 @@ import ./account_mail
 import ./guests
 import ./hosting
 import ./invitations
+import ./namesakes
 import ./nights
 import ./order
 import ./people
@@ -26,6 +27,7 @@ pub fn add(edit router: backend.Router) {
   guests.add_routes(edit router)
   hosting.add_routes(edit router)
   invitations.add_routes(edit router)
+  namesakes.add_routes(edit router)
   nights.add_routes(edit router)
   order.add_routes(edit router)
   people.add_routes(edit router)

@@ -21,7 +21,7 @@ pub NightIndexes is store.Indexes<Text, SavedNight> {
 }
 
 pub type State {
-  // By user id. Show these to others, and not email addresses.
+  // By user id. Show these to others. Only namesakes.stet sends a host an email address.
   pub names: store.Table<Text, PersonName> = store.Table(),
   pub nights: store.Table<Text, SavedNight, store.InMemory, NightIndexes> = store.Table(),  // by id
 }

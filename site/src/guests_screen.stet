@@ -6,10 +6,13 @@ import widgets/dialog
 import widgets/toasts
 import ../../share/names { isolated }
 import ../../src/guests { Guest }
+import ../../src/namesakes
+import ./email { Email, with_email }
 import ./night_layout { NightLayout }
 
 view GuestsScreen(id: Text) at "/nights/{id}/guests" in NightLayout {
   live list = await Server.guests.list(id)
+  live addresses = await Server.namesakes.addresses(id)
 
   <InvitationLink id={id} code={@list.invitation_code}/>
   <div class="card stack">
@@ -19,7 +22,10 @@ view GuestsScreen(id: Text) at "/nights/{id}/guests" in NightLayout {
     </hgroup>
     if @list.guests.is_empty() { <p class="empty">"Nobody has accepted yet."</p> }
     <ul class="list" tabindex="-1">
-      for guest in @list.guests { <GuestRow id={id} guest={guest}/> }
+      for guest in @list.guests {
+        email = @addresses.first_where(address => address.guest_id == guest.id)?.email
+        <GuestRow id={id} guest={guest} email={email}/>
+      }
     </ul>
   </div>
 }
@@ -66,12 +72,14 @@ view InvitationLink(id: Text, code: Text) {
   </div>
 }
 
-view GuestRow(id: Text, guest: Guest) {
+view GuestRow(id: Text, guest: Guest, email: Text?) {
+  live who = with_email(guest.name, email)
+
   action remove() {
     skip if running
 
     is_sure = await dialog.confirm(
-      "Remove {isolated(guest.name)}?",
+      "Remove {with_email(isolated(guest.name), email)}?",
       detail: "She loses any turn that she has. The link is replaced too, so send the new one to anyone who hasn't joined yet.",
       accept: "Remove",
       is_destructive: true,
@@ -82,7 +90,8 @@ view GuestRow(id: Text, guest: Guest) {
   <li>
     <Avatar name={guest.name}/>
     <div>
-      <bdi>{guest.name}</bdi>
+      <bdi class="who">{guest.name}</bdi>
+      <Email email={email}/>
       <small>
         if guest.is_artist {
           "The artist"
@@ -95,22 +104,22 @@ view GuestRow(id: Text, guest: Guest) {
     </div>
     if guest.is_artist {
       <button
-        class="small"
-        aria-label="Make {guest.name} a guest"
+        class="small screen-only"
+        aria-label="Make {@who} a guest"
         on.click={await Server.guests.name_artist(id, none)}
       >
         "Make guest"
       </button>
     } else if not guest.has_turn {
       <button
-        class="small"
-        aria-label="Make {guest.name} the artist"
+        class="small screen-only"
+        aria-label="Make {@who} the artist"
         on.click={await Server.guests.name_artist(id, guest.id)}
       >
         "Make artist"
       </button>
     }
-    <button class="ghost icon" aria-label="Remove {guest.name}" on.click={remove()}>
+    <button class="ghost icon screen-only" aria-label="Remove {@who}" on.click={remove()}>
       <Icon name={icons.user_minus}/>
     </button>
   </li>

@@ -8,11 +8,13 @@ import ../../share/designs { Design }
 import ../../share/names { isolated }
 import ../../share/refusals
 import ../../src/hosting
+import ../../src/namesakes { Address }
 import ../../src/order { Order, Sitting }
 import ../../src/terms { Allotment }
+import ./email { Email, email_of_turn, with_email }
 import ./layout { Field }
 
-pub view HostButtons(id: Text, order: Order) {
+pub view HostButtons(id: Text, order: Order, addresses: List<Address>) {
   var is_adding = false
   var is_reordering = false
   live guests = order.sittings.filter(sitting => sitting.henna is not none)
@@ -27,7 +29,7 @@ pub view HostButtons(id: Text, order: Order) {
     <AddDialog id={id} designs={order.designs} on.close={@is_adding = false}/>
   }
   if @is_reordering {
-    <ReorderDialog id={id} saved={@guests} on.close={@is_reordering = false}/>
+    <ReorderDialog id={id} saved={@guests} addresses={addresses} on.close={@is_reordering = false}/>
   }
 }
 
@@ -82,7 +84,7 @@ action move_turn(id: Text, number: Int, before: Int?) {
   }
 }
 
-view ReorderDialog(id: Text, saved: List<Sitting>, on.close) {
+view ReorderDialog(id: Text, saved: List<Sitting>, addresses: List<Address>, on.close) {
   // A move shows at once, and goes back if it isn't saved.
   live shown = with_moves(
     saved,
@@ -100,12 +102,14 @@ view ReorderDialog(id: Text, saved: List<Sitting>, on.close) {
       <Sortable
         items={@shown}
         id={sitting => sitting.number}
-        name={sitting => sitting.name}
+        name={sitting => with_email(sitting.name, email_of_turn(addresses, sitting.number))}
         label="Guests, in order"
         on.move={move_turn(id, value.id, value.before)}
       >
         view row(sitting) {
-          <bdi>{sitting.name}</bdi>
+          <span>
+            <bdi>{sitting.name}</bdi><Email email={email_of_turn(addresses, sitting.number)}/>
+          </span>
           <span class="muted end">{locale.time(sitting.span.starts)}</span>
         }
       </Sortable>
@@ -127,7 +131,13 @@ fn with_moves(take sittings: List<Sitting>, moves: [(Int, Int?)]) -> List<Sittin
   sittings
 }
 
-pub view TurnMenu(id: Text, sitting: Sitting, henna: Allotment, designs: List<Design>) {
+pub view TurnMenu(
+  id: Text,
+  sitting: Sitting,
+  email: Text?,
+  henna: Allotment,
+  designs: List<Design>,
+) {
   live choices =
     designs.filter(design => sitting.is_by_name or design.size.rank() <= henna.asked.size.rank())
 
@@ -135,7 +145,7 @@ pub view TurnMenu(id: Text, sitting: Sitting, henna: Allotment, designs: List<De
     skip if running
 
     is_sure = await dialog.confirm(
-      "Take {isolated(sitting.name)} off the list?",
+      "Take {with_email(isolated(sitting.name), email)} off the list?",
       detail: "Those after her will sit earlier, and some designs may grow back.",
       accept: "Take her off",
       is_destructive: true,
@@ -143,7 +153,10 @@ pub view TurnMenu(id: Text, sitting: Sitting, henna: Allotment, designs: List<De
     if is_sure { await Server.hosting.remove_turn(id, sitting.number) }
   }
 
-  <menus.Menu class="ghost icon screen-only" aria-label="Change {sitting.name}'s turn">
+  <menus.Menu
+    class="ghost icon screen-only"
+    aria-label="Change {with_email(sitting.name, email)}'s turn"
+  >
     view label() { <Icon name={icons.ellipsis}/> }
     <div role="group" aria-label="Her largest size">
       <small class="menu-heading muted" aria-hidden="true">"Her largest size"</small>

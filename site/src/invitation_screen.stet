@@ -40,5 +40,8 @@ view InvitationScreen(id: Text, code: Text) at "/join/{id}/{code}" in Layout {
         </button>
       </div>
     }
+    <p class="muted invitation-note">
+      "If someone else there has the same name as you, the host may see your email address."
+    </p>
   </Doorway>
 }

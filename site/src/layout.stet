@@ -14,7 +14,9 @@ pub view Layout(children: view()) {
 
   // An invisible screen keeps its typing and its scroll position.
   <div class.signed-out={Server.session_ended}>children()</div>
-  <dialog.ConfirmDialog/>
+
+  // An open dialog would be printed, and a question may have a guest's email address in it.
+  <div class="screen-only"><dialog.ConfirmDialog/></div>
   <toasts.ToastList/>
 
   // The last title wins, and the screen's may be private.

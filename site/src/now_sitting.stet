@@ -2,10 +2,12 @@
 import icons { Icon }
 import locale
 import ../../share/names { isolated }
+import ../../src/namesakes { Address }
 import ../../src/order { Order, Sitting }
+import ./email { Email, email_of_turn, with_email }
 import ./hand { Hand }
 
-pub view NowSitting(id: Text, order: Order) {
+pub view NowSitting(id: Text, order: Order, addresses: List<Address>) {
   live waiting = order.sittings.filter(sitting => not sitting.is_done)
 
   <section class="card now screen-only">
@@ -15,12 +17,13 @@ pub view NowSitting(id: Text, order: Order) {
       <div class="about">
         <p class="eyebrow">"Sitting now"</p>
         <h2><bdi>{sitting.name}</bdi></h2>
+        <Email email={email_of_turn(addresses, sitting.number)}/>
         <p>
           "{isolated(design?.name else "The bride's sitting")}, {locale.time(sitting.span.starts)} to {locale.time(sitting.span.ends)}"
         </p>
         if @waiting.get(1) is some(next) {
           <p class="muted">
-            "Next is " <bdi>{next.name}</bdi> ", at {locale.time(next.span.starts)}."
+            "Next is {with_email(isolated(next.name), email_of_turn(addresses, next.number))}, at {locale.time(next.span.starts)}."
           </p>
         }
       </div>

@@ -1,5 +1,6 @@
 // The whole evening, for the host and the artist.
 import icons { Icon }
+import ../../src/namesakes { Address }
 import ../../src/order { Order }
 import ./host_tools { HostButtons }
 import ./now_sitting { NowSitting }
@@ -7,13 +8,15 @@ import ./order_table { OrderTable }
 import ./stage_notice { StageButton, StageNotice }
 import ./timeline { Timeline }
 
-pub view OrderView(id: Text, order: Order, is_host: Bool) {
+pub view OrderView(id: Text, order: Order, is_host: Bool, addresses: List<Address>) {
   live guests = order.sittings.filter_map(sitting => sitting.henna)
 
   <StageNotice stage={order.stage}>
     if is_host { <StageButton id={id} order={order}/> }
   </StageNotice>
-  if order.stage is :begun { <NowSitting id={id} order={order}/> }
+  if order.stage is :begun {
+    <NowSitting id={id} order={order} addresses={addresses}/>
+  }
   <section class="card stack" aria-label="The evening at a glance">
     <dl class="stats">
       <div><dt>"Guests"</dt><dd>"{@guests.size}"</dd></div>
@@ -30,10 +33,12 @@ pub view OrderView(id: Text, order: Order, is_host: Bool) {
       <h2>"The order"</h2>
       <div class="row end screen-only">
         <button class="ghost" on.click={Window.print()}><Icon name={icons.printer}/>"Print"</button>
-        if is_host { <HostButtons id={id} order={order}/> }
+        if is_host {
+          <HostButtons id={id} order={order} addresses={addresses}/>
+        }
       </div>
     </div>
-    <OrderTable id={id} order={order} is_host={is_host}/>
+    <OrderTable id={id} order={order} is_host={is_host} addresses={addresses}/>
     if @guests.is_empty() {
       <p class="empty">
         "No guest has reserved yet. "

@@ -4,8 +4,10 @@ import extra/data_table { Query }
 import widgets/dialog
 import ../../share/names { isolated }
 import ../../share/refusals
+import ../../src/namesakes { Address }
 import ../../src/order { Order, Sitting }
 import ../../src/terms { Dropped }
+import ./email { Email, email_of_turn, with_email }
 import ./hand { Hand }
 import ./host_tools { TurnMenu }
 import ../../src/hosting
@@ -13,19 +15,20 @@ import ../../src/hosting
 // One page is enough for the longest list that an evening can hold, and so a printout has it all.
 const everything = Query { page_size: 1_000 }
 
-pub view OrderTable(id: Text, order: Order, is_host: Bool) {
+pub view OrderTable(id: Text, order: Order, is_host: Bool, addresses: List<Address>) {
   live columns = columns_for(order.stage is not :open, is_host)
   live table = data_table.table(order.sittings, sitting => "{sitting.number}", @columns, everything)
 
   // The rows are narrow enough for a phone, where cards would show only a few at a time.
   <data_table.Table table={@table} label="The order" cards={false} class="order">
     view cell(sitting, field) {
+      email = email_of_turn(addresses, sitting.number)
       match field {
-        "is_done" => <DoneBox id={id} sitting={sitting}/>
+        "is_done" => <DoneBox id={id} sitting={sitting} email={email}/>
         "time" => <TimeCell sitting={sitting}/>
-        "name" => <SitterCell sitting={sitting}/>
+        "name" => <SitterCell sitting={sitting} email={email}/>
         else => if sitting.henna is some(henna) and not sitting.is_done {
-          <TurnMenu id={id} sitting={sitting} henna={henna} designs={order.designs}/>
+          <TurnMenu id={id} sitting={sitting} email={email} henna={henna} designs={order.designs}/>
         }
       }
     }
@@ -48,7 +51,7 @@ fn columns_for(can_tick: Bool, is_host: Bool) -> List<data_table.Column> {
   columns
 }
 
-view DoneBox(id: Text, sitting: Sitting) {
+view DoneBox(id: Text, sitting: Sitting, email: Text?) {
   // The tick shows at once, and goes back if it isn't saved.
   live saving = Server.order.set_done.pending.last_where(call => call.args.number == sitting.number)
 
@@ -58,7 +61,7 @@ view DoneBox(id: Text, sitting: Sitting) {
     await Server.order.set_done(id, sitting.number, is_done) catch error {
       if error.code != refusals.would_resize { fail error }
       is_sure = await dialog.confirm(
-        "Take back {isolated(sitting.name)}'s tick?",
+        "Take back the tick for {with_email(isolated(sitting.name), email)}?",
         detail: "The sizes will be worked out again, and a sitting that has begun may change too. Ticking her off again won't bring them back, so keep the tick if she has sat.",
         accept: "Take it back",
         decline: "Keep the tick",
@@ -81,11 +84,13 @@ view TimeCell(sitting: Sitting) {
   <small><span class="minutes">"{sitting.minutes}"</span>" min"</small>
 }
 
-view SitterCell(sitting: Sitting) {
+view SitterCell(sitting: Sitting, email: Text?) {
   <div class="sitter" class.bridal={sitting.henna is none}>
     <Hand size={sitting.henna?.design.size else :grand}/>
     <div class="words">
-      <span><bdi class="who" class.done={sitting.is_done}>{sitting.name}</bdi></span>
+      <span>
+        <bdi class="who" class.done={sitting.is_done}>{sitting.name}</bdi><Email email={email}/>
+      </span>
       <div class="design">
         if sitting.henna is some(henna) {
           <bdi>{henna.design.name}</bdi>
