@@ -7,53 +7,14 @@ request can hold.
 """
 import datetime
 import json
-import os
-import re
-import subprocess
-import tempfile
 import time
 import urllib.error
-import urllib.request
-import uuid
+
+from built_server import Person, running
 
 GUESTS = 719
 LONGEST_TEXT = "é" * 900_000  # Accents are the slowest to compare, and a body is at most 2 MB.
 SIZES = ["tiny", "small", "medium", "large", "grand"]
-MAILED_CODE = r"mail: +(\w{4}-\w{4}-\w{4})\n"
-
-
-class Person:
-    def __init__(self, name, log):
-        self.browser = urllib.request.build_opener(urllib.request.HTTPCookieProcessor())
-        account = dict(name=name, email=f"{name}@example.com", password=str(uuid.uuid4()))
-        already_logged = len(log.read())
-        self.call("account/join", **account)
-        self.call("account/join", code=log.wait_for(MAILED_CODE, already_logged)[1], **account)
-
-    def call(self, export, **arguments):
-        request = urllib.request.Request(
-            f"{os.environ['URL']}/_calls/{export}",
-            json.dumps(arguments, ensure_ascii=False).encode(),
-            {"content-type": "application/json", "idempotency-key": str(uuid.uuid4())},
-        )
-        with self.browser.open(request, timeout=30) as reply:
-            return json.load(reply)
-
-
-class Log:
-    def __init__(self, path):
-        self.path = path
-
-    def read(self):
-        with open(self.path) as file:
-            return file.read()
-
-    def wait_for(self, pattern, start=0):
-        for _ in range(300):
-            if found := re.search(pattern, self.read()[start:]):
-                return found
-            time.sleep(0.1)
-        raise TimeoutError(f"the server never printed {pattern}:\n{self.read()}")
 
 
 def longest_setup():
@@ -135,14 +96,6 @@ def send_the_longest_text(log):
             assert took < allowed, f"{export} took {took:.2f} s, and {allowed:.2f} s is allowed"
 
 
-with tempfile.TemporaryDirectory() as folder, open(f"{folder}/log", "w") as output:
-    settings = {**os.environ, "DATA": f"{folder}/data", "SMTP": "log"}
-    server = subprocess.Popen([os.environ["PROGRAM"]], env=settings, stdout=output, stderr=output)
-    try:
-        log = Log(output.name)
-        log.wait_for(r"ready \d+")
-        fill_the_evening(log)
-        send_the_longest_text(log)
-    finally:
-        server.terminate()
-        server.wait()
+with running() as log:
+    fill_the_evening(log)
+    send_the_longest_text(log)
