@@ -101,6 +101,26 @@ test "a long list is shown whole, and not a page at a time" with test_tabs {
   })
 }
 
+// Whatever the list's length and the paper's size, only such a space could spill onto a blank
+// sheet.
+test "on paper, no screen of a night has empty space after its last part" with test_tabs {
+  play(() => {
+    night = busy_night()
+    (person, path, last_part) = match each(0..4) {
+      0 => (copy night.host, "", "tbody tr:last-child")
+      1 => (artist_for(night), "", "tbody tr:last-child")
+      2 => (copy night.host, "/guests", ".card:last-child")
+      else => (signed_in("Amal"), "", ".picker")
+    }
+
+    tab = person.open_tab("/nights/{night.id}{path}")
+    tab.resize(720, 300)
+    tab.set_printing(true)
+    (page, last) = (tab.bounding_box(css("html")), tab.bounding_box(css(last_part)))
+    expect page.y + page.height - (last.y + last.height) < 1.0
+  })
+}
+
 test "a guest isn't sent anyone else's name" {
   play(() => {
     night = busy_night()
