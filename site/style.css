@@ -56,5 +56,6 @@ fieldset[name=code] { display: contents }
   /* A view's own rule would win otherwise, and some of these hold email addresses. */
   .screen-only { display: none !important }
   [role=tablist], .shell > header { display: none }
+  .shell > main { padding-bottom: 0 } /* or it may spill onto a blank sheet */
   .festive { color: inherit; background: none; --gold: currentColor }
 }
