@@ -1,8 +1,9 @@
 import test_tabs { BrowserTab, css, open_tab }
-import server/scenarios { TestClient, anonymous }
+import server/scenarios { TestClient, anonymous, wait }
 import ../share/size_choices
 import ./account { join_by_form, joined, sign_in_by_form }
 import ./evening { evening_of }
+import ./invitations { Hosted }
 import ./main { play }
 
 with scenarios
@@ -235,4 +236,30 @@ test "a saved evening that a change of clocks has made too long is explained to 
   }
 
   expect setup.terms() fails e and e.field == "evening.ends"
+}
+
+// ## Limits
+
+test "an account hosts 50 nights at most, past ones included" with test_tabs {
+  play(() => {
+    hind = joined("hind")
+    ids = List.filled_by(50, _ => hind.send(Server.nights.create(salmas_night())))
+    wait(24h * 7)
+    tab = hind.open_tab("/")
+    fill_in(tab, "2027-04-03")
+    tab.click("Create the night")
+    expect tab.is_visible(
+      "You can host up to 50 nights, past ones included. Delete one to make another."
+    )
+
+    next = Setup { ..salmas_night(), evening: evening_of("2027-04-03", "19:00", "21:00") }
+    _ = hind.send(Server.nights.update(ids[0], Edit.of(salmas_night(), next)))
+    rim = joined("rim")
+    others = Hosted { host: rim, id: rim.send(Server.nights.create(next)) }
+    hind.send(Server.invitations.accept(others.id, others.code()))
+
+    hind.send(Server.nights.delete(ids[1]))
+    tab.click("Create the night")
+    expect hind.send(Server.nights.mine()).count(card => card.role is :host) == 50
+  })
 }
