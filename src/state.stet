@@ -11,10 +11,11 @@ import ./rules
 // A night's owner is its host. Only access.stet and the rules below can look inside one.
 pub type SavedNight = Private<Night>
 
-pub data NightIndexes { person: store.Index<Text> }
+pub data NightIndexes { person: store.Index<Text>, host: store.Index<Text> }
 
 pub NightIndexes is store.Indexes<Text, SavedNight> {
   fn add_keys(edit self, _id: Text, saved: SavedNight) {
+    @host.add(saved.owner)
     @person.add(saved.owner)
     for guest_id in saved.read_for_index(@person).guest_ids { @person.add(guest_id) }
   }
@@ -27,6 +28,11 @@ pub type State {
 }
 
 pub State is store.Tables
+
+// So that one account can't fill the server.
+pub const max_hosted = 50
+
+pub fn State.hosted_by(self, user_id: Text) -> Int { @nights.count_by(it => it.host, user_id) }
 
 pub const database = saved_state.Database<State>.new()
 
@@ -63,6 +69,12 @@ pub State is saved_state.Stored {
 
     kept_host = tx.keeps_rule("only its host adds or deletes a night", is_by_host)
     proved require kept_host
+
+    // An account that had more before there was a limit keeps them.
+    is_within_limit =
+      all_added(before, after, night => after.hosted_by(night.host_id) <= max_hosted)
+    kept_limit = tx.keeps_rule("nobody adds a night past her limit", is_within_limit)
+    proved require kept_limit
 
     is_as_long = all_added(before, after, rules.list_is_as_long_as_evening)
       and all_edits(before, after, tx, change => change.list_follows_evening())

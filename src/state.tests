@@ -64,6 +64,30 @@ test "only its host adds or deletes a night" {
   expect not may_change(user_id, night => night.host_id = "amal")
 }
 
+test "nobody adds a night past her limit, but an account that's over it keeps what it has" {
+  count = each(49, 50, 60)
+  var before = State {}
+  for id in 0..count {
+    before.nights.insert("{id}", Private("hind", sample_night()))
+  }
+
+  for (id, night) in [
+    ("new", some(sample_night())),
+    ("0", Night { ..sample_night(), is_final: true }),
+    ("0", none),
+  ] {
+    var after = copy before, tx = saved_state.fake_tx("hind", Moment.epoch())
+    if night is some(saved) {
+      after.nights.put(id, Private("hind", saved))
+    } else {
+      after.nights.remove(id)
+    }
+
+    saved_state.run_rules(before, after, edit tx)
+    expect (tx.broken_rule is none) == (id != "new" or count < 50)
+  }
+}
+
 test "the artist's minutes are the length of the evening, even when the host sets them" {
   minutes = each(119, 120, 121)
   list = SittingList(Terms { ..two_hours, artist_minutes: Minutes(minutes) })
