@@ -7,7 +7,6 @@
 - Should the host's limit follow a guest who gives up her turn and reserves again? Today she gets her full size back, and loses only her place.
 - Should the artist be able to take back a tick when that changes the sizes? Rule 5 wants the list trimmed again, and rule 6 lets only the host change a final list. To keep both, the artist is refused and told to ask the host.
 - Should a list that an earlier release left unfair be trimmed again at once? Today it waits until its sizes are next worked out, since it may be final.
-- Should an account be limited in how many nights it hosts? Today it isn't, and anyone can make one, so a script could fill the server's memory.
 
 ## Rules that always hold
 1. The bride's sitting is never shortened. Her minutes can go down only while no guest is on the list.
@@ -40,6 +39,7 @@ Anyone with an account can host a night. Roles belong to a night, so the host of
 The site's staff and admins look after accounts. That gives them no way into anyone's night.
 
 ## Other rules
+- An account hosts 50 nights at most, past ones included, and is told to delete one. An account that already has more keeps them. Nights that it has only joined don't count.
 - The bride sits first. Guests follow with no gaps, in the order they reserved unless the host moves them.
 - Moving a guest changes her time. It changes sizes only if it takes a guest out of the chair and the list would then be unfair, and the host is warned first.
 - No move can put a waiting guest ahead of a ticked-off one whom she was behind, whichever of the two is moved.

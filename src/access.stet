@@ -6,7 +6,7 @@ import server/private_rows { Private }
 import ../share/refusals
 import ./account
 import ./night { Night }
-import ./state { State }
+import ./state { State, max_hosted }
 
 pub type NightRole = host | artist | guest
 
@@ -98,6 +98,12 @@ fn seat_for(db: State, user_id: Str, night_id: Str, action: Action) -> Seat {
 // ## Changing a night
 
 pub fn add(edit db: State, night_id: Str, take new_night: Night) {
+  if db.hosted_by(new_night.host_id) >= max_hosted {
+    fail calls.invalid(
+      "You can host up to {max_hosted} nights, past ones included. Delete one to make another."
+    )
+  }
+
   db.nights.insert(night_id, Private(copy new_night.host_id, new_night))
 }
 

@@ -1,3 +1,4 @@
+import tasks
 import test_tabs { BrowserTab, css, open_tab }
 import server/scenarios { TestClient, anonymous, wait }
 import ../share/size_choices
@@ -261,5 +262,16 @@ test "an account hosts 50 nights at most, past ones included" with test_tabs {
     hind.send(Server.nights.delete(ids[1]))
     tab.click("Create the night")
     expect hind.send(Server.nights.mine()).count(card => card.role is :host) == 50
+  })
+}
+
+test "of three nights that are sent at once for the last place, one is made" {
+  play(() => {
+    (hind, creating) = (joined("hind"), Server.nights.create(salmas_night()))
+    for _ in 0..49 { _ = hind.send(creating) }
+    simulate(only: [], () => {
+      replies = tasks.map_index(3, _ => hind.post_call(creating))
+      expect replies.map(reply => reply.status()).sorted() == [200, 400, 400]
+    })
   })
 }
