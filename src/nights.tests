@@ -275,3 +275,20 @@ test "of three nights that are sent at once for the last place, one is made" {
     })
   })
 }
+
+test "a night on 31 December 9999 is refused at its date, and one four years ahead is made"
+    with test_tabs {
+  play(() => {
+    tab = joined("hind").open_tab("/")
+    fill_in(tab, "9999-12-31")
+    tab.type("Time zone of the party", "honolulu")
+    tab.click("Pacific/Honolulu")
+    tab.click("Create the night")
+    expect tab.texts(css(".field-error")) == ["Choose a date within the next five years."]
+    expect tab.attribute("Date", "aria-invalid") == "true"
+
+    tab.type("Date", "2031-03-01")
+    tab.click("Create the night")
+    expect tab.is_visible("Saturday, March 1, 2031")
+  })
+}
