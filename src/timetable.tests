@@ -1,3 +1,4 @@
+import tzdata
 import ./evening { evening_of }
 import ./sitting_list { list_asking }
 
@@ -13,4 +14,19 @@ test "the bride sits first, and the guests follow her past midnight" {
 test "the bride keeps her whole hour when the clocks go forward in the middle of it" {
   expect written(evening_of("2027-03-28", "01:30", "04:30", "Europe/Paris"))
     == ["01:30:00 to 03:30:00", "03:30:00 to 04:00:00", "04:00:00 to 04:10:00"]
+}
+
+test "any evening that's accepted is shown at the times that were entered, in every time zone" {
+  date = each("0000-01-01", "2027-07-03", "2032-01-15", "2400-07-03", "9999-12-30", "9999-12-31")
+  now = time.parse("2027-03-01T09:00:00Z") else panic("not a moment")
+  for zone_name in tzdata.names() {
+    evening = evening_of(date, "19:00", "21:00", zone_name)
+    evening.check(now) catch _ {
+      expect date is not "2027-07-03" | "2032-01-15"
+      continue
+    }
+
+    expect written(evening)
+      == ["19:00:00 to 20:00:00", "20:00:00 to 20:30:00", "20:30:00 to 20:40:00"]
+  }
 }
