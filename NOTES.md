@@ -49,7 +49,7 @@ The site's staff and admins look after accounts. That gives them no way into any
 - A size that isn't offered keeps its name and minutes in the set-up. A guest who asked for it is told its name, and that it's no longer offered, and the order says so too.
 - A change to the evening is refused if those on the list would no longer fit. Nobody is dropped.
 - What the host types in a set-up stays on her device until she saves it, cancels it or signs out.
-- The artist's time is at most 12 hours, and may run past midnight. It can't be set to a time that's already over.
+- The artist's time is at most 12 hours, and may run past midnight. It can't be set to a time that's already over, or to a date more than five years from today at the party. A night that's already saved further ahead keeps its date.
 - If a country changes its clocks after a night was saved, and that changes the evening's length, the list keeps its minutes until the host next saves the set-up.
 - Every time is shown as the clocks at the party show it, wherever the reader is.
 - Ticking off a sitting changes no size or time. A sitting that's ticked off keeps its design through later changes, and can't be resized or removed. That goes for the bride's minutes too. Once a guest has sat, the sizes on offer can't change.

@@ -31,10 +31,16 @@ pub fn Evening.lasts(self, minutes: Minutes) -> Bool {
   1m * minutes <= @end() - @start() < 1m * (Int(minutes) + 1)
 }
 
-// Refuses an evening that a host can't have meant.
-pub fn Evening.check(self, now: Moment) {
+// Refuses an evening that a host can't have meant. A date that's already saved may be further
+// ahead.
+pub fn Evening.check(self, now: Moment, saved_date: time.Date? = none) {
   if tzdata.load(@zone_name) is none {
     fail calls.invalid("Choose a time zone from the list.", field: "evening.zone_name")
+  }
+
+  today = @clocks().to_local(now).date
+  if @date != saved_date and today.plus_months(5 * 12) is some(latest) and @date > latest {
+    fail calls.invalid("Choose a date within the next five years.", field: "evening.date")
   }
 
   @check_length()

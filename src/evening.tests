@@ -34,3 +34,22 @@ test "an evening is refused if it's over, too long or nowhere" {
   expect evening_of("2027-03-06", "19:00", "22:00", "Atlantis").check(now) fails e
     and e.field == "evening.zone_name"
 }
+
+test "a date can be set up to five years from today, by the clocks at the party" {
+  now = moment("2028-02-29T23:30:00Z")
+  for (zone_name, latest, too_late) in [
+    ("UTC", "2033-02-28", "2033-03-01"),
+    ("Europe/Paris", "2033-03-01", "2033-03-02"),
+  ] {
+    evening_of(latest, "23:00", "01:00", zone_name).check(now)
+    expect evening_of(each(too_late, "9999-12-31"), "23:00", "01:00", zone_name).check(now) fails e
+      and e.field == "evening.date"
+  }
+}
+
+test "a night that's already saved further ahead can change its hours, but not to another such date" {
+  (now, saved) = (moment("2027-03-06T20:00:00Z"), time.Date.parse("2040-06-02"))
+  evening_of("2040-06-02", "18:00", "22:00").check(now, saved_date: saved)
+  expect evening_of("2040-06-01", "18:00", "22:00").check(now, saved_date: saved) fails e
+    and e.field == "evening.date"
+}

@@ -81,7 +81,10 @@ export query setup_of(user: User, db: State, id: Text) -> Setup {
 export mutation update(edit db: State, edit tx: Tx, id: Text, change: Edit<Setup>) -> Setup {
   saved = access.change(edit db, tx, id, :manage, (edit night) => {
     setup = change.over(Setup.of(night))
-    if setup.evening != night.evening { setup.evening.check(tx.now) }
+    if setup.evening != night.evening {
+      setup.evening.check(tx.now, saved_date: night.evening.date)
+    }
+
     night.list.set_terms(setup.terms(saved: night.list.terms))
     night.party = setup.party
     night.evening = setup.evening

@@ -290,5 +290,10 @@ test "a night on 31 December 9999 is refused at its date, and one four years ahe
     tab.type("Date", "2031-03-01")
     tab.click("Create the night")
     expect tab.is_visible("Saturday, March 1, 2031")
+
+    tab.click("Set-up")
+    tab.type("Date", "2032-03-02")
+    tab.click("Save")
+    expect tab.texts(css(".field-error")) == ["Choose a date within the next five years."]
   })
 }
