@@ -41,14 +41,38 @@ pub fn addresses_for(user: User, db: State, accounts: Members, id: Str) -> List<
 }
 
 fn namesakes(db: State, night: Night) -> List<Text> {
-  claim result == night.guest_ids.filter(guest_id => shares_name(db, night, guest_id))
+  claim every guest_id in result {
+    night.guest_ids.has(guest_id) and shares_name(db, night, guest_id)
+  }
+
+  claim every guest_id in night.guest_ids {
+    result.has(guest_id) or not shares_name(db, night, guest_id)
+  }
 
   everyone = night.guest_ids.map(id => Sitter.account(id))
     + night.list.turns.map(turn => turn.request.sitter)
   var first = Map<Text, Sitter>(), shared = Set<Text>()
-  for person in everyone {
+  for at, person in everyone {
+    invariant every i in 0..at { first.has(name_key(db, everyone[i])) }
+    invariant every key, one in first { everyone[..at].has(one) and name_key(db, one) == key }
+    invariant every key: Text {
+      shared.has(key) == any i in 0..at {
+        name_key(db, everyone[i]) == key and first.get(key) != everyone[i]
+      }
+    }
+
     key = name_key(db, person)
     if first.get_or_insert(key, person) != person { shared.add(key) }
+  }
+
+  prove every person in everyone {
+    shared.has(name_key(db, person)) == any other in everyone {
+      other != person and name_key(db, other) == name_key(db, person)
+    }
+  }
+
+  prove every guest_id in night.guest_ids {
+    shared.has(name_key(db, :account(guest_id))) == shares_name(db, night, guest_id)
   }
 
   night.guest_ids.filter(guest_id => shared.has(name_key(db, :account(guest_id))))

@@ -7,7 +7,7 @@ import ../share/designs { DesignSize }
 import ../share/names { isolated }
 import ./rules
 import ./terms { Terms }
-import ./trimming { least_minutes }
+import ./trimming { Spared, least_minutes }
 import ./turn { Request, Sitter, Standing, Turn, requests_of, standings_of, total_minutes }
 
 // Turns are numbered from 1, which leaves this for the bride's sitting.
@@ -51,12 +51,12 @@ fn are_distinct(a: Request, b: Request) -> Bool {
 
 pub fn SittingList.is_fair(self) -> Bool { @is_fair_sparing(@spared()) }
 
-fn SittingList.is_fair_sparing(self, spared: Set<Int>) -> Bool {
+fn SittingList.is_fair_sparing(self, spared: Spared) -> Bool {
   trimming.is_still_fair(@turns, @terms.designs, spared, @terms.guest_minutes())
 }
 
 // This says a little more than `is_fair`, but the next tick may make it false.
-spec fn SittingList.is_trimmed_fairly(self, spared: Set<Int>) -> Bool {
+spec fn SittingList.is_trimmed_fairly(self, spared: Spared) -> Bool {
   trimming.is_fair(@turns, @terms.designs, spared)
     and trimming.last_step_was_needed(@turns, @terms.designs, spared, @terms.guest_minutes())
 }
@@ -133,24 +133,24 @@ pub fn SittingList.is_under_way(self, number: Int) -> Bool {
   @under_way()?.request.number == number
 }
 
-// The numbers of the sittings that a change to another turn leaves as they are.
-pub fn SittingList.spared(self) -> Set<Int> {
+// The sittings that a change to another turn leaves as they are.
+pub fn SittingList.spared(self) -> Spared {
   claim every number: Int {
     result.has(number) == (@done.has(number) or @is_under_way(number))
   }
 
-  var spared = copy @done
-  if @under_way() is some(turn) { spared.add(turn.request.number) }
-  spared
+  Spared { done: @done, under_way: @under_way()?.request.number }
 }
 
+fn SittingList.only_done(self) -> Spared { Spared { done: @done } }
+
 // A sitting that's under way isn't spared from a change to its own turn.
-fn SittingList.spared_in_changing(self, number: Int) -> Set<Int> {
+fn SittingList.spared_in_changing(self, number: Int) -> Spared {
   claim every other: Int {
     result.has(other) == (@done.has(other) or (@is_under_way(other) and other != number))
   }
 
-  if @is_under_way(number) { @done } else { @spared() }
+  if @is_under_way(number) { @only_done() } else { @spared() }
 }
 
 // How many more guests could be fitted in, if everyone who isn't spared had the smallest design.
@@ -220,7 +220,11 @@ pub fn SittingList.ask_for(edit self, number: Int, asked: DesignSize) {
   @terms.check_offered(asked)
   var turns = copy @turns
   turns[@still_to_sit(number)].request.asked = asked
-  @turns = @fitted(turns, @spared_in_changing(number))
+  spec earlier = self
+  spared = @spared_in_changing(number)
+  @turns = @fitted(turns, spared)
+  proof same_order_has_same_chair(earlier, self)
+  proof @fair_for_fewer_is_fair(spared)
 }
 
 pub fn SittingList.remove(edit self, number: Int) {
@@ -240,13 +244,19 @@ pub fn SittingList.remove(edit self, number: Int) {
   claim never panics
 
   _ = @still_to_sit(number)
-  others = @turns.filter(turn => turn.request.number != number)
   spared = @spared_in_changing(number)
-  prove least_minutes(others, @terms.designs, spared)
-    <= total_minutes(others)
-    <= total_minutes(@turns)
-  prove standings_of(others) == @standings().filter(it => it.number != number)
-  @turns = @fitted(others, spared)
+  @take_out(number)
+  @trim_again(spared)
+}
+
+fn SittingList.take_out(edit self, number: Int) {
+  claim identical(self, SittingList { ..old self, turns: @turns })
+  claim @turns == (old @turns).filter(turn => turn.request.number != number)
+  claim @standings() == (old @standings()).filter(it => it.number != number)
+  claim (old self).is_under_way(number) or @under_way() == old @under_way()
+
+  proof turn.standings_follow_a_removal(@turns, number)
+  @turns = @turns.filter(turn => turn.request.number != number)
 }
 
 // ## The host's changes
@@ -288,16 +298,20 @@ pub fn SittingList.limit_to(edit self, number: Int, size: DesignSize) {
 
   var turns = copy @turns
   turns[at].limit = if size == asked { :grand } else { size }
-  @turns = @fitted(turns, @spared_in_changing(number))
+  spec earlier = self
+  spared = @spared_in_changing(number)
+  @turns = @fitted(turns, spared)
+  proof same_order_has_same_chair(earlier, self)
+  proof @fair_for_fewer_is_fair(spared)
 }
 
 // Seats a guest just ahead of the turn numbered `before`, or else last. If that takes a guest out
 // of the chair, and it was only for her sake that the list was trimmed so, it's trimmed again.
 pub fn SittingList.move(edit self, number: Int, before: Int?) {
-  claim if @under_way() == old @under_way() or (old self).is_fair_sparing(@done) {
+  claim if @under_way() == old @under_way() or (old self).is_fair_sparing(@only_done()) {
     is_permutation(@turns, old @turns)
   } else {
-    @is_trimmed_fairly(@done)
+    @is_trimmed_fairly(@only_done())
   }
 
   claim every request in @requests() { (old @requests()).has(request) }
@@ -305,16 +319,20 @@ pub fn SittingList.move(edit self, number: Int, before: Int?) {
 
   was_under_way = @under_way()
   @reorder(number, before)
-  if @under_way() != was_under_way and not @is_fair_sparing(@done) {
-    @turns = @fitted(@turns, @done)
+  if @under_way() != was_under_way and not @is_fair_sparing(@only_done()) {
+    @trim_again(@only_done())
   }
+
+  proof @fair_for_fewer_is_fair(@only_done())
 }
 
 fn SittingList.reorder(edit self, number: Int, before: Int?) {
   claim is_permutation(@turns, old @turns)
   claim identical(self, SittingList { ..old self, turns: @turns })
-  claim @is_fair_sparing(@done) == (old self).is_fair_sparing(@done)
+  claim @is_fair_sparing(@only_done()) == (old self).is_fair_sparing(@only_done())
   claim if (old self).is_fair() { @is_fair_sparing(old @spared()) }
+  claim @keeps_waiting_behind_sat(old self)
+  claim if fails { identical(self, old self) }
 
   if before == number { return }
   from = @position_of(number)
@@ -334,8 +352,8 @@ fn SittingList.reorder(edit self, number: Int, before: Int?) {
   turns.insert(if to > from { to - 1 } else { to }, turn)
   spec (designs, room) = (@terms.designs, @terms.guest_minutes())
   proof trimming.order_makes_no_difference(@turns, turns, designs, @spared(), room)
-  proof trimming.order_makes_no_difference(@turns, turns, designs, @done, room)
-  proof trimming.order_makes_no_difference(turns, @turns, designs, @done, room)
+  proof trimming.order_makes_no_difference(@turns, turns, designs, @only_done(), room)
+  proof trimming.order_makes_no_difference(turns, @turns, designs, @only_done(), room)
   @turns = turns
 }
 
@@ -404,10 +422,12 @@ pub fn SittingList.set_done(edit self, number: Int, is_done: Bool) {
 
   if number != bride_number { _ = @position_of(number) }
   if is_done {
+    spec spared = @spared()
     @done.add(number)
+    proof @fair_for_fewer_is_fair(spared)
   } else if @done.has(number) {
     _ = @done.swap_remove(number)
-    if not @is_fair() { @turns = @fitted(@turns, @spared()) }
+    if not @is_fair() { @trim_again(@spared()) }
   }
 }
 
@@ -420,6 +440,14 @@ pub fn taking_back_a_new_tick_changes_nothing(list: SittingList, number: Int) ->
   var changed = copy list
   changed.set_done(number, true) catch _ { return proof_only(true) }
   changed.set_done(number, false) catch _ { return proof_only(false) }
+  proof same_order_has_same_chair(list, changed)
+  proof trimming.sparing_more_keeps_it_fair(
+    list.turns,
+    list.terms.designs,
+    list.spared(),
+    changed.spared(),
+    list.terms.guest_minutes(),
+  )
   proof_only(identical(changed.turns, list.turns))
 }
 
@@ -433,11 +461,50 @@ pub fn SittingList.waiting_before(self, position: Size) -> Int {
 
 // ## Helpers
 
+proof fn SittingList.fair_for_fewer_is_fair(self, fewer: Spared) {
+  require every turn in @turns {
+    not fewer.has(turn.request.number) or @spared().has(turn.request.number)
+  }
+
+  claim if @is_fair_sparing(fewer) { @is_fair() }
+
+  trimming.sparing_more_keeps_it_fair(
+    @turns,
+    @terms.designs,
+    fewer,
+    @spared(),
+    @terms.guest_minutes(),
+  )
+}
+
+proof fn same_order_has_same_chair(a: SittingList, b: SittingList) {
+  require a.turns.size == b.turns.size
+    and every number: Int { a.done.has(number) == b.done.has(number) }
+  require every at in 0..a.turns.size { a.turns[at].request.number == b.turns[at].request.number }
+  claim every number: Int { a.spared().has(number) == b.spared().has(number) }
+}
+
 fn next_number(last: Int) -> Int { last.checked_add(1) else panic("the numbers have run out") }
 
-fn SittingList.fitted(self, turns: [Turn], spared: Set<Int>) -> List<Turn> {
+fn SittingList.fitted(self, turns: [Turn], spared: Spared) -> List<Turn> {
   trimming.fit(turns, @terms.designs, spared, @terms.guest_minutes())
     else fail calls.invalid("The evening is full, even with everyone at the smallest design.")
+}
+
+// The same turns fitted before, so this can't fail.
+fn SittingList.trim_again(edit self, spared: Spared) {
+  require spared == @spared() or spared == @only_done()
+  claim succeeds and @is_trimmed_fairly(spared) and @is_fair()
+  claim identical(self, SittingList { ..old self, turns: @turns })
+  claim trimming.only_designs_differ(old @turns, @turns, @terms.designs, spared)
+  claim @requests() == old @requests() and @standings() == old @standings()
+  claim @spared() == old @spared()
+
+  spec earlier = self
+  prove least_minutes(@turns, @terms.designs, spared) <= total_minutes(@turns)
+  @turns = @fitted(@turns, spared)
+  proof same_order_has_same_chair(earlier, self)
+  proof @fair_for_fewer_is_fair(spared)
 }
 
 fn SittingList.position_of(self, number: Int) -> Size {

@@ -1,11 +1,15 @@
-// Decides which design each guest gets. `spared` has the numbers of the turns that keep theirs,
-// since they've been sat or are under way. The rest are "still to sit".
+// Decides which design each guest gets.
 import ../share/designs { Design, Designs }
 import ./turn { Turn, requests_of, standings_of, total_minutes }
 
+// The numbers of the turns that keep their designs. The rest are said to be still to sit.
+pub data Spared { done: Set<Int>, under_way: Int? = none }
+
+pub fn Spared.has(self, number: Int) -> Bool { @done.has(number) or @under_way == number }
+
 // Gives everyone the design that she wants, and then steps the longest down a size, latest
 // reservation first, until they all fit in `room` minutes. Returns none if they never do.
-pub fn fit(turns: [Turn], designs: Designs, spared: Set<Int>, room: Int) -> List<Turn>? {
+pub fn fit(turns: [Turn], designs: Designs, spared: Spared, room: Int) -> List<Turn>? {
   require every turn in turns { designs[0].size.rank() <= turn.wanted() }
   claim (result is none) == (least_minutes(turns, designs, spared) > room)
   claim if result is some(fitted) { total_minutes(fitted) <= room }
@@ -36,7 +40,7 @@ pub fn fit(turns: [Turn], designs: Designs, spared: Set<Int>, room: Int) -> List
   fitted
 }
 
-fn is_spared(turn: Turn, spared: Set<Int>) -> Bool { spared.has(turn.request.number) }
+fn is_spared(turn: Turn, spared: Spared) -> Bool { spared.has(turn.request.number) }
 
 pub fn largest_up_to(designs: Designs, rank: Int) -> Design {
   require designs[0].size.rank() <= rank
@@ -50,7 +54,7 @@ pub fn largest_up_to(designs: Designs, rank: Int) -> Design {
 }
 
 // Finds the latest reservation among the longest designs that can still step down.
-fn next_to_trim(turns: [Turn], designs: Designs, spared: Set<Int>) -> Size? {
+fn next_to_trim(turns: [Turn], designs: Designs, spared: Spared) -> Size? {
   claim (result is none) == every turn in turns { not can_step_down(turn, designs, spared) }
   claim if result is some(at) {
     at < turns.size and can_step_down(turns[at], designs, spared) and every turn in turns {
@@ -67,7 +71,7 @@ fn next_to_trim(turns: [Turn], designs: Designs, spared: Set<Int>) -> Size? {
   next
 }
 
-fn can_step_down(turn: Turn, designs: Designs, spared: Set<Int>) -> Bool {
+fn can_step_down(turn: Turn, designs: Designs, spared: Spared) -> Bool {
   not is_spared(turn, spared) and turn.design.size.rank() > designs[0].size.rank()
 }
 
@@ -76,7 +80,7 @@ fn priority(turn: Turn) -> (Int, Int) { (turn.design.minutes, turn.request.numbe
 // ## Whether a list needs trimming again
 
 // A guest's design doesn't change as she comes to be spared, so this allows for that after `fit`.
-pub fn is_still_fair(turns: [Turn], designs: Designs, spared: Set<Int>, room: Int) -> Bool {
+pub fn is_still_fair(turns: [Turn], designs: Designs, spared: Spared, room: Int) -> Bool {
   claim result
     == (is_fair(turns, designs, spared) and went_no_further(turns, designs, spared, room))
 
@@ -91,7 +95,7 @@ pub fn is_still_fair(turns: [Turn], designs: Designs, spared: Set<Int>, room: In
 }
 
 // The highest priority among those still to sit. Nobody's is as low as (0, 0).
-fn longest_to_sit(turns: [Turn], spared: Set<Int>) -> (Int, Int) {
+fn longest_to_sit(turns: [Turn], spared: Spared) -> (Int, Int) {
   claim every turn in turns { is_spared(turn, spared) or priority(turn) <= result }
   claim result == (0, 0)
     or any turn in turns { not is_spared(turn, spared) and priority(turn) == result }
@@ -105,7 +109,7 @@ fn longest_to_sit(turns: [Turn], spared: Set<Int>) -> (Int, Int) {
 }
 
 // The priority that a guest had as she took the last step, among those still to sit.
-fn last_step(turns: [Turn], designs: Designs, spared: Set<Int>) -> (Int, Int)? {
+fn last_step(turns: [Turn], designs: Designs, spared: Spared) -> (Int, Int)? {
   claim every turn in turns {
     every design in designs {
       if has_lost(turn, design, spared) {
@@ -147,7 +151,7 @@ pub proof fn order_makes_no_difference(
   a: [Turn],
   b: [Turn],
   designs: Designs,
-  spared: Set<Int>,
+  spared: Spared,
   room: Int,
 ) {
   require is_permutation(a, b)
@@ -159,8 +163,25 @@ pub proof fn order_makes_no_difference(
   prove every turn in b { a.has(turn) }
 }
 
+pub proof fn sparing_more_keeps_it_fair(
+  turns: [Turn],
+  designs: Designs,
+  fewer: Spared,
+  more: Spared,
+  room: Int,
+) {
+  require every turn in turns {
+    not fewer.has(turn.request.number) or more.has(turn.request.number)
+  }
+
+  claim if is_fair(turns, designs, fewer) { is_fair(turns, designs, more) }
+  claim if went_no_further(turns, designs, fewer, room) {
+    went_no_further(turns, designs, more, room)
+  }
+}
+
 // The minutes that it would take if everyone who is still to sit had the smallest design.
-pub spec fn least_minutes(turns: [Turn], designs: Designs, spared: Set<Int>) -> Int {
+pub spec fn least_minutes(turns: [Turn], designs: Designs, spared: Spared) -> Int {
   turns.sum(turn => if spared.has(turn.request.number) {
     turn.design.minutes
   } else {
@@ -172,7 +193,7 @@ pub spec fn only_designs_differ(
   before: [Turn],
   after: [Turn],
   designs: Designs,
-  spared: Set<Int>,
+  spared: Spared,
 ) -> Bool {
   after.size == before.size and every i in 0..before.size {
     after[i].request == before[i].request
@@ -197,13 +218,13 @@ spec fn is_next_size_up(turn: Turn, design: Design, designs: Designs) -> Bool {
 }
 
 // The same as `lacks`, for a guest who is still to sit.
-spec fn has_lost(turn: Turn, design: Design, spared: Set<Int>) -> Bool {
+spec fn has_lost(turn: Turn, design: Design, spared: Spared) -> Bool {
   not spared.has(turn.request.number) and lacks(turn, design)
 }
 
 // If a guest has lost a design, then nobody has a longer one, and whoever has it didn't reserve
 // later.
-pub spec fn is_fair(turns: [Turn], designs: Designs, spared: Set<Int>) -> Bool {
+pub spec fn is_fair(turns: [Turn], designs: Designs, spared: Spared) -> Bool {
   every turn in turns {
     every design in designs {
       if has_lost(turn, design, spared) {
@@ -223,7 +244,7 @@ pub spec fn is_fair(turns: [Turn], designs: Designs, spared: Set<Int>) -> Bool {
 pub spec fn last_step_was_needed(
   turns: [Turn],
   designs: Designs,
-  spared: Set<Int>,
+  spared: Spared,
   room: Int,
 ) -> Bool {
   (every turn in turns {
@@ -245,7 +266,7 @@ pub spec fn last_step_was_needed(
 }
 
 // This is `last_step_was_needed`, except that whoever took that step may have been spared since.
-pub spec fn went_no_further(turns: [Turn], designs: Designs, spared: Set<Int>, room: Int) -> Bool {
+pub spec fn went_no_further(turns: [Turn], designs: Designs, spared: Spared, room: Int) -> Bool {
   (every turn in turns {
     every design in designs { not has_lost(turn, design, spared) }
   })
@@ -259,7 +280,7 @@ pub spec fn went_no_further(turns: [Turn], designs: Designs, spared: Set<Int>, r
 }
 
 // Whether those still to sit have taken every step that comes before this one, and none after it.
-spec fn is_cut_at(step: (Int, Int), turns: [Turn], designs: Designs, spared: Set<Int>) -> Bool {
+spec fn is_cut_at(step: (Int, Int), turns: [Turn], designs: Designs, spared: Spared) -> Bool {
   every turn in turns {
     (spared.has(turn.request.number) or (turn.design.minutes, turn.request.number) <= step)
       and every lost in designs {

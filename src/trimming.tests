@@ -16,7 +16,7 @@ fn turns_asking(sizes: [DesignSize], designs: Designs = three_designs) -> List<T
 }
 
 fn minutes_given(turns: [Turn], room: Int, spared: [Int] = []) -> List<Int>? {
-  fit(turns, three_designs, Set.of(spared), room)
+  fit(turns, three_designs, Spared { done: Set.of(spared) }, room)
     .map(fitted => fitted.map(turn => Int(turn.design.minutes)))
 }
 
@@ -64,7 +64,7 @@ fn ladder(gaps: [Gap; 5]) -> Designs {
 }
 
 fn ranks_given(asked: [DesignSize], designs: Designs, room: Int) -> List<Int>? {
-  fitted = try fit(turns_asking(asked, designs), designs, Set(), room)
+  fitted = try fit(turns_asking(asked, designs), designs, Spared { done: Set() }, room)
   fitted.map(turn => turn.design.size.rank())
 }
 
@@ -107,8 +107,8 @@ test "a sitting that was ticked off long ago is no excuse for leaving a design t
   turns[1].design = sizes[1]
 
   // The first has sat with 10 minutes, so the second's 25 can't date from the same trimming.
-  expect not is_still_fair(turns, sizes, Set.of([1]), 45)
-  expect is_still_fair(turns, sizes, Set.of([1]), 39)
+  expect not is_still_fair(turns, sizes, Spared { done: Set.of([1]) }, 45)
+  expect is_still_fair(turns, sizes, Spared { done: Set.of([1]) }, 39)
 }
 
 data Guest { asked: DesignSize, given: DesignSize, is_done: Bool }
@@ -130,8 +130,8 @@ test "a list is still fair just if `fit` would have left it so, before some of i
   room = total_minutes(turns) + spare
   could_be_left_so = any subset in 0..1 << ticks.size {
     earlier = Set.of(ticks.filter(number => (subset >> (ticks.find(number) else 0)) % 2 == 1))
-    fit(turns, designs, earlier, room) == turns
+    fit(turns, designs, Spared { done: earlier }, room) == turns
   }
 
-  expect is_still_fair(turns, designs, Set.of(ticks), room) == could_be_left_so
+  expect is_still_fair(turns, designs, Spared { done: Set.of(ticks) }, room) == could_be_left_so
 }

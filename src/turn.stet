@@ -38,3 +38,8 @@ pub fn standings_of(turns: [Turn]) -> List<Standing> {
     limit: turn.limit,
   })
 }
+
+pub proof fn standings_follow_a_removal(turns: [Turn], number: Int) {
+  claim standings_of(turns.filter(turn => turn.request.number != number))
+    == standings_of(turns).filter(it => it.number != number)
+}
