@@ -2,8 +2,8 @@
 """Fills the longest list that an evening can hold, on the built server, and reads it back.
 
 That's twelve hours, one minute for the bride, and 719 guests who each ask for the largest of five
-sizes, so every one of them is stepped down four times. It then sends the longest text that a
-request can hold.
+sizes, so every one of them is stepped down four times. It does nearly the same with a sitting under
+way, and then sends the longest text that a request can hold.
 """
 import datetime
 import json
@@ -53,6 +53,32 @@ def fill_the_evening(log):
         raise AssertionError("a guest was added to a full evening")
 
 
+def move_the_guest_in_the_chair(log):
+    """Her five minutes are spared while the rest are trimmed to one, until she's moved last."""
+    host, guest = Person("zhor", log), Person("badia", log)
+    night = host.call("nights/create", setup=longest_setup())
+    code = host.call("guests/list", id=night)["invitation_code"]
+    guest.call("invitations/accept", id=night, code=code)
+    guest.call("turns/reserve", id=night, size="grand")
+
+    def sittings():
+        return host.call("nights/page", id=night)["whole"][0]["sittings"]
+
+    host.call("hosting/make_final", id=night, seen=sittings())
+    host.call("order/set_done", id=night, number=0, is_done=True)
+    for _ in range(GUESTS - 5):
+        host.call("hosting/add_by_name", id=night, name="BADIA", size="grand")
+    assert [sitting["minutes"] for sitting in sittings()[1:]] == [5] + [1] * (GUESTS - 5)
+
+    began = time.monotonic()
+    addresses = host.call("namesakes/addresses", id=night)
+    host.call("hosting/move_turn", id=night, number=2)
+    host.call("hosting/move_and_resize", id=night, number=1)
+    print(f"the addresses and two moves took {time.monotonic() - began:.3f} s")
+    assert [address["email"] for address in addresses] == ["badia@example.com"], addresses
+    assert sorted(sitting["minutes"] for sitting in sittings()[1:])[-6:] == [1, 1, 2, 2, 2, 2]
+
+
 def seconds_for(person, export, arguments):
     """The best of three tries, whether the call is accepted or refused."""
     tries = []
@@ -84,6 +110,7 @@ def send_the_longest_text(log):
     allowed = 0.1 + 10 * seconds_for(host, "nights/one", {"id": LONGEST_TEXT})
     for export, arguments in {
         "nights/zones_matching": {"words": "casa"},
+        "namesakes/addresses": {"id": night},
         "nights/create": {"setup": longest_setup()},
         "invitations/open": {"id": night, "code": "a guess"},
         "invitations/accept": {"id": night, "code": "a guess"},
@@ -98,4 +125,5 @@ def send_the_longest_text(log):
 
 with running() as log:
     fill_the_evening(log)
+    move_the_guest_in_the_chair(log)
     send_the_longest_text(log)
