@@ -153,3 +153,21 @@ test "nobody but the host is sent either address" with test_tabs {
     }
   })
 }
+
+test "a long address doesn't push the host's screens off a phone" with test_tabs {
+  play(() => {
+    night = hosted_night()
+    for login in ["idrissi", "fatimazahrabennanielidrissidecasablanca1987"] {
+      guest_named(night, "Fatima", login).send(Server.turns.reserve(night.id, :large))
+    }
+
+    finalize(night)
+    night.host.send(Server.order.set_done(night.id, 0, true))
+    tab = night.host.open_tab("/nights/{night.id}")
+    tab.resize(360, 740)
+    for screen in ["Guests", "Sitting list"] {
+      tab.click(screen)
+      expect not tab.overflows_horizontally(css("html"))
+    }
+  })
+}

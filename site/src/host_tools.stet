@@ -110,7 +110,7 @@ view ReorderDialog(id: Text, saved: List<Sitting>, addresses: List<Address>, on.
           <span>
             <bdi>{sitting.name}</bdi><Email email={email_of_turn(addresses, sitting.number)}/>
           </span>
-          <span class="muted end">{locale.time(sitting.span.starts)}</span>
+          <span class="muted end starts">{locale.time(sitting.span.starts)}</span>
         }
       </Sortable>
       <button class="primary end" on.click={on.close()}>"Done"</button>
