@@ -4,16 +4,13 @@
 - When the guest in the chair is removed or moved, should the next one be spared too? Today she isn't, since she hadn't begun: she shares in the time that comes free, and counts in whether the list is unfair. She's spared from then on. Sparing her at once could leave her at 10 minutes while the guest who can't be found keeps 30.
 - What should a size be called if an earlier release dropped it, and so forgot its name? Today a guest who asked for it is told only that her size is no longer offered. The set-up shows the suggested name, which is then held like any other, so the host can't put her own back while that guest asks for it. Letting her name it once would allow that, but would allow any other name too.
 - Should a reservation be refused if its size was renamed while it was on its way? Today it's taken under the new name. A guest's page follows a rename as it happens, so that takes a slow or broken connection.
-- Should the host's limit follow a guest who gives up her turn and reserves again? Today she gets her full size back, and loses only her place.
-- Should the artist be able to take back a tick when that changes the sizes? Rule 5 wants the list trimmed again, and rule 6 lets only the host change a final list. To keep both, the artist is refused and told to ask the host.
-- Should a list that an earlier release left unfair be trimmed again at once? Today it waits until its sizes are next worked out, since it may be final.
 
 ## Rules that always hold
 1. The bride's sitting is never shortened. Her minutes can go down only while no guest is on the list.
 2. The sittings never add up to more than the artist's time, and never overlap.
 3. Nobody is refused for lack of time while everyone could still fit with the smallest design. A sitting that's ticked off or under way counts with the design that it has.
 4. No guest is given more than she asked for, and nobody else can change what she asked for. The host may hold her to a smaller size, and lift that again.
-5. When the evening is too full, the longest design steps down one size, latest reservation first, until everything fits, and no further. Spare minutes aren't handed back, even if they'd cover an earlier step.
+5. When the evening is too full, the longest design steps down one size, latest reservation first, until everything fits, and no further. That passes over a sitting that's ticked off or under way. Spare minutes aren't handed back, even if they'd cover an earlier step.
 6. The list becomes final when the host says so, or when the evening begins. Once it's final, only the host can change it.
 7. A final list opens again only when the host chooses to reopen it. No edit of the date, the times or the time zone opens it, nor does taking back a tick.
 8. Only the host sets up a night. A guest changes no reservation but her own, and has at most one.
@@ -44,7 +41,7 @@ The site's staff and admins look after accounts. That gives them no way into any
 - Moving a guest changes her time. It changes sizes only if it takes a guest out of the chair and the list would then be unfair, and the host is warned first.
 - No move can put a waiting guest ahead of a ticked-off one whom she was behind, whichever of the two is moved.
 - A guest who changes her own choice keeps her place among the reservations. Giving up her turn loses it, along with any limit that the host had set.
-- Sizes are worked out afresh at each change, so designs grow back when time comes free.
+- Sizes are worked out afresh at each change, so designs grow back when time comes free. A list that an earlier release left unfair waits until then.
 - A night offers one to five sizes, and each takes longer than the one before. A guest asks for a size and not for minutes, so her sitting follows any change to that size's minutes. If the host stops offering a size, those who asked for it get the next smaller one. She can't if there is none.
 - A size that isn't offered keeps its name and minutes in the set-up. A guest who asked for it is told its name, and that it's no longer offered, and the order says so too.
 - A change to the evening is refused if those on the list would no longer fit. Nobody is dropped.

@@ -2,7 +2,7 @@
 
 The sitting list for a Moroccan bride's henna night. The host enters the artist's time, the bride's sitting and a few design sizes, and sends round one link. Guests reserve a turn and choose the largest design they'd like. When the evening is too full, the longest designs step down a size, latest reservation first, until everyone fits.
 
-Each guest sees her current size and time. The artist sees the whole order, can print it, and can tick off sittings so that guests know when they're next. NOTES.md has who may do what, and the rules that SPEC.md doesn't give.
+Each guest sees her current size and time. The artist sees the whole order, can print it, and can tick off sittings so that guests know when they're next. The guest in the chair keeps her design, but only the ticks say who that is, and never the clock. So tick off each sitting as it ends, starting with the bride's. NOTES.md has who may do what, and the rules that SPEC.md doesn't give.
 
 ## Starting it
 It's a web page and its server, written in Stet, and needs Node 22.15 or later to develop.
@@ -19,15 +19,20 @@ An admin is optional, and looks after accounts at /people. Admins give site role
 ## What's proved
 For every sitting list (src/sitting_list.stet, src/trimming.stet, src/timetable.stet):
 - The bride has her whole sitting, first. No two sittings overlap, and together they fit in the artist's minutes.
-- No guest has a larger size than she asked for, and no account has two turns. The host can still change that size's name and minutes.
-- After a reservation, a removal, or a change of size or of minutes, the trimming is fair. If a guest has been stepped down from a design, nobody still to sit has a longer one, and no later reservation has that one. There's no room to undo the last step. A limit that the host has set counts as what the guest wants.
-- Moving a turn or ticking one off changes nobody's design. Taking back a tick leaves the list fair, and changes designs only if it has to. On a fair list, taking back a tick that has just been made changes none.
+- No guest has a larger size than she asked for, and no account has two turns. The host can still change that size's minutes.
+- After a reservation, a removal, or a change of size or of minutes, the trimming is fair. If a guest has been stepped down from a design, nobody still to sit has a longer one, and no later reservation has that one. There's no room to undo the last step. A limit that the host has set counts as what the guest wants. This leaves out the guest whose sitting is under way, unless it's her own size that was chosen.
+- A sitting is under way when it isn't ticked off and every sitting before it is. While it stays so, nothing resizes it but choosing that guest's own size.
+- A move changes nobody's design, unless it takes a guest out of the chair and the list is unfair without her being spared. The list is then trimmed fairly. No move puts a waiting guest ahead of a ticked-off one whom she was behind.
+- Ticking off a sitting changes nobody's design. Taking back a tick leaves the list fair, and changes designs only if it has to. On a fair list, taking back a tick that has just been made changes none.
 
 For every mutation on the server, and checked again as each is saved (src/rules.stet):
 - The artist's minutes are the whole minutes from the evening's start to its end, whenever either the evening or the minutes are set.
-- A new list is fair, and a fair list stays so. Here the last step may be that of a guest who has since sat, as a tick changes no sizes.
+- A new list is fair, and a fair list stays so. Here the last step may be that of a guest who has since sat or begun to, as a tick changes no sizes.
 - The bride's minutes never go down while a guest is on the list.
 - A sitting that's ticked off can't be resized or removed while it has its tick, even by the host. That includes the bride's.
+- A sitting that stays under way keeps its design through any change to another turn or to the evening. The sizes on offer don't change while one is under way.
+- While a guest's own reservation asks for a size, that size keeps its name, whether or not it's offered.
+- Nobody adds a night that would leave her hosting more than 50.
 - Once the list is final, only the host changes anyone's turn. The artist and strangers never do.
 - A final list opens only by a change that's the host's and does nothing else. So moving the evening, or taking back a tick, never opens it.
 - Nobody reserves under another guest's account or changes what that guest asked for, and only she or the host can remove her turn.
@@ -36,22 +41,24 @@ For every mutation on the server, and checked again as each is saved (src/rules.
 
 What the server accepts (src/turns.stet, src/hosting.stet, src/order.stet):
 - It takes a reservation exactly when it's from a guest of that night who has no turn, the list is open, the size is offered, and everyone would fit with the smallest design. It saves the size that she asked for.
-- It lets the host add someone by name on the same terms of size and time, even to a final list. There, those who have sat count with the designs that they had.
+- It lets the host add someone by name on the same terms of size and time, even to a final list. There, those who have sat or are under way count with the designs that they have.
 - A guest can change to any size that's offered, or give up her turn, exactly when the list is open.
 - The host can reopen a list exactly when its start is ahead and nothing is ticked off, and it's then open.
-- A tick, made or taken back, changes nobody's size or time. Taking one back that would is a separate request, which only the host can make.
+- A tick, made or taken back, changes nobody's size or time. Taking one back that would is a separate request, which only the host can make. So is a move that would change a size.
 
 Who sees what, in replies and in refusals (src/privacy.stet):
 - Someone who hasn't joined a night can't tell anything about it, even whether it exists. Its link shows only the bride, the host and the date.
 - A guest can't tell who has any other turn, and is sent no account's name but the host's.
 - Neither a guest nor the artist can find out the current link or who has joined, beyond the names that the artist sees in the order.
+- Only the host is sent an email address from a night, and only that of someone who has joined and shares her name with another who has joined or has a turn (src/namesakes.stet). How two names are compared is only tested.
 - The list of one's own nights shows no more of each than asking for that night would.
 
 ### Where the proofs stop
 - They're about calls that return, so a crash or a failed disk can still lose a request. They trust Stet's sign-in, its store and its time zones.
-- Only a tick says that someone has sat. A sitting that's under way, or over but not ticked off, is trimmed like any other when the host changes the list, and the evening can then run late.
+- Only the ticks say who has sat and who is under way. The clock doesn't come into it. If an earlier sitting hasn't been ticked off, even the bride's, the guest in the chair is trimmed like any other when the host changes the list, and the evening can then run late.
+- An earlier release forgot the name of a size that the host stopped offering. For such a size, the name that's kept is the suggested one that the set-up shows.
 - The saved rules are about changes, and nothing tests the nights that are already saved. An earlier release could leave a list unfair when a tick was taken back. It stays so until its sizes are next worked out.
-- The proofs of who sees what cover the exports that src/privacy.stet lists, which is all that concern a saved night today. They're about people who are signed in, and say nothing of timing. They don't hide other guests' sizes: a guest can tell how many turns there are, how full the evening is, and something of others' sizes from her own time.
+- The proofs of who sees what cover the exports that src/privacy.stet lists, which is all that concern a saved night today. For email addresses they cover `namesakes.addresses_for`, and not the two lines that hand it the caller and the accounts. They're about people who are signed in, and say nothing of timing. They don't hide other guests' sizes: a guest can tell how many turns there are, how full the evening is, and something of others' sizes from her own time.
 
 ## What's only checked at run time
 - That nobody but staff sets another person's name is checked as each change is saved.
@@ -62,12 +69,15 @@ Who sees what, in replies and in refusals (src/privacy.stet):
 - That "Reopen the list" is the only button that reopens it, that an open list stays open until its start, and that ticks wait until the list is final.
 - That joining a night takes its current link, and that someone who is removed can't come back by the old one.
 - That an export which is added later keeps secrets too. Nights are private rows that only src/access.stet hands out, and src/access.tests tries every route as a stranger, a guest, the artist and an admin.
+- That no move, new name or new night is refused needlessly, and that a date more than five years ahead is refused.
+- That a size which isn't offered keeps its minutes, and that a guest who asked for it is told so by its name.
+- That the host is shown each address that she should be, beside the right guest, and that none is printed.
 - That nobody's design shrinks because another guest gave up her turn.
 - Races, lost replies, crashes and restarts, the longest possible list, of 719 guests, and the longest text that a request can hold.
-- Everything that the page shows and does, such as warning the host before a tick is taken back, keeping her typing, and drawing Arabic names. The printout's layout isn't tested.
+- Everything that the page shows and does, such as warning the host before a move or a tick changes sizes, keeping her typing, and drawing Arabic names. Of the printout's layout, only that no sheet is blank is tested, in Chromium.
 
 ## Finding your way
-src/ is the server, site/ is the page, and share/ is what both use. Start with src/trimming.stet, and then src/sitting_list.stet, src/night.stet and src/access.stet. The page calls what's exported from nights, invitations, guests, turns, order and hosting.
+src/ is the server, site/ is the page, and share/ is what both use. Start with src/trimming.stet, and then src/sitting_list.stet, src/night.stet and src/access.stet. The page calls what's exported from nights, invitations, guests, namesakes, turns, order and hosting.
 
 The page is built from Stet's own parts: its look, data_table, sortable, dialog, menus, tabs, toasts, combobox, drafts, avatar and icons. The hands and the bar of the evening are drawn here, since there's no part for either.
 
