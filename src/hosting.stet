@@ -65,6 +65,7 @@ export mutation set_size(edit db: State, edit tx: Tx, id: Text, number: Int, siz
 fn resize(edit list: SittingList, number: Int, size: DesignSize) {
   claim list.requests().all(it => it.sitter is :by_name(_) or (old list).requests().has(it))
   claim rules.keeps_sat_turns(old list, list)
+  claim if (old list).is_fair() { list.is_fair() }
   claim (old list).is_under_way(number) or rules.keeps_turn_under_way(old list, list)
   claim rules.only_chooses_for(number, old list, list)
 

@@ -113,6 +113,7 @@ fn change_own_size(edit list: SittingList, user_id: Str, size: DesignSize) {
   claim earlier.all(it => it.sitter == :account(user_id) or list.requests().has(it))
   claim list.standings() == (old list).standings()
   claim rules.keeps_sat_turns(old list, list)
+  claim if (old list).is_fair() { list.is_fair() }
 
   list.ask_for(own_number(list, user_id), size)
 }
@@ -130,6 +131,7 @@ export mutation give_up(edit db: State, edit tx: Tx, id: Text) {
 
 fn remove_own(edit list: SittingList, user_id: Str) {
   claim if (old list).done.is_empty() { succeeds == (old list).has_turn_for(user_id) }
+  claim if (old list).is_fair() { list.is_fair() }
   claim if succeeds {
     list.standings() == (old list).standings().filter(it => it.sitter != :account(user_id))
   }
