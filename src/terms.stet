@@ -28,6 +28,14 @@ pub fn Terms.entered(self, size: DesignSize) -> Design? {
 
 // What the set-up shows for a size.
 pub fn Terms.described(self, size: DesignSize) -> Design {
+  // The rule against renaming compares these, so only this would notice a mistake here.
+  claim result.size == size
+  claim if @offers(size) {
+    @designs.has(result)
+  } else if @not_offered.any(design => design.size == size) {
+    @not_offered.has(result)
+  }
+
   @entered(size) else size_choices.suggested[size.rank()].design()
 }
 
