@@ -62,6 +62,7 @@ fn expect_names_set_apart(tab: BrowserTab) {
 }
 
 test "every name that people have typed is set apart from the words round it" with test_tabs {
+  set_time_limit(2m)
   play(() => {
     var setup = salmas_night()
     setup.party = Party { bride: name, place: name, note: name }

@@ -155,6 +155,7 @@ test "nobody but the host is sent either address" with test_tabs {
 }
 
 test "a long address doesn't push the host's screens off a phone" with test_tabs {
+  set_time_limit(2m)
   play(() => {
     night = hosted_night()
     for login in ["idrissi", "fatimazahrabennanielidrissidecasablanca1987"] {

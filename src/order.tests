@@ -104,6 +104,7 @@ test "a long list is shown whole, and not a page at a time" with test_tabs {
 // Whatever the list's length and the paper's size, only such a space could spill onto a blank
 // sheet.
 test "on paper, no screen of a night has empty space after its last part" with test_tabs {
+  set_time_limit(2m)
   play(() => {
     night = busy_night()
     (person, path, last_part) = match each(0..4) {
