@@ -28,7 +28,7 @@ fn moment_of(clock: Str, date: Str = "2027-03-06") -> Moment {
   time.parse("{date}T{clock}:00Z") else panic("not a moment")
 }
 
-fn wait_until(clock: Str, date: Str = "2027-03-06") {
+pub fn wait_until(clock: Str, date: Str = "2027-03-06") {
   wait(moment_of(clock, date: date) - Clock.now())
 }
 

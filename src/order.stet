@@ -1,6 +1,7 @@
 // The whole order of sittings, as the host and the artist see it.
 import calls
 import fields
+import time
 import server/backend { Tx }
 import ../share/designs { Design }
 import ./access
@@ -12,7 +13,7 @@ import ./terms { Allotment }
 import ./timetable { Span }
 import ./turn { Turn, total_minutes }
 
-// The bride's is the one with no `henna`.
+// The bride's is the one with no `henna`. A tick from an earlier release has no `ticked_at`.
 pub data Sitting {
   key number: Int,
   name: Text,
@@ -21,6 +22,7 @@ pub data Sitting {
   henna: Allotment?,
   is_done: Bool,
   is_by_name: Bool = false,
+  ticked_at: time.TimeOfDay? = none,
 }
 
 pub Sitting is fields.Fields
@@ -48,6 +50,11 @@ pub fn of(db: State, night: Night, now: Moment) -> Order {
     },
   ]
   for at, turn in list.turns { sittings.push(guest_sitting(db, list, turn, spans[at + 1])) }
+  clocks = night.evening.clocks()
+  for edit sitting in sittings {
+    sitting.ticked_at =
+      list.ticks.get(sitting.number).map(tick => clocks.to_local(tick.minute).time)
+  }
 
   Order {
     stage: night.stage(now),
@@ -72,7 +79,7 @@ fn guest_sitting(db: State, list: SittingList, turn: Turn, span: Span) -> Sittin
 
 // A tick fixes that guest's design, so it waits until the list is final.
 export mutation set_done(edit db: State, edit tx: Tx, id: Text, number: Int, is_done: Bool) {
-  // One touch sends this, so it mustn't change anyone's size or time.
+  // One touch sends this, so it mustn't change anyone's size or listed time.
   claim if succeeds {
     (old db).night(id) is some(before)
       and db.night(id) is some(after)
@@ -84,6 +91,6 @@ export mutation set_done(edit db: State, edit tx: Tx, id: Text, number: Int, is_
       fail calls.invalid("Sittings can be ticked off once the list is final.")
     }
 
-    night.list.set_done(number, is_done)
+    night.list.set_done(number, is_done, minute: tx.now.round_down(1m))
   })
 }

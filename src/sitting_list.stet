@@ -13,12 +13,17 @@ import ./turn { Request, Sitter, Standing, Turn, requests_of, standings_of, tota
 // Turns are numbered from 1, which leaves this for the bride's sitting.
 pub const bride_number = 0
 
+// When a sitting was ticked off. It `counts` toward expected times until the host next catches up.
+pub data Tick { minute: Moment, counts: Bool = true }
+
 // `turns` is in the order that they sit, and `done` has the numbers of those that have been sat.
+// `ticks` goes by the same numbers, and lacks those that an earlier release ticked off.
 pub type SittingList {
   pub readonly terms: Terms,
   pub readonly turns: List<Turn> = [],
   pub readonly done: Set<Int> = Set(),
   pub readonly last_number: Int = 0,
+  pub readonly ticks: Map<Int, Tick> = Map(),
 }
   // The bride's whole sitting and everyone's design fit in the artist's time.
   claim @terms.bride_minutes + total_minutes(@turns) <= @terms.artist_minutes
@@ -28,12 +33,15 @@ pub type SittingList {
   // No two turns share a number, and the next one hasn't been used.
   claim every turn in @turns { 1 <= turn.request.number <= @last_number }
   claim @last_number >= 0 and every number in @done { number <= @last_number }
+  // A tick that's taken back is forgotten.
+  claim every number, _ in @ticks { @done.has(number) }
   // allow(slow-guard): a list has at most one turn for each minute of the evening.
   claim every i in 0..@turns.size {
     every j in 0..i { are_distinct(@turns[i].request, @turns[j].request) }
   }
   claim every pub method except [set_terms] { identical(@terms, old @terms) }
   claim every pub method except [set_done] { identical(@done, old @done) }
+  claim every pub method except [set_done] { identical(@ticks, old @ticks) }
   claim every pub method { rules.keeps_sat_turns(old self, self) }
   // Those two claim this too, unless it's her own size that's chosen.
   claim every pub method except [ask_for, limit_to] { rules.keeps_turn_under_way(old self, self) }
@@ -171,6 +179,7 @@ pub fn SittingList.without_others_names(self, user_id: Str) -> SittingList {
   claim identical(result.terms, @terms)
     and identical(result.done, @done)
     and result.last_number == @last_number
+    and identical(result.ticks, @ticks)
 
   SittingList { ..self, turns: @turns.map(turn => turn.seen_by(user_id)) }
 }
@@ -404,13 +413,27 @@ fn SittingList.check_promises_kept(self, terms: Terms) {
 
 // Taking back a tick may stop that guest being spared, or the one who was under way after her. If
 // sparing them has made a difference, the list is trimmed again.
-pub fn SittingList.set_done(edit self, number: Int, is_done: Bool) {
+pub fn SittingList.set_done(edit self, number: Int, is_done: Bool, minute: Moment? = none) {
   spec is_taken_back = not is_done and (old @done).has(number)
   claim succeeds
     == (number == bride_number or any turn in old @turns { turn.request.number == number })
   claim if succeeds {
     every other: Int {
       @done.has(other) == if other == number { is_done } else { (old @done).has(other) }
+    }
+  }
+
+  // Only a new tick gets the minute, so ticking again changes nothing.
+  claim if succeeds {
+    every other: Int {
+      @ticks.get(other)
+        == if other != number or (is_done and (old @done).has(number)) {
+          (old @ticks).get(other)
+        } else if is_done {
+          minute.map(it => Tick { minute: it })
+        } else {
+          none
+        }
     }
   }
 
@@ -423,22 +446,26 @@ pub fn SittingList.set_done(edit self, number: Int, is_done: Bool) {
   if number != bride_number { _ = @position_of(number) }
   if is_done {
     spec spared = @spared()
+    if not @done.has(number) and minute is some(it) { @ticks[number] = Tick { minute: it } }
     @done.add(number)
     proof @fair_for_fewer_is_fair(spared)
   } else if @done.has(number) {
-    _ = @done.swap_remove(number)
+    _ = (@done.swap_remove(number), @ticks.swap_remove(number))
     if not @is_fair() { @trim_again(@spared()) }
   }
 }
 
 // Nothing calls this. It proves that a slip of the artist's finger costs nobody anything.
-pub fn taking_back_a_new_tick_changes_nothing(list: SittingList, number: Int) -> ProofOnly<Bool>
-    fails nothing {
+pub fn taking_back_a_new_tick_changes_nothing(
+  list: SittingList,
+  number: Int,
+  minute: Moment,
+) -> ProofOnly<Bool> fails nothing {
   claim result
 
   if not list.is_fair() or list.done.has(number) { return proof_only(true) }
   var changed = copy list
-  changed.set_done(number, true) catch _ { return proof_only(true) }
+  changed.set_done(number, true, minute: minute) catch _ { return proof_only(true) }
   changed.set_done(number, false) catch _ { return proof_only(false) }
   proof same_order_has_same_chair(list, changed)
   proof trimming.sparing_more_keeps_it_fair(

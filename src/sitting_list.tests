@@ -154,3 +154,10 @@ test "editing a size that isn't offered doesn't work out the sizes again" {
 
   expect minutes_of(list) == [30, 10, 10, 10] and list.terms.described(:tiny).name == "Dot"
 }
+
+test "a tick from an earlier release gets no minute by being made again" {
+  var list = list_asking([:large])
+  list.set_done(bride_number, true)
+  list.set_done(bride_number, true, minute: Moment.epoch())
+  expect list.done.has(bride_number) and list.ticks.is_empty()
+}

@@ -289,6 +289,11 @@ test "taking back the tick that alone made a list final leaves it final" {
 test "only the host and the artist tick off sittings" {
   user_id = each("hind", "amal", "naima")
   expect may_change(user_id, night => night.list.set_done(1, true)) == (user_id != "amal")
+
+  var ticked = sample_night(), retimed = sample_night()
+  ticked.list.set_done(1, true, minute: Moment.epoch())
+  retimed.list.set_done(1, true, minute: Moment.epoch() + 1m)
+  expect may_replace(user_id, ticked, retimed) == (user_id != "amal")
 }
 
 // Makes the change while the tick is off, since the list's own methods would refuse it.

@@ -90,6 +90,9 @@ view SitterCell(sitting: Sitting, email: Text?) {
     <div class="words">
       <span>
         <bdi class="who" class.done={sitting.is_done}>{sitting.name}</bdi><Email email={email}/>
+        if sitting.ticked_at is some(minute) {
+          <small class="ticked screen-only">"Ticked off at {locale.time(minute)}"</small>
+        }
       </span>
       <div class="design">
         if sitting.henna is some(henna) {
