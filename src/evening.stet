@@ -31,6 +31,16 @@ pub fn Evening.lasts(self, minutes: Minutes) -> Bool {
   1m * minutes <= @end() - @start() < 1m * (Int(minutes) + 1)
 }
 
+// How many minutes after the start the clocks show that moment's minute. It's negative before then.
+pub fn Evening.minutes_until(self, moment: Moment) -> Int {
+  (moment.round_down(1m) - @start()).ms().ceil_div(60_000)
+}
+
+// What the clocks show that many minutes after the start.
+pub fn Evening.clock_at(self, minutes: Int) -> time.TimeOfDay {
+  @clocks().to_local(@start() + 1m * minutes).time
+}
+
 // Refuses an evening that a host can't have meant. A date that's already saved may be further
 // ahead.
 pub fn Evening.check(self, now: Moment, saved_date: time.Date? = none) {

@@ -25,7 +25,7 @@ pub data NightCard {
 }
 
 fn card_for(db: State, user: User, seat: Seat, now: Moment) -> NightCard {
-  Night { host_id, party, evening, list, .. } = seat.night
+  Night { host_id, party, evening, .. } = seat.night
   NightCard {
     id: seat.night_id,
     role: seat.role,
@@ -33,7 +33,7 @@ fn card_for(db: State, user: User, seat: Seat, now: Moment) -> NightCard {
     party,
     evening,
     stage: seat.night.stage(now),
-    own_turn: turns.own_turn(list, evening, user.id),
+    own_turn: turns.own_turn(seat.night, user.id, now),
   }
 }
 

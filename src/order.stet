@@ -10,10 +10,11 @@ import ./night { Night, Stage }
 import ./sitting_list { SittingList }
 import ./state { State }
 import ./terms { Allotment }
-import ./timetable { Span }
+import ./timetable { Finish, Span }
 import ./turn { Turn, total_minutes }
 
-// The bride's is the one with no `henna`. A tick from an earlier release has no `ticked_at`.
+// The bride's is the one with no `henna`. A tick from an earlier release has no `ticked_at`, and
+// `expected` is none unless it's later than `span`.
 pub data Sitting {
   key number: Int,
   name: Text,
@@ -23,6 +24,7 @@ pub data Sitting {
   is_done: Bool,
   is_by_name: Bool = false,
   ticked_at: time.TimeOfDay? = none,
+  expected: time.TimeOfDay? = none,
 }
 
 pub Sitting is fields.Fields
@@ -34,6 +36,7 @@ pub data Order {
   designs: List<Design>,
   spare_minutes: Int,
   places_left: Int,
+  finish: Finish?,
 }
 
 pub fn of(db: State, night: Night, now: Moment) -> Order {
@@ -50,18 +53,21 @@ pub fn of(db: State, night: Night, now: Moment) -> Order {
     },
   ]
   for at, turn in list.turns { sittings.push(guest_sitting(db, list, turn, spans[at + 1])) }
-  clocks = night.evening.clocks()
-  for edit sitting in sittings {
+  (stage, clocks) = (night.stage(now), night.evening.clocks())
+  forecast = timetable.forecast(list, night.evening, stage)
+  for at, edit sitting in sittings {
+    sitting.expected = forecast.later[at]
     sitting.ticked_at =
       list.ticks.get(sitting.number).map(tick => clocks.to_local(tick.minute).time)
   }
 
   Order {
-    stage: night.stage(now),
+    stage,
     sittings,
     designs: list.terms.designs,
     spare_minutes: list.terms.guest_minutes() - total_minutes(list.turns),
     places_left: list.places_left(),
+    finish: forecast.finish,
   }
 }
 

@@ -478,6 +478,18 @@ pub fn taking_back_a_new_tick_changes_nothing(
   proof_only(identical(changed.turns, list.turns))
 }
 
+pub fn SittingList.latest_tick(self) -> Moment? {
+  claim every _, tick in @ticks {
+    if tick.counts { result is some(latest) and tick.minute <= latest }
+  }
+
+  claim if result is some(latest) {
+    any _, tick in @ticks { tick.counts and tick.minute == latest }
+  }
+
+  @ticks.values().filter(tick => tick.counts).map(tick => tick.minute).max()
+}
+
 pub fn SittingList.is_partly_done(self) -> Bool { 0 < @done.size <= @turns.size }
 
 // How many sittings ahead of this position are still to be done, counting the bride's.

@@ -1,7 +1,8 @@
-// When each sitting begins and ends.
+// When each sitting is listed to begin and end, and when it's expected to.
 import time
 import ./evening { Evening }
-import ./sitting_list { SittingList }
+import ./night { Stage }
+import ./sitting_list { SittingList, bride_number }
 
 // Both are in minutes from the start of the evening.
 pub data Slot { start: Int, end: Int }
@@ -47,4 +48,89 @@ pub fn spans(list: SittingList, evening: Evening) -> List<Span> {
     starts: clocks.to_local(start + 1m * slot.start).time,
     ends: clocks.to_local(start + 1m * slot.end).time,
   })
+}
+
+// ## Expected times
+
+// When each sitting should really take place, if the artist was free from that minute. These are in
+// the same order as `slots`, with none for one that's ticked off.
+pub fn expected_slots(list: SittingList, free_from: Int) -> List<Slot?> {
+  spec listed = slots(list)
+  claim result.size == listed.size
+  claim every i in 0..result.size { (result[i] is none) == is_ticked(list, i) }
+
+  // Nobody is expected before her listed time, or for less than her whole sitting.
+  claim every i in 0..result.size {
+    if result[i] is some(slot) {
+      slot.start >= listed[i].start and slot.end - slot.start == listed[i].end - listed[i].start
+    }
+  }
+
+  // No two expected sittings overlap, and none begins before the artist was free.
+  claim every i in 0..result.size {
+    if result[i] is some(slot) {
+      slot.start >= free_from and every j in 0..i {
+        if result[j] is some(earlier) { earlier.end <= slot.start }
+      }
+    }
+  }
+
+  // Nobody is expected any later than that takes.
+  claim every i in 0..result.size {
+    if result[i] is some(slot) {
+      slot.start == listed[i].start
+        or slot.start == free_from
+        or any j in 0..i { result[j]?.end == slot.start }
+    }
+  }
+
+  var expected = List<Slot?>(), free = free_from
+  for at, slot in slots(list) {
+    if is_ticked(list, at) {
+      expected.push(none)
+      continue
+    }
+
+    start = max(slot.start, free)
+    free = start + (slot.end - slot.start)
+    expected.push(Slot { start, end: free })
+  }
+
+  expected
+}
+
+fn is_ticked(list: SittingList, slot: Size) -> Bool {
+  list.done.has(if slot == 0 { bride_number } else { list.turns[slot - 1].request.number })
+}
+
+// When the last waiting sitting should end, and how far that is past the artist's end, if it is.
+pub data Finish { at: time.TimeOfDay, minutes_over: Int }
+
+// `later` is in the same order as `slots`, and has each expected start that's after the listed one.
+pub data Forecast { later: List<time.TimeOfDay?>, finish: Finish? }
+
+// This has nothing to say until the evening has begun, or once it's over.
+pub fn forecast(list: SittingList, evening: Evening, stage: Stage) -> Forecast {
+  listed = slots(list)
+  if stage is not :begun {
+    return Forecast { later: listed.map(_ => none), finish: none }
+  }
+
+  (clocks, start) = (evening.clocks(), evening.start())
+  expected =
+    expected_slots(list, list.latest_tick().map(tick => evening.minutes_until(tick)) else 0)
+  Forecast {
+    later: List.filled_by(listed.size, at => {
+      slot = try expected[at]
+      if slot.start > listed[at].start {
+        clocks.to_local(start + 1m * slot.start).time
+      } else {
+        none
+      }
+    }),
+    finish: expected.filter_map(slot => slot).last().map(last => Finish {
+      at: evening.clock_at(last.end),
+      minutes_over: max(last.end - list.terms.artist_minutes, 0),
+    }),
+  }
 }

@@ -30,3 +30,28 @@ test "any evening that's accepted is shown at the times that were entered, in ev
       == ["19:00:00 to 20:00:00", "20:00:00 to 20:30:00", "20:30:00 to 20:40:00"]
   }
 }
+
+test "a tick counts by the minutes that really passed, and by the minute that the clocks showed" {
+  for (evening, tick, expected) in [
+    (
+      evening_of("2027-03-28", "01:30", "04:30", "Europe/Paris"),
+      "2027-03-28T01:40:00Z",
+      "03:40:00",
+    ),
+    (evening_of("2027-03-06", "23:00", "01:00"), "2027-03-07T00:20:00Z", "00:20:00"),
+    (evening_of("2027-03-06", "19:00:30", "21:00:30"), "2027-03-06T20:20:00Z", "20:20:30"),
+    (evening_of("2027-03-06", "19:00", "21:00"), "2027-03-05T20:20:00Z", "as listed"),
+  ] {
+    var list = list_asking([:large])
+    list.set_done(bride_number, true, minute: time.parse(tick))
+    later = forecast(list, evening, :begun).later[1]
+    expect (later.map(it => "{it}") else "as listed") == expected
+  }
+}
+
+test "a tick from an earlier release delays nobody" {
+  var list = list_asking([:large, :small])
+  list.set_done(bride_number, true)
+  expect forecast(list, evening_of("2027-03-06", "19:00", "21:00"), :begun).later
+    == [none, none, none]
+}

@@ -1,9 +1,9 @@
 // A guest's own turn: what she sees of the list, and how she reserves.
 import calls
+import time
 import server/backend { Tx }
 import ../share/designs { Design, DesignSize }
 import ./access
-import ./evening { Evening }
 import ./night { Night, Stage }
 import ./rules
 import ./sitting_list { SittingList }
@@ -12,8 +12,15 @@ import ./terms { Allotment }
 import ./timetable { Span }
 
 // `place` counts the guests from 1. `waiting_before` is none until a sitting has been ticked off,
-// since an artist may be working from paper.
-pub data OwnTurn { henna: Allotment, span: Span, place: Int, waiting_before: Int?, is_done: Bool }
+// since an artist may be working from paper. `expected` is none unless it's later than `span`.
+pub data OwnTurn {
+  henna: Allotment,
+  span: Span,
+  expected: time.TimeOfDay?,
+  place: Int,
+  waiting_before: Int?,
+  is_done: Bool,
+}
 
 // `would_get` is what she'd have if she chose this design now, or none if she'd be refused.
 pub data Offer { design: Design, would_get: Design? }
@@ -28,18 +35,20 @@ pub fn page_for(night: Night, user_id: Str, now: Moment) -> GuestPage {
 
   GuestPage {
     stage: night.stage(now),
-    turn: own_turn(night.list, night.evening, user_id),
+    turn: own_turn(night, user_id, now),
     offers,
     turn_count: night.list.turns.size,
   }
 }
 
-pub fn own_turn(list: SittingList, evening: Evening, user_id: Str) -> OwnTurn? {
+pub fn own_turn(night: Night, user_id: Str, now: Moment) -> OwnTurn? {
+  Night { list, evening, .. } = night
   at = try list.turns.find_where(turn => turn.request.sitter == :account(user_id))
   turn = list.turns[at]
   OwnTurn {
     henna: list.terms.allotment(turn),
     span: timetable.spans(list, evening)[at + 1],
+    expected: timetable.forecast(list, evening, night.stage(now)).later[at + 1],
     place: at + 1,
     waiting_before: if list.done.is_empty() { none } else { list.waiting_before(at) },
     is_done: list.done.has(turn.request.number),

@@ -3,6 +3,7 @@ import locale
 import ../../share/names { isolated }
 import ../../src/access { NightRole }
 import ../../src/nights { NightCard }
+import ./expected { Expected }
 import ./hand { Hand }
 import ./layout { Shell }
 
@@ -44,6 +45,7 @@ view Cards(cards: List<NightCard>) {
               <p class="own-turn">
                 "Your turn: {locale.time(turn.span.starts)}, {isolated(turn.henna.design.name)}"
               </p>
+              <Expected at={turn.expected}/>
             } else if card.role is :guest and card.stage is :open {
               <p class="own-turn">"You haven't reserved a turn yet"</p>
             }

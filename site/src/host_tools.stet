@@ -12,6 +12,7 @@ import ../../src/namesakes { Address }
 import ../../src/order { Order, Sitting }
 import ../../src/terms { Allotment }
 import ./email { Email, email_of_turn, with_email }
+import ./expected { Expected }
 import ./layout { Field }
 
 pub view HostButtons(id: Text, order: Order, addresses: List<Address>) {
@@ -110,7 +111,7 @@ view ReorderDialog(id: Text, saved: List<Sitting>, addresses: List<Address>, on.
           <span>
             <bdi>{sitting.name}</bdi><Email email={email_of_turn(addresses, sitting.number)}/>
           </span>
-          <span class="muted end starts">{locale.time(sitting.span.starts)}</span>
+          <span class="muted end starts">{locale.time(sitting.span.starts)}<Expected at={sitting.expected}/></span>
         }
       </Sortable>
       <button class="primary end" on.click={on.close()}>"Done"</button>

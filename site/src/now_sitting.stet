@@ -5,6 +5,7 @@ import ../../share/names { isolated }
 import ../../src/namesakes { Address }
 import ../../src/order { Order, Sitting }
 import ./email { Email, email_of_turn, with_email }
+import ./expected { Expected }
 import ./hand { Hand }
 
 pub view NowSitting(id: Text, order: Order, addresses: List<Address>) {
@@ -21,10 +22,12 @@ pub view NowSitting(id: Text, order: Order, addresses: List<Address>) {
         <p>
           "{isolated(design?.name else "The bride's sitting")}, {locale.time(sitting.span.starts)} to {locale.time(sitting.span.ends)}"
         </p>
+        <Expected at={sitting.expected}/>
         if @waiting.get(1) is some(next) {
           <p class="muted">
             "Next is {with_email(isolated(next.name), email_of_turn(addresses, next.number))}, at {locale.time(next.span.starts)}."
           </p>
+          <Expected at={next.expected}/>
         }
       </div>
       <FinishButton key={sitting.number} id={id} sitting={sitting}/>

@@ -2,6 +2,7 @@
 import icons { Icon }
 import ../../src/namesakes { Address }
 import ../../src/order { Order }
+import ./expected { FinishNotice }
 import ./host_tools { HostButtons }
 import ./now_sitting { NowSitting }
 import ./order_table { OrderTable }
@@ -14,6 +15,7 @@ pub view OrderView(id: Text, order: Order, is_host: Bool, addresses: List<Addres
   <StageNotice stage={order.stage}>
     if is_host { <StageButton id={id} order={order}/> }
   </StageNotice>
+  if order.finish is some(finish) { <FinishNotice finish={finish}/> }
   if order.stage is :begun {
     <NowSitting id={id} order={order} addresses={addresses}/>
   }

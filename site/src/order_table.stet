@@ -8,6 +8,7 @@ import ../../src/namesakes { Address }
 import ../../src/order { Order, Sitting }
 import ../../src/terms { Dropped }
 import ./email { Email, email_of_turn, with_email }
+import ./expected { Expected }
 import ./hand { Hand }
 import ./host_tools { TurnMenu }
 import ../../src/hosting
@@ -37,7 +38,7 @@ pub view OrderTable(id: Text, order: Order, is_host: Bool, addresses: List<Addre
 
 fn columns_for(can_tick: Bool, is_host: Bool) -> List<data_table.Column> {
   var columns: List<data_table.Column> = [
-    data_table.column("time", "Time", width: 96, has_data: false),
+    data_table.column("time", "Time", width: 104, has_data: false),
     data_table.column("name", "Sitting", sortable: false, cell_class: "wrap"),
   ]
   if can_tick {
@@ -81,6 +82,7 @@ view DoneBox(id: Text, sitting: Sitting, email: Text?) {
 
 view TimeCell(sitting: Sitting) {
   <span class="time">{locale.time(sitting.span.starts)}</span>
+  <Expected at={sitting.expected}/>
   <small><span class="minutes">"{sitting.minutes}"</span>" min"</small>
 }
 

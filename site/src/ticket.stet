@@ -3,6 +3,7 @@ import locale
 import ../../share/names { isolated }
 import ../../src/terms { Allotment, Dropped }
 import ../../src/turns { OwnTurn }
+import ./expected { Expected }
 import ./hand { Hand }
 
 pub view Ticket(turn: OwnTurn, turn_count: Int) {
@@ -11,7 +12,7 @@ pub view Ticket(turn: OwnTurn, turn_count: Int) {
     <dl>
       <div>
         <dt class="eyebrow">"Your time"</dt>
-        <dd class="headline">{locale.time(turn.span.starts)}</dd>
+        <dd class="headline">{locale.time(turn.span.starts)}<Expected at={turn.expected}/></dd>
         <dd class="muted">
           "Until {locale.time(turn.span.ends)}. You're guest {turn.place} of {turn_count}."
         </dd>
