@@ -65,7 +65,7 @@ pub fn of(db: State, night: Night, now: Moment) -> Order {
     stage,
     sittings,
     designs: list.terms.designs,
-    spare_minutes: list.terms.guest_minutes() - total_minutes(list.turns),
+    spare_minutes: list.room() - total_minutes(list.turns),
     places_left: list.places_left(),
     finish: forecast.finish,
   }

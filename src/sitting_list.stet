@@ -3,7 +3,7 @@
 // to say.
 import calls
 import server/store
-import ../share/designs { DesignSize }
+import ../share/designs { DesignSize, Minutes }
 import ../share/names { isolated }
 import ./rules
 import ./terms { Terms }
@@ -16,6 +16,9 @@ pub const bride_number = 0
 // When a sitting was ticked off. It `counts` toward expected times until the host next catches up.
 pub data Tick { minute: Moment, counts: Bool = true }
 
+// Minutes in which nobody sits. They come `after` the bride and that many guests.
+pub data Lost { minutes: Int = 0, after: Int = 0 }
+
 // `turns` is in the order that they sit, and `done` has the numbers of those that have been sat.
 // `ticks` goes by the same numbers, and lacks those that an earlier release ticked off.
 pub type SittingList {
@@ -24,9 +27,11 @@ pub type SittingList {
   pub readonly done: Set<Int> = Set(),
   pub readonly last_number: Int = 0,
   pub readonly ticks: Map<Int, Tick> = Map(),
+  pub readonly lost: Lost = Lost {},
 }
-  // The bride's whole sitting and everyone's design fit in the artist's time.
-  claim @terms.bride_minutes + total_minutes(@turns) <= @terms.artist_minutes
+  // The bride's whole sitting, everyone's design and the lost minutes fit in the artist's time.
+  claim @terms.bride_minutes + total_minutes(@turns) + @lost.minutes <= @terms.artist_minutes
+  claim @lost.minutes >= 0 and 0 <= @lost.after <= @turns.size
   // Every guest has one of the night's designs, and none has more than she asked for.
   claim every turn in @turns { @terms.designs.has(turn.design) }
   claim every turn in @turns { turn.design.size.rank() <= turn.wanted() }
@@ -39,9 +44,13 @@ pub type SittingList {
   claim every i in 0..@turns.size {
     every j in 0..i { are_distinct(@turns[i].request, @turns[j].request) }
   }
-  claim every pub method except [set_terms] { identical(@terms, old @terms) }
+  claim every pub method except [set_terms, catch_up] { identical(@terms, old @terms) }
   claim every pub method except [set_done] { identical(@done, old @done) }
-  claim every pub method except [set_done] { identical(@ticks, old @ticks) }
+  claim every pub method except [set_done, catch_up] { identical(@ticks, old @ticks) }
+  // Only catching up loses minutes. They keep their place, unless the list ends before it.
+  claim every pub method except [set_terms, catch_up] {
+    @lost.minutes == old @lost.minutes and @lost.after == min(old @lost.after, @turns.size)
+  }
   claim every pub method { rules.keeps_sat_turns(old self, self) }
   // Those two claim this too, unless it's her own size that's chosen.
   claim every pub method except [ask_for, limit_to] { rules.keeps_turn_under_way(old self, self) }
@@ -57,21 +66,28 @@ fn are_distinct(a: Request, b: Request) -> Bool {
   a.number != b.number and (a.sitter is :by_name(_) or a.sitter != b.sitter)
 }
 
+// The minutes that the guests have to share.
+pub fn SittingList.room(self) -> Int {
+  claim result + @terms.bride_minutes + @lost.minutes == @terms.artist_minutes
+
+  @terms.guest_minutes() - @lost.minutes
+}
+
 pub fn SittingList.is_fair(self) -> Bool { @is_fair_sparing(@spared()) }
 
 fn SittingList.is_fair_sparing(self, spared: Spared) -> Bool {
-  trimming.is_still_fair(@turns, @terms.designs, spared, @terms.guest_minutes())
+  trimming.is_still_fair(@turns, @terms.designs, spared, @room())
 }
 
 // This says a little more than `is_fair`, but the next tick may make it false.
 spec fn SittingList.is_trimmed_fairly(self, spared: Spared) -> Bool {
   trimming.is_fair(@turns, @terms.designs, spared)
-    and trimming.last_step_was_needed(@turns, @terms.designs, spared, @terms.guest_minutes())
+    and trimming.last_step_was_needed(@turns, @terms.designs, spared, @room())
 }
 
 spec fn SittingList.could_fit_one_more(self) -> Bool {
   guests = least_minutes(@turns, @terms.designs, @spared()) + @terms.designs[0].minutes
-  @terms.bride_minutes + guests <= @terms.artist_minutes
+  @terms.bride_minutes + @lost.minutes + guests <= @terms.artist_minutes
 }
 
 // Whether each waiting guest who is now ahead of one who has sat was already ahead of her.
@@ -165,10 +181,14 @@ fn SittingList.spared_in_changing(self, number: Int) -> Spared {
 pub fn SittingList.places_left(self) -> Int {
   claim (result > 0) == @could_fit_one_more()
 
+  (@room() - @least_for_guests()) / @terms.designs[0].minutes
+}
+
+fn SittingList.least_for_guests(self) -> Int {
+  claim result == least_minutes(@turns, @terms.designs, @spared())
+
   (smallest, spared) = (@terms.designs[0].minutes, @spared())
-  least =
-    @turns.sum(turn => if spared.has(turn.request.number) { turn.design.minutes } else { smallest })
-  (@terms.guest_minutes() - least) / smallest
+  @turns.sum(turn => if spared.has(turn.request.number) { turn.design.minutes } else { smallest })
 }
 
 pub fn SittingList.turn_numbered(self, number: Int) -> Turn { @turns[@position_of(number)] }
@@ -180,6 +200,7 @@ pub fn SittingList.without_others_names(self, user_id: Str) -> SittingList {
     and identical(result.done, @done)
     and result.last_number == @last_number
     and identical(result.ticks, @ticks)
+    and result.lost == @lost
 
   SittingList { ..self, turns: @turns.map(turn => turn.seen_by(user_id)) }
 }
@@ -259,13 +280,15 @@ pub fn SittingList.remove(edit self, number: Int) {
 }
 
 fn SittingList.take_out(edit self, number: Int) {
-  claim identical(self, SittingList { ..old self, turns: @turns })
+  claim identical(self, SittingList { ..old self, turns: @turns, lost: @lost })
+  claim @lost == Lost { minutes: old @lost.minutes, after: min(old @lost.after, @turns.size) }
   claim @turns == (old @turns).filter(turn => turn.request.number != number)
   claim @standings() == (old @standings()).filter(it => it.number != number)
   claim (old self).is_under_way(number) or @under_way() == old @under_way()
 
   proof turn.standings_follow_a_removal(@turns, number)
   @turns = @turns.filter(turn => turn.request.number != number)
+  @lost.after = min(@lost.after, @turns.size)
 }
 
 // ## The host's changes
@@ -285,7 +308,7 @@ pub fn SittingList.set_terms(edit self, take terms: Terms) {
 
   terms.check_bride_fits()
   @check_promises_kept(terms)
-  turns = trimming.fit(@turns, terms.designs, @spared(), terms.guest_minutes())
+  turns = trimming.fit(@turns, terms.designs, @spared(), terms.guest_minutes() - @lost.minutes)
     else fail calls.invalid(
       "The guests on the list would no longer fit, even with the smallest design. Add time, or remove a turn first."
     )
@@ -359,7 +382,7 @@ fn SittingList.reorder(edit self, number: Int, before: Int?) {
   var turns = copy @turns
   turn = turns.remove(from)
   turns.insert(if to > from { to - 1 } else { to }, turn)
-  spec (designs, room) = (@terms.designs, @terms.guest_minutes())
+  spec (designs, room) = (@terms.designs, @room())
   proof trimming.order_makes_no_difference(@turns, turns, designs, @spared(), room)
   proof trimming.order_makes_no_difference(@turns, turns, designs, @only_done(), room)
   proof trimming.order_makes_no_difference(turns, @turns, designs, @only_done(), room)
@@ -441,7 +464,7 @@ pub fn SittingList.set_done(edit self, number: Int, is_done: Bool, minute: Momen
   claim if succeeds and is_taken_back { @is_fair() }
   claim identical(@turns, old @turns)
     or (is_taken_back
-      and not trimming.is_still_fair(old @turns, @terms.designs, @spared(), @terms.guest_minutes()))
+      and not trimming.is_still_fair(old @turns, @terms.designs, @spared(), @room()))
 
   if number != bride_number { _ = @position_of(number) }
   if is_done {
@@ -473,7 +496,7 @@ pub fn taking_back_a_new_tick_changes_nothing(
     list.terms.designs,
     list.spared(),
     changed.spared(),
-    list.terms.guest_minutes(),
+    list.room(),
   )
   proof_only(identical(changed.turns, list.turns))
 }
@@ -498,6 +521,70 @@ pub fn SittingList.waiting_before(self, position: Size) -> Int {
   if @done.has(bride_number) { guests } else { guests + 1 }
 }
 
+// ## Catching up
+
+// The shortest evening in which the guest under way could begin at that minute.
+pub fn SittingList.minutes_to_catch_up(self, begins: Int) -> Int {
+  @terms.bride_minutes + @lost_by(begins).minutes + @least_for_guests()
+}
+
+// Lists the guest under way `begins` minutes after the start, or as soon after as those who have
+// sat allow, and shares what's left of `artist_minutes` among the others who are waiting.
+pub fn SittingList.catch_up(edit self, begins: Int, artist_minutes: Minutes) {
+  spec sat = (old @turns).filter(turn => (old @done).has(turn.request.number))
+  spec waiting = (old @turns).filter(turn => not (old @done).has(turn.request.number))
+  spec least = least_minutes(old @turns, (old @terms).designs, old @spared())
+  spec lost = max(begins - (old @terms).bride_minutes - total_minutes(sat), 0)
+  claim succeeds
+    == ((old self).under_way() is not none
+      and @terms.bride_minutes + lost + least <= artist_minutes)
+  claim if fails { identical(self, old self) }
+  claim if succeeds { @terms == Terms { ..old @terms, artist_minutes } }
+  claim if succeeds { @lost.minutes == lost and @lost.after == sat.size }
+
+  // Nobody is dropped, both those who have sat and those who wait keep their order, and only the
+  // designs of those behind the guest under way can change.
+  claim if succeeds {
+    trimming.only_designs_differ(sat + waiting, @turns, @terms.designs, old @spared())
+  }
+
+  claim @under_way() == old @under_way()
+  claim if succeeds { @is_trimmed_fairly(old @spared()) }
+  claim if succeeds {
+    every number: Int {
+      @ticks.get(number) == (old @ticks).get(number).map(tick => Tick { ..tick, counts: false })
+    }
+  }
+
+  @check_under_way()
+  (terms, newly_lost) = (Terms { ..@terms, artist_minutes }, @lost_by(begins))
+  turns = trimming.fit(
+    @sat_first(),
+    terms.designs,
+    @spared(),
+    terms.guest_minutes() - newly_lost.minutes,
+  ) else fail calls.invalid("Not everyone would fit, even with the smallest design.")
+  var ticks = copy @ticks
+  for _, edit tick in ticks { tick.counts = false }
+  self = SittingList { ..self, terms, turns, ticks, lost: newly_lost }
+}
+
+pub fn SittingList.check_under_way(self) {
+  if @under_way() is none {
+    fail calls.invalid("No guest is under way. Tick off the sittings that are done first.")
+  }
+}
+
+fn SittingList.lost_by(self, begins: Int) -> Lost {
+  sat = @turns.filter(turn => @done.has(turn.request.number))
+  Lost { minutes: max(begins - @terms.bride_minutes - total_minutes(sat), 0), after: sat.size }
+}
+
+fn SittingList.sat_first(self) -> List<Turn> {
+  @turns.filter(turn => @done.has(turn.request.number))
+    + @turns.filter(turn => not @done.has(turn.request.number))
+}
+
 // ## Helpers
 
 proof fn SittingList.fair_for_fewer_is_fair(self, fewer: Spared) {
@@ -507,13 +594,7 @@ proof fn SittingList.fair_for_fewer_is_fair(self, fewer: Spared) {
 
   claim if @is_fair_sparing(fewer) { @is_fair() }
 
-  trimming.sparing_more_keeps_it_fair(
-    @turns,
-    @terms.designs,
-    fewer,
-    @spared(),
-    @terms.guest_minutes(),
-  )
+  trimming.sparing_more_keeps_it_fair(@turns, @terms.designs, fewer, @spared(), @room())
 }
 
 proof fn same_order_has_same_chair(a: SittingList, b: SittingList) {
@@ -526,7 +607,7 @@ proof fn same_order_has_same_chair(a: SittingList, b: SittingList) {
 fn next_number(last: Int) -> Int { last.checked_add(1) else panic("the numbers have run out") }
 
 fn SittingList.fitted(self, turns: [Turn], spared: Spared) -> List<Turn> {
-  trimming.fit(turns, @terms.designs, spared, @terms.guest_minutes())
+  trimming.fit(turns, @terms.designs, spared, @room())
     else fail calls.invalid("The evening is full, even with everyone at the smallest design.")
 }
 

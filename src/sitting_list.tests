@@ -161,3 +161,46 @@ test "a tick from an earlier release gets no minute by being made again" {
   list.set_done(bride_number, true, minute: Moment.epoch())
   expect list.done.has(bride_number) and list.ticks.is_empty()
 }
+
+// ## Lost minutes
+
+// Three guests ask for 55 minutes. The first has sat, and then ten minutes are lost.
+pub fn list_with_a_break() -> SittingList {
+  var list = list_asking([:small, :medium, :large])
+  for number in [bride_number, 1] { list.set_done(number, true) }
+  list.catch_up(80, 120)
+  list
+}
+
+test "lost minutes count as used in trimming, room for more and a change to the evening" {
+  var list = list_with_a_break()
+  expect list.lost == Lost { minutes: 10, after: 1 } and minutes_of(list) == [10, 15, 15]
+  expect list.places_left() == 1
+  list.reserve(:by_name("Zhor"), :large)
+  expect minutes_of(list) == [10, 15, 15, 10]
+  expect list.reserve(:by_name("Rim"), :small) fails e and e.message.contains("The evening is full")
+  list.set_terms(Terms { ..two_hours, artist_minutes: 115 })
+  expect list.set_terms(Terms { ..two_hours, artist_minutes: 114 }) fails e
+    and e.message.contains("would no longer fit")
+}
+
+test "catching up replaces the lost minutes, and is refused if anyone would be left out" {
+  var list = list_with_a_break()
+  expect list.minutes_to_catch_up(96) == 121 and list.minutes_to_catch_up(-30) == 95
+  expect list.catch_up(96, 120) fails _
+  expect list == list_with_a_break()
+  list.catch_up(96, 121)
+  expect list.lost.minutes == 26 and minutes_of(list) == [10, 15, 10]
+  list.catch_up(each(-30, 69, 70), 120)
+  expect list.lost.minutes == 0 and minutes_of(list) == [10, 15, 30]
+}
+
+test "catching up lists those who have sat first, and everyone keeps her order" {
+  var list = list_asking([:small, :small, :small, :small, :small])
+  for number in [4, 2] { list.set_done(number, true) }
+  expect list.catch_up(90, 120) fails e and e.message.contains("No guest is under way")
+  list.set_done(bride_number, true)
+  list.catch_up(90, 120)
+  expect list.turns.map(turn => turn.request.number) == [2, 4, 1, 3, 5]
+  expect list.lost == Lost { minutes: 10, after: 2 }
+}

@@ -12,7 +12,8 @@ pub fn slots(list: SittingList) -> List<Slot> {
   claim result.size == list.turns.size + 1
   claim result[0] == Slot { start: 0, end: list.terms.bride_minutes }
   claim every i in 0..list.turns.size {
-    follows(result[i], result[i + 1], list.turns[i].design.minutes)
+    gap = if i == list.lost.after { list.lost.minutes } else { 0 }
+    follows(result[i], gap, result[i + 1], list.turns[i].design.minutes)
   }
 
   // No two sittings overlap, and none runs past the artist's time.
@@ -25,8 +26,12 @@ pub fn slots(list: SittingList) -> List<Slot> {
   var end: Int = list.terms.bride_minutes
   var laid_out: List<Slot> = [Slot { start: 0, end }]
   for at, turn in list.turns {
-    invariant end == list.terms.bride_minutes + list.turns[..at].sum(it => it.design.minutes)
+    invariant end
+      == list.terms.bride_minutes
+        + list.turns[..at].sum(it => it.design.minutes)
+        + if at > list.lost.after { list.lost.minutes } else { 0 }
 
+    if at == list.lost.after { end += list.lost.minutes }
     laid_out.push(Slot { start: end, end: end + turn.design.minutes })
     end += turn.design.minutes
   }
@@ -34,8 +39,8 @@ pub fn slots(list: SittingList) -> List<Slot> {
   laid_out
 }
 
-spec fn follows(previous: Slot, slot: Slot, minutes: Int) -> Bool {
-  slot.start == previous.end and slot.end == slot.start + minutes
+spec fn follows(previous: Slot, gap: Int, slot: Slot, minutes: Int) -> Bool {
+  slot.start == previous.end + gap and slot.end == slot.start + minutes
 }
 
 // A slot, as the clocks at the party will show it.

@@ -1,6 +1,6 @@
 import tzdata
 import ./evening { evening_of }
-import ./sitting_list { list_asking }
+import ./sitting_list { list_asking, list_with_a_break }
 
 fn written(evening: Evening) -> List<Text> {
   spans(list_asking([:large, :small]), evening).map(span => "{span.starts} to {span.ends}")
@@ -54,4 +54,21 @@ test "a tick from an earlier release delays nobody" {
   list.set_done(bride_number, true)
   expect forecast(list, evening_of("2027-03-06", "19:00", "21:00"), :begun).later
     == [none, none, none]
+}
+
+fn starts(list: SittingList) -> List<Int> { slots(list).map(slot => slot.start) }
+
+test "lost minutes keep their place through ticks, moves and removals" {
+  var list = list_with_a_break()
+  expect starts(list) == [0, 60, 80, 95]
+  list.set_done(1, false)
+  list.move(2, 1)
+  expect starts(list) == [0, 60, 85, 95]
+  list.remove(2)
+  expect starts(list) == [0, 60, 80]
+
+  // With nobody left ahead of them, a latecomer isn't listed in the time that was lost.
+  for number in [1, 3] { list.remove(number) }
+  list.reserve(:by_name("Zhor"), :small)
+  expect starts(list) == [0, 70]
 }
