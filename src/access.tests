@@ -3,6 +3,8 @@ import server/access_test { Customer }
 import server/scenarios { TestClient, anonymous }
 import server/two_worlds
 import ./account { joined, joined_as, signed_in }
+import ./catching_up { catch_up }
+import ./evening { evening_of }
 import ./main { play }
 import ./nights { salmas_night }
 import ./people { invited }
@@ -103,8 +105,8 @@ const only_for_admins = """
   /_calls/people/set_disabled
   """
 
-const not_for_guests = "/_calls/guests/* /_calls/hosting/* /_calls/order/* /_calls/nights/setup_of /_calls/nights/update /_calls/nights/delete"
-const not_for_the_artist = "/_calls/guests/* /_calls/hosting/* /_calls/turns/* /_calls/nights/setup_of /_calls/nights/update /_calls/nights/delete"
+const not_for_guests = "/_calls/catching_up/* /_calls/guests/* /_calls/hosting/* /_calls/order/* /_calls/nights/setup_of /_calls/nights/update /_calls/nights/delete"
+const not_for_the_artist = "/_calls/catching_up/* /_calls/guests/* /_calls/hosting/* /_calls/turns/* /_calls/nights/setup_of /_calls/nights/update /_calls/nights/delete"
 
 // This is called for each of two users, on one server. If the test can't make an export work, it
 // prints a line to add here, and a release waits for that.
@@ -144,5 +146,12 @@ fn fill_night(host: TestClient, name: Str) -> (TestClient, TestClient) {
   for is_done in [true, false] { artist.send(Server.order.set_done(night.id, 1, is_done)) }
   host.send(Server.hosting.take_back_tick(night.id, 1))
   host.send(Server.hosting.reopen(night.id))
+
+  // Catching up takes a night whose start has passed.
+  setup.evening = evening_of("2027-03-01", "08:00", "20:00")
+  begun = Hosted { host, id: host.send(Server.nights.create(setup)) }
+  host.send(Server.hosting.add_by_name(begun.id, "{name}-aunt", :small))
+  host.send(Server.order.set_done(begun.id, 0, true))
+  catch_up(begun, "09:10", ends: "20:00")
   (guest, artist)
 }

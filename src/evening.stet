@@ -36,6 +36,35 @@ pub fn Evening.minutes_until(self, moment: Moment) -> Int {
   (moment.round_down(1m) - @start()).ms().ceil_div(60_000)
 }
 
+// The same, for when the clocks show that time. Of all such moments, it takes the one that's
+// nearest to `near` minutes after the start.
+pub fn Evening.minutes_until_nearest(self, clock: time.TimeOfDay, near: Int) -> Int {
+  var moments = List<Moment>()
+  for days in -1..=1 {
+    date = @date.plus_days(days) else continue
+    match @clocks().to_moment(zone.LocalTime { date, time: clock }) {
+      :unique(moment) | :skipped(_, moment) => moments.push(moment)
+      :ambiguous(first, second) => moments.extend([first, second])
+    }
+  }
+
+  moments.map(moment => @minutes_until(moment)).min_by(minutes => (minutes - near).abs())
+    else panic("its own date has that time")
+}
+
+// The first end that `check` would accept and that leaves that many minutes, if there is one.
+pub fn Evening.earliest_end(self, minutes: Int, now: Moment) -> time.TimeOfDay? {
+  first = max((@start() + 1m * minutes).round_up(1m), now.round_down(1m) + 1m)
+  for later in 0..=max_minutes - (first - @start()).ms() / 60_000 {
+    // If the clocks repeat an hour, an end can only be in the first of the two.
+    end = first + 1m * later
+    ends = @clocks().to_local(end).time
+    if (Evening { ..self, ends }).end() == end { return ends }
+  }
+
+  none
+}
+
 // What the clocks show that many minutes after the start.
 pub fn Evening.clock_at(self, minutes: Int) -> time.TimeOfDay {
   @clocks().to_local(@start() + 1m * minutes).time

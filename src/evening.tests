@@ -53,3 +53,26 @@ test "a night that's already saved further ahead can change its hours, but not t
   expect evening_of("2040-06-01", "18:00", "22:00").check(now, saved_date: saved) fails e
     and e.field == "evening.date"
 }
+
+pub fn clock(text: Str) -> time.TimeOfDay { time.TimeOfDay.parse(text) else panic("not a time") }
+
+test "a time with no date is the nearest one, past midnight or in an hour that's repeated" {
+  late = evening_of("2027-03-06", "23:00", "01:30")
+  expect ["00:20", "23:45:59", "22:50"].map(it => late.minutes_until_nearest(clock(it), 80))
+    == [80, 45, -10]
+  expect evening_of("2027-03-06", "00:10", "02:00").minutes_until_nearest(clock("23:50"), 60) == -20
+
+  autumn = evening_of("2027-10-30", "23:00", "04:00", "Europe/Paris")
+  expect [180, 250].map(near => autumn.minutes_until_nearest(clock("02:10"), near)) == [190, 250]
+}
+
+test "the earliest end is one that the host could set" {
+  (evening, now) = (evening_of("2027-03-06", "19:00", "21:30"), moment("2027-03-06T21:40:10Z"))
+  expect [155, 170, 720, 721].map(minutes => evening.earliest_end(minutes, now))
+    == [clock("21:41"), clock("21:50"), clock("07:00"), none]
+  expect evening.earliest_end(155, now + 10h) is none
+
+  autumn = evening_of("2027-10-30", "23:00", "01:00", "Europe/Paris")
+  expect [239, 240].map(minutes => autumn.earliest_end(minutes, now))
+    == [clock("02:59"), clock("03:00")]
+}

@@ -6,6 +6,7 @@ import server/backend { Tx }
 import ../share/designs { Design }
 import ./access
 import ./account
+import ./catching_up { Plan }
 import ./night { Night, Stage }
 import ./sitting_list { SittingList }
 import ./state { State }
@@ -29,7 +30,8 @@ pub data Sitting {
 
 pub Sitting is fields.Fields
 
-// `places_left` is how many more guests could be fitted in, by trimming everyone.
+// `places_left` is how many more guests could be fitted in, by trimming everyone. `catch_up` is
+// what to suggest to the host, if she could catch up now.
 pub data Order {
   stage: Stage,
   sittings: List<Sitting>,
@@ -37,6 +39,7 @@ pub data Order {
   spare_minutes: Int,
   places_left: Int,
   finish: Finish?,
+  catch_up: Plan?,
 }
 
 pub fn of(db: State, night: Night, now: Moment) -> Order {
@@ -68,6 +71,7 @@ pub fn of(db: State, night: Night, now: Moment) -> Order {
     spare_minutes: list.room() - total_minutes(list.turns),
     places_left: list.places_left(),
     finish: forecast.finish,
+    catch_up: catching_up.suggestion(night, now),
   }
 }
 

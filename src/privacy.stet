@@ -6,6 +6,7 @@ import server/backend { Now, Tx, User }
 import server/members { Members }
 import server/private_rows { Private }
 import ../share/designs { DesignSize }
+import ./catching_up { Basis, Plan, Preview }
 import ./guests { GuestList }
 import ./hosting
 import ./invitations { OpenedLink }
@@ -78,7 +79,7 @@ spec fn shown_by_link(night: Night?, code: Str) -> (Text, Text, time.Date)? {
 // ## Queries
 
 // Every query about one night. Add a case for each new one. `nights.mine` has a claim of its own.
-pub type Query = card | page | setup | guest_list | link(code: Text) | addresses(Members)
+pub type Query = card | page | setup | guest_list | link(code: Text) | addresses(Members) | preview(Plan)
 
 type Reply =
   | card(NightCard)
@@ -87,6 +88,7 @@ type Reply =
   | guest_list(GuestList)
   | link(OpenedLink)
   | addresses(List<Address>)
+  | preview(Preview)
   | saved
 
 fn reply_to(query: Query, user: User, db: State, now: Now, id: Text) -> Reply {
@@ -97,6 +99,7 @@ fn reply_to(query: Query, user: User, db: State, now: Now, id: Text) -> Reply {
     :guest_list => :guest_list(guests.list(user, db, id))
     :link(code) => :link(invitations.open(user, db, id, code))
     :addresses(accounts) => :addresses(namesakes.addresses_for(user, db, accounts, id))
+    :preview(plan) => :preview(catching_up.preview(user, db, now, id, plan))
   }
 }
 
@@ -161,6 +164,7 @@ pub type Mutation =
   | move_turn(number: Int, before: Int?)
   | move_and_resize(number: Int, before: Int?)
   | take_back_tick(number: Int)
+  | catch_up(Plan, Seen<Basis>)
   | name_artist(guest_id: Text?)
   | replace_link
   | remove_guest(guest_id: Text)
@@ -183,6 +187,7 @@ fn answer_to(mutation: Mutation, edit db: State, edit tx: Tx, id: Text) -> Reply
     :move_and_resize(number, before) =>
       hosting.move_and_resize(edit db, edit tx, id, number, before)
     :take_back_tick(number) => hosting.take_back_tick(edit db, edit tx, id, number)
+    :catch_up(plan, seen) => catching_up.confirm(edit db, edit tx, id, plan, seen)
     :name_artist(guest_id) => guests.name_artist(edit db, edit tx, id, guest_id)
     :replace_link => guests.replace_link(edit db, edit tx, id)
     :remove_guest(guest_id) => guests.remove(edit db, edit tx, id, guest_id)

@@ -3,6 +3,7 @@ import server/backend
 import server/http
 import ./account
 import ./account_mail
+import ./catching_up
 import ./guests
 import ./hosting
 import ./invitations
@@ -24,6 +25,7 @@ pub fn config() -> http.Config {
 // A file's add_routes serves its queries and mutations.
 pub fn add(edit router: backend.Router) {
   account.add_routes(edit router)
+  catching_up.add_routes(edit router)
   guests.add_routes(edit router)
   hosting.add_routes(edit router)
   invitations.add_routes(edit router)
