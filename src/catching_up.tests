@@ -1,7 +1,7 @@
 import tasks
 import server/scenarios { kill, start }
 import ./account { signed_in }
-import ./evening { clock }
+import ./evening { clock, evening_of }
 import ./hosting { finalize, order_of }
 import ./invitations { Hosted }
 import ./main { play }
@@ -11,6 +11,7 @@ import ./running_late {
 }
 import ./nights
 import ./order
+import ./under_way { edit_setup }
 
 with scenarios
 
@@ -236,5 +237,25 @@ test "after a restart, the ticks and the lost minutes are as they were" {
     kill()
     start([])
     expect order_of(night) == before
+  })
+}
+
+test "moving the start clears the lost minutes, and no other change to the evening does" {
+  play(() => {
+    night = caught_up_night()
+    (evening, expected): (Evening, List<Text>) = each(
+      (evening_of("2027-03-06", "19:20", "21:30"), caught_up),
+      (
+        evening_of("2027-03-06", "19:20", "21:50"),
+        ["20:20 Amal 30", "20:50 Badia 30", "21:20 Dounia 15", "21:35 Fatima 15"],
+      ),
+      (evening_of("2027-03-13", "19:00", "21:30"), as_reserved),
+      (evening_of("2027-03-06", "19:00", "21:30", "Atlantic/Cape_Verde"), as_reserved),
+      (evening_of("2027-03-06", "19:00", "21:30", "Africa/Abidjan"), caught_up),
+      (evening_of("2027-03-06", "19:00", "21:35"), caught_up[..3] + ["21:20 Fatima 15"]),
+    )
+    edit_setup(night, (edit setup) => setup.evening = evening)
+    expect listed(night) == expected and order_of(night).spare_minutes == 0
+    expect not is_anyone_late(night)
   })
 }

@@ -13,9 +13,11 @@ import server/http
 import server/private_rows
 import server/saved_state
 import ./access
+import ./catching_up
 import ./people
 import ./privacy
 import ./routes
+import ./sitting_list
 import ./state { database }
 
 // Nothing else can look inside a saved night. This doesn't cover a copy that they hand out.
@@ -24,6 +26,9 @@ claim never uses private_rows.read_as except [
   access.invited_night,
   state.State.rules,
 ]
+
+// No other request catches up.
+claim never uses sitting_list.SittingList.catch_up except [catching_up.carry_out]
 
 fn main() {
   system.private_file_modes()  // so that this machine's other users can't read what it saves

@@ -85,7 +85,8 @@ export mutation update(edit db: State, edit tx: Tx, id: Text, change: Edit<Setup
       setup.evening.check(tx.now, saved_date: night.evening.date)
     }
 
-    night.list.set_terms(setup.terms(saved: night.list.terms))
+    is_start_moved = setup.evening.start() != night.evening.start()
+    night.list.set_terms(setup.terms(saved: night.list.terms), is_start_moved: is_start_moved)
     night.party = setup.party
     night.evening = setup.evening
   })

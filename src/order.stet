@@ -94,6 +94,9 @@ export mutation set_done(edit db: State, edit tx: Tx, id: Text, number: Int, is_
     (old db).night(id) is some(before)
       and db.night(id) is some(after)
       and after.list.turns == before.list.turns
+      and after.list.lost == before.list.lost
+      and after.list.terms == before.list.terms
+      and after.evening == before.evening
   }
 
   access.change(edit db, tx, id, :tick_off, (edit night) => {

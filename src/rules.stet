@@ -108,6 +108,18 @@ pub fn Change.list_follows_evening(self) -> Bool {
     or list_is_as_long_as_evening(@after)
 }
 
+// They change only as the host catches up, after which no earlier tick counts, or as she moves the
+// start, which always clears them.
+pub fn Change.only_catching_up_loses_minutes(self) -> Bool {
+  (earlier, later) = (@before.list, @after.list)
+  if @after.evening.start() != @before.evening.start() { return later.lost.minutes == 0 }
+  later.lost.minutes == earlier.lost.minutes
+    or (@is_by_host()
+      and @now >= @before.evening.start()
+      and earlier.under_way() is not none
+      and later.latest_tick() is none)
+}
+
 // A list that an earlier release left unfair can stay so until its sizes are next worked out.
 pub fn Change.list_stays_fair(self) -> Bool { @after.list.is_fair() or not @before.list.is_fair() }
 

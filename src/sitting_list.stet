@@ -293,27 +293,31 @@ fn SittingList.take_out(edit self, number: Int) {
 
 // ## The host's changes
 
-pub fn SittingList.set_terms(edit self, take terms: Terms) {
+// Lost minutes are counted from the start, so moving that clears them.
+pub fn SittingList.set_terms(edit self, take terms: Terms, is_start_moved: Bool = false) {
+  claim @lost.minutes == if succeeds and is_start_moved { 0 } else { old @lost.minutes }
+  claim @lost.after == old @lost.after
   claim @terms.bride_minutes >= old @terms.bride_minutes or (old @turns).is_empty()
   claim rules.keeps_asked_names(old self, self)
   claim @requests() == old @requests()
-  claim if succeeds and not @terms.trims_like(old @terms) { @is_trimmed_fairly(old @spared()) }
+  claim if succeeds and (not @terms.trims_like(old @terms) or @lost != old @lost) { @is_trimmed_fairly(old @spared()) }
   claim never panics
 
   @check_names_kept(terms)
-  if terms.trims_like(@terms) {
+  lost = if is_start_moved { Lost { ..@lost, minutes: 0 } } else { @lost }
+  if terms.trims_like(@terms) and lost == @lost {
     @terms = terms
     return
   }
 
   terms.check_bride_fits()
   @check_promises_kept(terms)
-  turns = trimming.fit(@turns, terms.designs, @spared(), terms.guest_minutes() - @lost.minutes)
+  turns = trimming.fit(@turns, terms.designs, @spared(), terms.guest_minutes() - lost.minutes)
     else fail calls.invalid(
       "The guests on the list would no longer fit, even with the smallest design. Add time, or remove a turn first."
     )
 
-  self = SittingList { ..self, terms, turns }
+  self = SittingList { ..self, terms, turns, lost }
 }
 
 // Holds a guest to this size. Choosing the one that she asked for lifts the limit.

@@ -133,6 +133,10 @@ pub State is saved_state.Stored {
     is_chair_kept = all_edits(before, after, tx, change => change.sitting_under_way_is_kept())
     kept_chair = tx.keeps_rule("a sitting that's under way keeps its design", is_chair_kept)
     proved require kept_chair
+
+    is_lost_kept = all_edits(before, after, tx, change => change.only_catching_up_loses_minutes())
+    kept_lost = tx.keeps_rule("only the host's catching up loses minutes", is_lost_kept)
+    proved require kept_lost
   }
 }
 

@@ -370,3 +370,29 @@ test "a sitting that's under way keeps its design, unless all that changes is he
     expect not may_replace("hind", begun, changed)
   }
 }
+
+test "minutes are lost only as the host catches up, and never outlast a move of the start" {
+  var begun = Night {
+    ..sample_night(),
+    evening: evening_of("1970-01-01", "00:00", "02:00"),
+    is_final: true,
+  }
+
+  no_one_under_way = copy begun
+  begun.list.set_done(bride_number, true, minute: Moment.epoch())
+  var late = copy begun
+  late.list.catch_up(70, 120)
+  user_id = each("hind", "amal", "naima")
+  expect may_replace(user_id, begun, late) == (user_id == "hind")
+  expect not may_replace("hind", no_one_under_way, late)
+
+  ahead = sample_night().evening
+  expect not may_replace(
+    "hind",
+    Night { ..begun, evening: ahead },
+    Night { ..late, evening: ahead },
+  )
+  expect not may_replace("hind", late, Night { ..late, evening: ahead })
+  expect may_replace("hind", late, Night { ..begun, evening: ahead })
+  expect not may_replace("hind", late, begun)
+}
