@@ -11,7 +11,7 @@ import ./night { Night, Stage }
 import ./sitting_list { SittingList }
 import ./state { State }
 import ./terms { Allotment }
-import ./timetable { Finish, Span }
+import ./timetable { Finish, LostTime, Span }
 import ./turn { Turn, total_minutes }
 
 // The bride's is the one with no `henna`. A tick from an earlier release has no `ticked_at`, and
@@ -31,13 +31,16 @@ pub data Sitting {
 pub Sitting is fields.Fields
 
 // `places_left` is how many more guests could be fitted in, by trimming everyone. `catch_up` is
-// what to suggest to the host, if she could catch up now.
+// what to suggest to the host, if she could catch up now. `starting_later` is the number of a guest
+// who is waiting for the lost minutes to end.
 pub data Order {
   stage: Stage,
   sittings: List<Sitting>,
   designs: List<Design>,
   spare_minutes: Int,
   places_left: Int,
+  lost: LostTime?,
+  starting_later: Int?,
   finish: Finish?,
   catch_up: Plan?,
 }
@@ -70,6 +73,8 @@ pub fn of(db: State, night: Night, now: Moment) -> Order {
     designs: list.terms.designs,
     spare_minutes: list.room() - total_minutes(list.turns),
     places_left: list.places_left(),
+    lost: timetable.lost_time(list, night.evening),
+    starting_later: timetable.starting_later(list, night.evening, now),
     finish: forecast.finish,
     catch_up: catching_up.suggestion(night, now),
   }

@@ -60,7 +60,10 @@ spec fn have_same_details(a: Night, b: Night) -> Bool {
 
 // That's all but who has each of the other turns.
 spec fn have_same_sittings(user_id: Str, a: SittingList, b: SittingList) -> Bool {
-  identical((a.terms, a.done, a.last_number, a.ticks, a.lost), (b.terms, b.done, b.last_number, b.ticks, b.lost))
+  identical(
+    (a.terms, a.done, a.last_number, a.ticks, a.lost),
+    (b.terms, b.done, b.last_number, b.ticks, b.lost),
+  )
     and a.turns.size == b.turns.size
     and every i in 0..a.turns.size { differ_only_in_name(user_id, a.turns[i], b.turns[i]) }
 }
@@ -79,7 +82,14 @@ spec fn shown_by_link(night: Night?, code: Str) -> (Text, Text, time.Date)? {
 // ## Queries
 
 // Every query about one night. Add a case for each new one. `nights.mine` has a claim of its own.
-pub type Query = card | page | setup | guest_list | link(code: Text) | addresses(Members) | preview(Plan)
+pub type Query =
+  | card
+  | page
+  | setup
+  | guest_list
+  | link(code: Text)
+  | addresses(Members)
+  | preview(Plan)
 
 type Reply =
   | card(NightCard)

@@ -55,7 +55,9 @@ pub fn Change.only_reopening_opens_final_list(self) -> Bool {
 }
 
 pub fn Change.only_host_or_artist_ticks(self) -> Bool {
-  @is_by_host() or @before.artist_id == @user_id or (@after.list.done == @before.list.done and @after.list.ticks == @before.list.ticks)
+  @is_by_host()
+    or @before.artist_id == @user_id
+    or (@after.list.done == @before.list.done and @after.list.ticks == @before.list.ticks)
 }
 
 pub fn Change.sat_sittings_are_kept(self) -> Bool {

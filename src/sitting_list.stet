@@ -300,7 +300,10 @@ pub fn SittingList.set_terms(edit self, take terms: Terms, is_start_moved: Bool 
   claim @terms.bride_minutes >= old @terms.bride_minutes or (old @turns).is_empty()
   claim rules.keeps_asked_names(old self, self)
   claim @requests() == old @requests()
-  claim if succeeds and (not @terms.trims_like(old @terms) or @lost != old @lost) { @is_trimmed_fairly(old @spared()) }
+  claim if succeeds and (not @terms.trims_like(old @terms) or @lost != old @lost) {
+    @is_trimmed_fairly(old @spared())
+  }
+
   claim never panics
 
   @check_names_kept(terms)

@@ -55,6 +55,41 @@ pub fn spans(list: SittingList, evening: Evening) -> List<Span> {
   })
 }
 
+// ## Lost minutes
+
+// They come `after` the bride and that many guests.
+pub data LostTime { after: Int, span: Span, minutes: Int }
+
+pub fn lost_time(list: SittingList, evening: Evening) -> LostTime? {
+  slot = try lost_slot(list)
+  LostTime {
+    after: list.lost.after,
+    span: Span { starts: evening.clock_at(slot.start), ends: evening.clock_at(slot.end) },
+    minutes: list.lost.minutes,
+  }
+}
+
+fn lost_slot(list: SittingList) -> Slot? {
+  claim (result is none) == (list.lost.minutes == 0)
+
+  // No sitting is listed in them, and they don't run past the artist's time.
+  claim if result is some(lost) {
+    lost.end - lost.start == list.lost.minutes
+      and lost.end <= list.terms.artist_minutes
+      and every slot in slots(list) { slot.end <= lost.start or lost.end <= slot.start }
+  }
+
+  if list.lost.minutes == 0 { return none }
+  start = slots(list)[list.lost.after].end
+  Slot { start, end: start + list.lost.minutes }
+}
+
+// The number of the guest just after the lost minutes, until they end.
+pub fn starting_later(list: SittingList, evening: Evening, now: Moment) -> Int? {
+  if now >= evening.start() + 1m * (try lost_slot(list)).end { return none }
+  list.turns.get(list.lost.after)?.request.number
+}
+
 // ## Expected times
 
 // When each sitting should really take place, if the artist was free from that minute. These are in

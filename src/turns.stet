@@ -12,13 +12,15 @@ import ./terms { Allotment }
 import ./timetable { Span }
 
 // `place` counts the guests from 1. `waiting_before` is none until a sitting has been ticked off,
-// since an artist may be working from paper. `expected` is none unless it's later than `span`.
+// since an artist may be working from paper. `expected` is none unless it's later than `span`. She
+// `starts_later` if she's waiting for the lost minutes to end.
 pub data OwnTurn {
   henna: Allotment,
   span: Span,
   expected: time.TimeOfDay?,
   place: Int,
   waiting_before: Int?,
+  starts_later: Bool,
   is_done: Bool,
 }
 
@@ -51,6 +53,7 @@ pub fn own_turn(night: Night, user_id: Str, now: Moment) -> OwnTurn? {
     expected: timetable.forecast(list, evening, night.stage(now)).later[at + 1],
     place: at + 1,
     waiting_before: if list.done.is_empty() { none } else { list.waiting_before(at) },
+    starts_later: timetable.starting_later(list, evening, now) == turn.request.number,
     is_done: list.done.has(turn.request.number),
   }
 }

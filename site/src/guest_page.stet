@@ -9,7 +9,7 @@ import ./ticket { Progress, Ticket }
 
 pub view GuestView(id: Text, page: GuestPage) {
   if page.turn is some(turn) and page.stage is :begun and turn.waiting_before is some(waiting) {
-    <Progress is_done={turn.is_done} waiting_before={waiting}/>
+    <Progress turn={turn} waiting_before={waiting}/>
   }
   if page.turn is some(turn) { <Ticket turn={turn} turn_count={page.turn_count}/> }
   <StageNotice stage={page.stage}/>

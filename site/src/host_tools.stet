@@ -76,7 +76,7 @@ action move_turn(id: Text, number: Int, before: Int?) {
     if error.code != refusals.would_resize { fail error }
     is_sure = await dialog.confirm(
       "Change the order, and the sizes?",
-      detail: "The guest who is sitting now would have to wait, so the sizes will be worked out again, hers included. Moving her back won't undo that.",
+      detail: "The first guest who isn't ticked off would have to wait, so the sizes will be worked out again, hers included. Moving her back won't undo that.",
       accept: "Move and resize",
       decline: "Keep the order",
       is_destructive: true,
@@ -111,7 +111,9 @@ view ReorderDialog(id: Text, saved: List<Sitting>, addresses: List<Address>, on.
           <span>
             <bdi>{sitting.name}</bdi><Email email={email_of_turn(addresses, sitting.number)}/>
           </span>
-          <span class="muted end starts">{locale.time(sitting.span.starts)}<Expected at={sitting.expected}/></span>
+          <span class="muted end starts">
+            {locale.time(sitting.span.starts)}<Expected at={sitting.expected}/>
+          </span>
         }
       </Sortable>
       <button class="primary end" on.click={on.close()}>"Done"</button>

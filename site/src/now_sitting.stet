@@ -16,7 +16,13 @@ pub view NowSitting(id: Text, order: Order, addresses: List<Address>) {
       design = sitting.henna?.design
       <Hand size={design?.size else :grand}/>
       <div class="about">
-        <p class="eyebrow">"Sitting now"</p>
+        <p class="eyebrow">
+          if order.starting_later == sitting.number {
+            "Starting at {locale.time(sitting.span.starts)}"
+          } else {
+            "Sitting now"
+          }
+        </p>
         <h2><bdi>{sitting.name}</bdi></h2>
         <Email email={email_of_turn(addresses, sitting.number)}/>
         <p>

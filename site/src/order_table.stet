@@ -1,5 +1,6 @@
 // Each sitting, in order.
 import locale
+import time
 import extra/data_table { Query }
 import widgets/dialog
 import ../../share/names { isolated }
@@ -7,10 +8,12 @@ import ../../share/refusals
 import ../../src/namesakes { Address }
 import ../../src/order { Order, Sitting }
 import ../../src/terms { Dropped }
+import ../../src/timetable { LostTime }
 import ./email { Email, email_of_turn, with_email }
 import ./expected { Expected }
 import ./hand { Hand }
 import ./host_tools { TurnMenu }
+import ./stretches { stretches_of }
 import ../../src/hosting
 
 // One page is enough for the longest list that an evening can hold, and so a printout has it all.
@@ -18,18 +21,33 @@ const everything = Query { page_size: 1_000 }
 
 pub view OrderTable(id: Text, order: Order, is_host: Bool, addresses: List<Address>) {
   live columns = columns_for(order.stage is not :open, is_host)
-  live table = data_table.table(order.sittings, sitting => "{sitting.number}", @columns, everything)
+  live table = data_table.table(stretches_of(order), stretch => stretch.id, @columns, everything)
 
   // The rows are narrow enough for a phone, where cards would show only a few at a time.
   <data_table.Table table={@table} label="The order" cards={false} class="order">
-    view cell(sitting, field) {
-      email = email_of_turn(addresses, sitting.number)
-      match field {
-        "is_done" => <DoneBox id={id} sitting={sitting} email={email}/>
-        "time" => <TimeCell sitting={sitting}/>
-        "name" => <SitterCell sitting={sitting} email={email}/>
-        else => if sitting.henna is some(henna) and not sitting.is_done {
-          <TurnMenu id={id} sitting={sitting} email={email} henna={henna} designs={order.designs}/>
+    view cell(stretch, field) {
+      match stretch.part {
+        :lost(lost) => <LostCell lost={lost} field={field}/>
+        :sitting(sitting) => {
+          email = email_of_turn(addresses, sitting.number)
+          match field {
+            "is_done" => <DoneBox id={id} sitting={sitting} email={email}/>
+            "time" => <TimeCell
+              starts={sitting.span.starts}
+              expected={sitting.expected}
+              minutes={sitting.minutes}
+            />
+            "name" => <SitterCell sitting={sitting} email={email}/>
+            else => if sitting.henna is some(henna) and not sitting.is_done {
+              <TurnMenu
+                id={id}
+                sitting={sitting}
+                email={email}
+                henna={henna}
+                designs={order.designs}
+              />
+            }
+          }
         }
       }
     }
@@ -39,10 +57,10 @@ pub view OrderTable(id: Text, order: Order, is_host: Bool, addresses: List<Addre
 fn columns_for(can_tick: Bool, is_host: Bool) -> List<data_table.Column> {
   var columns: List<data_table.Column> = [
     data_table.column("time", "Time", width: 104, has_data: false),
-    data_table.column("name", "Sitting", sortable: false, cell_class: "wrap"),
+    data_table.column("name", "Sitting", cell_class: "wrap", has_data: false),
   ]
   if can_tick {
-    columns.insert(0, data_table.column("is_done", "Done", sortable: false, width: 56))
+    columns.insert(0, data_table.column("is_done", "Done", width: 56, has_data: false))
   }
 
   if is_host {
@@ -80,10 +98,18 @@ view DoneBox(id: Text, sitting: Sitting, email: Text?) {
   />
 }
 
-view TimeCell(sitting: Sitting) {
-  <span class="time">{locale.time(sitting.span.starts)}</span>
-  <Expected at={sitting.expected}/>
-  <small><span class="minutes">"{sitting.minutes}"</span>" min"</small>
+view TimeCell(starts: time.TimeOfDay, expected: time.TimeOfDay?, minutes: Int) {
+  <span class="time">{locale.time(starts)}</span>
+  <Expected at={expected}/>
+  <small><span class="minutes">"{minutes}"</span>" min"</small>
+}
+
+view LostCell(lost: LostTime, field: Str) {
+  match field {
+    "time" => <TimeCell starts={lost.span.starts} expected={none} minutes={lost.minutes}/>
+    "name" => <span class="who lost">"Lost minutes"</span>
+    else => {}
+  }
 }
 
 view SitterCell(sitting: Sitting, email: Text?) {

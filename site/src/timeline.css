@@ -17,6 +17,7 @@
 .size-medium { background: #cd7437 }
 .size-large { background: #9a3d17 }
 .size-grand { background: #68250c }
+.lost { background: repeating-linear-gradient(45deg, #57534e 0 3px, #a8a29e 3px 6px) }
 .spare { background: repeating-linear-gradient(135deg, var(--border) 0 2px, var(--muted) 2px 6px) }
 
 .legend { display: flex; flex-wrap: wrap; gap: 0.25rem 1.25rem; max-width: none; margin: 0; padding: 0; font-size: 0.875rem; color: var(--muted-foreground) }

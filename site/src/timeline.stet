@@ -2,6 +2,7 @@
 import locale
 import ../../share/names { isolated }
 import ../../src/order { Order, Sitting }
+import ./stretches { stretches_of }
 
 pub view Timeline(order: Order) {
   <div
@@ -9,14 +10,21 @@ pub view Timeline(order: Order) {
     role="img"
     aria-label="How the artist's time is shared. The table below has each sitting."
   >
-    for sitting in order.sittings {
-      <div
-        class="stretch {shade(sitting)}"
-        style.flex-grow="{sitting.minutes}"
-        title="{isolated(sitting.name)}, {locale.time(sitting.span.starts)}"
-      >
-        if sitting.henna is none { <bdi>{sitting.name}</bdi> }
-      </div>
+    for stretch in stretches_of(order) {
+      match stretch.part {
+        :sitting(sitting) => <div
+          class="stretch {shade(sitting)}"
+          style.flex-grow="{sitting.minutes}"
+          title="{isolated(sitting.name)}, {locale.time(sitting.span.starts)}"
+        >
+          if sitting.henna is none { <bdi>{sitting.name}</bdi> }
+        </div>
+        :lost(lost) => <div
+          class="stretch lost"
+          style.flex-grow="{lost.minutes}"
+          title="Lost minutes, {locale.time(lost.span.starts)}"
+        ></div>
+      }
     }
     if order.spare_minutes > 0 {
       <div class="stretch spare" style.flex-grow="{order.spare_minutes}"></div>
@@ -28,6 +36,9 @@ pub view Timeline(order: Order) {
       <li>
         <span class="size-{design.size.name}"></span>"{isolated(design.name)}, {design.minutes} min"
       </li>
+    }
+    if order.lost is some(lost) {
+      <li><span class="lost"></span>"Lost, {lost.minutes} min"</li>
     }
     <li><span class="spare"></span>"Spare"</li>
   </ul>
