@@ -5,7 +5,7 @@ import ./account { joined, joined_as, signed_in }
 import ./hosting { finalize }
 import ./invitations { Hosted }
 import ./main { play }
-import ./night { Party }
+import ./night { Party, wait_until }
 import ./nights { salmas_night }
 import ./order
 import ./turns
@@ -64,6 +64,7 @@ fn expect_names_set_apart(tab: BrowserTab) {
 test "every name that people have typed is set apart from the words round it" with test_tabs {
   set_time_limit(2m)
   play(() => {
+    wait_until("18:50")  // before any tab is open, as each would follow the days going by
     var setup = salmas_night()
     setup.party = Party { bride: name, place: name, note: name }
     for edit size in setup.sizes { size.name = name }
@@ -83,11 +84,13 @@ test "every name that people have typed is set apart from the words round it" wi
 
     expect_names_set_apart(signed_in("admin").open_tab("/people"))
     finalize(night)
+    wait_until("20:05")
     host.send(Server.order.set_done(night.id, 0, true))
     menu = css("tbody tr:last-child button[aria-haspopup]")
     visits: List<(Text, List<Text>)> = [
       (home, ["Add a guest"]),
       (home, ["Reorder"]),
+      (home, ["Catch up", "See what changes"]),
       (home, [menu, "Take off the list"]),
       ("{home}/guests", ["Remove {name} (amal@example.com)"]),
       ("{home}/setup", ["Delete the night"]),

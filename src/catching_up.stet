@@ -65,15 +65,21 @@ pub data Preview {
   finish: time.TimeOfDay,
 }
 
+// `earliest_end` is the first that would do. It's sent as a time for the page to write in its
+// reader's own way.
+pub data TooShort { earliest_end: time.TimeOfDay }
+
+pub type Outlook = fits(Preview) | refused(TooShort)
+
 // Tries the plan on a copy of the night, so that the answer can't differ from the real one.
-export query preview(user: User, db: State, now: Now, id: Text, plan: Plan) -> Preview {
+export query preview(user: User, db: State, now: Now, id: Text, plan: Plan) -> Outlook {
   night = access.seat(db, user, id, :manage).night
   var trial = copy night
-  carry_out(edit trial, plan, now)
+  carry_out(edit trial, plan, now) catch TooShort(why) { return :refused(why) }
 
   earlier = Map.of(night.list.turns, turn => (turn.request.number, turn.design))
   spans = timetable.spans(trial.list, trial.evening)
-  Preview {
+  :fits(Preview {
     basis: Basis.of(night),
     begins: spans[trial.list.lost.after + 1].starts,
     lost_minutes: trial.list.lost.minutes,
@@ -84,7 +90,7 @@ export query preview(user: User, db: State, now: Now, id: Text, plan: Plan) -> P
       Resized { number: turn.request.number, name, from, to: turn.design }
     }),
     finish: spans[spans.size - 1].ends,
-  }
+  })
 }
 
 // She passes the basis of the preview that she was shown.
@@ -94,7 +100,10 @@ export mutation confirm(edit db: State, edit tx: Tx, id: Text, plan: Plan, seen:
       Basis.of(night),
       "The list has just changed. Look again before you catch up.",
     )
-    carry_out(edit night, plan, tx.now)
+    carry_out(edit night, plan, tx.now) catch TooShort(why) {
+      time.TimeOfDay { hour, minute, .. } = why.earliest_end
+      fail calls.invalid(refusals.needs_later_end("{hour.zero_pad(2)}:{minute.zero_pad(2)}"))
+    }
   })
 }
 
@@ -114,21 +123,15 @@ fn carry_out(edit night: Night, plan: Plan, now: Moment) {
   begins = evening.minutes_until_nearest(plan.begins, suggested_minute(night).clamp(0, max_minutes))
   minutes = if is_extended { evening.minutes() } else { night.list.terms.artist_minutes }
   needed = night.list.minutes_to_catch_up(begins)
-  if needed > minutes { fail too_short(evening.earliest_end(needed, now)) }
+  if needed > minutes {
+    earliest_end = evening.earliest_end(needed, now) else fail calls.invalid(
+      "Not everyone would fit, even with the smallest design and the artist's longest stay of 12 hours."
+    )
+    fail TooShort { earliest_end }
+  }
+
   if is_extended { evening.check(now, saved_date: evening.date) }
 
   night.list.catch_up(begins, Minutes(minutes))
   night.evening = evening
-}
-
-// The page puts the time in its reader's own form.
-fn too_short(earliest_end: time.TimeOfDay?) -> calls.CallError {
-  end = earliest_end else return calls.invalid(
-    "Not everyone would fit, even with the smallest design and the artist's longest stay of 12 hours."
-  )
-  calls.invalid(
-    `Not everyone would fit, even with the smallest design. The artist would have to stay until {end}.`
-  )
-    .with_value("end", "{end.hour.zero_pad(2)}:{end.minute.zero_pad(2)}")
-    .with_code(refusals.needs_later_end)
 }

@@ -19,9 +19,16 @@ fn plan_of(begins: Str, ends: Str = "21:30") -> Plan {
   Plan { begins: clock(begins), ends: clock(ends) }
 }
 
+fn preview_of(night: Hosted, plan: Plan) -> Preview {
+  match night.host.send(Server.catching_up.preview(night.id, plan)) {
+    :fits(shown) => shown
+    :refused(why) => fail calls.invalid("Stay until {why.earliest_end}.")
+  }
+}
+
 pub fn catch_up(night: Hosted, begins: Str, ends: Str = "21:30") {
   plan = plan_of(begins, ends: ends)
-  shown = night.host.send(Server.catching_up.preview(night.id, plan))
+  shown = preview_of(night, plan)
   night.host.send(Server.catching_up.confirm(night.id, plan, Seen.of(shown.basis)))
 }
 
@@ -54,7 +61,7 @@ test "only the host catches up, and she sees first what it would do" {
     night = late_night()
     (before, plan) = (order_of(night), plan_of("20:20"))
     expect before.catch_up == plan
-    shown = night.host.send(Server.catching_up.preview(night.id, plan))
+    shown = preview_of(night, plan)
     expect shown.resized.map(it => "{it.name}: {it.from.name}, {it.to.name}")
       == ["Badia: Full hand, Back of the hand", "Fatima: Back of the hand, Small motif"]
     expect (shown.begins, shown.lost_minutes, shown.finish) == (clock("20:20"), 20, clock("21:30"))
@@ -109,14 +116,18 @@ test "if not everyone would fit, the host is told the earliest end, and may set 
   play(() => {
     night = night_of_four()
     tick_at(night, "20:35", bride)
+    seen = Seen.of(preview_of(night, plan_of("20:00")).basis)
     for (begins, ends, reason) in [
-      ("20:35", "21:30", "would have to stay until 21:35."),
-      ("20:35", "21:34", "would have to stay until 21:35."),
+      ("20:35", "21:30", "until 21:35"),
+      ("20:35", "21:34", "until 21:35"),
       ("20:00", "21:29", "choose a later one"),
       ("20:35", "07:01", "up to 12 hours"),
       ("06:01", "21:30", "longest stay of 12 hours"),
     ] {
-      expect catch_up(night, begins, ends: ends) fails e and e.message.contains(reason)
+      plan = plan_of(begins, ends: ends)
+      expect preview_of(night, plan) fails e and e.message.contains(reason)
+      expect night.host.send(Server.catching_up.confirm(night.id, plan, seen)) fails e
+        and e.message.contains(reason)
     }
 
     expect listed(night) == as_reserved
@@ -136,7 +147,7 @@ test "an end that has passed can be kept, but can't be set and isn't offered" {
   play(() => {
     night = night_of_four()
     tick_at(night, "21:40", bride)
-    expect catch_up(night, "20:35") fails e and e.message.contains("stay until 21:41.")
+    expect catch_up(night, "20:35") fails e and e.message.contains("until 21:41")
     expect catch_up(night, "20:35", ends: "21:35") fails e and e.message.contains("already over")
     catch_up(night, "20:20")
     expect listed(night) == caught_up
@@ -194,7 +205,7 @@ test "if the list changes after the host has looked, she's asked to look again" 
   play(() => {
     (night, plan) = (late_night(), plan_of("20:20"))
     Hosted { host, id } = night
-    seen = Seen.of(host.send(Server.catching_up.preview(id, plan)).basis)
+    seen = Seen.of(preview_of(night, plan).basis)
     match each(Meanwhile.all) {
       :tick => tick(night, fatima)
       :untick => tick(night, bride, is_done: false)
@@ -215,7 +226,7 @@ test "if the list changes after the host has looked, she's asked to look again" 
 test "a catch-up that races a tick is saved as it was shown, or not at all" {
   play(() => {
     (night, plan) = (late_night(), plan_of("20:20"))
-    seen = Seen.of(night.host.send(Server.catching_up.preview(night.id, plan)).basis)
+    seen = Seen.of(preview_of(night, plan).basis)
     attempts = [
       (copy night.host, Server.catching_up.confirm(night.id, plan, seen)),
       (copy night.host, Server.catching_up.confirm(night.id, plan, seen)),

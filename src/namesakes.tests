@@ -6,6 +6,7 @@ import ./guests { artist_for }
 import ./hosting { finalize, order_of }
 import ./invitations { Hosted, hosted_night }
 import ./main { play }
+import ./night { wait_until }
 import ./turns { guest_asking }
 import ./order
 
@@ -98,7 +99,7 @@ test "an address is shown just where someone who has joined shares her name" wit
   })
 }
 
-type Visit = order | reordering | taking_off | taking_back_tick | guests | removing
+type Visit = order | reordering | taking_off | taking_back_tick | catching_up | guests | removing
 
 // Returns the host's tab, and a selector for what she's then looking at.
 fn host_visiting(visit: Visit) -> (BrowserTab, Text) {
@@ -109,6 +110,7 @@ fn host_visiting(visit: Visit) -> (BrowserTab, Text) {
     host.send(Server.order.set_done(id, 2, true))
     host.send(Server.hosting.add_by_name(id, "Zhor", :large))
   } else {
+    if visit is :catching_up { wait_until("20:10") }
     host.send(Server.order.set_done(id, 0, true))
   }
 
@@ -120,6 +122,7 @@ fn host_visiting(visit: Visit) -> (BrowserTab, Text) {
     :reordering => ["Reorder", css("dialog li:last-child button")]
     :taking_off => [css("tbody tr:last-child button[aria-haspopup]"), "Take off the list"]
     :taking_back_tick => [css("tbody tr:nth-child(3) input")]
+    :catching_up => ["Catch up", "See what changes"]
     :removing => [css(".list li:last-child button:last-child")]
   }
 

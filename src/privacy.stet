@@ -6,7 +6,7 @@ import server/backend { Now, Tx, User }
 import server/members { Members }
 import server/private_rows { Private }
 import ../share/designs { DesignSize }
-import ./catching_up { Basis, Plan, Preview }
+import ./catching_up { Basis, Outlook, Plan }
 import ./guests { GuestList }
 import ./hosting
 import ./invitations { OpenedLink }
@@ -98,7 +98,7 @@ type Reply =
   | guest_list(GuestList)
   | link(OpenedLink)
   | addresses(List<Address>)
-  | preview(Preview)
+  | preview(Outlook)
   | saved
 
 fn reply_to(query: Query, user: User, db: State, now: Now, id: Text) -> Reply {

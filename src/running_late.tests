@@ -109,6 +109,7 @@ test "a guest sees her own expected time, and nobody else's name or time" with t
     night = late_night()
     tab = tab_of(night, "Badia")
     expect ticket(tab)[0].starts_with("8:30 PM") and ticket(tab)[2] == "Full hand"
+    expect ticket(tab)[1] == "Listed until 9:00 PM. You're guest 2 of 4."
     expect tab.texts(css(".expected")) == ["Expected 8:50 PM"] and finish(tab) == ""
     tab.visit("/")
     expect tab.texts(css(".expected")) == ["Expected 8:50 PM"]

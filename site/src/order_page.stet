@@ -2,6 +2,7 @@
 import icons { Icon }
 import ../../src/namesakes { Address }
 import ../../src/order { Order }
+import ./catch_up { CatchUpButton }
 import ./expected { FinishNotice }
 import ./host_tools { HostButtons }
 import ./now_sitting { NowSitting }
@@ -13,7 +14,10 @@ pub view OrderView(id: Text, order: Order, is_host: Bool, addresses: List<Addres
   live guests = order.sittings.filter_map(sitting => sitting.henna)
 
   <StageNotice stage={order.stage}>
-    if is_host { <StageButton id={id} order={order}/> }
+    if is_host {
+      <StageButton id={id} order={order}/>
+      <CatchUpButton id={id} order={order} addresses={addresses}/>
+    }
   </StageNotice>
   if order.finish is some(finish) { <FinishNotice finish={finish}/> }
   if order.stage is :begun {

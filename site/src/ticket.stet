@@ -14,7 +14,8 @@ pub view Ticket(turn: OwnTurn, turn_count: Int) {
         <dt class="eyebrow">"Your time"</dt>
         <dd class="headline">{locale.time(turn.span.starts)}<Expected at={turn.expected}/></dd>
         <dd class="muted">
-          "Until {locale.time(turn.span.ends)}. You're guest {turn.place} of {turn_count}."
+          if turn.expected is none { "Until" } else { "Listed until" }
+          " {locale.time(turn.span.ends)}. You're guest {turn.place} of {turn_count}."
         </dd>
       </div>
       <div>
