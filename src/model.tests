@@ -1,14 +1,16 @@
 // Compares the server with a plain model of NOTES.md, which shares none of its code. This covers
 // what the proofs leave out: that each request reaches the list as it was sent, and that the sizes
 // and times which people are shown are the list's.
-import calls { Edit }
-import server/scenarios { TestClient }
+import calls { Edit, Seen }
+import server/scenarios { Reply, TestClient, wait }
 import ../share/designs { DesignSize }
+import ./catching_up
 import ./evening { evening_of }
 import ./guests { artist_for }
 import ./hosting { finalize, order_of }
 import ./invitations { Hosted, hosted_night }
 import ./main { play }
+import ./night { wait_until }
 import ./setup { Setup }
 import ./turns
 import ./order
@@ -25,7 +27,8 @@ table Henna | size: DesignSize | minutes: Int {
 }
 
 type Place = Int where 0 <= it <= 3  // in the order, counted round again if there are fewer
-type Room = Int where 2 <= it <= 11  // the guests' time, in fives of minutes
+type Room = Int where 2 <= it <= 11  // from eight until the end, in fives of minutes
+type Fives = Int where 0 <= it <= 5
 
 type Step =
   | reserve(Guest, Henna)
@@ -42,6 +45,10 @@ type Step =
   | set_room(Room)
   | make_final
   | reopen
+  | wait_until_eight
+  | let_pass(Fives)
+  | catch_up(from_ten_minutes_ago: Fives, longer_by: Fives)
+  | set_start(past_seven: Fives)
 
 type Steps = List<Step> where it.size <= 20
 
@@ -61,6 +68,13 @@ data Plan {
   room: Int = 60,
   is_final: Bool = false,
   is_bride_done: Bool = false,
+  // All times are in minutes past eight, so `late_by` is also when the bride should end.
+  now: Int = -(5 * 24 + 11) * 60,  // A scene starts at nine on the Monday morning.
+  late_by: Int = 0,
+  ticked_at: Map<Int, Int> = Map(),
+  counted: Set<Int> = Set(),
+  lost: Int = 0,
+  lost_after: Int = 0,
 }
 
 // ## The model
@@ -81,7 +95,7 @@ fn Plan.trimmed(take self, spared: [Int]) -> Plan? {
   if @minutes() <= @room { self } else { none }
 }
 
-fn Plan.minutes(self) -> Int { @rows.sum(row => row.given.minutes) }
+fn Plan.minutes(self) -> Int { @late_by + @lost + @rows.sum(row => row.given.minutes) }
 
 fn Plan.ticks(self) -> List<Int> { @rows.filter(row => row.is_done).map(row => row.number) }
 
@@ -132,10 +146,30 @@ fn Plan.after(take self, step: Step) -> Plan? {
         row.limit = if henna == row.asked { :hand } else { henna }
       }
     }
-    :remove(place) => if @rows.remove(try @row_at(place)).is_done { return none }
+    :remove(place) => {
+      if @rows.remove(try @row_at(place)).is_done { return none }
+      if @lost_after > @rows.size { @lost_after -= 1 }
+    }
     :set_room(fives) => {
       if @room == 5 * fives { return self }
       @room = 5 * fives
+      if @room <= @now { return none }
+    }
+    :set_start(fives) => {
+      if @late_by == 5 * fives { return self }
+      (@late_by, @lost) = (5 * fives, 0)
+      if @room <= @now { return none }
+    }
+    :wait_until_eight => return Plan { ..self, now: 0, is_final: true }
+    :let_pass(fives) => return Plan { ..self, now: @now + 5 * fives }
+    :catch_up(fives, longer_by) => {
+      if @now < 0 or in_chair.is_empty() { return none }
+      @room += 5 * longer_by
+      if longer_by > 0 and @room <= @now { return none }
+      sat = @rows.filter(row => row.is_done)
+      @rows = sat + @rows.filter(row => not row.is_done)
+      @lost = max(@now - 10 + 5 * fives - @late_by - sat.sum(row => row.given.minutes), 0)
+      (@lost_after, @counted) = (sat.size, Set())
     }
     :move(place, before) | :move_and_resize(place, before) => {
       self = try @moved(place, before)
@@ -152,11 +186,12 @@ fn Plan.after(take self, step: Step) -> Plan? {
         @is_bride_done = false
       }
 
+      @note_tick(place, false)
       in_chair = @in_chair()
       if @is_fair(@ticks() + in_chair) { return self }
     }
     :make_final => return Plan { ..self, is_final: true }
-    :reopen => return if @ticks().is_empty() and not @is_bride_done {
+    :reopen => return if @now < 0 and @ticks().is_empty() and not @is_bride_done {
       Plan { ..self, is_final: false }
     } else {
       none
@@ -193,18 +228,58 @@ fn Plan.with_tick_flipped(take self, place: Place?) -> Plan? {
   if place is some(hers) {
     at = try @row_at(hers)
     @rows[at].is_done = not @rows[at].is_done
+    @note_tick(place, @rows[at].is_done)
   } else {
     @is_bride_done = not @is_bride_done
+    @note_tick(place, @is_bride_done)
   }
 
   if @is_fair(@ticks() + @in_chair()) { self } else { none }
 }
 
-// The bride sits from seven until eight.
-fn Plan.start_of(self, at: Size) -> Text { clock(@rows[..at].sum(row => row.given.minutes)) }
+fn Plan.note_tick(edit self, place: Place?, is_done: Bool) {
+  number = place.map(it => @number_at(it)) else 0
+  _ = (@ticked_at.swap_remove(number), @counted.swap_remove(number))
+  if is_done {
+    @ticked_at[number] = @now
+    @counted.add(number)
+  }
+}
+
+// The bride sits for an hour, from seven unless the start is moved.
+fn Plan.listed_at(self, at: Size) -> Int {
+  @late_by + @rows[..at].sum(row => row.given.minutes) + if at >= @lost_after { @lost } else { 0 }
+}
+
+fn Plan.start_of(self, at: Size) -> Text { clock(@listed_at(at)) }
+
+fn Plan.expected_at(self, at: Size) -> Int {
+  latest_tick = @ticked_at.filter((number, _) => @counted.has(number)).values().max() else -60
+  free = match @rows[..at].find_last_where(row => not row.is_done) {
+    some(before) => @expected_at(before) + @rows[before].given.minutes
+    none => if @is_bride_done { latest_tick } else { max(latest_tick, @late_by - 60) + 60 }
+  }
+
+  max(free, @listed_at(at))
+}
+
+// A night is past at its end, unless some sittings are ticked off and some aren't.
+fn Plan.is_past(self) -> Bool {
+  @now >= @room + if 0 < @ticked_at.size <= @rows.size { 6 * 60 } else { 0 }
+}
+
+fn Plan.later_time(self, at: Size) -> Text? {
+  if @is_past() or @rows[at].is_done or @expected_at(at) == @listed_at(at) { return none }
+  clock(@expected_at(at))
+}
+
+fn Plan.starts_later(self, at: Size) -> Bool {
+  @lost > 0 and at == @lost_after and @now < @listed_at(at)
+}
 
 fn clock(minutes_past_eight: Int) -> Text {
-  "{20 + minutes_past_eight / 60}:{(minutes_past_eight % 60).zero_pad(2)}:00"
+  minutes = (20 * 60 + minutes_past_eight).floor_mod(24 * 60)
+  "{(minutes / 60).zero_pad(2)}:{(minutes % 60).zero_pad(2)}:00"
 }
 
 // ## The server
@@ -242,10 +317,24 @@ fn Cast.take_step(self, step: Step, plan: Plan) -> Int {
     }
     :take_back_tick(place) =>
       host.post_call(Server.hosting.take_back_tick(id, place.map(it => plan.number_at(it)) else 0))
-    :set_room(fives) => {
-      saved = host.send(Server.nights.setup_of(id))
-      evening = evening_of("2027-03-06", "19:00", clock(5 * fives))
-      host.post_call(Server.nights.update(id, Edit.of(saved, Setup { ..saved, evening })))
+    :set_room(fives) => @set_hours(plan.late_by - 60, 5 * fives)
+    :set_start(fives) => @set_hours(5 * fives - 60, plan.room)
+    :wait_until_eight => {
+      wait_until("20:00")
+      return 200
+    }
+    :let_pass(fives) => {
+      wait(5m * fives)
+      return 200
+    }
+    :catch_up(fives, longer_by) => {
+      hours =
+        evening_of("2027-03-06", clock(plan.now - 10 + 5 * fives), clock(plan.room + 5 * longer_by))
+      asked = catching_up.Plan { begins: hours.starts, ends: hours.ends }
+      outlook = host.send(Server.catching_up.preview(id, asked)) catch _ { return 400 }
+      :fits(shown) = outlook else return 400
+      expect_preview_to_be_true(shown, plan, plan.after(step) else return 200)
+      host.post_call(Server.catching_up.confirm(id, asked, Seen.of(shown.basis)))
     }
     :make_final => {
       finalize(@night)
@@ -257,6 +346,19 @@ fn Cast.take_step(self, step: Step, plan: Plan) -> Int {
   reply.status()
 }
 
+fn Cast.set_hours(self, starts: Int, ends: Int) -> Reply {
+  saved = @night.host.send(Server.nights.setup_of(@night.id))
+  evening = evening_of("2027-03-06", clock(starts), clock(ends))
+  @night.host.post_call(Server.nights.update(@night.id, Edit.of(saved, Setup { ..saved, evening })))
+}
+
+fn expect_preview_to_be_true(shown: catching_up.Preview, before: Plan, after: Plan) {
+  resized = after.rows.filter(row => not before.rows.has(row))
+  expect shown.resized.map(it => (it.number, it.to.size))
+    == resized.map(row => (row.number, row.given.size))
+  expect (shown.lost_minutes, "{shown.finish}") == (after.lost, clock(after.minutes()))
+}
+
 fn Cast.expect_to_see(self, plan: Plan) {
   order = order_of(@night)
   expect order.sittings.size == plan.rows.size + 1 and order.sittings[0].minutes == 60
@@ -266,6 +368,19 @@ fn Cast.expect_to_see(self, plan: Plan) {
     shown = order.sittings[at + 1]
     expect (shown.name, "{shown.span.starts}", shown.minutes, shown.is_done)
       == (row.guest?.name else "aunt", plan.start_of(at), row.given.minutes, row.is_done)
+    expect shown.expected.map(it => "{it}") == plan.later_time(at)
+    expect (order.starting_later == row.number) == plan.starts_later(at)
+    expect shown.ticked_at.map(it => "{it}") == plan.ticked_at.get(row.number).map(clock)
+  }
+
+  expect order.lost.map(lost => (lost.after, lost.minutes))
+    == if plan.lost > 0 { some((plan.lost_after, plan.lost)) } else { none }
+  if plan.now >= 0
+      and not plan.is_past()
+      and plan.rows.find_last_where(row => not row.is_done) is some(last) {
+    end = plan.expected_at(last) + plan.rows[last].given.minutes
+    expect order.finish.map(it => ("{it.at}", it.minutes_over))
+      == (clock(end), max(end - plan.room, 0))
   }
 
   for guest in Guest.all { @expect_guest_to_see(guest, plan) }
@@ -277,6 +392,9 @@ fn Cast.expect_guest_to_see(self, guest: Guest, plan: Plan) {
   expect page.turn.map(
     turn => (turn.henna.asked.size, turn.henna.design.size, "{turn.span.starts}")
   ) == place.map(at => (plan.rows[at].asked.size, plan.rows[at].given.size, plan.start_of(at)))
+
+  expect page.turn.map(turn => (turn.expected.map(it => "{it}"), turn.starts_later))
+    == place.map(at => (plan.later_time(at), plan.starts_later(at)))
 
   if plan.is_final { return }
   for i, henna in Henna.all {
@@ -297,6 +415,7 @@ fn expect_server_to_follow(steps: [Step]) {
 
     var plan = Plan {}
     for step in steps {
+      if step is :wait_until_eight and plan.now >= 0 { continue }
       (status, next) = (cast.take_step(step, plan), plan.after(step))
       expect if next is none { status is 400 | 403 } else { status == 200 }
       if next is some(changed) { plan = changed }
@@ -325,6 +444,15 @@ test "a list with a sitting under way agrees with a plain model" (steps: Steps) 
   opening: List<Step> = [
     :reserve(:amal, :hand), :reserve(:badia, :hand), :make_final, :flip_brides_tick(true),
     :add_by_name(:hand), :add_by_name(:back),
+  ]
+  expect_server_to_follow(opening + steps)
+}
+
+test "an evening that runs late agrees with a plain model" (steps: Steps) {
+  set_time_limit(2m)
+  opening: List<Step> = [
+    :reserve(:amal, :back), :reserve(:badia, :hand), :reserve(:dounia, :back), :wait_until_eight,
+    :let_pass(1), :flip_brides_tick(true), :catch_up(2, 0), :let_pass(4), :flip_tick(0, true),
   ]
   expect_server_to_follow(opening + steps)
 }
