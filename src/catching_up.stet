@@ -8,6 +8,7 @@ import ./access
 import ./account
 import ./evening { Evening, max_minutes }
 import ./night { Night }
+import ./rules
 import ./sitting_list { Lost }
 import ./state { State }
 import ./terms { Allotment, Terms }
@@ -95,6 +96,20 @@ export query preview(user: User, db: State, now: Now, id: Text, plan: Plan) -> O
 
 // She passes the basis of the preview that she was shown.
 export mutation confirm(edit db: State, edit tx: Tx, id: Text, plan: Plan, seen: Seen<Basis>) {
+  // It's the host's, once the start has passed and a guest is under way. That guest keeps her
+  // design, nobody is dropped, and the artist's time isn't cut short.
+  claim if succeeds {
+    (old db).night(id) is some(before)
+      and db.night(id) is some(after)
+      and before.host_id == tx.user_id
+      and tx.now >= before.evening.start()
+      and before.list.under_way() is not none
+      and after.list.under_way() == before.list.under_way()
+      and before.list.requests().all(request => after.list.requests().has(request))
+      and after.evening.start() == before.evening.start()
+      and after.evening.end() >= before.evening.end()
+  }
+
   access.change(edit db, tx, id, :manage, (edit night) => {
     seen.check_unchanged(
       Basis.of(night),
@@ -108,13 +123,26 @@ export mutation confirm(edit db: State, edit tx: Tx, id: Text, plan: Plan, seen:
 }
 
 fn carry_out(edit night: Night, plan: Plan, now: Moment) {
+  claim if succeeds {
+    night.evening == Evening { ..old night.evening, ends: plan.ends }
+      and if plan.ends == old night.evening.ends {
+        night.list.terms.artist_minutes == old night.list.terms.artist_minutes
+      } else {
+        night.evening.lasts(night.list.terms.artist_minutes)
+      }
+  }
+
+  claim identical(night, Night { ..old night, list: night.list, evening: night.evening })
+  claim if succeeds { night.list.is_fair() and night.list.latest_tick() is none }
+  claim rules.keeps_sat_turns(old night.list, night.list)
+
   if now < night.evening.start() {
     fail calls.invalid("You can catch up once the evening has started.")
   }
 
   night.list.check_under_way()
   evening = Evening { ..night.evening, ends: plan.ends }
-  is_extended = evening != night.evening
+  is_extended = plan.ends != night.evening.ends
   if is_extended and evening.end() <= night.evening.end() {
     fail calls.invalid("Keep the artist's end, or choose a later one.")
   }

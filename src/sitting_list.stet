@@ -69,6 +69,7 @@ fn are_distinct(a: Request, b: Request) -> Bool {
 // The minutes that the guests have to share.
 pub fn SittingList.room(self) -> Int {
   claim result + @terms.bride_minutes + @lost.minutes == @terms.artist_minutes
+  claim 0 <= result <= 720
 
   @terms.guest_minutes() - @lost.minutes
 }
@@ -555,25 +556,27 @@ pub fn SittingList.catch_up(edit self, begins: Int, artist_minutes: Minutes) {
     trimming.only_designs_differ(sat + waiting, @turns, @terms.designs, old @spared())
   }
 
+  claim every request in @requests() { (old @requests()).has(request) }
+  claim every request in old @requests() { @requests().has(request) }
   claim @under_way() == old @under_way()
-  claim if succeeds { @is_trimmed_fairly(old @spared()) }
+  claim if succeeds { @is_trimmed_fairly(old @spared()) and @is_fair() }
   claim if succeeds {
     every number: Int {
       @ticks.get(number) == (old @ticks).get(number).map(tick => Tick { ..tick, counts: false })
     }
   }
 
+  claim if succeeds { @latest_tick() is none }
+
   @check_under_way()
-  (terms, newly_lost) = (Terms { ..@terms, artist_minutes }, @lost_by(begins))
-  turns = trimming.fit(
-    @sat_first(),
-    terms.designs,
-    @spared(),
-    terms.guest_minutes() - newly_lost.minutes,
-  ) else fail calls.invalid("Not everyone would fit, even with the smallest design.")
-  var ticks = copy @ticks
-  for _, edit tick in ticks { tick.counts = false }
-  self = SittingList { ..self, terms, turns, ticks, lost: newly_lost }
+  if @minutes_to_catch_up(begins) > artist_minutes {
+    fail calls.invalid("Not everyone would fit, even with the smallest design.")
+  }
+
+  newly_lost = @lost_by(begins)
+  @list_sat_first()
+  @trim_around(newly_lost, artist_minutes)
+  for _, edit tick in @ticks { tick.counts = false }
 }
 
 pub fn SittingList.check_under_way(self) {
@@ -587,9 +590,47 @@ fn SittingList.lost_by(self, begins: Int) -> Lost {
   Lost { minutes: max(begins - @terms.bride_minutes - total_minutes(sat), 0), after: sat.size }
 }
 
-fn SittingList.sat_first(self) -> List<Turn> {
-  @turns.filter(turn => @done.has(turn.request.number))
-    + @turns.filter(turn => not @done.has(turn.request.number))
+fn SittingList.list_sat_first(edit self) {
+  claim @turns
+    == (old @turns).filter(turn => @done.has(turn.request.number))
+      + (old @turns).filter(turn => not @done.has(turn.request.number))
+  claim is_permutation(@turns, old @turns)
+  claim identical(self, SittingList { ..old self, turns: @turns })
+  claim @under_way() == old @under_way()
+  claim @least_for_guests() == old @least_for_guests()
+
+  sat = @turns.filter(turn => @done.has(turn.request.number))
+  waiting = @turns.filter(turn => not @done.has(turn.request.number))
+  proof permutation_partition(
+    @turns,
+    turn => @done.has(turn.request.number),
+    turn => not @done.has(turn.request.number),
+  )
+  @turns = sat + waiting
+}
+
+fn SittingList.trim_around(edit self, lost: Lost, artist_minutes: Minutes) {
+  require lost.minutes >= 0 and 0 <= lost.after <= @turns.size
+  require @terms.bride_minutes + lost.minutes + @least_for_guests() <= artist_minutes
+  claim identical(self, SittingList {
+    ..old self,
+    terms: Terms { ..old @terms, artist_minutes },
+    turns: @turns,
+    lost,
+  })
+
+  claim trimming.only_designs_differ(old @turns, @turns, @terms.designs, old @spared())
+  claim @requests() == old @requests()
+  claim @under_way() == old @under_way()
+  claim @is_trimmed_fairly(old @spared()) and @is_fair()
+
+  spec earlier = self
+  (terms, spared) = (Terms { ..@terms, artist_minutes }, @spared())
+  turns = trimming.fit(@turns, terms.designs, spared, terms.guest_minutes() - lost.minutes)
+    else panic("the smallest designs fit")
+  self = SittingList { ..self, terms, turns, lost }
+  proof same_order_has_same_chair(earlier, self)
+  proof @fair_for_fewer_is_fair(spared)
 }
 
 // ## Helpers

@@ -12,8 +12,7 @@ pub fn slots(list: SittingList) -> List<Slot> {
   claim result.size == list.turns.size + 1
   claim result[0] == Slot { start: 0, end: list.terms.bride_minutes }
   claim every i in 0..list.turns.size {
-    gap = if i == list.lost.after { list.lost.minutes } else { 0 }
-    follows(result[i], gap, result[i + 1], list.turns[i].design.minutes)
+    follows(result[i], gap_before(list, i), result[i + 1], list.turns[i].design.minutes)
   }
 
   // No two sittings overlap, and none runs past the artist's time.
@@ -22,6 +21,7 @@ pub fn slots(list: SittingList) -> List<Slot> {
   }
 
   claim every slot in result { slot.end <= list.terms.artist_minutes }
+  claim result[list.lost.after].end + list.lost.minutes <= list.terms.artist_minutes
 
   var end: Int = list.terms.bride_minutes
   var laid_out: List<Slot> = [Slot { start: 0, end }]
@@ -30,6 +30,10 @@ pub fn slots(list: SittingList) -> List<Slot> {
       == list.terms.bride_minutes
         + list.turns[..at].sum(it => it.design.minutes)
         + if at > list.lost.after { list.lost.minutes } else { 0 }
+    invariant laid_out.size == at + 1 and laid_out[at].end == end
+    invariant every i in 0..at {
+      follows(laid_out[i], gap_before(list, i), laid_out[i + 1], list.turns[i].design.minutes)
+    }
 
     if at == list.lost.after { end += list.lost.minutes }
     laid_out.push(Slot { start: end, end: end + turn.design.minutes })
@@ -37,6 +41,10 @@ pub fn slots(list: SittingList) -> List<Slot> {
   }
 
   laid_out
+}
+
+spec fn gap_before(list: SittingList, turn: Int) -> Int {
+  if turn == list.lost.after { list.lost.minutes } else { 0 }
 }
 
 spec fn follows(previous: Slot, gap: Int, slot: Slot, minutes: Int) -> Bool {
