@@ -3,7 +3,7 @@
 
 That's twelve hours, one minute for the bride, and 719 guests who each ask for the largest of five
 sizes, so every one of them is stepped down four times. It does nearly the same with a sitting under
-way, and then sends the longest text that a request can hold.
+way, catches up on such a list, and then sends the longest text that a request can hold.
 """
 import datetime
 import json
@@ -79,6 +79,41 @@ def move_the_guest_in_the_chair(log):
     assert sorted(sitting["minutes"] for sitting in sittings()[1:])[-6:] == [1, 1, 2, 2, 2, 2]
 
 
+def catch_up_the_longest_list(log):
+    """Every other guest has sat out of turn, and each size has the longest name that it can."""
+    host = Person("nour", log)
+    start = datetime.datetime.now(datetime.timezone.utc) - datetime.timedelta(minutes=5)
+
+    def clock(minutes):
+        return f"{start + datetime.timedelta(minutes=minutes):%H:%M}:00"
+
+    setup = longest_setup()
+    setup["evening"].update(date=str(start.date()), starts=clock(0), ends=clock(710))
+    for size in setup["sizes"]:
+        size["name"] = "🌿" * 40
+    night = host.call("nights/create", setup=setup)
+    for number in range(1, 710):
+        host.call("hosting/add_by_name", id=night, name=f"Guest {number}", size="grand")
+    for number in range(0, 710, 2):
+        host.call("order/set_done", id=night, number=number, is_done=True)
+
+    began = time.monotonic()
+    plan = {"begins": clock(360), "ends": clock(710)}
+    refused = host.call("catching_up/preview", id=night, plan=plan)["refused"]
+    assert refused["earliest_end"] == clock(715), refused
+    plan["ends"] = clock(720)
+    shown = host.call("catching_up/preview", id=night, plan=plan)["fits"]
+    host.call("catching_up/confirm", id=night, plan=plan, seen=shown["basis"])
+    order = host.call("nights/page", id=night)["whole"][0]
+    print(f"two previews, catching up and the order took {time.monotonic() - began:.3f} s")
+
+    assert [guest["number"] for guest in shown["resized"]] == [3, 5, 7, 9, 11], shown["resized"]
+    numbers = [sitting["number"] for sitting in order["sittings"]]
+    assert numbers == [*range(0, 710, 2), *range(1, 710, 2)]
+    assert (order["lost"]["after"], order["lost"]["minutes"]) == (354, 5), order["lost"]
+    assert order["finish"] == {"at": clock(720), "minutes_over": 0}, order["finish"]
+
+
 def seconds_for(person, export, arguments):
     """The best of three tries, whether the call is accepted or refused."""
     tries = []
@@ -126,4 +161,5 @@ def send_the_longest_text(log):
 with running() as log:
     fill_the_evening(log)
     move_the_guest_in_the_chair(log)
+    catch_up_the_longest_list(log)
     send_the_longest_text(log)
