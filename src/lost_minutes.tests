@@ -65,6 +65,26 @@ test "lost minutes stay when the bride's tick is taken back, after the usual war
   })
 }
 
+test "the set-up counts the lost minutes as used, until the start is moved" with test_tabs {
+  play(() => {
+    tab = tab_of(caught_up_night(), "Hind")
+    tab.click("Set-up")
+    expect tab.texts(css(".setup .alert")) == [
+      "There's room for 7 guests with “Small motif”, or 2 with “Full hand”. That allows for the 20 min lost, which moving the start would clear.",
+    ]
+    tab.type("Until", "20:19")
+    expect tab.is_visible(
+      "The bride's sitting and the lost minutes are longer than the artist's time."
+    )
+
+    tab.type("Until", "21:30")
+    tab.type("From", "19:20")
+    expect tab.is_visible("There's room for 7 guests with “Small motif”, or 2 with “Full hand”.")
+    tab.click("Save")
+    expect rows(tab)[0] == "7:20 PM Salma 60" and rows(tab)[1..] == with_twenty_lost[2..]
+  })
+}
+
 // It's 8:35, and the artist has stopped for tea until 8:40.
 fn night_with_a_tea_break() -> Hosted {
   night = night_of_four()

@@ -11,7 +11,10 @@ import ../../src/setup { Setup }
 import ./hand { Hand }
 import ./layout { Field }
 
-pub view SetupFields(edit setup: Draft<Setup>) {
+// The minutes that a saved evening has lost.
+pub data Loss { evening: Evening, minutes: Int }
+
+pub view SetupFields(edit setup: Draft<Setup>, loss: Loss? = none) {
   <PartyFields party={edit @setup.party}/>
   <EveningFields evening={edit @setup.evening}/>
   <div class="card stack">
@@ -36,30 +39,52 @@ pub view SetupFields(edit setup: Draft<Setup>) {
     <fieldset name="sizes" class="size-rows" aria-label="Sizes">
       for i, choice in @setup.sizes { <SizeRow choice={edit @setup.sizes[i]} number={i + 1}/> }
     </fieldset>
-    if room_for_guests(@setup) is some(summary) {
+    if room_for_guests(@setup, loss) is some(summary) {
       <p class="alert success" role="status">{summary}</p>
     }
   </div>
 }
 
 // Says how many guests the evening could take, once enough has been entered.
-fn room_for_guests(setup: Draft<Setup>) -> Text? {
-  minutes = (try artist_minutes(try setup.evening.value())) - (try setup.bride_minutes.value())
+fn room_for_guests(setup: Draft<Setup>, loss: Loss?) -> Text? {
+  evening = try setup.evening.value()
+  minutes = (try artist_minutes(evening)) - (try setup.bride_minutes.value())
   designs = size_choices.offered(try setup.sizes.value())
   (smallest, largest) = (try designs.first(), try designs.last())
   if minutes < 0 {
     return "The bride's sitting is longer than the artist's time."
   }
 
-  at_most = (minutes / smallest.minutes).with_noun("guest", "guests")
-  if designs.size == 1 { return "There's room for {at_most}." }
-  "There's room for {at_most} with “{isolated(smallest.name)}”, or {minutes / largest.minutes} with “{isolated(largest.name)}”."
+  lost = if loss is some(saved) and start_of(saved.evening) == start_of(evening) {
+    saved.minutes
+  } else {
+    0
+  }
+
+  if lost > minutes {
+    return "The bride's sitting and the lost minutes are longer than the artist's time."
+  }
+
+  room = minutes - lost
+  at_most = (room / smallest.minutes).with_noun("guest", "guests")
+  note = if lost > 0 {
+    " That allows for the {lost} min lost, which moving the start would clear."
+  } else {
+    ""
+  }
+
+  if designs.size == 1 { return "There's room for {at_most}.{note}" }
+  "There's room for {at_most} with “{isolated(smallest.name)}”, or {room / largest.minutes} with “{isolated(largest.name)}”.{note}"
+}
+
+fn start_of(evening: Evening) -> Moment? {
+  locale.moment_at(evening.date, evening.starts, evening.zone_name)
 }
 
 // This is only for the summary. The server works out the minutes that are saved.
 fn artist_minutes(evening: Evening) -> Int? {
   last_day = try evening.date.plus_days(if evening.ends > evening.starts { 0 } else { 1 })
-  start = try locale.moment_at(evening.date, evening.starts, evening.zone_name)
+  start = try start_of(evening)
   end = try locale.moment_at(last_day, evening.ends, evening.zone_name)
   (end - start).ms() / 60_000
 }

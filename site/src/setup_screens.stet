@@ -10,7 +10,7 @@ import ../../src/nights
 import ../../src/setup { Setup }
 import ./layout { Shell }
 import ./night_layout { NightLayout }
-import ./setup_fields { SetupFields }
+import ./setup_fields { Loss, SetupFields }
 
 view NewNightScreen() at "/new" in Shell {
   var draft = Draft<Setup>.blank().preset((edit setup) => {
@@ -50,6 +50,13 @@ view NewNightScreen() at "/new" in Shell {
 
 view EditNightScreen(id: Text) at "/nights/{id}/setup" in NightLayout {
   live saved = await Server.nights.setup_of(id)
+  live page = await Server.nights.page(id)
+  live loss = match @page {
+    :whole(order, _) =>
+      order.lost.map(lost => Loss { evening: @saved.evening, minutes: lost.minutes })
+    :own(_) => none
+  }
+
   var draft = Draft.of(@saved)
 
   action delete() {
@@ -76,7 +83,7 @@ view EditNightScreen(id: Text) at "/nights/{id}/setup" in NightLayout {
     }
   >
     <drafts.Autosave name="set-up"/>
-    <SetupFields setup={edit @draft}/>
+    <SetupFields setup={edit @draft} loss={@loss}/>
     <footer>
       <button class="primary">"Save"</button>
       <button
