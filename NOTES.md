@@ -77,6 +77,6 @@ The site's staff and admins look after accounts. That gives them no way into any
 - Catching up lists those who have sat ahead of those waiting, each in their order. The minutes from the end of the ticked-off sittings, laid end to end from the start, to her time are lost, in place of any earlier ones. The guest under way follows them with her design, and the other waiting guests' sizes are worked out afresh.
 - She may set a later end in the same step, but not an earlier one. If not everyone would fit with the smallest design, it's refused and she's told the earliest end that would do, which is never one that has passed. If that's beyond the artist's 12 hours, she's told so.
 - Before confirming, she sees whose size would change and to what, and the new finish. If the list or the evening changes meanwhile, even by a tick, she's asked to look again.
-- Lost minutes count as used in trimming, spare minutes, room for more and changes to the evening. They're in the order, the bar and the printout, and keep their place, counted from the top, through ticks, moves and removals.
+- Lost minutes count as used in trimming, spare minutes, room for more, the set-up's room for guests and changes to the evening. They're in the order, the bar and the printout, and keep their place, counted from the top, through ticks, moves and removals.
 - Until they end, the guest just after them is shown as starting then, and not as sitting now. If a waiting sitting ahead of hers makes her later than that, she's shown her expected time. She's still the one under way, and can be ticked off.
 - Changing the moment at which the evening starts, by its date, time or time zone, clears any lost minutes, and the sizes are then worked out afresh. Ticks that had stopped counting don't count again.

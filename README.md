@@ -2,7 +2,11 @@
 
 The sitting list for a Moroccan bride's henna night. The host enters the artist's time, the bride's sitting and a few design sizes, and sends round one link. Guests reserve a turn and choose the largest design they'd like. When the evening is too full, the longest designs step down a size, latest reservation first, until everyone fits.
 
-Each guest sees her current size and time. The artist sees the whole order, can print it, and can tick off sittings so that guests know when they're next. The guest in the chair keeps her design, but only the ticks say who that is, and never the clock. So tick off each sitting as it ends, starting with the bride's. NOTES.md has who may do what, and the rules that SPEC.md doesn't give.
+Each guest sees her current size and time. The artist sees the whole order, can print it, and can tick off sittings so that guests know when they're next. The guest in the chair keeps her design, but only the ticks say who that is, and never the clock. So tick off each sitting as it ends, starting with the bride's.
+
+When the evening runs late, each waiting guest is shown when she's expected, from the latest tick. **Between ticks, expected times don't follow the clock,** so a sitting that overruns moves nobody's until it's ticked off. The host can then press "Catch up", which counts the delay or a break as lost minutes, and trims the waiting guests' designs to the time that's left.
+
+NOTES.md has who may do what, and the rules that SPEC.md doesn't give.
 
 ## Starting it
 It's a web page and its server, written in Stet, and needs Node 22.15 or later to develop.
@@ -18,12 +22,16 @@ An admin is optional, and looks after accounts at /people. Admins give site role
 
 ## What's proved
 For every sitting list (src/sitting_list.stet, src/trimming.stet, src/timetable.stet):
-- The bride has her whole sitting, first. No two sittings overlap, and together they fit in the artist's minutes.
+- The bride has her whole sitting, first. No two sittings overlap, none is listed in the lost minutes, and the sittings and the lost minutes together fit in the artist's minutes.
 - No guest has a larger size than she asked for, and no account has two turns. The host can still change that size's minutes.
-- After a reservation, a removal, or a change of size or of minutes, the trimming is fair. If a guest has been stepped down from a design, nobody still to sit has a longer one, and no later reservation has that one. There's no room to undo the last step. A limit that the host has set counts as what the guest wants. This leaves out the guest whose sitting is under way, unless it's her own size that was chosen.
+- After a reservation, a removal, catching up, or a change of size or of minutes, the trimming is fair. If a guest has been stepped down from a design, nobody still to sit has a longer one, and no later reservation has that one. There's no room to undo the last step. A limit that the host has set counts as what the guest wants. This leaves out the guest whose sitting is under way, unless it's her own size that was chosen.
 - A sitting is under way when it isn't ticked off and every sitting before it is. While it stays so, nothing resizes it but choosing that guest's own size.
 - A move changes nobody's design, unless it takes a guest out of the chair and the list is unfair without her being spared. The list is then trimmed fairly. No move puts a waiting guest ahead of a ticked-off one whom she was behind.
 - Ticking off a sitting changes nobody's design. Taking back a tick leaves the list fair, and changes designs only if it has to. On a fair list, taking back a tick that has just been made changes none.
+- Only a new tick is given a minute. Ticking again keeps it, and taking the tick back forgets it.
+- Nobody is expected before her listed time, or for less than her whole sitting. No two expected sittings overlap, and none is later than the sittings ahead of it and the latest tick make it. That's in minutes from the start, and turning the tick into those is only tested.
+- Catching up is accepted exactly when a guest is under way and everyone would fit, with the smallest design for those after her. It drops nobody, lists those who have sat first, keeps both orders, and changes no design that's sat or under way. The minutes lost are those from the end of the ticked-off sittings to the minute that it's given, and no earlier tick counts afterwards.
+- Nothing else changes how many minutes are lost, apart from clearing them. They keep their place, unless the list gets too short for it.
 
 For every mutation on the server, and checked again as each is saved (src/rules.stet):
 - The artist's minutes are the whole minutes from the evening's start to its end, whenever either the evening or the minutes are set.
@@ -32,6 +40,7 @@ For every mutation on the server, and checked again as each is saved (src/rules.
 - A sitting that's ticked off can't be resized or removed while it has its tick, even by the host. That includes the bride's.
 - A sitting that stays under way keeps its design through any change to another turn or to the evening. The sizes on offer don't change while one is under way.
 - While a guest's own reservation asks for a size, that size keeps its name, whether or not it's offered.
+- The number of lost minutes changes only when the host catches up, once the start has passed and a guest is under way, or when the start moves, which always clears them.
 - Nobody adds a night that would leave her hosting more than 50.
 - Once the list is final, only the host changes anyone's turn. The artist and strangers never do.
 - A final list opens only by a change that's the host's and does nothing else. So moving the evening, or taking back a tick, never opens it.
@@ -39,12 +48,13 @@ For every mutation on the server, and checked again as each is saved (src/rules.
 - Only the host moves a turn, or sets or lifts its limit. A guest's new reservation goes last, counts as the latest and has no limit, even if her last one had.
 - Only the host edits or deletes her night, and only she and the artist tick off sittings.
 
-What the server accepts (src/turns.stet, src/hosting.stet, src/order.stet):
+What the server accepts (src/turns.stet, src/hosting.stet, src/order.stet, src/catching_up.stet):
 - It takes a reservation exactly when it's from a guest of that night who has no turn, the list is open, the size is offered, and everyone would fit with the smallest design. It saves the size that she asked for.
-- It lets the host add someone by name on the same terms of size and time, even to a final list. There, those who have sat or are under way count with the designs that they have.
+- It lets the host add someone by name on the same terms of size and time, even to a final list. There, those who have sat or are under way count with the designs that they have, and lost minutes count as used.
 - A guest can change to any size that's offered, or give up her turn, exactly when the list is open.
 - The host can reopen a list exactly when its start is ahead and nothing is ticked off, and it's then open.
-- A tick, made or taken back, changes nobody's size or time. Taking one back that would is a separate request, which only the host can make. So is a move that would change a size.
+- A tick, made or taken back, changes nobody's size or listed time. Taking one back that would is a separate request, which only the host can make. So is a move that would change a size.
+- Catching up never moves the start, or makes the end earlier.
 
 Who sees what, in replies and in refusals (src/privacy.stet):
 - Someone who hasn't joined a night can't tell anything about it, even whether it exists. Its link shows only the bride, the host and the date.
@@ -58,14 +68,16 @@ Who sees what, in replies and in refusals (src/privacy.stet):
 - Only the ticks say who has sat and who is under way. The clock doesn't come into it. If an earlier sitting hasn't been ticked off, even the bride's, the guest in the chair is trimmed like any other when the host changes the list, and the evening can then run late.
 - An earlier release forgot the name of a size that the host stopped offering. For such a size, the name that's kept is the suggested one that the set-up shows.
 - The saved rules are about changes, and nothing tests the nights that are already saved. An earlier release could leave a list unfair when a tick was taken back. It stays so until its sizes are next worked out.
-- The proofs of who sees what cover the exports that src/privacy.stet lists, which is all that concern a saved night today. For email addresses they cover `namesakes.addresses_for`, and not the two lines that hand it the caller and the accounts. They're about people who are signed in, and say nothing of timing. They don't hide other guests' sizes: a guest can tell how many turns there are, how full the evening is, and something of others' sizes from her own time.
+- The proofs of who sees what cover the exports that src/privacy.stet lists, which is all that concern a saved night today. For email addresses they cover `namesakes.addresses_for`, and not the two lines that hand it the caller and the accounts. They're about people who are signed in, and say nothing of timing. They don't hide other guests' sizes: a guest can tell how many turns there are, how full the evening is, and something of others' sizes, the ticks and the lost minutes from her own times.
 
 ## What's only checked at run time
 - That nobody but staff sets another person's name is checked as each change is saved.
 
 ## What's only tested
-- Turning the host's date and times into the moments that the evening begins and ends, and minutes back into clock times.
-- That people are shown the sizes and times that the list has, and that the host's other requests and the artist's ticks are accepted and reach the list as they were sent. src/model.tests compares the server with a plain model of the list.
+- Turning the host's date and times into the moments that the evening begins and ends, a tick or the time that she catches up with into minutes from the start, and minutes back into clock times.
+- That a tick gets the minute at which it's made, that the passing of time changes no size or listed time, and that a guest is sent no expected time but her own.
+- The time that's suggested for catching up, the earliest end that would do, the limits on a later end, and that no catch-up is refused needlessly. Also that the host is shown beforehand what's then saved, and is asked to look again if the list has changed.
+- That people are shown the sizes, listed times, expected times and finish that the list has, and that the host's other requests and the artist's ticks are accepted and reach the list as they were sent. src/model.tests compares the server with a plain model of the list.
 - That "Reopen the list" is the only button that reopens it, that an open list stays open until its start, and that ticks wait until the list is final.
 - That joining a night takes its current link, and that someone who is removed can't come back by the old one.
 - That an export which is added later keeps secrets too. Nights are private rows that only src/access.stet hands out, and src/access.tests tries every route as a stranger, a guest, the artist and an admin.
@@ -74,10 +86,10 @@ Who sees what, in replies and in refusals (src/privacy.stet):
 - That the host is shown each address that she should be, beside the right guest, and that none is printed.
 - That nobody's design shrinks because another guest gave up her turn.
 - Races, lost replies, crashes and restarts, the longest possible list, of 719 guests, and the longest text that a request can hold.
-- Everything that the page shows and does, such as warning the host before a move or a tick changes sizes, keeping her typing, and drawing Arabic names. Of the printout's layout, only that no sheet is blank is tested, in Chromium.
+- Everything that the page shows and does, such as warning the host before a move or a tick changes sizes, keeping expected times off paper, saying that a guest starts after a break, keeping her typing, and drawing Arabic names. Of the printout's layout, only that no sheet is blank is tested, in Chromium.
 
 ## Finding your way
-src/ is the server, site/ is the page, and share/ is what both use. Start with src/trimming.stet, and then src/sitting_list.stet, src/night.stet and src/access.stet. The page calls what's exported from nights, invitations, guests, namesakes, turns, order and hosting.
+src/ is the server, site/ is the page, and share/ is what both use. Start with src/trimming.stet, and then src/sitting_list.stet, src/night.stet and src/access.stet. The page calls what's exported from nights, invitations, guests, namesakes, turns, order, hosting and catching_up. src/timetable.stet works out the listed and the expected times.
 
 The page is built from Stet's own parts: its look, data_table, sortable, dialog, menus, tabs, toasts, combobox, drafts, avatar and icons. The hands and the bar of the evening are drawn here, since there's no part for either.
 
