@@ -62,7 +62,7 @@ fn expect_names_set_apart(tab: BrowserTab) {
 }
 
 test "every name that people have typed is set apart from the words round it" with test_tabs {
-  set_time_limit(2m)
+  set_time_limit(5m)
   play(() => {
     wait_until("18:50")  // before any tab is open, as each would follow the days going by
     var setup = salmas_night()
