@@ -230,7 +230,9 @@ pub fn SittingList.reserve(edit self, sitter: Sitter, asked: DesignSize) {
   request = Request { number: next_number(@last_number), sitter, asked }
   var turns = copy @turns
   turns.push(Turn { request, design: @terms.designs[0] })
-  self = SittingList { ..self, turns: @fitted(turns, @spared()), last_number: request.number }
+  spared = @spared()
+  self = SittingList { ..self, turns: @fitted(turns, spared), last_number: request.number }
+  proof @fair_for_fewer_is_fair(spared)
 }
 
 // She keeps her number, and so her place among the reservations.
