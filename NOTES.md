@@ -1,9 +1,8 @@
 # Notes
 
 ## Open questions
-- Is a tick's minute among what isn't "printed, or shown once the night is past"? Today it isn't printed, but it stays in the order of a past night. Hiding it would mean that the last tick of a late evening was never seen.
-- Where do lost minutes go if removals leave fewer sittings than were ahead of them? Today they follow the last sitting and stay there, so a guest who is added afterwards is listed after them. Sending them back to their first place would list her in time that's gone.
-- Should a past night be caught up? Today it can be, if a guest is still under way, as the host can make any other change to it.
+- What should leaving do to a turn on a final list? The ticket has leaving give up her turn, but only the host can change a final list (rule 6), and that rule is kept. Today a guest who is still to sit is refused, and told to ask the host to take her turn off. One who has sat, or whose night is past, can leave, and her turn stays in the order.
+- Should removing someone who has just left replace the link? Today it does nothing, as for anyone who isn't among those who have joined. So she can still come back, unless the host replaces the link herself.
 
 ## Rules that always hold
 1. The bride's sitting is never shortened. Her minutes can go down only while no guest is on the list.
@@ -21,6 +20,8 @@
 13. Only the host learns another person's email address from a night, and only where someone who has joined shares her name with anyone else who has joined or has a turn. It's never printed.
 14. Only the host's catching up loses minutes. Neither making a tick nor the passing of time changes a size or a listed time.
 15. Nobody is expected before her listed time, and no two expected sittings overlap.
+16. Someone who has left a night can see and do no more in it than someone who never joined.
+17. Leaving takes nobody out of a night but the one who asked, and touches none of her other nights.
 
 ### Who may do what
 Anyone with an account can host a night. Roles belong to a night, so the host of one can be a guest at another.
@@ -35,6 +36,7 @@ Anyone with an account can host a night. Roles belong to a night, so the host of
 | Edit or delete the night, make the list final, reopen it | Yes | No | No |
 | See the link and who has joined, name the artist, remove someone | Yes | No | No |
 | Tick off sittings, once the list is final | Yes | Yes | No |
+| Leave the night | No, she can delete it | Yes | Unless she's still to sit on a final list |
 
 The site's staff and admins look after accounts. That gives them no way into anyone's night.
 
@@ -67,16 +69,25 @@ The site's staff and admins look after accounts. That gives them no way into any
 - A shared name is compared without regard to case or spaces at its ends. The host's and the bride's names don't count, and a name that the host added does. The address is shown among the guests, in the order and in each confirmation, and the invitation says that the host may see it.
 - Removing someone from a night takes her turn too, unless she has sat, and replaces the link, so that she can't come back with it.
 
+### Leaving
+- "Leave this night" is on a guest's and the artist's page, and isn't printed. She's told what she would lose, and asked to confirm. She's then taken to her own list of nights, which no longer has that one, coming or past. Nobody is sent a message.
+- While the list is open, leaving gives up her turn, and the sizes are worked out afresh.
+- Leaving never changes a final list. A guest who is waiting or under way can't leave until the host takes her turn off, and is told so in place of being asked. If she's ticked off or the night is past, she can leave, and her turn stays in the order under her name.
+- If the artist leaves, even during the evening, the night has no artist until the host names another.
+- The link isn't replaced. She can come back by the current one, as a guest, and has no turn unless hers stayed in the order.
+- A request to leave that's refused changes nothing, and says why.
+
 ### Running late
-- A tick keeps the minute at which the server got it, and the order shows that. Ticking again changes nothing, and taking the tick back forgets it. A tick from an earlier release has no minute.
+- A tick keeps the minute at which the server got it, and the order shows that, even once the night is past. It isn't printed. Ticking again changes nothing, and taking the tick back forgets it. A tick from an earlier release has no minute.
 - A tick counts if it has a minute and the host hasn't caught up since.
 - The first sitting that isn't ticked off, even the bride's, is expected at the latest tick that counts. Each later waiting one is expected when the waiting one before it should end, or at its listed time if that's later.
 - An expected time is shown beside the listed one where it's later. Once the evening has begun, the host and the artist see when the last waiting sitting should finish, and how far that is past the end. None of this is printed, or shown once the night is past.
 - To catch up, the host gives the time at which the guest under way began or will begin. The latest tick that counts is suggested, or else that guest's listed time. So is her listed time if the tick was made 12 hours or more before the start, as on a night that was postponed.
+- A past night can be caught up too, if a guest is still under way.
 - The host gives a time and no date. It's taken as the nearest such time to the suggested one, so it can be past midnight, before the start, or in an hour that the clocks repeat.
 - Catching up lists those who have sat ahead of those waiting, each in their order. The minutes from the end of the ticked-off sittings, laid end to end from the start, to her time are lost, in place of any earlier ones. The guest under way follows them with her design, and the other waiting guests' sizes are worked out afresh.
 - She may set a later end in the same step, but not an earlier one. If not everyone would fit with the smallest design, it's refused and she's told the earliest end that would do, which is never one that has passed. If that's beyond the artist's 12 hours, she's told so.
 - Before confirming, she sees whose size would change and to what, and the new finish. If the list or the evening changes meanwhile, even by a tick, she's asked to look again.
-- Lost minutes count as used in trimming, spare minutes, room for more, the set-up's room for guests and changes to the evening. They're in the order, the bar and the printout, and keep their place, counted from the top, through ticks, moves and removals.
+- Lost minutes count as used in trimming, spare minutes, room for more, the set-up's room for guests and changes to the evening. They're in the order, the bar and the printout, and keep their place, counted from the top, through ticks, moves and removals. If removals leave fewer sittings than were ahead of them, they follow the last sitting and stay there, so a guest who is added afterwards is listed after them.
 - Until they end, the guest just after them is shown as starting then, and not as sitting now. If a waiting sitting ahead of hers makes her later than that, she's shown her expected time. She's still the one under way, and can be ticked off.
 - Changing the moment at which the evening starts, by its date, time or time zone, clears any lost minutes, and the sizes are then worked out afresh. Ticks that had stopped counting don't count again.
