@@ -11,7 +11,7 @@ import ./state { State, max_hosted }
 pub type NightRole = host | artist | guest
 
 // `manage` is everything that's for the host alone.
-pub type Action = visit | see_order | reserve | tick_off | manage
+pub type Action = visit | see_order | reserve | tick_off | leave | manage
 
 // Returns why someone in this role may not do that, or none if she may.
 table refusal(role: NightRole, action: Action) -> Str? {
@@ -24,6 +24,8 @@ table refusal(role: NightRole, action: Action) -> Str? {
   :guest  | :reserve   => none
   :host   | :reserve   => "As the host, add yourself to the list by name."
   :artist | :reserve   => "The artist can't reserve a turn."
+  :host   | :leave     => "The host can't leave her own night. You can delete it in its set-up."
+  _       | :leave     => none
   _       | :manage    => "Only the host can do that."
 }
 

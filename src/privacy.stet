@@ -10,6 +10,7 @@ import ./catching_up { Basis, Outlook, Plan }
 import ./guests { GuestList }
 import ./hosting
 import ./invitations { OpenedLink }
+import ./leaving
 import ./namesakes { Address }
 import ./night { Night, PersonName }
 import ./nights { NightCard, NightPage }
@@ -165,6 +166,7 @@ pub type Mutation =
   | reserve(DesignSize)
   | ask_for(DesignSize)
   | give_up
+  | leave
   | set_done(number: Int, is_done: Bool)
   | make_final(Seen<List<Sitting>>)
   | reopen
@@ -187,6 +189,7 @@ fn answer_to(mutation: Mutation, edit db: State, edit tx: Tx, id: Text) -> Reply
     :reserve(size) => turns.reserve(edit db, edit tx, id, size)
     :ask_for(size) => turns.ask_for(edit db, edit tx, id, size)
     :give_up => turns.give_up(edit db, edit tx, id)
+    :leave => leaving.leave(edit db, edit tx, id)
     :set_done(number, is_done) => order.set_done(edit db, edit tx, id, number, is_done)
     :make_final(seen) => hosting.make_final(edit db, edit tx, id, seen)
     :reopen => hosting.reopen(edit db, edit tx, id)
@@ -254,6 +257,12 @@ pub fn giving_up_hides_a_night(edit worlds: Worlds) -> ProofOnly<Bool> fails not
   worlds.answer_alike(:give_up)
 }
 
+pub fn leaving_hides_a_night(edit worlds: Worlds) -> ProofOnly<Bool> fails nothing {
+  claim result
+
+  worlds.answer_alike(:leave)
+}
+
 pub fn ticking_hides_a_night(edit worlds: Worlds, number: Int, is_done: Bool) -> ProofOnly<Bool>
     fails nothing {
   claim result
@@ -270,7 +279,7 @@ pub fn the_rest_are_refused(
 ) -> ProofOnly<Bool> fails nothing {
   claim result
 
-  if mutation is :accept(_) | :reserve(_) | :ask_for(_) | :give_up | :set_done(_, _) {
+  if mutation is :accept(_) | :reserve(_) | :ask_for(_) | :give_up | :leave | :set_done(_, _) {
     return proof_only(true)
   }
 

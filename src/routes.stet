@@ -7,6 +7,7 @@ import ./catching_up
 import ./guests
 import ./hosting
 import ./invitations
+import ./leaving
 import ./namesakes
 import ./nights
 import ./order
@@ -29,6 +30,7 @@ pub fn add(edit router: backend.Router) {
   guests.add_routes(edit router)
   hosting.add_routes(edit router)
   invitations.add_routes(edit router)
+  leaving.add_routes(edit router)
   namesakes.add_routes(edit router)
   nights.add_routes(edit router)
   order.add_routes(edit router)

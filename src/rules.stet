@@ -22,18 +22,28 @@ pub data Change { user_id: Text, now: Moment, before: Night, after: Night }
 
 fn Change.is_by_host(self) -> Bool { @before.host_id == @user_id }
 
-// All that anyone else can do to the guest list is add herself. Her change may mark a list as final
-// only if it already was.
+// All that anyone else can do to the guest list is add herself or leave. Her change may mark a list
+// as final only if it already was.
 pub fn Change.only_host_sets_up(self) -> Bool {
   @is_by_host()
     or (@after.party == @before.party
       and @after.evening == @before.evening
       and @after.list.terms == @before.list.terms
       and (@after.is_final == @before.is_final or (@after.is_final and @was_final()))
-      and @after.artist_id == @before.artist_id
       and @after.invitation_code == @before.invitation_code
-      and (@after.guest_ids == @before.guest_ids
-        or @after.guest_ids == @before.guest_ids + [@user_id]))
+      and (@at_most_joins() or @only_leaves()))
+}
+
+fn Change.at_most_joins(self) -> Bool {
+  @after.artist_id == @before.artist_id
+    and (@after.guest_ids == @before.guest_ids
+      or @after.guest_ids == @before.guest_ids + [@user_id])
+}
+
+// An artist who leaves stops being the artist, or she'd be that again on coming back.
+fn Change.only_leaves(self) -> Bool {
+  @after.guest_ids == @before.guest_ids.filter(id => id != @user_id)
+    and @after.artist_id == if @before.artist_id == @user_id { none } else { @before.artist_id }
 }
 
 fn Change.was_final(self) -> Bool { is_final_at(@before, @now) }

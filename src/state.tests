@@ -143,6 +143,22 @@ test "only its host sets up a night" {
   expect may_change("rim", night => night.guest_ids.push("rim"))
 }
 
+test "whoever leaves takes nobody with her, and there's no artist only if that was her" {
+  (user_id, saved) = (each("badia", "naima"), sample_night())
+  (hers, wrong): (Text?, Text?) = if user_id == "naima" { (none, "naima") } else { ("naima", none) }
+  left = Night { ..saved, guest_ids: saved.guest_ids.filter(id => id != user_id), artist_id: hers }
+  expect may_replace(user_id, saved, left)
+  for changed in [
+    Night { ..left, guest_ids: left.guest_ids.filter(id => id != "amal") },
+    Night { ..left, artist_id: wrong },
+    Night { ..left, artist_id: "amal" },
+    Night { ..left, invitation_code: "another" },
+    Night { ..saved, artist_id: none },
+  ] {
+    expect not may_replace(user_id, saved, changed)
+  }
+}
+
 test "the bride's sitting is never shortened, even by the host" {
   expect may_change("hind", night => night.list =
     SittingList(Terms { ..two_hours, bride_minutes: 61 }))

@@ -4,6 +4,7 @@ import time
 import server/backend { Tx }
 import ../share/designs { Design, DesignSize }
 import ./access
+import ./leaving { Fate }
 import ./night { Night, Stage }
 import ./rules
 import ./sitting_list { SittingList }
@@ -22,6 +23,7 @@ pub data OwnTurn {
   waiting_before: Int?,
   starts_later: Bool,
   is_done: Bool,
+  if_she_leaves: Fate,
 }
 
 // `would_get` is what she'd have if she chose this design now, or none if she'd be refused.
@@ -55,6 +57,7 @@ pub fn own_turn(night: Night, user_id: Str, now: Moment) -> OwnTurn? {
     waiting_before: if list.done.is_empty() { none } else { list.waiting_before(at) },
     starts_later: timetable.starting_later(list, evening, now) == turn.request.number,
     is_done: list.done.has(turn.request.number),
+    if_she_leaves: leaving.fate_of(turn, night, now),
   }
 }
 
@@ -141,7 +144,7 @@ export mutation give_up(edit db: State, edit tx: Tx, id: Text) {
   access.change(edit db, tx, id, :reserve, (edit night) => remove_own(edit night.list, tx.user_id))
 }
 
-fn remove_own(edit list: SittingList, user_id: Str) {
+pub fn remove_own(edit list: SittingList, user_id: Str) {
   claim if (old list).done.is_empty() { succeeds == (old list).has_turn_for(user_id) }
   claim if (old list).is_fair() { list.is_fair() }
   claim if succeeds {
