@@ -1,4 +1,4 @@
-// The banner that's over each of a night's screens, and the host's tabs.
+// The banner that's over each of a night's screens, with the host's tabs or the others' way out.
 import icons { Icon }
 import locale
 import router
@@ -7,6 +7,7 @@ import ../../share/names { isolated }
 import ../../src/nights { NightCard }
 import ./hand { Hand }
 import ./layout { Shell }
+import ./leave_button { LeaveButton }
 
 table HostTab | label: Str {
   list        | "Sitting list"
@@ -36,7 +37,7 @@ pub view NightLayout(id: Text, children: view()) at "/nights/{id}" in Shell {
     </tabs.Tabs>
     <tabs.Panel id="night" class="night-body">children()</tabs.Panel>
   } else {
-    <div class="night-body">children()</div>
+    <div class="night-body">children()<LeaveButton card={@card}/></div>
   }
 }
 
