@@ -9,6 +9,7 @@ import ./evening { evening_of }
 import ./guests { artist_for }
 import ./hosting { finalize, order_of }
 import ./invitations { Hosted, hosted_night }
+import ./leaving { who_has_joined }
 import ./main { play }
 import ./night { wait_until }
 import ./setup { Setup }
@@ -34,6 +35,8 @@ type Step =
   | reserve(Guest, Henna)
   | ask_for(Guest, Henna)
   | give_up(Guest)
+  | leave(Guest)
+  | come_back(Guest)
   | add_by_name(Henna)
   | set_size(Place, Henna)
   | remove(Place)
@@ -64,6 +67,7 @@ data Row {
 
 data Plan {
   rows: List<Row> = [],
+  gone: List<Guest> = [],
   last_number: Int = 0,
   room: Int = 60,
   is_final: Bool = false,
@@ -120,8 +124,16 @@ fn Plan.is_fair(self, spared: [Int]) -> Bool {
   }
 }
 
+fn Plan.is_by_stranger(self, step: Step) -> Bool {
+  match step {
+    :reserve(guest, _) | :ask_for(guest, _) | :give_up(guest) | :leave(guest) => @gone.has(guest)
+    else => false
+  }
+}
+
 // Returns none if the step is refused.
 fn Plan.after(take self, step: Step) -> Plan? {
+  if @is_by_stranger(step) { return none }
   if @is_final and step is :reserve(_, _) | :ask_for(_, _) | :give_up(_) { return none }
   var in_chair = @in_chair()
   match step {
@@ -136,6 +148,16 @@ fn Plan.after(take self, step: Step) -> Plan? {
     }
     :ask_for(guest, asked) => @rows[try @place_of(guest)].asked = asked
     :give_up(guest) => @rows.remove(try @place_of(guest))
+    :leave(guest) => {
+      @gone.push(guest)
+      at = @place_of(guest) else return self
+      if @is_final {
+        return if @rows[at].is_done or @is_past() { self } else { none }
+      }
+
+      @rows.remove(at)
+    }
+    :come_back(guest) => return Plan { ..self, gone: @gone.filter(other => other != guest) }
     :set_size(place, henna) => {
       edit row = @rows[try @row_at(place)]
       if row.is_done or (row.guest is not none and Int(henna) > Int(row.asked)) { return none }
@@ -293,6 +315,8 @@ fn Cast.take_step(self, step: Step, plan: Plan) -> Int {
     :reserve(guest, henna) => @guests[Int(guest)].post_call(Server.turns.reserve(id, henna.size))
     :ask_for(guest, henna) => @guests[Int(guest)].post_call(Server.turns.ask_for(id, henna.size))
     :give_up(guest) => @guests[Int(guest)].post_call(Server.turns.give_up(id))
+    :leave(guest) => @guests[Int(guest)].post_call(Server.leaving.leave(id))
+    :come_back(guest) => @guests[Int(guest)].post_call(Server.invitations.accept(id, @night.code()))
     :add_by_name(henna) => host.post_call(Server.hosting.add_by_name(id, "aunt", henna.size))
     :set_size(place, henna) =>
       host.post_call(Server.hosting.set_size(id, plan.number_at(place), henna.size))
@@ -383,7 +407,12 @@ fn Cast.expect_to_see(self, plan: Plan) {
       == (clock(end), max(end - plan.room, 0))
   }
 
-  for guest in Guest.all { @expect_guest_to_see(guest, plan) }
+  here = Guest.all.filter(guest => not plan.gone.has(guest))
+  expect who_has_joined(@night)[1..].sorted() == here.map(guest => Text(guest.name))
+  for guest in here { @expect_guest_to_see(guest, plan) }
+  for guest in plan.gone {
+    expect @guests[Int(guest)].post_call(Server.nights.page(@night.id)).status() == 404
+  }
 }
 
 fn Cast.expect_guest_to_see(self, guest: Guest, plan: Plan) {
@@ -417,7 +446,12 @@ fn expect_server_to_follow(steps: [Step]) {
     for step in steps {
       if step is :wait_until_eight and plan.now >= 0 { continue }
       (status, next) = (cast.take_step(step, plan), plan.after(step))
-      expect if next is none { status is 400 | 403 } else { status == 200 }
+      if plan.is_by_stranger(step) {
+        expect status == 404
+      } else {
+        expect if next is none { status is 400 | 403 } else { status == 200 }
+      }
+
       if next is some(changed) { plan = changed }
       cast.expect_to_see(plan)
     }
@@ -453,6 +487,15 @@ test "an evening that runs late agrees with a plain model" (steps: Steps) {
   opening: List<Step> = [
     :reserve(:amal, :back), :reserve(:badia, :hand), :reserve(:dounia, :back), :wait_until_eight,
     :let_pass(1), :flip_brides_tick(true), :catch_up(2, 0), :let_pass(4), :flip_tick(0, true),
+  ]
+  expect_server_to_follow(opening + steps)
+}
+
+test "an evening that guests leave agrees with a plain model" (steps: Steps) {
+  set_time_limit(2m)
+  opening: List<Step> = [
+    :reserve(:amal, :hand), :reserve(:badia, :hand), :reserve(:dounia, :hand), :leave(:amal),
+    :wait_until_eight, :flip_brides_tick(true), :leave(:badia), :flip_tick(0, true), :leave(:badia),
   ]
   expect_server_to_follow(opening + steps)
 }
