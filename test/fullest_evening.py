@@ -2,8 +2,9 @@
 """Fills the longest list that an evening can hold, on the built server, and reads it back.
 
 That's twelve hours, one minute for the bride, and 719 guests who each ask for the largest of five
-sizes, so every one of them is stepped down four times. It does nearly the same with a sitting under
-way, catches up on such a list, and then sends the longest text that a request can hold.
+sizes, so every one of them is stepped down four times, and then one leaves. It does nearly the same
+with a sitting under way, catches up on such a list, and then sends the longest text that a request
+can hold.
 """
 import datetime
 import json
@@ -51,6 +52,13 @@ def fill_the_evening(log):
         assert "The evening is full" in json.load(refusal)["message"]
     else:
         raise AssertionError("a guest was added to a full evening")
+
+    began = time.monotonic()
+    guest.call("leaving/leave", id=night)
+    print(f"leaving took {time.monotonic() - began:.3f} s")
+    assert guest.call("nights/mine") == []
+    sittings = host.call("nights/page", id=night)["whole"][0]["sittings"]
+    assert [sitting["minutes"] for sitting in sittings[1:]] == [2] + [1] * (GUESTS - 2)
 
 
 def move_the_guest_in_the_chair(log):
@@ -151,6 +159,7 @@ def send_the_longest_text(log):
         "invitations/accept": {"id": night, "code": "a guess"},
         "guests/name_artist": {"id": night, "guest_id": "nobody"},
         "guests/remove": {"id": night, "guest_id": "nobody"},
+        "leaving/leave": {"id": night},
         "hosting/add_by_name": {"id": night, "name": "Zhor", "size": "tiny"},
     }.items():
         for long_arguments in with_one_long_text(arguments):
