@@ -4,6 +4,7 @@ import server/backend { Tx }
 import ../share/refusals
 import ./access
 import ./night { Night }
+import ./privacy
 import ./state { State }
 import ./turn { Turn }
 import ./turns
@@ -25,7 +26,41 @@ pub fn fate_of(turn: Turn, night: Night, now: Moment) -> Fate {
   }
 }
 
+// These don't ask access.stet or `fate_of`, or a mistake there would change the claims too.
+spec fn may_leave(night: Night, user_id: Str, now: Moment) -> Bool {
+  is_waiting = any turn in night.list.turns {
+    turn.request.sitter == :account(user_id) and not night.list.done.has(turn.request.number)
+  }
+
+  night.guest_ids.has(user_id)
+    and night.host_id != user_id
+    and (night.artist_id == user_id or not is_waiting or night.stage(now) is :open | :over)
+}
+
+spec fn is_all_that_leaving_does(before: Night, after: Night, user_id: Str, now: Moment) -> Bool {
+  is_turn_lost = turns.is_open_to(before, user_id, now) and before.list.has_turn_for(user_id)
+  after.guest_ids == before.guest_ids.filter(other => other != user_id)
+    and after.artist_id == (if before.artist_id == user_id { none } else { before.artist_id })
+    and after.invitation_code == before.invitation_code
+    and if is_turn_lost {
+      after.list.standings() == before.list.standings().filter(it => it.sitter != :account(user_id))
+    } else {
+      identical(after.list, before.list)
+    }
+}
+
 export mutation leave(edit db: State, edit tx: Tx, id: Text) {
+  claim succeeds == ((old db).night(id) is some(night) and may_leave(night, tx.user_id, tx.now))
+  claim if succeeds {
+    (old db).night(id) is some(before)
+      and db.night(id) is some(after)
+      and is_all_that_leaving_does(before, after, tx.user_id, tx.now)
+  }
+
+  // She's then a stranger, from whom privacy.stet hides everything, and no other night is touched.
+  claim if succeeds { privacy.is_stranger(tx.user_id, db.night(id)) }
+  claim if succeeds { db.nights.differs_only_at(old db.nights, id) }
+
   access.change(edit db, tx, id, :leave, (edit night) => {
     if night.artist_id == tx.user_id {
       night.artist_id = none

@@ -39,7 +39,7 @@ spec fn look_alike(user_id: Str, a: Night?, b: Night?) -> Bool {
     and have_same_sittings(user_id, one.list, other.list)
 }
 
-spec fn is_stranger(user_id: Str, night: Night?) -> Bool {
+pub spec fn is_stranger(user_id: Str, night: Night?) -> Bool {
   night is not some(it) or (it.host_id != user_id and not it.guest_ids.has(user_id))
 }
 

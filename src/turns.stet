@@ -73,7 +73,7 @@ fn outcome_of_choosing(list: SittingList, user_id: Str, size: DesignSize) -> Des
 }
 
 // This doesn't ask access.stet or `stage`, or a mistake there would change the claims too.
-spec fn is_open_to(night: Night, user_id: Str, now: Moment) -> Bool {
+pub spec fn is_open_to(night: Night, user_id: Str, now: Moment) -> Bool {
   is_guest =
     night.guest_ids.has(user_id) and night.host_id != user_id and night.artist_id != user_id
   is_guest and not night.is_final and now < night.evening.start() and night.list.done.is_empty()
