@@ -6,6 +6,8 @@ Each guest sees her current size and time. The artist sees the whole order, can 
 
 When the evening runs late, each waiting guest is shown when she's expected, from the latest tick. **Between ticks, expected times don't follow the clock,** so a sitting that overruns moves nobody's until it's ticked off. The host can then press "Catch up", which counts the delay or a break as lost minutes, and trims the waiting guests' designs to the time that's left.
 
+A guest or the artist can press "Leave this night", which takes it off her own list and gives up her turn. Only the host can change a final list, so a guest who is still to sit on one has to ask the host to take her turn off first.
+
 NOTES.md has who may do what, and the rules that SPEC.md doesn't give.
 
 ## Starting it
@@ -47,17 +49,20 @@ For every mutation on the server, and checked again as each is saved (src/rules.
 - Nobody reserves under another guest's account or changes what that guest asked for, and only she or the host can remove her turn.
 - Only the host moves a turn, or sets or lifts its limit. A guest's new reservation goes last, counts as the latest and has no limit, even if her last one had.
 - Only the host edits or deletes her night, and only she and the artist tick off sittings.
+- Anyone else can add only herself to those who have joined, and take only herself out. An artist who does that stops being the artist.
 
-What the server accepts (src/turns.stet, src/hosting.stet, src/order.stet, src/catching_up.stet):
+What the server accepts (src/turns.stet, src/hosting.stet, src/order.stet, src/catching_up.stet, src/leaving.stet):
 - It takes a reservation exactly when it's from a guest of that night who has no turn, the list is open, the size is offered, and everyone would fit with the smallest design. It saves the size that she asked for.
 - It lets the host add someone by name on the same terms of size and time, even to a final list. There, those who have sat or are under way count with the designs that they have, and lost minutes count as used.
 - A guest can change to any size that's offered, or give up her turn, exactly when the list is open.
 - The host can reopen a list exactly when its start is ahead and nothing is ticked off, and it's then open.
 - A tick, made or taken back, changes nobody's size or listed time. Taking one back that would is a separate request, which only the host can make. So is a move that would change a size.
 - Catching up never moves the start, or makes the end earlier.
+- Anyone who has joined can leave, except a guest whose turn isn't ticked off on a final list, until the night is past. The host can't. When a night counts as past is only tested.
+- Someone who leaves is then a stranger to that night. Everyone else stays in it, the link is the same, and no other night changes. If the list is open, her turn goes and the others keep their order. Otherwise the list doesn't change at all.
 
 Who sees what, in replies and in refusals (src/privacy.stet):
-- Someone who hasn't joined a night can't tell anything about it, even whether it exists. Its link shows only the bride, the host and the date.
+- Someone who hasn't joined a night, or has left it, can't tell anything about it, even whether it exists. Her requests get the same answers as for one that doesn't. The exception is its current link, which shows only the bride, the host and the date.
 - A guest can't tell who has any other turn, and is sent no account's name but the host's.
 - Neither a guest nor the artist can find out the current link or who has joined, beyond the names that the artist sees in the order.
 - Only the host is sent an email address from a night, and only that of someone who has joined and shares her name with another who has joined or has a turn (src/namesakes.stet). How two names are compared is only tested.
@@ -79,17 +84,17 @@ Who sees what, in replies and in refusals (src/privacy.stet):
 - The time that's suggested for catching up, the earliest end that would do, the limits on a later end, and that no catch-up is refused needlessly. Also that the host is shown beforehand what's then saved, and is asked to look again if the list has changed.
 - That people are shown the sizes, listed times, expected times and finish that the list has, and that the host's other requests and the artist's ticks are accepted and reach the list as they were sent. src/model.tests compares the server with a plain model of the list.
 - That "Reopen the list" is the only button that reopens it, that an open list stays open until its start, and that ticks wait until the list is final.
-- That joining a night takes its current link, and that someone who is removed can't come back by the old one.
+- That joining a night takes its current link, that someone who has left can come back by it, and that someone who is removed can't come back by the old one.
 - That an export which is added later keeps secrets too. Nights are private rows that only src/access.stet hands out, and src/access.tests tries every route as a stranger, a guest, the artist and an admin.
 - That no move, new name or new night is refused needlessly, and that a date more than five years ahead is refused.
 - That a size which isn't offered keeps its minutes, and that a guest who asked for it is told so by its name.
 - That the host is shown each address that she should be, beside the right guest, and that none is printed.
 - That nobody's design shrinks because another guest gave up her turn.
 - Races, lost replies, crashes and restarts, the longest possible list, of 719 guests, and the longest text that a request can hold.
-- Everything that the page shows and does, such as warning the host before a move or a tick changes sizes, keeping expected times off paper, saying that a guest starts after a break, keeping her typing, and drawing Arabic names. Of the printout's layout, only that no sheet is blank is tested, in Chromium.
+- Everything that the page shows and does, such as warning the host before a move or a tick changes sizes, telling someone what she'd lose by leaving, keeping expected times off paper, saying that a guest starts after a break, keeping her typing, and drawing Arabic names. Of the printout's layout, only that no sheet is blank is tested, in Chromium.
 
 ## Finding your way
-src/ is the server, site/ is the page, and share/ is what both use. Start with src/trimming.stet, and then src/sitting_list.stet, src/night.stet and src/access.stet. The page calls what's exported from nights, invitations, guests, namesakes, turns, order, hosting and catching_up. src/timetable.stet works out the listed and the expected times.
+src/ is the server, site/ is the page, and share/ is what both use. Start with src/trimming.stet, and then src/sitting_list.stet, src/night.stet and src/access.stet. The page calls what's exported from nights, invitations, guests, namesakes, turns, order, hosting, catching_up and leaving. src/timetable.stet works out the listed and the expected times.
 
 The page is built from Stet's own parts: its look, data_table, sortable, dialog, menus, tabs, toasts, combobox, drafts, avatar and icons. The hands and the bar of the evening are drawn here, since there's no part for either.
 
