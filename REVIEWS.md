@@ -1,0 +1,27 @@
+# Reviews
+
+## 2027-01-09, after "Leave this night"
+**No bug found.**
+
+### What was tried
+- **On the built server:** 760 random nights of 70 steps each, with reservations, leaving, removals, moves, ticks, a moved start and catching up. After each step, the totals, the times and a guest's view were checked, and so were the sizes, against a separate model, while nothing was ticked off. Also twelve callers joining, reserving and leaving at once, a kill and restart every 25 nights, and a night saved by the release at 454db77.
+- **Odd input:** nights across midnight and changes of the clocks, old names of time zones, the year 0, huge turn numbers, blank and overlong names, and minutes in Arabic digits.
+- **On the page:** leaving, deleting and ticking with lost, late and repeated requests, and offline. Confirming after the list has changed, double presses, Back after leaving, and a set-up draft across a catch-up. Long and Arabic text on a phone, and printing after an error or in dark mode. In Chromium, leaving, and jumping to another night with a confirmation open.
+- **Not tried again:** the list of 719 guests, which test/fullest_evening.py covers, and a list that an earlier release left unfair.
+
+### For the owner to decide
+Each of these was seen, and could hurt someone. Most are as NOTES.md or README.md describes them. The likeliest to matter come first. All start from this night: 7:00 to 9:00 PM, 60 minutes for the bride, and sizes of 10, 15 and 30 minutes. Amal, Badia and Dounia have asked for Full hand, and have 30, 15 and 15 minutes. Fatima has joined, and has no turn.
+
+1. **A turn can go on holding minutes for someone who has left.** If nothing is ticked off, the night is past at 9:00, though NOTES.md's "six hours after its end" can be read to cover it. Amal leaves at 9:05, and her turn stays, with nothing in the order to say that she has gone.
+   - If the evening was only late, and the bride is then ticked off, the artist is shown Amal as "Sitting now".
+   - If it was called off, and the host sets a new date, reopens the list and adds three guests, Fatima is told that the evening is full. One of its six turns is Amal's.
+2. **A latecomer whom the host adds never sees her turn.** On a final list, Fatima's page says "You don't have a turn. If you'd like one, ask the host to add you." It says the same once the host has added her by name. If she leaves, she's told that she has no turn to lose, and the turn stays.
+3. **Choosing the size that's already marked can shrink the design in the chair.** The bride is ticked off, Amal is under way with Full hand, and the host adds a guest with Small motif. She opens Amal's menu and presses Full hand. Amal drops to 15 minutes, with no warning, though a move that did this would give one.
+4. **Only ticks protect the guest in the chair, or move expected times.** At 8:10 with nothing ticked off, adding a guest cuts Amal from 30 minutes to 15. With only the bride ticked off, at 8:00, Badia's page still says 8:30 at 8:55, and the host's says that the last sitting should finish at 9:00.
+5. **The host can get any guest's email address.** She adds a turn named "amal", is sent Amal's address, and takes the turn off. The invitation says only that she may see it if someone else there has the same name.
+6. **A guest can get round a removal or a limit.** If Amal leaves just before she's removed, the old link lets her back in (an open question in NOTES.md). If the host limits her to Small motif on an open list, she can give up her turn and reserve Full hand again, with no limit.
+7. **A guest can get more than she had in mind.** The host extends the evening to 11:30, stops offering Full hand, and makes the next size "Whole arm", of 60 minutes. All three, who asked for 30 minutes, get that. And if the host renames Small motif to "Both feet" just after Fatima has picked it, "Reserve my turn" reserves the new name.
+8. **A tick on the wrong day begins the evening.** Five days early, on a final list, ticking off the bride tells Amal "It's your turn. The artist is ready for you."
+9. **The warning on leaving can be out of date.** Fatima presses "Leave this night", and reserves on another device. The open question still says "You have no turn to lose", and confirming it gives up the turn.
+10. **A guest who is still to sit can't leave a final list,** though the ticket has leaving give up her turn (the other open question in NOTES.md).
+11. **A size that an earlier release dropped comes back under the suggested name,** and not the host's own. Those who had asked for it are told only that it's no longer offered.
