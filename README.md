@@ -23,57 +23,60 @@ It needs no settings or data. Create an account with the code that's printed, an
 An admin is optional, and looks after accounts at /people. Admins give site roles and can demote or disable each other, and staff can invite members and disable them. Neither can see into a night.
 
 ## What's proved
-For every sitting list (src/sitting_list.stet, src/trimming.stet, src/timetable.stet):
-- The bride has her whole sitting, first. No two sittings overlap, none is listed in the lost minutes, and the sittings and the lost minutes together fit in the artist's minutes.
-- No guest has a larger size than she asked for, and no account has two turns. The host can still change that size's minutes.
-- After a reservation, a removal, catching up, or a change of size or of minutes, the trimming is fair. If a guest has been stepped down from a design, nobody still to sit has a longer one, and no later reservation has that one. There's no room to undo the last step. A limit that the host has set counts as what the guest wants. This leaves out the guest whose sitting is under way, unless it's her own size that was chosen.
-- A sitting is under way when it isn't ticked off and every sitting before it is. While it stays so, nothing resizes it but choosing that guest's own size.
-- A move changes nobody's design, unless it takes a guest out of the chair and the list is unfair without her being spared. The list is then trimmed fairly. No move puts a waiting guest ahead of a ticked-off one whom she was behind.
-- Ticking off a sitting changes nobody's design. Taking back a tick leaves the list fair, and changes designs only if it has to. On a fair list, taking back a tick that has just been made changes none.
-- Only a new tick is given a minute. Ticking again keeps it, and taking the tick back forgets it.
-- Nobody is expected before her listed time, or for less than her whole sitting. No two expected sittings overlap, and none is later than the sittings ahead of it and the latest tick make it. That's in minutes from the start, and turning the tick into those is only tested.
-- Catching up is accepted exactly when a guest is under way and everyone would fit, with the smallest design for those after her. It drops nobody, lists those who have sat first, keeps both orders, and changes no design that's sat or under way. The minutes lost are those from the end of the ticked-off sittings to the minute that it's given, and no earlier tick counts afterwards.
-- Nothing else changes how many minutes are lost, apart from clearing them. They keep their place, unless the list gets too short for it.
+A list is *final* once the host says so or the evening begins, and until then it's *open*. A guest is *under way* when she isn't ticked off and every sitting before hers is. *Lost minutes* are the delay or the break that the host counts when she catches up.
 
-For every mutation on the server, and checked again as each is saved (src/rules.stet):
-- The artist's minutes are the whole minutes from the evening's start to its end, whenever either the evening or the minutes are set.
-- A new list is fair, and a fair list stays so. Here the last step may be that of a guest who has since sat or begun to, as a tick changes no sizes.
-- The bride's minutes never go down while a guest is on the list.
-- A sitting that's ticked off can't be resized or removed while it has its tick, even by the host. That includes the bride's.
-- A sitting that stays under way keeps its design through any change to another turn or to the evening. The sizes on offer don't change while one is under way.
+Sizes and times (src/sitting_list.stet, src/trimming.stet, src/timetable.stet, src/rules.stet):
+- The bride has her whole sitting, first. Her minutes never go down while a guest is on the list.
+- No two sittings overlap, and none is listed in the lost minutes. Together they all fit in the artist's time, which is the whole minutes from the evening's start to its end.
+- No guest has a larger size than she asked for, or than the host has limited her to. That's about sizes and not minutes, since the host can still make a size take longer.
 - While a guest's own reservation asks for a size, that size keeps its name, whether or not it's offered.
-- The number of lost minutes changes only when the host catches up, once the start has passed and a guest is under way, or when the start moves, which always clears them.
-- Nobody adds a night that would leave her hosting more than 50.
-- Once the list is final, only the host changes anyone's turn. The artist and strangers never do.
-- A final list opens only by a change that's the host's and does nothing else. So moving the evening, or taking back a tick, never opens it.
-- Nobody reserves under another guest's account or changes what that guest asked for, and only she or the host can remove her turn.
-- Only the host moves a turn, or sets or lifts its limit. A guest's new reservation goes last, counts as the latest and has no limit, even if her last one had.
-- Only the host edits or deletes her night, and only she and the artist tick off sittings.
-- Anyone else can add only herself to those who have joined, and take only herself out. An artist who does that stops being the artist.
+- Trimming is fair. If a guest has been stepped down from a design, nobody has a longer one, no later reservation has that one, and there's no room to undo the last step. Guests who are ticked off or under way are left out of the comparison, though the last step may have been one of theirs. Being limited by the host doesn't count as a step.
+- A new list is fair, and no change makes a fair list unfair.
+- A move changes nobody's design, unless it takes a guest out of the chair and the list would then be unfair. No move puts a waiting guest ahead of a ticked-off one whom she was behind.
 
-What the server accepts (src/turns.stet, src/hosting.stet, src/order.stet, src/catching_up.stet, src/leaving.stet):
-- It takes a reservation exactly when it's from a guest of that night who has no turn, the list is open, the size is offered, and everyone would fit with the smallest design. It saves the size that she asked for.
+Ticks and running late (the same files, and src/order.stet and src/catching_up.stet):
+- A sitting that's ticked off can't be resized or removed, even by the host. That includes the bride's.
+- While a guest stays under way, her design changes only if the host chooses her size. That can shrink it, even if it's the size that she has. The sizes on offer don't change meanwhile.
+- Ticking off a sitting changes nobody's size or listed time. Taking a tick back changes sizes only if the list would otherwise be unfair, and so never when a tick on a fair list is taken straight back.
+- A sitting keeps the minute of its tick if it's ticked again, and forgets it if the tick is taken back.
+- Nobody is expected before her listed time, or for less than her whole sitting. No two expected sittings overlap, and none is later than the latest tick and the sittings ahead of it make it.
+- Catching up needs a guest under way, and time for those after her to have the smallest design. It drops nobody, and changes no design that's ticked off or under way. It lists those who have sat ahead of those waiting, each in their order.
+- The minutes that it loses are those from the end of the ticked-off sittings to the time that the host gives. Earlier ticks then no longer delay anyone. It never moves the start, or makes the end earlier.
+- The number of lost minutes changes only when the host catches up, after the start, or when she moves the start, which clears them. They keep their place in the order, unless the list gets too short for it.
+
+Who can change what (src/rules.stet, which is also checked as each change is saved):
+- Only the host edits or deletes her night, and nobody adds a night that would leave her hosting more than 50.
+- Once the list is final, only the host changes anyone's turn. The artist and strangers never do.
+- A final list opens only when the host reopens it. Moving the evening, or taking back a tick, never does.
+- Nobody reserves under another guest's account or changes what that guest asked for. Only she or the host can remove her turn.
+- Only the host moves a turn, or sets or lifts its limit. A new reservation goes last and has no limit, so a guest can shed hers by giving up her turn and reserving again.
+- Only the host and the artist tick off sittings.
+- Anyone but the host can add only herself to those who have joined, and take only herself out. An artist who leaves stops being the artist.
+
+What the server accepts (src/turns.stet, src/hosting.stet, src/order.stet, src/leaving.stet):
+- It takes a reservation exactly when it's from a guest of that night who has no turn, the list is open, the size is offered, and everyone would fit with the smallest design. It saves the size that she asked for, and no account has two turns.
 - It lets the host add someone by name on the same terms of size and time, even to a final list. There, those who have sat or are under way count with the designs that they have, and lost minutes count as used.
 - A guest can change to any size that's offered, or give up her turn, exactly when the list is open.
-- The host can reopen a list exactly when its start is ahead and nothing is ticked off, and it's then open.
-- A tick, made or taken back, changes nobody's size or listed time. Taking one back that would is a separate request, which only the host can make. So is a move that would change a size.
-- Catching up never moves the start, or makes the end earlier.
-- Anyone who has joined can leave, except a guest whose turn isn't ticked off on a final list, until the night is past. The host can't. When a night counts as past is only tested.
-- Someone who leaves is then a stranger to that night. Everyone else stays in it, the link is the same, and no other night changes. If the list is open, her turn goes and the others keep their order. Otherwise the list doesn't change at all.
+- The host can reopen a list exactly when its start is ahead and nothing is ticked off.
+- If moving a guest or taking back a tick would change a size, it's refused. The host alone can then ask to go ahead anyway.
+- The host can't leave her night. Everyone else can, except a guest whose turn is still to come on a final list. Once the night is past, she can too.
+- Someone who leaves is then a stranger to that night. Everyone else stays in it, the link is the same, and no other night changes.
+- Leaving an open list gives up her turn, and the others keep their order. Leaving a final list doesn't change it at all, so her turn stays, even if the host later reopens it.
 
-Who sees what, in replies and in refusals (src/privacy.stet):
-- Someone who hasn't joined a night, or has left it, can't tell anything about it, even whether it exists. Her requests get the same answers as for one that doesn't. The exception is its current link, which shows only the bride, the host and the date.
+Who sees what, in replies and in refusals (src/privacy.stet, src/namesakes.stet):
+- Someone who hasn't joined a night, or has left it, can't tell anything about it, even whether it exists, unless she has its current link. That shows only the bride, the host and the date, but it also lets her join.
 - A guest can't tell who has any other turn, and is sent no account's name but the host's.
-- Neither a guest nor the artist can find out the current link or who has joined, beyond the names that the artist sees in the order.
-- Only the host is sent an email address from a night, and only that of someone who has joined and shares her name with another who has joined or has a turn (src/namesakes.stet). How two names are compared is only tested.
-- The list of one's own nights shows no more of each than asking for that night would.
+- Neither a guest nor the artist is sent the link, or can tell who has joined, beyond the names that the artist sees in the order.
+- Only the host is sent an email address from a night, and only that of someone who has joined and shares her name with another who has joined or has a turn. A turn that the host adds by name counts, so she can bring up anyone's address that way.
+- The list of one's own nights shows no more of each than that night's page would.
 
 ### Where the proofs stop
 - They're about calls that return, so a crash or a failed disk can still lose a request. They trust Stet's sign-in, its store and its time zones.
-- Only the ticks say who has sat and who is under way. The clock doesn't come into it. If an earlier sitting hasn't been ticked off, even the bride's, the guest in the chair is trimmed like any other when the host changes the list, and the evening can then run late.
-- An earlier release forgot the name of a size that the host stopped offering. For such a size, the name that's kept is the suggested one that the set-up shows.
-- The saved rules are about changes, and nothing tests the nights that are already saved. An earlier release could leave a list unfair when a tick was taken back. It stays so until its sizes are next worked out.
-- The proofs of who sees what cover the exports that src/privacy.stet lists, which is all that concern a saved night today. For email addresses they cover `namesakes.addresses_for`, and not the two lines that hand it the caller and the accounts. They're about people who are signed in, and say nothing of timing. They don't hide other guests' sizes: a guest can tell how many turns there are, how full the evening is, and something of others' sizes, the ticks and the lost minutes from her own times.
+- They count in minutes from the evening's start. Turning clock times into those and back is only tested, and so is everything on the screens.
+- Only the ticks say who has sat and who is under way, and never the clock. If an earlier sitting hasn't been ticked off, even the bride's, the guest in the chair is trimmed like any other when the host changes the list, and the evening can then run late.
+- Nights that an earlier release saved aren't checked. One may have an unfair list, until its sizes are next worked out. One may also have forgotten the name of a size that the host stopped offering, and then keeps the suggested name in its place.
+- Who sees what is proved of the requests that src/privacy.stet lists, which today is all that concern a saved night, and of people who are signed in. It says nothing of timing. For email addresses it leaves out the two lines that hand `namesakes.addresses_for` the caller and the accounts.
+- Other guests' sizes aren't hidden. A guest can tell how many turns there are and how full the evening is. From her own times, she can tell something of others' sizes, the ticks and the lost minutes.
 
 ## What's only checked at run time
 - That nobody but staff sets another person's name is checked as each change is saved.
@@ -84,11 +87,12 @@ Who sees what, in replies and in refusals (src/privacy.stet):
 - The time that's suggested for catching up, the earliest end that would do, the limits on a later end, and that no catch-up is refused needlessly. Also that the host is shown beforehand what's then saved, and is asked to look again if the list has changed.
 - That people are shown the sizes, listed times, expected times and finish that the list has, and that the host's other requests and the artist's ticks are accepted and reach the list as they were sent. src/model.tests compares the server with a plain model of the list.
 - That "Reopen the list" is the only button that reopens it, that an open list stays open until its start, and that ticks wait until the list is final.
+- When a night counts as past. That's at its end, or up to six hours later if some sittings are ticked off and some aren't.
 - That joining a night takes its current link, that someone who has left can come back by it, and that someone who is removed can't come back by the old one.
 - That an export which is added later keeps secrets too. Nights are private rows that only src/access.stet hands out, and src/access.tests tries every route as a stranger, a guest, the artist and an admin.
 - That no move, new name or new night is refused needlessly, and that a date more than five years ahead is refused.
 - That a size which isn't offered keeps its minutes, and that a guest who asked for it is told so by its name.
-- That the host is shown each address that she should be, beside the right guest, and that none is printed.
+- How two names are compared, that the host is shown each email address that she should be, beside the right guest, and that none is printed.
 - That nobody's design shrinks because another guest gave up her turn.
 - Races, lost replies, crashes and restarts, the longest possible list, of 719 guests, and the longest text that a request can hold.
 - Everything that the page shows and does, such as warning the host before a move or a tick changes sizes, telling someone what she'd lose by leaving, keeping expected times off paper, saying that a guest starts after a break, keeping her typing, and drawing Arabic names. Of the printout's layout, only that no sheet is blank is tested, in Chromium.
