@@ -1,0 +1,70 @@
+// The host chooses a guest's size, in that guest's menu.
+import test_tabs { BrowserTab, css }
+import server/scenarios
+import ./catching_up { listed }
+import ./hosting { order_of }
+import ./invitations { Hosted }
+import ./leaving { night_to_leave }
+import ./main { play }
+import ./running_late { amal, bride, dounia, tab_of, tick_at }
+
+with scenarios
+
+// The bride is ticked off at eight, and then each of these is added with a small motif.
+fn begin_with_latecomers(night: Hosted, names: [Text]) {
+  tick_at(night, "20:00", bride)
+  for name in names {
+    night.host.send(Server.hosting.add_by_name(night.id, name, :small))
+  }
+}
+
+fn choose(tab: BrowserTab, guest: Str, size: Str) {
+  tab.click("Change {guest}'s turn")
+  tab.click(size)
+}
+
+test "the marked size changes nothing, and a smaller one that she gets needs no warning"
+    with test_tabs {
+  play(() => {
+    night = night_to_leave()
+    begin_with_latecomers(night, ["Zhor"])
+    expect listed(night) == ["20:00 Amal 30", "20:30 Badia 10", "20:40 Dounia 10", "20:50 Zhor 10"]
+    (before, tab) = (order_of(night), tab_of(night, "Hind"))
+    choose(tab, "Amal", "Full hand")
+    expect order_of(night) == before and tab.count(css("dialog[open]")) == 0
+
+    choose(tab, "Amal", "Back of the hand")
+    expect tab.count(css("dialog[open]")) == 0
+    expect listed(night) == ["20:00 Amal 15", "20:15 Badia 15", "20:30 Dounia 15", "20:45 Zhor 10"]
+  })
+}
+
+// Dounia asked for a full hand, and is under way with the back of the hand.
+fn night_with_dounia_first() -> Hosted {
+  night = night_to_leave()
+  night.host.send(Server.hosting.move_turn(night.id, dounia, amal))
+  begin_with_latecomers(night, ["Zhor", "Rim"])
+  night
+}
+
+const small_motif_warning = "Dounia would get only “Small motif”. Go ahead?"
+
+test "the host is told if the guest in the chair would get less than she chose, and may decline"
+    with test_tabs {
+  play(() => {
+    night = night_with_dounia_first()
+    (before, tab) = (order_of(night), tab_of(night, "Hind"))
+    expect listed(night)[0] == "20:00 Dounia 15"
+    tab.click("Change Dounia's turn")
+    expect tab.texts(css("[role=menuitemradio][aria-checked=true]")) == ["Full hand"]
+    tab.click("Back of the hand")
+    expect tab.is_visible(small_motif_warning)
+    tab.click("Keep her design")
+    expect order_of(night) == before
+
+    choose(tab, "Dounia", "Back of the hand")
+    tab.click("Make it smaller")
+    expect listed(night)
+      == ["20:00 Dounia 10", "20:10 Amal 15", "20:25 Badia 15", "20:40 Zhor 10", "20:50 Rim 10"]
+  })
+}
