@@ -58,7 +58,27 @@ export mutation add_by_name(
 }
 
 export mutation set_size(edit db: State, edit tx: Tx, id: Text, number: Int, size: DesignSize) {
+  claim if succeeds {
+    (old db).night(id) is some(before)
+      and db.night(id) is some(after)
+      and (not is_marked(before.list, number, size) or identical(after.list, before.list))
+      and not shortchanges_chair(before.list, after.list, size)
+  }
+
   access.change(edit db, tx, id, :manage, (edit night) => resize(edit night.list, number, size))
+}
+
+// Whether it's the size that's marked in her menu.
+spec fn is_marked(list: SittingList, number: Int, size: DesignSize) -> Bool {
+  any turn in list.turns {
+    turn.request.number == number and list.terms.allotment(turn).allowed.size == size
+  }
+}
+
+// Whether the guest in the chair is left with less than both her design and the size chosen.
+spec fn shortchanges_chair(before: SittingList, after: SittingList, chosen: DesignSize) -> Bool {
+  (some(was), some(now)) = (before.under_way(), after.under_way()) else return false
+  now.design.minutes < was.design.minutes and now.design.size.rank() < chosen.rank()
 }
 
 // The host speaks for a guest whom she added, and can only limit one who reserved for herself.

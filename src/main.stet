@@ -14,17 +14,28 @@ import server/private_rows
 import server/saved_state
 import ./access
 import ./catching_up
+import ./hosting
 import ./people
 import ./privacy
 import ./routes
 import ./sitting_list
 import ./state { database }
+import ./turns
 
 // Nothing else can look inside a saved night. This doesn't cover a copy that they hand out.
 claim never uses private_rows.read_as except [
   access.whole_seat_at,
   access.invited_night,
   state.State.rules,
+]
+
+// Nothing else can resize a sitting that stays under way, and a guest chooses only on an open list.
+claim never uses sitting_list.SittingList.limit_to except [hosting.resize]
+
+claim never uses sitting_list.SittingList.ask_for except [
+  hosting.resize,
+  turns.change_own_size,
+  turns.outcome_of_choosing,
 ]
 
 // No other request catches up.
