@@ -22,6 +22,7 @@
 15. Nobody is expected before her listed time, and no two expected sittings overlap.
 16. Someone who has left a night can see and do no more in it than someone who never joined.
 17. Leaving takes nobody out of a night but the one who asked, and touches none of her other nights.
+18. Choosing a size never leaves the guest under way with less than both that size and her design, unless the host was warned.
 
 ### Who may do what
 Anyone with an account can host a night. Roles belong to a night, so the host of one can be a guest at another.
@@ -58,7 +59,8 @@ The site's staff and admins look after accounts. That gives them no way into any
 - If a country changes its clocks after a night was saved, and that changes the evening's length, the list keeps its minutes until the host next saves the set-up.
 - Every time is shown as the clocks at the party show it, wherever the reader is.
 - Ticking off a sitting changes no size or listed time. A sitting that's ticked off keeps its design through later changes, and can't be resized or removed. That goes for the bride's minutes too. Once a guest has sat, the sizes on offer can't change.
-- While a sitting is under way, the sizes on offer can't change. The host can still remove that guest, move her or choose her size, and choosing it works out all the sizes afresh, hers included.
+- While a sitting is under way, the sizes on offer can't change. The host can still remove that guest, move her or choose her size, and choosing another than the marked one works out all the sizes afresh, hers included. If she'd then have less than both her design and that size, the host is first told what she'd get, and can decline. If that has changed by the time she agrees, and is still less than both, she's told again.
+- Choosing the size that's marked in a guest's menu changes nothing, whoever the guest is. On her own page, a guest whose size is no longer offered can still ask for the smaller one that's marked in its place.
 - Taking back a tick changes nothing else, unless the list has been trimmed afresh in the meantime and would now be unfair. Then the sizes are worked out again, so only the host can do it, and she's warned first that ticking again won't undo it. A guest whom it puts back in the chair keeps her design.
 - "Finish" does nothing for the first second that a sitting is shown, so that a late press can't finish the next guest.
 - A guest is told how many sittings are before hers only once one has been ticked off. An evening with some still to tick off isn't filed as past until six hours after its end.

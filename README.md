@@ -34,9 +34,10 @@ Sizes and times (src/sitting_list.stet, src/trimming.stet, src/timetable.stet, s
 - A new list is fair, and no change makes a fair list unfair.
 - A move changes nobody's design, unless it takes a guest out of the chair and the list would then be unfair. No move puts a waiting guest ahead of a ticked-off one whom she was behind.
 
-Ticks and running late (the same files, and src/order.stet and src/catching_up.stet):
+Ticks and running late (the same files, and src/order.stet, src/hosting.stet and src/catching_up.stet):
 - A sitting that's ticked off can't be resized or removed, even by the host. That includes the bride's.
-- While a guest stays under way, her design changes only if the host chooses her size. That can shrink it, even if it's the size that she has. The sizes on offer don't change meanwhile.
+- While a guest stays under way, her design changes only if the host chooses her size. The sizes on offer don't change meanwhile.
+- Choosing the size that's marked for a guest changes nothing. No choice leaves the guest under way with less than both her design and that size, unless the request agrees to the very size that she gets.
 - Ticking off a sitting changes nobody's size or listed time. Taking a tick back changes sizes only if the list would otherwise be unfair, and so never when a tick on a fair list is taken straight back.
 - A sitting keeps the minute of its tick if it's ticked again, and forgets it if the tick is taken back.
 - Nobody is expected before her listed time, or for less than her whole sitting. No two expected sittings overlap, and none is later than the latest tick and the sittings ahead of it make it.
@@ -95,7 +96,7 @@ Who sees what, in replies and in refusals (src/privacy.stet, src/namesakes.stet)
 - How two names are compared, that the host is shown each email address that she should be, beside the right guest, and that none is printed.
 - That nobody's design shrinks because another guest gave up her turn.
 - Races, lost replies, crashes and restarts, the longest possible list, of 719 guests, and the longest text that a request can hold.
-- Everything that the page shows and does, such as warning the host before a move or a tick changes sizes, telling someone what she'd lose by leaving, keeping expected times off paper, saying that a guest starts after a break, keeping her typing, and drawing Arabic names. Of the printout's layout, only that no sheet is blank is tested, in Chromium.
+- Everything that the page shows and does, such as warning the host before a move or a tick changes sizes or a choice shrinks the design in the chair, telling someone what she'd lose by leaving, keeping expected times off paper, saying that a guest starts after a break, keeping her typing, and drawing Arabic names. Of the printout's layout, only that no sheet is blank is tested, in Chromium.
 
 ## Finding your way
 src/ is the server, site/ is the page, and share/ is what both use. Start with src/trimming.stet, and then src/sitting_list.stet, src/night.stet and src/access.stet. The page calls what's exported from nights, invitations, guests, namesakes, turns, order, hosting, catching_up and leaving. src/timetable.stet works out the listed and the expected times.

@@ -1,12 +1,16 @@
 // The host chooses a guest's size, in that guest's menu.
 import test_tabs { BrowserTab, css }
 import server/scenarios
+import ../share/designs { DesignSize }
 import ./catching_up { listed }
-import ./hosting { order_of }
-import ./invitations { Hosted }
+import ./evening { clock }
+import ./hosting { finalize, order_of }
+import ./invitations { Hosted, hosted_night }
 import ./leaving { night_to_leave }
 import ./main { play }
 import ./running_late { amal, bride, dounia, tab_of, tick_at }
+import ./under_way { edit_setup }
+import ./order
 
 with scenarios
 
@@ -66,5 +70,52 @@ test "the host is told if the guest in the chair would get less than she chose, 
     tab.click("Make it smaller")
     expect listed(night)
       == ["20:00 Dounia 10", "20:10 Amal 15", "20:25 Badia 15", "20:40 Zhor 10", "20:50 Rim 10"]
+  })
+}
+
+test "if she'd get less still by the time the host agrees, the host is told again" with test_tabs {
+  play(() => {
+    night = hosted_night()
+    Hosted { host, id } = night
+    edit_setup(night, (edit setup) => setup.sizes[0].is_offered = true)
+    for _ in 0..5 { host.send(Server.hosting.add_by_name(id, "Aunt", :tiny)) }
+    host.send(Server.hosting.add_by_name(id, "Dounia", :large))
+    host.send(Server.hosting.move_turn(id, 6, 1))
+    finalize(night)
+    host.send(Server.order.set_done(id, bride, true))
+    for aunt in 1..=5 { host.send(Server.hosting.set_size(id, aunt, :small)) }
+
+    tab = tab_of(night, "Hind")
+    choose(tab, "Dounia", "Back of the hand")
+    expect tab.is_visible(small_motif_warning)
+    edit_setup(night, (edit setup) => setup.evening.ends = clock("20:55"))
+    tab.click("Make it smaller")
+    expect tab.is_visible("Dounia would get only “Fingertips”. Go ahead?")
+    expect listed(night)[0] == "20:00 Dounia 30"
+    tab.click("Make it smaller")
+    expect listed(night)[0] == "20:00 Dounia 5"
+  })
+}
+
+test "a request that agrees to some other size is refused like one that agrees to none" {
+  play(() => {
+    night = night_with_dounia_first()
+    before = order_of(night)
+    agreed: DesignSize? = each(none, some(DesignSize.medium), some(DesignSize.tiny))
+    expect night.host.send(
+      Server.hosting.set_size(night.id, dounia, :medium, agreed: agreed)
+    ) fails e and e.message == "She would get only “Small motif”."
+    expect order_of(night) == before
+  })
+}
+
+test "the marked size changes nothing when it stands in for one that's no longer offered" {
+  play(() => {
+    night = hosted_night()
+    night.host.send(Server.hosting.add_by_name(night.id, "Zhor", :large))
+    edit_setup(night, (edit setup) => setup.sizes[3].is_offered = false)
+    night.host.send(Server.hosting.set_size(night.id, 1, :medium))
+    edit_setup(night, (edit setup) => setup.sizes[3].is_offered = true)
+    expect listed(night) == ["20:00 Zhor 30"]
   })
 }

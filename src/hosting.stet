@@ -2,6 +2,7 @@
 import calls { Seen }
 import server/backend { Tx }
 import ../share/designs { DesignSize }
+import ../share/names { isolated }
 import ../share/refusals
 import ./access
 import ./night { PersonName }
@@ -57,15 +58,34 @@ export mutation add_by_name(
   access.change(edit db, tx, id, :manage, (edit night) => night.list.reserve(:by_name(name), size))
 }
 
-export mutation set_size(edit db: State, edit tx: Tx, id: Text, number: Int, size: DesignSize) {
+// If the guest in the chair would be left with less than both her design and this size, the refusal
+// says what she'd get. The host can then send that as `agreed`, which allows that size and no
+// other.
+export mutation set_size(
+  edit db: State,
+  edit tx: Tx,
+  id: Text,
+  number: Int,
+  size: DesignSize,
+  agreed: DesignSize? = none,
+) {
   claim if succeeds {
     (old db).night(id) is some(before)
       and db.night(id) is some(after)
       and (not is_marked(before.list, number, size) or identical(after.list, before.list))
-      and not shortchanges_chair(before.list, after.list, size)
+      and (not shortchanges_chair(before.list, after.list, size)
+        or after.list.under_way()?.design.size == agreed)
   }
 
-  access.change(edit db, tx, id, :manage, (edit night) => resize(edit night.list, number, size))
+  access.change(edit db, tx, id, :manage, (edit night) => {
+    had = night.list.under_way()?.design
+    resize(edit night.list, number, size)
+    (some(was), some(gets)) = (had, night.list.under_way()?.design) else return
+    if gets.minutes < was.minutes and gets.size.rank() < size.rank() and gets.size != agreed {
+      fail calls.invalid("She would get only “{isolated(gets.name)}”.")
+        .with_code(refusals.would_shrink_to(gets.size))
+    }
+  })
 }
 
 // Whether it's the size that's marked in her menu.
@@ -88,8 +108,11 @@ fn resize(edit list: SittingList, number: Int, size: DesignSize) {
   claim if (old list).is_fair() { list.is_fair() }
   claim (old list).is_under_way(number) or rules.keeps_turn_under_way(old list, list)
   claim rules.only_chooses_for(number, old list, list)
+  claim if succeeds and is_marked(old list, number, size) { identical(list, old list) }
 
-  match list.turn_numbered(number).request.sitter {
+  turn = list.turn_numbered(number)
+  if size == list.terms.allotment(turn).allowed.size and not list.done.has(number) { return }
+  match turn.request.sitter {
     :by_name(_) => list.ask_for(number, size)
     :account(_) => list.limit_to(number, size)
   }

@@ -121,7 +121,7 @@ test "until a break ends, the guest after it is starting then, and isn't sitting
 test "choosing her size after a break works out everyone's in the time that's left" with test_tabs {
   play(() => {
     night = night_with_a_tea_break()
-    night.host.send(Server.hosting.set_size(night.id, badia, :large))
+    night.host.send(Server.hosting.set_size(night.id, badia, :medium))
     expect rows(tab_of(night, "Hind"))[2..]
       == ["8:30 PM Lost minutes 10", "8:40 PM Badia 15", "8:55 PM Dounia 15", "9:10 PM Fatima 15"]
   })

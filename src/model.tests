@@ -38,7 +38,7 @@ type Step =
   | leave(Guest)
   | come_back(Guest)
   | add_by_name(Henna)
-  | set_size(Place, Henna)
+  | set_size(Place, Henna, agreed: Henna?)
   | remove(Place)
   | move(Place, before: Place?)
   | move_and_resize(Place, before: Place?)
@@ -158,16 +158,7 @@ fn Plan.after(take self, step: Step) -> Plan? {
       @rows.remove(at)
     }
     :come_back(guest) => return Plan { ..self, gone: @gone.filter(other => other != guest) }
-    :set_size(place, henna) => {
-      edit row = @rows[try @row_at(place)]
-      if row.is_done or (row.guest is not none and Int(henna) > Int(row.asked)) { return none }
-      if in_chair.has(row.number) { in_chair = [] }
-      if row.guest is none {
-        row.asked = henna
-      } else {
-        row.limit = if henna == row.asked { :hand } else { henna }
-      }
-    }
+    :set_size(place, henna, agreed) => return @resized(try @row_at(place), henna, agreed)
     :remove(place) => {
       if @rows.remove(try @row_at(place)).is_done { return none }
       if @lost_after > @rows.size { @lost_after -= 1 }
@@ -221,6 +212,22 @@ fn Plan.after(take self, step: Step) -> Plan? {
   }
 
   @trimmed(@ticks() + in_chair)
+}
+
+fn Plan.resized(take self, at: Size, henna: Henna, agreed: Henna?) -> Plan? {
+  was = copy @rows[at]
+  if was.is_done or (was.guest is not none and Int(henna) > Int(was.asked)) { return none }
+  if Int(henna) == min(Int(was.asked), Int(was.limit)) { return self }
+  if was.guest is none {
+    @rows[at].asked = henna
+  } else {
+    @rows[at].limit = if henna == was.asked { :hand } else { henna }
+  }
+
+  if not @in_chair().has(was.number) { return @trimmed(@ticks() + @in_chair()) }
+  afresh = try @trimmed(@ticks())
+  gets = afresh.rows[at].given
+  if Int(gets) >= min(Int(was.given), Int(henna)) or gets == agreed { afresh } else { none }
 }
 
 fn Plan.moved(take self, place: Place, before: Place?) -> Plan? {
@@ -318,8 +325,9 @@ fn Cast.take_step(self, step: Step, plan: Plan) -> Int {
     :leave(guest) => @guests[Int(guest)].post_call(Server.leaving.leave(id))
     :come_back(guest) => @guests[Int(guest)].post_call(Server.invitations.accept(id, @night.code()))
     :add_by_name(henna) => host.post_call(Server.hosting.add_by_name(id, "aunt", henna.size))
-    :set_size(place, henna) =>
-      host.post_call(Server.hosting.set_size(id, plan.number_at(place), henna.size))
+    :set_size(place, henna, agreed) => host.post_call(
+      Server.hosting.set_size(id, plan.number_at(place), henna.size, agreed: agreed?.size)
+    )
     :remove(place) => host.post_call(Server.hosting.remove_turn(id, plan.number_at(place)))
     :move(place, before) => host.post_call(
       Server.hosting.move_turn(id, plan.number_at(place), before.map(it => plan.number_at(it)))

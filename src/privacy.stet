@@ -171,7 +171,7 @@ pub type Mutation =
   | make_final(Seen<List<Sitting>>)
   | reopen
   | add_by_name(PersonName, DesignSize)
-  | set_size(number: Int, size: DesignSize)
+  | set_size(number: Int, size: DesignSize, agreed: DesignSize?)
   | remove_turn(number: Int)
   | move_turn(number: Int, before: Int?)
   | move_and_resize(number: Int, before: Int?)
@@ -194,7 +194,8 @@ fn answer_to(mutation: Mutation, edit db: State, edit tx: Tx, id: Text) -> Reply
     :make_final(seen) => hosting.make_final(edit db, edit tx, id, seen)
     :reopen => hosting.reopen(edit db, edit tx, id)
     :add_by_name(name, size) => hosting.add_by_name(edit db, edit tx, id, name, size)
-    :set_size(number, size) => hosting.set_size(edit db, edit tx, id, number, size)
+    :set_size(number, size, agreed) =>
+      hosting.set_size(edit db, edit tx, id, number, size, agreed: agreed)
     :remove_turn(number) => hosting.remove_turn(edit db, edit tx, id, number)
     :move_turn(number, before) => hosting.move_turn(edit db, edit tx, id, number, before)
     :move_and_resize(number, before) =>

@@ -107,7 +107,7 @@ test "choosing her size works out everyone's afresh, and choosing another's does
     night = night_with_latecomers()
     night.host.send(Server.hosting.set_size(night.id, 2, :small))
     expect guests_minutes(night) == [30, 10, 15, 10, 10]
-    night.host.send(Server.hosting.set_size(night.id, 1, :large))
+    night.host.send(Server.hosting.set_size(night.id, 1, :medium))
     expect guests_minutes(night) == [15, 10, 15, 15, 15]
   })
 }

@@ -4,7 +4,7 @@ import locale
 import extra/sortable { Sortable }
 import widgets/dialog
 import widgets/menus
-import ../../share/designs { Design }
+import ../../share/designs { Design, DesignSize }
 import ../../share/names { isolated }
 import ../../share/refusals
 import ../../src/hosting
@@ -144,6 +144,31 @@ pub view TurnMenu(
   live choices =
     designs.filter(design => sitting.is_by_name or design.size.rank() <= henna.asked.size.rank())
 
+  // She's asked again if the list has changed meanwhile, and the guest would get something else.
+  action choose(size: DesignSize) {
+    overlap if running
+
+    var agreed: DesignSize? = none
+    loop {
+      await Server.hosting.set_size(id, sitting.number, size, agreed: agreed) catch error {
+        gets = designs.first_where(it => error.code == refusals.would_shrink_to(it.size))
+          else fail error
+        is_sure = await dialog.confirm(
+          "{with_email(isolated(sitting.name), email)} would get only “{isolated(gets.name)}”. Go ahead?",
+          detail: "Her sitting is under way. Choosing her size works out all the sizes again, and there would be time for less than she has now, and less than you chose.",
+          accept: "Make it smaller",
+          decline: "Keep her design",
+          is_destructive: true,
+        )
+        if not is_sure { return }
+        agreed = gets.size
+        continue
+      }
+
+      return
+    }
+  }
+
   action take_off() {
     skip if running
 
@@ -166,7 +191,7 @@ pub view TurnMenu(
       for design in @choices {
         <menus.RadioItem
           checked={design == henna.allowed}
-          on.click={await Server.hosting.set_size(id, sitting.number, design.size)}
+          on.click={choose(design.size)}
         >
           <bdi>{design.name}</bdi>
         </menus.RadioItem>
