@@ -1,0 +1,71 @@
+// The host gives a turn to a guest who has joined, once the list is final.
+import test_tabs { BrowserTab, css }
+import server/scenarios { becomes_true }
+import ../share/refusals
+import ./catching_up { listed }
+import ./hosting { finalize }
+import ./invitations { Hosted }
+import ./leaving { leave_as, night_to_leave }
+import ./main { play }
+import ./running_late { fatima, tab_of }
+import ./turns { ticket }
+
+with scenarios
+
+const no_turn = "You don't have a turn. If you'd like one, ask the host to add you."
+
+fn final_night() -> Hosted {
+  night = night_to_leave()
+  finalize(night)
+  night
+}
+
+fn offered(tab: BrowserTab) -> List<Text> { tab.texts(css("dialog optgroup option")) }
+
+// The dialog has to be open.
+fn add_joined(tab: BrowserTab, who: Str) {
+  tab.type("Who", who)
+  tab.type("The largest design she'd like", "Full hand, 30 min")
+  tab.click("Add her")
+}
+
+test "a latecomer whom the host adds sees her turn, and it's her own" with test_tabs {
+  play(() => {
+    night = final_night()
+    (host, hers) = (tab_of(night, "Hind"), tab_of(night, "Fatima"))
+    expect hers.is_visible(no_turn)
+    host.click("Add a guest")
+    expect offered(host) == ["Fatima"]
+    add_joined(host, "Fatima")
+    expect listed(night)
+      == ["20:00 Amal 15", "20:15 Badia 15", "20:30 Dounia 15", "20:45 Fatima 15"]
+    expect becomes_true(5s, () => not hers.is_visible(no_turn))
+    expect (ticket(hers)[0], ticket(hers)[2]) == ("8:45 PM", "Back of the hand")
+    host.click("Add a guest")
+    expect offered(host) == []
+
+    expect leave_as(night, "Fatima") fails e and e.message == refusals.still_to_sit
+    if each(false, true) {
+      night.host.send(Server.hosting.remove_turn(night.id, fatima))
+      return leave_as(night, "Fatima")
+    }
+
+    night.host.send(Server.hosting.reopen(night.id))
+    expect becomes_true(5s, () => hers.is_visible("Change my design"))
+    for label in ["Small motif", "Change my design"] { hers.click(label) }
+    expect listed(night)[3] == "20:45 Fatima 10"
+    for label in ["Give up my turn", "Give it up"] { hers.click(label) }
+    expect listed(night).size == 3
+  })
+}
+
+test "a name that's typed is tied to nobody" with test_tabs {
+  play(() => {
+    night = final_night()
+    host = tab_of(night, "Hind")
+    host.click("Add a guest")
+    host.type("Her name", "Fatima")
+    host.click("Add her")
+    expect listed(night)[3] == "20:45 Fatima 10" and tab_of(night, "Fatima").is_visible(no_turn)
+  })
+}
