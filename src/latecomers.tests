@@ -3,10 +3,12 @@ import test_tabs { BrowserTab, css }
 import server/scenarios { becomes_true }
 import ../share/refusals
 import ./catching_up { listed }
+import ./guests { guest_id }
 import ./hosting { finalize }
-import ./invitations { Hosted }
+import ./invitations { Hosted, hosted_night }
 import ./leaving { leave_as, night_to_leave }
 import ./main { play }
+import ./night { Stage, wait_until }
 import ./running_late { fatima, tab_of }
 import ./turns { ticket }
 
@@ -67,5 +69,62 @@ test "a name that's typed is tied to nobody" with test_tabs {
     host.type("Her name", "Fatima")
     host.click("Add her")
     expect listed(night)[3] == "20:45 Fatima 10" and tab_of(night, "Fatima").is_visible(no_turn)
+  })
+}
+
+type Part =
+  | only_joined
+  | gave_up
+  | taken_off
+  | came_back
+  | was_artist
+  | has_turn
+  | artist
+  | left
+  | removed
+
+// Rim joins, and comes to have that part.
+fn night_with_rim(part: Part) -> Hosted {
+  night = hosted_night()
+  (Hosted { host, id }, rim) = (night, night.guest("Rim"))
+  if part is :gave_up | :taken_off | :has_turn { rim.send(Server.turns.reserve(id, :small)) }
+  if part is :artist | :was_artist {
+    host.send(Server.guests.name_artist(id, guest_id(night, "Rim")))
+  }
+
+  if part is :left | :came_back { leave_as(night, "Rim") }
+  match part {
+    :gave_up => rim.send(Server.turns.give_up(id))
+    :taken_off => host.send(Server.hosting.remove_turn(id, 1))
+    :came_back => rim.send(Server.invitations.accept(id, night.code()))
+    :was_artist => host.send(Server.guests.name_artist(id, none))
+    :removed => host.send(Server.guests.remove(id, guest_id(night, "Rim")))
+    else => {}
+  }
+
+  night
+}
+
+test "just those who are told to ask the host can be added, and they then see their turn"
+    with test_tabs {
+  set_time_limit(3m)
+  play(() => {
+    night = night_with_rim(each(Part.all))
+    match each(Stage.open, :final, :begun) {
+      :final => finalize(night)
+      :begun => wait_until("19:00")
+      else => {}
+    }
+
+    (host, hers) = (tab_of(night, "Hind"), tab_of(night, "Rim"))
+    host.click("Add a guest")
+    if not hers.is_visible(no_turn) {
+      expect offered(host) == []
+      return
+    }
+
+    expect offered(host) == ["Rim"]
+    add_joined(host, "Rim")
+    expect becomes_true(5s, () => ticket(hers).get(2) == "Full hand")
   })
 }
