@@ -23,6 +23,7 @@
 16. Someone who has left a night can see and do no more in it than someone who never joined.
 17. Leaving takes nobody out of a night but the one who asked, and touches none of her other nights.
 18. Choosing a size never leaves the guest under way with less than both that size and her design, unless the host was warned.
+19. Only the host can give someone else a turn, only on a final list, and never a second one.
 
 ### Who may do what
 Anyone with an account can host a night. Roles belong to a night, so the host of one can be a guest at another.
@@ -33,6 +34,7 @@ Anyone with an account can host a night. Roles belong to a night, so the host of
 | See the whole order | Yes | Yes | No |
 | Reserve, change or give up her own turn | No, she adds herself by name | No | Until the list is final |
 | Add someone by name, remove a turn, limit a size, change the order | Yes | No | No |
+| Give a turn to a guest who has joined, once the list is final | Yes | No | No |
 | Catch up, once the start has passed and a guest is under way | Yes | No | No |
 | Edit or delete the night, make the list final, reopen it | Yes | No | No |
 | See the link and who has joined, name the artist, remove someone | Yes | No | No |
@@ -66,9 +68,9 @@ The site's staff and admins look after accounts. That gives them no way into any
 - A guest is told how many sittings are before hers only once one has been ticked off. An evening with some still to tick off isn't filed as past until six hours after its end.
 - The host may reopen the list whenever the start, as now set, is still ahead and nothing is ticked off, so a postponed night can take reservations again.
 - A list that's still open when the host moves the start later stays open until the new start.
-- A latecomer asks the host, who can add her by name while there's room.
+- A latecomer asks the host, who can add her while there's room. On a final list, "Add a guest" offers those who have joined and have no turn, apart from the artist. The turn is then her own, as if she had just reserved that size. A name that's typed is tied to nobody.
 - Whoever has the invitation link sees the bride's name, the host's name and the date, and can join as a guest. The host names the artist from among those who have joined and have no turn.
-- A shared name is compared without regard to case or spaces at its ends. The host's and the bride's names don't count, and a name that the host added does. The address is shown among the guests, in the order and in each confirmation, and the invitation says that the host may see it.
+- A shared name is compared without regard to case or spaces at its ends. The host's and the bride's names don't count, and a name that the host added does. The address is shown among the guests, in "Add a guest", in the order and in each confirmation, and the invitation says that the host may see it.
 - Removing someone from a night takes her turn too, unless she has sat, and replaces the link, so that she can't come back with it.
 
 ### Leaving

@@ -49,7 +49,7 @@ Who can change what (src/rules.stet, which is also checked as each change is sav
 - Only the host edits or deletes her night, and nobody adds a night that would leave her hosting more than 50.
 - Once the list is final, only the host changes anyone's turn. The artist and strangers never do.
 - A final list opens only when the host reopens it. Moving the evening, or taking back a tick, never does.
-- Nobody reserves under another guest's account or changes what that guest asked for. Only she or the host can remove her turn.
+- Only the host gives a turn to someone else's account, and only on a final list, to a guest who has joined, has no turn and isn't the artist. Nobody else changes what a guest's turn asks for. Only she or the host can remove her turn.
 - Only the host moves a turn, or sets or lifts its limit. A new reservation goes last and has no limit, so a guest can shed hers by giving up her turn and reserving again.
 - Only the host and the artist tick off sittings.
 - Anyone but the host can add only herself to those who have joined, and take only herself out. An artist who leaves stops being the artist.
@@ -57,6 +57,7 @@ Who can change what (src/rules.stet, which is also checked as each change is sav
 What the server accepts (src/turns.stet, src/hosting.stet, src/order.stet, src/leaving.stet):
 - It takes a reservation exactly when it's from a guest of that night who has no turn, the list is open, the size is offered, and everyone would fit with the smallest design. It saves the size that she asked for, and no account has two turns.
 - It lets the host add someone by name on the same terms of size and time, even to a final list. There, those who have sat or are under way count with the designs that they have, and lost minutes count as used.
+- It lets the host give a guest who has joined a turn on those terms too, exactly when the list is final and that guest has none and isn't the artist. What's saved is the same as her own reservation of that size.
 - A guest can change to any size that's offered, or give up her turn, exactly when the list is open.
 - The host can reopen a list exactly when its start is ahead and nothing is ticked off.
 - If moving a guest or taking back a tick would change a size, it's refused. The host alone can then ask to go ahead anyway.
@@ -96,12 +97,12 @@ Who sees what, in replies and in refusals (src/privacy.stet, src/namesakes.stet)
 - How two names are compared, that the host is shown each email address that she should be, beside the right guest, and that none is printed.
 - That nobody's design shrinks because another guest gave up her turn.
 - Races, lost replies, crashes and restarts, the longest possible list, of 719 guests, and the longest text that a request can hold.
-- Everything that the page shows and does, such as warning the host before a move or a tick changes sizes or a choice shrinks the design in the chair, telling someone what she'd lose by leaving, keeping expected times off paper, saying that a guest starts after a break, keeping her typing, and drawing Arabic names. Of the printout's layout, only that no sheet is blank is tested, in Chromium.
+- Everything that the page shows and does, such as warning the host before a move or a tick changes sizes or a choice shrinks the design in the chair, offering the right guests in "Add a guest", telling someone what she'd lose by leaving, keeping expected times off paper, saying that a guest starts after a break, keeping her typing, and drawing Arabic names. Of the printout's layout, only that no sheet is blank is tested, in Chromium.
 
 ## Finding your way
 src/ is the server, site/ is the page, and share/ is what both use. Start with src/trimming.stet, and then src/sitting_list.stet, src/night.stet and src/access.stet. The page calls what's exported from nights, invitations, guests, namesakes, turns, order, hosting, catching_up and leaving. src/timetable.stet works out the listed and the expected times.
 
-The page is built from Stet's own parts: its look, data_table, sortable, dialog, menus, tabs, toasts, combobox, drafts, avatar and icons. The hands and the bar of the evening are drawn here, since there's no part for either.
+The page is built from Stet's own parts: its look, data_table, sortable, dialog, menus, tabs, toasts, combobox, drafts, avatar and icons. The hands and the bar of the evening are drawn here, since there's no part for either. "Add a guest" offers those who have joined in a plain select and not the combobox, so that choosing a person can't be mistaken for typing a name.
 
 ## Putting it online
 Stet's pages are experimental, and `stet doc KNOWN.pages` lists their known bugs.

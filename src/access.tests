@@ -10,7 +10,7 @@ import ./nights { salmas_night }
 import ./people { invited }
 import ./turns { guest_asking }
 import ./invitations { Hosted, hosted_night }
-import ./guests { artist_for }
+import ./guests { artist_for, guest_id }
 import ./hosting { finalize, order_of }
 import ./order { Sitting }
 
@@ -153,5 +153,7 @@ fn fill_night(host: TestClient, name: Str) -> (TestClient, TestClient) {
   host.send(Server.hosting.add_by_name(begun.id, "{name}-aunt", :small))
   host.send(Server.order.set_done(begun.id, 0, true))
   catch_up(begun, "09:10", ends: "20:00")
+  _ = begun.guest("late-{name}")
+  host.send(Server.hosting.add_joined(begun.id, guest_id(begun, "late-{name}"), :small))
   (guest, artist)
 }

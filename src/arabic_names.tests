@@ -86,6 +86,7 @@ test "every name that people have typed is set apart from the words round it" wi
     finalize(night)
     wait_until("20:05")
     host.send(Server.order.set_done(night.id, 0, true))
+    joined_as(name, "rim").send(Server.invitations.accept(night.id, night.code()))
     menu = css("tbody tr:last-child button[aria-haspopup]")
     visits: List<(Text, List<Text>)> = [
       (home, ["Add a guest"]),

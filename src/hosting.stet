@@ -37,7 +37,7 @@ export mutation reopen(edit db: State, edit tx: Tx, id: Text) {
   })
 }
 
-// For someone who has no account, or who asks once the list is final.
+// The turn is tied to nobody, even if someone who has joined has that name.
 export mutation add_by_name(
   edit db: State,
   edit tx: Tx,
@@ -56,6 +56,42 @@ export mutation add_by_name(
   }
 
   access.change(edit db, tx, id, :manage, (edit night) => night.list.reserve(:by_name(name), size))
+}
+
+// For someone who has joined, and asks once the list is final. The turn is then her own.
+export mutation add_joined(
+  edit db: State,
+  edit tx: Tx,
+  id: Text,
+  guest_id: Text,
+  size: DesignSize,
+) {
+  claim succeeds
+    == ((old db).night(id) is some(night)
+      and night.host_id == tx.user_id
+      and (night.is_final or tx.now >= night.evening.start() or not night.list.done.is_empty())
+      and night.guest_ids.has(guest_id)
+      and night.artist_id != guest_id
+      and night.list.has_place_for(:account(guest_id), size))
+  claim if succeeds {
+    (old db).night(id) is some(before)
+      and db.night(id) is some(after)
+      and after.list.adds_to(before.list, :account(guest_id), size)
+  }
+
+  access.change(edit db, tx, id, :manage, (edit night) => {
+    if night.stage(tx.now) is :open {
+      fail calls.invalid("The list is open, so she can reserve a turn herself.")
+    }
+
+    if not night.guest_ids.has(guest_id) {
+      fail calls.invalid("She's no longer on the guest list.")
+    }
+
+    if night.artist_id == guest_id { fail calls.invalid("The artist can't have a turn.") }
+    if night.list.turn_of(guest_id) is not none { fail calls.invalid("She already has a turn.") }
+    night.list.reserve(:account(guest_id), size)
+  })
 }
 
 // If the guest in the chair would be left with less than both her design and this size, the refusal

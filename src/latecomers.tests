@@ -1,12 +1,14 @@
 // The host gives a turn to a guest who has joined, once the list is final.
+import tasks
 import test_tabs { BrowserTab, css }
-import server/scenarios { becomes_true }
+import server/scenarios { becomes_true, wait }
 import ../share/refusals
+import ./account { joined_as, signed_in }
 import ./catching_up { listed }
 import ./guests { guest_id }
-import ./hosting { finalize }
+import ./hosting { finalize, order_of }
 import ./invitations { Hosted, hosted_night }
-import ./leaving { leave_as, night_to_leave }
+import ./leaving { as_reserved, leave_as, night_to_leave }
 import ./main { play }
 import ./night { Stage, wait_until }
 import ./running_late { fatima, tab_of }
@@ -126,5 +128,94 @@ test "just those who are told to ask the host can be added, and they then see th
     expect offered(host) == ["Rim"]
     add_joined(host, "Rim")
     expect becomes_true(5s, () => ticket(hers).get(2) == "Full hand")
+  })
+}
+
+test "of two who share a name, the one whose address is chosen gets the turn" with test_tabs {
+  set_time_limit(2m)
+  play(() => {
+    night = final_night()
+    joined_as("Fatima", "bennani").send(Server.invitations.accept(night.id, night.code()))
+    host = tab_of(night, "Hind")
+    host.click("Add a guest")
+    expect offered(host) == ["Fatima (Fatima@example.com)", "Fatima (bennani@example.com)"]
+    host.set_printing(true)
+    expect not host.screen().contains("@example.com")
+    host.set_printing(false)
+
+    add_joined(host, "Fatima (bennani@example.com)")
+    expect ticket(tab_of(night, "bennani"))[0] == "8:45 PM"
+    expect tab_of(night, "Fatima").is_visible(no_turn)
+  })
+}
+
+test "if she leaves while the host has her chosen, nobody else gets the turn" with test_tabs {
+  play(() => {
+    night = final_night()
+    _ = night.guest("Rim")
+    host = tab_of(night, "Hind")
+    host.click("Add a guest")
+    host.type("Who", "Fatima")
+    leave_as(night, "Fatima")
+    wait(each(0s, 5s))
+    host.click("Add her")
+    expect listed(night) == as_reserved and host.count(css("dialog[open]")) == 1
+  })
+}
+
+// ## What the server refuses
+
+fn expect_refused(night: Hosted, sender: Str, guest_id: Str, reason: Str) {
+  before = order_of(night)
+  expect signed_in(sender).send(Server.hosting.add_joined(night.id, guest_id, :small)) fails e
+    and e.message == reason
+  expect order_of(night) == before
+}
+
+test "only the host gives a turn, on a final list with room, to a guest who has none" {
+  play(() => {
+    night = night_to_leave()
+    _ = night.guest("Rim")
+    (hers, rims) = (guest_id(night, "Fatima"), guest_id(night, "Rim"))
+    expect_refused(night, "Hind", hers, "The list is open, so she can reserve a turn herself.")
+
+    finalize(night)
+    leave_as(night, "Rim")
+    for sender in ["Naima", "Amal", "Fatima"] {
+      expect_refused(night, sender, hers, "Only the host can do that.")
+    }
+
+    expect_refused(night, "Hind", guest_id(night, "Amal"), "She already has a turn.")
+    expect_refused(night, "Hind", guest_id(night, "Naima"), "The artist can't have a turn.")
+    for stranger in [rims, "nobody"] {
+      expect_refused(night, "Hind", stranger, "She's no longer on the guest list.")
+    }
+
+    for _ in 0..3 {
+      night.host.send(Server.hosting.add_by_name(night.id, "Aunt", :small))
+    }
+
+    expect_refused(
+      night,
+      "Hind",
+      hers,
+      "The evening is full, even with everyone at the smallest design.",
+    )
+  })
+}
+
+test "if she's given a turn twice just as she leaves, she has one turn or has left" {
+  play(() => {
+    night = final_night()
+    giving = Server.hosting.add_joined(night.id, guest_id(night, "Fatima"), :small)
+    attempts = [
+      (copy night.host, copy giving),
+      (copy night.host, giving),
+      (signed_in("Fatima"), Server.leaving.leave(night.id)),
+    ]
+    simulate(only: [], () => {
+      saved = tasks.map_index(3, i => attempts[i].0.post_call(attempts[i].1).status() == 200)
+      expect saved.count(it => it) == 1 and listed(night).size == if saved[2] { 3 } else { 4 }
+    })
   })
 }

@@ -6,7 +6,7 @@ import server/scenarios { Reply, TestClient, wait }
 import ../share/designs { DesignSize }
 import ./catching_up
 import ./evening { evening_of }
-import ./guests { artist_for }
+import ./guests { artist_for, guest_id }
 import ./hosting { finalize, order_of }
 import ./invitations { Hosted, hosted_night }
 import ./leaving { who_has_joined }
@@ -38,6 +38,7 @@ type Step =
   | leave(Guest)
   | come_back(Guest)
   | add_by_name(Henna)
+  | add_joined(Guest, Henna)
   | set_size(Place, Henna, agreed: Henna?)
   | remove(Place)
   | move(Place, before: Place?)
@@ -135,9 +136,10 @@ fn Plan.is_by_stranger(self, step: Step) -> Bool {
 fn Plan.after(take self, step: Step) -> Plan? {
   if @is_by_stranger(step) { return none }
   if @is_final and step is :reserve(_, _) | :ask_for(_, _) | :give_up(_) { return none }
+  if step is :add_joined(guest, _) and (not @is_final or @gone.has(guest)) { return none }
   var in_chair = @in_chair()
   match step {
-    :reserve(guest, asked) => {
+    :reserve(guest, asked) | :add_joined(guest, asked) => {
       if @place_of(guest) is not none { return none }
       @last_number += 1
       @rows.push(Row { number: @last_number, guest, asked })
@@ -313,7 +315,7 @@ fn clock(minutes_past_eight: Int) -> Text {
 
 // ## The server
 
-data Cast { night: Hosted, artist: TestClient, guests: List<TestClient> }
+data Cast { night: Hosted, artist: TestClient, guests: List<TestClient>, guest_ids: List<Text> }
 
 // Returns the reply's status.
 fn Cast.take_step(self, step: Step, plan: Plan) -> Int {
@@ -325,6 +327,8 @@ fn Cast.take_step(self, step: Step, plan: Plan) -> Int {
     :leave(guest) => @guests[Int(guest)].post_call(Server.leaving.leave(id))
     :come_back(guest) => @guests[Int(guest)].post_call(Server.invitations.accept(id, @night.code()))
     :add_by_name(henna) => host.post_call(Server.hosting.add_by_name(id, "aunt", henna.size))
+    :add_joined(guest, henna) =>
+      host.post_call(Server.hosting.add_joined(id, @guest_ids[Int(guest)], henna.size))
     :set_size(place, henna, agreed) => host.post_call(
       Server.hosting.set_size(id, plan.number_at(place), henna.size, agreed: agreed?.size)
     )
@@ -448,6 +452,7 @@ fn expect_server_to_follow(steps: [Step]) {
       night,
       artist: artist_for(night),
       guests: Guest.all.map(guest => night.guest(guest.name)),
+      guest_ids: Guest.all.map(guest => guest_id(night, guest.name)),
     }
 
     var plan = Plan {}

@@ -171,6 +171,7 @@ pub type Mutation =
   | make_final(Seen<List<Sitting>>)
   | reopen
   | add_by_name(PersonName, DesignSize)
+  | add_joined(guest_id: Text, size: DesignSize)
   | set_size(number: Int, size: DesignSize, agreed: DesignSize?)
   | remove_turn(number: Int)
   | move_turn(number: Int, before: Int?)
@@ -194,6 +195,7 @@ fn answer_to(mutation: Mutation, edit db: State, edit tx: Tx, id: Text) -> Reply
     :make_final(seen) => hosting.make_final(edit db, edit tx, id, seen)
     :reopen => hosting.reopen(edit db, edit tx, id)
     :add_by_name(name, size) => hosting.add_by_name(edit db, edit tx, id, name, size)
+    :add_joined(guest_id, size) => hosting.add_joined(edit db, edit tx, id, guest_id, size)
     :set_size(number, size, agreed) =>
       hosting.set_size(edit db, edit tx, id, number, size, agreed: agreed)
     :remove_turn(number) => hosting.remove_turn(edit db, edit tx, id, number)

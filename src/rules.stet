@@ -143,7 +143,19 @@ pub fn Change.bride_keeps_her_time(self) -> Bool {
 
 pub fn Change.guests_ask_for_themselves(self) -> Bool {
   earlier = @before.list.requests()
-  @after.list.requests().all(request => @speaks_for(request) or earlier.has(request))
+  @after.list.requests().all(request => {
+    @speaks_for(request) or earlier.has(request) or @gives_latecomer_a_turn(request)
+  })
+}
+
+// She can't reserve on a final list, so the host does it for her, but only if she has no turn.
+fn Change.gives_latecomer_a_turn(self, request: Request) -> Bool {
+  :account(guest_id) = request.sitter else return false
+  @is_by_host()
+    and @was_final()
+    and @before.guest_ids.has(guest_id)
+    and @before.artist_id != guest_id
+    and @before.list.turn_of(guest_id) is none
 }
 
 pub fn Change.asked_sizes_keep_their_names(self) -> Bool {

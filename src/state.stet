@@ -103,7 +103,8 @@ pub State is saved_state.Stored {
     proved require kept_bride
 
     is_own_request = all_edits(before, after, tx, change => change.guests_ask_for_themselves())
-    kept_requests = tx.keeps_rule("nobody asks in a guest's name", is_own_request)
+    kept_requests =
+      tx.keeps_rule("nobody asks in a guest's name, but for a latecomer", is_own_request)
     proved require kept_requests
 
     are_names_kept = all_edits(before, after, tx, change => change.asked_sizes_keep_their_names())

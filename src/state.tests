@@ -166,13 +166,23 @@ test "the bride's sitting is never shortened, even by the host" {
     SittingList(Terms { ..two_hours, bride_minutes: 59 }))
 }
 
-test "nobody asks in a guest's name, not even the host" {
+test "on an open list nobody asks in a guest's name, not even the host" {
   user_id = each("hind", "amal", "badia", "naima")
   expect may_change(user_id, night => night.list.ask_for(1, :large)) == (user_id == "amal")
   expect may_change(user_id, night => night.list.reserve(:account("badia"), :small))
     == (user_id == "badia")
   expect may_change(user_id, night => night.list.reserve(:by_name("Zhor"), :small))
     == (user_id == "hind")
+}
+
+test "on a final list the host alone may ask for a guest who has joined, if she has no turn" {
+  saved = Night { ..sample_night(), is_final: true }
+  (user_id, guest_id) =
+    (each("hind", "amal", "badia", "naima"), each("amal", "badia", "naima", "rim"))
+  var changed = copy saved
+  if guest_id == "amal" { changed.list.remove(1) }
+  changed.list.reserve(:account(guest_id), :large)
+  expect may_replace(user_id, saved, changed) == (user_id == "hind" and guest_id == "badia")
 }
 
 test "a size that a guest asked for keeps its name, whether or not it's offered" {

@@ -161,6 +161,7 @@ def send_the_longest_text(log):
         "guests/remove": {"id": night, "guest_id": "nobody"},
         "leaving/leave": {"id": night},
         "hosting/add_by_name": {"id": night, "name": "Zhor", "size": "tiny"},
+        "hosting/add_joined": {"id": night, "guest_id": "nobody", "size": "tiny"},
     }.items():
         for long_arguments in with_one_long_text(arguments):
             took = seconds_for(host, export, long_arguments)

@@ -7,7 +7,7 @@ import widgets/toasts
 import ../../share/names { isolated }
 import ../../src/guests { Guest }
 import ../../src/namesakes
-import ./email { Email, with_email }
+import ./email { Email, email_of_guest, with_email }
 import ./night_layout { NightLayout }
 
 view GuestsScreen(id: Text) at "/nights/{id}/guests" in NightLayout {
@@ -23,8 +23,7 @@ view GuestsScreen(id: Text) at "/nights/{id}/guests" in NightLayout {
     if @list.guests.is_empty() { <p class="empty">"Nobody has accepted yet."</p> }
     <ul class="list" tabindex="-1">
       for guest in @list.guests {
-        email = @addresses.first_where(address => address.guest_id == guest.id)?.email
-        <GuestRow id={id} guest={guest} email={email}/>
+        <GuestRow id={id} guest={guest} email={email_of_guest(@addresses, guest.id)}/>
       }
     </ul>
   </div>

@@ -7,11 +7,12 @@ import widgets/menus
 import ../../share/designs { Design, DesignSize }
 import ../../share/names { isolated }
 import ../../share/refusals
+import ../../src/guests
 import ../../src/hosting
 import ../../src/namesakes { Address }
 import ../../src/order { Order, Sitting }
 import ../../src/terms { Allotment }
-import ./email { Email, email_of_turn, with_email }
+import ./email { Email, email_of_guest, email_of_turn, with_email }
 import ./expected { Expected }
 import ./layout { Field }
 
@@ -27,33 +28,68 @@ pub view HostButtons(id: Text, order: Order, addresses: List<Address>) {
   }
   <button on.click={@is_adding = true}><Icon name={icons.plus}/>"Add a guest"</button>
   if @is_adding {
-    <AddDialog id={id} designs={order.designs} on.close={@is_adding = false}/>
+    <AddDialog id={id} order={order} addresses={addresses} on.close={@is_adding = false}/>
   }
   if @is_reordering {
     <ReorderDialog id={id} saved={@guests} addresses={addresses} on.close={@is_reordering = false}/>
   }
 }
 
-view AddDialog(id: Text, designs: List<Design>, on.close) {
-  <dialog.Dialog aria-label="Add a guest by name" on.close={on.close()}>
+view AddDialog(id: Text, order: Order, addresses: List<Address>, on.close) {
+  var chosen_id = ""
+  live joined = Server.guests.list(id)
+  live latecomers = (@joined?.guests else []).filter(guest => {
+    order.stage is not :open and not guest.is_artist and not guest.has_turn
+  })
+
+  live chosen = @latecomers.first_where(guest => guest.id == @chosen_id)
+
+  <dialog.Dialog aria-label="Add a guest" on.close={on.close()}>
     <form
       on.submit={
-        await Server.hosting.add_by_name(id, form)
+        if @chosen is some(guest) {
+          await Server.hosting.add_joined(id, guest.id, form)
+        } else {
+          await Server.hosting.add_by_name(id, form)
+        }
+
         form.reset()
         on.close()
       }
     >
       <hgroup>
-        <h2>"Add a guest by name"</h2>
+        <h2>"Add a guest"</h2>
         <p>
-          "She needs no account. She counts as the latest reservation, and others' designs may step down to make room."
+          if @latecomers.is_empty() {
+            "She needs no account. "
+          } else {
+            "If she has joined, choose her below, so that she sees her turn. "
+          }
+          "She counts as the latest reservation, and others' designs may step down to make room."
         </p>
       </hgroup>
-      <Field label="Her name" name="name" required autofocus autocomplete="off" dir="auto"/>
+      if not @latecomers.is_empty() {
+        <label>
+          "Who"
+          <select value={@chosen?.id else ""} on.change={@chosen_id = value}>
+            <option value="">"Someone else, by name"</option>
+            <optgroup label="Joined, with no turn">
+              for guest in @latecomers {
+                <option value={guest.id}>
+                  {with_email(isolated(guest.name), email_of_guest(addresses, guest.id))}
+                </option>
+              }
+            </optgroup>
+          </select>
+        </label>
+      }
+      if @chosen is none {
+        <Field label="Her name" name="name" required autofocus autocomplete="off" dir="auto"/>
+      }
       <label>
         "The largest design she'd like"
         <select name="size">
-          for design in designs {
+          for design in order.designs {
             <option value={design.size.name}>
               "{isolated(design.name)}, {design.minutes} min"
             </option>
