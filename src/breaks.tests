@@ -1,0 +1,89 @@
+// Nobody is called to the chair until the time that the host gave.
+import test_tabs { BrowserTab, css }
+import server/scenarios { becomes_true, kill, start, wait }
+import ./catching_up { catch_up, listed }
+import ./invitations { Hosted }
+import ./main { play }
+import ./night { wait_until }
+import ./running_late { amal, bride, night_of_four, tab_of, tick_at }
+
+with scenarios
+
+fn is_called(tab: BrowserTab) -> Bool {
+  tab.is_visible("It's your turn. The artist is ready for you.") or tab.is_visible("Sitting now")
+}
+
+fn notice(tab: BrowserTab) -> Text { tab.texts(css(".break")).join("") }
+
+fn tabs_of_those_told(night: Hosted) -> List<BrowserTab> {
+  ["Badia", "Naima", "Hind"].map(name => tab_of(night, name))
+}
+
+fn expect_break(tabs: [BrowserTab], until: Str) {
+  for tab in tabs {
+    expect not is_called(tab) and notice(tab) == "The break ends at {until}."
+  }
+}
+
+fn expect_call(tabs: [BrowserTab]) {
+  expect becomes_true(5s, () => tabs.all(tab => is_called(tab) and notice(tab) == ""))
+}
+
+// It's 8:11, Badia is next at 8:30, and the artist has stopped until 8:25.
+fn night_with_an_early_break() -> Hosted {
+  night = night_of_four()
+  tick_at(night, "19:45", bride)
+  tick_at(night, "20:10", amal)
+  before = listed(night)
+  catch_up(night, "20:25")
+  expect listed(night) == before
+  wait_until("20:11")
+  night
+}
+
+test "a break that loses no minutes lasts until its end, even through a restart" with test_tabs {
+  play(() => {
+    night = night_with_an_early_break()
+    if each(false, true) {
+      kill()
+      start([])
+    }
+
+    tabs = tabs_of_those_told(night)
+    expect_break(tabs, "8:25 PM")
+    wait_until("20:24")
+    wait(55s)
+    expect_break(tabs, "8:25 PM")
+    wait_until("20:25")
+    expect_call(tabs)
+  })
+}
+
+test "catching up again ends the break" with test_tabs {
+  play(() => {
+    night = night_with_an_early_break()
+    wait_until("20:15")
+    tabs = tabs_of_those_told(night)
+    expect_break(tabs, "8:25 PM")
+    catch_up(night, "20:15")
+    expect_call(tabs)
+  })
+}
+
+test "a break that's entered just before a tick holds for the next guest" with test_tabs {
+  play(() => {
+    night = night_of_four(ends: "22:30")
+    tick_at(night, "20:00", bride)
+    wait_until("20:30")
+    catch_up(night, "21:00", ends: "22:30")
+    tick_at(night, "20:31", amal)
+    expect listed(night)[1] == "21:30 Badia 30"
+    tabs = tabs_of_those_told(night)
+    expect_break(tabs, "9:00 PM")
+    wait_until("20:59")
+    wait(55s)
+    expect_break(tabs, "9:00 PM")
+    wait_until("21:00")
+    expect_call(tabs)
+  })
+}
