@@ -2,10 +2,12 @@
 import test_tabs { BrowserTab, css }
 import server/scenarios { becomes_true, kill, start, wait }
 import ./catching_up { catch_up, listed }
+import ./hosting { order_of }
 import ./invitations { Hosted }
 import ./main { play }
 import ./night { wait_until }
 import ./running_late { amal, bride, night_of_four, tab_of, tick_at }
+import ./order
 
 with scenarios
 
@@ -85,5 +87,61 @@ test "a break that's entered just before a tick holds for the next guest" with t
     expect_break(tabs, "9:00 PM")
     wait_until("21:00")
     expect_call(tabs)
+  })
+}
+
+// ## Whatever happens meanwhile
+
+type Guest = Int where 1 <= it <= 4
+type Fives = Int where 0 <= it <= 6
+
+type Meanwhile =
+  | tick(Guest)
+  | take_back(Guest)
+  | take_back_brides
+  | remove(Guest)
+  | move_last(Guest)
+  | limit(Guest)
+  | add_by_name
+
+type Meanwhiles = List<Meanwhile> where it.size <= 4
+
+// Some of these are refused, which changes nothing.
+fn attempt(night: Hosted, step: Meanwhile) {
+  Hosted { host, id } = night
+  _ = host.post_call(match step {
+    :tick(guest) => Server.order.set_done(id, guest, true)
+    :take_back(guest) => Server.hosting.take_back_tick(id, guest)
+    :take_back_brides => Server.hosting.take_back_tick(id, bride)
+    :remove(guest) => Server.hosting.remove_turn(id, guest)
+    :move_last(guest) => Server.hosting.move_and_resize(id, guest, none)
+    :limit(guest) => Server.hosting.set_size(id, guest, :small)
+    :add_by_name => Server.hosting.add_by_name(id, "Zhor", :large)
+  })
+}
+
+test "during any break nobody is called, and just those who should be are told its end" (
+  has_amal_sat: Bool,
+  fives: Fives,
+  steps: Meanwhiles,
+) with test_tabs {
+  set_time_limit(3m)
+  play(() => {
+    night = night_of_four(ends: "22:30")
+    tick_at(night, "19:45", bride)
+    if has_amal_sat { tick_at(night, "19:50", amal) }
+    wait_until("19:55")
+    minute = (9 * fives).zero_pad(2)
+    catch_up(night, "20:{minute}", ends: "22:30")
+    for step in steps { attempt(night, step) }
+
+    wait(5m + 9m * fives - 30s)
+    under_way = order_of(night).sittings.first_where(sitting => not sitting.is_done)?.name
+    for name in ["Hind", "Naima", "Amal", "Badia", "Dounia", "Fatima"] {
+      tab = tab_of(night, name)
+      is_told = name is "Hind" | "Naima" or name == under_way
+      expect not is_called(tab)
+      expect notice(tab) == if is_told { "The break ends at 8:{minute} PM." } else { "" }
+    }
   })
 }
