@@ -24,6 +24,7 @@
 17. Leaving takes nobody out of a night but the one who asked, and touches none of her other nights.
 18. Choosing a size never leaves the guest under way with less than both that size and her design, unless the host was warned.
 19. Only the host can give someone else a turn, only on a final list, and never a second one.
+20. Nobody is called to the chair, or shown as sitting now, during a break.
 
 ### Who may do what
 Anyone with an account can host a night. Roles belong to a night, so the host of one can be a guest at another.
@@ -93,5 +94,7 @@ The site's staff and admins look after accounts. That gives them no way into any
 - She may set a later end in the same step, but not an earlier one. If not everyone would fit with the smallest design, it's refused and she's told the earliest end that would do, which is never one that has passed. If that's beyond the artist's 12 hours, she's told so.
 - Before confirming, she sees whose size would change and to what, and the new finish. If the list or the evening changes meanwhile, even by a tick, she's asked to look again.
 - Lost minutes count as used in trimming, spare minutes, room for more, the set-up's room for guests and changes to the evening. They're in the order, the bar and the printout, and keep their place, counted from the top, through ticks, moves and removals. If removals leave fewer sittings than were ahead of them, they follow the last sitting and stay there, so a guest who is added afterwards is listed after them.
-- Until they end, the guest just after them is shown as starting then, and not as sitting now. If a waiting sitting ahead of hers makes her later than that, she's shown her expected time. She's still the one under way, and can be ticked off.
-- Changing the moment at which the evening starts, by its date, time or time zone, clears any lost minutes, and the sizes are then worked out afresh. Ticks that had stopped counting don't count again.
+- If the time that she gives is still to come, there's a break until then, whether or not it loses minutes, and whatever is ticked off, moved or removed meanwhile. Catching up again replaces it. A break that an earlier release saved lasts until its lost minutes end.
+- The guest under way, the artist and the host are told when a break ends. That isn't printed, and no other guest is told. A break itself changes no size, listed time or expected time.
+- Until the lost minutes end, the guest just after them is shown as starting then, and not as sitting now, unless a change ahead of them has made them end before the break does. If a waiting sitting ahead of hers makes her later than that, she's shown her expected time. She's still the one under way, and can be ticked off.
+- Changing the moment at which the evening starts, by its date, time or time zone, clears any break. It also clears any lost minutes, and the sizes are then worked out afresh. Ticks that had stopped counting don't count again.

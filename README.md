@@ -4,7 +4,7 @@ The sitting list for a Moroccan bride's henna night. The host enters the artist'
 
 Each guest sees her current size and time. The artist sees the whole order, can print it, and can tick off sittings so that guests know when they're next. The guest in the chair keeps her design, but only the ticks say who that is, and never the clock. So tick off each sitting as it ends, starting with the bride's.
 
-When the evening runs late, each waiting guest is shown when she's expected, from the latest tick. **Between ticks, expected times don't follow the clock,** so a sitting that overruns moves nobody's until it's ticked off. The host can then press "Catch up", which counts the delay or a break as lost minutes, and trims the waiting guests' designs to the time that's left.
+When the evening runs late, each waiting guest is shown when she's expected, from the latest tick. **Between ticks, expected times don't follow the clock,** so a sitting that overruns moves nobody's until it's ticked off. The host can then press "Catch up", which counts the delay or a break as lost minutes, and trims the waiting guests' designs to the time that's left. Nobody is called to the chair until the time that she gives.
 
 A guest or the artist can press "Leave this night", which takes it off her own list and gives up her turn. Only the host can change a final list, so a guest who is still to sit on one has to ask the host to take her turn off first.
 
@@ -44,6 +44,7 @@ Ticks and running late (the same files, and src/order.stet, src/hosting.stet and
 - Catching up needs a guest under way, and time for those after her to have the smallest design. It drops nobody, and changes no design that's ticked off or under way. It lists those who have sat ahead of those waiting, each in their order.
 - The minutes that it loses are those from the end of the ticked-off sittings to the time that the host gives. Earlier ticks then no longer delay anyone. It never moves the start, or makes the end earlier.
 - The number of lost minutes changes only when the host catches up, after the start, or when she moves the start, which clears them. They keep their place in the order, unless the list gets too short for it.
+- The time that she catches up with is kept as the end of a break. Only catching up again changes it, and moving the start clears it. Until that time, a guest with no sitting before hers is always sent the break's end. That her page then doesn't call her is only tested.
 
 Who can change what (src/rules.stet, which is also checked as each change is saved):
 - Only the host edits or deletes her night, and nobody adds a night that would leave her hosting more than 50.
@@ -85,7 +86,7 @@ Who sees what, in replies and in refusals (src/privacy.stet, src/namesakes.stet)
 
 ## What's only tested
 - Turning the host's date and times into the moments that the evening begins and ends, a tick or the time that she catches up with into minutes from the start, and minutes back into clock times.
-- That a tick gets the minute at which it's made, that the passing of time changes no size or listed time, and that a guest is sent no expected time but her own.
+- That a tick gets the minute at which it's made, that the passing of time changes no size or listed time, and that a guest is sent no expected time but her own, nor a break's end unless she's under way.
 - The time that's suggested for catching up, the earliest end that would do, the limits on a later end, and that no catch-up is refused needlessly. Also that the host is shown beforehand what's then saved, and is asked to look again if the list has changed.
 - That people are shown the sizes, listed times, expected times and finish that the list has, and that the host's other requests and the artist's ticks are accepted and reach the list as they were sent. src/model.tests compares the server with a plain model of the list.
 - That "Reopen the list" is the only button that reopens it, that an open list stays open until its start, and that ticks wait until the list is final.
@@ -97,7 +98,7 @@ Who sees what, in replies and in refusals (src/privacy.stet, src/namesakes.stet)
 - How two names are compared, that the host is shown each email address that she should be, beside the right guest, and that none is printed.
 - That nobody's design shrinks because another guest gave up her turn.
 - Races, lost replies, crashes and restarts, the longest possible list, of 719 guests, and the longest text that a request can hold.
-- Everything that the page shows and does, such as warning the host before a move or a tick changes sizes or a choice shrinks the design in the chair, offering the right guests in "Add a guest", telling someone what she'd lose by leaving, keeping expected times off paper, saying that a guest starts after a break, keeping her typing, and drawing Arabic names. Of the printout's layout, only that no sheet is blank is tested, in Chromium.
+- Everything that the page shows and does, such as warning the host before a move or a tick changes sizes or a choice shrinks the design in the chair, offering the right guests in "Add a guest", telling someone what she'd lose by leaving, keeping expected times off paper, calling nobody during a break and saying when it ends, keeping her typing, and drawing Arabic names. Of the printout's layout, only that no sheet is blank is tested, in Chromium.
 
 ## Finding your way
 src/ is the server, site/ is the page, and share/ is what both use. Start with src/trimming.stet, and then src/sitting_list.stet, src/night.stet and src/access.stet. The page calls what's exported from nights, invitations, guests, namesakes, turns, order, hosting, catching_up and leaving. src/timetable.stet works out the listed and the expected times.

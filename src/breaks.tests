@@ -2,11 +2,13 @@
 import test_tabs { BrowserTab, css }
 import server/scenarios { becomes_true, kill, start, wait }
 import ./catching_up { catch_up, listed }
+import ./evening { evening_of }
 import ./hosting { order_of }
 import ./invitations { Hosted }
 import ./main { play }
 import ./night { wait_until }
 import ./running_late { amal, bride, night_of_four, tab_of, tick_at }
+import ./under_way { edit_setup }
 import ./order
 
 with scenarios
@@ -87,6 +89,31 @@ test "a break that's entered just before a tick holds for the next guest" with t
     expect_break(tabs, "9:00 PM")
     wait_until("21:00")
     expect_call(tabs)
+  })
+}
+
+test "moving the start clears the break and no size, and a later end clears nothing"
+    with test_tabs {
+  play(() => {
+    night = night_with_an_early_break()
+    (before, is_moved) = (order_of(night).sittings.map(it => it.henna), each(false, true))
+    evening = evening_of("2027-03-06", if is_moved { "19:05" } else { "19:00" }, "21:35")
+    edit_setup(night, (edit setup) => setup.evening = evening)
+    expect order_of(night).sittings.map(it => it.henna) == before
+    tabs = tabs_of_those_told(night)
+    if is_moved { expect_call(tabs) } else { expect_break(tabs, "8:25 PM") }
+  })
+}
+
+test "she isn't told to start before the break ends, if the lost minutes come to end sooner"
+    with test_tabs {
+  play(() => {
+    night = night_with_an_early_break()
+    catch_up(night, "20:40")
+    for step in [Meanwhile.take_back(1), :limit(1), :tick(1)] { attempt(night, step) }
+    expect listed(night)[1].starts_with("20:20 Badia")
+    expect tab_of(night, "Badia").texts(css(".progress, .break"))
+      == ["You're first after the break.", "The break ends at 8:40 PM."]
   })
 }
 

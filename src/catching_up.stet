@@ -33,7 +33,7 @@ fn suggested_minute(night: Night) -> Int {
   timetable.slots(list)[at + 1].start
 }
 
-// All that decides what a plan does.
+// All that decides what a plan does, and the break that it would replace.
 pub data Basis {
   evening: Evening,
   terms: Terms,
@@ -41,6 +41,7 @@ pub data Basis {
   done: Set<Int>,
   latest_tick: Moment?,
   lost: Lost,
+  break_ends: Int?,
 }
 
 fn Basis.of(night: Night) -> Basis {
@@ -52,6 +53,7 @@ fn Basis.of(night: Night) -> Basis {
     done: list.done,
     latest_tick: list.latest_tick(),
     lost: list.lost,
+    break_ends: list.break_ends,
   }
 }
 

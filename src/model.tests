@@ -80,6 +80,7 @@ data Plan {
   counted: Set<Int> = Set(),
   lost: Int = 0,
   lost_after: Int = 0,
+  break_ends: Int? = none,
 }
 
 // ## The model
@@ -172,7 +173,7 @@ fn Plan.after(take self, step: Step) -> Plan? {
     }
     :set_start(fives) => {
       if @late_by == 5 * fives { return self }
-      (@late_by, @lost) = (5 * fives, 0)
+      (@late_by, @lost, @break_ends) = (5 * fives, 0, none)
       if @room <= @now { return none }
     }
     :wait_until_eight => return Plan { ..self, now: 0, is_final: true }
@@ -184,7 +185,7 @@ fn Plan.after(take self, step: Step) -> Plan? {
       sat = @rows.filter(row => row.is_done)
       @rows = sat + @rows.filter(row => not row.is_done)
       @lost = max(@now - 10 + 5 * fives - @late_by - sat.sum(row => row.given.minutes), 0)
-      (@lost_after, @counted) = (sat.size, Set())
+      (@lost_after, @counted, @break_ends) = (sat.size, Set(), @now - 10 + 5 * fives)
     }
     :move(place, before) | :move_and_resize(place, before) => {
       self = try @moved(place, before)
@@ -305,7 +306,14 @@ fn Plan.later_time(self, at: Size) -> Text? {
 }
 
 fn Plan.starts_later(self, at: Size) -> Bool {
-  @lost > 0 and at == @lost_after and @now < @listed_at(at)
+  @lost > 0
+    and at == @lost_after
+    and @now < @listed_at(at)
+    and (@break_ends is not some(end) or end <= @listed_at(at))
+}
+
+fn Plan.break_until(self) -> Text? {
+  if @break_ends is some(end) and @now < end { clock(end) } else { none }
 }
 
 fn clock(minutes_past_eight: Int) -> Text {
@@ -409,6 +417,7 @@ fn Cast.expect_to_see(self, plan: Plan) {
     expect shown.ticked_at.map(it => "{it}") == plan.ticked_at.get(row.number).map(clock)
   }
 
+  expect order.break_until.map(it => "{it}") == plan.break_until()
   expect order.lost.map(lost => (lost.after, lost.minutes))
     == if plan.lost > 0 { some((plan.lost_after, plan.lost)) } else { none }
   if plan.now >= 0
@@ -437,6 +446,9 @@ fn Cast.expect_guest_to_see(self, guest: Guest, plan: Plan) {
   expect page.turn.map(turn => (turn.expected.map(it => "{it}"), turn.starts_later))
     == place.map(at => (plan.later_time(at), plan.starts_later(at)))
 
+  is_in_chair = place is some(at) and plan.in_chair().has(plan.rows[at].number)
+  expect page.turn?.break_until.map(it => "{it}")
+    == if is_in_chair { plan.break_until() } else { none }
   if plan.is_final { return }
   for i, henna in Henna.all {
     chosen = plan.after(if place is none { :reserve(guest, henna) } else { :ask_for(guest, henna) })
@@ -500,6 +512,15 @@ test "an evening that runs late agrees with a plain model" (steps: Steps) {
   opening: List<Step> = [
     :reserve(:amal, :back), :reserve(:badia, :hand), :reserve(:dounia, :back), :wait_until_eight,
     :let_pass(1), :flip_brides_tick(true), :catch_up(2, 0), :let_pass(4), :flip_tick(0, true),
+  ]
+  expect_server_to_follow(opening + steps)
+}
+
+test "an evening with a break agrees with a plain model" (steps: Steps) {
+  set_time_limit(2m)
+  opening: List<Step> = [
+    :reserve(:amal, :back), :reserve(:badia, :back), :reserve(:dounia, :back), :wait_until_eight,
+    :flip_brides_tick(true), :flip_tick(0, true), :catch_up(5, 0),
   ]
   expect_server_to_follow(opening + steps)
 }

@@ -32,7 +32,7 @@ pub Sitting is fields.Fields
 
 // `places_left` is how many more guests could be fitted in, by trimming everyone. `catch_up` is
 // what to suggest to the host, if she could catch up now. `starting_later` is the number of a guest
-// who is waiting for the lost minutes to end.
+// who is waiting for the lost minutes to end. Nobody is sitting while there's a `break_until`.
 pub data Order {
   stage: Stage,
   sittings: List<Sitting>,
@@ -41,6 +41,7 @@ pub data Order {
   places_left: Int,
   lost: LostTime?,
   starting_later: Int?,
+  break_until: time.TimeOfDay?,
   finish: Finish?,
   catch_up: Plan?,
 }
@@ -75,6 +76,7 @@ pub fn of(db: State, night: Night, now: Moment) -> Order {
     places_left: list.places_left(),
     lost: timetable.lost_time(list, night.evening),
     starting_later: timetable.starting_later(list, night.evening, now),
+    break_until: timetable.break_until(list, night.evening, now),
     finish: forecast.finish,
     catch_up: catching_up.suggestion(night, now),
   }

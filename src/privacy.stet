@@ -62,8 +62,8 @@ spec fn have_same_details(a: Night, b: Night) -> Bool {
 // That's all but who has each of the other turns.
 spec fn have_same_sittings(user_id: Str, a: SittingList, b: SittingList) -> Bool {
   identical(
-    (a.terms, a.done, a.last_number, a.ticks, a.lost),
-    (b.terms, b.done, b.last_number, b.ticks, b.lost),
+    (a.terms, a.done, a.last_number, a.ticks, a.lost, a.break_ends),
+    (b.terms, b.done, b.last_number, b.ticks, b.lost, b.break_ends),
   )
     and a.turns.size == b.turns.size
     and every i in 0..a.turns.size { differ_only_in_name(user_id, a.turns[i], b.turns[i]) }

@@ -120,12 +120,15 @@ pub fn Change.list_follows_evening(self) -> Bool {
     or list_is_as_long_as_evening(@after)
 }
 
-// They change only as the host catches up, after which no earlier tick counts, or as she moves the
-// start, which always clears them.
+// They and the break change only as the host catches up, after which no earlier tick counts, or as
+// she moves the start, which always clears them.
 pub fn Change.only_catching_up_loses_minutes(self) -> Bool {
   (earlier, later) = (@before.list, @after.list)
-  if @after.evening.start() != @before.evening.start() { return later.lost.minutes == 0 }
-  later.lost.minutes == earlier.lost.minutes
+  if @after.evening.start() != @before.evening.start() {
+    return later.lost.minutes == 0 and later.break_ends is none
+  }
+
+  (later.lost.minutes == earlier.lost.minutes and later.break_ends == earlier.break_ends)
     or (@is_by_host()
       and @now >= @before.evening.start()
       and earlier.under_way() is not none

@@ -21,6 +21,8 @@ pub data Lost { minutes: Int = 0, after: Int = 0 }
 
 // `turns` is in the order that they sit, and `done` has the numbers of those that have been sat.
 // `ticks` goes by the same numbers, and lacks those that an earlier release ticked off.
+// `break_ends` is the time that the host last caught up with, in minutes from the start. It was a
+// break if that was still to come.
 pub type SittingList {
   pub readonly terms: Terms,
   pub readonly turns: List<Turn> = [],
@@ -28,6 +30,7 @@ pub type SittingList {
   pub readonly last_number: Int = 0,
   pub readonly ticks: Map<Int, Tick> = Map(),
   pub readonly lost: Lost = Lost {},
+  pub readonly break_ends: Int? = none,
 }
   // The bride's whole sitting, everyone's design and the lost minutes fit in the artist's time.
   claim @terms.bride_minutes + total_minutes(@turns) + @lost.minutes <= @terms.artist_minutes
@@ -51,6 +54,7 @@ pub type SittingList {
   claim every pub method except [set_terms, catch_up] {
     @lost.minutes == old @lost.minutes and @lost.after == min(old @lost.after, @turns.size)
   }
+  claim every pub method except [set_terms, catch_up] { @break_ends == old @break_ends }
   claim every pub method { rules.keeps_sat_turns(old self, self) }
   // Those two claim this too, unless it's her own size that's chosen.
   claim every pub method except [ask_for, limit_to] { rules.keeps_turn_under_way(old self, self) }
@@ -202,6 +206,7 @@ pub fn SittingList.without_others_names(self, user_id: Str) -> SittingList {
     and result.last_number == @last_number
     and identical(result.ticks, @ticks)
     and result.lost == @lost
+    and result.break_ends == @break_ends
 
   SittingList { ..self, turns: @turns.map(turn => turn.seen_by(user_id)) }
 }
@@ -296,10 +301,11 @@ fn SittingList.take_out(edit self, number: Int) {
 
 // ## The host's changes
 
-// Lost minutes are counted from the start, so moving that clears them.
+// Lost minutes and a break are counted from the start, so moving that clears them.
 pub fn SittingList.set_terms(edit self, take terms: Terms, is_start_moved: Bool = false) {
   claim @lost.minutes == if succeeds and is_start_moved { 0 } else { old @lost.minutes }
   claim @lost.after == old @lost.after
+  claim @break_ends == if succeeds and is_start_moved { none } else { old @break_ends }
   claim @terms.bride_minutes >= old @terms.bride_minutes or (old @turns).is_empty()
   claim rules.keeps_asked_names(old self, self)
   claim @requests() == old @requests()
@@ -311,8 +317,9 @@ pub fn SittingList.set_terms(edit self, take terms: Terms, is_start_moved: Bool 
 
   @check_names_kept(terms)
   lost = if is_start_moved { Lost { ..@lost, minutes: 0 } } else { @lost }
+  break_ends = if is_start_moved { none } else { @break_ends }
   if terms.trims_like(@terms) and lost == @lost {
-    @terms = terms
+    (@terms, @break_ends) = (terms, break_ends)
     return
   }
 
@@ -323,7 +330,7 @@ pub fn SittingList.set_terms(edit self, take terms: Terms, is_start_moved: Bool 
       "The guests on the list would no longer fit, even with the smallest design. Add time, or remove a turn first."
     )
 
-  self = SittingList { ..self, terms, turns, lost }
+  self = SittingList { ..self, terms, turns, lost, break_ends }
 }
 
 // Holds a guest to this size. Choosing the one that she asked for lifts the limit.
@@ -551,6 +558,7 @@ pub fn SittingList.catch_up(edit self, begins: Int, artist_minutes: Minutes) {
   claim if fails { identical(self, old self) }
   claim if succeeds { @terms == Terms { ..old @terms, artist_minutes } }
   claim if succeeds { @lost.minutes == lost and @lost.after == sat.size }
+  claim if succeeds { @break_ends == begins }
 
   // Nobody is dropped, both those who have sat and those who wait keep their order, and only the
   // designs of those behind the guest under way can change.
@@ -579,6 +587,7 @@ pub fn SittingList.catch_up(edit self, begins: Int, artist_minutes: Minutes) {
   @list_sat_first()
   @trim_around(newly_lost, artist_minutes)
   for _, edit tick in @ticks { tick.counts = false }
+  @break_ends = begins
 }
 
 pub fn SittingList.check_under_way(self) {

@@ -204,3 +204,8 @@ test "catching up lists those who have sat first, and everyone keeps her order" 
   expect list.turns.map(turn => turn.request.number) == [2, 4, 1, 3, 5]
   expect list.lost == Lost { minutes: 10, after: 2 }
 }
+
+// An earlier release kept only the minutes that it lost.
+pub fn list_with_an_old_break() -> SittingList {
+  SittingList { ..list_with_a_break(), break_ends: none }
+}

@@ -136,7 +136,8 @@ pub State is saved_state.Stored {
     proved require kept_chair
 
     is_lost_kept = all_edits(before, after, tx, change => change.only_catching_up_loses_minutes())
-    kept_lost = tx.keeps_rule("only the host's catching up loses minutes", is_lost_kept)
+    kept_lost =
+      tx.keeps_rule("only the host's catching up loses minutes or sets a break", is_lost_kept)
     proved require kept_lost
   }
 }

@@ -397,7 +397,7 @@ test "a sitting that's under way keeps its design, unless all that changes is he
   }
 }
 
-test "minutes are lost only as the host catches up, and never outlast a move of the start" {
+test "minutes are lost or a break set only as the host catches up, until the start moves" {
   var begun = Night {
     ..sample_night(),
     evening: evening_of("1970-01-01", "00:00", "02:00"),
@@ -407,7 +407,7 @@ test "minutes are lost only as the host catches up, and never outlast a move of 
   no_one_under_way = copy begun
   begun.list.set_done(bride_number, true, minute: Moment.epoch())
   var late = copy begun
-  late.list.catch_up(70, 120)
+  late.list.catch_up(each(70, 50), 120)  // The second loses no minutes.
   user_id = each("hind", "amal", "naima")
   expect may_replace(user_id, begun, late) == (user_id == "hind")
   expect not may_replace("hind", no_one_under_way, late)

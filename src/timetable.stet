@@ -63,7 +63,7 @@ pub fn spans(list: SittingList, evening: Evening) -> List<Span> {
   })
 }
 
-// ## Lost minutes
+// ## Lost minutes and breaks
 
 // They come `after` the bride and that many guests.
 pub data LostTime { after: Int, span: Span, minutes: Int }
@@ -92,10 +92,23 @@ fn lost_slot(list: SittingList) -> Slot? {
   Slot { start, end: start + list.lost.minutes }
 }
 
-// The number of the guest just after the lost minutes, until they end.
+// The number of the guest just after the lost minutes, until they end. There's none if a change
+// ahead of them has since made them end before the break does, as she can't start then.
 pub fn starting_later(list: SittingList, evening: Evening, now: Moment) -> Int? {
-  if now >= evening.start() + 1m * (try lost_slot(list)).end { return none }
+  end = (try lost_slot(list)).end
+  if now >= evening.start() + 1m * end { return none }
+  if list.break_ends is some(given) and given > end { return none }
   list.turns.get(list.lost.after)?.request.number
+}
+
+// When the break ends, if there's one now. An earlier release kept only the minutes that it lost.
+pub fn break_until(list: SittingList, evening: Evening, now: Moment) -> time.TimeOfDay? {
+  claim if list.break_ends is some(given) {
+    result == if now < evening.start() + 1m * given { some(evening.clock_at(given)) } else { none }
+  }
+
+  end = list.break_ends else (try lost_slot(list)).end
+  if now < evening.start() + 1m * end { evening.clock_at(end) } else { none }
 }
 
 // ## Expected times

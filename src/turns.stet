@@ -14,7 +14,8 @@ import ./timetable { Span }
 
 // `place` counts the guests from 1. `waiting_before` is none until a sitting has been ticked off,
 // since an artist may be working from paper. `expected` is none unless it's later than `span`. She
-// `starts_later` if she's waiting for the lost minutes to end.
+// `starts_later` if she's waiting for the lost minutes to end. Only the guest under way is sent
+// `break_until`, since it's when she's to sit.
 pub data OwnTurn {
   henna: Allotment,
   span: Span,
@@ -22,6 +23,7 @@ pub data OwnTurn {
   place: Int,
   waiting_before: Int?,
   starts_later: Bool,
+  break_until: time.TimeOfDay?,
   is_done: Bool,
   if_she_leaves: Fate,
 }
@@ -46,6 +48,11 @@ pub fn page_for(night: Night, user_id: Str, now: Moment) -> GuestPage {
 }
 
 pub fn own_turn(night: Night, user_id: Str, now: Moment) -> OwnTurn? {
+  // The page calls her when no sitting is before hers, unless it's told of a break.
+  claim if result is some(own) and own.waiting_before == 0 and not own.is_done {
+    own.break_until == timetable.break_until(night.list, night.evening, now)
+  }
+
   Night { list, evening, .. } = night
   at = try list.turns.find_where(turn => turn.request.sitter == :account(user_id))
   turn = list.turns[at]
@@ -56,6 +63,11 @@ pub fn own_turn(night: Night, user_id: Str, now: Moment) -> OwnTurn? {
     place: at + 1,
     waiting_before: if list.done.is_empty() { none } else { list.waiting_before(at) },
     starts_later: timetable.starting_later(list, evening, now) == turn.request.number,
+    break_until: if list.is_under_way(turn.request.number) {
+      timetable.break_until(list, evening, now)
+    } else {
+      none
+    },
     is_done: list.done.has(turn.request.number),
     if_she_leaves: leaving.fate_of(turn, night, now),
   }

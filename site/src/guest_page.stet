@@ -3,6 +3,7 @@ import widgets/dialog
 import ../../share/designs { DesignSize }
 import ../../share/names { isolated }
 import ../../src/turns { GuestPage, Offer }
+import ./expected { BreakNotice }
 import ./hand { Hand }
 import ./stage_notice { StageNotice }
 import ./ticket { Progress, Ticket }
@@ -10,6 +11,7 @@ import ./ticket { Progress, Ticket }
 pub view GuestView(id: Text, page: GuestPage) {
   if page.turn is some(turn) and page.stage is :begun and turn.waiting_before is some(waiting) {
     <Progress turn={turn} waiting_before={waiting}/>
+    <BreakNotice until={turn.break_until}/>
   }
   if page.turn is some(turn) { <Ticket turn={turn} turn_count={page.turn_count}/> }
   <StageNotice stage={page.stage}/>

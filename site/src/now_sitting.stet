@@ -19,6 +19,8 @@ pub view NowSitting(id: Text, order: Order, addresses: List<Address>) {
         <p class="eyebrow">
           if order.starting_later == sitting.number {
             "Starting at {locale.time(sitting.span.starts)}"
+          } else if order.break_until is not none {
+            "After the break"
           } else {
             "Sitting now"
           }

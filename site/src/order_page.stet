@@ -3,7 +3,7 @@ import icons { Icon }
 import ../../src/namesakes { Address }
 import ../../src/order { Order }
 import ./catch_up { CatchUpButton }
-import ./expected { FinishNotice }
+import ./expected { BreakNotice, FinishNotice }
 import ./host_tools { HostButtons }
 import ./now_sitting { NowSitting }
 import ./order_table { OrderTable }
@@ -21,6 +21,7 @@ pub view OrderView(id: Text, order: Order, is_host: Bool, addresses: List<Addres
   </StageNotice>
   if order.finish is some(finish) { <FinishNotice finish={finish}/> }
   if order.stage is :begun {
+    <BreakNotice until={order.break_until}/>
     <NowSitting id={id} order={order} addresses={addresses}/>
   }
   <section class="card stack" aria-label="The evening at a glance">

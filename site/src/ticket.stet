@@ -57,6 +57,7 @@ pub view Progress(turn: OwnTurn, waiting_before: Int) {
       (_, _)
         if turn.starts_later
           and turn.expected is none => "You start at {locale.time(turn.span.starts)}."
+      (_, 0) if turn.break_until is not none => "You're first after the break."
       (_, 0) => "It's your turn. The artist is ready for you."
       (_, 1) => "You're next."
       (_, waiting) => "There are {waiting} sittings before yours."
