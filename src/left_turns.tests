@@ -4,11 +4,12 @@ import server/scenarios
 import ./account { signed_in }
 import ./catching_up { listed }
 import ./evening { evening_of }
+import ./guests { guest_id }
 import ./invitations { Hosted }
 import ./leaving { as_reserved, leave_as, night_to_leave }
 import ./main { play }
 import ./night { wait_until }
-import ./running_late { tab_of }
+import ./running_late { amal, badia, bride, tab_of, tick }
 import ./under_way { edit_setup }
 import ./hosting
 import ./turns
@@ -60,5 +61,56 @@ test "reopening takes her turn off, and its minutes go to those who are coming" 
 
     signed_in("Fatima").send(Server.turns.reserve(night.id, :large))
     expect listed(night)[5] == "20:50 Fatima 10"
+  })
+}
+
+// ## On every screen
+
+type Going = left_past_night | sat_and_left | sat_and_removed
+type Visit = order | artists_order | reordering | taking_off | catching_up
+
+// The bride is ticked off, and Amal is under way or next. Her own tick has been taken back.
+fn night_without_amal(going: Going, is_under_way: Bool) -> Hosted {
+  night = night_to_leave()
+  Hosted { host, id } = night
+  if not is_under_way { host.send(Server.hosting.move_turn(id, badia, amal)) }
+  wait_until("21:05")
+  if going is not :left_past_night { tick(night, amal) }
+  if going is :sat_and_removed {
+    host.send(Server.guests.remove(id, guest_id(night, "Amal")))
+  } else {
+    leave_as(night, "Amal")
+  }
+
+  expect not tab_of(night, "Naima").screen().contains("Has left") or going is :left_past_night
+  tick(night, amal, is_done: false)
+  tick(night, bride)
+  night
+}
+
+fn count_in(text: Str, part: Str) -> Int { text.split_text(part).list().size - 1 }
+
+test "wherever the host or the artist is shown her name, it says that she has left" with test_tabs {
+  set_time_limit(3m)
+  play(() => {
+    (night, visit) = (night_without_amal(each(Going.all), each(true, false)), each(Visit.all))
+    tab = tab_of(night, if visit is :artists_order { "Naima" } else { "Hind" })
+    presses: List<Text> = match visit {
+      :order | :artists_order => []
+      :reordering => ["Reorder"]
+      :taking_off => ["Change Amal's turn", "Take off the list"]
+      :catching_up => ["Catch up"]
+    }
+
+    for target in presses { tab.click(target) }
+    if visit is :catching_up {
+      tab.type("She begins at", "20:10")
+      tab.click("See what changes")
+    }
+
+    shown = tab.texts(css(if presses.is_empty() { "main" } else { "dialog" })).join(" ")
+    expect shown.contains("Amal")
+    expect count_in(shown.lower_ascii(), "has left") == count_in(shown, "Amal")
+    expect tab.count(css(".stretch[title^='Amal (has left)']")) == 1
   })
 }

@@ -57,11 +57,21 @@ pub fn Change.only_host_changes_final_list(self) -> Bool {
   not @was_final() or @is_by_host() or @after.list.turns == @before.list.turns
 }
 
-// Reopening is a change that does nothing else, so a list can't open as a side effect of another.
+// Reopening takes off the turns of those who have gone, and does nothing else, so a list can't open
+// as a side effect of another change.
 pub fn Change.only_reopening_opens_final_list(self) -> Bool {
-  not @was_final()
-    or is_final_at(@after, @now)
-    or (@is_by_host() and @after == Night { ..@before, is_final: false })
+  if not @was_final() or is_final_at(@after, @now) { return true }
+  (earlier, later, requests) = (@before.list, @after.list, @before.list.requests())
+  staying = earlier.standings().filter(standing => {
+    standing.sitter is not :account(guest_id) or @before.guest_ids.has(guest_id)
+  })
+
+  @is_by_host()
+    and @after == Night { ..@before, is_final: false, list: later }
+    and later.terms == earlier.terms
+    and later.standings() == staying
+    and later.requests().all(request => requests.has(request))
+    and (later == earlier or staying.size < earlier.turns.size)
 }
 
 pub fn Change.only_host_or_artist_ticks(self) -> Bool {

@@ -296,6 +296,26 @@ test "a final list opens only when the host reopens it, and does nothing else" {
   }
 }
 
+test "reopening takes off the turn of each guest who has gone, and changes no other" {
+  var saved = Night { ..limited_night(), is_final: true }
+  saved.list.reserve(:by_name("Zhor"), :small)
+  saved.guest_ids.retain(id => id != "amal")
+  var reopened = Night { ..saved, is_final: false }
+  expect not may_replace("hind", saved, reopened)
+  reopened.list.remove(1)
+  expect may_replace("hind", saved, reopened)
+
+  match each(0..5) {
+    0 => reopened.list.remove(3)
+    1 => reopened.list.ask_for(3, :large)
+    2 => reopened.list.limit_to(2, :small)
+    3 => reopened.list.move(3, 2)
+    else => reopened.list.set_terms(Terms { ..two_hours, bride_minutes: 61 })
+  }
+
+  expect not may_replace("hind", saved, reopened)
+}
+
 test "once the evening has begun, anyone's change may mark the list as final, but not unmark it" {
   begun = Night { ..sample_night(), evening: evening_of("1970-01-01", "00:00", "02:00") }
   marked = Night { ..begun, is_final: true }

@@ -187,8 +187,8 @@ pub view TurnMenu(
     var agreed: DesignSize? = none
     loop {
       await Server.hosting.set_size(id, sitting.number, size, agreed: agreed) catch error {
-        gets = designs.first_where(it => error.code == refusals.would_shrink_to(it.size))
-          else fail error
+        gets =
+          designs.first_where(it => error.code == refusals.would_shrink_to(it.size)) else fail error
         is_sure = await dialog.confirm(
           "{with_email(isolated(sitting.name), email)} would get only “{isolated(gets.name)}”. Go ahead?",
           detail: "Her sitting is under way. Choosing her size works out all the sizes again, and there would be time for less than she has now, and less than you chose.",
@@ -225,10 +225,7 @@ pub view TurnMenu(
     <div role="group" aria-label="Her largest size">
       <small class="menu-heading muted" aria-hidden="true">"Her largest size"</small>
       for design in @choices {
-        <menus.RadioItem
-          checked={design == henna.allowed}
-          on.click={choose(design.size)}
-        >
+        <menus.RadioItem checked={design == henna.allowed} on.click={choose(design.size)}>
           <bdi>{design.name}</bdi>
         </menus.RadioItem>
       }
