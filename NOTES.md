@@ -78,6 +78,8 @@ The site's staff and admins look after accounts. That gives them no way into any
 - "Leave this night" is on a guest's and the artist's page, and isn't printed. She's told what she would lose, and asked to confirm. She's then taken to her own list of nights, which no longer has that one, coming or past. Nobody is sent a message.
 - While the list is open, leaving gives up her turn, and the sizes are worked out afresh.
 - Leaving never changes a final list. A guest who is waiting or under way can't leave until the host takes her turn off, and is told so in place of being asked. If she's ticked off or the night is past, she can leave, and her turn stays in the order under her name.
+- Where a turn isn't ticked off and its guest has left or been removed, "Has left" is beside her name wherever the host or the artist is shown it, and on the printout. That goes if she comes back.
+- Reopening the list takes such turns off, and the sizes are then worked out afresh. The host is told so as she confirms. A list that an earlier release reopened keeps them, marked, until she takes them off or next reopens it.
 - If the artist leaves, even during the evening, the night has no artist until the host names another.
 - The link isn't replaced. She can come back by the current one, as a guest, and has no turn unless hers stayed in the order.
 - A request to leave that's refused changes nothing, and says why.

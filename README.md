@@ -6,7 +6,7 @@ Each guest sees her current size and time. The artist sees the whole order, can 
 
 When the evening runs late, each waiting guest is shown when she's expected, from the latest tick. **Between ticks, expected times don't follow the clock,** so a sitting that overruns moves nobody's until it's ticked off. The host can then press "Catch up", which counts the delay or a break as lost minutes, and trims the waiting guests' designs to the time that's left. Nobody is called to the chair until the time that she gives.
 
-A guest or the artist can press "Leave this night", which takes it off her own list and gives up her turn. Only the host can change a final list, so a guest who is still to sit on one has to ask the host to take her turn off first.
+A guest or the artist can press "Leave this night", which takes it off her own list and gives up her turn. Only the host can change a final list, so a guest who is still to sit on one has to ask the host to take her turn off first. If a turn is left waiting all the same, as on a night that was called off, the order says "Has left", and reopening the list takes it off.
 
 NOTES.md has who may do what, and the rules that SPEC.md doesn't give.
 
@@ -49,7 +49,7 @@ Ticks and running late (the same files, and src/order.stet, src/hosting.stet and
 Who can change what (src/rules.stet, which is also checked as each change is saved):
 - Only the host edits or deletes her night, and nobody adds a night that would leave her hosting more than 50.
 - Once the list is final, only the host changes anyone's turn. The artist and strangers never do.
-- A final list opens only when the host reopens it. Moving the evening, or taking back a tick, never does.
+- A final list opens only when the host reopens it. Moving the evening, or taking back a tick, never does. Reopening takes off the turn of each guest who has left or been removed, and the others keep their order, their limits and what they asked for.
 - Only the host gives a turn to someone else's account, and only on a final list, to a guest who has joined, has no turn and isn't the artist. Nobody else changes what a guest's turn asks for. Only she or the host can remove her turn.
 - Only the host moves a turn, or sets or lifts its limit. A new reservation goes last and has no limit, so a guest can shed hers by giving up her turn and reserving again.
 - Only the host and the artist tick off sittings.
@@ -64,12 +64,12 @@ What the server accepts (src/turns.stet, src/hosting.stet, src/order.stet, src/l
 - If moving a guest or taking back a tick would change a size, it's refused. The host alone can then ask to go ahead anyway.
 - The host can't leave her night. Everyone else can, except a guest whose turn is still to come on a final list. Once the night is past, she can too.
 - Someone who leaves is then a stranger to that night. Everyone else stays in it, the link is the same, and no other night changes.
-- Leaving an open list gives up her turn, and the others keep their order. Leaving a final list doesn't change it at all, so her turn stays, even if the host later reopens it.
+- Leaving an open list gives up her turn, and the others keep their order. Leaving a final list doesn't change it at all, so her turn stays until the host takes it off or reopens the list.
 
 Who sees what, in replies and in refusals (src/privacy.stet, src/namesakes.stet):
 - Someone who hasn't joined a night, or has left it, can't tell anything about it, even whether it exists, unless she has its current link. That shows only the bride, the host and the date, but it also lets her join.
 - A guest can't tell who has any other turn, and is sent no account's name but the host's.
-- Neither a guest nor the artist is sent the link, or can tell who has joined, beyond the names that the artist sees in the order.
+- Neither a guest nor the artist is sent the link, or can tell who has joined, beyond the names that the artist sees in the order, and whether each of those who isn't ticked off has left.
 - Only the host is sent an email address from a night, and only that of someone who has joined and shares her name with another who has joined or has a turn. A turn that the host adds by name counts, so she can bring up anyone's address that way.
 - The list of one's own nights shows no more of each than that night's page would.
 
@@ -98,7 +98,7 @@ Who sees what, in replies and in refusals (src/privacy.stet, src/namesakes.stet)
 - How two names are compared, that the host is shown each email address that she should be, beside the right guest, and that none is printed.
 - That nobody's design shrinks because another guest gave up her turn.
 - Races, lost replies, crashes and restarts, the longest possible list, of 719 guests, and the longest text that a request can hold.
-- Everything that the page shows and does, such as warning the host before a move or a tick changes sizes or a choice shrinks the design in the chair, offering the right guests in "Add a guest", telling someone what she'd lose by leaving, keeping expected times off paper, calling nobody during a break and saying when it ends, keeping her typing, and drawing Arabic names. Of the printout's layout, only that no sheet is blank is tested, in Chromium.
+- Everything that the page shows and does, such as warning the host before a move or a tick changes sizes or a choice shrinks the design in the chair, offering the right guests in "Add a guest", telling someone what she'd lose by leaving, marking the turn of someone who has left, keeping expected times off paper, calling nobody during a break and saying when it ends, keeping her typing, and drawing Arabic names. Of the printout's layout, only that no sheet is blank is tested, in Chromium.
 
 ## Finding your way
 src/ is the server, site/ is the page, and share/ is what both use. Start with src/trimming.stet, and then src/sitting_list.stet, src/night.stet and src/access.stet. The page calls what's exported from nights, invitations, guests, namesakes, turns, order, hosting, catching_up and leaving. src/timetable.stet works out the listed and the expected times.

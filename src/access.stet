@@ -53,7 +53,8 @@ fn whole_seat_at(db: State, user_id: Str, night_id: Str) -> Seat? {
   Seat { night_id, night, role: try role_in(night, user_id) }
 }
 
-// Only the host has the link and knows who has joined, and a guest has nobody else's name.
+// Only the host has the link and knows who has joined, and a guest has nobody else's name. The
+// artist's `guest_ids` has just those who are still to sit, so that she can tell who has left.
 fn Seat.seen_by(take self, user_id: Str) -> Seat {
   if @role is :host { return self }
   Night { host_id, party, evening, list, is_final, .. } = @night
@@ -63,6 +64,7 @@ fn Seat.seen_by(take self, user_id: Str) -> Seat {
     evening,
     list: if @may(:see_order) { list } else { list.without_others_names(user_id) },
     invitation_code: "",
+    guest_ids: if @may(:see_order) { @night.awaited_ids() } else { [] },
     is_final,
   }
 

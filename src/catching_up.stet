@@ -57,7 +57,7 @@ fn Basis.of(night: Night) -> Basis {
   }
 }
 
-pub data Resized { key number: Int, name: Text, from: Design, to: Design }
+pub data Resized { key number: Int, name: Text, has_left: Bool, from: Design, to: Design }
 
 // `begins` is when the guest under way would be listed, and `finish` is when the last would end.
 pub data Preview {
@@ -90,7 +90,13 @@ export query preview(user: User, db: State, now: Now, id: Text, plan: Plan) -> O
       from = earlier.get(turn.request.number) else panic("catching up adds nobody")
       if from == turn.design { return none }
       name = account.name_of_sitter(db, turn.request.sitter)
-      Resized { number: turn.request.number, name, from, to: turn.design }
+      Resized {
+        number: turn.request.number,
+        name,
+        has_left: night.has_left(turn),
+        from,
+        to: turn.design,
+      }
     }),
     finish: spans[spans.size - 1].ends,
   })

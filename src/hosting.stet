@@ -33,6 +33,7 @@ export mutation reopen(edit db: State, edit tx: Tx, id: Text) {
       fail calls.invalid("The evening has begun, so the list stays final.")
     }
 
+    night.list.remove_gone(night.guest_ids)
     night.is_final = false
   })
 }

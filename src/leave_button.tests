@@ -3,13 +3,13 @@ import server/scenarios { becomes_true, wait }
 import ../share/refusals
 import ./account { signed_in }
 import ./catching_up { listed }
-import ./hosting { finalize }
+import ./hosting { finalize, order_of }
+import ./invitations { Hosted }
 import ./leaving { as_reserved, night_to_leave, who_has_joined }
 import ./main { play }
 import ./night { wait_until }
-import ./running_late { tab_of }
+import ./running_late { amal, tab_of }
 import ./turns { ticket }
-import ./nights
 
 with scenarios
 
@@ -103,13 +103,15 @@ test "a night that's past goes from her past nights, and its order stays" with t
       ("Fatima", "You have no turn to lose."),
       ("Amal", "Your turn stays in the host's order, but you'll no longer see it."),
     )
-    hind = signed_in("Hind")
-    (before, tab) = (hind.send(Server.nights.page(night.id)), signed_in(name).open_tab("/"))
+    signed_in_again = Hosted { ..night, host: signed_in("Hind") }
+    var expected = order_of(signed_in_again)
+    expected.sittings[amal].has_left = name == "Amal"
+    tab = signed_in(name).open_tab("/")
     expect tab.is_visible("Past nights")
     tab.click(css(".night-cards a"))
     expect_warning(tab, loss)
     tab.click("Leave")
-    expect is_on_empty_list(tab) and hind.send(Server.nights.page(night.id)) == before
+    expect is_on_empty_list(tab) and order_of(signed_in_again) == expected
   })
 }
 

@@ -13,7 +13,7 @@ import ./turns
 pub type Fate = given_up | stays_in_order | stops_her
 
 // Only the host can change a final list. A turn that's behind her can stay there, but one that's
-// still to come would hold minutes for someone who has gone, and nobody would know.
+// still to come would hold minutes for someone who has gone.
 pub fn fate_of(turn: Turn, night: Night, now: Moment) -> Fate {
   match night.stage(now) {
     :open => :given_up

@@ -140,9 +140,10 @@ test "a guest who has sat, or whose night is past, leaves her turn in the order"
     night = night_to_leave()
     wait_until("20:30")
     if each(false, true) { tick(night, amal) } else { wait_until("21:00") }
-    before = order_of(night)
+    var expected = order_of(night)
+    expected.sittings[amal].has_left = not expected.sittings[amal].is_done
     leave_as(night, "Amal")
-    expect order_of(night) == before and listed(night) == as_reserved
+    expect order_of(night) == expected and listed(night) == as_reserved
     expect signed_in("Amal").send(Server.nights.mine()).is_empty()
     expect signed_in("Amal").send(Server.nights.page(night.id)) fails e and e.kind is :not_found
   })

@@ -110,6 +110,10 @@ fn Plan.in_chair(self) -> List<Int> {
   if @is_bride_done { [next.number] } else { [] }
 }
 
+fn Plan.has_left(self, row: Row) -> Bool {
+  not row.is_done and row.guest is some(guest) and @gone.has(guest)
+}
+
 fn Plan.place_of(self, guest: Guest) -> Size? { @rows.find_where(row => row.guest == guest) }
 
 fn Plan.row_at(self, place: Place) -> Size? {
@@ -207,10 +211,12 @@ fn Plan.after(take self, step: Step) -> Plan? {
       if @is_fair(@ticks() + in_chair) { return self }
     }
     :make_final => return Plan { ..self, is_final: true }
-    :reopen => return if @now < 0 and @ticks().is_empty() and not @is_bride_done {
-      Plan { ..self, is_final: false }
-    } else {
-      none
+    :reopen => {
+      if @now >= 0 or not @ticks().is_empty() or @is_bride_done { return none }
+      @is_final = false
+      staying = @rows.filter(row => not @has_left(row))
+      if staying == @rows { return self }
+      @rows = staying
     }
   }
 
@@ -412,6 +418,7 @@ fn Cast.expect_to_see(self, plan: Plan) {
     shown = order.sittings[at + 1]
     expect (shown.name, "{shown.span.starts}", shown.minutes, shown.is_done)
       == (row.guest?.name else "aunt", plan.start_of(at), row.given.minutes, row.is_done)
+    expect shown.has_left == plan.has_left(row)
     expect shown.expected.map(it => "{it}") == plan.later_time(at)
     expect (order.starting_later == row.number) == plan.starts_later(at)
     expect shown.ticked_at.map(it => "{it}") == plan.ticked_at.get(row.number).map(clock)
@@ -532,4 +539,13 @@ test "an evening that guests leave agrees with a plain model" (steps: Steps) {
     :wait_until_eight, :flip_brides_tick(true), :leave(:badia), :flip_tick(0, true), :leave(:badia),
   ]
   expect_server_to_follow(opening + steps)
+}
+
+test "a list that's reopened after a guest has left agrees with a plain model" (steps: Steps) {
+  set_time_limit(2m)
+  opening: List<Step> = [
+    :reserve(:amal, :hand), :reserve(:badia, :hand), :reserve(:dounia, :hand), :make_final,
+    :flip_tick(0, true), :leave(:amal), :take_back_tick(0),
+  ]
+  expect_server_to_follow(opening + steps + [Step.reopen])
 }

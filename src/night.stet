@@ -1,6 +1,7 @@
 // A henna night, as it's saved.
 import ./evening { Evening }
 import ./sitting_list { SittingList }
+import ./turn { Turn }
 
 // A form shows the message that follows each `where`.
 pub type PersonName = Text
@@ -37,4 +38,22 @@ pub fn Night.stage(self, now: Moment) -> Stage {
 
   overrun = if @list.is_partly_done() { max_overrun } else { 0s }
   if now >= @evening.end() + overrun { :over } else { :begun }
+}
+
+// Whether this turn isn't ticked off, and its guest has left the night or been removed from it.
+pub fn Night.has_left(self, turn: Turn) -> Bool {
+  turn.request.sitter.has_gone(@guest_ids) and not @list.done.has(turn.request.number)
+}
+
+// The guests who are still to sit and haven't left, in the order of their turns.
+pub fn Night.awaited_ids(self) -> List<Text> {
+  account_ids(@list.turns.filter(turn => @awaits(turn)))
+}
+
+pub fn Night.awaits(self, turn: Turn) -> Bool {
+  not turn.request.sitter.has_gone(@guest_ids) and not @list.done.has(turn.request.number)
+}
+
+fn account_ids(turns: [Turn]) -> List<Text> {
+  turns.filter_map(turn => if turn.request.sitter is :account(id) { some(copy id) } else { none })
 }

@@ -8,14 +8,14 @@ import ./access
 import ./account
 import ./catching_up { Plan }
 import ./night { Night, Stage }
-import ./sitting_list { SittingList }
+import ./sitting_list
 import ./state { State }
 import ./terms { Allotment }
 import ./timetable { Finish, LostTime, Span }
 import ./turn { Turn, total_minutes }
 
 // The bride's is the one with no `henna`. A tick from an earlier release has no `ticked_at`, and
-// `expected` is none unless it's later than `span`.
+// `expected` is none unless it's later than `span`. `has_left` is false once she's ticked off.
 pub data Sitting {
   key number: Int,
   name: Text,
@@ -24,6 +24,7 @@ pub data Sitting {
   henna: Allotment?,
   is_done: Bool,
   is_by_name: Bool = false,
+  has_left: Bool = false,
   ticked_at: time.TimeOfDay? = none,
   expected: time.TimeOfDay? = none,
 }
@@ -59,7 +60,7 @@ pub fn of(db: State, night: Night, now: Moment) -> Order {
       is_done: list.done.has(sitting_list.bride_number),
     },
   ]
-  for at, turn in list.turns { sittings.push(guest_sitting(db, list, turn, spans[at + 1])) }
+  for at, turn in list.turns { sittings.push(guest_sitting(db, night, turn, spans[at + 1])) }
   (stage, clocks) = (night.stage(now), night.evening.clocks())
   forecast = timetable.forecast(list, night.evening, stage)
   for at, edit sitting in sittings {
@@ -82,7 +83,8 @@ pub fn of(db: State, night: Night, now: Moment) -> Order {
   }
 }
 
-fn guest_sitting(db: State, list: SittingList, turn: Turn, span: Span) -> Sitting {
+fn guest_sitting(db: State, night: Night, turn: Turn, span: Span) -> Sitting {
+  list = night.list
   Sitting {
     number: turn.request.number,
     name: account.name_of_sitter(db, turn.request.sitter),
@@ -91,6 +93,7 @@ fn guest_sitting(db: State, list: SittingList, turn: Turn, span: Span) -> Sittin
     henna: list.terms.allotment(turn),
     is_done: list.done.has(turn.request.number),
     is_by_name: turn.request.sitter is :by_name(_),
+    has_left: night.has_left(turn),
   }
 }
 

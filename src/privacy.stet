@@ -6,6 +6,7 @@ import server/backend { Now, Tx, User }
 import server/members { Members }
 import server/private_rows { Private }
 import ../share/designs { DesignSize }
+import ./access
 import ./catching_up { Basis, Outlook, Plan }
 import ./guests { GuestList }
 import ./hosting
@@ -31,7 +32,9 @@ spec fn look_alike(user_id: Str, a: Night?, b: Night?) -> Bool {
   (some(one), some(other)) = (a, b) else return false
   if not have_same_details(one, other) { return false }
   if is_artist(user_id, one) {
-    return is_artist(user_id, other) and identical(one.list, other.list)
+    return is_artist(user_id, other)
+      and identical(one.list, other.list)
+      and have_same_waiting_guests(one, other)
   }
 
   is_guest(user_id, one)
@@ -57,6 +60,15 @@ spec fn have_same_details(a: Night, b: Night) -> Bool {
     (a.host_id, a.party, a.evening, a.is_final),
     (b.host_id, b.party, b.evening, b.is_final),
   )
+}
+
+// The artist is told whether each guest who is still to sit has left.
+spec fn have_same_waiting_guests(a: Night, b: Night) -> Bool {
+  every turn in a.list.turns {
+    if turn.request.sitter is :account(guest_id) and not a.list.done.has(turn.request.number) {
+      a.guest_ids.has(guest_id) == b.guest_ids.has(guest_id)
+    }
+  }
 }
 
 // That's all but who has each of the other turns.
@@ -125,6 +137,7 @@ pub fn queries_hide_a_night(
   claim result
 
   spec saved = db.night(id)
+  spec seat = access.seat_at(db, user.id, id)
   before = outcome(() => reply_to(query, user, db, now, id))
   replace_night(edit db, id, other)
   after = outcome(() => reply_to(query, user, db, now, id))
@@ -133,8 +146,10 @@ pub fn queries_hide_a_night(
     query is :link(code) and shown_by_link(saved, code) != shown_by_link(other, code)
   proof if saved is some(a) and other is some(b) {
     same_sittings_are_seen_alike(user.id, a.list, b.list)
+    same_waiting_guests_are_seen_alike(a, b)
   }
 
+  prove if look_alike(user.id, saved, other) { identical(seat, access.seat_at(db, user.id, id)) }
   proof_only(if look_alike(user.id, saved, other) and not link_tells { identical(before, after) })
 }
 
@@ -317,6 +332,16 @@ fn replace_night(edit db: State, id: Text, night: Night?) {
 proof fn same_sittings_are_seen_alike(user_id: Str, a: SittingList, b: SittingList) {
   claim if have_same_sittings(user_id, a, b) {
     identical(a.without_others_names(user_id), b.without_others_names(user_id))
+  }
+}
+
+proof fn same_waiting_guests_are_seen_alike(a: Night, b: Night) {
+  claim if identical(a.list, b.list) and have_same_waiting_guests(a, b) {
+    identical(a.awaited_ids(), b.awaited_ids())
+  }
+
+  if identical(a.list, b.list) and have_same_waiting_guests(a, b) {
+    filter_same(a.list.turns, turn => a.awaits(turn), turn => b.awaits(turn))
   }
 }
 

@@ -301,6 +301,27 @@ fn SittingList.take_out(edit self, number: Int) {
 
 // ## The host's changes
 
+// Takes off the turn of each guest who isn't among these, and trims just once.
+pub fn SittingList.remove_gone(edit self, guest_ids: [Text]) {
+  require @done.is_empty()
+  claim succeeds
+  claim @standings() == (old @standings()).filter(it => not it.sitter.has_gone(guest_ids))
+  claim every request in @requests() { (old @requests()).has(request) }
+  claim identical(self, old self)
+    or (@turns.size < old @turns.size and @is_trimmed_fairly(@only_done()))
+
+  proof turn.standings_follow_those_gone(@turns, guest_ids)
+  staying = @turns.filter(turn => not turn.request.sitter.has_gone(guest_ids))
+  if staying.size == @turns.size { return }
+  self = SittingList {
+    ..self,
+    lost: Lost { ..@lost, after: min(@lost.after, staying.size) },
+    turns: staying,
+  }
+
+  @trim_again(@only_done())
+}
+
 // Lost minutes and a break are counted from the start, so moving that clears them.
 pub fn SittingList.set_terms(edit self, take terms: Terms, is_start_moved: Bool = false) {
   claim @lost.minutes == if succeeds and is_start_moved { 0 } else { old @lost.minutes }

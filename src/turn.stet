@@ -5,6 +5,10 @@ import ./night { PersonName }
 // The host adds someone who has no account by her name.
 pub type Sitter = account(user_id: Text) | by_name(name: PersonName)
 
+pub fn Sitter.has_gone(self, guest_ids: [Text]) -> Bool {
+  self is :account(user_id) and not guest_ids.has(user_id)
+}
+
 // `number` counts up with each reservation and is never used again, so a higher one is a later one.
 pub data Request { number: Int, sitter: Sitter, asked: DesignSize }
 
@@ -42,4 +46,9 @@ pub fn standings_of(turns: [Turn]) -> List<Standing> {
 pub proof fn standings_follow_a_removal(turns: [Turn], number: Int) {
   claim standings_of(turns.filter(turn => turn.request.number != number))
     == standings_of(turns).filter(it => it.number != number)
+}
+
+pub proof fn standings_follow_those_gone(turns: [Turn], guest_ids: [Text]) {
+  claim standings_of(turns.filter(turn => not turn.request.sitter.has_gone(guest_ids)))
+    == standings_of(turns).filter(it => not it.sitter.has_gone(guest_ids))
 }

@@ -8,7 +8,8 @@ import ../../share/refusals
 import ../../src/catching_up { Plan, Preview }
 import ../../src/namesakes { Address }
 import ../../src/order { Order }
-import ./email { Email, email_of_turn, with_email }
+import ./email { Email, email_of_turn }
+import ./has_left { HasLeft, named }
 import ./layout { Field }
 
 pub view CatchUpButton(id: Text, order: Order, addresses: List<Address>) {
@@ -54,7 +55,7 @@ view CatchUpDialog(id: Text, order: Order, addresses: List<Address>, on.close) {
       <h2>"Catch up"</h2>
       if @refusal is some(message) { <p class="alert warning" role="alert">{message}</p> }
       if order.catch_up is some(suggested) and @under_way is some(sitting) {
-        guest = with_email(isolated(sitting.name), email_of_turn(addresses, sitting.number))
+        guest = named(sitting, email_of_turn(addresses, sitting.number))
         <form
           key={sitting.number}
           hidden={@looked is not none}
@@ -109,7 +110,8 @@ view Changes(shown: Looked, addresses: List<Address>) {
       <ul aria-label="Sizes that would change">
         for change in resized {
           <li>
-            <bdi>{change.name}</bdi><Email email={email_of_turn(addresses, change.number)}/>
+            <bdi>{change.name}</bdi><HasLeft has_left={change.has_left}/>
+            <Email email={email_of_turn(addresses, change.number)}/>
             <span class="change">
               <strong>"Gets “{isolated(change.to.name)}”"</strong>
               ", in place of “{isolated(change.from.name)}”"

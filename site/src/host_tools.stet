@@ -14,6 +14,7 @@ import ../../src/order { Order, Sitting }
 import ../../src/terms { Allotment }
 import ./email { Email, email_of_guest, email_of_turn, with_email }
 import ./expected { Expected }
+import ./has_left { HasLeft, named }
 import ./layout { Field }
 
 pub view HostButtons(id: Text, order: Order, addresses: List<Address>) {
@@ -145,7 +146,8 @@ view ReorderDialog(id: Text, saved: List<Sitting>, addresses: List<Address>, on.
       >
         view row(sitting) {
           <span>
-            <bdi>{sitting.name}</bdi><Email email={email_of_turn(addresses, sitting.number)}/>
+            <bdi>{sitting.name}</bdi><HasLeft has_left={sitting.has_left}/>
+            <Email email={email_of_turn(addresses, sitting.number)}/>
           </span>
           <span class="muted end starts">
             {locale.time(sitting.span.starts)}<Expected at={sitting.expected}/>
@@ -190,7 +192,7 @@ pub view TurnMenu(
         gets =
           designs.first_where(it => error.code == refusals.would_shrink_to(it.size)) else fail error
         is_sure = await dialog.confirm(
-          "{with_email(isolated(sitting.name), email)} would get only “{isolated(gets.name)}”. Go ahead?",
+          "{named(sitting, email)} would get only “{isolated(gets.name)}”. Go ahead?",
           detail: "Her sitting is under way. Choosing her size works out all the sizes again, and there would be time for less than she has now, and less than you chose.",
           accept: "Make it smaller",
           decline: "Keep her design",
@@ -209,7 +211,7 @@ pub view TurnMenu(
     skip if running
 
     is_sure = await dialog.confirm(
-      "Take {with_email(isolated(sitting.name), email)} off the list?",
+      "Take {named(sitting, email)} off the list?",
       detail: "Those after her will sit earlier, and some designs may grow back.",
       accept: "Take her off",
       is_destructive: true,

@@ -4,9 +4,10 @@ import locale
 import ../../share/names { isolated }
 import ../../src/namesakes { Address }
 import ../../src/order { Order, Sitting }
-import ./email { Email, email_of_turn, with_email }
+import ./email { Email, email_of_turn }
 import ./expected { Expected }
 import ./hand { Hand }
+import ./has_left { HasLeft, named }
 
 pub view NowSitting(id: Text, order: Order, addresses: List<Address>) {
   live waiting = order.sittings.filter(sitting => not sitting.is_done)
@@ -26,6 +27,7 @@ pub view NowSitting(id: Text, order: Order, addresses: List<Address>) {
           }
         </p>
         <h2><bdi>{sitting.name}</bdi></h2>
+        <HasLeft has_left={sitting.has_left}/>
         <Email email={email_of_turn(addresses, sitting.number)}/>
         <p>
           "{isolated(design?.name else "The bride's sitting")}, {locale.time(sitting.span.starts)} to {locale.time(sitting.span.ends)}"
@@ -33,7 +35,7 @@ pub view NowSitting(id: Text, order: Order, addresses: List<Address>) {
         <Expected at={sitting.expected}/>
         if @waiting.get(1) is some(next) {
           <p class="muted">
-            "Next is {with_email(isolated(next.name), email_of_turn(addresses, next.number))}, at {locale.time(next.span.starts)}."
+            "Next is {named(next, email_of_turn(addresses, next.number))}, at {locale.time(next.span.starts)}."
           </p>
           <Expected at={next.expected}/>
         }

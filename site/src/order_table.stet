@@ -12,6 +12,7 @@ import ../../src/timetable { LostTime }
 import ./email { Email, email_of_turn, with_email }
 import ./expected { Expected }
 import ./hand { Hand }
+import ./has_left { HasLeft }
 import ./host_tools { TurnMenu }
 import ./stretches { stretches_of }
 import ../../src/hosting
@@ -117,7 +118,8 @@ view SitterCell(sitting: Sitting, email: Text?) {
     <Hand size={sitting.henna?.design.size else :grand}/>
     <div class="words">
       <span>
-        <bdi class="who" class.done={sitting.is_done}>{sitting.name}</bdi><Email email={email}/>
+        <bdi class="who" class.done={sitting.is_done}>{sitting.name}</bdi>
+        <HasLeft has_left={sitting.has_left}/><Email email={email}/>
         if sitting.ticked_at is some(minute) {
           <small class="ticked screen-only">"Ticked off at {locale.time(minute)}"</small>
         }

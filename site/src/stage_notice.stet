@@ -44,7 +44,11 @@ pub view StageButton(id: Text, order: Order) {
   action reopen() {
     skip if running
 
-    detail = "Guests will be able to reserve again, so anyone's size and time may change."
+    var detail = "Guests will be able to reserve again, so anyone's size and time may change."
+    if order.sittings.any(sitting => sitting.has_left) {
+      detail += " The turns of those who have left will be taken off."
+    }
+
     if await dialog.confirm("Reopen the list?", detail: detail, accept: "Reopen it") {
       await Server.hosting.reopen(id)
     }

@@ -2,6 +2,7 @@
 import locale
 import ../../share/names { isolated }
 import ../../src/order { Order, Sitting }
+import ./has_left { named }
 import ./stretches { stretches_of }
 
 pub view Timeline(order: Order) {
@@ -15,7 +16,7 @@ pub view Timeline(order: Order) {
         :sitting(sitting) => <div
           class="stretch {shade(sitting)}"
           style.flex-grow="{sitting.minutes}"
-          title="{isolated(sitting.name)}, {locale.time(sitting.span.starts)}"
+          title="{named(sitting, none)}, {locale.time(sitting.span.starts)}"
         >
           if sitting.henna is none { <bdi>{sitting.name}</bdi> }
         </div>
