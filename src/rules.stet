@@ -184,6 +184,26 @@ pub fn keeps_asked_names(earlier: SittingList, later: SittingList) -> Bool {
   })
 }
 
+pub fn Change.nobody_can_get_longer_than_she_asked(self) -> Bool {
+  keeps_within_asked_minutes(@before.list, @after.list)
+}
+
+// No design that a guest could be given takes longer than the size that she asked for. If that was
+// already not offered, she may go on having as long as she could before, since its minutes may have
+// been corrected, or an earlier release may have saved it so.
+pub fn keeps_within_asked_minutes(earlier: SittingList, later: SittingList) -> Bool {
+  later.terms.designs == earlier.terms.designs or earlier.turns.all(turn => {
+    asked = turn.request.asked
+    later.terms.designs.all(design => {
+      design.size.rank() > asked.rank()
+        or design.minutes <= later.terms.described(asked).minutes
+        or (not earlier.terms.offers(asked) and earlier.terms.designs.any(had => {
+          had.size.rank() <= asked.rank() and design.minutes <= had.minutes
+        }))
+    })
+  })
+}
+
 // Other guests' designs may grow or shrink, but what they asked for stays on the list.
 pub fn Change.guests_leave_others_alone(self) -> Bool {
   later = @after.list.requests()

@@ -329,6 +329,7 @@ pub fn SittingList.set_terms(edit self, take terms: Terms, is_start_moved: Bool 
   claim @break_ends == if succeeds and is_start_moved { none } else { old @break_ends }
   claim @terms.bride_minutes >= old @terms.bride_minutes or (old @turns).is_empty()
   claim rules.keeps_asked_names(old self, self)
+  claim rules.keeps_within_asked_minutes(old self, self)
   claim @requests() == old @requests()
   claim if succeeds and (not @terms.trims_like(old @terms) or @lost != old @lost) {
     @is_trimmed_fairly(old @spared())

@@ -111,6 +111,11 @@ pub State is saved_state.Stored {
     kept_names = tx.keeps_rule("a size that a guest asked for keeps its name", are_names_kept)
     proved require kept_names
 
+    is_no_longer =
+      all_edits(before, after, tx, change => change.nobody_can_get_longer_than_she_asked())
+    kept_minutes = tx.keeps_rule("no design takes longer than the size asked for", is_no_longer)
+    proved require kept_minutes
+
     are_others_kept = all_edits(before, after, tx, change => change.guests_leave_others_alone())
     kept_others = tx.keeps_rule("a guest changes no reservation but her own", are_others_kept)
     proved require kept_others

@@ -197,6 +197,16 @@ test "a size that a guest asked for keeps its name, whether or not it's offered"
   expect may_replace("hind", saved, Night { ..saved, list }) == (size != 1)
 }
 
+test "no size that takes longer is put in place of the one that a guest asked for" {
+  (small, medium) = (two_hours.designs[0], two_hours.designs[1])
+  minutes = each(15, 16)
+  designs = Designs([Design { ..small, minutes: Minutes(minutes) }])
+
+  // The list is made afresh, since its own methods would refuse this.
+  list = SittingList(Terms { ..two_hours, designs, not_offered: [medium] })
+  expect may_replace("hind", sample_night(), Night { ..sample_night(), list }) == (minutes == 15)
+}
+
 test "a guest changes no reservation but her own" {
   user_id = each("hind", "amal", "badia", "naima")
   expect may_change(user_id, night => night.list.remove(1)) == (user_id is "hind" | "amal")
