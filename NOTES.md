@@ -25,6 +25,7 @@
 18. Choosing a size never leaves the guest under way with less than both that size and her design, unless the host was warned.
 19. Only the host can give someone else a turn, only on a final list, and never a second one.
 20. Nobody is called to the chair, or shown as sitting now, during a break.
+21. No change to the set-up puts a size that takes longer in place of one that a guest asked for and that's no longer offered.
 
 ### Who may do what
 Anyone with an account can host a night. Roles belong to a night, so the host of one can be a guest at another.
@@ -53,6 +54,7 @@ The site's staff and admins look after accounts. That gives them no way into any
 - A guest who changes her own choice keeps her place among the reservations. Giving up her turn loses it, along with any limit that the host had set.
 - Sizes are worked out afresh at each change, so designs grow back when time comes free. A list that an earlier release left unfair waits until then.
 - A night offers one to five sizes, and each takes longer than the one before. A guest asks for a size and not for minutes, so her sitting follows any change to that size's minutes. If the host stops offering a size, those who asked for it get the next smaller one. She can't if there is none.
+- The size that stands in for hers is compared with her size's minutes as the set-up would then have them, even if she's trimmed or limited, or was added by name. Correcting her size's minutes alone is never refused for this. Where the one that stands in already takes longer, it can stay or be shortened, but not lengthened.
 - A size that isn't offered keeps its name and minutes in the set-up. A guest who asked for it is told its name, and that it's no longer offered, and the order says so too.
 - If an earlier release dropped a size and so forgot its name, a guest who asked for it is told only that it's no longer offered. The set-up shows the suggested name, which is held like any other.
 - A reservation that's on its way as its size is renamed is taken under the new name.

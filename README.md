@@ -28,7 +28,8 @@ A list is *final* once the host says so or the evening begins, and until then it
 Sizes and times (src/sitting_list.stet, src/trimming.stet, src/timetable.stet, src/rules.stet):
 - The bride has her whole sitting, first. Her minutes never go down while a guest is on the list.
 - No two sittings overlap, and none is listed in the lost minutes. Together they all fit in the artist's time, which is the whole minutes from the evening's start to its end.
-- No guest has a larger size than she asked for, or than the host has limited her to. That's about sizes and not minutes, since the host can still make a size take longer.
+- No guest has a larger size than she asked for, or than the host has limited her to.
+- No change puts a size that takes longer in place of one that a guest asked for and that's no longer offered, or lengthens one that already does. The host can still correct the minutes of the size that was asked for, up or down.
 - While a guest's own reservation asks for a size, that size keeps its name, whether or not it's offered.
 - Trimming is fair. If a guest has been stepped down from a design, nobody has a longer one, no later reservation has that one, and there's no room to undo the last step. Guests who are ticked off or under way are left out of the comparison, though the last step may have been one of theirs. Being limited by the host doesn't count as a step.
 - A new list is fair, and no change makes a fair list unfair.
@@ -93,7 +94,7 @@ Who sees what, in replies and in refusals (src/privacy.stet, src/namesakes.stet)
 - When a night counts as past. That's at its end, or up to six hours later if some sittings are ticked off and some aren't.
 - That joining a night takes its current link, that someone who has left can come back by it, and that someone who is removed can't come back by the old one.
 - That an export which is added later keeps secrets too. Nights are private rows that only src/access.stet hands out, and src/access.tests tries every route as a stranger, a guest, the artist and an admin.
-- That no move, new name or new night is refused needlessly, and that a date more than five years ahead is refused.
+- That no move, choice of size, change to the sizes or new night is refused needlessly, and that a date more than five years ahead is refused.
 - That a size which isn't offered keeps its minutes, and that a guest who asked for it is told so by its name.
 - How two names are compared, that the host is shown each email address that she should be, beside the right guest, and that none is printed.
 - That nobody's design shrinks because another guest gave up her turn.

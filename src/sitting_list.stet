@@ -347,6 +347,7 @@ pub fn SittingList.set_terms(edit self, take terms: Terms, is_start_moved: Bool 
 
   terms.check_bride_fits()
   @check_promises_kept(terms)
+  for turn in @turns { terms.check_stand_in(turn.request.asked, @terms) }
   turns = trimming.fit(@turns, terms.designs, @spared(), terms.guest_minutes() - lost.minutes)
     else fail calls.invalid(
       "The guests on the list would no longer fit, even with the smallest design. Add time, or remove a turn first."
