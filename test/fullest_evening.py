@@ -3,9 +3,10 @@
 
 That's twelve hours, one minute for the bride, and 719 guests who each ask for the largest of five
 sizes, so every one of them is stepped down four times, and then one leaves. It does nearly the same
-with a sitting under way, catches up on such a list, and then sends the longest text that a request
-can hold.
+with a sitting under way, catches up on such a list, reopens one that a latecomer has left, and then
+sends the longest text that a request can hold.
 """
+import copy
 import datetime
 import json
 import time
@@ -31,6 +32,14 @@ def longest_setup():
     }
 
 
+def refusal_of(person, export, **arguments):
+    try:
+        person.call(export, **arguments)
+    except urllib.error.HTTPError as refusal:
+        return json.load(refusal)["message"]
+    raise AssertionError(f"{export} was accepted")
+
+
 def fill_the_evening(log):
     host, guest = Person("hind", log), Person("amal", log)
     night = host.call("nights/create", setup=longest_setup())
@@ -46,12 +55,8 @@ def fill_the_evening(log):
     assert (turn["place"], turn["span"]["starts"]) == (GUESTS, "23:59:00"), turn
     assert turn["henna"]["design"]["size"] == "tiny", turn
 
-    try:
-        host.call("hosting/add_by_name", id=night, name="One too many", size="tiny")
-    except urllib.error.HTTPError as refusal:
-        assert "The evening is full" in json.load(refusal)["message"]
-    else:
-        raise AssertionError("a guest was added to a full evening")
+    refusal = refusal_of(host, "hosting/add_by_name", id=night, name="One too many", size="tiny")
+    assert "The evening is full" in refusal, refusal
 
     began = time.monotonic()
     guest.call("leaving/leave", id=night)
@@ -77,6 +82,12 @@ def move_the_guest_in_the_chair(log):
     for _ in range(GUESTS - 5):
         host.call("hosting/add_by_name", id=night, name="BADIA", size="grand")
     assert [sitting["minutes"] for sitting in sittings()[1:]] == [5] + [1] * (GUESTS - 5)
+
+    began = time.monotonic()
+    host.call("hosting/set_size", id=night, number=1, size="grand")
+    refusal = refusal_of(host, "hosting/set_size", id=night, number=1, size="large")
+    print(f"choosing her size twice took {time.monotonic() - began:.3f} s")
+    assert refusal == "She would get only “small”." and sittings()[1]["minutes"] == 5, refusal
 
     began = time.monotonic()
     addresses = host.call("namesakes/addresses", id=night)
@@ -120,6 +131,48 @@ def catch_up_the_longest_list(log):
     assert numbers == [*range(0, 710, 2), *range(1, 710, 2)]
     assert (order["lost"]["after"], order["lost"]["minutes"]) == (354, 5), order["lost"]
     assert order["finish"] == {"at": clock(720), "minutes_over": 0}, order["finish"]
+    assert order["break_until"] == clock(360), order["break_until"]
+
+
+def reopen_the_longest_list(log):
+    """A latecomer is given the last minute, is ticked off by mistake, and leaves."""
+    host, guest = Person("ghita", log), Person("fatima", log)
+    night = host.call("nights/create", setup=longest_setup())
+    code = host.call("guests/list", id=night)["invitation_code"]
+    guest.call("invitations/accept", id=night, code=code)
+    for number in range(1, GUESTS):
+        host.call("hosting/add_by_name", id=night, name=f"Guest {number}", size="grand")
+
+    def sittings():
+        return host.call("nights/page", id=night)["whole"][0]["sittings"]
+
+    host.call("hosting/make_final", id=night, seen=sittings())
+    began = time.monotonic()
+    guest_id = host.call("guests/list", id=night)["guests"][0]["id"]
+    host.call("hosting/add_joined", id=night, guest_id=guest_id, size="grand")
+    print(f"adding a latecomer took {time.monotonic() - began:.3f} s")
+    assert guest.call("nights/page", id=night)["own"]["turn"]["place"] == GUESTS
+
+    host.call("order/set_done", id=night, number=GUESTS, is_done=True)
+    guest.call("leaving/leave", id=night)
+    host.call("order/set_done", id=night, number=GUESTS, is_done=False)
+    assert [sitting["number"] for sitting in sittings() if sitting["has_left"]] == [GUESTS]
+
+    began = time.monotonic()
+    host.call("hosting/reopen", id=night)
+    print(f"reopening took {time.monotonic() - began:.3f} s")
+    assert [sitting["minutes"] for sitting in sittings()[1:]] == [2] + [1] * (GUESTS - 2)
+
+    saved = host.call("nights/setup_of", id=night)
+    edited = copy.deepcopy(saved)
+    edited["sizes"][4]["is_offered"] = False
+    edited["sizes"][3]["minutes"] = 6
+    refusal = refusal_of(host, "nights/update", id=night, change={"was": saved, "now": edited})
+    assert "would take the place of" in refusal, refusal
+    edited["sizes"][3]["minutes"] = 5
+    began = time.monotonic()
+    host.call("nights/update", id=night, change={"was": saved, "now": edited})
+    print(f"dropping everyone's size took {time.monotonic() - began:.3f} s")
 
 
 def seconds_for(person, export, arguments):
@@ -172,4 +225,5 @@ with running() as log:
     fill_the_evening(log)
     move_the_guest_in_the_chair(log)
     catch_up_the_longest_list(log)
+    reopen_the_longest_list(log)
     send_the_longest_text(log)
