@@ -1,0 +1,1 @@
+.has-left { width: fit-content }
