@@ -1,8 +1,8 @@
 # Notes
 
 ## Open questions
-- What should leaving do to a turn on a final list? The ticket has leaving give up her turn, but only the host can change a final list (rule 6), and that rule is kept. Today a guest who is still to sit is refused, and told to ask the host to take her turn off. One who has sat, or whose night is past, can leave, and her turn stays in the order.
-- Should removing someone who has just left replace the link? Today it does nothing, as for anyone who isn't among those who have joined. So she can still come back, unless the host replaces the link herself.
+- Does rule 21 cover a guest whom the host added by name? Today it does, since she too is to get no more than she asked for, though her turn doesn't stop a size from being renamed.
+- Should correcting the minutes of a size that isn't offered be refused, if it would then be shorter than the one that stands in for it? Today it's accepted, as any correction is. So a host who lengthens Full hand, drops it, lengthens the next size and shortens Full hand again still gives its guests more than it says.
 
 ## Rules that always hold
 1. The bride's sitting is never shortened. Her minutes can go down only while no guest is on the list.
@@ -16,7 +16,7 @@
 9. Only the host and the artist see the whole order. A guest sees her own size, listed time and expected time, and nobody else's name or time.
 10. Someone who hasn't joined a night sees nothing of it, apart from what its invitation link shows.
 11. Nothing done to someone else's turn, or to the evening, resizes a sitting that stays under way. A guest's sitting is under way when it isn't ticked off and every sitting before it is.
-12. While a guest's own reservation asks for a size, that size keeps its name, whether or not it's offered. Its minutes can still be corrected, and a turn that the host added by name holds nothing back.
+12. While a guest's own reservation asks for a size, that size keeps its name, whether or not it's offered. Its minutes can still be corrected, and a turn that the host added by name doesn't hold its name back.
 13. Only the host learns another person's email address from a night, and only where someone who has joined shares her name with anyone else who has joined or has a turn. It's never printed.
 14. Only the host's catching up loses minutes. Neither making a tick nor the passing of time changes a size or a listed time.
 15. Nobody is expected before her listed time, and no two expected sittings overlap.
@@ -54,7 +54,7 @@ The site's staff and admins look after accounts. That gives them no way into any
 - A guest who changes her own choice keeps her place among the reservations. Giving up her turn loses it, along with any limit that the host had set.
 - Sizes are worked out afresh at each change, so designs grow back when time comes free. A list that an earlier release left unfair waits until then.
 - A night offers one to five sizes, and each takes longer than the one before. A guest asks for a size and not for minutes, so her sitting follows any change to that size's minutes. If the host stops offering a size, those who asked for it get the next smaller one. She can't if there is none.
-- The size that stands in for hers is compared with her size's minutes as the set-up would then have them, even if she's trimmed or limited, or was added by name. Correcting her size's minutes alone is never refused for this. Where the one that stands in already takes longer, it can stay or be shortened, but not lengthened.
+- The size that stands in for hers is compared with her size's minutes as the set-up would then have them, even if she's trimmed or limited, or other guests asked for the one that stands in. Correcting her size's minutes alone is never refused for this. Where the one that stands in already takes longer, it can stay or be shortened, but not lengthened.
 - A size that isn't offered keeps its name and minutes in the set-up. A guest who asked for it is told its name, and that it's no longer offered, and the order says so too.
 - If an earlier release dropped a size and so forgot its name, a guest who asked for it is told only that it's no longer offered. The set-up shows the suggested name, which is held like any other.
 - A reservation that's on its way as its size is renamed is taken under the new name.
@@ -74,7 +74,7 @@ The site's staff and admins look after accounts. That gives them no way into any
 - A latecomer asks the host, who can add her while there's room. On a final list, "Add a guest" offers those who have joined and have no turn, apart from the artist. The turn is then her own, as if she had just reserved that size. A name that's typed is tied to nobody.
 - Whoever has the invitation link sees the bride's name, the host's name and the date, and can join as a guest. The host names the artist from among those who have joined and have no turn.
 - A shared name is compared without regard to case or spaces at its ends. The host's and the bride's names don't count, and a name that the host added does. The address is shown among the guests, in "Add a guest", in the order and in each confirmation, and the invitation says that the host may see it.
-- Removing someone from a night takes her turn too, unless she has sat, and replaces the link, so that she can't come back with it.
+- Removing someone from a night takes her turn too, unless she has sat, and replaces the link, so that she can't come back with it. Removing someone who has already left does nothing, so she can come back unless the host replaces the link herself.
 
 ### Leaving
 - "Leave this night" is on a guest's and the artist's page, and isn't printed. She's told what she would lose, and asked to confirm. She's then taken to her own list of nights, which no longer has that one, coming or past. Nobody is sent a message.

@@ -4,7 +4,7 @@ The sitting list for a Moroccan bride's henna night. The host enters the artist'
 
 Each guest sees her current size and time. The artist sees the whole order, can print it, and can tick off sittings so that guests know when they're next. The guest in the chair keeps her design, but only the ticks say who that is, and never the clock. So tick off each sitting as it ends, starting with the bride's.
 
-When the evening runs late, each waiting guest is shown when she's expected, from the latest tick. **Between ticks, expected times don't follow the clock,** so a sitting that overruns moves nobody's until it's ticked off. The host can then press "Catch up", which counts the delay or a break as lost minutes, and trims the waiting guests' designs to the time that's left. Nobody is called to the chair until the time that she gives.
+When the evening runs late, each waiting guest is shown when she's expected, from the latest tick. **Between ticks, expected times don't follow the clock,** so a sitting that overruns moves nobody's until it's ticked off. The host can then press "Catch up", which counts the delay as lost minutes, and trims the waiting guests' designs to the time that's left. For a break, she gives the time that it ends, and nobody is called to the chair until then.
 
 A guest or the artist can press "Leave this night", which takes it off her own list and gives up her turn. Only the host can change a final list, so a guest who is still to sit on one has to ask the host to take her turn off first. If a turn is left waiting all the same, as on a night that was called off, the order says "Has left", and reopening the list takes it off.
 
@@ -23,7 +23,7 @@ It needs no settings or data. Create an account with the code that's printed, an
 An admin is optional, and looks after accounts at /people. Admins give site roles and can demote or disable each other, and staff can invite members and disable them. Neither can see into a night.
 
 ## What's proved
-A list is *final* once the host says so or the evening begins, and until then it's *open*. A guest is *under way* when she isn't ticked off and every sitting before hers is. *Lost minutes* are the delay or the break that the host counts when she catches up.
+A list is *final* once the host says so or the evening begins, and until then it's *open*. A guest is *under way* when she isn't ticked off and every sitting before hers is. *Lost minutes* are the delay that the host counts when she catches up, and there's a *break* if the time that she gives is still to come.
 
 Sizes and times (src/sitting_list.stet, src/trimming.stet, src/timetable.stet, src/rules.stet):
 - The bride has her whole sitting, first. Her minutes never go down while a guest is on the list.
@@ -38,7 +38,7 @@ Sizes and times (src/sitting_list.stet, src/trimming.stet, src/timetable.stet, s
 Ticks and running late (the same files, and src/order.stet, src/hosting.stet and src/catching_up.stet):
 - A sitting that's ticked off can't be resized or removed, even by the host. That includes the bride's.
 - While a guest stays under way, her design changes only if the host chooses her size. The sizes on offer don't change meanwhile.
-- Choosing the size that's marked for a guest changes nothing. No choice leaves the guest under way with less than both her design and that size, unless the request agrees to the very size that she gets.
+- Choosing the size that's marked for a guest changes nothing on the list. No choice leaves the guest under way with less than both her design and that size, unless the request agrees to the very size that she gets.
 - Ticking off a sitting changes nobody's size or listed time. Taking a tick back changes sizes only if the list would otherwise be unfair, and so never when a tick on a fair list is taken straight back.
 - A sitting keeps the minute of its tick if it's ticked again, and forgets it if the tick is taken back.
 - Nobody is expected before her listed time, or for less than her whole sitting. No two expected sittings overlap, and none is later than the latest tick and the sittings ahead of it make it.
@@ -59,7 +59,7 @@ Who can change what (src/rules.stet, which is also checked as each change is sav
 What the server accepts (src/turns.stet, src/hosting.stet, src/order.stet, src/leaving.stet):
 - It takes a reservation exactly when it's from a guest of that night who has no turn, the list is open, the size is offered, and everyone would fit with the smallest design. It saves the size that she asked for, and no account has two turns.
 - It lets the host add someone by name on the same terms of size and time, even to a final list. There, those who have sat or are under way count with the designs that they have, and lost minutes count as used.
-- It lets the host give a guest who has joined a turn on those terms too, exactly when the list is final and that guest has none and isn't the artist. What's saved is the same as her own reservation of that size.
+- It lets the host give a guest who has joined a turn on those terms too, exactly when the list is final and that guest has none and isn't the artist. It saves that size under her account, as the latest reservation.
 - A guest can change to any size that's offered, or give up her turn, exactly when the list is open.
 - The host can reopen a list exactly when its start is ahead and nothing is ticked off.
 - If moving a guest or taking back a tick would change a size, it's refused. The host alone can then ask to go ahead anyway.
@@ -78,7 +78,7 @@ Who sees what, in replies and in refusals (src/privacy.stet, src/namesakes.stet)
 - They're about calls that return, so a crash or a failed disk can still lose a request. They trust Stet's sign-in, its store and its time zones.
 - They count in minutes from the evening's start. Turning clock times into those and back is only tested, and so is everything on the screens.
 - Only the ticks say who has sat and who is under way, and never the clock. If an earlier sitting hasn't been ticked off, even the bride's, the guest in the chair is trimmed like any other when the host changes the list, and the evening can then run late.
-- Nights that an earlier release saved aren't checked. One may have an unfair list, until its sizes are next worked out. One may also have forgotten the name of a size that the host stopped offering, and then keeps the suggested name in its place.
+- Nights that an earlier release saved aren't checked. One may have an unfair list, until its sizes are next worked out. One may also have forgotten the name of a size that the host stopped offering, and then keeps the suggested name and minutes in its place. One may have a longer size in place of one that a guest asked for, or an open list with the turn of someone who has left.
 - Who sees what is proved of the requests that src/privacy.stet lists, which today is all that concern a saved night, and of people who are signed in. It says nothing of timing. For email addresses it leaves out the two lines that hand `namesakes.addresses_for` the caller and the accounts.
 - Other guests' sizes aren't hidden. A guest can tell how many turns there are and how full the evening is. From her own times, she can tell something of others' sizes, the ticks and the lost minutes.
 
@@ -94,7 +94,7 @@ Who sees what, in replies and in refusals (src/privacy.stet, src/namesakes.stet)
 - When a night counts as past. That's at its end, or up to six hours later if some sittings are ticked off and some aren't.
 - That joining a night takes its current link, that someone who has left can come back by it, and that someone who is removed can't come back by the old one.
 - That an export which is added later keeps secrets too. Nights are private rows that only src/access.stet hands out, and src/access.tests tries every route as a stranger, a guest, the artist and an admin.
-- That no move, choice of size, change to the sizes or new night is refused needlessly, and that a date more than five years ahead is refused.
+- That no move, choice of size, new name, change of minutes or new night is refused needlessly, and that a date more than five years ahead is refused.
 - That a size which isn't offered keeps its minutes, and that a guest who asked for it is told so by its name.
 - How two names are compared, that the host is shown each email address that she should be, beside the right guest, and that none is printed.
 - That nobody's design shrinks because another guest gave up her turn.

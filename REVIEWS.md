@@ -1,5 +1,7 @@
 # Reviews
 
+The owner has decided cases 1 to 17. Cases 1, 2, 3 and 12 are fixed, and so is the longer size in case 7. The rest are settled as built.
+
 ## 2027-01-09, after "Leave this night"
 **No bug found.**
 
