@@ -565,6 +565,12 @@ pub fn SittingList.waiting_before(self, position: Size) -> Int {
 
 // The shortest evening in which the guest under way could begin at that minute.
 pub fn SittingList.minutes_to_catch_up(self, begins: Int) -> Int {
+  spec sat = @turns.filter(turn => @done.has(turn.request.number))
+  claim result
+    == max(begins, @terms.bride_minutes + total_minutes(sat))
+      - total_minutes(sat)
+      + least_minutes(@turns, @terms.designs, @spared())
+
   @terms.bride_minutes + @lost_by(begins).minutes + @least_for_guests()
 }
 
