@@ -3,16 +3,15 @@ import server/access_test { Customer }
 import server/scenarios { TestClient, anonymous }
 import server/two_worlds
 import ./account { joined, joined_as, signed_in }
-import ./catching_up { catch_up }
 import ./evening { evening_of }
+import ./hosting
+import ./invitations { hosted_night }
 import ./main { play }
 import ./nights { salmas_night }
-import ./people { invited }
-import ./turns { guest_asking }
-import ./invitations { Hosted, hosted_night }
-import ./guests { artist_for, guest_id }
-import ./hosting { finalize, order_of }
 import ./order { Sitting }
+import ./people { invited }
+import ./scenes { Hosted, artist_for, catch_up, finalize, guest_asking, guest_id, order_of }
+import ./turns
 
 // This fails if a user can see or change what's another's, or use what's only for staff. It finds
 // each export by itself, and lets off only what's listed here.

@@ -2,12 +2,13 @@
 import test_tabs { BrowserTab, css }
 import server/scenarios
 import ./account { joined, joined_as, signed_in }
-import ./hosting { finalize }
-import ./invitations { Hosted }
+import ./hosting
+import ./invitations
 import ./main { play }
-import ./night { Party, wait_until }
+import ./night { Party }
 import ./nights { salmas_night }
 import ./order
+import ./scenes { Hosted, count_in, finalize, wait_until }
 import ./turns
 
 with scenarios
@@ -49,8 +50,6 @@ test "a design that's named in Arabic leaves its time and minutes in order" with
 // ## On every screen
 
 const name = "سلمى"
-
-fn count_in(text: Str, part: Str) -> Int { text.split_text(part).list().size - 1 }
 
 // A name can't disturb what's round it if it has an element of its own, or is between the marks
 // that isolate it.

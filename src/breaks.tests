@@ -1,15 +1,12 @@
 // Nobody is called to the chair until the time that the host gave.
 import test_tabs { BrowserTab, css }
 import server/scenarios { becomes_true, kill, start, wait }
-import ./catching_up { catch_up, listed }
 import ./evening { evening_of }
-import ./hosting { order_of }
-import ./invitations { Hosted }
+import ./hosting
 import ./main { play }
-import ./night { wait_until }
-import ./running_late { amal, bride, night_of_four, tab_of, tick_at }
-import ./under_way { edit_setup }
 import ./order
+import ./running_late { amal, bride, night_of_four }
+import ./scenes { Hosted, catch_up, edit_setup, listed, order_of, tab_of, tick_at, wait_until }
 
 with scenarios
 

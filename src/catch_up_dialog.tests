@@ -1,11 +1,10 @@
 // Catching up, on the host's page.
 import test_tabs { BrowserTab, css }
 import server/scenarios { becomes_true, wait }
-import ./catching_up { caught_up, listed }
-import ./hosting { order_of }
+import ./catching_up { caught_up }
 import ./main { play }
-import ./night { wait_until }
-import ./running_late { amal, bride, late_night, night_of_four, tab_of, tick, tick_at }
+import ./running_late { amal, bride, late_night, night_of_four }
+import ./scenes { listed, order_of, tab_of, tick, tick_at, wait_until }
 
 with scenarios
 

@@ -2,40 +2,17 @@ import tasks
 import server/scenarios { kill, start }
 import ./account { signed_in }
 import ./evening { clock, evening_of }
-import ./hosting { finalize, order_of }
-import ./invitations { Hosted }
+import ./hosting
 import ./main { play }
-import ./night { wait_until }
-import ./running_late {
-  amal, badia, bride, dounia, fatima, late_night, night_of_four, tick, tick_at,
-}
 import ./nights
 import ./order
-import ./under_way { edit_setup }
+import ./running_late { amal, badia, bride, dounia, fatima, late_night, night_of_four }
+import ./scenes {
+  Hosted, catch_up, edit_setup, finalize, listed, order_of, plan_of, preview_of, tick, tick_at,
+  wait_until,
+}
 
 with scenarios
-
-fn plan_of(begins: Str, ends: Str = "21:30") -> Plan {
-  Plan { begins: clock(begins), ends: clock(ends) }
-}
-
-fn preview_of(night: Hosted, plan: Plan) -> Preview {
-  match night.host.send(Server.catching_up.preview(night.id, plan)) {
-    :fits(shown) => shown
-    :refused(why) => fail calls.invalid("Stay until {why.earliest_end}.")
-  }
-}
-
-pub fn catch_up(night: Hosted, begins: Str, ends: Str = "21:30") {
-  plan = plan_of(begins, ends: ends)
-  shown = preview_of(night, plan)
-  night.host.send(Server.catching_up.confirm(night.id, plan, Seen.of(shown.basis)))
-}
-
-// Each guest's listed time, name and minutes.
-pub fn listed(night: Hosted) -> List<Text> {
-  order_of(night).sittings[1..].map(it => "{"{it.span.starts}"[..5]} {it.name} {it.minutes}")
-}
 
 fn is_anyone_late(night: Hosted) -> Bool {
   order_of(night).sittings.any(it => it.expected is not none)

@@ -2,15 +2,14 @@
 import test_tabs { BrowserTab, css }
 import server/scenarios
 import ../share/designs { DesignSize }
-import ./catching_up { listed }
 import ./evening { clock }
-import ./hosting { finalize, order_of }
-import ./invitations { Hosted, hosted_night }
+import ./hosting
+import ./invitations { hosted_night }
 import ./leaving { night_to_leave }
 import ./main { play }
-import ./running_late { amal, bride, dounia, tab_of, tick_at }
-import ./under_way { edit_setup }
 import ./order
+import ./running_late { amal, bride, dounia }
+import ./scenes { Hosted, edit_setup, finalize, listed, order_of, tab_of, tick_at }
 
 with scenarios
 

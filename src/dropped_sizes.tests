@@ -2,16 +2,14 @@
 import test_tabs
 import server/scenarios
 import ../share/designs { Minutes }
-import ./catching_up { listed }
 import ./evening { clock }
+import ./hosting
 import ./invitations { hosted_night }
 import ./leaving { as_reserved, night_to_leave }
 import ./main { play }
-import ./setup { Setup }
-import ./turns { guest_asking }
-import ./under_way { edit_setup }
 import ./nights
-import ./hosting
+import ./scenes { edit_setup, guest_asking, listed }
+import ./setup { Setup }
 
 with scenarios
 

@@ -1,22 +1,11 @@
 import test_tabs { css }
-import server/scenarios { TestClient, becomes_true }
-import ./invitations { Hosted, hosted_night }
+import server/scenarios { becomes_true }
+import ./invitations { hosted_night }
 import ./main { play }
 import ./nights
-import ./turns { guest_asking }
+import ./scenes { artist_for, guest_asking, guest_id }
 
 with scenarios
-
-pub fn guest_id(night: Hosted, name: Str) -> Text {
-  guests = night.host.send(Server.guests.list(night.id)).guests
-  guests.first_where(guest => guest.name == name)?.id else panic("she hasn't joined")
-}
-
-pub fn artist_for(night: Hosted, name: Str = "Naima") -> TestClient {
-  artist = night.guest(name)
-  night.host.send(Server.guests.name_artist(night.id, guest_id(night, name)))
-  artist
-}
 
 test "the host copies the link, and replaces it" with test_tabs {
   play(() => {

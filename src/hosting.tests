@@ -1,25 +1,16 @@
 import test_tabs { BrowserTab, css }
 import server/scenarios { becomes_true, wait }
 import ./account { signed_in }
-import ./guests { artist_for, guest_id }
-import ./invitations { Hosted, hosted_night }
+import ./guests
+import ./invitations { hosted_night }
 import ./main { play }
-import ./order { Order, busy_night, rows }
-import ./turns { guest_asking, ticket }
-import ./nights
+import ./order { busy_night }
+import ./scenes {
+  Hosted, artist_for, final_refusal, finalize, guest_asking, guest_id, order_of, rows, ticket,
+}
+import ./turns
 
 with scenarios
-
-pub fn order_of(night: Hosted) -> Order {
-  :whole(order, _) = night.host.send(Server.nights.page(night.id)) else panic("she's the host")
-  order
-}
-
-pub fn finalize(night: Hosted) {
-  night.host.send(Server.hosting.make_final(night.id, Seen.of(order_of(night).sittings)))
-}
-
-pub const final_refusal = "The list is final, so only the host can change it. Ask her."
 
 test "the host makes the list final, and reopens it, as a guest watches" with test_tabs {
   play(() => {

@@ -1,28 +1,17 @@
 import test_tabs { css, open_blank_tab, open_tab }
-import server/scenarios { TestClient, anonymous }
+import server/scenarios { anonymous }
 import ./account { join_by_form, joined, sign_in_by_form }
 import ./guests
 import ./main { play }
 import ./nights { salmas_night }
+import ./scenes { Hosted }
 
 with scenarios
-
-// A night in a scene, and its host.
-pub data Hosted { host: TestClient, id: Text }
 
 pub fn hosted_night() -> Hosted {
   host = joined("Hind")
   id = host.send(Server.nights.create(salmas_night()))
   Hosted { host, id }
-}
-
-pub fn Hosted.code(self) -> Text { @host.send(Server.guests.list(@id)).invitation_code }
-
-// Makes an account, and accepts the invitation with it.
-pub fn Hosted.guest(self, name: Str) -> TestClient {
-  guest = joined(name)
-  guest.send(Server.invitations.accept(@id, @code()))
-  guest
 }
 
 test "someone with no account follows the link, joins, and finds the night" with test_tabs {

@@ -4,15 +4,17 @@ import test_tabs { BrowserTab, css }
 import server/scenarios { becomes_true, wait }
 import ../share/refusals
 import ./account { joined_as, signed_in }
-import ./catching_up { listed }
-import ./guests { guest_id }
-import ./hosting { finalize, order_of }
-import ./invitations { Hosted, hosted_night }
-import ./leaving { as_reserved, leave_as, night_to_leave }
+import ./guests
+import ./hosting
+import ./invitations { hosted_night }
+import ./leaving { as_reserved, night_to_leave }
 import ./main { play }
-import ./night { Stage, wait_until }
-import ./running_late { fatima, tab_of }
-import ./turns { ticket }
+import ./night { Stage }
+import ./running_late { fatima }
+import ./scenes {
+  Hosted, finalize, guest_id, leave_as, listed, order_of, tab_of, ticket, wait_until,
+}
+import ./turns
 
 with scenarios
 

@@ -2,14 +2,11 @@ import test_tabs { BrowserTab, css }
 import server/scenarios { becomes_true, wait }
 import ../share/refusals
 import ./account { signed_in }
-import ./catching_up { listed }
-import ./hosting { finalize, order_of }
-import ./invitations { Hosted }
-import ./leaving { as_reserved, night_to_leave, who_has_joined }
+import ./leaving { as_reserved, night_to_leave }
 import ./main { play }
-import ./night { wait_until }
-import ./running_late { amal, tab_of }
-import ./turns { ticket }
+import ./running_late { amal }
+import ./scenes { Hosted, finalize, listed, order_of, tab_of, ticket, wait_until, who_has_joined }
+import ./turns
 
 with scenarios
 

@@ -1,16 +1,17 @@
 import tasks
 import server/scenarios { TestClient, kill, start, wait }
 import ./account { joined, signed_in }
-import ./catching_up { listed }
-import ./guests { artist_for, guest_id }
-import ./hosting { finalize, order_of }
-import ./invitations { Hosted, hosted_night }
+import ./guests
+import ./hosting
+import ./invitations { hosted_night }
 import ./main { play }
-import ./night { wait_until }
 import ./nights { salmas_night }
 import ./order
-import ./running_late { amal, bride, tick }
-import ./turns { guest_asking }
+import ./running_late { amal, bride }
+import ./scenes {
+  Hosted, artist_for, finalize, guest_asking, guest_id, leave_as, listed, order_of, tick,
+  wait_until, who_has_joined,
+}
 
 with scenarios
 
@@ -24,12 +25,6 @@ pub fn night_to_leave() -> Hosted {
 }
 
 pub const as_reserved: List<Text> = ["20:00 Amal 30", "20:30 Badia 15", "20:45 Dounia 15"]
-
-pub fn who_has_joined(night: Hosted) -> List<Text> {
-  night.host.send(Server.guests.list(night.id)).guests.map(guest => guest.name)
-}
-
-pub fn leave_as(night: Hosted, name: Str) { signed_in(name).send(Server.leaving.leave(night.id)) }
 
 fn come_back(night: Hosted, name: Str) -> TestClient {
   person = signed_in(name)

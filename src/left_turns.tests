@@ -2,16 +2,16 @@
 import test_tabs { css }
 import server/scenarios
 import ./account { signed_in }
-import ./catching_up { listed }
 import ./evening { evening_of }
-import ./guests { guest_id }
-import ./invitations { Hosted }
-import ./leaving { as_reserved, leave_as, night_to_leave }
-import ./main { play }
-import ./night { wait_until }
-import ./running_late { amal, badia, bride, tab_of, tick }
-import ./under_way { edit_setup }
+import ./guests
 import ./hosting
+import ./invitations
+import ./leaving { as_reserved, night_to_leave }
+import ./main { play }
+import ./running_late { amal, badia, bride }
+import ./scenes {
+  Hosted, count_in, edit_setup, guest_id, leave_as, listed, tab_of, tick, wait_until,
+}
 import ./turns
 
 with scenarios
@@ -87,8 +87,6 @@ fn night_without_amal(going: Going, is_under_way: Bool) -> Hosted {
   tick(night, bride)
   night
 }
-
-fn count_in(text: Str, part: Str) -> Int { text.split_text(part).list().size - 1 }
 
 test "wherever the host or the artist is shown her name, it says that she has left" with test_tabs {
   set_time_limit(3m)

@@ -1,14 +1,11 @@
 // How lost minutes are shown.
 import test_tabs { css }
 import server/scenarios { becomes_true }
-import ./catching_up { catch_up, caught_up_night }
+import ./catching_up { caught_up_night }
 import ./hosting
-import ./invitations { Hosted }
 import ./main { play }
-import ./night { wait_until }
-import ./order { rows }
-import ./running_late { amal, badia, bride, dounia, night_of_four, tab_of, tick, tick_at }
-import ./turns { ticket }
+import ./running_late { amal, badia, bride, dounia, night_of_four }
+import ./scenes { Hosted, catch_up, rows, tab_of, tick, tick_at, ticket, wait_until }
 
 with scenarios
 

@@ -6,16 +6,15 @@ import server/scenarios { Reply, TestClient, wait }
 import ../share/designs { DesignSize }
 import ./catching_up
 import ./evening { evening_of }
-import ./guests { artist_for, guest_id }
-import ./hosting { finalize, order_of }
-import ./invitations { Hosted, hosted_night }
-import ./leaving { who_has_joined }
+import ./hosting
+import ./invitations { hosted_night }
+import ./leaving
 import ./main { play }
-import ./night { wait_until }
+import ./nights
+import ./order
+import ./scenes { Hosted, artist_for, finalize, guest_id, order_of, wait_until, who_has_joined }
 import ./setup { Setup }
 import ./turns
-import ./order
-import ./nights
 
 with scenarios
 

@@ -2,13 +2,13 @@
 import test_tabs { BrowserTab, css }
 import server/scenarios { TestClient, wait }
 import ./account { joined_as, signed_in }
-import ./guests { artist_for }
-import ./hosting { finalize, order_of }
-import ./invitations { Hosted, hosted_night }
+import ./guests
+import ./hosting
+import ./invitations { hosted_night }
 import ./main { play }
-import ./night { wait_until }
-import ./turns { guest_asking }
 import ./order
+import ./scenes { Hosted, artist_for, count_in, finalize, guest_asking, order_of, wait_until }
+import ./turns
 
 with scenarios
 
@@ -129,8 +129,6 @@ fn host_visiting(visit: Visit) -> (BrowserTab, Text) {
   for target in presses { tab.click(target) }
   (tab, if presses.is_empty() { "main" } else { "dialog" })
 }
-
-fn count_in(text: Str, part: Str) -> Int { text.split_text(part).list().size - 1 }
 
 test "her address is wherever the host is shown her name, and on no printout" with test_tabs {
   set_time_limit(3m)

@@ -2,18 +2,20 @@
 import calls { Edit }
 import tasks
 import test_tabs { BrowserTab }
-import time
 import server/scenarios { TestClient, becomes_true, kill, start, wait }
 import ./account { signed_in }
 import ./evening { evening_of }
-import ./guests { artist_for }
-import ./hosting { final_refusal, finalize, order_of }
-import ./invitations { Hosted, hosted_night }
+import ./hosting
+import ./invitations { hosted_night }
 import ./main { play }
-import ./order { rows }
-import ./setup { Setup }
-import ./turns { guest_asking, ticket }
 import ./nights
+import ./order
+import ./scenes {
+  Hosted, artist_for, final_refusal, finalize, guest_asking, moment_of, order_of, rows, ticket,
+  wait_until,
+}
+import ./setup { Setup }
+import ./turns
 
 with scenarios
 
@@ -22,14 +24,6 @@ fn reserved_night() -> (Hosted, TestClient) {
   night = hosted_night()
   _ = (guest_asking(night, "Amal", :large), guest_asking(night, "Badia", :large))
   (night, night.guest("Dounia"))
-}
-
-fn moment_of(clock: Str, date: Str = "2027-03-06") -> Moment {
-  time.parse("{date}T{clock}:00Z") else panic("not a moment")
-}
-
-pub fn wait_until(clock: Str, date: Str = "2027-03-06") {
-  wait(moment_of(clock, date: date) - Clock.now())
 }
 
 fn move_evening(night: Hosted, evening: Evening) {

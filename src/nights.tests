@@ -4,8 +4,9 @@ import server/scenarios { TestClient, anonymous, wait }
 import ../share/size_choices
 import ./account { join_by_form, joined, sign_in_by_form }
 import ./evening { evening_of }
-import ./invitations { Hosted }
+import ./invitations
 import ./main { play }
+import ./scenes { Hosted }
 
 with scenarios
 

@@ -3,13 +3,12 @@ import server/scenarios { becomes_true, wait }
 import ../share/designs { Minutes }
 import ./account { joined, signed_in }
 import ./evening { evening_of }
-import ./guests { artist_for }
-import ./hosting { finalize, order_of }
-import ./invitations { Hosted, hosted_night }
+import ./hosting
+import ./invitations { hosted_night }
 import ./main { play }
-import ./setup { Setup }
-import ./turns { guest_asking }
 import ./nights { salmas_night }
+import ./scenes { Hosted, artist_for, finalize, guest_asking, order_of, rows }
+import ./setup { Setup }
 
 with scenarios
 
@@ -20,13 +19,6 @@ pub fn busy_night() -> Hosted {
   _ = guest_asking(night, "Badia", :small)
   _ = guest_asking(night, "Dounia", :large)
   night
-}
-
-// Each row of the table, as its time, name and minutes.
-pub fn rows(tab: BrowserTab) -> List<Text> {
-  (times, names, minutes) =
-    (tab.texts(css(".time")), tab.texts(css(".who")), tab.texts(css(".minutes")))
-  List.filled_by(times.size, i => "{times[i]} {names[i]} {minutes[i]}")
 }
 
 test "the host and the artist see the whole order, and its totals" with test_tabs {

@@ -1,18 +1,16 @@
 // The minute of each tick, and the times that are expected from it.
-import test_tabs { BrowserTab, css }
+import test_tabs { css }
 import time
 import server/scenarios { becomes_true, wait }
 import ./account { joined, signed_in }
 import ./evening { evening_of }
-import ./guests { artist_for }
-import ./hosting { order_of }
-import ./invitations { Hosted }
 import ./main { play }
-import ./night { wait_until }
 import ./nights { salmas_night }
-import ./order { rows }
+import ./scenes {
+  Hosted, artist_for, expected_times, finish_notice, guest_asking, order_of, rows, tab_of, tick,
+  tick_at, ticket, wait_until,
+}
 import ./setup { Setup }
-import ./turns { guest_asking, ticket }
 import ./sitting_list
 
 with scenarios
@@ -33,19 +31,6 @@ pub fn night_of_four(starts: Str = "19:00", ends: Str = "21:30") -> Hosted {
   for name in ["Dounia", "Fatima"] { _ = guest_asking(night, name, :medium) }
   _ = artist_for(night)
   night
-}
-
-pub fn tick(night: Hosted, number: Int, is_done: Bool = true) {
-  signed_in("Naima").send(Server.order.set_done(night.id, number, is_done))
-}
-
-pub fn tick_at(night: Hosted, clock: Str, number: Int) {
-  wait_until(clock)
-  tick(night, number)
-}
-
-pub fn tab_of(night: Hosted, name: Str) -> BrowserTab {
-  signed_in(name).open_tab("/nights/{night.id}")
 }
 
 test "a tick keeps its minute, until it's taken back" with test_tabs {
@@ -73,16 +58,6 @@ pub const as_reserved: List<Text> = [
   "9:15 PM Fatima 15",
 ]
 
-// The expected time in each row of the order, or "" if it has none.
-pub fn expected_times(tab: BrowserTab) -> List<Text> {
-  List.filled_by(
-    tab.count(css("tbody tr")),
-    at => tab.texts(css("tbody tr:nth-child({at + 1}) .expected span")).join(""),
-  )
-}
-
-pub fn finish(tab: BrowserTab) -> Text { tab.texts(css(".finish")).join("") }
-
 // The bride is ticked off at 8:20 and 40 seconds.
 pub fn late_night() -> Hosted {
   night = night_of_four()
@@ -99,7 +74,7 @@ test "after a late tick the host and the artist see each expected time, and the 
     expect rows(tab) == as_reserved
     expect expected_times(tab) == ["", "8:20 PM", "8:50 PM", "9:20 PM", "9:35 PM"]
     expect tab.texts(css(".now .expected")) == ["Expected 8:20 PM", "Expected 8:50 PM"]
-    expect finish(tab)
+    expect finish_notice(tab)
       == "The last sitting should finish at 9:50 PM, 20 minutes past the artist's end."
   })
 }
@@ -110,7 +85,7 @@ test "a guest sees her own expected time, and nobody else's name or time" with t
     tab = tab_of(night, "Badia")
     expect ticket(tab)[0].starts_with("8:30 PM") and ticket(tab)[2] == "Full hand"
     expect ticket(tab)[1] == "Listed until 9:00 PM. You're guest 2 of 4."
-    expect tab.texts(css(".expected")) == ["Expected 8:50 PM"] and finish(tab) == ""
+    expect tab.texts(css(".expected")) == ["Expected 8:50 PM"] and finish_notice(tab) == ""
     tab.visit("/")
     expect tab.texts(css(".expected")) == ["Expected 8:50 PM"]
 
@@ -131,7 +106,7 @@ test "with the tick taken back, or made early, everyone sees only her listed tim
     if not is_early { tick(night, bride, is_done: false) }
     expect becomes_true(5s, () => host.count(css(".expected")) + guest.count(css(".expected")) == 0)
     expect rows(host) == as_reserved and ticket(guest)[0] == "8:30 PM"
-    expect finish(host) == "The last sitting should finish at 9:30 PM."
+    expect finish_notice(host) == "The last sitting should finish at 9:30 PM."
   })
 }
 
@@ -142,7 +117,7 @@ test "a guest who sits out of turn delays only those whom she passed" with test_
     tick_at(night, "20:15", dounia)
     tab = tab_of(night, "Hind")
     expect rows(tab) == as_reserved and expected_times(tab) == ["", "8:15 PM", "8:45 PM", "", ""]
-    expect finish(tab) == "The last sitting should finish at 9:30 PM."
+    expect finish_notice(tab) == "The last sitting should finish at 9:30 PM."
   })
 }
 

@@ -2,14 +2,15 @@
 import test_tabs { BrowserTab, css }
 import server/scenarios
 import ./account { signed_in }
-import ./invitations { Hosted, hosted_night }
+import ./hosting
+import ./invitations { hosted_night }
 import ./main { play }
 import ./night { Night }
 import ./nights { salmas_night }
+import ./scenes { Hosted, edit_setup, guest_asking, ticket }
 import ./sitting_list { list_asking, two_hours }
-import ./turns { guest_asking, ticket }
-import ./under_way { edit_setup, filled_night }
-import ./hosting
+import ./turns
+import ./under_way { filled_night }
 
 with scenarios
 

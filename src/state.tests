@@ -2,11 +2,11 @@
 // would notice if a rule were weakened or removed.
 import calls { CallError }
 import ../share/designs { Design, Designs, Minutes }
+import ./access
 import ./evening { evening_of }
 import ./night { Party }
 import ./sitting_list { SittingList, bride_number, two_hours, unfair_list }
 import ./terms { Terms }
-import ./access
 
 // Returns whether the rules let `user_id` make this edit, starting from a State in which Hind hosts
 // a night.

@@ -1,22 +1,14 @@
 import tasks
-import test_tabs { BrowserTab, css }
-import server/scenarios { TestClient, becomes_true, kill, start, wait }
+import test_tabs { css }
+import server/scenarios { becomes_true, kill, start, wait }
 import ./account { signed_in }
-import ./guests { artist_for }
-import ./hosting { finalize, order_of }
-import ./invitations { Hosted, hosted_night }
+import ./hosting
+import ./invitations { hosted_night }
 import ./main { play }
 import ./order { busy_night }
+import ./scenes { artist_for, finalize, guest_asking, order_of, ticket }
 
 with scenarios
-
-pub fn guest_asking(night: Hosted, name: Str, size: DesignSize) -> TestClient {
-  guest = night.guest(name)
-  guest.send(Server.turns.reserve(night.id, size))
-  guest
-}
-
-pub fn ticket(tab: BrowserTab) -> List<Text> { tab.texts(css(".ticket dd")) }
 
 test "a guest reserves, changes her design, and gives up her turn" with test_tabs {
   play(() => {

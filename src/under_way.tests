@@ -1,19 +1,16 @@
 // The guest who is in the artist's chair.
-import calls { Edit }
 import tasks
 import test_tabs { BrowserTab, css }
 import server/scenarios { wait }
 import ./account { joined }
 import ./evening { evening_of }
-import ./guests { artist_for }
-import ./hosting { finalize, order_of }
-import ./invitations { Hosted }
+import ./hosting
 import ./main { play }
 import ./nights { salmas_night }
-import ./order { rows }
+import ./order
+import ./scenes { Hosted, artist_for, edit_setup, finalize, guest_asking, order_of, rows }
 import ./setup { Setup }
 import ./sitting_list { bride_number }
-import ./turns { guest_asking }
 
 with scenarios
 
@@ -65,13 +62,6 @@ test "no guest is in the chair until the bride is ticked off" {
     night.host.send(Server.hosting.add_by_name(night.id, "Hajar", :medium))
     expect guests_minutes(night) == [15, 15, 15, 10, 10, 10]
   })
-}
-
-pub fn edit_setup(night: Hosted, change: fn(edit Setup)) {
-  saved = night.host.send(Server.nights.setup_of(night.id))
-  var edited = copy saved
-  change(edit edited)
-  _ = night.host.send(Server.nights.update(night.id, Edit.of(saved, edited)))
 }
 
 test "the evening can be changed round her, but the sizes on offer can't" {
