@@ -5,11 +5,12 @@ import server/two_worlds
 import ./account { joined, joined_as, signed_in }
 import ./evening { evening_of }
 import ./hosting
-import ./invitations { hosted_night }
+import ./invitations
 import ./main { play }
-import ./nights { salmas_night }
+import ./nights
 import ./order { Sitting }
 import ./people { invited }
+import ./sample_nights { hosted_night, salmas_night }
 import ./scenes { Hosted, artist_for, catch_up, finalize, guest_asking, guest_id, order_of }
 import ./turns
 

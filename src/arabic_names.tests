@@ -6,8 +6,9 @@ import ./hosting
 import ./invitations
 import ./main { play }
 import ./night { Party }
-import ./nights { salmas_night }
+import ./nights
 import ./order
+import ./sample_nights { salmas_night }
 import ./scenes { Hosted, count_in, finalize, wait_until }
 import ./turns
 

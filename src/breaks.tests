@@ -5,7 +5,7 @@ import ./evening { evening_of }
 import ./hosting
 import ./main { play }
 import ./order
-import ./running_late { amal, bride, night_of_four }
+import ./sample_nights { amal, bride, night_of_four }
 import ./scenes { Hosted, catch_up, edit_setup, listed, order_of, tab_of, tick_at, wait_until }
 
 with scenarios

@@ -1,9 +1,8 @@
 // Catching up, on the host's page.
 import test_tabs { BrowserTab, css }
 import server/scenarios { becomes_true, wait }
-import ./catching_up { caught_up }
 import ./main { play }
-import ./running_late { amal, bride, late_night, night_of_four }
+import ./sample_nights { amal, bride, four_caught_up, late_night, night_of_four }
 import ./scenes { listed, order_of, tab_of, tick, tick_at, wait_until }
 
 with scenarios
@@ -38,7 +37,7 @@ test "the host is offered the latest tick, sees what would change, and may decli
     tab.set_network(each(:ok, :lost_reply(1)), only: "/_calls/catching_up/confirm")
     tab.click("Confirm")
     expect becomes_true(30s, () => tab.count(css("dialog[open]")) == 0)
-    expect listed(night) == caught_up and tab.count(css(".expected")) == 0
+    expect listed(night) == four_caught_up and tab.count(css(".expected")) == 0
   })
 }
 

@@ -6,7 +6,10 @@ import ./hosting
 import ./main { play }
 import ./nights
 import ./order
-import ./running_late { amal, badia, bride, dounia, fatima, late_night, night_of_four }
+import ./sample_nights {
+  amal, badia, bride, caught_up_night, dounia, fatima, four_as_reserved, four_caught_up, late_night,
+  night_of_four,
+}
 import ./scenes {
   Hosted, catch_up, edit_setup, finalize, listed, order_of, plan_of, preview_of, tick, tick_at,
   wait_until,
@@ -16,21 +19,6 @@ with scenarios
 
 fn is_anyone_late(night: Hosted) -> Bool {
   order_of(night).sittings.any(it => it.expected is not none)
-}
-
-const as_reserved: List<Text> = [
-  "20:00 Amal 30", "20:30 Badia 30", "21:00 Dounia 15", "21:15 Fatima 15",
-]
-
-pub const caught_up: List<Text> = [
-  "20:20 Amal 30", "20:50 Badia 15", "21:05 Dounia 15", "21:20 Fatima 10",
-]
-
-// Twenty minutes are lost after the bride.
-pub fn caught_up_night() -> Hosted {
-  night = late_night()
-  catch_up(night, "20:20")
-  night
 }
 
 test "only the host catches up, and she sees first what it would do" {
@@ -50,7 +38,7 @@ test "only the host catches up, and she sees first what it would do" {
     expect order_of(night) == before
 
     night.host.send(confirming)
-    expect listed(night) == caught_up and not is_anyone_late(night)
+    expect listed(night) == four_caught_up and not is_anyone_late(night)
     expect order_of(night).sittings[0].ticked_at == clock("20:20")
   })
 }
@@ -81,7 +69,7 @@ test "time that's made up is given back" {
   play(() => {
     night = caught_up_night()
     tick_at(night, "20:40", amal)
-    expect listed(night) == caught_up and not is_anyone_late(night)
+    expect listed(night) == four_caught_up and not is_anyone_late(night)
     catch_up(night, "20:40")
     expect listed(night)
       == ["20:00 Amal 30", "20:40 Badia 15", "20:55 Dounia 15", "21:10 Fatima 15"]
@@ -107,7 +95,7 @@ test "if not everyone would fit, the host is told the earliest end, and may set 
         and e.message.contains(reason)
     }
 
-    expect listed(night) == as_reserved
+    expect listed(night) == four_as_reserved
     ends = each("21:35", "21:50")
     catch_up(night, "20:35", ends: ends)
     expect night.host.send(Server.nights.one(night.id)).evening.ends == clock(ends)
@@ -127,7 +115,7 @@ test "an end that has passed can be kept, but can't be set and isn't offered" {
     expect catch_up(night, "20:35") fails e and e.message.contains("until 21:41")
     expect catch_up(night, "20:35", ends: "21:35") fails e and e.message.contains("already over")
     catch_up(night, "20:20")
-    expect listed(night) == caught_up
+    expect listed(night) == four_caught_up
   })
 }
 
@@ -154,7 +142,7 @@ test "catching up corrects a tick that was made late, and a new tick counts agai
 
     catch_up(night, each("20:00", "19:45", "18:50"))
     tick(night, bride)
-    expect listed(night) == as_reserved and not is_anyone_late(night)
+    expect listed(night) == four_as_reserved and not is_anyone_late(night)
     expect order_of(night).catch_up == plan_of("20:00")
 
     for is_done in [false, true] { tick(night, bride, is_done: is_done) }
@@ -212,7 +200,7 @@ test "a catch-up that races a tick is saved as it was shown, or not at all" {
     simulate(only: [], () => {
       saved = tasks.map_index(3, i => attempts[i].0.post_call(attempts[i].1).status() == 200)
       expect saved[2] and not (saved[0] and saved[1])
-      expect listed(night) == if saved[0] or saved[1] { caught_up } else { as_reserved }
+      expect listed(night) == if saved[0] or saved[1] { four_caught_up } else { four_as_reserved }
     })
   })
 }
@@ -232,15 +220,15 @@ test "moving the start clears the lost minutes, and no other change to the eveni
   play(() => {
     night = caught_up_night()
     (evening, expected): (Evening, List<Text>) = each(
-      (evening_of("2027-03-06", "19:20", "21:30"), caught_up),
+      (evening_of("2027-03-06", "19:20", "21:30"), four_caught_up),
       (
         evening_of("2027-03-06", "19:20", "21:50"),
         ["20:20 Amal 30", "20:50 Badia 30", "21:20 Dounia 15", "21:35 Fatima 15"],
       ),
-      (evening_of("2027-03-13", "19:00", "21:30"), as_reserved),
-      (evening_of("2027-03-06", "19:00", "21:30", "Atlantic/Cape_Verde"), as_reserved),
-      (evening_of("2027-03-06", "19:00", "21:30", "Africa/Abidjan"), caught_up),
-      (evening_of("2027-03-06", "19:00", "21:35"), caught_up[..3] + ["21:20 Fatima 15"]),
+      (evening_of("2027-03-13", "19:00", "21:30"), four_as_reserved),
+      (evening_of("2027-03-06", "19:00", "21:30", "Atlantic/Cape_Verde"), four_as_reserved),
+      (evening_of("2027-03-06", "19:00", "21:30", "Africa/Abidjan"), four_caught_up),
+      (evening_of("2027-03-06", "19:00", "21:35"), four_caught_up[..3] + ["21:20 Fatima 15"]),
     )
     edit_setup(night, (edit setup) => setup.evening = evening)
     expect listed(night) == expected and order_of(night).spare_minutes == 0

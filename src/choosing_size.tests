@@ -4,11 +4,9 @@ import server/scenarios
 import ../share/designs { DesignSize }
 import ./evening { clock }
 import ./hosting
-import ./invitations { hosted_night }
-import ./leaving { night_to_leave }
 import ./main { play }
 import ./order
-import ./running_late { amal, bride, dounia }
+import ./sample_nights { amal, bride, dounia, hosted_night, night_of_three }
 import ./scenes { Hosted, edit_setup, finalize, listed, order_of, tab_of, tick_at }
 
 with scenarios
@@ -29,7 +27,7 @@ fn choose(tab: BrowserTab, guest: Str, size: Str) {
 test "the marked size changes nothing, and a smaller one that she gets needs no warning"
     with test_tabs {
   play(() => {
-    night = night_to_leave()
+    night = night_of_three()
     begin_with_latecomers(night, ["Zhor"])
     expect listed(night) == ["20:00 Amal 30", "20:30 Badia 10", "20:40 Dounia 10", "20:50 Zhor 10"]
     (before, tab) = (order_of(night), tab_of(night, "Hind"))
@@ -44,7 +42,7 @@ test "the marked size changes nothing, and a smaller one that she gets needs no 
 
 // Dounia asked for a full hand, and is under way with the back of the hand.
 fn night_with_dounia_first() -> Hosted {
-  night = night_to_leave()
+  night = night_of_three()
   night.host.send(Server.hosting.move_turn(night.id, dounia, amal))
   begin_with_latecomers(night, ["Zhor", "Rim"])
   night

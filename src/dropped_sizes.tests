@@ -4,10 +4,9 @@ import server/scenarios
 import ../share/designs { Minutes }
 import ./evening { clock }
 import ./hosting
-import ./invitations { hosted_night }
-import ./leaving { as_reserved, night_to_leave }
 import ./main { play }
 import ./nights
+import ./sample_nights { hosted_night, night_of_three, three_as_reserved }
 import ./scenes { edit_setup, guest_asking, listed }
 import ./setup { Setup }
 
@@ -17,7 +16,7 @@ const too_long = "“Whole arm” would take the place of “Full hand”, which
 
 test "a size can't be dropped for one that takes longer" with test_tabs {
   play(() => {
-    night = night_to_leave()
+    night = night_of_three()
     saved = night.host.send(Server.nights.setup_of(night.id))
     tab = night.host.open_tab("/nights/{night.id}/setup")
     tab.type("Until", "23:30")
@@ -25,7 +24,7 @@ test "a size can't be dropped for one that takes longer" with test_tabs {
     tab.type("Name of size 3", "Whole arm")
     tab.type("Minutes for size 3", "60")
     tab.click("Save")
-    expect listed(night) == as_reserved
+    expect listed(night) == three_as_reserved
     expect night.host.send(Server.nights.setup_of(night.id)) == saved and tab.is_visible(too_long)
   })
 }
@@ -36,7 +35,7 @@ fn make_whole_arm(edit setup: Setup, minutes: Minutes) {
 
 test "the size that stands in for hers can come to take as long as hers, and no longer" {
   play(() => {
-    night = night_to_leave()
+    night = night_of_three()
     edit_setup(night, (edit setup) => {
       setup.evening.ends = clock("23:30")
       setup.sizes[3].is_offered = false
@@ -83,7 +82,7 @@ test "the minutes of the size that she asked for can be corrected, whether or no
 test "a night that's already saved with a longer size in place of hers can still be edited" {
   play(() => {
     // This saves what an earlier release could: 60 minutes in place of a full hand of 30.
-    night = night_to_leave()
+    night = night_of_three()
     edit_setup(night, (edit setup) => setup.sizes[3].minutes = 60)
     edit_setup(night, (edit setup) => {
       setup.sizes[3].is_offered = false

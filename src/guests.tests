@@ -1,8 +1,9 @@
 import test_tabs { css }
 import server/scenarios { becomes_true }
-import ./invitations { hosted_night }
+import ./invitations
 import ./main { play }
 import ./nights
+import ./sample_nights { hosted_night }
 import ./scenes { artist_for, guest_asking, guest_id }
 
 with scenarios

@@ -2,9 +2,8 @@ import test_tabs { BrowserTab, css }
 import server/scenarios { becomes_true, wait }
 import ./account { signed_in }
 import ./guests
-import ./invitations { hosted_night }
 import ./main { play }
-import ./order { busy_night }
+import ./sample_nights { busy_night, hosted_night }
 import ./scenes {
   Hosted, artist_for, final_refusal, finalize, guest_asking, guest_id, order_of, rows, ticket,
 }
@@ -102,7 +101,7 @@ test "the list becomes final as the evening begins, and the night is then filed 
 
 // ## Changing the list, which she can do even once it's final
 
-fn final_night() -> (Hosted, BrowserTab) {
+fn final_busy_night() -> (Hosted, BrowserTab) {
   night = busy_night()
   finalize(night)
   (night, night.host.open_tab("/nights/{night.id}"))
@@ -110,7 +109,7 @@ fn final_night() -> (Hosted, BrowserTab) {
 
 test "the host adds a guest by name, and may give her any size" with test_tabs {
   play(() => {
-    (_, tab) = final_night()
+    (_, tab) = final_busy_night()
     tab.click("Add a guest")
     tab.type("Her name", "Lalla Zhor")
     tab.click("Add her")
@@ -126,7 +125,7 @@ test "the host adds a guest by name, and may give her any size" with test_tabs {
 test "the host limits a guest's size and lifts that, but can't go above what was asked"
     with test_tabs {
   play(() => {
-    (night, tab) = final_night()
+    (night, tab) = final_busy_night()
     amal = signed_in("Amal").open_tab("/nights/{night.id}")
     tab.click("Change Amal's turn")
     tab.click("Back of the hand")
@@ -157,7 +156,7 @@ test "the host limits a guest's size and lifts that, but can't go above what was
 test "the host takes a turn off the list, and the time goes to those who were trimmed"
     with test_tabs {
   play(() => {
-    (night, tab) = final_night()
+    (night, tab) = final_busy_night()
     tab.click("Change Badia's turn")
     tab.click("Take off the list")
     tab.click("Take her off")
@@ -169,7 +168,7 @@ test "the host takes a turn off the list, and the time goes to those who were tr
 
 test "moving a guest changes her time, and not who is trimmed" with test_tabs {
   play(() => {
-    (night, tab) = final_night()
+    (night, tab) = final_busy_night()
     tab.click("Reorder")
     tab.press_in(css("dialog li:last-child button"), "space")
     for key in ["up", "up", "space"] { tab.press(key) }
@@ -198,7 +197,7 @@ test "removing someone from the night takes her turn, and a guest with a turn ca
 test "the artist has none of the host's buttons, and the server refuses her and the guests"
     with test_tabs {
   play(() => {
-    (night, hosts_tab) = final_night()
+    (night, hosts_tab) = final_busy_night()
     naima = artist_for(night)
     tab = naima.open_tab("/nights/{night.id}")
     for label in ["Add a guest", "Reorder", "Change Amal's turn", "Reopen the list", "Set-up"] {
@@ -222,7 +221,7 @@ test "the artist has none of the host's buttons, and the server refuses her and 
 
 test "the host's screens fit a phone, even with a long name on a final list" with test_tabs {
   play(() => {
-    (night, tab) = final_night()
+    (night, tab) = final_busy_night()
     night.host.send(Server.hosting.add_by_name(night.id, "Lalla Fatima-Zahra El Idrissi", :large))
     tab.resize(360, 740)
     for screen in ["Guests", "Set-up", "Sitting list"] {

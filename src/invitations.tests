@@ -3,16 +3,10 @@ import server/scenarios { anonymous }
 import ./account { join_by_form, joined, sign_in_by_form }
 import ./guests
 import ./main { play }
-import ./nights { salmas_night }
-import ./scenes { Hosted }
+import ./nights
+import ./sample_nights { hosted_night }
 
 with scenarios
-
-pub fn hosted_night() -> Hosted {
-  host = joined("Hind")
-  id = host.send(Server.nights.create(salmas_night()))
-  Hosted { host, id }
-}
 
 test "someone with no account follows the link, joins, and finds the night" with test_tabs {
   play(() => {

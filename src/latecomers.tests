@@ -6,11 +6,11 @@ import ../share/refusals
 import ./account { joined_as, signed_in }
 import ./guests
 import ./hosting
-import ./invitations { hosted_night }
-import ./leaving { as_reserved, night_to_leave }
+import ./invitations
+import ./leaving
 import ./main { play }
 import ./night { Stage }
-import ./running_late { fatima }
+import ./sample_nights { fatima, hosted_night, night_of_three, three_as_reserved }
 import ./scenes {
   Hosted, finalize, guest_id, leave_as, listed, order_of, tab_of, ticket, wait_until,
 }
@@ -20,8 +20,8 @@ with scenarios
 
 const no_turn = "You don't have a turn. If you'd like one, ask the host to add you."
 
-fn final_night() -> Hosted {
-  night = night_to_leave()
+fn final_night_of_three() -> Hosted {
+  night = night_of_three()
   finalize(night)
   night
 }
@@ -37,7 +37,7 @@ fn add_joined(tab: BrowserTab, who: Str) {
 
 test "a latecomer whom the host adds sees her turn, and it's her own" with test_tabs {
   play(() => {
-    night = final_night()
+    night = final_night_of_three()
     (host, hers) = (tab_of(night, "Hind"), tab_of(night, "Fatima"))
     expect hers.is_visible(no_turn)
     host.click("Add a guest")
@@ -67,7 +67,7 @@ test "a latecomer whom the host adds sees her turn, and it's her own" with test_
 
 test "a name that's typed is tied to nobody" with test_tabs {
   play(() => {
-    night = final_night()
+    night = final_night_of_three()
     host = tab_of(night, "Hind")
     host.click("Add a guest")
     host.type("Her name", "Fatima")
@@ -136,7 +136,7 @@ test "just those who are told to ask the host can be added, and they then see th
 test "of two who share a name, the one whose address is chosen gets the turn" with test_tabs {
   set_time_limit(2m)
   play(() => {
-    night = final_night()
+    night = final_night_of_three()
     joined_as("Fatima", "bennani").send(Server.invitations.accept(night.id, night.code()))
     host = tab_of(night, "Hind")
     host.click("Add a guest")
@@ -153,7 +153,7 @@ test "of two who share a name, the one whose address is chosen gets the turn" wi
 
 test "if she leaves while the host has her chosen, nobody else gets the turn" with test_tabs {
   play(() => {
-    night = final_night()
+    night = final_night_of_three()
     _ = night.guest("Rim")
     host = tab_of(night, "Hind")
     host.click("Add a guest")
@@ -161,7 +161,7 @@ test "if she leaves while the host has her chosen, nobody else gets the turn" wi
     leave_as(night, "Fatima")
     wait(each(0s, 5s))
     host.click("Add her")
-    expect listed(night) == as_reserved and host.count(css("dialog[open]")) == 1
+    expect listed(night) == three_as_reserved and host.count(css("dialog[open]")) == 1
   })
 }
 
@@ -176,7 +176,7 @@ fn expect_refused(night: Hosted, sender: Str, guest_id: Str, reason: Str) {
 
 test "only the host gives a turn, on a final list with room, to a guest who has none" {
   play(() => {
-    night = night_to_leave()
+    night = night_of_three()
     _ = night.guest("Rim")
     (hers, rims) = (guest_id(night, "Fatima"), guest_id(night, "Rim"))
     expect_refused(night, "Hind", hers, "The list is open, so she can reserve a turn herself.")
@@ -208,7 +208,7 @@ test "only the host gives a turn, on a final list with room, to a guest who has 
 
 test "if she's given a turn twice just as she leaves, she has one turn or has left" {
   play(() => {
-    night = final_night()
+    night = final_night_of_three()
     giving = Server.hosting.add_joined(night.id, guest_id(night, "Fatima"), :small)
     attempts = [
       (copy night.host, copy giving),

@@ -2,9 +2,8 @@ import test_tabs { BrowserTab, css }
 import server/scenarios { becomes_true, wait }
 import ../share/refusals
 import ./account { signed_in }
-import ./leaving { as_reserved, night_to_leave }
 import ./main { play }
-import ./running_late { amal }
+import ./sample_nights { amal, night_of_three, three_as_reserved }
 import ./scenes { Hosted, finalize, listed, order_of, tab_of, ticket, wait_until, who_has_joined }
 import ./turns
 
@@ -27,7 +26,7 @@ fn is_on_empty_list(tab: BrowserTab) -> Bool {
 
 test "a guest with no turn declines, and then leaves" with test_tabs {
   play(() => {
-    night = night_to_leave()
+    night = night_of_three()
     (code, tab) = (night.code(), tab_of(night, "Fatima"))
     expect_warning(tab, "You have no turn to lose.")
     tab.click("Stay")
@@ -37,13 +36,13 @@ test "a guest with no turn declines, and then leaves" with test_tabs {
     tab.click("Leave")
     expect is_on_empty_list(tab)
     expect who_has_joined(night) == ["Naima", "Amal", "Badia", "Dounia"]
-    expect night.code() == code and listed(night) == as_reserved
+    expect night.code() == code and listed(night) == three_as_reserved
   })
 }
 
 test "a guest is told that she'd lose her turn, and is then on nobody's screen" with test_tabs {
   play(() => {
-    night = night_to_leave()
+    night = night_of_three()
     watching = [tab_of(night, "Hind"), tab_of(night, "Naima"), tab_of(night, "Hind")]
     watching[2].click("Guests")
     expect watching.all(tab => tab.screen().contains("Amal"))
@@ -58,11 +57,11 @@ test "a guest is told that she'd lose her turn, and is then on nobody's screen" 
 
 test "the artist is told that she'd lose the order" with test_tabs {
   play(() => {
-    night = night_to_leave()
+    night = night_of_three()
     tab = tab_of(night, "Naima")
     expect_warning(tab, "You'll no longer be the artist, or see the order.")
     tab.click("Leave")
-    expect is_on_empty_list(tab) and listed(night) == as_reserved
+    expect is_on_empty_list(tab) and listed(night) == three_as_reserved
   })
 }
 
@@ -70,7 +69,7 @@ test "the host has no such button, and nobody's is printed" with test_tabs {
   set_time_limit(2m)
   play(() => {
     name = each("Hind", "Naima", "Amal")
-    tab = tab_of(night_to_leave(), name)
+    tab = tab_of(night_of_three(), name)
     expect tab.is_visible("Leave this night") == (name != "Hind")
     tab.set_printing(true)
     expect tab.screen().contains("8:00") and not tab.screen().contains("Leave")
@@ -79,7 +78,7 @@ test "the host has no such button, and nobody's is printed" with test_tabs {
 
 test "when she leaves on her phone, her laptop loses the night too" with test_tabs {
   play(() => {
-    night = night_to_leave()
+    night = night_of_three()
     on_laptop = signed_in("Badia")
     (laptop, phone) = (on_laptop.open_tab("/nights/{night.id}"), tab_of(night, "Badia"))
     phone.click("Leave this night")
@@ -94,7 +93,7 @@ test "when she leaves on her phone, her laptop loses the night too" with test_ta
 
 test "a night that's past goes from her past nights, and its order stays" with test_tabs {
   play(() => {
-    night = night_to_leave()
+    night = night_of_three()
     wait_until("19:00", date: "2027-04-06")
     (name, loss) = each(
       ("Fatima", "You have no turn to lose."),
@@ -114,7 +113,7 @@ test "a night that's past goes from her past nights, and its order stays" with t
 
 test "a guest who is still to sit on a final list is told why she can't leave" with test_tabs {
   play(() => {
-    night = night_to_leave()
+    night = night_of_three()
     is_already_final = each(true, false)
     if is_already_final { finalize(night) }
     tab = tab_of(night, "Amal")
@@ -125,13 +124,13 @@ test "a guest who is still to sit on a final list is told why she can't leave" w
     }
 
     expect tab.screen().contains(refusals.still_to_sit) and tab.count(css("dialog")) == 0
-    expect ticket(tab)[0] == "8:00 PM" and listed(night) == as_reserved
+    expect ticket(tab)[0] == "8:00 PM" and listed(night) == three_as_reserved
   })
 }
 
 test "she ends up on her own list, whatever the network does" with test_tabs {
   play(() => {
-    night = night_to_leave()
+    night = night_of_three()
     tab = tab_of(night, "Amal")
     tab.click("Leave this night")
     tab.set_network(each(:lost_request(1), :lost_reply(1), :lost_reply(3), :repeat(5s)))

@@ -3,28 +3,16 @@ import server/scenarios { TestClient, kill, start, wait }
 import ./account { joined, signed_in }
 import ./guests
 import ./hosting
-import ./invitations { hosted_night }
+import ./invitations
 import ./main { play }
-import ./nights { salmas_night }
+import ./nights
 import ./order
-import ./running_late { amal, bride }
+import ./sample_nights { amal, bride, night_of_three, salmas_night, three_as_reserved }
 import ./scenes {
-  Hosted, artist_for, finalize, guest_asking, guest_id, leave_as, listed, order_of, tick,
-  wait_until, who_has_joined,
+  Hosted, finalize, guest_id, leave_as, listed, order_of, tick, wait_until, who_has_joined,
 }
 
 with scenarios
-
-// Naima is the artist, three guests have asked for a full hand, and Fatima has no turn.
-pub fn night_to_leave() -> Hosted {
-  night = hosted_night()
-  _ = artist_for(night)
-  for name in ["Amal", "Badia", "Dounia"] { _ = guest_asking(night, name, :large) }
-  _ = night.guest("Fatima")
-  night
-}
-
-pub const as_reserved: List<Text> = ["20:00 Amal 30", "20:30 Badia 15", "20:45 Dounia 15"]
 
 fn come_back(night: Hosted, name: Str) -> TestClient {
   person = signed_in(name)
@@ -39,7 +27,7 @@ fn as_hosted(night: Hosted) -> (order.Order, guests.GuestList) {
 
 test "a guest who has left comes back by the same link, like anyone new" {
   play(() => {
-    night = night_to_leave()
+    night = night_of_three()
     code = night.code()
     leave_as(night, "Amal")
     expect listed(night) == ["20:00 Badia 30", "20:30 Dounia 30"] and night.code() == code
@@ -53,7 +41,7 @@ test "a guest who has left comes back by the same link, like anyone new" {
 
 test "a link that has been replaced doesn't let her back in" {
   play(() => {
-    night = night_to_leave()
+    night = night_of_three()
     accepting = Server.invitations.accept(night.id, night.code())
     leave_as(night, "Amal")
     night.host.send(Server.guests.replace_link(night.id))
@@ -63,11 +51,11 @@ test "a link that has been replaced doesn't let her back in" {
 
 test "an artist who leaves can be replaced, and comes back as a guest" {
   play(() => {
-    night = night_to_leave()
+    night = night_of_three()
     if each(false, true) { finalize(night) }
     leave_as(night, "Naima")
     expect signed_in("Naima").send(Server.nights.page(night.id)) fails e and e.kind is :not_found
-    expect listed(night) == as_reserved
+    expect listed(night) == three_as_reserved
 
     is_replaced = each(false, true)
     if is_replaced {
@@ -82,7 +70,7 @@ test "an artist who leaves can be replaced, and comes back as a guest" {
 
 test "the host can't leave, and a stranger is answered as if there were no such night" {
   play(() => {
-    (night, rim) = (night_to_leave(), joined("Rim"))
+    (night, rim) = (night_of_three(), joined("Rim"))
     before = as_hosted(night)
     expect leave_as(night, "Hind") fails e
       and e.message == "The host can't leave her own night. You can delete it in its set-up."
@@ -95,7 +83,7 @@ test "the host can't leave, and a stranger is answered as if there were no such 
 
 test "leaving touches none of her other nights, and outlasts a restart" {
   play(() => {
-    (night, rim, dounia) = (night_to_leave(), joined("Rim"), signed_in("Dounia"))
+    (night, rim, dounia) = (night_of_three(), joined("Rim"), signed_in("Dounia"))
     second = Hosted { host: rim, id: rim.send(Server.nights.create(salmas_night())) }
     come_back(second, "Dounia").send(Server.turns.reserve(second.id, :medium))
     _ = dounia.send(Server.nights.create(salmas_night()))
@@ -117,7 +105,7 @@ test "leaving touches none of her other nights, and outlasts a restart" {
 
 test "a guest who is still to sit can't leave a final list until the host takes her turn off" {
   play(() => {
-    night = night_to_leave()
+    night = night_of_three()
     if each(false, true) { finalize(night) } else { wait_until("19:00") }
     if each(false, true) { tick(night, bride) }  // which puts her in the chair
     before = as_hosted(night)
@@ -132,13 +120,13 @@ test "a guest who is still to sit can't leave a final list until the host takes 
 
 test "a guest who has sat, or whose night is past, leaves her turn in the order" {
   play(() => {
-    night = night_to_leave()
+    night = night_of_three()
     wait_until("20:30")
     if each(false, true) { tick(night, amal) } else { wait_until("21:00") }
     var expected = order_of(night)
     expected.sittings[amal].has_left = not expected.sittings[amal].is_done
     leave_as(night, "Amal")
-    expect order_of(night) == expected and listed(night) == as_reserved
+    expect order_of(night) == expected and listed(night) == three_as_reserved
     expect signed_in("Amal").send(Server.nights.mine()).is_empty()
     expect signed_in("Amal").send(Server.nights.page(night.id)) fails e and e.kind is :not_found
   })
@@ -146,13 +134,13 @@ test "a guest who has sat, or whose night is past, leaves her turn in the order"
 
 test "an evening that's running past its end still holds a guest who is waiting" {
   play(() => {
-    night = night_to_leave()
+    night = night_of_three()
     wait_until("21:10")
     tick(night, bride)
     expect leave_as(night, "Badia") fails e and e.message == refusals.still_to_sit
     wait(6h)
     leave_as(night, "Badia")
-    expect listed(night) == as_reserved
+    expect listed(night) == three_as_reserved
   })
 }
 
@@ -160,7 +148,7 @@ test "an evening that's running past its end still holds a guest who is waiting"
 
 test "guests who leave at once, one of them twice, take only themselves out" {
   play(() => {
-    night = night_to_leave()
+    night = night_of_three()
     people = ["Amal", "Amal", "Dounia", "Naima"].map(name => signed_in(name))
     simulate(only: [], () => {
       replies = tasks.map_index(4, i => people[i].post_call(Server.leaving.leave(night.id)))
@@ -172,7 +160,7 @@ test "guests who leave at once, one of them twice, take only themselves out" {
 
 test "when a guest leaves just as the host makes the list final, exactly one of them wins" {
   play(() => {
-    night = night_to_leave()
+    night = night_of_three()
     seen = calls.Seen.of(order_of(night).sittings)
     attempts = [
       (signed_in("Amal"), Server.leaving.leave(night.id)),
@@ -192,11 +180,11 @@ test "when a guest leaves just as the host makes the list final, exactly one of 
 
 test "a reservation that's sent as she leaves doesn't stay behind her" {
   play(() => {
-    (night, fatima) = (night_to_leave(), signed_in("Fatima"))
+    (night, fatima) = (night_of_three(), signed_in("Fatima"))
     attempts = [Server.turns.reserve(night.id, :large), Server.leaving.leave(night.id)]
     simulate(only: [], () => {
       _ = tasks.map_index(2, i => fatima.post_call(attempts[i]))
-      expect listed(night) == as_reserved and not who_has_joined(night).has("Fatima")
+      expect listed(night) == three_as_reserved and not who_has_joined(night).has("Fatima")
     })
   })
 }

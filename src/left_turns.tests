@@ -6,9 +6,8 @@ import ./evening { evening_of }
 import ./guests
 import ./hosting
 import ./invitations
-import ./leaving { as_reserved, night_to_leave }
 import ./main { play }
-import ./running_late { amal, badia, bride }
+import ./sample_nights { amal, badia, bride, night_of_three, three_as_reserved }
 import ./scenes {
   Hosted, count_in, edit_setup, guest_id, leave_as, listed, tab_of, tick, wait_until,
 }
@@ -18,7 +17,7 @@ with scenarios
 
 // Nothing is ticked off, so the night is past when she leaves.
 fn night_that_amal_left() -> Hosted {
-  night = night_to_leave()
+  night = night_of_three()
   wait_until("21:05")
   leave_as(night, "Amal")
   night
@@ -31,7 +30,7 @@ fn postpone(night: Hosted) {
 test "the order says that she has left, until she comes back" with test_tabs {
   play(() => {
     (night, name) = (night_that_amal_left(), each("Hind", "Naima"))
-    expect listed(night) == as_reserved
+    expect listed(night) == three_as_reserved
     expect tab_of(night, name).texts(css(".order :is(.who, .has-left)"))
       == ["Salma", "Amal", "Has left", "Badia", "Dounia"]
 
@@ -39,7 +38,7 @@ test "the order says that she has left, until she comes back" with test_tabs {
     expect tab_of(night, name).count(css(".has-left")) == 0
     postpone(night)
     night.host.send(Server.hosting.reopen(night.id))
-    expect listed(night) == as_reserved
+    expect listed(night) == three_as_reserved
   })
 }
 
@@ -47,7 +46,7 @@ test "reopening takes her turn off, and its minutes go to those who are coming" 
   play(() => {
     night = night_that_amal_left()
     postpone(night)
-    expect listed(night) == as_reserved
+    expect listed(night) == three_as_reserved
     tab = tab_of(night, "Hind")
     tab.click("Reopen the list")
     warning = tab.texts(css("dialog")).join("")
@@ -71,7 +70,7 @@ type Visit = order | artists_order | reordering | taking_off | catching_up
 
 // The bride is ticked off, and Amal is under way or next. Her own tick has been taken back.
 fn night_without_amal(going: Going, is_under_way: Bool) -> Hosted {
-  night = night_to_leave()
+  night = night_of_three()
   Hosted { host, id } = night
   if not is_under_way { host.send(Server.hosting.move_turn(id, badia, amal)) }
   wait_until("21:05")

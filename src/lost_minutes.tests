@@ -1,10 +1,9 @@
 // How lost minutes are shown.
 import test_tabs { css }
 import server/scenarios { becomes_true }
-import ./catching_up { caught_up_night }
 import ./hosting
 import ./main { play }
-import ./running_late { amal, badia, bride, dounia, night_of_four }
+import ./sample_nights { amal, badia, bride, caught_up_night, dounia, night_of_four }
 import ./scenes { Hosted, catch_up, rows, tab_of, tick, tick_at, ticket, wait_until }
 
 with scenarios

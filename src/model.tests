@@ -7,11 +7,12 @@ import ../share/designs { DesignSize }
 import ./catching_up
 import ./evening { evening_of }
 import ./hosting
-import ./invitations { hosted_night }
+import ./invitations
 import ./leaving
 import ./main { play }
 import ./nights
 import ./order
+import ./sample_nights { hosted_night }
 import ./scenes { Hosted, artist_for, finalize, guest_id, order_of, wait_until, who_has_joined }
 import ./setup { Setup }
 import ./turns

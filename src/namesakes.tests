@@ -4,9 +4,10 @@ import server/scenarios { TestClient, wait }
 import ./account { joined_as, signed_in }
 import ./guests
 import ./hosting
-import ./invitations { hosted_night }
+import ./invitations
 import ./main { play }
 import ./order
+import ./sample_nights { hosted_night }
 import ./scenes { Hosted, artist_for, count_in, finalize, guest_asking, order_of, wait_until }
 import ./turns
 

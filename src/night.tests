@@ -6,10 +6,10 @@ import server/scenarios { TestClient, becomes_true, kill, start, wait }
 import ./account { signed_in }
 import ./evening { evening_of }
 import ./hosting
-import ./invitations { hosted_night }
 import ./main { play }
 import ./nights
 import ./order
+import ./sample_nights { bride, hosted_night }
 import ./scenes {
   Hosted, artist_for, final_refusal, finalize, guest_asking, moment_of, order_of, rows, ticket,
   wait_until,
@@ -124,11 +124,11 @@ test "taking back a tick after a late start leaves the list final" {
     (night, _) = reserved_night()
     naima = artist_for(night)
     wait_until("19:05")
-    naima.send(Server.order.set_done(night.id, sitting_list.bride_number, true))
+    naima.send(Server.order.set_done(night.id, bride, true))
     wait_until("19:10")
     move_evening(night, evening_of("2027-03-06", "19:30", "21:30"))
     wait_until("19:15")
-    naima.send(Server.order.set_done(night.id, sitting_list.bride_number, false))
+    naima.send(Server.order.set_done(night.id, bride, false))
     expect order_of(night).stage is :final
     expect_guests_refused(night)
   })
@@ -211,8 +211,7 @@ test "a list is final from when it's made so or its start comes, until it's reop
           move_evening(night, evening_from(starts, clocks))
         }
         :tick(is_done) => {
-          reply =
-            naima.post_call(Server.order.set_done(night.id, sitting_list.bride_number, is_done))
+          reply = naima.post_call(Server.order.set_done(night.id, bride, is_done))
           expect (reply.status() == 200) == is_final
           if is_final { is_ticked = is_done }
         }

@@ -6,20 +6,10 @@ import ./account { join_by_form, joined, sign_in_by_form }
 import ./evening { evening_of }
 import ./invitations
 import ./main { play }
+import ./sample_nights { salmas_night }
 import ./scenes { Hosted }
 
 with scenarios
-
-// Scenes start on Monday, March 1, and this night is on the Saturday. It leaves the guests an hour,
-// from eight, for designs of 10, 15 and 30 minutes.
-pub fn salmas_night() -> Setup {
-  Setup {
-    party: Party { bride: "Salma" },
-    evening: evening_of("2027-03-06", "19:00", "21:00"),
-    bride_minutes: 60,
-    sizes: size_choices.suggested,
-  }
-}
 
 fn fill_in(tab: BrowserTab, date: Str) {
   tab.click("Host a night")

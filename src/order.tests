@@ -4,22 +4,13 @@ import ../share/designs { Minutes }
 import ./account { joined, signed_in }
 import ./evening { evening_of }
 import ./hosting
-import ./invitations { hosted_night }
 import ./main { play }
-import ./nights { salmas_night }
+import ./nights
+import ./sample_nights { bride, busy_night, hosted_night, salmas_night }
 import ./scenes { Hosted, artist_for, finalize, guest_asking, order_of, rows }
 import ./setup { Setup }
 
 with scenarios
-
-// They ask for 70 minutes, so Dounia steps down to 15, which leaves 5 of the hour spare.
-pub fn busy_night() -> Hosted {
-  night = hosted_night()
-  _ = guest_asking(night, "Amal", :large)
-  _ = guest_asking(night, "Badia", :small)
-  _ = guest_asking(night, "Dounia", :large)
-  night
-}
 
 test "the host and the artist see the whole order, and its totals" with test_tabs {
   play(() => {
@@ -166,7 +157,7 @@ fn touch_finish(tab: BrowserTab) {
 fn night_under_way() -> (Hosted, BrowserTab) {
   night = busy_night()
   finalize(night)
-  night.host.send(Server.order.set_done(night.id, sitting_list.bride_number, true))
+  night.host.send(Server.order.set_done(night.id, bride, true))
   tab = artist_for(night).open_tab("/nights/{night.id}")
   wait(2s)
   (night, tab)
@@ -320,7 +311,7 @@ test "the bride's sitting can't be resized while it's ticked off" {
     (has_guests, bride_minutes) = (each(true, false), each(59, 61))
     night = if has_guests { busy_night() } else { hosted_night() }
     finalize(night)
-    night.host.send(Server.order.set_done(night.id, sitting_list.bride_number, true))
+    night.host.send(Server.order.set_done(night.id, bride, true))
     saved = night.host.send(Server.nights.setup_of(night.id))
     change = calls.Edit.of(saved, Setup { ..saved, bride_minutes: Minutes(bride_minutes) })
     reason = if has_guests and bride_minutes < 60 {

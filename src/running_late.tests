@@ -1,44 +1,20 @@
 // The minute of each tick, and the times that are expected from it.
 import test_tabs { css }
 import time
-import server/scenarios { becomes_true, wait }
-import ./account { joined, signed_in }
-import ./evening { evening_of }
+import server/scenarios { becomes_true }
+import ./account { signed_in }
 import ./main { play }
-import ./nights { salmas_night }
+import ./nights
+import ./sample_nights { bride, dounia, late_night, night_of_four }
 import ./scenes {
-  Hosted, artist_for, expected_times, finish_notice, guest_asking, order_of, rows, tab_of, tick,
-  tick_at, ticket, wait_until,
+  expected_times, finish_notice, order_of, rows, tab_of, tick, tick_at, ticket, wait_until,
 }
-import ./setup { Setup }
-import ./sitting_list
 
 with scenarios
 
-// The guests' numbers, on the night below.
-pub const bride = sitting_list.bride_number
-pub const amal = 1
-pub const badia = 2
-pub const dounia = 3
-pub const fatima = 4
-
-// They fill the evening, at 8:00, 8:30, 9:00 and 9:15, with nothing trimmed. Naima is the artist.
-pub fn night_of_four(starts: Str = "19:00", ends: Str = "21:30") -> Hosted {
-  host = joined("Hind")
-  setup = Setup { ..salmas_night(), evening: evening_of("2027-03-06", starts, ends) }
-  night = Hosted { host, id: host.send(Server.nights.create(setup)) }
-  for name in ["Amal", "Badia"] { _ = guest_asking(night, name, :large) }
-  for name in ["Dounia", "Fatima"] { _ = guest_asking(night, name, :medium) }
-  _ = artist_for(night)
-  night
-}
-
 test "a tick keeps its minute, until it's taken back" with test_tabs {
   play(() => {
-    night = night_of_four()
-    wait_until("20:20")
-    wait(40s)
-    tick(night, bride)
+    night = late_night()
     ticked = order_of(night)
     expect ticked.sittings.map(sitting => sitting.ticked_at)
       == [time.TimeOfDay.of(20, 20, 0), none, none, none, none]
@@ -53,25 +29,16 @@ test "a tick keeps its minute, until it's taken back" with test_tabs {
   })
 }
 
-pub const as_reserved: List<Text> = [
+const rows_as_reserved: List<Text> = [
   "7:00 PM Salma 60", "8:00 PM Amal 30", "8:30 PM Badia 30", "9:00 PM Dounia 15",
   "9:15 PM Fatima 15",
 ]
-
-// The bride is ticked off at 8:20 and 40 seconds.
-pub fn late_night() -> Hosted {
-  night = night_of_four()
-  wait_until("20:20")
-  wait(40s)
-  tick(night, bride)
-  night
-}
 
 test "after a late tick the host and the artist see each expected time, and the finish"
     with test_tabs {
   play(() => {
     tab = tab_of(late_night(), each("Hind", "Naima"))
-    expect rows(tab) == as_reserved
+    expect rows(tab) == rows_as_reserved
     expect expected_times(tab) == ["", "8:20 PM", "8:50 PM", "9:20 PM", "9:35 PM"]
     expect tab.texts(css(".now .expected")) == ["Expected 8:20 PM", "Expected 8:50 PM"]
     expect finish_notice(tab)
@@ -105,7 +72,7 @@ test "with the tick taken back, or made early, everyone sees only her listed tim
     (host, guest) = (tab_of(night, "Hind"), tab_of(night, "Badia"))
     if not is_early { tick(night, bride, is_done: false) }
     expect becomes_true(5s, () => host.count(css(".expected")) + guest.count(css(".expected")) == 0)
-    expect rows(host) == as_reserved and ticket(guest)[0] == "8:30 PM"
+    expect rows(host) == rows_as_reserved and ticket(guest)[0] == "8:30 PM"
     expect finish_notice(host) == "The last sitting should finish at 9:30 PM."
   })
 }
@@ -116,7 +83,8 @@ test "a guest who sits out of turn delays only those whom she passed" with test_
     tick_at(night, "20:00", bride)
     tick_at(night, "20:15", dounia)
     tab = tab_of(night, "Hind")
-    expect rows(tab) == as_reserved and expected_times(tab) == ["", "8:15 PM", "8:45 PM", "", ""]
+    expect rows(tab) == rows_as_reserved
+      and expected_times(tab) == ["", "8:15 PM", "8:45 PM", "", ""]
     expect finish_notice(tab) == "The last sitting should finish at 9:30 PM."
   })
 }

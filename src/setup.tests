@@ -3,14 +3,13 @@ import test_tabs { BrowserTab, css }
 import server/scenarios
 import ./account { signed_in }
 import ./hosting
-import ./invitations { hosted_night }
 import ./main { play }
 import ./night { Night }
-import ./nights { salmas_night }
+import ./nights
+import ./sample_nights { filled_night, hosted_night, salmas_night }
 import ./scenes { Hosted, edit_setup, guest_asking, ticket }
 import ./sitting_list { list_asking, two_hours }
 import ./turns
-import ./under_way { filled_night }
 
 with scenarios
 

@@ -3,9 +3,9 @@ import test_tabs { css }
 import server/scenarios { becomes_true, kill, start, wait }
 import ./account { signed_in }
 import ./hosting
-import ./invitations { hosted_night }
 import ./main { play }
-import ./order { busy_night }
+import ./order
+import ./sample_nights { busy_night, hosted_night }
 import ./scenes { artist_for, finalize, guest_asking, order_of, ticket }
 
 with scenarios

@@ -2,34 +2,20 @@
 import tasks
 import test_tabs { BrowserTab, css }
 import server/scenarios { wait }
-import ./account { joined }
 import ./evening { evening_of }
 import ./hosting
 import ./main { play }
-import ./nights { salmas_night }
 import ./order
-import ./scenes { Hosted, artist_for, edit_setup, finalize, guest_asking, order_of, rows }
-import ./setup { Setup }
-import ./sitting_list { bride_number }
+import ./sample_nights { bride, filled_night }
+import ./scenes { Hosted, artist_for, edit_setup, finalize, order_of, rows }
 
 with scenarios
-
-// The guests have 75 minutes from eight, which Amal, Badia and Dounia fill with nothing trimmed.
-pub fn filled_night() -> Hosted {
-  host = joined("Hind")
-  setup = Setup { ..salmas_night(), evening: evening_of("2027-03-06", "19:00", "21:15") }
-  night = Hosted { host, id: host.send(Server.nights.create(setup)) }
-  _ = guest_asking(night, "Amal", :large)
-  _ = guest_asking(night, "Badia", :large)
-  _ = guest_asking(night, "Dounia", :medium)
-  night
-}
 
 // Amal is under way as Fatima and Ghita are added, if the bride is done by then.
 fn night_with_latecomers(is_bride_done: Bool = true) -> Hosted {
   night = filled_night()
   finalize(night)
-  night.host.send(Server.order.set_done(night.id, bride_number, is_bride_done))
+  night.host.send(Server.order.set_done(night.id, bride, is_bride_done))
   for name in ["Fatima", "Ghita"] {
     night.host.send(Server.hosting.add_by_name(night.id, name, :medium))
   }
@@ -68,7 +54,7 @@ test "the evening can be changed round her, but the sizes on offer can't" {
   play(() => {
     night = filled_night()
     finalize(night)
-    night.host.send(Server.order.set_done(night.id, bride_number, true))
+    night.host.send(Server.order.set_done(night.id, bride, true))
     edit_setup(night, (edit setup) => setup.evening = evening_of("2027-03-06", "19:00", "20:50"))
     expect guests_minutes(night) == [30, 10, 10]
     expect edit_setup(
@@ -83,7 +69,7 @@ test "the evening can be changed round her, but the sizes on offer can't" {
 test "her design doesn't grow in the chair either" {
   play(() => {
     night = night_with_latecomers(is_bride_done: false)
-    night.host.send(Server.order.set_done(night.id, bride_number, true))
+    night.host.send(Server.order.set_done(night.id, bride, true))
     for number in [4, 5] {
       night.host.send(Server.hosting.remove_turn(night.id, number))
     }
@@ -115,7 +101,7 @@ test "a latecomer who goes straight to the chair gets what there's time for" {
     night = filled_night()
     finalize(night)
     night.host.send(Server.hosting.remove_turn(night.id, 2))
-    for number in [bride_number, 1, 3] {
+    for number in [bride, 1, 3] {
       night.host.send(Server.order.set_done(night.id, number, true))
     }
 
@@ -137,7 +123,7 @@ test "only the host takes back the bride's tick if that unseats a spared guest, 
     with test_tabs {
   play(() => {
     night = night_with_latecomers()
-    expect artist_for(night).send(Server.order.set_done(night.id, bride_number, false)) fails e
+    expect artist_for(night).send(Server.order.set_done(night.id, bride, false)) fails e
       and e.message.contains("only the host can do it")
     tab = night.host.open_tab("/nights/{night.id}")
     tab.click("Salma is done")
@@ -211,7 +197,7 @@ test "a tick and a latecomer that arrive together never trim Amal once she's in 
     night = filled_night()
     finalize(night)
     attempts = [
-      (artist_for(night), Server.order.set_done(night.id, bride_number, true)),
+      (artist_for(night), Server.order.set_done(night.id, bride, true)),
       (copy night.host, Server.hosting.add_by_name(night.id, "Fatima", :large)),
       (copy night.host, Server.hosting.add_by_name(night.id, "Ghita", :large)),
     ]
