@@ -1,15 +1,14 @@
 // Many names at a Moroccan party are in Arabic, which a browser draws from right to left.
 import test_tabs { BrowserTab, css }
 import server/scenarios
-import ./account { joined, joined_as, signed_in }
+import ./account { joined_as, signed_in }
 import ./hosting
-import ./invitations
 import ./main { play }
 import ./night { Party }
 import ./nights
 import ./order
-import ./sample_nights { salmas_night }
-import ./scenes { Hosted, count_in, finalize, wait_until }
+import ./sample_nights { hosted_night, salmas_night }
+import ./scenes { Hosted, count_in, edit_setup, finalize, tab_of, wait_until }
 import ./turns
 
 with scenarios
@@ -31,15 +30,14 @@ fn has_misplaced_number(line: Str) -> Bool {
 
 test "a design that's named in Arabic leaves its time and minutes in order" with test_tabs {
   play(() => {
-    var setup = salmas_night()
-    setup.sizes[3].name = "يد كاملة"
-    host = joined("Hind")
-    id = host.send(Server.nights.create(setup))
+    night = hosted_night()
+    Hosted { host, id } = night
+    edit_setup(night, (edit setup) => setup.sizes[3].name = "يد كاملة")
     host.send(Server.hosting.add_by_name(id, "بديعة", :large))
-    finalize(Hosted { host, id })
+    finalize(night)
     host.send(Server.order.set_done(id, 0, true))
 
-    tab = host.open_tab("/nights/{id}")
+    tab = tab_of(night, "Hind")
     tab.click("Add a guest")
     lines = tab.texts(css(".now .about p, .legend li, dialog option"))
       + [tab.attribute(css(".stretch.size-large"), "title") else ""]
@@ -74,7 +72,7 @@ test "every name that people have typed is set apart from the words round it" wi
       host.send(Server.hosting.add_by_name(night.id, name, :large))
     }
 
-    guest.send(Server.invitations.accept(night.id, night.code()))
+    night.admit(guest)
     guest.send(Server.turns.reserve(night.id, :large))
 
     home = "/nights/{night.id}"
@@ -86,7 +84,7 @@ test "every name that people have typed is set apart from the words round it" wi
     finalize(night)
     wait_until("20:05")
     host.send(Server.order.set_done(night.id, 0, true))
-    joined_as(name, "rim").send(Server.invitations.accept(night.id, night.code()))
+    night.admit(joined_as(name, "rim"))
     menu = css("tbody tr:last-child button[aria-haspopup]")
     visits: List<(Text, List<Text>)> = [
       (home, ["Add a guest"]),

@@ -7,7 +7,7 @@ import ./hosting
 import ./main { play }
 import ./nights
 import ./sample_nights { hosted_night, night_of_three, three_as_reserved }
-import ./scenes { edit_setup, guest_asking, listed }
+import ./scenes { edit_setup, guest_asking, listed, tab_of }
 import ./setup { Setup }
 
 with scenarios
@@ -18,7 +18,7 @@ test "a size can't be dropped for one that takes longer" with test_tabs {
   play(() => {
     night = night_of_three()
     saved = night.host.send(Server.nights.setup_of(night.id))
-    tab = night.host.open_tab("/nights/{night.id}/setup")
+    tab = tab_of(night, "Hind", screen: "/setup")
     tab.type("Until", "23:30")
     tab.click("Offer size 4")
     tab.type("Name of size 3", "Whole arm")

@@ -4,14 +4,14 @@ import ./invitations
 import ./main { play }
 import ./nights
 import ./sample_nights { hosted_night }
-import ./scenes { artist_for, guest_asking, guest_id }
+import ./scenes { artist_for, guest_asking, guest_id, tab_of }
 
 with scenarios
 
 test "the host copies the link, and replaces it" with test_tabs {
   play(() => {
     night = hosted_night()
-    (old_code, tab) = (night.code(), night.host.open_tab("/nights/{night.id}"))
+    (old_code, tab) = (night.code(), tab_of(night, "Hind"))
     tab.click("Guests")
     expect tab.is_visible("Nobody has accepted yet.")
     tab.click("Copy the link")
@@ -35,7 +35,7 @@ test "the host names the artist, and there's only ever one" with test_tabs {
     night = hosted_night()
     (amal, naima) = (artist_for(night, "Amal"), night.guest("Naima"))
     _ = guest_asking(night, "Badia", :small)
-    tab = night.host.open_tab("/nights/{night.id}/guests")
+    tab = tab_of(night, "Hind", screen: "/guests")
     expect not tab.is_visible("Make Badia the artist")
     tab.click("Make Naima the artist")
     expect tab.texts(css(".list small")) == ["No turn yet", "The artist", "Has a turn"]
@@ -52,8 +52,7 @@ test "someone who is removed loses the night, and can't come back by her link" w
   play(() => {
     night = hosted_night()
     (amal, old_code) = (night.guest("Amal"), night.code())
-    (her_tab, tab) =
-      (amal.open_tab("/nights/{night.id}"), night.host.open_tab("/nights/{night.id}/guests"))
+    (her_tab, tab) = (tab_of(night, "Amal"), tab_of(night, "Hind", screen: "/guests"))
     tab.click("Remove Amal")
     tab.click("Remove")
     expect becomes_true(

@@ -5,7 +5,8 @@ import ./guests
 import ./main { play }
 import ./sample_nights { busy_night, hosted_night }
 import ./scenes {
-  Hosted, artist_for, final_refusal, finalize, guest_asking, guest_id, order_of, rows, ticket,
+  Hosted, artist_for, final_refusal, finalize, guest_asking, guest_id, order_of, rows, tab_of,
+  ticket,
 }
 import ./turns
 
@@ -14,8 +15,9 @@ with scenarios
 test "the host makes the list final, and reopens it, as a guest watches" with test_tabs {
   play(() => {
     night = hosted_night()
-    amal = guest_asking(night, "Amal", :medium).open_tab("/nights/{night.id}")
-    host = night.host.open_tab("/nights/{night.id}")
+    _ = guest_asking(night, "Amal", :medium)
+    amal = tab_of(night, "Amal")
+    host = tab_of(night, "Hind")
     host.click("Make the list final")
     host.click("Make it final")
     expect becomes_true(5s, () => amal.is_visible("The list is final"))
@@ -51,7 +53,8 @@ test "once the list is final, the server refuses each change by a guest or the a
 test "a reservation that arrives just after the list is made final is explained" with test_tabs {
   play(() => {
     night = hosted_night()
-    tab = night.guest("Amal").open_tab("/nights/{night.id}")
+    _ = night.guest("Amal")
+    tab = tab_of(night, "Amal")
     tab.click("Full hand")
     tab.set_network(:late_request(2s))
     tab.click("Reserve my turn")
@@ -65,7 +68,7 @@ test "a reservation that arrives just after the list is made final is explained"
 test "a list that changes while the host is confirming isn't made final unseen" with test_tabs {
   play(() => {
     night = hosted_night()
-    tab = night.host.open_tab("/nights/{night.id}")
+    tab = tab_of(night, "Hind")
     tab.click("Make the list final")
     _ = guest_asking(night, "Amal", :large)
     wait(2s)
@@ -104,7 +107,7 @@ test "the list becomes final as the evening begins, and the night is then filed 
 fn final_busy_night() -> (Hosted, BrowserTab) {
   night = busy_night()
   finalize(night)
-  (night, night.host.open_tab("/nights/{night.id}"))
+  (night, tab_of(night, "Hind"))
 }
 
 test "the host adds a guest by name, and may give her any size" with test_tabs {
@@ -126,7 +129,7 @@ test "the host limits a guest's size and lifts that, but can't go above what was
     with test_tabs {
   play(() => {
     (night, tab) = final_busy_night()
-    amal = signed_in("Amal").open_tab("/nights/{night.id}")
+    amal = tab_of(night, "Amal")
     tab.click("Change Amal's turn")
     tab.click("Back of the hand")
     expect rows(tab)[1..] == ["8:00 PM Amal 15", "8:15 PM Badia 10", "8:25 PM Dounia 30"]
@@ -199,7 +202,7 @@ test "the artist has none of the host's buttons, and the server refuses her and 
   play(() => {
     (night, hosts_tab) = final_busy_night()
     naima = artist_for(night)
-    tab = naima.open_tab("/nights/{night.id}")
+    tab = tab_of(night, "Naima")
     for label in ["Add a guest", "Reorder", "Change Amal's turn", "Reopen the list", "Set-up"] {
       expect hosts_tab.is_visible(label) and not tab.is_visible(label)
     }

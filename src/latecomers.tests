@@ -6,7 +6,6 @@ import ../share/refusals
 import ./account { joined_as, signed_in }
 import ./guests
 import ./hosting
-import ./invitations
 import ./leaving
 import ./main { play }
 import ./night { Stage }
@@ -100,7 +99,7 @@ fn night_with_rim(part: Part) -> Hosted {
   match part {
     :gave_up => rim.send(Server.turns.give_up(id))
     :taken_off => host.send(Server.hosting.remove_turn(id, 1))
-    :came_back => rim.send(Server.invitations.accept(id, night.code()))
+    :came_back => night.admit(rim)
     :was_artist => host.send(Server.guests.name_artist(id, none))
     :removed => host.send(Server.guests.remove(id, guest_id(night, "Rim")))
     else => {}
@@ -137,7 +136,7 @@ test "of two who share a name, the one whose address is chosen gets the turn" wi
   set_time_limit(2m)
   play(() => {
     night = final_night_of_three()
-    joined_as("Fatima", "bennani").send(Server.invitations.accept(night.id, night.code()))
+    night.admit(joined_as("Fatima", "bennani"))
     host = tab_of(night, "Hind")
     host.click("Add a guest")
     expect offered(host) == ["Fatima (Fatima@example.com)", "Fatima (bennani@example.com)"]

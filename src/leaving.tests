@@ -1,5 +1,5 @@
 import tasks
-import server/scenarios { TestClient, kill, start, wait }
+import server/scenarios { kill, start, wait }
 import ./account { joined, signed_in }
 import ./guests
 import ./hosting
@@ -14,12 +14,6 @@ import ./scenes {
 
 with scenarios
 
-fn come_back(night: Hosted, name: Str) -> TestClient {
-  person = signed_in(name)
-  person.send(Server.invitations.accept(night.id, night.code()))
-  person
-}
-
 // All that the host can see of it.
 fn as_hosted(night: Hosted) -> (order.Order, guests.GuestList) {
   (order_of(night), night.host.send(Server.guests.list(night.id)))
@@ -32,7 +26,7 @@ test "a guest who has left comes back by the same link, like anyone new" {
     leave_as(night, "Amal")
     expect listed(night) == ["20:00 Badia 30", "20:30 Dounia 30"] and night.code() == code
 
-    returned = come_back(night, "Amal")
+    returned = night.admit(signed_in("Amal"))
     expect returned.send(Server.nights.one(night.id)).own_turn is none
     returned.send(Server.turns.reserve(night.id, :large))
     expect listed(night) == ["20:00 Badia 30", "20:30 Dounia 15", "20:45 Amal 15"]
@@ -62,7 +56,7 @@ test "an artist who leaves can be replaced, and comes back as a guest" {
       night.host.send(Server.guests.name_artist(night.id, guest_id(night, "Fatima")))
     }
 
-    expect come_back(night, "Naima").send(Server.nights.page(night.id)) is :own(_)
+    expect night.admit(signed_in("Naima")).send(Server.nights.page(night.id)) is :own(_)
     artists = as_hosted(night).1.guests.filter(guest => guest.is_artist).map(guest => guest.name)
     expect artists.join("") == if is_replaced { "Fatima" } else { "" }
   })
@@ -85,7 +79,7 @@ test "leaving touches none of her other nights, and outlasts a restart" {
   play(() => {
     (night, rim, dounia) = (night_of_three(), joined("Rim"), signed_in("Dounia"))
     second = Hosted { host: rim, id: rim.send(Server.nights.create(salmas_night())) }
-    come_back(second, "Dounia").send(Server.turns.reserve(second.id, :medium))
+    second.admit(signed_in("Dounia")).send(Server.turns.reserve(second.id, :medium))
     _ = dounia.send(Server.nights.create(salmas_night()))
     others = dounia.send(Server.nights.mine()).filter(card => card.id != night.id)
     expect others.size == 2

@@ -5,7 +5,6 @@ import ./account { signed_in }
 import ./evening { evening_of }
 import ./guests
 import ./hosting
-import ./invitations
 import ./main { play }
 import ./sample_nights { amal, badia, bride, night_of_three, three_as_reserved }
 import ./scenes {
@@ -34,7 +33,7 @@ test "the order says that she has left, until she comes back" with test_tabs {
     expect tab_of(night, name).texts(css(".order :is(.who, .has-left)"))
       == ["Salma", "Amal", "Has left", "Badia", "Dounia"]
 
-    signed_in("Amal").send(Server.invitations.accept(night.id, night.code()))
+    night.admit(signed_in("Amal"))
     expect tab_of(night, name).count(css(".has-left")) == 0
     postpone(night)
     night.host.send(Server.hosting.reopen(night.id))

@@ -1,36 +1,31 @@
 // Guests who share a name.
 import test_tabs { BrowserTab, css }
-import server/scenarios { TestClient, wait }
-import ./account { joined_as, signed_in }
+import server/scenarios { wait }
+import ./account { joined_as }
 import ./guests
 import ./hosting
-import ./invitations
 import ./main { play }
 import ./order
 import ./sample_nights { hosted_night }
-import ./scenes { Hosted, artist_for, count_in, finalize, guest_asking, order_of, wait_until }
+import ./scenes {
+  Hosted, artist_for, count_in, finalize, guest_asking, order_of, tab_of, wait_until,
+}
 import ./turns
 
 with scenarios
 
-fn guest_named(night: Hosted, name: Str, login: Str) -> TestClient {
-  guest = joined_as(name, login)
-  guest.send(Server.invitations.accept(night.id, night.code()))
-  guest
-}
-
 // Amal has turn 1. Two Fatimas have joined, and the second has turn 2.
 fn night_of_two_fatimas() -> Hosted {
   night = hosted_night()
-  _ = (guest_asking(night, "Amal", :large), guest_named(night, "Fatima", "idrissi"))
-  guest_named(night, "fatima", "bennani").send(Server.turns.reserve(night.id, :large))
+  _ = (guest_asking(night, "Amal", :large), night.admit(joined_as("Fatima", "idrissi")))
+  night.admit(joined_as("fatima", "bennani")).send(Server.turns.reserve(night.id, :large))
   night
 }
 
 test "the host tells two Fatimas apart by their addresses" with test_tabs {
   play(() => {
     night = night_of_two_fatimas()
-    tab = night.host.open_tab("/nights/{night.id}/guests")
+    tab = tab_of(night, "Hind", screen: "/guests")
     expect tab.texts(css(".list :is(.who, .email)"))
       == ["Amal", "Fatima", "idrissi@example.com", "fatima", "bennani@example.com"]
     tab.click("Remove Fatima (idrissi@example.com)")
@@ -59,7 +54,7 @@ fn add_person(night: Hosted, name: Str, login: Str, part: Part) -> Bool {
     return false
   }
 
-  guest = guest_named(night, name, login)
+  guest = night.admit(joined_as(name, login))
   her_id = host.send(Server.guests.list(id)).guests.last()?.id else panic("she has joined")
   if part is :artist { host.send(Server.guests.name_artist(id, her_id)) }
   if part is :has_turn | :sat_and_removed { guest.send(Server.turns.reserve(id, :small)) }
@@ -93,7 +88,7 @@ test "an address is shown just where someone who has joined shares her name" wit
       if part is :has_turn { in_order.push("second@example.com") }
     }
 
-    tab = night.host.open_tab("/nights/{night.id}/guests")
+    tab = tab_of(night, "Hind", screen: "/guests")
     expect tab.texts(css(".email")) == among_guests
     tab.click("Sitting list")
     expect tab.texts(css(".order .email")) == in_order
@@ -115,9 +110,7 @@ fn host_visiting(visit: Visit) -> (BrowserTab, Text) {
     host.send(Server.order.set_done(id, 0, true))
   }
 
-  tab = host.open_tab(
-    if visit is :guests | :removing { "/nights/{id}/guests" } else { "/nights/{id}" }
-  )
+  tab = tab_of(night, "Hind", screen: if visit is :guests | :removing { "/guests" } else { "" })
   presses: List<Text> = match visit {
     :order | :guests => []
     :reordering => ["Reorder", css("dialog li:last-child button")]
@@ -147,8 +140,9 @@ test "her address is wherever the host is shown her name, and on no printout" wi
 test "nobody but the host is sent either address" with test_tabs {
   play(() => {
     night = night_of_two_fatimas()
-    for person in [artist_for(night), signed_in("Amal"), signed_in("idrissi")] {
-      tab = person.open_tab("/nights/{night.id}")
+    _ = artist_for(night)
+    for login in ["Naima", "Amal", "idrissi"] {
+      tab = tab_of(night, login)
       wait(5s)
       expect tab.received_text().contains("Salma")
         and not tab.received_text().contains("@example.com")
@@ -161,12 +155,12 @@ test "a long address doesn't push the host's screens off a phone" with test_tabs
   play(() => {
     night = hosted_night()
     for login in ["idrissi", "fatimazahrabennanielidrissidecasablanca1987"] {
-      guest_named(night, "Fatima", login).send(Server.turns.reserve(night.id, :large))
+      night.admit(joined_as("Fatima", login)).send(Server.turns.reserve(night.id, :large))
     }
 
     finalize(night)
     night.host.send(Server.order.set_done(night.id, 0, true))
-    tab = night.host.open_tab("/nights/{night.id}")
+    tab = tab_of(night, "Hind")
     tab.resize(360, 740)
     for screen in ["Guests", "Sitting list"] {
       tab.click(screen)

@@ -11,8 +11,8 @@ import ./nights
 import ./order
 import ./sample_nights { bride, hosted_night }
 import ./scenes {
-  Hosted, artist_for, final_refusal, finalize, guest_asking, moment_of, order_of, rows, ticket,
-  wait_until,
+  Hosted, artist_for, edit_setup, final_refusal, finalize, guest_asking, moment_of, order_of, rows,
+  tab_of, ticket, wait_until,
 }
 import ./setup { Setup }
 import ./turns
@@ -26,14 +26,9 @@ fn reserved_night() -> (Hosted, TestClient) {
   (night, night.guest("Dounia"))
 }
 
-fn move_evening(night: Hosted, evening: Evening) {
-  saved = night.host.send(Server.nights.setup_of(night.id))
-  _ = night.host.send(Server.nights.update(night.id, Edit.of(saved, Setup { ..saved, evening })))
-}
-
 // The host moves the evening by half an hour, on her own page, which is returned.
 fn start_late(night: Hosted) -> BrowserTab {
-  tab = night.host.open_tab("/nights/{night.id}/setup")
+  tab = tab_of(night, "Hind", screen: "/setup")
   tab.type("From", "19:30")
   tab.type("Until", "21:30")
   tab.click("Save")
@@ -70,7 +65,7 @@ test "a late start leaves the list final for everyone, even after a restart" wit
     wait_until("19:15")
     expect_guests_refused(night)
     for name in ["Hind", "Naima", "Amal", "Badia", "Dounia"] {
-      tab = signed_in(name).open_tab("/nights/{night.id}")
+      tab = tab_of(night, name)
       expect tab.is_visible("The list is final")
       match name {
         "Hind" | "Naima" => expect rows(tab) == late_order
@@ -126,7 +121,7 @@ test "taking back a tick after a late start leaves the list final" {
     wait_until("19:05")
     naima.send(Server.order.set_done(night.id, bride, true))
     wait_until("19:10")
-    move_evening(night, evening_of("2027-03-06", "19:30", "21:30"))
+    edit_setup(night, (edit setup) => setup.evening = evening_of("2027-03-06", "19:30", "21:30"))
     wait_until("19:15")
     naima.send(Server.order.set_done(night.id, bride, false))
     expect order_of(night).stage is :final
@@ -152,7 +147,7 @@ test "a postponed night takes reservations only once the host has reopened it" w
   play(() => {
     (night, dounia) = reserved_night()
     wait_until("10:00", date: "2027-03-07")
-    tab = night.host.open_tab("/nights/{night.id}/setup")
+    tab = tab_of(night, "Hind", screen: "/setup")
     tab.type("Date", "2027-03-13")
     tab.click("Save")
     expect tab.is_visible("Saturday, March 13, 2027") and tab.is_visible("The list is final")
@@ -208,7 +203,7 @@ test "a list is final from when it's made so or its start comes, until it's reop
         }
         :move(quarters, clocks) => {
           starts = now + 15m * quarters
-          move_evening(night, evening_from(starts, clocks))
+          edit_setup(night, (edit setup) => setup.evening = evening_from(starts, clocks))
         }
         :tick(is_done) => {
           reply = naima.post_call(Server.order.set_done(night.id, bride, is_done))

@@ -4,7 +4,6 @@ import server/scenarios { TestClient, anonymous, wait }
 import ../share/size_choices
 import ./account { join_by_form, joined, sign_in_by_form }
 import ./evening { evening_of }
-import ./invitations
 import ./main { play }
 import ./sample_nights { salmas_night }
 import ./scenes { Hosted }
@@ -248,7 +247,7 @@ test "an account hosts 50 nights at most, past ones included" with test_tabs {
     _ = hind.send(Server.nights.update(ids[0], Edit.of(salmas_night(), next)))
     rim = joined("rim")
     others = Hosted { host: rim, id: rim.send(Server.nights.create(next)) }
-    hind.send(Server.invitations.accept(others.id, others.code()))
+    others.admit(hind)
 
     hind.send(Server.nights.delete(ids[1]))
     tab.click("Create the night")

@@ -1,22 +1,20 @@
 import test_tabs { BrowserTab, css }
 import server/scenarios { becomes_true, wait }
 import ../share/designs { Minutes }
-import ./account { joined, signed_in }
-import ./evening { evening_of }
+import ./account { signed_in }
 import ./hosting
 import ./main { play }
 import ./nights
-import ./sample_nights { bride, busy_night, hosted_night, salmas_night }
-import ./scenes { Hosted, artist_for, finalize, guest_asking, order_of, rows }
-import ./setup { Setup }
+import ./sample_nights { bride, busy_night, hosted_night }
+import ./scenes { Hosted, artist_for, edit_setup, finalize, guest_asking, order_of, rows, tab_of }
 
 with scenarios
 
 test "the host and the artist see the whole order, and its totals" with test_tabs {
   play(() => {
     night = busy_night()
-    person = if each(true, false) { night.host } else { artist_for(night) }
-    tab = person.open_tab("/nights/{night.id}")
+    _ = artist_for(night)
+    tab = tab_of(night, each("Hind", "Naima"))
     expect rows(tab)
       == ["7:00 PM Salma 60", "8:00 PM Amal 30", "8:30 PM Badia 10", "8:40 PM Dounia 15"]
     expect tab.texts(css(".design :is(strong, bdi, small)")) == [
@@ -45,7 +43,7 @@ test "the host and the artist see the whole order, and its totals" with test_tab
 test "the bar gives each sitting its share of the evening, in its size's shade" with test_tabs {
   play(() => {
     night = busy_night()
-    tab = night.host.open_tab("/nights/{night.id}")
+    tab = tab_of(night, "Hind")
     stretches = [
       ("bride", 60), ("size-large", 30), ("size-small", 10), ("size-medium", 15), ("spare", 5),
     ]
@@ -60,7 +58,7 @@ test "the bar gives each sitting its share of the evening, in its size's shade" 
 test "the order starts with the bride alone, and follows the reservations" with test_tabs {
   play(() => {
     night = hosted_night()
-    tab = night.host.open_tab("/nights/{night.id}")
+    tab = tab_of(night, "Hind")
     expect rows(tab) == ["7:00 PM Salma 60"] and tab.is_visible("Send the invitation")
     expect tab.texts(css(".stats dd")) == ["0", "0", "60", "6"]
     _ = guest_asking(night, "Amal", :medium)
@@ -70,16 +68,13 @@ test "the order starts with the bride alone, and follows the reservations" with 
 
 test "a long list is shown whole, and not a page at a time" with test_tabs {
   play(() => {
-    host = joined("Hind")
-    var setup = salmas_night()
-    setup.evening = evening_of("2027-03-06", "12:00", "00:00")
-    setup.sizes[0].is_offered = true
-    id = host.send(Server.nights.create(setup))
+    night = hosted_night(starts: "12:00", ends: "00:00")
+    edit_setup(night, (edit setup) => setup.sizes[0].is_offered = true)
     for i in 1..=120 {
-      host.send(Server.hosting.add_by_name(id, "Guest {i}", :tiny))
+      night.host.send(Server.hosting.add_by_name(night.id, "Guest {i}", :tiny))
     }
 
-    shown = rows(host.open_tab("/nights/{id}"))
+    shown = rows(tab_of(night, "Hind"))
     expect shown.size == 121 and shown[120] == "10:55 PM Guest 120 5"
   })
 }
@@ -90,14 +85,14 @@ test "on paper, no screen of a night has empty space after its last part" with t
   set_time_limit(2m)
   play(() => {
     night = busy_night()
-    (person, path, last_part) = match each(0..4) {
-      0 => (copy night.host, "", "tbody tr:last-child")
-      1 => (artist_for(night), "", "tbody tr:last-child")
-      2 => (copy night.host, "/guests", ".card:last-child")
-      else => (signed_in("Amal"), "", ".picker")
-    }
-
-    tab = person.open_tab("/nights/{night.id}{path}")
+    _ = artist_for(night)
+    (name, screen, last_part) = each(
+      ("Hind", "", "tbody tr:last-child"),
+      ("Naima", "", "tbody tr:last-child"),
+      ("Hind", "/guests", ".card:last-child"),
+      ("Amal", "", ".picker"),
+    )
+    tab = tab_of(night, name, screen: screen)
     tab.resize(720, 300)
     tab.set_printing(true)
     (page, last) = (tab.bounding_box(css("html")), tab.bounding_box(css(last_part)))
@@ -120,8 +115,9 @@ test "the artist ticks off the sittings, and a guest sees her turn come" with te
   play(() => {
     night = busy_night()
     finalize(night)
-    artist = artist_for(night).open_tab("/nights/{night.id}")
-    badia = signed_in("Badia").open_tab("/nights/{night.id}")
+    _ = artist_for(night)
+    artist = tab_of(night, "Naima")
+    badia = tab_of(night, "Badia")
     planned = rows(artist)
 
     artist.click("Salma is done")
@@ -158,7 +154,8 @@ fn night_under_way() -> (Hosted, BrowserTab) {
   night = busy_night()
   finalize(night)
   night.host.send(Server.order.set_done(night.id, bride, true))
-  tab = artist_for(night).open_tab("/nights/{night.id}")
+  _ = artist_for(night)
+  tab = tab_of(night, "Naima")
   wait(2s)
   (night, tab)
 }
@@ -210,7 +207,7 @@ test "on a poor network a tick shows at once, and is saved though the screen is 
     (night, is_done) = (busy_night(), each(true, false))
     finalize(night)
     night.host.send(Server.order.set_done(night.id, 1, not is_done))
-    tab = night.host.open_tab("/nights/{night.id}")
+    tab = tab_of(night, "Hind")
     tab.set_network(each(:late_request(5s), :lost_request(2)), only: "/_calls/order/set_done")
     tab.click("Amal is done")
     expect tab.is_checked("Amal is done") == is_done
@@ -246,7 +243,7 @@ fn night_with_a_wrong_tick() -> Hosted {
 test "when the host takes back a tick, that guest shares in the trimming again" with test_tabs {
   play(() => {
     night = night_with_a_wrong_tick()
-    tab = night.host.open_tab("/nights/{night.id}")
+    tab = tab_of(night, "Hind")
     tab.click("Amal is done")
     tab.click("Take it back")
     expect not tab.is_checked("Amal is done")
@@ -257,7 +254,7 @@ test "when the host takes back a tick, that guest shares in the trimming again" 
 test "a slip of the host's finger doesn't shrink a design that has been sat" with test_tabs {
   play(() => {
     night = night_with_a_wrong_tick()
-    tab = night.host.open_tab("/nights/{night.id}")
+    tab = tab_of(night, "Hind")
     before = order_of(night)
     tab.click("Amal is done")
     wait(1s)
@@ -271,7 +268,8 @@ test "a slip of the host's finger doesn't shrink a design that has been sat" wit
 test "the artist is sent to the host if taking back a tick would change a size" with test_tabs {
   play(() => {
     night = night_with_a_wrong_tick()
-    tab = artist_for(night).open_tab("/nights/{night.id}")
+    _ = artist_for(night)
+    tab = tab_of(night, "Naima")
     before = order_of(night)
     tab.click("Amal is done")
     expect tab.has_text(css("body"), "would change the sizes, so only the host can do it")
@@ -298,10 +296,7 @@ test "what has been sat can't be taken back by removing, resizing or reopening" 
     }
 
     expect host.send(Server.hosting.reopen(id)) fails e and e.message.contains("has begun")
-    saved = host.send(Server.nights.setup_of(id))
-    var edited = copy saved
-    edited.sizes[3].minutes = 20
-    expect host.send(Server.nights.update(id, calls.Edit.of(saved, edited))) fails e
+    expect edit_setup(night, (edit setup) => setup.sizes[3].minutes = 20) fails e
       and e.message == "The sizes can't change once a guest has sat."
   })
 }
@@ -312,15 +307,13 @@ test "the bride's sitting can't be resized while it's ticked off" {
     night = if has_guests { busy_night() } else { hosted_night() }
     finalize(night)
     night.host.send(Server.order.set_done(night.id, bride, true))
-    saved = night.host.send(Server.nights.setup_of(night.id))
-    change = calls.Edit.of(saved, Setup { ..saved, bride_minutes: Minutes(bride_minutes) })
     reason = if has_guests and bride_minutes < 60 {
       "can't be shortened"
     } else {
       "take back that tick"
     }
 
-    expect night.host.send(Server.nights.update(night.id, change)) fails e
+    expect edit_setup(night, (edit setup) => setup.bride_minutes = Minutes(bride_minutes)) fails e
       and e.message.contains(reason)
   })
 }

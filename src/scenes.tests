@@ -24,12 +24,14 @@ pub data Hosted { host: TestClient, id: Text }
 
 pub fn Hosted.code(self) -> Text { @host.send(Server.guests.list(@id)).invitation_code }
 
-// Makes an account, and accepts the invitation with it.
-pub fn Hosted.guest(self, name: Str) -> TestClient {
-  guest = joined(name)
-  guest.send(Server.invitations.accept(@id, @code()))
-  guest
+// She accepts the invitation, by its current link.
+pub fn Hosted.admit(self, take person: TestClient) -> ignorable TestClient {
+  person.send(Server.invitations.accept(@id, @code()))
+  person
 }
+
+// Makes an account, and accepts the invitation with it.
+pub fn Hosted.guest(self, name: Str) -> TestClient { @admit(joined(name)) }
 
 pub fn guest_asking(night: Hosted, name: Str, size: DesignSize) -> TestClient {
   guest = night.guest(name)
@@ -120,8 +122,9 @@ pub fn listed(night: Hosted) -> List<Text> {
 
 // ## Reading a page
 
-pub fn tab_of(night: Hosted, name: Str) -> BrowserTab {
-  signed_in(name).open_tab("/nights/{night.id}")
+// She signs in afresh, and opens the night. `screen` may be "/guests" or "/setup".
+pub fn tab_of(night: Hosted, login: Str, screen: Str = "") -> BrowserTab {
+  signed_in(login).open_tab("/nights/{night.id}{screen}")
 }
 
 // Each row of the table, as its time, name and minutes.

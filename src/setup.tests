@@ -1,27 +1,22 @@
 // What a guest asked for, as the host edits the sizes.
 import test_tabs { BrowserTab, css }
 import server/scenarios
-import ./account { signed_in }
 import ./hosting
 import ./main { play }
 import ./night { Night }
 import ./nights
 import ./sample_nights { filled_night, hosted_night, salmas_night }
-import ./scenes { Hosted, edit_setup, guest_asking, ticket }
+import ./scenes { Hosted, edit_setup, guest_asking, tab_of, ticket }
 import ./sitting_list { list_asking, two_hours }
 import ./turns
 
 with scenarios
 
-fn setup_tab(night: Hosted) -> BrowserTab { night.host.open_tab("/nights/{night.id}/setup") }
-
-fn ticket_of(night: Hosted, name: Str) -> List<Text> {
-  ticket(signed_in(name).open_tab("/nights/{night.id}"))
-}
+fn ticket_of(night: Hosted, name: Str) -> List<Text> { ticket(tab_of(night, name)) }
 
 // Full hand is corrected to 25 minutes, and then dropped. Returns the host's tab, at the set-up.
 fn drop_full_hand(night: Hosted) -> BrowserTab {
-  tab = setup_tab(night)
+  tab = tab_of(night, "Hind", screen: "/setup")
   tab.type("Minutes for size 4", "25")
   for label in ["Save", "Set-up", "Offer size 4", "Save", "Set-up"] { tab.click(label) }
   tab
@@ -63,14 +58,14 @@ test "whichever sizes are dropped, each keeps its name, and each guest is told t
     )
 
     var wanted = night.host.send(Server.nights.setup_of(night.id)).sizes
-    guests = wanted[1..].map(choice => guest_asking(night, choice.size.name, choice.size))
+    for choice in wanted[1..] { _ = guest_asking(night, choice.size.name, choice.size) }
     kept = each(0..16)
     for i in 1..5 { wanted[i].is_offered = (kept >> (i - 1)) % 2 == 1 }
     edit_setup(night, (edit setup) => setup.sizes = wanted)
     expect night.host.send(Server.nights.setup_of(night.id)).sizes == wanted
 
-    for i, asked in wanted[1..] {
-      shown = ticket(guests[i].open_tab("/nights/{night.id}"))
+    for asked in wanted[1..] {
+      shown = ticket_of(night, asked.size.name)
       (given, reason) = (shown[2], shown[3])
       expect reason.contains("nothing trimmed") == (given == asked.name)
       expect reason.contains("You asked for “{asked.name}”") == (given != asked.name)
@@ -115,7 +110,7 @@ test "a size that a guest has asked for keeps its name, but its minutes can be c
     with test_tabs {
   play(() => {
     night = filled_night()
-    tab = setup_tab(night)
+    tab = tab_of(night, "Hind", screen: "/setup")
     tab.type("Name of size 4", "Hands and feet")
     tab.click("Save")
     expect tab.is_visible(full_hand_is_held)

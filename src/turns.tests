@@ -6,14 +6,15 @@ import ./hosting
 import ./main { play }
 import ./order
 import ./sample_nights { busy_night, hosted_night }
-import ./scenes { artist_for, finalize, guest_asking, order_of, ticket }
+import ./scenes { artist_for, finalize, guest_asking, order_of, tab_of, ticket }
 
 with scenarios
 
 test "a guest reserves, changes her design, and gives up her turn" with test_tabs {
   play(() => {
     night = hosted_night()
-    tab = night.guest("Amal").open_tab("/nights/{night.id}")
+    _ = night.guest("Amal")
+    tab = tab_of(night, "Amal")
     expect tab.texts(css(".about > *"))
       == ["Small motif", "10 min", "Back of the hand", "15 min", "Full hand", "30 min"]
     tab.click("Full hand")
@@ -41,7 +42,8 @@ test "a guest watches her design shrink as others reserve, and grow back" with t
   play(() => {
     night = hosted_night()
     amal = guest_asking(night, "Amal", :large)
-    tab = guest_asking(night, "Badia", :large).open_tab("/nights/{night.id}")
+    _ = guest_asking(night, "Badia", :large)
+    tab = tab_of(night, "Badia")
     expect ticket(tab)[0] == "8:30 PM" and ticket(tab)[2] == "Full hand"
 
     _ = guest_asking(night, "Dounia", :small)
@@ -66,7 +68,8 @@ test "a guest is told what she'd get before she reserves" with test_tabs {
   play(() => {
     night = hosted_night()
     _ = (guest_asking(night, "Amal", :large), guest_asking(night, "Badia", :small))
-    tab = night.guest("Dounia").open_tab("/nights/{night.id}")
+    _ = night.guest("Dounia")
+    tab = tab_of(night, "Dounia")
     expect tab.texts(css(".offer small")) == ["For now you'd get “Back of the hand”"]
     tab.click("Full hand")
     tab.click("Reserve my turn")
@@ -81,7 +84,8 @@ test "of two guests who both see the last turn, the second is told that it has g
   play(() => {
     night = hosted_night()
     for i in 0..5 { _ = guest_asking(night, "Guest{i}", :large) }
-    (slow, quick) = (night.guest("Amal").open_tab("/nights/{night.id}"), night.guest("Badia"))
+    _ = night.guest("Amal")
+    (slow, quick) = (tab_of(night, "Amal"), night.guest("Badia"))
     slow.click("Small motif")
     slow.set_network(:late_request(2s))
     slow.click("Reserve my turn")
@@ -147,7 +151,8 @@ test "when a guest reserves just as the host makes the list final, exactly one o
 test "a turn is reserved once, whatever the network does" with test_tabs {
   play(() => {
     night = hosted_night()
-    tab = night.guest("Amal").open_tab("/nights/{night.id}")
+    _ = night.guest("Amal")
+    tab = tab_of(night, "Amal")
     tab.click("Full hand")
     tab.set_network(each(:lost_request(1), :lost_reply(1), :repeat(5s)))
     tab.click("Reserve my turn")
@@ -185,8 +190,6 @@ test "a final list, its order and its ticks are the same after a restart" {
 test "nothing that a guest or the host presses breaks her page" with test_tabs {
   set_time_limit(3m)
   play(() => {
-    night = busy_night()
-    person = if each(true, false) { night.host } else { signed_in("Amal") }
-    person.open_tab("/nights/{night.id}").run_random_steps(40)
+    tab_of(busy_night(), each("Hind", "Amal")).run_random_steps(40)
   })
 }

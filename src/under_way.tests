@@ -7,7 +7,7 @@ import ./hosting
 import ./main { play }
 import ./order
 import ./sample_nights { bride, filled_night }
-import ./scenes { Hosted, artist_for, edit_setup, finalize, order_of, rows }
+import ./scenes { Hosted, artist_for, edit_setup, finalize, order_of, rows, tab_of }
 
 with scenarios
 
@@ -30,7 +30,7 @@ fn guests_minutes(night: Hosted) -> List<Int> {
 test "latecomers take no time from the guest in the chair" with test_tabs {
   play(() => {
     night = night_with_latecomers()
-    tab = night.host.open_tab("/nights/{night.id}")
+    tab = tab_of(night, "Hind")
     expect rows(tab)[1..] == [
       "8:00 PM Amal 30", "8:30 PM Badia 15", "8:45 PM Dounia 10", "8:55 PM Fatima 10",
       "9:05 PM Ghita 10",
@@ -125,7 +125,7 @@ test "only the host takes back the bride's tick if that unseats a spared guest, 
     night = night_with_latecomers()
     expect artist_for(night).send(Server.order.set_done(night.id, bride, false)) fails e
       and e.message.contains("only the host can do it")
-    tab = night.host.open_tab("/nights/{night.id}")
+    tab = tab_of(night, "Hind")
     tab.click("Salma is done")
     expect guests_minutes(night) == [30, 15, 10, 10, 10]
     tab.click("Take it back")
@@ -145,7 +145,7 @@ fn move_by_keys(tab: BrowserTab, row: Int, key: Str, places: Int) {
 test "the host is warned before a move that changes sizes, and may decline" with test_tabs {
   play(() => {
     night = night_with_latecomers()
-    (before, tab) = (order_of(night), night.host.open_tab("/nights/{night.id}"))
+    (before, tab) = (order_of(night), tab_of(night, "Hind"))
     tab.click("Reorder")
     move_by_keys(tab, 1, "down", 4)
     expect tab.is_visible("Change the order, and the sizes?") and order_of(night) == before
@@ -166,7 +166,7 @@ test "the host is warned before a move that changes sizes, and may decline" with
 test "the warning comes even if the host has closed the dialog by then" with test_tabs {
   play(() => {
     night = night_with_latecomers()
-    tab = night.host.open_tab("/nights/{night.id}")
+    tab = tab_of(night, "Hind")
     tab.click("Reorder")
     tab.set_network(:late_request(5s), only: "/_calls/hosting/move_turn")
     move_by_keys(tab, 1, "down", 1)
@@ -181,7 +181,7 @@ test "a move that leaves the list fair needs no warning, and changes no size" wi
   play(() => {
     night = night_with_latecomers()
     artist_for(night).send(Server.order.set_done(night.id, 1, true))
-    tab = night.host.open_tab("/nights/{night.id}")
+    tab = tab_of(night, "Hind")
     tab.click("Reorder")
     move_by_keys(tab, 3, "up", 1)
     tab.click("Done")
@@ -216,7 +216,7 @@ test "a move that's refused is explained, and the row goes back" with test_tabs 
   play(() => {
     night = night_with_latecomers()
     night.host.send(Server.order.set_done(night.id, 1, true))
-    tab = night.host.open_tab("/nights/{night.id}")
+    tab = tab_of(night, "Hind")
     tab.click("Reorder")
     move_by_keys(tab, 3, "up", 2)
     expect tab.has_text(css("body"), "can't go ahead of one who has sat.")
