@@ -40,13 +40,34 @@ def refusal_of(person, export, **arguments):
     raise AssertionError(f"{export} was accepted")
 
 
-def fill_the_evening(log):
-    host, guest = Person("hind", log), Person("amal", log)
+def night_joined_by(guest, host):
     night = host.call("nights/create", setup=longest_setup())
     code = host.call("guests/list", id=night)["invitation_code"]
     guest.call("invitations/accept", id=night, code=code)
-    for number in range(1, GUESTS):
+    return night
+
+
+def add_guests(host, night, count):
+    for number in range(1, count + 1):
         host.call("hosting/add_by_name", id=night, name=f"Guest {number}", size="grand")
+
+
+def order_of(host, night):
+    return host.call("nights/page", id=night)["whole"][0]
+
+
+def sittings_of(host, night):
+    return order_of(host, night)["sittings"]
+
+
+def guests_minutes(host, night):
+    return [sitting["minutes"] for sitting in sittings_of(host, night)[1:]]
+
+
+def fill_the_evening(log):
+    host, guest = Person("hind", log), Person("amal", log)
+    night = night_joined_by(guest, host)
+    add_guests(host, night, GUESTS - 1)
     guest.call("turns/reserve", id=night, size="grand")
 
     began = time.monotonic()
@@ -62,32 +83,25 @@ def fill_the_evening(log):
     guest.call("leaving/leave", id=night)
     print(f"leaving took {time.monotonic() - began:.3f} s")
     assert guest.call("nights/mine") == []
-    sittings = host.call("nights/page", id=night)["whole"][0]["sittings"]
-    assert [sitting["minutes"] for sitting in sittings[1:]] == [2] + [1] * (GUESTS - 2)
+    assert guests_minutes(host, night) == [2] + [1] * (GUESTS - 2)
 
 
 def move_the_guest_in_the_chair(log):
     """Her five minutes are spared while the rest are trimmed to one, until she's moved last."""
     host, guest = Person("zhor", log), Person("badia", log)
-    night = host.call("nights/create", setup=longest_setup())
-    code = host.call("guests/list", id=night)["invitation_code"]
-    guest.call("invitations/accept", id=night, code=code)
+    night = night_joined_by(guest, host)
     guest.call("turns/reserve", id=night, size="grand")
-
-    def sittings():
-        return host.call("nights/page", id=night)["whole"][0]["sittings"]
-
-    host.call("hosting/make_final", id=night, seen=sittings())
+    host.call("hosting/make_final", id=night, seen=sittings_of(host, night))
     host.call("order/set_done", id=night, number=0, is_done=True)
     for _ in range(GUESTS - 5):
         host.call("hosting/add_by_name", id=night, name="BADIA", size="grand")
-    assert [sitting["minutes"] for sitting in sittings()[1:]] == [5] + [1] * (GUESTS - 5)
+    assert guests_minutes(host, night) == [5] + [1] * (GUESTS - 5)
 
     began = time.monotonic()
     host.call("hosting/set_size", id=night, number=1, size="grand")
     refusal = refusal_of(host, "hosting/set_size", id=night, number=1, size="large")
     print(f"choosing her size twice took {time.monotonic() - began:.3f} s")
-    assert refusal == "She would get only “small”." and sittings()[1]["minutes"] == 5, refusal
+    assert refusal == "She would get only “small”." and guests_minutes(host, night)[0] == 5, refusal
 
     began = time.monotonic()
     addresses = host.call("namesakes/addresses", id=night)
@@ -95,7 +109,7 @@ def move_the_guest_in_the_chair(log):
     host.call("hosting/move_and_resize", id=night, number=1)
     print(f"the addresses and two moves took {time.monotonic() - began:.3f} s")
     assert [address["email"] for address in addresses] == ["badia@example.com"], addresses
-    assert sorted(sitting["minutes"] for sitting in sittings()[1:])[-6:] == [1, 1, 2, 2, 2, 2]
+    assert sorted(guests_minutes(host, night))[-6:] == [1, 1, 2, 2, 2, 2]
 
 
 def catch_up_the_longest_list(log):
@@ -111,8 +125,7 @@ def catch_up_the_longest_list(log):
     for size in setup["sizes"]:
         size["name"] = "🌿" * 40
     night = host.call("nights/create", setup=setup)
-    for number in range(1, 710):
-        host.call("hosting/add_by_name", id=night, name=f"Guest {number}", size="grand")
+    add_guests(host, night, 709)
     for number in range(0, 710, 2):
         host.call("order/set_done", id=night, number=number, is_done=True)
 
@@ -123,7 +136,7 @@ def catch_up_the_longest_list(log):
     plan["ends"] = clock(720)
     shown = host.call("catching_up/preview", id=night, plan=plan)["fits"]
     host.call("catching_up/confirm", id=night, plan=plan, seen=shown["basis"])
-    order = host.call("nights/page", id=night)["whole"][0]
+    order = order_of(host, night)
     print(f"two previews, catching up and the order took {time.monotonic() - began:.3f} s")
 
     assert [guest["number"] for guest in shown["resized"]] == [3, 5, 7, 9, 11], shown["resized"]
@@ -137,16 +150,9 @@ def catch_up_the_longest_list(log):
 def reopen_the_longest_list(log):
     """A latecomer is given the last minute, is ticked off by mistake, and leaves."""
     host, guest = Person("ghita", log), Person("fatima", log)
-    night = host.call("nights/create", setup=longest_setup())
-    code = host.call("guests/list", id=night)["invitation_code"]
-    guest.call("invitations/accept", id=night, code=code)
-    for number in range(1, GUESTS):
-        host.call("hosting/add_by_name", id=night, name=f"Guest {number}", size="grand")
-
-    def sittings():
-        return host.call("nights/page", id=night)["whole"][0]["sittings"]
-
-    host.call("hosting/make_final", id=night, seen=sittings())
+    night = night_joined_by(guest, host)
+    add_guests(host, night, GUESTS - 1)
+    host.call("hosting/make_final", id=night, seen=sittings_of(host, night))
     began = time.monotonic()
     guest_id = host.call("guests/list", id=night)["guests"][0]["id"]
     host.call("hosting/add_joined", id=night, guest_id=guest_id, size="grand")
@@ -156,12 +162,13 @@ def reopen_the_longest_list(log):
     host.call("order/set_done", id=night, number=GUESTS, is_done=True)
     guest.call("leaving/leave", id=night)
     host.call("order/set_done", id=night, number=GUESTS, is_done=False)
-    assert [sitting["number"] for sitting in sittings() if sitting["has_left"]] == [GUESTS]
+    marked = [sitting["number"] for sitting in sittings_of(host, night) if sitting["has_left"]]
+    assert marked == [GUESTS], marked
 
     began = time.monotonic()
     host.call("hosting/reopen", id=night)
     print(f"reopening took {time.monotonic() - began:.3f} s")
-    assert [sitting["minutes"] for sitting in sittings()[1:]] == [2] + [1] * (GUESTS - 2)
+    assert guests_minutes(host, night) == [2] + [1] * (GUESTS - 2)
 
     saved = host.call("nights/setup_of", id=night)
     edited = copy.deepcopy(saved)
