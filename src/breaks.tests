@@ -5,8 +5,11 @@ import ./evening { evening_of }
 import ./hosting
 import ./main { play }
 import ./order
-import ./sample_nights { amal, bride, night_of_four }
-import ./scenes { Hosted, catch_up, edit_setup, listed, order_of, tab_of, tick_at, wait_until }
+import ./sample_nights { amal, badia, bride, dounia, night_of_four, night_of_three }
+import ./scenes {
+  Hosted, catch_up, edit_setup, guest_id, listed, order_of, tab_of, tick, tick_at, ticket,
+  wait_until,
+}
 
 with scenarios
 
@@ -111,6 +114,52 @@ test "she isn't told to start before the break ends, if the lost minutes come to
     expect listed(night)[1].starts_with("20:20 Badia")
     expect tab_of(night, "Badia").texts(css(".progress, .break"))
       == ["You're first after the break.", "The break ends at 8:40 PM."]
+  })
+}
+
+// The lines at the top of a guest's page, or those that say who is in the chair.
+fn told(night: Hosted, name: Str) -> List<Text> {
+  tab_of(night, name).texts(css(".progress, .break, .now :is(.eyebrow, h2)"))
+}
+
+test "if the bride's tick is taken back during a break, it's she who comes after it"
+    with test_tabs {
+  play(() => {
+    (night, ends) = (night_of_three(ends: "22:00"), "The break ends at 8:20 PM.")
+    tick_at(night, "20:00", bride)
+    wait_until("20:05")
+    catch_up(night, "20:20", ends: "22:00")
+    expect told(night, "Amal") == ["You start at 8:20 PM.", ends]
+    expect told(night, "Badia") == ["You're next."]
+    expect told(night, "Dounia") == ["There are 2 sittings before yours."]
+    expect told(night, "Naima") == [ends, "Starting at 8:20 PM", "Amal"]
+
+    tick(night, bride, is_done: false)
+    expect told(night, "Naima") == [ends, "After the break", "Salma"]
+    expect told(night, "Amal") == [] and ticket(tab_of(night, "Amal"))[0] == "8:20 PM"
+  })
+}
+
+test "a break outlasts the last sitting, and holds for a latecomer who is listed after its end"
+    with test_tabs {
+  play(() => {
+    (night, ends) = (night_of_three(ends: "22:00"), "The break ends at 9:25 PM.")
+    for (at, number) in [("20:00", bride), ("20:30", amal), ("20:50", badia)] {
+      tick_at(night, at, number)
+    }
+
+    wait_until("21:10")
+    catch_up(night, "21:25", ends: "22:30")
+    tick_at(night, "21:11", dounia)
+    expect told(night, "Naima") == [ends, "Everyone has had her turn"]
+
+    night.host.send(Server.hosting.add_joined(night.id, guest_id(night, "Fatima"), :large))
+    expect listed(night)[3] == "21:55 Fatima 30"
+    expect told(night, "Fatima") == ["You're first after the break.", ends]
+    expect told(night, "Naima") == [ends, "After the break", "Fatima"]
+    wait_until("21:25")
+    expect told(night, "Fatima") == ["It's your turn. The artist is ready for you."]
+    expect told(night, "Naima") == ["Sitting now", "Fatima"]
   })
 }
 

@@ -1,13 +1,14 @@
 // The host chooses a guest's size, in that guest's menu.
 import test_tabs { BrowserTab, css }
-import server/scenarios
+import server/scenarios { wait }
 import ../share/designs { DesignSize }
+import ./account { joined_as }
 import ./evening { clock }
 import ./hosting
 import ./main { play }
 import ./order
 import ./sample_nights { amal, bride, dounia, hosted_night, night_of_three }
-import ./scenes { Hosted, edit_setup, finalize, listed, order_of, tab_of, tick_at }
+import ./scenes { Hosted, edit_setup, finalize, listed, order_of, tab_of, tick, tick_at }
 
 with scenarios
 
@@ -91,6 +92,22 @@ test "if she'd get less still by the time the host agrees, the host is told agai
     expect listed(night)[0] == "20:00 Dounia 30"
     tab.click("Make it smaller")
     expect listed(night)[0] == "20:00 Dounia 5"
+  })
+}
+
+test "if she's ticked off while the host is being warned, agreeing changes nothing" with test_tabs {
+  play(() => {
+    night = night_with_dounia_first()
+    night.admit(joined_as("Dounia", "bennani"))
+    tab = tab_of(night, "Hind")
+    choose(tab, "Dounia (Dounia@example.com)", "Back of the hand")
+    expect tab.is_visible("Dounia (Dounia@example.com) would get only “Small motif”. Go ahead?")
+    tick(night, dounia)
+    wait(each(0s, 5s))
+    tab.click("Make it smaller")
+    expect tab.has_text(css("body"), "That sitting has already been done.")
+    expect listed(night)
+      == ["20:00 Dounia 15", "20:15 Amal 15", "20:30 Badia 10", "20:40 Zhor 10", "20:50 Rim 10"]
   })
 }
 

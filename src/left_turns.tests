@@ -1,14 +1,15 @@
 // A turn that's still to come, when its guest has left or been removed.
 import test_tabs { css }
-import server/scenarios
-import ./account { signed_in }
+import server/scenarios { becomes_true }
+import ./account { joined_as, signed_in }
 import ./evening { evening_of }
 import ./guests
 import ./hosting
 import ./main { play }
 import ./sample_nights { amal, badia, bride, night_of_three, three_as_reserved }
 import ./scenes {
-  Hosted, count_in, edit_setup, guest_id, leave_as, listed, tab_of, tick, wait_until,
+  Hosted, count_in, edit_setup, finalize, guest_id, leave_as, listed, tab_of, tick, ticket,
+  wait_until,
 }
 import ./turns
 
@@ -59,6 +60,44 @@ test "reopening takes her turn off, and its minutes go to those who are coming" 
 
     signed_in("Fatima").send(Server.turns.reserve(night.id, :large))
     expect listed(night)[5] == "20:50 Fatima 10"
+  })
+}
+
+test "once she has left, the mark takes the place of her address, and her namesake keeps hers"
+    with test_tabs {
+  set_time_limit(2m)
+  play(() => {
+    night = night_of_three()
+    night.admit(joined_as("Amal", "bennani"))
+    wait_until("21:05")
+    (tab, marks) = (tab_of(night, "Hind"), css(".order :is(.who, .has-left, .email)"))
+    expect tab.texts(marks) == ["Salma", "Amal", "Amal@example.com", "Badia", "Dounia"]
+    leave_as(night, "Amal")
+    expect becomes_true(
+      5s,
+      () => tab.texts(marks) == ["Salma", "Amal", "Has left", "Badia", "Dounia"],
+    )
+    expect tab_of(night, "Hind", screen: "/guests").texts(css(".email")) == ["bennani@example.com"]
+    tab.set_printing(true)
+    expect tab.screen().contains("Has left")
+  })
+}
+
+test "reopening after she was removed keeps the others' order and limits" with test_tabs {
+  play(() => {
+    night = night_of_three()
+    Hosted { host, id } = night
+    host.send(Server.hosting.set_size(id, badia, :small))
+    host.send(Server.hosting.add_by_name(id, "Zhor", :large))
+    host.send(Server.hosting.move_turn(id, 4, badia))
+    finalize(night)
+    tick(night, amal)
+    host.send(Server.guests.remove(id, guest_id(night, "Amal")))
+    tick(night, amal, is_done: false)
+    host.send(Server.hosting.reopen(id))
+    expect listed(night) == ["20:00 Zhor 15", "20:15 Badia 10", "20:25 Dounia 30"]
+    expect ticket(tab_of(night, "Badia"))[3]
+      == "10 min. You asked for “Full hand”, and the host has set a smaller size."
   })
 }
 

@@ -5,7 +5,7 @@ import server/scenarios { becomes_true }
 import ./account { signed_in }
 import ./main { play }
 import ./nights
-import ./sample_nights { bride, dounia, late_night, night_of_four }
+import ./sample_nights { amal, badia, bride, dounia, late_night, night_of_four, night_of_three }
 import ./scenes {
   expected_times, finish_notice, order_of, rows, tab_of, tick, tick_at, ticket, wait_until,
 }
@@ -85,6 +85,24 @@ test "a guest who sits out of turn delays only those whom she passed" with test_
     tab = tab_of(night, "Hind")
     expect rows(tab) == rows_as_reserved
       and expected_times(tab) == ["", "8:15 PM", "8:45 PM", "", ""]
+    expect finish_notice(tab) == "The last sitting should finish at 9:30 PM."
+  })
+}
+
+test "an old tick that's made again makes the expected times late, until the next tick"
+    with test_tabs {
+  play(() => {
+    night = night_of_three(ends: "22:00")
+    tick_at(night, "20:00", bride)
+    tick_at(night, "20:30", amal)
+    wait_until("20:45")
+    for is_done in [false, true] { tick(night, bride, is_done: is_done) }
+    tab = tab_of(night, "Naima")
+    expect expected_times(tab) == ["", "", "8:45 PM", "9:15 PM"]
+    expect finish_notice(tab) == "The last sitting should finish at 9:45 PM."
+
+    tick_at(night, "21:00", badia)
+    expect becomes_true(5s, () => tab.count(css(".expected")) == 0)
     expect finish_notice(tab) == "The last sitting should finish at 9:30 PM."
   })
 }
