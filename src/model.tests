@@ -5,6 +5,7 @@ import calls { Edit, Seen }
 import server/scenarios { Reply, TestClient, wait }
 import ../share/designs { DesignSize }
 import ./catching_up
+import ./cues { Cue }
 import ./evening { evening_of }
 import ./hosting
 import ./invitations
@@ -318,6 +319,32 @@ fn Plan.starts_later(self, at: Size) -> Bool {
     and (@break_ends is not some(end) or end <= @listed_at(at))
 }
 
+// What the guest at this place is told on the night.
+fn Plan.cue(self, at: Size) -> Cue {
+  ahead = @rows[..at].count(row => not row.is_done) + if @is_bride_done { 0 } else { 1 }
+  if @rows[at].is_done { return :done }
+  if @starts_later(at) and @later_time(at) is none {
+    return :starts_at(evening.clock(@start_of(at)))
+  }
+
+  if ahead > 0 { :behind(ahead) } else { @cue_with_nobody_ahead() }
+}
+
+fn Plan.cue_with_nobody_ahead(self) -> Cue {
+  if @break_until() is none { :called } else { :after_break }
+}
+
+// The artist is shown the first sitting that's waiting, which may be the bride's.
+fn Plan.artists_cue(self) -> Cue? {
+  if not @is_bride_done { return @cue_with_nobody_ahead() }
+  at = try @rows.find_where(row => not row.is_done)
+  if @starts_later(at) {
+    :starts_at(evening.clock(@start_of(at)))
+  } else {
+    @cue_with_nobody_ahead()
+  }
+}
+
 fn Plan.break_until(self) -> Text? {
   if @break_ends is some(end) and @now < end { clock(end) } else { none }
 }
@@ -420,10 +447,10 @@ fn Cast.expect_to_see(self, plan: Plan) {
       == (row.guest?.name else "aunt", plan.start_of(at), row.given.minutes, row.is_done)
     expect shown.has_left == plan.has_left(row)
     expect shown.expected.map(it => "{it}") == plan.later_time(at)
-    expect (order.starting_later == row.number) == plan.starts_later(at)
     expect shown.ticked_at.map(it => "{it}") == plan.ticked_at.get(row.number).map(clock)
   }
 
+  expect order.cue == plan.artists_cue()
   expect order.break_until.map(it => "{it}") == plan.break_until()
   expect order.lost.map(lost => (lost.after, lost.minutes))
     == if plan.lost > 0 { some((plan.lost_after, plan.lost)) } else { none }
@@ -450,8 +477,10 @@ fn Cast.expect_guest_to_see(self, guest: Guest, plan: Plan) {
     turn => (turn.henna.asked.size, turn.henna.design.size, "{turn.span.starts}")
   ) == place.map(at => (plan.rows[at].asked.size, plan.rows[at].given.size, plan.start_of(at)))
 
-  expect page.turn.map(turn => (turn.expected.map(it => "{it}"), turn.starts_later))
-    == place.map(at => (plan.later_time(at), plan.starts_later(at)))
+  expect page.turn.map(turn => turn.expected.map(it => "{it}"))
+    == place.map(at => plan.later_time(at))
+  expect page.turn?.cue
+    == if plan.ticked_at.is_empty() { none } else { place.map(at => plan.cue(at)) }
 
   is_in_chair = place is some(at) and plan.in_chair().has(plan.rows[at].number)
   expect page.turn?.break_until.map(it => "{it}")

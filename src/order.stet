@@ -7,6 +7,7 @@ import ../share/designs { Design }
 import ./access
 import ./account
 import ./catching_up { Plan }
+import ./cues { Cue }
 import ./night { Night, Stage }
 import ./sitting_list
 import ./state { State }
@@ -32,8 +33,8 @@ pub data Sitting {
 pub Sitting is fields.Fields
 
 // `places_left` is how many more guests could be fitted in, by trimming everyone. `catch_up` is
-// what to suggest to the host, if she could catch up now. `starting_later` is the number of a guest
-// who is waiting for the lost minutes to end. Nobody is sitting while there's a `break_until`.
+// what to suggest to the host, if she could catch up now. `cue` is for the first sitting that isn't
+// ticked off, or none if they all are.
 pub data Order {
   stage: Stage,
   sittings: List<Sitting>,
@@ -41,7 +42,7 @@ pub data Order {
   spare_minutes: Int,
   places_left: Int,
   lost: LostTime?,
-  starting_later: Int?,
+  cue: Cue?,
   break_until: time.TimeOfDay?,
   finish: Finish?,
   catch_up: Plan?,
@@ -69,6 +70,7 @@ pub fn of(db: State, night: Night, now: Moment) -> Order {
       list.ticks.get(sitting.number).map(tick => clocks.to_local(tick.minute).time)
   }
 
+  first_waiting = sittings.find_where(sitting => not sitting.is_done)
   Order {
     stage,
     sittings,
@@ -76,8 +78,8 @@ pub fn of(db: State, night: Night, now: Moment) -> Order {
     spare_minutes: list.room() - total_minutes(list.turns),
     places_left: list.places_left(),
     lost: timetable.lost_time(list, night.evening),
-    starting_later: timetable.starting_later(list, night.evening, now),
-    break_until: timetable.break_until(list, night.evening, now),
+    cue: first_waiting.map(at => cues.cue_for(list, night.evening, now, at, forecast.later[at])),
+    break_until: cues.break_until(list, night.evening, now),
     finish: forecast.finish,
     catch_up: catching_up.suggestion(night, now),
   }

@@ -555,9 +555,18 @@ pub fn SittingList.latest_tick(self) -> Moment? {
 
 pub fn SittingList.is_partly_done(self) -> Bool { 0 < @done.size <= @turns.size }
 
-// How many sittings ahead of this position are still to be done, counting the bride's.
-pub fn SittingList.waiting_before(self, position: Size) -> Int {
-  guests = @turns[..position].count(turn => not @done.has(turn.request.number))
+// In these three, `at` counts the sittings from the bride's, which is 0.
+pub fn SittingList.is_ticked(self, at: Size) -> Bool {
+  @done.has(if at == 0 { bride_number } else { @turns[at - 1].request.number })
+}
+
+pub spec fn SittingList.is_first_waiting(self, at: Size) -> Bool {
+  at <= @turns.size and not @is_ticked(at) and every earlier in 0..at { @is_ticked(earlier) }
+}
+
+pub fn SittingList.waiting_before(self, at: Size) -> Int {
+  if at == 0 { return 0 }
+  guests = @turns[..at - 1].count(turn => not @done.has(turn.request.number))
   if @done.has(bride_number) { guests } else { guests + 1 }
 }
 

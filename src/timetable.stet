@@ -2,7 +2,7 @@
 import time
 import ./evening { Evening }
 import ./night { Stage }
-import ./sitting_list { SittingList, bride_number }
+import ./sitting_list { SittingList }
 
 // Both are in minutes from the start of the evening.
 pub data Slot { start: Int, end: Int }
@@ -63,7 +63,7 @@ pub fn spans(list: SittingList, evening: Evening) -> List<Span> {
   })
 }
 
-// ## Lost minutes and breaks
+// ## Lost minutes
 
 // They come `after` the bride and that many guests.
 pub data LostTime { after: Int, span: Span, minutes: Int }
@@ -77,7 +77,7 @@ pub fn lost_time(list: SittingList, evening: Evening) -> LostTime? {
   }
 }
 
-fn lost_slot(list: SittingList) -> Slot? {
+pub fn lost_slot(list: SittingList) -> Slot? {
   claim (result is none) == (list.lost.minutes == 0)
 
   // No sitting is listed in them, and they don't run past the artist's time.
@@ -92,25 +92,6 @@ fn lost_slot(list: SittingList) -> Slot? {
   Slot { start, end: start + list.lost.minutes }
 }
 
-// The number of the guest just after the lost minutes, until they end. There's none if a change
-// ahead of them has since made them end before the break does, as she can't start then.
-pub fn starting_later(list: SittingList, evening: Evening, now: Moment) -> Int? {
-  end = (try lost_slot(list)).end
-  if now >= evening.start() + 1m * end { return none }
-  if list.break_ends is some(given) and given > end { return none }
-  list.turns.get(list.lost.after)?.request.number
-}
-
-// When the break ends, if there's one now. An earlier release kept only the minutes that it lost.
-pub fn break_until(list: SittingList, evening: Evening, now: Moment) -> time.TimeOfDay? {
-  claim if list.break_ends is some(given) {
-    result == if now < evening.start() + 1m * given { some(evening.clock_at(given)) } else { none }
-  }
-
-  end = list.break_ends else (try lost_slot(list)).end
-  if now < evening.start() + 1m * end { evening.clock_at(end) } else { none }
-}
-
 // ## Expected times
 
 // When each sitting should really take place, if the artist was free from that minute. These are in
@@ -118,7 +99,7 @@ pub fn break_until(list: SittingList, evening: Evening, now: Moment) -> time.Tim
 pub fn expected_slots(list: SittingList, free_from: Int) -> List<Slot?> {
   spec listed = slots(list)
   claim result.size == listed.size
-  claim every i in 0..result.size { (result[i] is none) == is_ticked(list, i) }
+  claim every i in 0..result.size { (result[i] is none) == list.is_ticked(i) }
 
   // Nobody is expected before her listed time, or for less than her whole sitting.
   claim every i in 0..result.size {
@@ -147,7 +128,7 @@ pub fn expected_slots(list: SittingList, free_from: Int) -> List<Slot?> {
 
   var expected = List<Slot?>(), free = free_from
   for at, slot in slots(list) {
-    if is_ticked(list, at) {
+    if list.is_ticked(at) {
       expected.push(none)
       continue
     }
@@ -158,10 +139,6 @@ pub fn expected_slots(list: SittingList, free_from: Int) -> List<Slot?> {
   }
 
   expected
-}
-
-fn is_ticked(list: SittingList, slot: Size) -> Bool {
-  list.done.has(if slot == 0 { bride_number } else { list.turns[slot - 1].request.number })
 }
 
 // When the last waiting sitting should end, and how far that is past the artist's end, if it is.

@@ -1,6 +1,6 @@
 import tzdata
 import ./evening { evening_of }
-import ./sitting_list { list_asking, list_with_a_break, list_with_an_old_break }
+import ./sitting_list { bride_number, list_asking, list_with_a_break }
 
 fn written(evening: Evening) -> List<Text> {
   spans(list_asking([:large, :small]), evening).map(span => "{span.starts} to {span.ends}")
@@ -71,12 +71,4 @@ test "lost minutes keep their place through ticks, moves and removals" {
   for number in [1, 3] { list.remove(number) }
   list.reserve(:by_name("Zhor"), :small)
   expect starts(list) == [0, 70]
-}
-
-test "a break that an earlier release saved lasts until its lost minutes end" {
-  var list = list_with_an_old_break()
-  list.set_done(2, true)
-  evening = evening_of("2027-03-06", "19:00", "21:00")
-  expect break_until(list, evening, evening.start() + 79m) == time.TimeOfDay.of(20, 20, 0)
-  expect break_until(list, evening, evening.start() + 80m) is none
 }

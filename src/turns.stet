@@ -4,6 +4,7 @@ import time
 import server/backend { Tx }
 import ../share/designs { Design, DesignSize }
 import ./access
+import ./cues { Cue }
 import ./leaving { Fate }
 import ./night { Night, Stage }
 import ./rules
@@ -12,19 +13,15 @@ import ./state { State }
 import ./terms { Allotment }
 import ./timetable { Span }
 
-// `place` counts the guests from 1. `waiting_before` is none until a sitting has been ticked off,
-// since an artist may be working from paper. `expected` is none unless it's later than `span`. She
-// `starts_later` if she's waiting for the lost minutes to end. Only the guest under way is sent
-// `break_until`, since it's when she's to sit.
+// `place` counts the guests from 1. `expected` is none unless it's later than `span`. `cue` is none
+// until a sitting has been ticked off, since an artist may be working from paper.
 pub data OwnTurn {
   henna: Allotment,
   span: Span,
   expected: time.TimeOfDay?,
   place: Int,
-  waiting_before: Int?,
-  starts_later: Bool,
+  cue: Cue?,
   break_until: time.TimeOfDay?,
-  is_done: Bool,
   if_she_leaves: Fate,
 }
 
@@ -48,27 +45,27 @@ pub fn page_for(night: Night, user_id: Str, now: Moment) -> GuestPage {
 }
 
 pub fn own_turn(night: Night, user_id: Str, now: Moment) -> OwnTurn? {
-  // The page calls her when no sitting is before hers, unless it's told of a break.
-  claim if result is some(own) and own.waiting_before == 0 and not own.is_done {
-    own.break_until == timetable.break_until(night.list, night.evening, now)
-  }
+  // The guest under way is told of any break, and no guest is called but her, outside of one.
+  spec is_under_way = night.list.under_way()?.request.sitter == :account(user_id)
+  spec break_until = cues.break_until(night.list, night.evening, now)
+  claim if result is some(own) and is_under_way { own.break_until == break_until }
+  claim if result is some(own) and own.cue is some(:called) { is_under_way and break_until is none }
 
   Night { list, evening, .. } = night
   at = try list.turns.find_where(turn => turn.request.sitter == :account(user_id))
   turn = list.turns[at]
+  expected = timetable.forecast(list, evening, night.stage(now)).later[at + 1]
   OwnTurn {
     henna: list.terms.allotment(turn),
     span: timetable.spans(list, evening)[at + 1],
-    expected: timetable.forecast(list, evening, night.stage(now)).later[at + 1],
+    expected,
     place: at + 1,
-    waiting_before: if list.done.is_empty() { none } else { list.waiting_before(at) },
-    starts_later: timetable.starting_later(list, evening, now) == turn.request.number,
-    break_until: if list.is_under_way(turn.request.number) {
-      timetable.break_until(list, evening, now)
-    } else {
+    cue: if list.done.is_empty() {
       none
+    } else {
+      cues.cue_for(list, evening, now, at + 1, expected)
     },
-    is_done: list.done.has(turn.request.number),
+    break_until: cues.break_told_to(turn.request.number, list, evening, now),
     if_she_leaves: leaving.fate_of(turn, night, now),
   }
 }

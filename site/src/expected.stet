@@ -1,4 +1,4 @@
-// Times that follow the ticks and the breaks. None of them is printed.
+// Times that follow the ticks. None of them is printed.
 import locale
 import time
 import ../../src/timetable { Finish }
@@ -18,10 +18,4 @@ pub view FinishNotice(finish: Finish) {
     }
     "."
   </p>
-}
-
-pub view BreakNotice(until: time.TimeOfDay?) {
-  if until is some(end) {
-    <p class="alert break screen-only" role="status">"The break ends at {locale.time(end)}."</p>
-  }
 }

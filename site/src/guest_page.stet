@@ -3,14 +3,14 @@ import widgets/dialog
 import ../../share/designs { DesignSize }
 import ../../share/names { isolated }
 import ../../src/turns { GuestPage, Offer }
-import ./expected { BreakNotice }
+import ./cue_words { BreakNotice, Progress }
 import ./hand { Hand }
 import ./stage_notice { StageNotice }
-import ./ticket { Progress, Ticket }
+import ./ticket { Ticket }
 
 pub view GuestView(id: Text, page: GuestPage) {
-  if page.turn is some(turn) and page.stage is :begun and turn.waiting_before is some(waiting) {
-    <Progress turn={turn} waiting_before={waiting}/>
+  if page.turn is some(turn) and page.stage is :begun and turn.cue is some(cue) {
+    <Progress cue={cue}/>
     <BreakNotice until={turn.break_until}/>
   }
   if page.turn is some(turn) { <Ticket turn={turn} turn_count={page.turn_count}/> }

@@ -4,6 +4,7 @@ import locale
 import ../../share/names { isolated }
 import ../../src/namesakes { Address }
 import ../../src/order { Order, Sitting }
+import ./cue_words
 import ./email { Email, email_of_turn }
 import ./expected { Expected }
 import ./hand { Hand }
@@ -13,19 +14,11 @@ pub view NowSitting(id: Text, order: Order, addresses: List<Address>) {
   live waiting = order.sittings.filter(sitting => not sitting.is_done)
 
   <section class="card now screen-only">
-    if @waiting.first() is some(sitting) {
+    if @waiting.first() is some(sitting) and order.cue is some(cue) {
       design = sitting.henna?.design
       <Hand size={design?.size else :grand}/>
       <div class="about">
-        <p class="eyebrow">
-          if order.starting_later == sitting.number {
-            "Starting at {locale.time(sitting.span.starts)}"
-          } else if order.break_until is not none {
-            "After the break"
-          } else {
-            "Sitting now"
-          }
-        </p>
+        <p class="eyebrow">{cue_words.for_artist(cue)}</p>
         <h2><bdi>{sitting.name}</bdi></h2>
         <HasLeft has_left={sitting.has_left}/>
         <Email email={email_of_turn(addresses, sitting.number)}/>

@@ -3,7 +3,8 @@ import icons { Icon }
 import ../../src/namesakes { Address }
 import ../../src/order { Order }
 import ./catch_up { CatchUpButton }
-import ./expected { BreakNotice, FinishNotice }
+import ./cue_words { BreakNotice }
+import ./expected { FinishNotice }
 import ./host_tools { HostButtons }
 import ./now_sitting { NowSitting }
 import ./order_table { OrderTable }

@@ -13,4 +13,3 @@ dl > div { display: grid; align-content: start; gap: 0.2rem }
 dt { color: var(--primary-text) }
 dd { margin: 0; overflow-wrap: anywhere }
 .headline { font-family: var(--font-heading); font-size: clamp(1.6rem, 5vw, 2.4rem); font-weight: 700; line-height: 1.15 }
-.progress { max-width: none; padding: 1rem 1.5rem; font-family: var(--font-heading); font-size: 1.35rem; font-weight: 700; color: #2b1a05; background: var(--gold); border-radius: calc(var(--radius) * 1.5) }

@@ -48,19 +48,3 @@ fn why_this_design(henna: Allotment) -> Text {
 
   "{design.minutes} min. {request}, and {reason}."
 }
-
-// Evenings run late, so on the night this tells her more than her time does.
-pub view Progress(turn: OwnTurn, waiting_before: Int) {
-  <p class="progress" role="status">
-    match (turn.is_done, waiting_before) {
-      (true, _) => "Your henna is done. Let it dry!"
-      (_, _)
-        if turn.starts_later
-          and turn.expected is none => "You start at {locale.time(turn.span.starts)}."
-      (_, 0) if turn.break_until is not none => "You're first after the break."
-      (_, 0) => "It's your turn. The artist is ready for you."
-      (_, 1) => "You're next."
-      (_, waiting) => "There are {waiting} sittings before yours."
-    }
-  </p>
-}
