@@ -41,7 +41,7 @@ pub data Basis {
   done: Set<Int>,
   latest_tick: Moment?,
   lost: Lost,
-  break_ends: Int?,
+  caught_up_to: Int?,
 }
 
 fn Basis.of(night: Night) -> Basis {
@@ -53,7 +53,7 @@ fn Basis.of(night: Night) -> Basis {
     done: list.done,
     latest_tick: list.latest_tick(),
     lost: list.lost,
-    break_ends: list.break_ends,
+    caught_up_to: list.caught_up_to,
   }
 }
 

@@ -46,7 +46,7 @@ fn restart_of(list: SittingList, at: Size) -> Int? {
 
 // When the break ends, if there's one now.
 pub fn break_until(list: SittingList, evening: Evening, now: Moment) -> time.TimeOfDay? {
-  claim if list.break_ends is some(given) {
+  claim if list.caught_up_to is some(given) {
     result == if now < evening.start() + 1m * given { some(evening.clock_at(given)) } else { none }
   }
 
@@ -56,7 +56,7 @@ pub fn break_until(list: SittingList, evening: Evening, now: Moment) -> time.Tim
 
 // This may be long past. An earlier release kept only the minutes that catching up lost.
 fn break_end(list: SittingList) -> Int? {
-  if list.break_ends is some(given) { given } else { timetable.lost_slot(list)?.end }
+  if list.caught_up_to is some(given) { given } else { timetable.lost_slot(list)?.end }
 }
 
 // Of the guests, only the one under way is told of a break, since it's when she's to sit.

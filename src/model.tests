@@ -81,7 +81,7 @@ data Plan {
   counted: Set<Int> = Set(),
   lost: Int = 0,
   lost_after: Int = 0,
-  break_ends: Int? = none,
+  caught_up_to: Int? = none,
 }
 
 // ## The model
@@ -178,7 +178,7 @@ fn Plan.after(take self, step: Step) -> Plan? {
     }
     :set_start(fives) => {
       if @late_by == 5 * fives { return self }
-      (@late_by, @lost, @break_ends) = (5 * fives, 0, none)
+      (@late_by, @lost, @caught_up_to) = (5 * fives, 0, none)
       if @room <= @now { return none }
     }
     :wait_until_eight => return Plan { ..self, now: 0, is_final: true }
@@ -190,7 +190,7 @@ fn Plan.after(take self, step: Step) -> Plan? {
       sat = @rows.filter(row => row.is_done)
       @rows = sat + @rows.filter(row => not row.is_done)
       @lost = max(@now - 10 + 5 * fives - @late_by - sat.sum(row => row.given.minutes), 0)
-      (@lost_after, @counted, @break_ends) = (sat.size, Set(), @now - 10 + 5 * fives)
+      (@lost_after, @counted, @caught_up_to) = (sat.size, Set(), @now - 10 + 5 * fives)
     }
     :move(place, before) | :move_and_resize(place, before) => {
       self = try @moved(place, before)
@@ -316,7 +316,7 @@ fn Plan.starts_later(self, at: Size) -> Bool {
   @lost > 0
     and at == @lost_after
     and @now < @listed_at(at)
-    and (@break_ends is not some(end) or end <= @listed_at(at))
+    and (@caught_up_to is not some(end) or end <= @listed_at(at))
 }
 
 // What the guest at this place is told on the night.
@@ -346,7 +346,7 @@ fn Plan.artists_cue(self) -> Cue? {
 }
 
 fn Plan.break_until(self) -> Text? {
-  if @break_ends is some(end) and @now < end { clock(end) } else { none }
+  if @caught_up_to is some(end) and @now < end { clock(end) } else { none }
 }
 
 fn clock(minutes_past_eight: Int) -> Text {

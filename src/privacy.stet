@@ -74,8 +74,8 @@ spec fn have_same_waiting_guests(a: Night, b: Night) -> Bool {
 // That's all but who has each of the other turns.
 spec fn have_same_sittings(user_id: Str, a: SittingList, b: SittingList) -> Bool {
   identical(
-    (a.terms, a.done, a.last_number, a.ticks, a.lost, a.break_ends),
-    (b.terms, b.done, b.last_number, b.ticks, b.lost, b.break_ends),
+    (a.terms, a.done, a.last_number, a.ticks, a.lost, a.caught_up_to),
+    (b.terms, b.done, b.last_number, b.ticks, b.lost, b.caught_up_to),
   )
     and a.turns.size == b.turns.size
     and every i in 0..a.turns.size { differ_only_in_name(user_id, a.turns[i], b.turns[i]) }

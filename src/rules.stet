@@ -135,10 +135,10 @@ pub fn Change.list_follows_evening(self) -> Bool {
 pub fn Change.only_catching_up_loses_minutes(self) -> Bool {
   (earlier, later) = (@before.list, @after.list)
   if @after.evening.start() != @before.evening.start() {
-    return later.lost.minutes == 0 and later.break_ends is none
+    return later.lost.minutes == 0 and later.caught_up_to is none
   }
 
-  (later.lost.minutes == earlier.lost.minutes and later.break_ends == earlier.break_ends)
+  (later.lost.minutes == earlier.lost.minutes and later.caught_up_to == earlier.caught_up_to)
     or (@is_by_host()
       and @now >= @before.evening.start()
       and earlier.under_way() is not none

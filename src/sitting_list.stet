@@ -21,8 +21,8 @@ pub data Lost { minutes: Int = 0, after: Int = 0 }
 
 // `turns` is in the order that they sit, and `done` has the numbers of those that have been sat.
 // `ticks` goes by the same numbers, and lacks those that an earlier release ticked off.
-// `break_ends` is the time that the host last caught up with, in minutes from the start. It was a
-// break if that was still to come.
+// `caught_up_to` is the time that the host last caught up with, in minutes from the start. There's
+// a break for as long as that's still to come.
 pub type SittingList {
   pub readonly terms: Terms,
   pub readonly turns: List<Turn> = [],
@@ -30,7 +30,7 @@ pub type SittingList {
   pub readonly last_number: Int = 0,
   pub readonly ticks: Map<Int, Tick> = Map(),
   pub readonly lost: Lost = Lost {},
-  pub readonly break_ends: Int? = none,
+  pub readonly caught_up_to: Int? = none,
 }
   // The bride's whole sitting, everyone's design and the lost minutes fit in the artist's time.
   claim @terms.bride_minutes + total_minutes(@turns) + @lost.minutes <= @terms.artist_minutes
@@ -54,7 +54,7 @@ pub type SittingList {
   claim every pub method except [set_terms, catch_up] {
     @lost.minutes == old @lost.minutes and @lost.after == min(old @lost.after, @turns.size)
   }
-  claim every pub method except [set_terms, catch_up] { @break_ends == old @break_ends }
+  claim every pub method except [set_terms, catch_up] { @caught_up_to == old @caught_up_to }
   claim every pub method { rules.keeps_sat_turns(old self, self) }
   // Those two claim this too, unless it's her own size that's chosen.
   claim every pub method except [ask_for, limit_to] { rules.keeps_turn_under_way(old self, self) }
@@ -63,7 +63,7 @@ pub type SittingList {
     if (old self).is_fair() { @is_fair() }
   }
 
-pub SittingList is store.Row
+pub SittingList is store.Row { caught_up_to as "break_ends" }
 
 // Nobody with an account has two turns. Two guests who were added by name may share one.
 fn are_distinct(a: Request, b: Request) -> Bool {
@@ -206,7 +206,7 @@ pub fn SittingList.without_others_names(self, user_id: Str) -> SittingList {
     and result.last_number == @last_number
     and identical(result.ticks, @ticks)
     and result.lost == @lost
-    and result.break_ends == @break_ends
+    and result.caught_up_to == @caught_up_to
 
   SittingList { ..self, turns: @turns.map(turn => turn.seen_by(user_id)) }
 }
@@ -326,7 +326,7 @@ pub fn SittingList.remove_gone(edit self, guest_ids: [Text]) {
 pub fn SittingList.set_terms(edit self, take terms: Terms, is_start_moved: Bool = false) {
   claim @lost.minutes == if succeeds and is_start_moved { 0 } else { old @lost.minutes }
   claim @lost.after == old @lost.after
-  claim @break_ends == if succeeds and is_start_moved { none } else { old @break_ends }
+  claim @caught_up_to == if succeeds and is_start_moved { none } else { old @caught_up_to }
   claim @terms.bride_minutes >= old @terms.bride_minutes or (old @turns).is_empty()
   claim rules.keeps_asked_names(old self, self)
   claim rules.keeps_within_asked_minutes(old self, self)
@@ -339,9 +339,9 @@ pub fn SittingList.set_terms(edit self, take terms: Terms, is_start_moved: Bool 
 
   @check_names_kept(terms)
   lost = if is_start_moved { Lost { ..@lost, minutes: 0 } } else { @lost }
-  break_ends = if is_start_moved { none } else { @break_ends }
+  caught_up_to = if is_start_moved { none } else { @caught_up_to }
   if terms.trims_like(@terms) and lost == @lost {
-    (@terms, @break_ends) = (terms, break_ends)
+    (@terms, @caught_up_to) = (terms, caught_up_to)
     return
   }
 
@@ -353,7 +353,7 @@ pub fn SittingList.set_terms(edit self, take terms: Terms, is_start_moved: Bool 
       "The guests on the list would no longer fit, even with the smallest design. Add time, or remove a turn first."
     )
 
-  self = SittingList { ..self, terms, turns, lost, break_ends }
+  self = SittingList { ..self, terms, turns, lost, caught_up_to }
 }
 
 // Holds a guest to this size. Choosing the one that she asked for lifts the limit.
@@ -596,7 +596,7 @@ pub fn SittingList.catch_up(edit self, begins: Int, artist_minutes: Minutes) {
   claim if fails { identical(self, old self) }
   claim if succeeds { @terms == Terms { ..old @terms, artist_minutes } }
   claim if succeeds { @lost.minutes == lost and @lost.after == sat.size }
-  claim if succeeds { @break_ends == begins }
+  claim if succeeds { @caught_up_to == begins }
 
   // Nobody is dropped, both those who have sat and those who wait keep their order, and only the
   // designs of those behind the guest under way can change.
@@ -625,7 +625,7 @@ pub fn SittingList.catch_up(edit self, begins: Int, artist_minutes: Minutes) {
   @list_sat_first()
   @trim_around(newly_lost, artist_minutes)
   for _, edit tick in @ticks { tick.counts = false }
-  @break_ends = begins
+  @caught_up_to = begins
 }
 
 pub fn SittingList.check_under_way(self) {

@@ -165,7 +165,7 @@ test "a tick from an earlier release gets no minute by being made again" {
 // ## Lost minutes
 
 // Three guests ask for 55 minutes. The first has sat, and then ten minutes are lost.
-pub fn list_with_a_break() -> SittingList {
+pub fn list_with_lost_minutes() -> SittingList {
   var list = list_asking([:small, :medium, :large])
   for number in [bride_number, 1] { list.set_done(number, true) }
   list.catch_up(80, 120)
@@ -173,7 +173,7 @@ pub fn list_with_a_break() -> SittingList {
 }
 
 test "lost minutes count as used in trimming, room for more and a change to the evening" {
-  var list = list_with_a_break()
+  var list = list_with_lost_minutes()
   expect list.lost == Lost { minutes: 10, after: 1 } and minutes_of(list) == [10, 15, 15]
   expect list.places_left() == 1
   list.reserve(:by_name("Zhor"), :large)
@@ -185,10 +185,10 @@ test "lost minutes count as used in trimming, room for more and a change to the 
 }
 
 test "catching up replaces the lost minutes, and is refused if anyone would be left out" {
-  var list = list_with_a_break()
+  var list = list_with_lost_minutes()
   expect list.minutes_to_catch_up(96) == 121 and list.minutes_to_catch_up(-30) == 95
   expect list.catch_up(96, 120) fails _
-  expect list == list_with_a_break()
+  expect list == list_with_lost_minutes()
   list.catch_up(96, 121)
   expect list.lost.minutes == 26 and minutes_of(list) == [10, 15, 10]
   list.catch_up(each(-30, 69, 70), 120)
@@ -205,7 +205,7 @@ test "catching up lists those who have sat first, and everyone keeps her order" 
   expect list.lost == Lost { minutes: 10, after: 2 }
 }
 
-// An earlier release kept only the minutes that it lost.
-pub fn list_with_an_old_break() -> SittingList {
-  SittingList { ..list_with_a_break(), break_ends: none }
+// It kept only the minutes that were lost, and not the time that the host gave.
+pub fn list_caught_up_by_an_earlier_release() -> SittingList {
+  SittingList { ..list_with_lost_minutes(), caught_up_to: none }
 }

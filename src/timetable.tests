@@ -1,6 +1,6 @@
 import tzdata
 import ./evening { evening_of }
-import ./sitting_list { bride_number, list_asking, list_with_a_break }
+import ./sitting_list { bride_number, list_asking, list_with_lost_minutes }
 
 fn written(evening: Evening) -> List<Text> {
   spans(list_asking([:large, :small]), evening).map(span => "{span.starts} to {span.ends}")
@@ -59,7 +59,7 @@ test "a tick from an earlier release delays nobody" {
 fn starts(list: SittingList) -> List<Int> { slots(list).map(slot => slot.start) }
 
 test "lost minutes keep their place through ticks, moves and removals" {
-  var list = list_with_a_break()
+  var list = list_with_lost_minutes()
   expect starts(list) == [0, 60, 80, 95]
   list.set_done(1, false)
   list.move(2, 1)
