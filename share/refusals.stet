@@ -1,11 +1,4 @@
-// The refusals that the page does more with than show.
-import ./designs { DesignSize }
-
-// This move, or taking back this tick, would change sizes, so the host has to be asked first.
-pub const would_resize = "would_resize"
-
-// The guest in the chair would be left with that size, so the host has to be asked first.
-pub fn would_shrink_to(size: DesignSize) -> Text { "would_shrink_to_{size.name}" }
+// The refusals that the page gives too, in the same words as the server.
 
 pub const still_to_sit =
   "The list is final, so only the host can take your turn off. Ask her, and then you can leave."

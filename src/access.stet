@@ -3,7 +3,6 @@ import calls
 import time
 import server/backend { Tx, User }
 import server/private_rows { Private }
-import ../share/refusals
 import ./account
 import ./night { Night }
 import ./state { State, max_hosted }
@@ -11,7 +10,7 @@ import ./state { State, max_hosted }
 pub type NightRole = host | artist | guest
 
 // `manage` is everything that's for the host alone.
-pub type Action = visit | see_order | reserve | tick_off | leave | manage
+pub type Action = visit | see_order | reserve | tick_off | resize | leave | manage
 
 // Returns why someone in this role may not do that, or none if she may.
 table refusal(role: NightRole, action: Action) -> Str? {
@@ -21,6 +20,8 @@ table refusal(role: NightRole, action: Action) -> Str? {
   _       | :see_order => none
   :guest  | :tick_off  => "Only the host and the artist can tick off a sitting."
   _       | :tick_off  => none
+  :host   | :resize    => none
+  _       | :resize    => "That would change the sizes, so only the host can do it. Ask her."
   :guest  | :reserve   => none
   :host   | :reserve   => "As the host, add yourself to the list by name."
   :artist | :reserve   => "The artist can't reserve a turn."
@@ -122,8 +123,7 @@ pub fn change<E>(
   claim if succeeds { db.nights.differs_only_at(old db.nights, night_id) }
   claim if succeeds { identical(db.night(night_id), some(result)) }
 
-  Seat { night, role, .. } = seat_for(db, tx.user_id, night_id, action)
-  var changed = copy night
+  var changed = seat_for(db, tx.user_id, night_id, action).night
   if changed.stage(tx.now) is not :open {
     if action is :reserve {
       fail calls.forbidden("The list is final, so only the host can change it. Ask her.")
@@ -134,16 +134,14 @@ pub fn change<E>(
   }
 
   make_change(edit changed)
-  if action is :tick_off and changed.list.turns != night.list.turns {
-    if role is :host {
-      fail calls.invalid("That would change the sizes.").with_code(refusals.would_resize)
-    }
-
-    fail calls.forbidden("That would change the sizes, so only the host can do it. Ask her.")
-  }
-
   db.nights.put(night_id, Private(changed.host_id, changed))
   changed
+}
+
+// For a change that turns out, partway through, to be this action too.
+pub fn check_may(night: Night, user_id: Str, action: Action) {
+  role = role_in(night, user_id) else panic("`change` let her in")
+  if refusal(role, action) is some(reason) { fail calls.forbidden(reason) }
 }
 
 pub fn delete(edit db: State, tx: Tx, night_id: Str) {

@@ -2,6 +2,7 @@ import calls { Edit, Seen }
 import server/access_test { Customer }
 import server/scenarios { TestClient, anonymous }
 import server/two_worlds
+import ../share/warnings { Warning }
 import ./account { joined, joined_as, signed_in }
 import ./evening { evening_of }
 import ./hosting
@@ -141,10 +142,13 @@ fn fill_night(host: TestClient, name: Str) -> (TestClient, TestClient) {
   host.send(Server.hosting.add_by_name(night.id, "{name}-aunt", :small))
   host.send(Server.hosting.add_by_name(night.id, "guest-{name}", :small))  // to share a name
   host.send(Server.hosting.move_turn(night.id, 2, 1))
-  host.send(Server.hosting.move_and_resize(night.id, 2, 1))
+  host.send(Server.hosting.move_turn(night.id, 2, 1, agreed: :resizes))
   finalize(night)
   for is_done in [true, false] { artist.send(Server.order.set_done(night.id, 1, is_done)) }
-  host.send(Server.hosting.take_back_tick(night.id, 1))
+  for warning in [Warning.resizes, :shrinks_to(:small)] {
+    host.send(Server.order.set_done(night.id, 1, false, agreed: warning))
+  }
+
   host.send(Server.hosting.reopen(night.id))
 
   // Catching up takes a night whose start has passed.

@@ -184,10 +184,10 @@ fn attempt(night: Hosted, step: Meanwhile) {
   Hosted { host, id } = night
   _ = host.post_call(match step {
     :tick(guest) => Server.order.set_done(id, guest, true)
-    :take_back(guest) => Server.hosting.take_back_tick(id, guest)
-    :take_back_brides => Server.hosting.take_back_tick(id, bride)
+    :take_back(guest) => Server.order.set_done(id, guest, false, agreed: :resizes)
+    :take_back_brides => Server.order.set_done(id, bride, false, agreed: :resizes)
     :remove(guest) => Server.hosting.remove_turn(id, guest)
-    :move_last(guest) => Server.hosting.move_and_resize(id, guest, none)
+    :move_last(guest) => Server.hosting.move_turn(id, guest, none, agreed: :resizes)
     :limit(guest) => Server.hosting.set_size(id, guest, :small)
     :add_by_name => Server.hosting.add_by_name(id, "Zhor", :large)
   })

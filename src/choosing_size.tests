@@ -1,7 +1,7 @@
 // The host chooses a guest's size, in that guest's menu.
 import test_tabs { BrowserTab, css }
 import server/scenarios { wait }
-import ../share/designs { DesignSize }
+import ../share/warnings { Warning }
 import ./account { joined_as }
 import ./evening { clock }
 import ./hosting
@@ -115,7 +115,12 @@ test "a request that agrees to some other size is refused like one that agrees t
   play(() => {
     night = night_with_dounia_first()
     before = order_of(night)
-    agreed: DesignSize? = each(none, some(DesignSize.medium), some(DesignSize.tiny))
+    agreed: Warning? = each(
+      none,
+      some(Warning.shrinks_to(:medium)),
+      some(Warning.shrinks_to(:tiny)),
+      some(Warning.resizes),
+    )
     expect night.host.send(
       Server.hosting.set_size(night.id, dounia, :medium, agreed: agreed)
     ) fails e and e.message == "She would get only “Small motif”."

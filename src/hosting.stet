@@ -3,7 +3,7 @@ import calls { Seen }
 import server/backend { Tx }
 import ../share/designs { DesignSize }
 import ../share/names { isolated }
-import ../share/refusals
+import ../share/warnings { Warning }
 import ./access
 import ./night { PersonName }
 import ./order { Sitting }
@@ -95,32 +95,31 @@ export mutation add_joined(
   })
 }
 
-// If the guest in the chair would be left with less than both her design and this size, the refusal
-// says what she'd get. The host can then send that as `agreed`, which allows that size and no
-// other.
+// The host is asked first if the guest in the chair would be left with less than both her design
+// and this size.
 export mutation set_size(
   edit db: State,
   edit tx: Tx,
   id: Text,
   number: Int,
   size: DesignSize,
-  agreed: DesignSize? = none,
+  agreed: Warning? = none,
 ) {
   claim if succeeds {
     (old db).night(id) is some(before)
       and db.night(id) is some(after)
       and (not is_marked(before.list, number, size) or identical(after.list, before.list))
       and (not shortchanges_chair(before.list, after.list, size)
-        or after.list.under_way()?.design.size == agreed)
+        or (agreed is some(:shrinks_to(gets)) and after.list.under_way()?.design.size == gets))
   }
 
   access.change(edit db, tx, id, :manage, (edit night) => {
     had = night.list.under_way()?.design
     resize(edit night.list, number, size)
     (some(was), some(gets)) = (had, night.list.under_way()?.design) else return
-    if gets.minutes < was.minutes and gets.size.rank() < size.rank() and gets.size != agreed {
-      fail calls.invalid("She would get only “{isolated(gets.name)}”.")
-        .with_code(refusals.would_shrink_to(gets.size))
+    if gets.minutes < was.minutes and gets.size.rank() < size.rank() {
+      reason = "She would get only “{isolated(gets.name)}”."
+      warnings.check_agreed(:shrinks_to(gets.size), agreed, reason)
     }
   })
 }
@@ -160,9 +159,16 @@ export mutation remove_turn(edit db: State, edit tx: Tx, id: Text, number: Int) 
   access.change(edit db, tx, id, :manage, (edit night) => night.list.remove(number))
 }
 
-export mutation move_turn(edit db: State, edit tx: Tx, id: Text, number: Int, before: Int?) {
-  // One drag sends this, so it mustn't change anyone's size.
-  claim if succeeds {
+export mutation move_turn(
+  edit db: State,
+  edit tx: Tx,
+  id: Text,
+  number: Int,
+  before: Int?,
+  agreed: Warning? = none,
+) {
+  // One drag sends this, so it mustn't change anyone's size unless she has agreed to that.
+  claim if succeeds and agreed is not some(:resizes) {
     (old db).night(id) is some(earlier)
       and db.night(id) is some(later)
       and later.list.turns.all(turn => earlier.list.turns.has(turn))
@@ -172,17 +178,7 @@ export mutation move_turn(edit db: State, edit tx: Tx, id: Text, number: Int, be
     unmoved = copy night.list.turns
     night.list.move(number, before)
     if not night.list.turns.all(turn => unmoved.has(turn)) {
-      fail calls.invalid("That would change the sizes.").with_code(refusals.would_resize)
+      warnings.check_agreed(:resizes, agreed, "That would change the sizes.")
     }
   })
-}
-
-// `move_turn` refuses a move that would change sizes. This goes ahead.
-export mutation move_and_resize(edit db: State, edit tx: Tx, id: Text, number: Int, before: Int?) {
-  access.change(edit db, tx, id, :manage, (edit night) => night.list.move(number, before))
-}
-
-// `order.set_done` refuses to take back a tick if that would change sizes. This goes ahead.
-export mutation take_back_tick(edit db: State, edit tx: Tx, id: Text, number: Int) {
-  access.change(edit db, tx, id, :manage, (edit night) => night.list.set_done(number, false))
 }

@@ -213,8 +213,8 @@ test "the artist has none of the host's buttons, and the server refuses her and 
         Server.hosting.set_size(night.id, 1, :small),
         Server.hosting.remove_turn(night.id, 1),
         Server.hosting.move_turn(night.id, 1, none),
-        Server.hosting.move_and_resize(night.id, 1, none),
-        Server.hosting.take_back_tick(night.id, 1),
+        Server.hosting.move_turn(night.id, 1, none, agreed: :resizes),
+        Server.order.set_done(night.id, 1, false, agreed: :resizes),
       ] {
         expect person.send(call) fails e and e.message == "Only the host can do that."
       }

@@ -3,6 +3,7 @@ import test_tabs { css }
 import server/scenarios { becomes_true }
 import ./hosting
 import ./main { play }
+import ./order
 import ./sample_nights { amal, badia, bride, caught_up_night, dounia, night_of_four }
 import ./scenes { Hosted, catch_up, rows, tab_of, tick, tick_at, ticket, wait_until }
 
@@ -128,7 +129,7 @@ test "whoever takes her place during a break starts when it ends" with test_tabs
     night = night_with_a_tea_break()
     night.host.send(
       each(
-        Server.hosting.move_and_resize(night.id, dounia, badia),
+        Server.hosting.move_turn(night.id, dounia, badia, agreed: :resizes),
         Server.hosting.remove_turn(night.id, badia),
       )
     )
@@ -142,7 +143,7 @@ test "she isn't told that she starts then if a sitting ahead of hers will make h
     with test_tabs {
   play(() => {
     night = night_with_a_tea_break()
-    night.host.send(Server.hosting.take_back_tick(night.id, amal))
+    night.host.send(Server.order.set_done(night.id, amal, false, agreed: :resizes))
     tick(night, dounia)
     tab = tab_of(night, "Badia")
     expect tab.texts(css(".progress, .expected")) == ["You're next.", "Expected 9:05 PM"]

@@ -4,6 +4,7 @@
 import calls { Edit, Seen }
 import server/scenarios { Reply, TestClient, wait }
 import ../share/designs { DesignSize }
+import ../share/warnings { Warning }
 import ./catching_up
 import ./cues { Cue }
 import ./evening { evening_of }
@@ -371,17 +372,23 @@ fn Cast.take_step(self, step: Step, plan: Plan) -> Int {
     :add_joined(guest, henna) =>
       host.post_call(Server.hosting.add_joined(id, @guest_ids[Int(guest)], henna.size))
     :set_size(place, henna, agreed) => host.post_call(
-      Server.hosting.set_size(id, plan.number_at(place), henna.size, agreed: agreed?.size)
+      Server.hosting.set_size(
+        id,
+        plan.number_at(place),
+        henna.size,
+        agreed: agreed.map(it => Warning.shrinks_to(it.size)),
+      )
     )
     :remove(place) => host.post_call(Server.hosting.remove_turn(id, plan.number_at(place)))
     :move(place, before) => host.post_call(
       Server.hosting.move_turn(id, plan.number_at(place), before.map(it => plan.number_at(it)))
     )
     :move_and_resize(place, before) => host.post_call(
-      Server.hosting.move_and_resize(
+      Server.hosting.move_turn(
         id,
         plan.number_at(place),
         before.map(it => plan.number_at(it)),
+        agreed: :resizes,
       )
     )
     :flip_tick(place, is_by_artist) => {
@@ -392,8 +399,10 @@ fn Cast.take_step(self, step: Step, plan: Plan) -> Int {
       person = if is_by_artist { @artist } else { host }
       person.post_call(Server.order.set_done(id, 0, not plan.is_bride_done))
     }
-    :take_back_tick(place) =>
-      host.post_call(Server.hosting.take_back_tick(id, place.map(it => plan.number_at(it)) else 0))
+    :take_back_tick(place) => {
+      number = place.map(it => plan.number_at(it)) else 0
+      host.post_call(Server.order.set_done(id, number, false, agreed: :resizes))
+    }
     :set_room(fives) => @set_hours(plan.late_by - 60, 5 * fives)
     :set_start(fives) => @set_hours(5 * fives - 60, plan.room)
     :wait_until_eight => {

@@ -4,7 +4,8 @@ import fields
 import time
 import server/backend { Tx }
 import ../share/designs { Design }
-import ./access
+import ../share/warnings { Warning }
+import ./access { Action }
 import ./account
 import ./catching_up { Plan }
 import ./cues { Cue }
@@ -100,22 +101,38 @@ fn guest_sitting(db: State, night: Night, turn: Turn, span: Span) -> Sitting {
 }
 
 // A tick fixes that guest's design, so it waits until the list is final.
-export mutation set_done(edit db: State, edit tx: Tx, id: Text, number: Int, is_done: Bool) {
-  // One touch sends this, so it mustn't change anyone's size or listed time.
+export mutation set_done(
+  edit db: State,
+  edit tx: Tx,
+  id: Text,
+  number: Int,
+  is_done: Bool,
+  agreed: Warning? = none,
+) {
+  // One touch sends this, so it mustn't change anyone's size or listed time, unless the host has
+  // agreed to that as she takes a tick back.
   claim if succeeds {
     (old db).night(id) is some(before)
       and db.night(id) is some(after)
-      and after.list.turns == before.list.turns
+      and (after.list.turns == before.list.turns
+        or (not is_done and agreed is some(:resizes) and before.host_id == tx.user_id))
       and after.list.lost == before.list.lost
       and after.list.terms == before.list.terms
       and after.evening == before.evening
   }
 
-  access.change(edit db, tx, id, :tick_off, (edit night) => {
-    if night.stage(tx.now) is :open {
+  action: Action = if agreed is none { :tick_off } else { :manage }
+  access.change(edit db, tx, id, action, (edit night) => {
+    // If the list was reopened while the host was being asked, her tick has just gone already.
+    if night.stage(tx.now) is :open and (is_done or agreed is none) {
       fail calls.invalid("Sittings can be ticked off once the list is final.")
     }
 
+    earlier = copy night.list.turns
     night.list.set_done(number, is_done, minute: tx.now.round_down(1m))
+    if night.list.turns != earlier {
+      access.check_may(night, tx.user_id, :resize)
+      warnings.check_agreed(:resizes, agreed, "That would change the sizes.")
+    }
   })
 }

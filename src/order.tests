@@ -5,7 +5,7 @@ import ./account { signed_in }
 import ./hosting
 import ./main { play }
 import ./nights
-import ./sample_nights { bride, busy_night, hosted_night }
+import ./sample_nights { amal, bride, busy_night, hosted_night }
 import ./scenes { Hosted, artist_for, edit_setup, finalize, guest_asking, order_of, rows, tab_of }
 
 with scenarios
@@ -262,6 +262,29 @@ test "a slip of the host's finger doesn't shrink a design that has been sat" wit
 
     tab.click("Keep the tick")
     expect tab.is_checked("Amal is done") and order_of(night) == before
+  })
+}
+
+test "a tick that the host has agreed to take back stays until the server has it" with test_tabs {
+  play(() => {
+    tab = tab_of(night_with_a_wrong_tick(), "Hind")
+    tab.click("Amal is done")
+    tab.set_network(:late_request(5s), only: "/_calls/order/set_done")
+    tab.click("Take it back")
+    expect tab.is_checked("Amal is done")
+    wait(30s)
+    expect not tab.is_checked("Amal is done")
+  })
+}
+
+test "agreeing to a warning can't tick off a sitting on an open list" {
+  play(() => {
+    night = busy_night()
+    before = order_of(night)
+    night.host.send(Server.order.set_done(night.id, amal, false, agreed: :resizes))
+    expect night.host.send(Server.order.set_done(night.id, amal, true, agreed: :resizes)) fails e
+      and e.message == "Sittings can be ticked off once the list is final."
+    expect order_of(night) == before
   })
 }
 

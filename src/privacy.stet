@@ -6,6 +6,7 @@ import server/backend { Now, Tx, User }
 import server/members { Members }
 import server/private_rows { Private }
 import ../share/designs { DesignSize }
+import ../share/warnings { Warning }
 import ./access
 import ./catching_up { Basis, Outlook, Plan }
 import ./guests { GuestList }
@@ -182,16 +183,14 @@ pub type Mutation =
   | ask_for(DesignSize)
   | give_up
   | leave
-  | set_done(number: Int, is_done: Bool)
+  | set_done(number: Int, is_done: Bool, agreed: Warning?)
   | make_final(Seen<List<Sitting>>)
   | reopen
   | add_by_name(PersonName, DesignSize)
   | add_joined(guest_id: Text, size: DesignSize)
-  | set_size(number: Int, size: DesignSize, agreed: DesignSize?)
+  | set_size(number: Int, size: DesignSize, agreed: Warning?)
   | remove_turn(number: Int)
-  | move_turn(number: Int, before: Int?)
-  | move_and_resize(number: Int, before: Int?)
-  | take_back_tick(number: Int)
+  | move_turn(number: Int, before: Int?, agreed: Warning?)
   | catch_up(Plan, Seen<Basis>)
   | name_artist(guest_id: Text?)
   | replace_link
@@ -206,7 +205,8 @@ fn answer_to(mutation: Mutation, edit db: State, edit tx: Tx, id: Text) -> Reply
     :ask_for(size) => turns.ask_for(edit db, edit tx, id, size)
     :give_up => turns.give_up(edit db, edit tx, id)
     :leave => leaving.leave(edit db, edit tx, id)
-    :set_done(number, is_done) => order.set_done(edit db, edit tx, id, number, is_done)
+    :set_done(number, is_done, agreed) =>
+      order.set_done(edit db, edit tx, id, number, is_done, agreed: agreed)
     :make_final(seen) => hosting.make_final(edit db, edit tx, id, seen)
     :reopen => hosting.reopen(edit db, edit tx, id)
     :add_by_name(name, size) => hosting.add_by_name(edit db, edit tx, id, name, size)
@@ -214,10 +214,8 @@ fn answer_to(mutation: Mutation, edit db: State, edit tx: Tx, id: Text) -> Reply
     :set_size(number, size, agreed) =>
       hosting.set_size(edit db, edit tx, id, number, size, agreed: agreed)
     :remove_turn(number) => hosting.remove_turn(edit db, edit tx, id, number)
-    :move_turn(number, before) => hosting.move_turn(edit db, edit tx, id, number, before)
-    :move_and_resize(number, before) =>
-      hosting.move_and_resize(edit db, edit tx, id, number, before)
-    :take_back_tick(number) => hosting.take_back_tick(edit db, edit tx, id, number)
+    :move_turn(number, before, agreed) =>
+      hosting.move_turn(edit db, edit tx, id, number, before, agreed: agreed)
     :catch_up(plan, seen) => catching_up.confirm(edit db, edit tx, id, plan, seen)
     :name_artist(guest_id) => guests.name_artist(edit db, edit tx, id, guest_id)
     :replace_link => guests.replace_link(edit db, edit tx, id)
@@ -285,7 +283,7 @@ pub fn ticking_hides_a_night(edit worlds: Worlds, number: Int, is_done: Bool) ->
     fails nothing {
   claim result
 
-  worlds.answer_alike(:set_done(number, is_done))
+  worlds.answer_alike(:set_done(number, is_done, none))
 }
 
 // The rest are the host's. Anyone else is told one of two things, whatever she sends.
@@ -297,7 +295,12 @@ pub fn the_rest_are_refused(
 ) -> ProofOnly<Bool> fails nothing {
   claim result
 
-  if mutation is :accept(_) | :reserve(_) | :ask_for(_) | :give_up | :leave | :set_done(_, _) {
+  if mutation is :accept(_)
+      | :reserve(_)
+      | :ask_for(_)
+      | :give_up
+      | :leave
+      | :set_done(_, _, none) {
     return proof_only(true)
   }
 

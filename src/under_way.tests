@@ -232,7 +232,7 @@ test "a waiting guest can't be put ahead of one who has sat, whichever of them i
     for (number, next) in [(3, some(1)), (1, none)] {
       for call in [
         Server.hosting.move_turn(night.id, number, next),
-        Server.hosting.move_and_resize(night.id, number, next),
+        Server.hosting.move_turn(night.id, number, next, agreed: :resizes),
       ] {
         expect night.host.send(call) fails e
           and e.message == "A guest who is waiting can't go ahead of one who has sat."

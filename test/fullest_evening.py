@@ -106,7 +106,7 @@ def move_the_guest_in_the_chair(log):
     began = time.monotonic()
     addresses = host.call("namesakes/addresses", id=night)
     host.call("hosting/move_turn", id=night, number=2)
-    host.call("hosting/move_and_resize", id=night, number=1)
+    host.call("hosting/move_turn", id=night, number=1, agreed="resizes")
     print(f"the addresses and two moves took {time.monotonic() - began:.3f} s")
     assert [address["email"] for address in addresses] == ["badia@example.com"], addresses
     assert sorted(guests_minutes(host, night))[-6:] == [1, 1, 2, 2, 2, 2]

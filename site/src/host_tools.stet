@@ -6,12 +6,12 @@ import widgets/dialog
 import widgets/menus
 import ../../share/designs { Design, DesignSize }
 import ../../share/names { isolated }
-import ../../share/refusals
 import ../../src/guests
 import ../../src/hosting
 import ../../src/namesakes { Address }
 import ../../src/order { Order, Sitting }
 import ../../src/terms { Allotment }
+import ./asking_first { Question }
 import ./email { Email, email_of_guest, email_of_turn, with_email }
 import ./expected { Expected }
 import ./has_left { HasLeft, named }
@@ -109,25 +109,21 @@ view AddDialog(id: Text, order: Order, addresses: List<Address>, on.close) {
 action move_turn(id: Text, number: Int, before: Int?) {
   overlap if running
 
-  await Server.hosting.move_turn(id, number, before) catch error {
-    if error.code != refusals.would_resize { fail error }
-    is_sure = await dialog.confirm(
-      "Change the order, and the sizes?",
+  await asking_first.send(
+    agreed => await Server.hosting.move_turn(id, number, before, agreed: agreed),
+    _ => Question {
+      title: "Change the order, and the sizes?",
       detail: "The first guest who isn't ticked off would have to wait, so the sizes will be worked out again, hers included. Moving her back won't undo that.",
       accept: "Move and resize",
       decline: "Keep the order",
-      is_destructive: true,
-    )
-    if is_sure { await Server.hosting.move_and_resize(id, number, before) }
-  }
+    },
+  )
 }
 
 view ReorderDialog(id: Text, saved: List<Sitting>, addresses: List<Address>, on.close) {
-  // A move shows at once, and goes back if it isn't saved.
-  live shown = with_moves(
-    saved,
-    Server.hosting.move_turn.pending.map(call => (call.args.number, call.args.before)),
-  )
+  // A move shows at once, and goes back if it isn't saved. One that resizes waits for the server.
+  live moves = Server.hosting.move_turn.pending.filter(call => call.args.agreed is none)
+  live shown = with_moves(saved, @moves.map(call => (call.args.number, call.args.before)))
 
   <dialog.Dialog aria-label="Change the order" on.close={on.close()}>
     <div class="stack">
@@ -182,29 +178,21 @@ pub view TurnMenu(
   live choices =
     designs.filter(design => sitting.is_by_name or design.size.rank() <= henna.asked.size.rank())
 
-  // She's asked again if the list has changed meanwhile, and the guest would get something else.
   action choose(size: DesignSize) {
     overlap if running
 
-    var agreed: DesignSize? = none
-    loop {
-      await Server.hosting.set_size(id, sitting.number, size, agreed: agreed) catch error {
-        gets =
-          designs.first_where(it => error.code == refusals.would_shrink_to(it.size)) else fail error
-        is_sure = await dialog.confirm(
-          "{named(sitting, email)} would get only “{isolated(gets.name)}”. Go ahead?",
+    await asking_first.send(
+      agreed => await Server.hosting.set_size(id, sitting.number, size, agreed: agreed),
+      warning => {
+        gets = try designs.first_where(design => warning == :shrinks_to(design.size))
+        Question {
+          title: "{named(sitting, email)} would get only “{isolated(gets.name)}”. Go ahead?",
           detail: "Her sitting is under way. Choosing her size works out all the sizes again, and there would be time for less than she has now, and less than you chose.",
           accept: "Make it smaller",
           decline: "Keep her design",
-          is_destructive: true,
-        )
-        if not is_sure { return }
-        agreed = gets.size
-        continue
-      }
-
-      return
-    }
+        }
+      },
+    )
   }
 
   action take_off() {

@@ -2,20 +2,18 @@
 import locale
 import time
 import extra/data_table { Query }
-import widgets/dialog
 import ../../share/names { isolated }
-import ../../share/refusals
 import ../../src/namesakes { Address }
 import ../../src/order { Order, Sitting }
 import ../../src/terms { Dropped }
 import ../../src/timetable { LostTime }
+import ./asking_first { Question }
 import ./email { Email, email_of_turn, with_email }
 import ./expected { Expected }
 import ./hand { Hand }
 import ./has_left { HasLeft }
 import ./host_tools { TurnMenu }
 import ./stretches { stretches_of }
-import ../../src/hosting
 
 // One page is enough for the longest list that an evening can hold, and so a printout has it all.
 const everything = Query { page_size: 1_000 }
@@ -72,23 +70,23 @@ fn columns_for(can_tick: Bool, is_host: Bool) -> List<data_table.Column> {
 }
 
 view DoneBox(id: Text, sitting: Sitting, email: Text?) {
-  // The tick shows at once, and goes back if it isn't saved.
-  live saving = Server.order.set_done.pending.last_where(call => call.args.number == sitting.number)
+  // The tick shows at once, and goes back if it isn't saved. One that resizes waits for the server.
+  live saving = Server.order.set_done.pending.last_where(call => {
+    call.args.number == sitting.number and call.args.agreed is none
+  })
 
   action save(is_done: Bool) {
     overlap if running
 
-    await Server.order.set_done(id, sitting.number, is_done) catch error {
-      if error.code != refusals.would_resize { fail error }
-      is_sure = await dialog.confirm(
-        "Take back the tick for {with_email(isolated(sitting.name), email)}?",
+    await asking_first.send(
+      agreed => await Server.order.set_done(id, sitting.number, is_done, agreed: agreed),
+      _ => Question {
+        title: "Take back the tick for {with_email(isolated(sitting.name), email)}?",
         detail: "The sizes will be worked out again, and a sitting that has begun may change too. Ticking her off again won't bring them back, so keep the tick if she has sat.",
         accept: "Take it back",
         decline: "Keep the tick",
-        is_destructive: true,
-      )
-      if is_sure { await Server.hosting.take_back_tick(id, sitting.number) }
-    }
+      },
+    )
   }
 
   <input
