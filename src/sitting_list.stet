@@ -56,7 +56,8 @@ pub type SittingList {
   }
   claim every pub method except [set_terms, catch_up] { @caught_up_to == old @caught_up_to }
   claim every pub method { rules.keeps_sat_turns(old self, self) }
-  // Those two claim this too, unless it's her own size that's chosen.
+  // The guest under way keeps her design. `ask_for` and `limit_to` claim that for themselves, of
+  // every choice but one of her own size.
   claim every pub method except [ask_for, limit_to] { rules.keeps_turn_under_way(old self, self) }
   // This can't be claimed of the type, since an earlier release could save a list that isn't fair.
   claim every pub method {
@@ -80,13 +81,15 @@ pub fn SittingList.room(self) -> Int {
 
 pub fn SittingList.is_fair(self) -> Bool { @is_fair_sparing(@spared()) }
 
+// Whether it would be fair if just these were spared.
 fn SittingList.is_fair_sparing(self, spared: Spared) -> Bool {
-  trimming.is_still_fair(@turns, @terms.designs, spared, @room())
+  trimming.is_fair(@turns, @terms.designs, spared, @room())
 }
 
-// This says a little more than `is_fair`, but the next tick may make it false.
-spec fn SittingList.is_trimmed_fairly(self, spared: Spared) -> Bool {
-  trimming.is_fair(@turns, @terms.designs, spared)
+// Whether it's just as `trimming.fit` leaves it. That's fair, and also the last step was taken by
+// someone who isn't spared, which the next tick may make false.
+spec fn SittingList.is_freshly_trimmed(self, spared: Spared) -> Bool {
+  trimming.is_trimmed_in_order(@turns, @terms.designs, spared)
     and trimming.last_step_was_needed(@turns, @terms.designs, spared, @room())
 }
 
@@ -222,7 +225,7 @@ pub fn SittingList.reserve(edit self, sitter: Sitter, asked: DesignSize) {
   }
 
   claim if succeeds {
-    @last_number > old @last_number and @is_trimmed_fairly(old @spared())
+    @last_number > old @last_number and @is_freshly_trimmed(old @spared())
   }
 
   claim never panics except [next_number]
@@ -252,7 +255,7 @@ pub fn SittingList.ask_for(edit self, number: Int, asked: DesignSize) {
 
   claim @standings() == old @standings()
   claim (old self).is_under_way(number) or rules.keeps_turn_under_way(old self, self)
-  claim if succeeds { @is_trimmed_fairly(old @spared_in_changing(number)) }
+  claim if succeeds { @is_freshly_trimmed(old @spared_in_changing(number)) }
   claim never panics
 
   @terms.check_offered(asked)
@@ -278,7 +281,7 @@ pub fn SittingList.remove(edit self, number: Int) {
 
   claim succeeds
     == (not @done.has(number) and any turn in old @turns { turn.request.number == number })
-  claim if succeeds { @is_trimmed_fairly(old @spared_in_changing(number)) }
+  claim if succeeds { @is_freshly_trimmed(old @spared_in_changing(number)) }
   claim never panics
 
   _ = @still_to_sit(number)
@@ -308,7 +311,7 @@ pub fn SittingList.remove_gone(edit self, guest_ids: [Text]) {
   claim @standings() == (old @standings()).filter(it => not it.sitter.has_gone(guest_ids))
   claim every request in @requests() { (old @requests()).has(request) }
   claim identical(self, old self)
-    or (@turns.size < old @turns.size and @is_trimmed_fairly(@only_done()))
+    or (@turns.size < old @turns.size and @is_freshly_trimmed(@only_done()))
 
   proof turn.standings_follow_those_gone(@turns, guest_ids)
   staying = @turns.filter(turn => not turn.request.sitter.has_gone(guest_ids))
@@ -332,7 +335,7 @@ pub fn SittingList.set_terms(edit self, take terms: Terms, is_start_moved: Bool 
   claim rules.keeps_within_asked_minutes(old self, self)
   claim @requests() == old @requests()
   claim if succeeds and (not @terms.trims_like(old @terms) or @lost != old @lost) {
-    @is_trimmed_fairly(old @spared())
+    @is_freshly_trimmed(old @spared())
   }
 
   claim never panics
@@ -360,7 +363,7 @@ pub fn SittingList.set_terms(edit self, take terms: Terms, is_start_moved: Bool 
 pub fn SittingList.limit_to(edit self, number: Int, size: DesignSize) {
   claim @requests() == old @requests()
   claim (old self).is_under_way(number) or rules.keeps_turn_under_way(old self, self)
-  claim if succeeds { @is_trimmed_fairly(old @spared_in_changing(number)) }
+  claim if succeeds { @is_freshly_trimmed(old @spared_in_changing(number)) }
   claim never panics
 
   @terms.check_offered(size)
@@ -383,7 +386,7 @@ pub fn SittingList.move(edit self, number: Int, before: Int?) {
   claim if @under_way() == old @under_way() or (old self).is_fair_sparing(@only_done()) {
     is_permutation(@turns, old @turns)
   } else {
-    @is_trimmed_fairly(@only_done())
+    @is_freshly_trimmed(@only_done())
   }
 
   claim every request in @requests() { (old @requests()).has(request) }
@@ -503,8 +506,7 @@ pub fn SittingList.set_done(edit self, number: Int, is_done: Bool, minute: Momen
   claim @requests() == old @requests() and @standings() == old @standings()
   claim if succeeds and is_taken_back { @is_fair() }
   claim identical(@turns, old @turns)
-    or (is_taken_back
-      and not trimming.is_still_fair(old @turns, @terms.designs, @spared(), @room()))
+    or (is_taken_back and not trimming.is_fair(old @turns, @terms.designs, @spared(), @room()))
 
   if number != bride_number { _ = @position_of(number) }
   if is_done {
@@ -607,7 +609,7 @@ pub fn SittingList.catch_up(edit self, begins: Int, artist_minutes: Minutes) {
   claim every request in @requests() { (old @requests()).has(request) }
   claim every request in old @requests() { @requests().has(request) }
   claim @under_way() == old @under_way()
-  claim if succeeds { @is_trimmed_fairly(old @spared()) and @is_fair() }
+  claim if succeeds { @is_freshly_trimmed(old @spared()) and @is_fair() }
   claim if succeeds {
     every number: Int {
       @ticks.get(number) == (old @ticks).get(number).map(tick => Tick { ..tick, counts: false })
@@ -671,7 +673,7 @@ fn SittingList.trim_around(edit self, lost: Lost, artist_minutes: Minutes) {
   claim trimming.only_designs_differ(old @turns, @turns, @terms.designs, old @spared())
   claim @requests() == old @requests()
   claim @under_way() == old @under_way()
-  claim @is_trimmed_fairly(old @spared()) and @is_fair()
+  claim @is_freshly_trimmed(old @spared()) and @is_fair()
 
   spec earlier = self
   (terms, spared) = (Terms { ..@terms, artist_minutes }, @spared())
@@ -711,7 +713,7 @@ fn SittingList.fitted(self, turns: [Turn], spared: Spared) -> List<Turn> {
 // The same turns fitted before, so this can't fail.
 fn SittingList.trim_again(edit self, spared: Spared) {
   require spared == @spared() or spared == @only_done()
-  claim succeeds and @is_trimmed_fairly(spared) and @is_fair()
+  claim succeeds and @is_freshly_trimmed(spared) and @is_fair()
   claim identical(self, SittingList { ..old self, turns: @turns })
   claim trimming.only_designs_differ(old @turns, @turns, @terms.designs, spared)
   claim @requests() == old @requests() and @standings() == old @standings()

@@ -16,7 +16,7 @@ pub fn fit(turns: [Turn], designs: Designs, spared: Spared, room: Int) -> List<T
   claim if result is some(fitted) { only_designs_differ(turns, fitted, designs, spared) }
   claim if result is some(fitted) { requests_of(fitted) == requests_of(turns) }
   claim if result is some(fitted) { standings_of(fitted) == standings_of(turns) }
-  claim if result is some(fitted) { is_fair(fitted, designs, spared) }
+  claim if result is some(fitted) { is_trimmed_in_order(fitted, designs, spared) }
   claim if result is some(fitted) { last_step_was_needed(fitted, designs, spared, room) }
   claim if result is some(fitted) { went_no_further(fitted, designs, spared, room) }
 
@@ -30,7 +30,7 @@ pub fn fit(turns: [Turn], designs: Designs, spared: Spared, room: Int) -> List<T
 
   while total_minutes(fitted) > room {
     invariant only_designs_differ(turns, fitted, designs, spared)
-    invariant is_fair(fitted, designs, spared)
+    invariant is_trimmed_in_order(fitted, designs, spared)
     invariant last_step_was_needed(fitted, designs, spared, room)
 
     at = try next_to_trim(fitted, designs, spared)
@@ -79,10 +79,12 @@ fn priority(turn: Turn) -> (Int, Int) { (turn.design.minutes, turn.request.numbe
 
 // ## Whether a list needs trimming again
 
-// A guest's design doesn't change as she comes to be spared, so this allows for that after `fit`.
-pub fn is_still_fair(turns: [Turn], designs: Designs, spared: Spared, room: Int) -> Bool {
+// A list is fair if it has been trimmed in order, and no further than it had to be. That's how
+// `fit` leaves it, and it stays so as more guests come to be spared.
+pub fn is_fair(turns: [Turn], designs: Designs, spared: Spared, room: Int) -> Bool {
   claim result
-    == (is_fair(turns, designs, spared) and went_no_further(turns, designs, spared, room))
+    == (is_trimmed_in_order(turns, designs, spared)
+      and went_no_further(turns, designs, spared, room))
 
   last = last_step(turns, designs, spared) else return true
   spare = room - total_minutes(turns)
@@ -155,7 +157,7 @@ pub proof fn order_makes_no_difference(
   room: Int,
 ) {
   require is_permutation(a, b)
-  claim if is_fair(a, designs, spared) { is_fair(b, designs, spared) }
+  claim if is_trimmed_in_order(a, designs, spared) { is_trimmed_in_order(b, designs, spared) }
   claim if went_no_further(a, designs, spared, room) { went_no_further(b, designs, spared, room) }
 
   prove total_minutes(a) == total_minutes(b)
@@ -174,7 +176,7 @@ pub proof fn sparing_more_keeps_it_fair(
     not fewer.has(turn.request.number) or more.has(turn.request.number)
   }
 
-  claim if is_fair(turns, designs, fewer) { is_fair(turns, designs, more) }
+  claim if is_trimmed_in_order(turns, designs, fewer) { is_trimmed_in_order(turns, designs, more) }
   claim if went_no_further(turns, designs, fewer, room) {
     went_no_further(turns, designs, more, room)
   }
@@ -224,7 +226,7 @@ spec fn has_lost(turn: Turn, design: Design, spared: Spared) -> Bool {
 
 // If a guest has lost a design, then nobody has a longer one, and whoever has it didn't reserve
 // later.
-pub spec fn is_fair(turns: [Turn], designs: Designs, spared: Spared) -> Bool {
+pub spec fn is_trimmed_in_order(turns: [Turn], designs: Designs, spared: Spared) -> Bool {
   every turn in turns {
     every design in designs {
       if has_lost(turn, design, spared) {

@@ -107,15 +107,15 @@ test "a sitting that was ticked off long ago is no excuse for leaving a design t
   turns[1].design = sizes[1]
 
   // The first has sat with 10 minutes, so the second's 25 can't date from the same trimming.
-  expect not is_still_fair(turns, sizes, Spared { done: Set.of([1]) }, 45)
-  expect is_still_fair(turns, sizes, Spared { done: Set.of([1]) }, 39)
+  expect not is_fair(turns, sizes, Spared { done: Set.of([1]) }, 45)
+  expect is_fair(turns, sizes, Spared { done: Set.of([1]) }, 39)
 }
 
 data Guest { asked: DesignSize, given: DesignSize, is_done: Bool }
 type Guests = List<Guest> where it.size <= 5
 type Spare = Int where 0 <= it <= 20
 
-test "a list is still fair just if `fit` would have left it so, before some of its ticks" (
+test "a list is fair just if `fit` would have left it so, before some of its ticks" (
   guests: Guests,
   gaps: [Gap; 5],
   spare: Spare,
@@ -133,5 +133,5 @@ test "a list is still fair just if `fit` would have left it so, before some of i
     fit(turns, designs, Spared { done: earlier }, room) == turns
   }
 
-  expect is_still_fair(turns, designs, Spared { done: Set.of(ticks) }, room) == could_be_left_so
+  expect is_fair(turns, designs, Spared { done: Set.of(ticks) }, room) == could_be_left_so
 }
