@@ -4,8 +4,8 @@
 import calls
 import server/store
 import ../share/designs { DesignSize, Minutes }
-import ../share/names { isolated }
 import ./rules
+import ./setup_refusals
 import ./terms { Terms }
 import ./trimming { Spared, least_minutes }
 import ./turn { Request, Sitter, Standing, Turn, requests_of, standings_of, total_minutes }
@@ -340,7 +340,7 @@ pub fn SittingList.set_terms(edit self, take terms: Terms, is_start_moved: Bool 
 
   claim never panics
 
-  @check_names_kept(terms)
+  setup_refusals.check_names(self, terms)
   lost = if is_start_moved { Lost { ..@lost, minutes: 0 } } else { @lost }
   caught_up_to = if is_start_moved { none } else { @caught_up_to }
   if terms.trims_like(@terms) and lost == @lost {
@@ -348,9 +348,7 @@ pub fn SittingList.set_terms(edit self, take terms: Terms, is_start_moved: Bool 
     return
   }
 
-  terms.check_bride_fits()
-  @check_promises_kept(terms)
-  for turn in @turns { terms.check_stand_in(turn.request.asked, @terms) }
+  setup_refusals.check_minutes_and_sizes(self, terms)
   turns = trimming.fit(@turns, terms.designs, @spared(), terms.guest_minutes() - lost.minutes)
     else fail calls.invalid(
       "The guests on the list would no longer fit, even with the smallest design. Add time, or remove a turn first."
@@ -430,49 +428,6 @@ fn SittingList.reorder(edit self, number: Int, before: Int?) {
   proof trimming.order_makes_no_difference(@turns, turns, designs, @only_done(), room)
   proof trimming.order_makes_no_difference(turns, @turns, designs, @only_done(), room)
   @turns = turns
-}
-
-fn SittingList.check_names_kept(self, terms: Terms) {
-  for turn in @turns {
-    Request { sitter, asked, .. } = turn.request
-    name = @terms.described(asked).name
-    if sitter is :account(_) and terms.described(asked).name != name {
-      fail calls.invalid(
-        "“{isolated(name)}” can't be renamed, since a guest has asked for it.",
-        field: "sizes",
-      )
-    }
-  }
-}
-
-fn SittingList.check_promises_kept(self, terms: Terms) {
-  if terms.bride_minutes < @terms.bride_minutes and not @turns.is_empty() {
-    fail calls.invalid(
-      "The bride's sitting can't be shortened once guests have reserved.",
-      field: "bride_minutes",
-    )
-  }
-
-  if terms.bride_minutes != @terms.bride_minutes and @done.has(bride_number) {
-    fail calls.invalid(
-      "The bride's sitting is ticked off. To change its length, take back that tick first.",
-      field: "bride_minutes",
-    )
-  }
-
-  if @turns.any(turn => turn.wanted() < terms.designs[0].size.rank()) {
-    fail calls.invalid(
-      "A guest's design is smaller than any of those. Keep a size that's small enough for her."
-    )
-  }
-
-  if terms.designs != @terms.designs and @turns.any(turn => @done.has(turn.request.number)) {
-    fail calls.invalid("The sizes can't change once a guest has sat.")
-  }
-
-  if terms.designs != @terms.designs and @under_way() is not none {
-    fail calls.invalid("The sizes can't change while a guest's sitting is under way.")
-  }
 }
 
 // ## On the night

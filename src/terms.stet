@@ -1,7 +1,6 @@
 // What the host has entered: the artist's time, the bride's sitting and the sizes on offer.
 import calls
 import ../share/designs { Design, DesignName, DesignSize, Designs, Minutes }
-import ../share/names { isolated }
 import ../share/size_choices
 import ./trimming
 import ./turn { Turn }
@@ -63,19 +62,6 @@ pub fn Terms.check_bride_fits(self) {
 pub fn Terms.check_offered(self, size: DesignSize) {
   if not @offers(size) {
     fail calls.invalid("That size is no longer offered. Choose another.")
-  }
-}
-
-// What stands in for a size that isn't offered can't take longer than it. One that already did may
-// stay, or be shortened.
-pub fn Terms.check_stand_in(self, size: DesignSize, earlier: Terms) {
-  (asked, given) = (@described(size), @design_for(size))
-  is_no_worse = not earlier.offers(size) and given.minutes <= earlier.design_for(size).minutes
-  if given.minutes > asked.minutes and not is_no_worse {
-    fail calls.invalid(
-      "“{isolated(given.name)}” would take the place of “{isolated(asked.name)}”, which a guest has asked for, so it can't take longer than that size's {asked.minutes.with_noun("minute", "minutes")}.",
-      field: "sizes",
-    )
   }
 }
 
