@@ -239,7 +239,9 @@ pub fn SittingList.reserve(edit self, sitter: Sitter, asked: DesignSize) {
   var turns = copy @turns
   turns.push(Turn { request, design: @terms.designs[0] })
   spared = @spared()
-  self = SittingList { ..self, turns: @fitted(turns, spared), last_number: request.number }
+  fitted = trimming.fit(turns, @terms.designs, spared, @room())
+    else fail calls.invalid("The evening is full, even with everyone at the smallest design.")
+  self = SittingList { ..self, turns: fitted, last_number: request.number }
   proof @fair_for_fewer_is_fair(spared)
 }
 
@@ -261,11 +263,7 @@ pub fn SittingList.ask_for(edit self, number: Int, asked: DesignSize) {
   @terms.check_offered(asked)
   var turns = copy @turns
   turns[@still_to_sit(number)].request.asked = asked
-  spec earlier = self
-  spared = @spared_in_changing(number)
-  @turns = @fitted(turns, spared)
-  proof same_order_has_same_chair(earlier, self)
-  proof @fair_for_fewer_is_fair(spared)
+  @trim(turns, @spared_in_changing(number))
 }
 
 pub fn SittingList.remove(edit self, number: Int) {
@@ -286,20 +284,8 @@ pub fn SittingList.remove(edit self, number: Int) {
 
   _ = @still_to_sit(number)
   spared = @spared_in_changing(number)
-  @take_out(number)
-  @trim_again(spared)
-}
-
-fn SittingList.take_out(edit self, number: Int) {
-  claim identical(self, SittingList { ..old self, turns: @turns, lost: @lost })
-  claim @lost == Lost { minutes: old @lost.minutes, after: min(old @lost.after, @turns.size) }
-  claim @turns == (old @turns).filter(turn => turn.request.number != number)
-  claim @standings() == (old @standings()).filter(it => it.number != number)
-  claim (old self).is_under_way(number) or @under_way() == old @under_way()
-
-  proof turn.standings_follow_a_removal(@turns, number)
-  @turns = @turns.filter(turn => turn.request.number != number)
-  @lost.after = min(@lost.after, @turns.size)
+  @take_out((other, _) => other == number)
+  @trim(@turns, spared)
 }
 
 // ## The host's changes
@@ -313,16 +299,9 @@ pub fn SittingList.remove_gone(edit self, guest_ids: [Text]) {
   claim identical(self, old self)
     or (@turns.size < old @turns.size and @is_freshly_trimmed(@only_done()))
 
-  proof turn.standings_follow_those_gone(@turns, guest_ids)
-  staying = @turns.filter(turn => not turn.request.sitter.has_gone(guest_ids))
-  if staying.size == @turns.size { return }
-  self = SittingList {
-    ..self,
-    lost: Lost { ..@lost, after: min(@lost.after, staying.size) },
-    turns: staying,
-  }
-
-  @trim_again(@only_done())
+  count = @turns.size
+  @take_out((_, sitter) => sitter.has_gone(guest_ids))
+  if @turns.size < count { @trim(@turns, @only_done()) }
 }
 
 // Lost minutes and a break are counted from the start, so moving that clears them.
@@ -371,11 +350,7 @@ pub fn SittingList.limit_to(edit self, number: Int, size: DesignSize) {
 
   var turns = copy @turns
   turns[at].limit = if size == asked { :grand } else { size }
-  spec earlier = self
-  spared = @spared_in_changing(number)
-  @turns = @fitted(turns, spared)
-  proof same_order_has_same_chair(earlier, self)
-  proof @fair_for_fewer_is_fair(spared)
+  @trim(turns, @spared_in_changing(number))
 }
 
 // Seats a guest just ahead of the turn numbered `before`, or else last. If that takes a guest out
@@ -393,7 +368,7 @@ pub fn SittingList.move(edit self, number: Int, before: Int?) {
   was_under_way = @under_way()
   @reorder(number, before)
   if @under_way() != was_under_way and not @is_fair_sparing(@only_done()) {
-    @trim_again(@only_done())
+    @trim(@turns, @only_done())
   }
 
   proof @fair_for_fewer_is_fair(@only_done())
@@ -471,7 +446,7 @@ pub fn SittingList.set_done(edit self, number: Int, is_done: Bool, minute: Momen
     proof @fair_for_fewer_is_fair(spared)
   } else if @done.has(number) {
     _ = (@done.swap_remove(number), @ticks.swap_remove(number))
-    if not @is_fair() { @trim_again(@spared()) }
+    if not @is_fair() { @trim(@turns, @spared()) }
   }
 }
 
@@ -580,7 +555,7 @@ pub fn SittingList.catch_up(edit self, begins: Int, artist_minutes: Minutes) {
 
   newly_lost = @lost_by(begins)
   @list_sat_first()
-  @trim_around(newly_lost, artist_minutes)
+  @trim_within(artist_minutes, newly_lost, @turns, @spared())
   for _, edit tick in @ticks { tick.counts = false }
   @caught_up_to = begins
 }
@@ -615,30 +590,6 @@ fn SittingList.list_sat_first(edit self) {
   @turns = sat + waiting
 }
 
-fn SittingList.trim_around(edit self, lost: Lost, artist_minutes: Minutes) {
-  require lost.minutes >= 0 and 0 <= lost.after <= @turns.size
-  require @terms.bride_minutes + lost.minutes + @least_for_guests() <= artist_minutes
-  claim identical(self, SittingList {
-    ..old self,
-    terms: Terms { ..old @terms, artist_minutes },
-    turns: @turns,
-    lost,
-  })
-
-  claim trimming.only_designs_differ(old @turns, @turns, @terms.designs, old @spared())
-  claim @requests() == old @requests()
-  claim @under_way() == old @under_way()
-  claim @is_freshly_trimmed(old @spared()) and @is_fair()
-
-  spec earlier = self
-  (terms, spared) = (Terms { ..@terms, artist_minutes }, @spared())
-  turns = trimming.fit(@turns, terms.designs, spared, terms.guest_minutes() - lost.minutes)
-    else panic("the smallest designs fit")
-  self = SittingList { ..self, terms, turns, lost }
-  proof same_order_has_same_chair(earlier, self)
-  proof @fair_for_fewer_is_fair(spared)
-}
-
 // ## Helpers
 
 proof fn SittingList.fair_for_fewer_is_fair(self, fewer: Spared) {
@@ -660,25 +611,72 @@ proof fn same_order_has_same_chair(a: SittingList, b: SittingList) {
 
 fn next_number(last: Int) -> Int { last.checked_add(1) else panic("the numbers have run out") }
 
-fn SittingList.fitted(self, turns: [Turn], spared: Spared) -> List<Turn> {
-  trimming.fit(turns, @terms.designs, spared, @room())
-    else fail calls.invalid("The evening is full, even with everyone at the smallest design.")
+// Takes off the turns that have these numbers or these guests, and leaves the designs as they are.
+fn SittingList.take_out(edit self, goes: pure fn(Int, Sitter) -> Bool) {
+  claim identical(self, SittingList { ..old self, turns: @turns, lost: @lost })
+  claim @lost == Lost { minutes: old @lost.minutes, after: min(old @lost.after, @turns.size) }
+  claim @turns == (old @turns).filter(turn => not goes(turn.request.number, turn.request.sitter))
+  claim @standings() == (old @standings()).filter(it => not goes(it.number, it.sitter))
+  claim @under_way() == old @under_way() or any turn in old @turns {
+    goes(turn.request.number, turn.request.sitter) and (old @spared()).has(turn.request.number)
+  }
+
+  proof turn.standings_follow_a_removal(@turns, goes)
+  @turns = @turns.filter(turn => not goes(turn.request.number, turn.request.sitter))
+  @lost.after = min(@lost.after, @turns.size)
 }
 
-// The same turns fitted before, so this can't fail.
-fn SittingList.trim_again(edit self, spared: Spared) {
-  require spared == @spared() or spared == @only_done()
-  claim succeeds and @is_freshly_trimmed(spared) and @is_fair()
-  claim identical(self, SittingList { ..old self, turns: @turns })
-  claim trimming.only_designs_differ(old @turns, @turns, @terms.designs, spared)
-  claim @requests() == old @requests() and @standings() == old @standings()
+inline fn SittingList.trim(edit self, turns: [Turn], spared: Spared) {
+  @trim_within(@terms.artist_minutes, @lost, turns, spared)
+}
+
+// Works out the sizes afresh. `turns` are the list's own, but for what a guest may now want.
+fn SittingList.trim_within(
+  edit self,
+  artist_minutes: Minutes,
+  lost: Lost,
+  turns: [Turn],
+  spared: Spared,
+) {
+  proved require spared == @spared() or spared == @only_done()
+  proved require @differs_only_in_wants(turns, spared)
+  proved require lost.minutes >= 0 and 0 <= lost.after <= @turns.size
+  proved require (artist_minutes == @terms.artist_minutes and lost == @lost)
+    or @terms.bride_minutes + lost.minutes + least_minutes(@turns, @terms.designs, spared)
+      <= artist_minutes
+  claim identical(self, SittingList {
+    ..old self,
+    terms: Terms { ..old @terms, artist_minutes },
+    turns: @turns,
+    lost,
+  })
+
+  claim trimming.only_designs_differ(turns, @turns, @terms.designs, spared)
+  claim @requests() == requests_of(turns) and @standings() == standings_of(turns)
   claim @spared() == old @spared()
+  claim @is_freshly_trimmed(spared) and @is_fair()
+  claim never panics
 
   spec earlier = self
   prove least_minutes(@turns, @terms.designs, spared) <= total_minutes(@turns)
-  @turns = @fitted(@turns, spared)
+  terms = Terms { ..@terms, artist_minutes }
+  fitted = trimming.fit(turns, terms.designs, spared, terms.guest_minutes() - lost.minutes)
+    else panic("the smallest designs fit")
+  self = SittingList { ..self, terms, turns: fitted, lost }
   proof same_order_has_same_chair(earlier, self)
   proof @fair_for_fewer_is_fair(spared)
+}
+
+// Whether these are its own turns, apart from the sizes that those who aren't spared ask for or
+// are limited to.
+spec fn SittingList.differs_only_in_wants(self, turns: [Turn], spared: Spared) -> Bool {
+  turns.size == @turns.size and every at in 0..turns.size {
+    (was, now) = (@turns[at], turns[at])
+    now.request.number == was.request.number
+      and now.request.sitter == was.request.sitter
+      and @terms.designs[0].size.rank() <= now.wanted()
+      and (now == was or not spared.has(was.request.number))
+  }
 }
 
 fn SittingList.position_of(self, number: Int) -> Size {

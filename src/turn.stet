@@ -43,12 +43,7 @@ pub fn standings_of(turns: [Turn]) -> List<Standing> {
   })
 }
 
-pub proof fn standings_follow_a_removal(turns: [Turn], number: Int) {
-  claim standings_of(turns.filter(turn => turn.request.number != number))
-    == standings_of(turns).filter(it => it.number != number)
-}
-
-pub proof fn standings_follow_those_gone(turns: [Turn], guest_ids: [Text]) {
-  claim standings_of(turns.filter(turn => not turn.request.sitter.has_gone(guest_ids)))
-    == standings_of(turns).filter(it => not it.sitter.has_gone(guest_ids))
+pub proof fn standings_follow_a_removal(turns: [Turn], goes: pure fn(Int, Sitter) -> Bool) {
+  claim standings_of(turns.filter(turn => not goes(turn.request.number, turn.request.sitter)))
+    == standings_of(turns).filter(it => not goes(it.number, it.sitter))
 }
