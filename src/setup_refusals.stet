@@ -41,7 +41,8 @@ pub fn check_minutes_and_sizes(list: SittingList, terms: Terms) {
     )
   }
 
-  if terms.designs != list.terms.designs and list.turns.any(turn => list.done.has(turn.request.number)) {
+  if terms.designs != list.terms.designs
+      and list.turns.any(turn => list.done.has(turn.request.number)) {
     fail calls.invalid("The sizes can't change once a guest has sat.")
   }
 
