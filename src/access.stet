@@ -54,8 +54,7 @@ fn whole_seat_at(db: State, user_id: Str, night_id: Str) -> Seat? {
   Seat { night_id, night, role: try role_in(night, user_id) }
 }
 
-// Only the host has the link and knows who has joined, and a guest has nobody else's name. The
-// artist's `guest_ids` has just those who are still to sit, so that she can tell who has left.
+// Only the host has the link and knows who has joined, and a guest has nobody else's name.
 fn Seat.seen_by(take self, user_id: Str) -> Seat {
   if @role is :host { return self }
   Night { host_id, party, evening, list, is_final, .. } = @night
@@ -65,7 +64,6 @@ fn Seat.seen_by(take self, user_id: Str) -> Seat {
     evening,
     list: if @may(:see_order) { list } else { list.without_others_names(user_id) },
     invitation_code: "",
-    guest_ids: if @may(:see_order) { @night.awaited_ids() } else { [] },
     is_final,
   }
 
@@ -85,6 +83,11 @@ pub fn seats(db: State, user: User) -> List<Seat> {
 
 pub fn seat(db: State, user: User, night_id: Str, action: Action) -> Seat {
   seat_for(db, user.id, night_id, action).seen_by(user.id)
+}
+
+// The artist is told which turns' guests have left, though not who has joined.
+pub fn left_turns(db: State, user: User, night_id: Str) -> List<Int> {
+  seat_for(db, user.id, night_id, :see_order).night.left_turns()
 }
 
 // A stranger is told the same as if the night didn't exist.

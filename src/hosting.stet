@@ -15,7 +15,7 @@ import ./state { State }
 export mutation make_final(edit db: State, edit tx: Tx, id: Text, seen: Seen<List<Sitting>>) {
   night = access.change(edit db, tx, id, :manage, (edit night) => { night.is_final = true })
   seen.check_unchanged(
-    order.of(db, night, tx.now).sittings,
+    order.of(db, night, night.left_turns(), tx.now).sittings,
     "The list has just changed. Look it over, and try again.",
   )
 }

@@ -13,7 +13,8 @@ pub type Note = Text where it.char_count() <= 1_000, "Keep the note to 1,000 cha
 pub data Party { bride: PersonName, place: Place = "", note: Note = "" }
 
 // `guest_ids` has everyone who has joined by the link, in the order they came. The artist is one of
-// them. A list can be final before `is_final` is set, so ask `stage`.
+// them. A list can be final before `is_final` is set, so ask `stage`. The copy that access.stet gives
+// a guest or the artist has no link, `guest_ids` or `artist_id`.
 pub data Night {
   host_id: Text,
   party: Party,
@@ -45,15 +46,7 @@ pub fn Night.has_left(self, turn: Turn) -> Bool {
   turn.request.sitter.has_gone(@guest_ids) and not @list.done.has(turn.request.number)
 }
 
-// The guests who are still to sit and haven't left, in the order of their turns.
-pub fn Night.awaited_ids(self) -> List<Text> {
-  account_ids(@list.turns.filter(turn => @awaits(turn)))
-}
-
-pub fn Night.awaits(self, turn: Turn) -> Bool {
-  not turn.request.sitter.has_gone(@guest_ids) and not @list.done.has(turn.request.number)
-}
-
-fn account_ids(turns: [Turn]) -> List<Text> {
-  turns.filter_map(turn => if turn.request.sitter is :account(id) { some(copy id) } else { none })
+// The numbers of those turns.
+pub fn Night.left_turns(self) -> List<Int> {
+  @list.turns.filter(turn => @has_left(turn)).map(turn => turn.request.number)
 }

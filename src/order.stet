@@ -10,7 +10,7 @@ import ./account
 import ./catching_up { Plan }
 import ./cues { Cue }
 import ./night { Night, Stage }
-import ./sitting_list
+import ./sitting_list { SittingList }
 import ./state { State }
 import ./terms { Allotment }
 import ./timetable { Finish, LostTime, Span }
@@ -49,7 +49,7 @@ pub data Order {
   catch_up: Plan?,
 }
 
-pub fn of(db: State, night: Night, now: Moment) -> Order {
+pub fn of(db: State, night: Night, left_turns: [Int], now: Moment) -> Order {
   list = night.list
   spans = timetable.spans(list, night.evening)
   var sittings: List<Sitting> = [
@@ -62,7 +62,11 @@ pub fn of(db: State, night: Night, now: Moment) -> Order {
       is_done: list.done.has(sitting_list.bride_number),
     },
   ]
-  for at, turn in list.turns { sittings.push(guest_sitting(db, night, turn, spans[at + 1])) }
+  for at, turn in list.turns {
+    has_left = left_turns.has(turn.request.number)
+    sittings.push(guest_sitting(db, list, turn, spans[at + 1], has_left))
+  }
+
   (stage, clocks) = (night.stage(now), night.evening.clocks())
   forecast = timetable.forecast(list, night.evening, stage)
   for at, edit sitting in sittings {
@@ -86,8 +90,7 @@ pub fn of(db: State, night: Night, now: Moment) -> Order {
   }
 }
 
-fn guest_sitting(db: State, night: Night, turn: Turn, span: Span) -> Sitting {
-  list = night.list
+fn guest_sitting(db: State, list: SittingList, turn: Turn, span: Span, has_left: Bool) -> Sitting {
   Sitting {
     number: turn.request.number,
     name: account.name_of_sitter(db, turn.request.sitter),
@@ -96,7 +99,7 @@ fn guest_sitting(db: State, night: Night, turn: Turn, span: Span) -> Sitting {
     henna: list.terms.allotment(turn),
     is_done: list.done.has(turn.request.number),
     is_by_name: turn.request.sitter is :by_name(_),
-    has_left: night.has_left(turn),
+    has_left,
   }
 }
 

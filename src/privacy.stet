@@ -340,11 +340,11 @@ proof fn same_sittings_are_seen_alike(user_id: Str, a: SittingList, b: SittingLi
 
 proof fn same_waiting_guests_are_seen_alike(a: Night, b: Night) {
   claim if identical(a.list, b.list) and have_same_waiting_guests(a, b) {
-    identical(a.awaited_ids(), b.awaited_ids())
+    identical(a.left_turns(), b.left_turns())
   }
 
   if identical(a.list, b.list) and have_same_waiting_guests(a, b) {
-    filter_same(a.list.turns, turn => a.awaits(turn), turn => b.awaits(turn))
+    filter_same(a.list.turns, turn => a.has_left(turn), turn => b.has_left(turn))
   }
 }
 
