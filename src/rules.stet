@@ -130,9 +130,9 @@ pub fn Change.list_follows_evening(self) -> Bool {
     or list_is_as_long_as_evening(@after)
 }
 
-// They and the break change only as the host catches up, after which no earlier tick counts, or as
+// Lost minutes and a break change only as the host catches up, after which no earlier tick counts, or as
 // she moves the start, which always clears them.
-pub fn Change.only_catching_up_loses_minutes(self) -> Bool {
+pub fn Change.only_catching_up_sets_loss_or_break(self) -> Bool {
   (earlier, later) = (@before.list, @after.list)
   if @after.evening.start() != @before.evening.start() {
     return later.lost.minutes == 0 and later.caught_up_to is none
@@ -154,7 +154,8 @@ pub fn Change.bride_keeps_her_time(self) -> Bool {
     or @before.list.turns.is_empty()
 }
 
-pub fn Change.guests_ask_for_themselves(self) -> Bool {
+// A guest asks for herself, and the host for those whom she adds by name, and for a latecomer.
+pub fn Change.nobody_asks_for_others_but_latecomers(self) -> Bool {
   earlier = @before.list.requests()
   @after.list.requests().all(request => {
     @speaks_for(request) or earlier.has(request) or @gives_latecomer_a_turn(request)

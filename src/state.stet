@@ -63,87 +63,118 @@ pub State is saved_state.Stored {
       only_own_name or tx.role >= Role.staff.rank(),
     )
 
-    is_by_host = nights.all_changes(before.nights, (_, old_row, new_row) => {
-      rules.only_host_adds_or_deletes(tx.user_id, opened(old_row), opened(new_row))
-    })
-
-    kept_host = tx.keeps_rule("only its host adds or deletes a night", is_by_host)
-    proved require kept_host
+    only_host_adds_or_deletes = tx.keeps_rule(
+      "only its host adds or deletes a night",
+      nights.all_changes(before.nights, (_, old_row, new_row) => {
+        rules.only_host_adds_or_deletes(tx.user_id, opened(old_row), opened(new_row))
+      }),
+    )
+    proved require only_host_adds_or_deletes
 
     // An account that had more before there was a limit keeps them.
-    is_within_limit =
-      all_added(before, after, night => after.hosted_by(night.host_id) <= max_hosted)
-    kept_limit = tx.keeps_rule("nobody adds a night past her limit", is_within_limit)
-    proved require kept_limit
+    nobody_adds_past_her_limit = tx.keeps_rule(
+      "nobody adds a night past her limit",
+      all_added(before, after, night => after.hosted_by(night.host_id) <= max_hosted),
+    )
+    proved require nobody_adds_past_her_limit
 
-    is_as_long = all_added(before, after, rules.list_is_as_long_as_evening)
-      and all_edits(before, after, tx, change => change.list_follows_evening())
-    kept_length = tx.keeps_rule("the artist's minutes are the length of the evening", is_as_long)
-    proved require kept_length
+    list_follows_evening = tx.keeps_rule(
+      "the artist's minutes are the length of the evening",
+      all_added(before, after, rules.list_is_as_long_as_evening)
+        and all_edits(before, after, tx, change => change.list_follows_evening()),
+    )
+    proved require list_follows_evening
 
-    is_fair = all_added(before, after, night => night.list.is_fair())
-      and all_edits(before, after, tx, change => change.list_stays_fair())
-    kept_fair = tx.keeps_rule("the list is trimmed fairly", is_fair)
-    proved require kept_fair
+    list_stays_fair = tx.keeps_rule(
+      "the list is trimmed fairly",
+      all_added(before, after, night => night.list.is_fair())
+        and all_edits(before, after, tx, change => change.list_stays_fair()),
+    )
+    proved require list_stays_fair
 
-    is_set_up_by_host = all_edits(before, after, tx, change => change.only_host_sets_up())
-    kept_setup = tx.keeps_rule("only its host sets up a night", is_set_up_by_host)
-    proved require kept_setup
+    only_host_sets_up = tx.keeps_rule(
+      "only its host sets up a night",
+      all_edits(before, after, tx, change => change.only_host_sets_up()),
+    )
+    proved require only_host_sets_up
 
-    is_final_kept = all_edits(before, after, tx, change => change.only_host_changes_final_list())
-    kept_final = tx.keeps_rule("only the host changes a final list", is_final_kept)
-    proved require kept_final
+    only_host_changes_final_list = tx.keeps_rule(
+      "only the host changes a final list",
+      all_edits(before, after, tx, change => change.only_host_changes_final_list()),
+    )
+    proved require only_host_changes_final_list
 
-    stays_final = all_edits(before, after, tx, change => change.only_reopening_opens_final_list())
-    kept_closed = tx.keeps_rule("a final list opens only when the host reopens it", stays_final)
-    proved require kept_closed
+    only_reopening_opens_final_list = tx.keeps_rule(
+      "a final list opens only when the host reopens it",
+      all_edits(before, after, tx, change => change.only_reopening_opens_final_list()),
+    )
+    proved require only_reopening_opens_final_list
 
-    is_bride_kept = all_edits(before, after, tx, change => change.bride_keeps_her_time())
-    kept_bride = tx.keeps_rule("the bride's sitting is never shortened", is_bride_kept)
-    proved require kept_bride
+    bride_keeps_her_time = tx.keeps_rule(
+      "the bride's sitting is never shortened",
+      all_edits(before, after, tx, change => change.bride_keeps_her_time()),
+    )
+    proved require bride_keeps_her_time
 
-    is_own_request = all_edits(before, after, tx, change => change.guests_ask_for_themselves())
-    kept_requests =
-      tx.keeps_rule("nobody asks in a guest's name, but for a latecomer", is_own_request)
-    proved require kept_requests
+    nobody_asks_for_others_but_latecomers = tx.keeps_rule(
+      "nobody asks in a guest's name, but for a latecomer",
+      all_edits(before, after, tx, change => change.nobody_asks_for_others_but_latecomers()),
+    )
+    proved require nobody_asks_for_others_but_latecomers
 
-    are_names_kept = all_edits(before, after, tx, change => change.asked_sizes_keep_their_names())
-    kept_names = tx.keeps_rule("a size that a guest asked for keeps its name", are_names_kept)
-    proved require kept_names
+    asked_sizes_keep_their_names = tx.keeps_rule(
+      "a size that a guest asked for keeps its name",
+      all_edits(before, after, tx, change => change.asked_sizes_keep_their_names()),
+    )
+    proved require asked_sizes_keep_their_names
 
-    is_no_longer =
-      all_edits(before, after, tx, change => change.nobody_can_get_longer_than_she_asked())
-    kept_minutes = tx.keeps_rule("no design takes longer than the size asked for", is_no_longer)
-    proved require kept_minutes
+    nobody_can_get_longer_than_she_asked = tx.keeps_rule(
+      "no design takes longer than the size asked for",
+      all_edits(before, after, tx, change => change.nobody_can_get_longer_than_she_asked()),
+    )
+    proved require nobody_can_get_longer_than_she_asked
 
-    are_others_kept = all_edits(before, after, tx, change => change.guests_leave_others_alone())
-    kept_others = tx.keeps_rule("a guest changes no reservation but her own", are_others_kept)
-    proved require kept_others
+    guests_leave_others_alone = tx.keeps_rule(
+      "a guest changes no reservation but her own",
+      all_edits(before, after, tx, change => change.guests_leave_others_alone()),
+    )
+    proved require guests_leave_others_alone
 
-    is_order_kept = all_edits(before, after, tx, change => change.only_host_orders_and_limits())
-    kept_order = tx.keeps_rule("only the host moves or limits a guest", is_order_kept)
-    proved require kept_order
+    only_host_orders_and_limits = tx.keeps_rule(
+      "only the host moves or limits a guest",
+      all_edits(before, after, tx, change => change.only_host_orders_and_limits()),
+    )
+    proved require only_host_orders_and_limits
 
-    is_invited = all_edits(before, after, tx, change => change.only_host_or_guest_changes_turns())
-    kept_turns = tx.keeps_rule("only the host and her guests change the turns", is_invited)
-    proved require kept_turns
+    only_host_or_guest_changes_turns = tx.keeps_rule(
+      "only the host and her guests change the turns",
+      all_edits(before, after, tx, change => change.only_host_or_guest_changes_turns()),
+    )
+    proved require only_host_or_guest_changes_turns
 
-    are_ticks_theirs = all_edits(before, after, tx, change => change.only_host_or_artist_ticks())
-    kept_ticks = tx.keeps_rule("only the host and the artist tick off sittings", are_ticks_theirs)
-    proved require kept_ticks
+    only_host_or_artist_ticks = tx.keeps_rule(
+      "only the host and the artist tick off sittings",
+      all_edits(before, after, tx, change => change.only_host_or_artist_ticks()),
+    )
+    proved require only_host_or_artist_ticks
 
-    are_sat_kept = all_edits(before, after, tx, change => change.sat_sittings_are_kept())
-    kept_sat = tx.keeps_rule("a sitting that's ticked off keeps its design", are_sat_kept)
-    proved require kept_sat
+    sat_sittings_are_kept = tx.keeps_rule(
+      "a sitting that's ticked off keeps its design",
+      all_edits(before, after, tx, change => change.sat_sittings_are_kept()),
+    )
+    proved require sat_sittings_are_kept
 
-    is_chair_kept = all_edits(before, after, tx, change => change.sitting_under_way_is_kept())
-    kept_chair = tx.keeps_rule("a sitting that's under way keeps its design", is_chair_kept)
-    proved require kept_chair
+    sitting_under_way_is_kept = tx.keeps_rule(
+      "a sitting that's under way keeps its design",
+      all_edits(before, after, tx, change => change.sitting_under_way_is_kept()),
+    )
+    proved require sitting_under_way_is_kept
 
-    is_lost_kept = all_edits(before, after, tx, change => change.only_catching_up_loses_minutes())
-    kept_lost =
-      tx.keeps_rule("only the host's catching up loses minutes or sets a break", is_lost_kept)
-    proved require kept_lost
+    only_catching_up_sets_loss_or_break = tx.keeps_rule(
+      "only the host's catching up loses minutes or sets a break",
+      all_edits(before, after, tx, change => change.only_catching_up_sets_loss_or_break()),
+    )
+    proved require only_catching_up_sets_loss_or_break
   }
 }
 
