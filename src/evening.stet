@@ -66,8 +66,16 @@ pub fn Evening.earliest_end(self, minutes: Int, now: Moment) -> time.TimeOfDay? 
 }
 
 // What the clocks show that many minutes after the start.
-pub fn Evening.clock_at(self, minutes: Int) -> time.TimeOfDay {
-  @clocks().to_local(@start() + 1m * minutes).time
+pub fn Evening.clock_at(self, minutes: Int) -> time.TimeOfDay { @wall_clock().at(minutes) }
+
+// `clock_at` loads the time zone on every call, which is too slow to do for each sitting of a long
+// list. This loads it once.
+pub type WallClock { clocks: zone.Zone, start: Moment }
+
+pub fn Evening.wall_clock(self) -> WallClock { WallClock { clocks: @clocks(), start: @start() } }
+
+pub fn WallClock.at(self, minutes: Int) -> time.TimeOfDay {
+  @clocks.to_local(@start + 1m * minutes).time
 }
 
 // Refuses an evening that a host can't have meant. A date that's already saved may be further

@@ -56,11 +56,8 @@ pub data Span { starts: time.TimeOfDay, ends: time.TimeOfDay }
 
 // These are in the same order as `slots`.
 pub fn spans(list: SittingList, evening: Evening) -> List<Span> {
-  (clocks, start) = (evening.clocks(), evening.start())
-  slots(list).map(slot => Span {
-    starts: clocks.to_local(start + 1m * slot.start).time,
-    ends: clocks.to_local(start + 1m * slot.end).time,
-  })
+  clock = evening.wall_clock()
+  slots(list).map(slot => Span { starts: clock.at(slot.start), ends: clock.at(slot.end) })
 }
 
 // ## Lost minutes
@@ -154,20 +151,16 @@ pub fn forecast(list: SittingList, evening: Evening, stage: Stage) -> Forecast {
     return Forecast { later: listed.map(_ => none), finish: none }
   }
 
-  (clocks, start) = (evening.clocks(), evening.start())
+  clock = evening.wall_clock()
   expected =
     expected_slots(list, list.latest_tick().map(tick => evening.minutes_until(tick)) else 0)
   Forecast {
     later: List.filled_by(listed.size, at => {
       slot = try expected[at]
-      if slot.start > listed[at].start {
-        clocks.to_local(start + 1m * slot.start).time
-      } else {
-        none
-      }
+      if slot.start > listed[at].start { clock.at(slot.start) } else { none }
     }),
     finish: expected.filter_map(slot => slot).last().map(last => Finish {
-      at: evening.clock_at(last.end),
+      at: clock.at(last.end),
       minutes_over: max(last.end - list.terms.artist_minutes, 0),
     }),
   }
