@@ -13,8 +13,8 @@ pub type Note = Text where it.char_count() <= 1_000, "Keep the note to 1,000 cha
 pub data Party { bride: PersonName, place: Place = "", note: Note = "" }
 
 // `guest_ids` has everyone who has joined by the link, in the order they came. The artist is one of
-// them. A list can be final before `is_final` is set, so ask `stage`. The copy that access.stet gives
-// a guest or the artist has no link, `guest_ids` or `artist_id`.
+// them. A list can be final before `is_final` is set, so ask `stage`. The copy that access.stet
+// gives a guest or the artist has no link, `guest_ids` or `artist_id`.
 pub data Night {
   host_id: Text,
   party: Party,

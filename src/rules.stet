@@ -130,8 +130,8 @@ pub fn Change.list_follows_evening(self) -> Bool {
     or list_is_as_long_as_evening(@after)
 }
 
-// Lost minutes and a break change only as the host catches up, after which no earlier tick counts, or as
-// she moves the start, which always clears them.
+// Lost minutes and a break change only as the host catches up, after which no earlier tick counts,
+// or as she moves the start, which always clears them.
 pub fn Change.only_catching_up_sets_loss_or_break(self) -> Bool {
   (earlier, later) = (@before.list, @after.list)
   if @after.evening.start() != @before.evening.start() {

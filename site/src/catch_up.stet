@@ -8,9 +8,8 @@ import ../../share/refusals
 import ../../src/catching_up { Plan, Preview }
 import ../../src/namesakes { Address }
 import ../../src/order { Order }
-import ./email { Email, email_of_turn }
-import ./has_left { HasLeft, named }
 import ./layout { Field }
+import ./who { Name, Who }
 
 pub view CatchUpButton(id: Text, order: Order, addresses: List<Address>) {
   var is_open = false
@@ -55,7 +54,7 @@ view CatchUpDialog(id: Text, order: Order, addresses: List<Address>, on.close) {
       <h2>"Catch up"</h2>
       if @refusal is some(message) { <p class="alert warning" role="alert">{message}</p> }
       if order.catch_up is some(suggested) and @under_way is some(sitting) {
-        guest = named(sitting, email_of_turn(addresses, sitting.number))
+        guest = Who.of_sitting(sitting, addresses).in_sentence()
         <form
           key={sitting.number}
           hidden={@looked is not none}
@@ -110,8 +109,7 @@ view Changes(shown: Looked, addresses: List<Address>) {
       <ul aria-label="Sizes that would change">
         for change in resized {
           <li>
-            <bdi>{change.name}</bdi><HasLeft has_left={change.has_left}/>
-            <Email email={email_of_turn(addresses, change.number)}/>
+            <Name who={Who.of_resized(change, addresses)} class="name"/>
             <span class="change">
               <strong>"Gets “{isolated(change.to.name)}”"</strong>
               ", in place of “{isolated(change.from.name)}”"

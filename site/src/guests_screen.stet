@@ -4,11 +4,10 @@ import browser
 import icons { Icon }
 import widgets/dialog
 import widgets/toasts
-import ../../share/names { isolated }
 import ../../src/guests { Guest }
 import ../../src/namesakes
-import ./email { Email, email_of_guest, with_email }
 import ./night_layout { NightLayout }
+import ./who { Name, Who }
 
 view GuestsScreen(id: Text) at "/nights/{id}/guests" in NightLayout {
   live list = await Server.guests.list(id)
@@ -23,7 +22,7 @@ view GuestsScreen(id: Text) at "/nights/{id}/guests" in NightLayout {
     if @list.guests.is_empty() { <p class="empty">"Nobody has accepted yet."</p> }
     <ul class="list" tabindex="-1">
       for guest in @list.guests {
-        <GuestRow id={id} guest={guest} email={email_of_guest(@addresses, guest.id)}/>
+        <GuestRow id={id} guest={guest} who={Who.of_guest(guest, @addresses)}/>
       }
     </ul>
   </div>
@@ -71,14 +70,12 @@ view InvitationLink(id: Text, code: Text) {
   </div>
 }
 
-view GuestRow(id: Text, guest: Guest, email: Text?) {
-  live who = with_email(guest.name, email)
-
+view GuestRow(id: Text, guest: Guest, who: Who) {
   action remove() {
     skip if running
 
     is_sure = await dialog.confirm(
-      "Remove {with_email(isolated(guest.name), email)}?",
+      "Remove {who.in_sentence()}?",
       detail: "She loses any turn that she has. The link is replaced too, so send the new one to anyone who hasn't joined yet.",
       accept: "Remove",
       is_destructive: true,
@@ -89,8 +86,7 @@ view GuestRow(id: Text, guest: Guest, email: Text?) {
   <li>
     <Avatar name={guest.name}/>
     <div>
-      <bdi class="who">{guest.name}</bdi>
-      <Email email={email}/>
+      <Name who={who} class="who"/>
       <small>
         if guest.is_artist {
           "The artist"
@@ -104,7 +100,7 @@ view GuestRow(id: Text, guest: Guest, email: Text?) {
     if guest.is_artist {
       <button
         class="small screen-only"
-        aria-label="Make {@who} a guest"
+        aria-label="Make {who.in_label()} a guest"
         on.click={await Server.guests.name_artist(id, none)}
       >
         "Make guest"
@@ -112,13 +108,13 @@ view GuestRow(id: Text, guest: Guest, email: Text?) {
     } else if not guest.has_turn {
       <button
         class="small screen-only"
-        aria-label="Make {@who} the artist"
+        aria-label="Make {who.in_label()} the artist"
         on.click={await Server.guests.name_artist(id, guest.id)}
       >
         "Make artist"
       </button>
     }
-    <button class="ghost icon screen-only" aria-label="Remove {@who}" on.click={remove()}>
+    <button class="ghost icon screen-only" aria-label="Remove {who.in_label()}" on.click={remove()}>
       <Icon name={icons.user_minus}/>
     </button>
   </li>

@@ -12,10 +12,9 @@ import ../../src/namesakes { Address }
 import ../../src/order { Order, Sitting }
 import ../../src/terms { Allotment }
 import ./asking_first { Question }
-import ./email { Email, email_of_guest, email_of_turn, with_email }
 import ./expected { Expected }
-import ./has_left { HasLeft, named }
 import ./layout { Field }
+import ./who { Name, Who }
 
 pub view HostButtons(id: Text, order: Order, addresses: List<Address>) {
   var is_adding = false
@@ -76,9 +75,7 @@ view AddDialog(id: Text, order: Order, addresses: List<Address>, on.close) {
             <option value="">"Someone else, by name"</option>
             <optgroup label="Joined, with no turn">
               for guest in @latecomers {
-                <option value={guest.id}>
-                  {with_email(isolated(guest.name), email_of_guest(addresses, guest.id))}
-                </option>
+                <option value={guest.id}>{Who.of_guest(guest, addresses).in_sentence()}</option>
               }
             </optgroup>
           </select>
@@ -136,15 +133,12 @@ view ReorderDialog(id: Text, saved: List<Sitting>, addresses: List<Address>, on.
       <Sortable
         items={@shown}
         id={sitting => sitting.number}
-        name={sitting => with_email(sitting.name, email_of_turn(addresses, sitting.number))}
+        name={sitting => Who.of_sitting(sitting, addresses).in_label()}
         label="Guests, in order"
         on.move={move_turn(id, value.id, value.before)}
       >
         view row(sitting) {
-          <span>
-            <bdi>{sitting.name}</bdi><HasLeft has_left={sitting.has_left}/>
-            <Email email={email_of_turn(addresses, sitting.number)}/>
-          </span>
+          <span><Name who={Who.of_sitting(sitting, addresses)}/></span>
           <span class="muted end starts">
             {locale.time(sitting.span.starts)}<Expected at={sitting.expected}/>
           </span>
@@ -168,13 +162,7 @@ fn with_moves(take sittings: List<Sitting>, moves: [(Int, Int?)]) -> List<Sittin
   sittings
 }
 
-pub view TurnMenu(
-  id: Text,
-  sitting: Sitting,
-  email: Text?,
-  henna: Allotment,
-  designs: List<Design>,
-) {
+pub view TurnMenu(id: Text, sitting: Sitting, who: Who, henna: Allotment, designs: List<Design>) {
   live choices =
     designs.filter(design => sitting.is_by_name or design.size.rank() <= henna.asked.size.rank())
 
@@ -186,7 +174,7 @@ pub view TurnMenu(
       warning => {
         gets = try designs.first_where(design => warning == :shrinks_to(design.size))
         Question {
-          title: "{named(sitting, email)} would get only “{isolated(gets.name)}”. Go ahead?",
+          title: "{who.in_sentence()} would get only “{isolated(gets.name)}”. Go ahead?",
           detail: "Her sitting is under way. Choosing her size works out all the sizes again, and there would be time for less than she has now, and less than you chose.",
           accept: "Make it smaller",
           decline: "Keep her design",
@@ -199,7 +187,7 @@ pub view TurnMenu(
     skip if running
 
     is_sure = await dialog.confirm(
-      "Take {named(sitting, email)} off the list?",
+      "Take {who.in_sentence()} off the list?",
       detail: "Those after her will sit earlier, and some designs may grow back.",
       accept: "Take her off",
       is_destructive: true,
@@ -207,10 +195,7 @@ pub view TurnMenu(
     if is_sure { await Server.hosting.remove_turn(id, sitting.number) }
   }
 
-  <menus.Menu
-    class="ghost icon screen-only"
-    aria-label="Change {with_email(sitting.name, email)}'s turn"
-  >
+  <menus.Menu class="ghost icon screen-only" aria-label="Change {who.in_label()}'s turn">
     view label() { <Icon name={icons.ellipsis}/> }
     <div role="group" aria-label="Her largest size">
       <small class="menu-heading muted" aria-hidden="true">"Her largest size"</small>

@@ -5,10 +5,9 @@ import ../../share/names { isolated }
 import ../../src/namesakes { Address }
 import ../../src/order { Order, Sitting }
 import ./cue_words
-import ./email { Email, email_of_turn }
 import ./expected { Expected }
 import ./hand { Hand }
-import ./has_left { HasLeft, named }
+import ./who { Name, Who }
 
 pub view NowSitting(id: Text, order: Order, addresses: List<Address>) {
   live waiting = order.sittings.filter(sitting => not sitting.is_done)
@@ -19,16 +18,14 @@ pub view NowSitting(id: Text, order: Order, addresses: List<Address>) {
       <Hand size={design?.size else :grand}/>
       <div class="about">
         <p class="eyebrow">{cue_words.for_artist(cue)}</p>
-        <h2><bdi>{sitting.name}</bdi></h2>
-        <HasLeft has_left={sitting.has_left}/>
-        <Email email={email_of_turn(addresses, sitting.number)}/>
+        <Name who={Who.of_sitting(sitting, addresses)} is_heading/>
         <p>
           "{isolated(design?.name else "The bride's sitting")}, {locale.time(sitting.span.starts)} to {locale.time(sitting.span.ends)}"
         </p>
         <Expected at={sitting.expected}/>
         if @waiting.get(1) is some(next) {
           <p class="muted">
-            "Next is {named(next, email_of_turn(addresses, next.number))}, at {locale.time(next.span.starts)}."
+            "Next is {Who.of_sitting(next, addresses).in_sentence()}, at {locale.time(next.span.starts)}."
           </p>
           <Expected at={next.expected}/>
         }

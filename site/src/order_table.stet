@@ -8,12 +8,11 @@ import ../../src/order { Order, Sitting }
 import ../../src/terms { Dropped }
 import ../../src/timetable { LostTime }
 import ./asking_first { Question }
-import ./email { Email, email_of_turn, with_email }
 import ./expected { Expected }
 import ./hand { Hand }
-import ./has_left { HasLeft }
 import ./host_tools { TurnMenu }
 import ./stretches { stretches_of }
+import ./who { Name, Who }
 
 // One page is enough for the longest list that an evening can hold, and so a printout has it all.
 const everything = Query { page_size: 1_000 }
@@ -28,23 +27,17 @@ pub view OrderTable(id: Text, order: Order, is_host: Bool, addresses: List<Addre
       match stretch.part {
         :lost(lost) => <LostCell lost={lost} field={field}/>
         :sitting(sitting) => {
-          email = email_of_turn(addresses, sitting.number)
+          who = Who.of_sitting(sitting, addresses)
           match field {
-            "is_done" => <DoneBox id={id} sitting={sitting} email={email}/>
+            "is_done" => <DoneBox id={id} sitting={sitting} who={who}/>
             "time" => <TimeCell
               starts={sitting.span.starts}
               expected={sitting.expected}
               minutes={sitting.minutes}
             />
-            "name" => <SitterCell sitting={sitting} email={email}/>
+            "name" => <SitterCell sitting={sitting} who={who}/>
             else => if sitting.henna is some(henna) and not sitting.is_done {
-              <TurnMenu
-                id={id}
-                sitting={sitting}
-                email={email}
-                henna={henna}
-                designs={order.designs}
-              />
+              <TurnMenu id={id} sitting={sitting} who={who} henna={henna} designs={order.designs}/>
             }
           }
         }
@@ -69,7 +62,7 @@ fn columns_for(can_tick: Bool, is_host: Bool) -> List<data_table.Column> {
   columns
 }
 
-view DoneBox(id: Text, sitting: Sitting, email: Text?) {
+view DoneBox(id: Text, sitting: Sitting, who: Who) {
   // The tick shows at once, and goes back if it isn't saved. One that resizes waits for the server.
   live saving = Server.order.set_done.pending.last_where(call => {
     call.args.number == sitting.number and call.args.agreed is none
@@ -81,7 +74,7 @@ view DoneBox(id: Text, sitting: Sitting, email: Text?) {
     await asking_first.send(
       agreed => await Server.order.set_done(id, sitting.number, is_done, agreed: agreed),
       _ => Question {
-        title: "Take back the tick for {with_email(isolated(sitting.name), email)}?",
+        title: "Take back the tick for {who.in_sentence()}?",
         detail: "The sizes will be worked out again, and a sitting that has begun may change too. Ticking her off again won't bring them back, so keep the tick if she has sat.",
         accept: "Take it back",
         decline: "Keep the tick",
@@ -111,13 +104,12 @@ view LostCell(lost: LostTime, field: Str) {
   }
 }
 
-view SitterCell(sitting: Sitting, email: Text?) {
+view SitterCell(sitting: Sitting, who: Who) {
   <div class="sitter" class.bridal={sitting.henna is none}>
     <Hand size={sitting.henna?.design.size else :grand}/>
     <div class="words">
       <span>
-        <bdi class="who" class.done={sitting.is_done}>{sitting.name}</bdi>
-        <HasLeft has_left={sitting.has_left}/><Email email={email}/>
+        <Name who={who} class="who" class.done={sitting.is_done}/>
         if sitting.ticked_at is some(minute) {
           <small class="ticked screen-only">"Ticked off at {locale.time(minute)}"</small>
         }

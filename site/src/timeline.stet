@@ -2,8 +2,8 @@
 import locale
 import ../../share/names { isolated }
 import ../../src/order { Order, Sitting }
-import ./has_left { named }
 import ./stretches { stretches_of }
+import ./who { Who }
 
 pub view Timeline(order: Order) {
   <div
@@ -16,7 +16,7 @@ pub view Timeline(order: Order) {
         :sitting(sitting) => <div
           class="stretch {shade(sitting)}"
           style.flex-grow="{sitting.minutes}"
-          title="{named(sitting, none)}, {locale.time(sitting.span.starts)}"
+          title="{Who.of_sitting(sitting, []).in_sentence()}, {locale.time(sitting.span.starts)}"
         >
           if sitting.henna is none { <bdi>{sitting.name}</bdi> }
         </div>

@@ -1,1 +1,0 @@
-.has-left { width: fit-content }
