@@ -7,6 +7,11 @@ import ./terms { Terms }
 import ./turn { Request }
 
 pub fn check_names(list: SittingList, terms: Terms) {
+  claim succeeds == every turn in list.turns {
+    Request { sitter, asked, .. } = turn.request
+    sitter is :by_name(_) or terms.described(asked).name == list.terms.described(asked).name
+  }
+
   for turn in list.turns {
     Request { sitter, asked, .. } = turn.request
     name = list.terms.described(asked).name

@@ -149,6 +149,8 @@ pub fn SittingList.set_terms(edit self, take terms: Terms, is_start_moved: Bool 
   claim @lost.after == old @lost.after
   claim @caught_up_to == if succeeds and is_start_moved { none } else { old @caught_up_to }
   claim @terms.bride_minutes >= old @terms.bride_minutes or (old @turns).is_empty()
+  claim @terms.bride_minutes == old @terms.bride_minutes or not @done.has(bride_number)
+  claim @terms.designs == old @terms.designs or (old self).under_way() is none
   claim rules.keeps_asked_names(old self, self)
   claim rules.keeps_within_asked_minutes(old self, self)
   claim @requests() == old @requests()
