@@ -31,7 +31,12 @@ table refusal(role: NightRole, action: Action) -> Str? {
 }
 
 // A night, opened for someone who belongs there. Other files get it as `seen_by` leaves it.
-pub data Seat { night_id: Text, night: Night, role: NightRole }
+pub data Seat { night_id: Text, night: Night, role: NightRole, told_left: List<Int> = [] }
+
+// The host can work these out. The artist is told them, since she can't see who has joined.
+pub fn Seat.left_turns(self) -> List<Int> {
+  if @role is :host { @night.left_turns() } else { @told_left }
+}
 
 pub fn Seat.may(self, action: Action) -> Bool { refusal(@role, action) is none }
 
@@ -57,6 +62,7 @@ fn whole_seat_at(db: State, user_id: Str, night_id: Str) -> Seat? {
 // Only the host has the link and knows who has joined, and a guest has nobody else's name.
 fn Seat.seen_by(take self, user_id: Str) -> Seat {
   if @role is :host { return self }
+  told_left: List<Int> = if @may(:see_order) { @night.left_turns() } else { [] }
   Night { host_id, party, evening, list, is_final, .. } = @night
   night = Night {
     host_id,
@@ -67,7 +73,7 @@ fn Seat.seen_by(take self, user_id: Str) -> Seat {
     is_final,
   }
 
-  Seat { ..self, night }
+  Seat { ..self, night, told_left }
 }
 
 fn role_in(night: Night, user_id: Str) -> NightRole? {
@@ -83,11 +89,6 @@ pub fn seats(db: State, user: User) -> List<Seat> {
 
 pub fn seat(db: State, user: User, night_id: Str, action: Action) -> Seat {
   seat_for(db, user.id, night_id, action).seen_by(user.id)
-}
-
-// The artist is told which turns' guests have left, though not who has joined.
-pub fn left_turns(db: State, user: User, night_id: Str) -> List<Int> {
-  seat_for(db, user.id, night_id, :see_order).night.left_turns()
 }
 
 // A stranger is told the same as if the night didn't exist.

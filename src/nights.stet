@@ -56,7 +56,7 @@ pub type NightPage = whole(order: Order, may_manage: Bool) | own(GuestPage)
 export query page(user: User, db: State, now: Now, id: Text) -> NightPage {
   seat = access.seat(db, user, id, :visit)
   if not seat.may(:see_order) { return :own(turns.page_for(seat.night, user.id, now)) }
-  :whole(order.of(db, seat.night, access.left_turns(db, user, id), now), seat.may(:manage))
+  :whole(order.of(db, seat.night, seat.left_turns(), now), seat.may(:manage))
 }
 
 export mutation create(edit db: State, edit tx: Tx, setup: Setup) -> Text {
