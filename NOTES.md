@@ -1,5 +1,7 @@
 # Notes
 
+README.md explains *open*, *final*, *under way* and *lost minutes*, and gives the rules that are proved.
+
 ## Rules that always hold
 1. The bride's sitting is never shortened. Her minutes can go down only while no guest is on the list.
 2. The sittings and the lost minutes never add up to more than the artist's time, and never overlap.
@@ -10,7 +12,7 @@
 7. When the evening is too full, the longest design steps down one size, latest reservation first, until everything fits, and no further. That passes over a sitting that's ticked off or under way. Spare minutes aren't handed back, even if they'd cover an earlier step.
 8. Nothing done to someone else's turn, or to the evening, resizes a sitting that stays under way. Choosing that guest's own size never leaves her with less than both that size and her design, unless the host was warned.
 9. The list becomes final when the host says so, or when the evening begins, and then only the host can change it. It opens again only when she reopens it, and never by an edit of the date, the times or the time zone, or by taking back a tick.
-10. Only the host sets up a night. A guest changes no reservation but her own, and has at most one. Only the host can give someone else a turn, and only on a final list.
+10. Only the host sets up a night. A guest changes no reservation but her own, and has at most one. Only the host can give someone else a turn, only on a final list, and never a second one.
 11. Only the host's catching up loses minutes. Neither making a tick nor the passing of time changes a size or a listed time.
 12. Nobody is expected before her listed time, and no two expected sittings overlap.
 13. Nobody is called to the chair, or shown as sitting now, during a break.
@@ -53,12 +55,11 @@ Anyone with an account can host a night. Roles belong to a night, so the host of
 - Correcting the minutes of her own size is never refused for this, even if the stand-in is then the longer. So over several saves, a host can still give a guest more minutes than her size says.
 
 ### The list
-- The bride sits first. Guests follow with no gaps but the lost minutes, in the order they reserved unless the host moves them.
+- Guests follow the bride with no gaps but the lost minutes, in the order they reserved unless the host moves them.
 - A guest who changes her choice keeps her place among the reservations. Giving up her turn loses it, along with any limit that the host had set.
-- Sizes are worked out afresh at each change, so designs grow back when time comes free. Choosing the size that's already marked in a guest's menu isn't a change.
-- No move can put a waiting guest ahead of a ticked-off one whom she was behind, whichever of the two is moved.
+- Sizes are worked out afresh at each change, so designs grow back when time comes free.
 - When the guest in the chair is removed or moved, the next one shares in that one trimming, since she hadn't begun. She's spared from then on.
-- The host may reopen the list whenever the start, as now set, is still ahead and nothing is ticked off, so a postponed night can take reservations again. A list that's still open when she moves the start stays open until the new one.
+- Reopening goes by the start as it's now set, so a postponed night can take reservations again. A list that's still open when the host moves the start stays open until the new one.
 - On a final list, "Add a guest" offers those who have joined and have no turn, apart from the artist. The turn is then that guest's own, as if she had just reserved that size. A name that's typed is tied to nobody.
 
 ### When the host is asked first
@@ -68,7 +69,7 @@ In each of these cases she's warned, and nothing changes unless she agrees.
 - She chooses a size for the guest under way, which works out all the sizes afresh, and that guest would have less than both her design and that size. She's told what the guest would get, and is told again if that has changed by the time she agrees and is still less than both.
 
 ### Ticks and expected times
-- A sitting that's ticked off keeps its design, and can't be resized or removed. That goes for the bride's minutes too.
+- The bride's minutes can't change at all while she's ticked off.
 - A tick on a final list, even days early, begins the evening until it's taken back.
 - A tick keeps the minute at which the server got it, and the order shows that, even once the night is past. Ticking again changes nothing, and taking the tick back forgets it. A tick from an earlier release has no minute.
 - The first sitting that isn't ticked off, even the bride's, is expected at the latest tick that has a minute and was made since the host last caught up. Each later waiting one is expected when the waiting one before it should end, or at its listed time if that's later.
@@ -101,7 +102,7 @@ In each of these cases she's warned, and nothing changes unless she agrees.
 ### Leaving
 - "Leave this night" isn't printed. Whoever presses it is told what she would lose, and asked to confirm. She's then taken to her own list of nights, which no longer has that one, coming or past. Nobody is sent a message.
 - The warning on leaving can be out of date, as when she reserves on another device while it's open.
-- Leaving an open list gives up her turn. Leaving never changes a final list, so a guest who is still to sit is told to ask the host, in place of being asked to confirm. If she's ticked off or the night is past, she can leave, and her turn stays in the order under her name.
+- A guest who is still to sit on a final list is told to ask the host, in place of being asked to confirm. If she's ticked off or the night is past, she can leave, and her turn stays in the order under her name.
 - Where a turn isn't ticked off and its guest has left or been removed, "Has left" is beside her name wherever the host or the artist is shown it, and on the printout, until she comes back. Reopening the list takes such turns off, and the host is told so as she confirms.
 - If the artist leaves, even during the evening, the night has no artist until the host names another.
 - Someone who has left can come back by the current link, as a guest, and has no turn unless hers stayed in the order.
