@@ -25,6 +25,20 @@ pub fn check_names(list: SittingList, terms: Terms) {
 }
 
 pub fn check_minutes_and_sizes(list: SittingList, terms: Terms) {
+  // The saved rule on stand-ins is slow to prove without this.
+  claim if succeeds {
+    every turn in list.turns {
+      asked = turn.request.asked
+      every design in terms.designs {
+        design.size.rank() > asked.rank()
+          or design.minutes <= terms.described(asked).minutes
+          or (not list.terms.offers(asked) and list.terms.designs.any(had => {
+            had.size.rank() <= asked.rank() and design.minutes <= had.minutes
+          }))
+      }
+    }
+  }
+
   terms.check_bride_fits()
   if terms.bride_minutes < list.terms.bride_minutes and not list.turns.is_empty() {
     fail calls.invalid(

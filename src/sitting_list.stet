@@ -169,10 +169,14 @@ pub fn SittingList.set_terms(edit self, take terms: Terms, is_start_moved: Bool 
   }
 
   setup_refusals.check_minutes_and_sizes(self, terms)
-  turns = trimming.fit(@turns, terms.designs, @spared(), terms.guest_minutes() - lost.minutes)
+  spared = @spared()
+  turns = trimming.fit(@turns, terms.designs, spared, terms.guest_minutes() - lost.minutes)
     else fail calls.invalid(
       "The guests on the list would no longer fit, even with the smallest design. Add time, or remove a turn first."
     )
 
+  spec earlier = self
   self = SittingList { ..self, terms, turns, lost, caught_up_to }
+  proof same_order_has_same_chair(earlier, self)
+  proof @fair_for_fewer_is_fair(spared)
 }
